@@ -1,0 +1,19 @@
+// Why a request didn't get its service.
+
+pub type Error =
+  // No service has this number.
+  | unknown(Int)
+  // This service's starter failed, for this reason. It may be one that the requested service needs.
+  | failed(Int, Text)
+  // The caller was canceled, or passed its deadline.
+  | canceled
+
+pub Error is Shown {
+  fn text(self) -> Text {
+    match self {
+      :unknown(id) => "there is no service {id}"
+      :failed(id, reason) => "service {id} failed to start: {reason}"
+      :canceled => "the request was canceled or ran out of time"
+    }
+  }
+}

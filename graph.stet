@@ -1,0 +1,75 @@
+// Where each service is in its life, and who asked for whom. This module has no locks or waits.
+
+import ./errors { Error }
+
+internal type Id = Size
+
+// A service has *settled* once it's running or has failed. That is its generation's outcome.
+pub type Phase = idle | starting | running | failed(Error)
+
+internal fn Phase.is_settled(self) -> Bool { self is :running | :failed(_) }
+
+internal data Node {
+  phase: Phase = :idle,
+  generation: Int = 0,
+  // How many starts had settled before this one did.
+  settled_at: Int = 0,
+  // The services whose outcomes this one's starter was given, and the same edges in reverse.
+  needs: Set<Id> = Set(),
+  needed_by: Set<Id> = Set(),
+}
+
+internal type Graph { internal readonly nodes: List<Node>, settled_count: Int = 0 }
+
+internal fn Graph.new(count: Size) -> Graph { Graph { nodes: List.filled(count, Node {}) } }
+
+// Returns true if the caller is the one that has to build this generation.
+internal fn Graph.try_begin(edit self, id: Id) -> Bool {
+  if @nodes[id].phase is not :idle { return false }
+  @nodes[id].phase = :starting
+  true
+}
+
+// Records that the starter of `asker` has been given the outcome of `id`.
+internal fn Graph.add_need(edit self, asker: Id, id: Id) {
+  require asker < @nodes.size, id < @nodes.size
+  require @nodes[asker].phase is :starting, @nodes[id].phase.is_settled()
+
+  @nodes[asker].needs.add(id)
+  @nodes[id].needed_by.add(asker)
+}
+
+internal fn Graph.settle(edit self, id: Id, take outcome: Phase) {
+  require id < @nodes.size, @nodes[id].phase is :starting, outcome.is_settled()
+
+  @nodes[id].phase = outcome
+  @nodes[id].settled_at = @settled_count
+  @settled_count += 1
+}
+
+// Makes a service idle again, so that its next start belongs to a new generation.
+internal fn Graph.end_generation(edit self, id: Id) {
+  require id < @nodes.size, @nodes[id].needed_by.is_empty()
+
+  ended = replace(edit @nodes[id], Node { generation: @nodes[id].generation + 1 })
+  for need in ended.needs { @nodes[need].needed_by.swap_remove(id) }
+}
+
+// Returns `id` and every service that depends on it, however indirectly.
+internal fn Graph.with_dependents(self, id: Id) -> Set<Id> {
+  var found = Set.of([id]), done = 0
+  while done < found.size {
+    found.add_all(@nodes[found.key_at(done)].needed_by)
+    done += 1
+  }
+
+  found
+}
+
+// Returns those of `ids` that have settled, each after all that it needs. A starter can only be
+// given an outcome that has already settled, so the order of settling is such an order.
+internal fn Graph.in_start_order(self, ids: [Id]) -> List<Id> {
+  var settled = ids.filter(id => @nodes[id].phase.is_settled())
+  settled.sort_by_int(id => @nodes[id].settled_at)
+  settled
+}
