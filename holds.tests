@@ -1,0 +1,31 @@
+test "a spent ticket doesn't free the hold that took its slot" {
+  var holds = Holds.new()
+  first = holds.add(:starter(1), 7)
+  expect holds.remove(first)?.service == 7
+
+  second = holds.add(:starter(2), 8)
+  expect second.slot == first.slot
+  expect holds.remove(first) is none and holds.get(second)?.service == 8
+}
+
+type Few = Int where 0 <= it < 4
+type Step = add(Few, Few) | remove(u8)
+
+test "the table agrees with a plain list" (steps: List<Step>) {
+  var holds = Holds.new(), tickets = List<Ticket>(), model = List<Hold?>()
+  for step in steps {
+    match step {
+      :add(starter, service) => {
+        tickets.push(holds.add(:starter(starter), service))
+        model.push(Hold { holder: :starter(starter), service })
+      }
+      :remove(n) => if not tickets.is_empty() {
+        at = Int(n) % tickets.size
+        expect holds.remove(tickets[at]) == model[at]
+        model[at] = none
+      }
+    }
+
+    expect tickets.map(ticket => holds.get(ticket)) == model
+  }
+}
