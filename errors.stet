@@ -5,6 +5,8 @@ pub type Error =
   | unknown(Int)
   // This service's starter failed, for this reason. It may be one that the requested service needs.
   | failed(Int, Text)
+  // A panic or a limit stopped this service's starter.
+  | crashed(Int)
   // The caller was canceled, or passed its deadline.
   | canceled
 
@@ -13,6 +15,7 @@ pub Error is Shown {
     match self {
       :unknown(id) => "there is no service {id}"
       :failed(id, reason) => "service {id} failed to start: {reason}"
+      :crashed(id) => "service {id} crashed while it was starting"
       :canceled => "the request was canceled or ran out of time"
     }
   }

@@ -1,0 +1,134 @@
+// A starter that follows a script, and a witness that checks the rules from outside the registry.
+
+import registry { Error, Handle, Needs, Registry, Starter }
+import tasks
+
+pub type Ending = succeeds | breaks | panics
+
+// What one service's starter does. It works for `takes`, and then asks for its needs.
+pub data Script {
+  needs: List<Int> = [],
+  takes: Duration = 10ms,
+  asks_at_once: Bool = false,
+  // Whether it carries on without a need that it couldn't get.
+  is_tolerant: Bool = false,
+  // How long it waits for each need.
+  patience: Duration = forever,
+  ending: Ending = :succeeds,
+  stop_panics: Bool = false,
+}
+
+// Each call of `start` has a serial number of its own.
+pub data Instance { id: Int, serial: Int }
+
+pub type World { pub scripts: List<Script> }
+
+pub World is Starter {
+  Service = Instance
+
+  fn start(self, id: Int, needs: Needs<World>) -> Instance fails Error {
+    script = @scripts[id]
+    instance = Witness.begin(id)
+    _visit = Visit { instance }
+    if tasks.sleep(script.takes) is not :woke { fail :failed(id, "interrupted") }
+
+    max_tasks = if script.asks_at_once { tasks.unlimited } else { 1 }
+    tasks.each_index(script.needs.size, max_tasks: max_tasks, at => {
+      need = tasks.limit_waits(script.patience, () => needs.get(script.needs[at])) catch error {
+        if script.is_tolerant { return }
+        fail error
+      }
+
+      Witness.depend(instance, need.value)
+    })
+
+    match script.ending {
+      :succeeds => Witness.succeed(instance)
+      :breaks => fail :failed(id, "attempt {instance.serial}")
+      :panics => panic("the script says so")
+    }
+
+    instance
+  }
+
+  fn stop(self, id: Int, service: Instance) {
+    expect service.id == id
+    Witness.begin_stop(service)
+    _visit = Visit { instance: service }
+    expect tasks.sleep(1ms) is :woke
+    if @scripts[id].stop_panics { panic("the script says so") }
+  }
+}
+
+// Ends a call of `start` or `stop`, even after a panic.
+unique type Visit { instance: Instance } cleanup Witness.leave(instance)
+
+type Stage = starting | running | stopping | over
+type Life { id: Int, stage: Stage = :starting, needs: List<Int> = [], borrowers: Int = 0 }
+
+pub locked port Witness = Lives
+
+pub port type Lives { lives: List<Life> = [], stopped: List<Int> = [] }
+
+pub fn Lives.new() -> Lives { Lives {} }
+
+pub fn Lives.begin(edit self, id: Int) -> Instance {
+  expect @lives.all(life => life.id != id or life.stage is :over)
+  @lives.push(Life { id })
+  Instance { id, serial: @lives.size - 1 }
+}
+
+pub fn Lives.depend(edit self, dependent: Instance, need: Instance) {
+  expect @lives[need.serial].stage is :running
+  @lives[dependent.serial].needs.push(need.serial)
+}
+
+pub fn Lives.succeed(edit self, instance: Instance) { @lives[instance.serial].stage = :running }
+
+pub fn Lives.begin_stop(edit self, instance: Instance) {
+  expect @lives[instance.serial].stage is :running and @lives[instance.serial].borrowers == 0
+  expect @lives.all(life => life.stage is :over or not life.needs.has(instance.serial))
+  @lives[instance.serial].stage = :stopping
+  @stopped.push(instance.id)
+}
+
+pub fn Lives.leave(edit self, instance: Instance) {
+  edit life = @lives[instance.serial]
+  if life.stage is not :running { life.stage = :over }
+}
+
+pub fn Lives.count_borrowers(edit self, instance: Instance, change: Int) {
+  expect @lives[instance.serial].stage is :running
+  @lives[instance.serial].borrowers += change
+}
+
+// The service of each call of `start`, in order.
+pub fn Lives.starts(self) -> List<Int> { @lives.map(life => life.id) }
+
+pub fn Lives.stops(self) -> List<Int> { @stopped }
+
+pub fn Lives.is_all_over(self) -> Bool { @lives.all(life => life.stage is :over) }
+
+// Tells the witness that a service is in use for as long as `work` runs.
+pub fn use(handle: Handle<World>, work: fn()) {
+  Witness.count_borrowers(handle.service(), 1)
+  work()
+  Witness.count_borrowers(handle.service(), -1)
+}
+
+// Runs `body` on a registry of these services, and checks that nothing is left running afterward.
+pub fn in_world<E>(scripts: [Script], body: fn(Registry<World>) fails E) fails E {
+  registry.run(World { scripts: copy scripts }, body)
+  expect Witness.is_all_over()
+}
+
+// Returns a request's outcome as a value, so that several can be compared.
+pub type Outcome = got(Instance) | refused(Error)
+
+pub fn ask(services: Registry<World>, id: Int) -> Outcome {
+  client = services.client()
+  handle = client.get(id) catch error { return :refused(error) }
+  :got(handle.service())
+}
+
+pub fn needing(needs: [Int]) -> Script { Script { needs: copy needs } }
