@@ -3,6 +3,9 @@
 pub type Error =
   // No service has this number.
   | unknown(Int)
+  // The request would have closed this circle, in which each service waits for the next. It begins
+  // and ends with the one that asked.
+  | circle(List<Int>)
   // This service's starter failed, for this reason. It may be one that the requested service needs.
   | failed(Int, Text)
   // A panic or a limit stopped this service's starter.
@@ -14,6 +17,7 @@ pub Error is Shown {
   fn text(self) -> Text {
     match self {
       :unknown(id) => "there is no service {id}"
+      :circle(ids) => "services wait in a circle: {ids.map(id => "{id}").join(" -> ")}"
       :failed(id, reason) => "service {id} failed to start: {reason}"
       :crashed(id) => "service {id} crashed while it was starting"
       :canceled => "the request was canceled or ran out of time"

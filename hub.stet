@@ -5,6 +5,7 @@ import tasks
 import ./errors { Error }
 import ./graph { Graph, Id }
 import ./holds { Holder, Holds, Ticket }
+import ./waits { Waits }
 
 // What a request has to do next.
 internal type Progress<V> =
@@ -21,7 +22,7 @@ internal type Ending<V> = started(V) | failed(Error) | abandoned
 internal port Hub<V: Copy + Owned> {
   // Returns the number of services. It can only be called once.
   open(key: tasks.Notify) -> Size
-  admit(holder: Holder, id: Id) -> Ticket
+  admit(holder: Holder, id: Id) -> Ticket fails Error
   poll(ticket: Ticket, may_build: Bool) -> Progress<V>
   finish(id: Id, take ending: Ending<V>)
 
@@ -45,6 +46,8 @@ internal locked type HubState<V: Copy + Owned> {
   values: List<V?>,
   // A request has a hold from its admission until it fails or its handle is dropped.
   holds: Holds = Holds.new(),
+  // Has an edge for each hold of a starter's.
+  waits: Waits = Waits.new(),
   // The keys to wake when starts end. A start that nobody waits for doesn't have one.
   wakes: Map<Id, tasks.Notify> = Map(),
   // The last of these stops first.
@@ -62,7 +65,10 @@ pub HubState<V> is Hub<V> {
     @values.size
   }
 
-  fn admit(edit self, holder: Holder, id: Id) -> Ticket { @holds.add(holder, id) }
+  fn admit(edit self, holder: Holder, id: Id) -> Ticket fails Error {
+    if holder is :starter(asker) { @waits.add(asker, id) }
+    @holds.add(holder, id)
+  }
 
   fn poll(edit self, ticket: Ticket, may_build: Bool) -> Progress<V> {
     hold = @holds.get(ticket) else panic("a request keeps its hold while it polls")
@@ -96,7 +102,8 @@ pub HubState<V> is Hub<V> {
 pub HubState<V> is HubCleanup {
   fn release(edit self, key: tasks.Notify, ticket: Ticket) {
     check_key(@key, key)
-    _ = @holds.remove(ticket)
+    hold = @holds.remove(ticket) else return
+    if hold.holder is :starter(asker) { @waits.remove(asker, hold.service) }
   }
 
   fn report_crash(edit self, key: tasks.Notify, id: Id, generation: Int) {

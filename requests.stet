@@ -51,7 +51,7 @@ fn Registry.checked(self, id: Int) -> Id fails Error {
   if 0 <= id < @count { id } else { fail :unknown(id) }
 }
 
-fn Registry.reserve(self, holder: Holder, id: Id) -> Reservation {
+fn Registry.reserve(self, holder: Holder, id: Id) -> Reservation fails Error {
   Reservation { key: @key, ticket: Hub<Frozen<S.Service>>.admit(holder, id) }
 }
 
