@@ -10,6 +10,9 @@ pub type Error =
   | failed(Int, Text)
   // A panic or a limit stopped this service's starter.
   | crashed(Int)
+  // A restart or a shutdown would wait for the caller's own handle to this service.
+  | holding(Int)
+  | shut_down
   // The caller was canceled, or passed its deadline.
   | canceled
 
@@ -20,6 +23,8 @@ pub Error is Shown {
       :circle(ids) => "services wait in a circle: {ids.map(id => "{id}").join(" -> ")}"
       :failed(id, reason) => "service {id} failed to start: {reason}"
       :crashed(id) => "service {id} crashed while it was starting"
+      :holding(id) => "the caller would wait for its own handle to service {id}"
+      :shut_down => "the registry has shut down"
       :canceled => "the request was canceled or ran out of time"
     }
   }

@@ -29,3 +29,19 @@ test "the table agrees with a plain list" (steps: List<Step>) {
     expect tickets.map(ticket => holds.get(ticket)) == model
   }
 }
+
+test "recalled holds are counted until they end or a later recall leaves them out" {
+  var holds = Holds.new()
+  first = holds.add(:starter(0), 1)
+  _ = holds.add(:starter(0), 2)
+  _ = holds.add(:starter(9), 3)
+  expect holds.held_by(:starter(0)) == [1, 2]
+
+  holds.recall(Set.of([3]))
+  holds.recall(Set.of([1]))
+  late = holds.add(:starter(9), 1, is_recalled: true)
+  _ = holds.remove(first)
+  expect holds.has_recalled()
+  _ = holds.remove(late)
+  expect not holds.has_recalled()
+}

@@ -18,16 +18,37 @@ internal type Progress<V> =
 // How a call of the starter ended.
 internal type Ending<V> = started(V) | failed(Error) | abandoned
 
+// What a restart or a shutdown stops.
+internal type Scope = with_dependents(Id) | everything
+
+// A restart or a shutdown that's under way. They take turns. First one *drains*, which is to wait
+// until nobody uses any service that it's closing. Then it *commits*, and stops them all.
+type Turn {
+  key: tasks.Notify,
+  scope: Scope,
+  closing: Set<Id>,
+  // This is none until the commit. The last of them stops first.
+  to_stop: List<Id>? = none,
+}
+
 // V is a pointer to a running service.
 internal port Hub<V: Copy + Owned> {
   // Returns the number of services. It can only be called once.
   open(key: tasks.Notify) -> Size
-  admit(holder: Holder, id: Id) -> Ticket fails Error
+
+  // Returns none if the request has to wait for the turn that's under way.
+  admit(holder: Holder, id: Id) -> Ticket? fails Error
   poll(ticket: Ticket, may_build: Bool) -> Progress<V>
   finish(id: Id, take ending: Ending<V>)
 
-  // Lines up every service to be stopped.
-  commit()
+  // Returns false if another turn is under way.
+  begin_turn(key: tasks.Notify, scope: Scope) -> Bool fails Error
+
+  // Returns a service that the holder is keeping the turn from stopping.
+  blocked_by(holder: Holder) -> Id?
+
+  // If the turn has drained, commits it and returns what it stops, in start order.
+  commit() -> List<Id>?
   next_to_stop() -> (Id, V)?
 }
 
@@ -36,10 +57,11 @@ internal port Hub<V: Copy + Owned> {
 internal port HubCleanup {
   release(key: tasks.Notify, ticket: Ticket)
   report_crash(key: tasks.Notify, id: Id, generation: Int)
+  end_turn(key: tasks.Notify, turn_key: tasks.Notify)
 }
 
 internal locked type HubState<V: Copy + Owned> {
-  // Identifies the registry, once it's open.
+  // Identifies the registry, once it's open. It's woken whenever a turn has news.
   key: tasks.Notify? = none,
   graph: Graph,
   // A service has a value exactly while it's running.
@@ -50,8 +72,8 @@ internal locked type HubState<V: Copy + Owned> {
   waits: Waits = Waits.new(),
   // The keys to wake when starts end. A start that nobody waits for doesn't have one.
   wakes: Map<Id, tasks.Notify> = Map(),
-  // The last of these stops first.
-  to_stop: List<Id> = [],
+  turn: Turn? = none,
+  is_shut_down: Bool = false,
 }
 
 internal fn HubState.new(count: Size) -> HubState<V> {
@@ -65,9 +87,12 @@ pub HubState<V> is Hub<V> {
     @values.size
   }
 
-  fn admit(edit self, holder: Holder, id: Id) -> Ticket fails Error {
+  fn admit(edit self, holder: Holder, id: Id) -> Ticket? fails Error {
+    if @is_shut_down { fail :shut_down }
+    is_closing = @is_closing(id)
+    if is_closing and not @lets_through(holder) { return none }
     if holder is :starter(asker) { @waits.add(asker, id) }
-    @holds.add(holder, id)
+    @holds.add(holder, id, is_recalled: is_closing)
   }
 
   fn poll(edit self, ticket: Ticket, may_build: Bool) -> Progress<V> {
@@ -78,19 +103,43 @@ pub HubState<V> is Hub<V> {
       return :wait(@wakes.get_or_insert_by(id, () => tasks.Notify.new()))
     }
 
-    if hold.holder is :starter(asker) { @graph.add_need(asker, id) }
+    if hold.holder is :starter(asker) { @add_need(asker, id) }
     if @graph.nodes[id].phase is :failed(error) { return :failed(error) }
     :running(@values[id] else panic("a running service has a value"))
   }
 
   fn finish(edit self, id: Id, take ending: Ending<V>) { @end_start(id, ending) }
 
-  fn commit(edit self) {
-    @to_stop = @graph.in_start_order(List.filled_by(@values.size, id => id))
+  fn begin_turn(edit self, key: tasks.Notify, scope: Scope) -> Bool fails Error {
+    if @is_shut_down and scope is not :everything { fail :shut_down }
+    if @turn is not none { return false }
+    closing = match scope {
+      :with_dependents(id) => @graph.with_dependents(id)
+      :everything => Set.of(List<Id>.filled_by(@values.size, id => id))
+    }
+
+    @holds.recall(closing)
+    @turn = Turn { key, scope, closing }
+    announce(@key)
+    true
+  }
+
+  fn blocked_by(self, holder: Holder) -> Id? { @closing_held_by(holder) }
+
+  fn commit(edit self) -> List<Id>? {
+    // A service that's starting is held by its builder, so this waits for starts too.
+    if @holds.has_recalled() { return none }
+    edit turn = @turn else panic("the caller has the turn")
+    order = @graph.in_start_order(turn.closing.keys())
+    turn.to_stop = order
+    if turn.scope is :everything { @is_shut_down = true }
+    order
   }
 
   fn next_to_stop(edit self) -> (Id, V)? {
-    while @to_stop.pop() is some(id) {
+    edit turn = @turn else panic("the caller has the turn")
+    edit to_stop = turn.to_stop else panic("the caller has committed")
+    while to_stop.pop() is some(id) {
       @graph.end_generation(id)
       if @values[id].take() is some(value) { return (id, value) }
     }
@@ -102,7 +151,9 @@ pub HubState<V> is Hub<V> {
 pub HubState<V> is HubCleanup {
   fn release(edit self, key: tasks.Notify, ticket: Ticket) {
     check_key(@key, key)
+    was_awaited = @holds.has_recalled()
     hold = @holds.remove(ticket) else return
+    if was_awaited and not @holds.has_recalled() { announce(@key) }
     if hold.holder is :starter(asker) { @waits.remove(asker, hold.service) }
   }
 
@@ -111,6 +162,36 @@ pub HubState<V> is HubCleanup {
     if @graph.nodes[id].phase is :starting and @graph.nodes[id].generation == generation {
       @end_start(id, :failed(:crashed(id)))
     }
+  }
+
+  fn end_turn(edit self, key: tasks.Notify, turn_key: tasks.Notify) {
+    check_key(@key, key)
+    if @turn?.key != turn_key { return }
+    @turn = none
+    announce(@key)
+  }
+}
+
+fn HubState.is_closing(self, id: Id) -> Bool { @turn is some(turn) and turn.closing.has(id) }
+
+fn HubState.closing_held_by(self, holder: Holder) -> Id? {
+  @holds.held_by(holder).first_where(id => @is_closing(id))
+}
+
+// Whether a request for a closing service gets the old generation. A turn mustn't hold up those
+// that it may be waiting for, which are starters and the clients that hold a closing service.
+// Everyone else waits, so that it drains. After the commit it only waits for `Starter.stop`.
+fn HubState.lets_through(self, holder: Holder) -> Bool {
+  @turn?.to_stop is none and (holder is :starter(_) or @closing_held_by(holder) is not none)
+}
+
+fn HubState.add_need(edit self, asker: Id, id: Id) {
+  @graph.add_need(asker, id)
+
+  // A new dependent of a closing service has to stop with it.
+  if edit @turn is some(turn) and turn.closing.has(id) and turn.closing.add(asker) {
+    @holds.recall(turn.closing)
+    announce(@key)
   }
 }
 
@@ -131,3 +212,5 @@ fn HubState.end_start(edit self, id: Id, take ending: Ending<V>) {
 internal fn check_key(own: tasks.Notify?, given: tasks.Notify) {
   if own != given { panic("a registry was used inside the `with` of another") }
 }
+
+internal fn announce(key: tasks.Notify?) { (key else panic("the registry is open")).wake_all() }

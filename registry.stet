@@ -3,13 +3,13 @@
 
 pub module
 
-part requests
+part requests, stopping
 
 import tasks
 import ./errors
 import ./graph { Id }
 import ./holds { Holder, Ticket }
-import ./hub { Ending, Hub, HubCleanup, HubState }
+import ./hub { Ending, Hub, HubCleanup, HubState, Scope }
 
 pub type Error = errors.Error
 
@@ -57,8 +57,5 @@ pub fn run<S: Starter, R: Owned, E>(starter: S, body: fn(Registry<S>) -> R fails
 }
 
 fn Registry.close(self) {
-  Hub<Frozen<S.Service>>.commit()
-  while Hub<Frozen<S.Service>>.next_to_stop() is some((id, value)) {
-    as_cleanup(() => @starter.stop(id, value.value))
-  }
+  @client().shut_down() catch _ { panic("handles and restarts end with the body of `run`") }
 }

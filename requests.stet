@@ -52,7 +52,13 @@ fn Registry.checked(self, id: Int) -> Id fails Error {
 }
 
 fn Registry.reserve(self, holder: Holder, id: Id) -> Reservation fails Error {
-  Reservation { key: @key, ticket: Hub<Frozen<S.Service>>.admit(holder, id) }
+  loop {
+    if Hub<Frozen<S.Service>>.admit(holder, id) is some(ticket) {
+      return Reservation { key: @key, ticket }
+    }
+
+    wait_for(@key)
+  }
 }
 
 fn Registry.outcome(self, id: Id, reservation: Reservation) -> Frozen<S.Service> fails Error {

@@ -1,0 +1,61 @@
+// Restarts and shutdowns.
+
+part of registry
+
+// Stops a service and all that depend on it, and starts them again. It also retries a service that
+// failed, and starts one that's idle.
+//
+// It first waits for their handles to be dropped, and new requests for them wait for it. If it's
+// canceled then, nothing has been stopped. If any of them fails to start, it still tries the rest,
+// and then fails with the first error.
+pub fn Client.restart(self, id: Int) fails Error uses Hub, HubCleanup, tasks {
+  service = @registry.checked(id)
+  if tasks.is_canceled() { fail :canceled }
+  stopped = @stop(:with_dependents(service))
+
+  var first_error: Error? = none
+  for each in if stopped.is_empty() { [service].list() } else { stopped } {
+    _ = @get(each) catch error {
+      if error is :canceled { fail error }
+      if first_error is none { first_error = error }
+      continue
+    }
+  }
+
+  if first_error is some(error) { fail error }
+}
+
+// Waits as `restart` does, and then stops every service for good. `run` calls this as it ends, so
+// it's only needed to shut down while other threads are still making requests.
+pub fn Client.shut_down(self) fails Error uses Hub, HubCleanup, tasks { _ = @stop(:everything) }
+
+// Lets requests in again, however a turn ends. Whatever it didn't get to stop is still running,
+// and so is all that those services need.
+unique type TurnGuard { key: tasks.Notify, turn_key: tasks.Notify }
+  cleanup HubCleanup.end_turn(key, turn_key)
+
+// Returns the services whose generations it ended, in start order.
+fn Client.stop(self, scope: Scope) -> List<Id> fails Error {
+  guard = TurnGuard { key: @registry.key, turn_key: tasks.Notify.new() }
+  while not Hub<Frozen<S.Service>>.begin_turn(guard.turn_key, scope) { @wait_for_news() }
+
+  stopped = @drain()
+  while Hub<Frozen<S.Service>>.next_to_stop() is some((id, value)) {
+    as_cleanup(() => @registry.starter.stop(id, value.value))
+  }
+
+  stopped
+}
+
+fn Client.drain(self) -> List<Id> fails Error {
+  loop {
+    if Hub<Frozen<S.Service>>.commit() is some(stopped) { return stopped }
+    @wait_for_news()
+  }
+}
+
+// Waits for the turn that's under way, whoever's it is, unless that is waiting for this client.
+fn Client.wait_for_news(self) fails Error {
+  if Hub<Frozen<S.Service>>.blocked_by(:client(@key)) is some(id) { fail :holding(id) }
+  wait_for(@registry.key)
+}
