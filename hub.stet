@@ -7,9 +7,13 @@ import ./graph { Graph, Id }
 import ./holds { Holder, Holds, Ticket }
 import ./waits { Waits }
 
+// A running service. V is a pointer to it.
+internal data Grant<V> { service: V, generation: Int }
+
 // What a request has to do next.
 internal type Progress<V> =
-  | running(V)
+  // A lane may keep the grant only if it comes with the number of turns so far.
+  | running(Grant<V>, Int?)
   | failed(Error)
   // Build this generation.
   | build(Int)
@@ -31,23 +35,23 @@ type Turn {
   to_stop: List<Id>? = none,
 }
 
-// V is a pointer to a running service.
 internal port Hub<V: Copy + Owned> {
   // Returns the number of services. It can only be called once.
   open(key: tasks.Notify) -> Size
 
   // Returns none if the request has to wait for the turn that's under way.
-  admit(holder: Holder, id: Id) -> Ticket? fails Error
+  admit(holder: Holder, id: Id, held_in_lane: [Id]) -> Ticket? fails Error
   poll(ticket: Ticket, may_build: Bool) -> Progress<V>
   finish(id: Id, take ending: Ending<V>)
 
-  // Returns false if another turn is under way.
-  begin_turn(key: tasks.Notify, scope: Scope) -> Bool fails Error
+  // Returns what the turn closes and the number of turns so far, or none if another is under way.
+  begin_turn(key: tasks.Notify, scope: Scope) -> (Set<Id>, Int)? fails Error
 
   // Returns a service that the holder is keeping the turn from stopping.
-  blocked_by(holder: Holder) -> Id?
+  blocked_by(holder: Holder, held_in_lane: [Id]) -> Id?
 
-  // If the turn has drained, commits it and returns what it stops, in start order.
+  // Call this once the lanes have drained. If the hub has too, it commits the turn and returns what
+  // that stops, in start order.
   commit() -> List<Id>?
   next_to_stop() -> (Id, V)?
 }
@@ -73,6 +77,7 @@ internal locked type HubState<V: Copy + Owned> {
   // The keys to wake when starts end. A start that nobody waits for doesn't have one.
   wakes: Map<Id, tasks.Notify> = Map(),
   turn: Turn? = none,
+  turn_count: Int = 0,
   is_shut_down: Bool = false,
 }
 
@@ -87,10 +92,10 @@ pub HubState<V> is Hub<V> {
     @values.size
   }
 
-  fn admit(edit self, holder: Holder, id: Id) -> Ticket? fails Error {
+  fn admit(edit self, holder: Holder, id: Id, held_in_lane: [Id]) -> Ticket? fails Error {
     if @is_shut_down { fail :shut_down }
     is_closing = @is_closing(id)
-    if is_closing and not @lets_through(holder) { return none }
+    if is_closing and not @lets_through(holder, held_in_lane) { return none }
     if holder is :starter(asker) { @waits.add(asker, id) }
     @holds.add(holder, id, is_recalled: is_closing)
   }
@@ -105,14 +110,16 @@ pub HubState<V> is Hub<V> {
 
     if hold.holder is :starter(asker) { @add_need(asker, id) }
     if @graph.nodes[id].phase is :failed(error) { return :failed(error) }
-    :running(@values[id] else panic("a running service has a value"))
+    value = @values[id] else panic("a running service has a value")
+    grant = Grant { service: value, generation: @graph.nodes[id].generation }
+    :running(grant, if @is_closing(id) { none } else { @turn_count })
   }
 
   fn finish(edit self, id: Id, take ending: Ending<V>) { @end_start(id, ending) }
 
-  fn begin_turn(edit self, key: tasks.Notify, scope: Scope) -> Bool fails Error {
+  fn begin_turn(edit self, key: tasks.Notify, scope: Scope) -> (Set<Id>, Int)? fails Error {
     if @is_shut_down and scope is not :everything { fail :shut_down }
-    if @turn is not none { return false }
+    if @turn is not none { return none }
     closing = match scope {
       :with_dependents(id) => @graph.with_dependents(id)
       :everything => Set.of(List<Id>.filled_by(@values.size, id => id))
@@ -120,11 +127,13 @@ pub HubState<V> is Hub<V> {
 
     @holds.recall(closing)
     @turn = Turn { key, scope, closing }
-    announce(@key)
-    true
+    @turn_count += 1
+    (closing, @turn_count)
   }
 
-  fn blocked_by(self, holder: Holder) -> Id? { @closing_held_by(holder) }
+  fn blocked_by(self, holder: Holder, held_in_lane: [Id]) -> Id? {
+    @closing_held_by(holder, held_in_lane)
+  }
 
   fn commit(edit self) -> List<Id>? {
     // A service that's starting is held by its builder, so this waits for starts too.
@@ -174,15 +183,16 @@ pub HubState<V> is HubCleanup {
 
 fn HubState.is_closing(self, id: Id) -> Bool { @turn is some(turn) and turn.closing.has(id) }
 
-fn HubState.closing_held_by(self, holder: Holder) -> Id? {
-  @holds.held_by(holder).first_where(id => @is_closing(id))
+fn HubState.closing_held_by(self, holder: Holder, held_in_lane: [Id]) -> Id? {
+  (@holds.held_by(holder) + held_in_lane).first_where(id => @is_closing(id))
 }
 
 // Whether a request for a closing service gets the old generation. A turn mustn't hold up those
 // that it may be waiting for, which are starters and the clients that hold a closing service.
 // Everyone else waits, so that it drains. After the commit it only waits for `Starter.stop`.
-fn HubState.lets_through(self, holder: Holder) -> Bool {
-  @turn?.to_stop is none and (holder is :starter(_) or @closing_held_by(holder) is not none)
+fn HubState.lets_through(self, holder: Holder, held_in_lane: [Id]) -> Bool {
+  @turn?.to_stop is none
+    and (holder is :starter(_) or @closing_held_by(holder, held_in_lane) is not none)
 }
 
 fn HubState.add_need(edit self, asker: Id, id: Id) {

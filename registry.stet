@@ -9,7 +9,8 @@ import tasks
 import ./errors
 import ./graph { Id }
 import ./holds { Holder, Ticket }
-import ./hub { Ending, Hub, HubCleanup, HubState, Scope }
+import ./hub { Ending, Grant, Hub, HubCleanup, HubState, Scope }
+import ./lanes { Lane, LaneCleanup, LaneId, Lanes, lane_count }
 
 pub type Error = errors.Error
 
@@ -28,13 +29,16 @@ pub trait Starter {
 // The port that holds a registry's state. Provide it with `new`, around the call of `run`.
 pub port Services {}
 
-pub type State<V: Copy + Owned> { pub hub: HubState<V> }
+pub type State<V: Copy + Owned> { pub hub: HubState<V>, pub lanes: List<Lane<V>> }
 
-pub State<V> is Services { with Hub, HubCleanup = edit @hub }
+pub State<V> is Services {
+  with Hub, HubCleanup = edit @hub
+  with Lanes, LaneCleanup = edit @lanes
+}
 
 // Returns the state for the services 0 to `count - 1`, none of which has started.
 pub fn new<Service: Owned>(count: Size) -> State<Frozen<Service>> {
-  State { hub: HubState.new(count) }
+  State { hub: HubState.new(count), lanes: List.filled_by(lane_count, _ => Lane.new()) }
 }
 
 // A registry that's open. Any thread may read it. A starter is never given it, so whatever a
@@ -44,9 +48,10 @@ pub type Registry<S: Starter> { starter: read S, key: tasks.Notify, count: Size 
 // Opens the registry, and calls `body` with it. When that returns or fails, the services that are
 // running are stopped, each before those that it needs.
 pub fn run<S: Starter, R: Owned, E>(starter: S, body: fn(Registry<S>) -> R fails E) -> R fails E
-    uses Hub, HubCleanup, tasks {
+    uses Hub, HubCleanup, Lanes, LaneCleanup, tasks {
   key = tasks.Notify.new()
   registry = Registry { starter, key, count: Hub<Frozen<S.Service>>.open(key) }
+  for lane in 0..lane_count { Lanes<Frozen<S.Service>>.open(lane, key) }
   result = body(registry) catch failure {
     registry.close()
     fail failure

@@ -2,46 +2,82 @@
 
 part of registry
 
-// One thread's way in to the registry. The tasks of one job may share a client.
-pub type Client<S: Starter> { registry: read Registry<S>, key: tasks.Notify }
+import hint
 
-// Returns a new client.
-pub fn Registry.client(self) -> Client<S> uses tasks {
-  Client { registry: self, key: tasks.Notify.new() }
+// One thread's way in to the registry, which costs next to nothing to make. A restart takes all of
+// a client's handles to be one job's, so tasks should share a client only if they share a job.
+pub type Client<S: Starter> { registry: read Registry<S>, key: tasks.Notify, lane: LaneId }
+
+// Returns a new client. Any number will do for `thread`, but lookups are fastest if each thread
+// always passes its own, counting from 0.
+pub fn Registry.client(self, thread: Int = 0) -> Client<S> uses tasks {
+  Client { registry: self, key: tasks.Notify.new(), lane: thread.floor_mod(lane_count) }
 }
 
 // A borrowed service, which won't stop until the handle is dropped. A handle borrows its client,
 // so it can't outlast the registry.
 pub type Handle<S: Starter> {
   client: read Client<S>,
-  value: Frozen<S.Service>,
+  grant: Frozen<Grant<Frozen<S.Service>>>,
   reservation: Reservation,
 }
 
-pub fn Handle.service(self) -> read S.Service { @value.value }
+pub fn Handle.service(self) -> read S.Service { @grant.service.value }
+
+// Counts from 0, and goes up with each restart and each start that was canceled.
+pub fn Handle.generation(self) -> Int { @grant.generation }
 
 // Returns a handle to a service. If nobody has started it yet, this call does.
-pub fn Client.get(self, id: Int) -> Handle<S> fails Error uses Hub, HubCleanup, tasks {
+pub fn Client.get(self, id: Int) -> Handle<S> fails Error
+    uses Hub, HubCleanup, Lanes, LaneCleanup, tasks {
   service = @registry.checked(id)
-  reservation = @registry.reserve(:client(@key), service)
-  Handle { client: self, value: @registry.outcome(service, reservation), reservation }
+  (grant, ticket) = Lanes<Frozen<S.Service>>.try_hold(@lane, @registry.key, @key, service)
+    else return @get_from_hub(service)
+
+  Handle {
+    client: self,
+    grant,
+    reservation: Reservation { key: @registry.key, lane: @lane, ticket },
+  }
 }
+
+fn Client.get_from_hub(self, id: Id) -> Handle<S> fails Error {
+  hint.no_inline()
+  reservation = @registry.reserve(:client(@key), id, () => @held_in_lane())
+  (granted, turn_count) = @registry.outcome(id, reservation)
+
+  // This gives the lane a reference count of its own, which other lanes don't compete for.
+  grant = Frozen.of(granted)
+  if turn_count is some(count) { Lanes<Frozen<S.Service>>.offer(@lane, id, grant, count) }
+  Handle { client: self, grant, reservation }
+}
+
+fn Client.held_in_lane(self) -> List<Id> { Lanes<Frozen<S.Service>>.held_by(@lane, @key) }
 
 // What a starter asks for other services through. Several of its tasks may ask at once.
 pub type Needs<S: Starter> { registry: read Registry<S>, asker: Id }
 
 // Returns a service, as `Client.get` does, and records that the one being started depends on it.
 // The new service may keep the result, since it will be stopped first.
-pub fn Needs.get(self, id: Int) -> Frozen<S.Service> fails Error uses Hub, HubCleanup, tasks {
+pub fn Needs.get(self, id: Int) -> Frozen<S.Service> fails Error
+    uses Hub, HubCleanup, LaneCleanup, tasks {
   service = @registry.checked(id)
-  reservation = @registry.reserve(:starter(@asker), service)
-  @registry.outcome(service, reservation)
+  reservation = @registry.reserve(:starter(@asker), service, () => [])
+  @registry.outcome(service, reservation).0.service
 }
 
 // Keeps a service's generation from being stopped. A request has one before it waits, so that a
 // waiter that's slow to wake still gets the outcome that the others did.
-unique type Reservation { key: tasks.Notify, ticket: Ticket }
-  cleanup HubCleanup.release(key, ticket)
+unique type Reservation { key: tasks.Notify, lane: LaneId?, ticket: Ticket }
+  cleanup release(key, lane, ticket)
+
+fn release(key: tasks.Notify, lane: LaneId?, ticket: Ticket) {
+  if lane is some(number) {
+    LaneCleanup.release(number, key, ticket)
+  } else {
+    HubCleanup.release(key, ticket)
+  }
+}
 
 // If a panic or a limit stops a starter, this tells its waiters.
 unique type Attempt { key: tasks.Notify, id: Id, generation: Int }
@@ -51,20 +87,22 @@ fn Registry.checked(self, id: Int) -> Id fails Error {
   if 0 <= id < @count { id } else { fail :unknown(id) }
 }
 
-fn Registry.reserve(self, holder: Holder, id: Id) -> Reservation fails Error {
+fn Registry.reserve(self, holder: Holder, id: Id, held_in_lane: fn() -> List<Id>) -> Reservation
+    fails Error {
+  // What the holder has in its lane only matters if the service is closing, which is rare.
+  var admitted = Hub<Frozen<S.Service>>.admit(holder, id, [])
   loop {
-    if Hub<Frozen<S.Service>>.admit(holder, id) is some(ticket) {
-      return Reservation { key: @key, ticket }
-    }
-
-    wait_for(@key)
+    if admitted is some(ticket) { return Reservation { key: @key, lane: none, ticket } }
+    admitted = Hub<Frozen<S.Service>>.admit(holder, id, held_in_lane())
+    if admitted is none { wait_for(@key) }
   }
 }
 
-fn Registry.outcome(self, id: Id, reservation: Reservation) -> Frozen<S.Service> fails Error {
+fn Registry.outcome(self, id: Id, reservation: Reservation) -> (Grant<Frozen<S.Service>>, Int?)
+    fails Error {
   loop {
     match Hub<Frozen<S.Service>>.poll(reservation.ticket, may_build: not tasks.is_canceled()) {
-      :running(value) => return value
+      :running(grant, turn_count) => return (grant, turn_count)
       :failed(error) => fail error
       :build(generation) => @build(Attempt { key: @key, id, generation })
       :wait(wake) => wait_for(wake)

@@ -8,14 +8,14 @@ part of registry
 // It first waits for their handles to be dropped, and new requests for them wait for it. If it's
 // canceled then, nothing has been stopped. If any of them fails to start, it still tries the rest,
 // and then fails with the first error.
-pub fn Client.restart(self, id: Int) fails Error uses Hub, HubCleanup, tasks {
+pub fn Client.restart(self, id: Int) fails Error uses Hub, HubCleanup, Lanes, LaneCleanup, tasks {
   service = @registry.checked(id)
   if tasks.is_canceled() { fail :canceled }
   stopped = @stop(:with_dependents(service))
 
   var first_error: Error? = none
   for each in if stopped.is_empty() { [service].list() } else { stopped } {
-    _ = @get(each) catch error {
+    _handle = @get(each) catch error {
       if error is :canceled { fail error }
       if first_error is none { first_error = error }
       continue
@@ -27,7 +27,9 @@ pub fn Client.restart(self, id: Int) fails Error uses Hub, HubCleanup, tasks {
 
 // Waits as `restart` does, and then stops every service for good. `run` calls this as it ends, so
 // it's only needed to shut down while other threads are still making requests.
-pub fn Client.shut_down(self) fails Error uses Hub, HubCleanup, tasks { _ = @stop(:everything) }
+pub fn Client.shut_down(self) fails Error uses Hub, HubCleanup, Lanes, LaneCleanup, tasks {
+  _ = @stop(:everything)
+}
 
 // Lets requests in again, however a turn ends. Whatever it didn't get to stop is still running,
 // and so is all that those services need.
@@ -37,8 +39,7 @@ unique type TurnGuard { key: tasks.Notify, turn_key: tasks.Notify }
 // Returns the services whose generations it ended, in start order.
 fn Client.stop(self, scope: Scope) -> List<Id> fails Error {
   guard = TurnGuard { key: @registry.key, turn_key: tasks.Notify.new() }
-  while not Hub<Frozen<S.Service>>.begin_turn(guard.turn_key, scope) { @wait_for_news() }
-
+  @begin_turn(guard.turn_key, scope)
   stopped = @drain()
   while Hub<Frozen<S.Service>>.next_to_stop() is some((id, value)) {
     as_cleanup(() => @registry.starter.stop(id, value.value))
@@ -47,7 +48,28 @@ fn Client.stop(self, scope: Scope) -> List<Id> fails Error {
   stopped
 }
 
+fn Client.begin_turn(self, turn_key: tasks.Notify, scope: Scope) fails Error {
+  loop {
+    if Hub<Frozen<S.Service>>.begin_turn(turn_key, scope) is some((ids, turn_count)) {
+      closing = Frozen.of(ids)
+      for lane in 0..lane_count { Lanes<Frozen<S.Service>>.recall(lane, closing, turn_count) }
+
+      // A client that's waiting may now be one that this turn waits for. It can't tell for sure
+      // until its lane has stopped giving out the closing services, so this comes last.
+      @registry.key.wake_all()
+      return
+    }
+
+    @wait_for_news()
+  }
+}
+
 fn Client.drain(self) -> List<Id> fails Error {
+  // A lane that has drained stays so, since new holds on a closing service are all in the hub.
+  for lane in 0..lane_count {
+    while Lanes<Frozen<S.Service>>.has_recalled(lane) { @wait_for_news() }
+  }
+
   loop {
     if Hub<Frozen<S.Service>>.commit() is some(stopped) { return stopped }
     @wait_for_news()
@@ -56,6 +78,9 @@ fn Client.drain(self) -> List<Id> fails Error {
 
 // Waits for the turn that's under way, whoever's it is, unless that is waiting for this client.
 fn Client.wait_for_news(self) fails Error {
-  if Hub<Frozen<S.Service>>.blocked_by(:client(@key)) is some(id) { fail :holding(id) }
+  if Hub<Frozen<S.Service>>.blocked_by(:client(@key), @held_in_lane()) is some(id) {
+    fail :holding(id)
+  }
+
   wait_for(@registry.key)
 }

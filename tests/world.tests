@@ -125,8 +125,8 @@ pub fn in_world<E>(scripts: [Script], body: fn(Registry<World>) fails E) fails E
 // Returns a request's outcome as a value, so that several can be compared.
 pub type Outcome = got(Instance) | refused(Error)
 
-pub fn ask(services: Registry<World>, id: Int) -> Outcome {
-  client = services.client()
+pub fn ask(services: Registry<World>, id: Int, thread: Int = 0) -> Outcome {
+  client = services.client(thread)
   handle = client.get(id) catch error { return :refused(error) }
   :got(handle.service())
 }

@@ -1,0 +1,56 @@
+import cores
+import registry
+import tasks
+import ./world { Instance, Lives, Script, Witness, World, ask, in_world, needing, use }
+
+with Witness = Lives.new(), registry.Services = registry.new<Instance>(2)
+
+test "every thread sees the new generation after a restart" (thread: Int) {
+  in_world([needing([1]), Script {}], services => {
+    client = services.client(thread)
+    for generation in 0..3 {
+      for _ in 0..2 { expect client.get(0).generation() == generation }
+      services.client().restart(1)
+    }
+  })
+}
+
+test "a restart waits for a handle from a repeat lookup, and lets its client finish" {
+  thread = each(0, 5, 63)
+  in_world([needing([1]), Script {}], services => {
+    _ = ask(services, 0, thread)
+    _ = tasks.all(
+      () => {
+        _ = tasks.sleep(1s)
+        services.client().restart(1)
+      },
+      () => {
+        client = services.client(thread)
+        held = client.get(0)
+        use(held, () => { _ = tasks.sleep(1m) })
+
+        // The second of these would find the old generation in the lane, if the first had left it.
+        for _ in 0..2 { expect client.get(1).generation() == 0 }
+      },
+    )
+
+    expect ask(services, 1, thread) == :got(Instance { id: 1, serial: 2 })
+  })
+}
+
+test "a lookup that races with a restart never leaves a stopped service behind" {
+  in_world([Script { takes: 0ms }], services => {
+    _ = ask(services, 0)
+    simulate(only: [], () => {
+      _ = cores.map([0, 1, 2], thread => {
+        client = services.client(thread)
+        if thread == 0 { return client.restart(0) }
+        for _ in 0..2 {
+          use(client.get(0), () => {})
+        }
+      })
+    })
+
+    for thread in 0..3 { expect services.client(thread).get(0).generation() == 1 }
+  })
+}
