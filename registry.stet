@@ -3,7 +3,7 @@
 
 pub module
 
-part requests, stopping
+part requests, caching, stopping
 
 import tasks
 import ./errors

@@ -32,14 +32,27 @@ fn sum_by_handles(services: Registry<Numbers>, thread: Int) -> Int {
   sum
 }
 
+// A job here is 1,000 lookups.
+fn sum_by_cache(services: Registry<Numbers>, thread: Int) -> Int {
+  client = services.client(thread)
+  var cache = client.cache(), sum = 0
+  for first in 0..lookup_count by 1000 {
+    for n in first..first + 1000 { sum += cache.get(n % service_count).service() }
+    cache.refresh()
+  }
+
+  sum
+}
+
 fn main() {
   with registry.Services = registry.new<Int>(service_count) {
     registry.run(Numbers {}, services => {
       for threads in [1, cores.count()] {
         time_lookups("get and drop a handle", threads, thread => sum_by_handles(services, thread))
+        time_lookups("look in a cache", threads, thread => sum_by_cache(services, thread))
       }
 
-      time_lookups("the same, all on one lane", cores.count(), _ => sum_by_handles(services, 0))
+      time_lookups("get and drop, all on one lane", cores.count(), _ => sum_by_handles(services, 0))
     })
   }
 }

@@ -54,3 +54,50 @@ test "a lookup that races with a restart never leaves a stopped service behind" 
     for thread in 0..3 { expect services.client(thread).get(0).generation() == 1 }
   })
 }
+
+test "a cache starts what it's asked for, and passes errors on" {
+  in_world([Script { ending: :breaks }, Script {}], services => {
+    client = services.client()
+    var cache = client.cache()
+    for _ in 0..2 {
+      expect cache.get(1).service() == Instance { id: 1, serial: 0 }
+      expect cache.get(0) fails :failed(0, "attempt 1")
+      expect cache.get(2) fails :unknown(2)
+      expect cache.get(-1) fails :unknown(-1)
+    }
+  })
+}
+
+test "a cache holds a restart up until it's refreshed" {
+  is_repeat_lookup = each(false, true)
+  in_world([Script {}], services => {
+    if is_repeat_lookup { _ = ask(services, 0) }
+    _ = tasks.all(
+      () => {
+        _ = tasks.sleep(1s)
+        services.client().restart(0)
+      },
+      () => {
+        client = services.client()
+        var cache = client.cache()
+        use(cache.get(0), () => { _ = tasks.sleep(1m) })
+        expect cache.get(0).generation() == 0
+        cache.refresh()
+        expect cache.get(0).generation() == 1
+      },
+    )
+  })
+}
+
+test "a refresh keeps handles that nobody is waiting for, and a clear drops them" {
+  in_world([Script {}], services => {
+    _ = ask(services, 0)
+    client = services.client()
+    var cache = client.cache()
+    expect cache.get(0).generation() == 0
+    cache.refresh()
+    expect client.restart(0) fails :holding(0)
+    cache.clear()
+    expect client.restart(0) succeeds
+  })
+}
