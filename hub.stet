@@ -3,8 +3,9 @@
 
 import tasks
 import ./errors { Error }
-import ./graph { Graph, Id }
+import ./graph { Graph, Id, Node }
 import ./holds { Holder, Holds, Ticket }
+import ./plans { Step }
 import ./waits { Waits }
 
 // A running service. V is a pointer to it.
@@ -54,6 +55,11 @@ internal port Hub<V: Copy + Owned> {
   // that stops, in start order.
   commit() -> List<Id>?
   next_to_stop() -> (Id, V)?
+
+  node(key: tasks.Notify, id: Id) -> Node
+
+  // Returns the running services, in start order.
+  running(key: tasks.Notify) -> List<Step>
 }
 
 // What cleanups call, since they can't name a port that has a type parameter. Each operation is
@@ -122,7 +128,7 @@ pub HubState<V> is Hub<V> {
     if @turn is not none { return none }
     closing = match scope {
       :with_dependents(id) => @graph.with_dependents(id)
-      :everything => Set.of(List<Id>.filled_by(@values.size, id => id))
+      :everything => Set.of(@all_ids())
     }
 
     @holds.recall(closing)
@@ -155,6 +161,18 @@ pub HubState<V> is Hub<V> {
 
     none
   }
+
+  fn node(self, key: tasks.Notify, id: Id) -> Node {
+    check_key(@key, key)
+    @graph.nodes[id]
+  }
+
+  fn running(self, key: tasks.Notify) -> List<Step> {
+    check_key(@key, key)
+    @graph.in_start_order(@all_ids()).filter(id => @is_running(id)).map(id => {
+      Step { id, needs: @graph.nodes[id].needs.keys().filter(need => @is_running(need)).sorted() }
+    })
+  }
 }
 
 pub HubState<V> is HubCleanup {
@@ -180,6 +198,10 @@ pub HubState<V> is HubCleanup {
     announce(@key)
   }
 }
+
+fn HubState.all_ids(self) -> List<Id> { List.filled_by(@values.size, id => id) }
+
+fn HubState.is_running(self, id: Id) -> Bool { @graph.nodes[id].phase is :running }
 
 fn HubState.is_closing(self, id: Id) -> Bool { @turn is some(turn) and turn.closing.has(id) }
 

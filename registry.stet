@@ -3,7 +3,7 @@
 
 pub module
 
-part requests, caching, stopping
+part requests, caching, stopping, recording
 
 import tasks
 import ./errors
@@ -11,8 +11,13 @@ import ./graph { Id }
 import ./holds { Holder, Ticket }
 import ./hub { Ending, Grant, Hub, HubCleanup, HubState, Scope }
 import ./lanes { Lane, LaneCleanup, LaneId, Lanes, lane_count }
+import ./plans
 
 pub type Error = errors.Error
+pub type Phase = graph.Phase
+pub type Plan = plans.Plan
+pub type Step = plans.Step
+pub type BadPlan = plans.BadPlan
 
 // The one object that starts and stops all of a registry's services.
 pub trait Starter {
