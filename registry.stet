@@ -3,8 +3,9 @@
 
 pub module
 
-part requests, caching, stopping, recording
+part requests, caching, stopping, recording, warming
 
+import cores
 import tasks
 import ./errors
 import ./graph { Id }
@@ -12,6 +13,7 @@ import ./holds { Holder, Ticket }
 import ./hub { Ending, Grant, Hub, HubCleanup, HubState, Scope }
 import ./lanes { Lane, LaneCleanup, LaneId, Lanes, lane_count }
 import ./plans
+import ./schedule { Schedule }
 
 pub type Error = errors.Error
 pub type Phase = graph.Phase
@@ -25,7 +27,7 @@ pub trait Starter {
   type Service: Owned
 
   // Builds a service, and gets those that it depends on from `needs`. No lock is held meanwhile.
-  start(self, id: Int, needs: Needs<Self>) -> Self.Service fails Error
+  concurrent start(self, id: Int, needs: Needs<Self>) -> Self.Service fails Error
 
   // Is called once for each start that succeeded. The services that it needs are still running.
   stop(self, _id: Int, _service: Self.Service) {}

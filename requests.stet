@@ -52,6 +52,16 @@ fn Client.get_from_hub(self, id: Id) -> Handle<S> fails Error {
   Handle { client: self, grant, reservation }
 }
 
+// Returns the error if the service couldn't be had, and only fails if the caller is canceled.
+fn Client.try_start(self, id: Id) -> Error? fails Error {
+  _handle = @get(id) catch error {
+    if error is :canceled { fail error }
+    return error
+  }
+
+  none
+}
+
 fn Client.held_in_lane(self) -> List<Id> { Lanes<Frozen<S.Service>>.held_by(@lane, @key) }
 
 // What a starter asks for other services through. Several of its tasks may ask at once.

@@ -15,11 +15,8 @@ pub fn Client.restart(self, id: Int) fails Error uses Hub, HubCleanup, Lanes, La
 
   var first_error: Error? = none
   for each in if stopped.is_empty() { [service].list() } else { stopped } {
-    _handle = @get(each) catch error {
-      if error is :canceled { fail error }
-      if first_error is none { first_error = error }
-      continue
-    }
+    error = @try_start(each)
+    if first_error is none { first_error = error }
   }
 
   if first_error is some(error) { fail error }

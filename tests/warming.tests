@@ -1,0 +1,69 @@
+import registry { Plan }
+import sim
+import tasks
+import ./world { Instance, Lives, Script, Witness, ask, in_world, needing }
+
+with Witness = Lives.new(), registry.Services = registry.new<Instance>(5)
+
+fn slow(needs: [Int]) -> Script { Script { needs: copy needs, takes: 1s } }
+
+fn seconds_taken<E>(work: fn() fails E) -> Int fails E {
+  began = Clock.monotonic()
+  work()
+  (Clock.monotonic() - began).seconds()
+}
+
+test "a recorded run warms the next one up in the time of its longest chain" {
+  sim.set_max_delay(0ms)
+  scripts = [slow([1, 2, 3]), slow([4]), slow([4]), slow([]), slow([])]
+  var recording = ""
+  with registry.Services = registry.new<Instance>(5) {
+    in_world(scripts, services => {
+      expect seconds_taken(() => { _ = ask(services, 0) }) == 5
+      recording = services.record().to_text()
+    })
+  }
+
+  plan = Plan.parse(recording)
+  in_world(scripts, services => {
+    expect seconds_taken(() => { expect services.client().warm_up(plan).is_empty() }) == 3
+    expect seconds_taken(() => { _ = ask(services, 0) }) == 0
+  })
+
+  expect Witness.starts().size == 10
+}
+
+test "an empty plan starts nothing" {
+  in_world([], services => { expect services.client().warm_up(Plan.parse("")).is_empty() })
+}
+
+test "a stale plan reports what it couldn't start, and records the real edges" {
+  plan = Plan.parse("9:\n0: 9\n1: 0\n2: 1\n")
+  in_world([needing([1]), Script {}, Script { ending: :breaks }], services => {
+    expect services.client().warm_up(plan) == [(9, :unknown(9)), (2, :failed(2, "attempt 2"))]
+    expect services.record().to_text() == "1:\n0: 1\n"
+  })
+
+  expect Witness.stops() == [0, 1]
+}
+
+test "a warm-up shares its starts with requests that are made meanwhile" {
+  plan = Plan.parse("3:\n1: 3\n2: 3\n0: 1 2\n")
+  in_world([needing([1, 2]), needing([3]), needing([3]), Script {}], services => {
+    (errors, outcome) = simulate(only: [], () => {
+      tasks.all(() => services.client().warm_up(plan, tasks_per_core: 2), () => ask(services, 0))
+    })
+
+    expect errors.is_empty() and outcome is :got(_)
+  })
+
+  expect Witness.starts().sorted() == [0, 1, 2, 3]
+}
+
+test "a warm-up that runs out of time spoils no service" {
+  plan = Plan.parse("1:\n0: 1\n")
+  in_world([slow([1]), slow([])], services => {
+    expect tasks.limit_waits(1500ms, () => services.client().warm_up(plan)) fails :canceled
+    expect ask(services, 0) is :got(_)
+  })
+}
