@@ -1,0 +1,121 @@
+// Generated services, circles and all, under threads that do generated things at once. The witness
+// checks the rules at every start, use and stop, and the simulator reports any wait that never
+// ends.
+
+import cores
+import registry { Error, Plan, Registry }
+import tasks
+import ./world { Instance, Lives, Script, Witness, World, in_world, use }
+
+const count = 4
+
+with Witness = Lives.new(), registry.Services = registry.new<Instance>(count)
+
+type Id = Int where 0 <= it < count
+type Ids = List<Id> where it.size <= 2
+type Millis = Int where 0 <= it <= 30
+
+data Service {
+  needs: Ids,
+  takes: Millis,
+  patience: Millis?,
+  asks_at_once: Bool,
+  is_tolerant: Bool,
+  breaks: Bool,
+}
+
+type Action = get(Id) | get_cached(Id, Id) | restart(Id) | warm_up(Id) | shut_down
+
+// A job is one client, which holds these services while it acts.
+data Job { holds: Ids, action: Action, delay: Millis, patience: Millis? }
+
+type Jobs = List<Job> where it.size <= 4
+
+fn time_limit(patience: Millis?) -> Duration { patience.map(n => 1ms * n) else forever }
+
+fn Service.script(self) -> Script {
+  Script {
+    needs: @needs.map(id => Int(id)),
+    takes: 1ms * @takes,
+    patience: time_limit(@patience),
+    asks_at_once: @asks_at_once,
+    is_tolerant: @is_tolerant,
+    ending: if @breaks { :breaks } else { :succeeds },
+  }
+}
+
+// Which instance each generation of each service turned out to be.
+locked port Seen = Sightings { add }
+
+type Sightings { instances: Map<(Int, Int), Instance> = Map() }
+
+fn Sightings.add(edit self, id: Int, generation: Int, instance: Instance) {
+  expect instance.id == id and @instances.get_or_insert((id, generation), instance) == instance
+}
+
+fn check(id: Int, handle: registry.Handle<World>) {
+  Seen.add(id, handle.generation(), handle.service())
+  use(handle, () => { _ = tasks.sleep(3ms) })
+}
+
+fn Job.run(self, services: Registry<World>, thread: Int) {
+  client = services.client(thread)
+  var handles = List<registry.Handle<World>>()
+  for id in @holds {
+    handles.push(client.get(id))
+    _ = tasks.sleep(1ms * @delay)
+  }
+
+  match @action {
+    :get(id) => check(id, client.get(id))
+    :get_cached(first, second) => {
+      var cache = client.cache()
+      for id in [first, second, first] {
+        check(id, cache.get(id))
+        cache.refresh()
+      }
+    }
+    :restart(id) => client.restart(id)
+    :warm_up(id) => _ = client.warm_up(Plan.parse("{id}:\n{(id + 1) % count}:"), tasks_per_core: 2)
+    :shut_down => client.shut_down()
+  }
+
+  for at, handle in handles { check(@holds[at], handle) }
+}
+
+// Whether anything in the test's input could have caused this error.
+fn is_explained(error: Error, job: Job, all_jobs: [Job], scripts: [Script]) -> Bool {
+  match error {
+    :circle(ids) => ids.size >= 2
+      and ids.first() == ids.last()
+      and every at in 1..ids.size { scripts[ids[at - 1]].needs.has(ids[at]) }
+    :failed(id, _) => scripts[id].ending is :breaks or scripts[id].patience != forever
+    :holding(id) => job.holds.any(held => held == id) and job.action is :restart(_) | :shut_down
+    :shut_down => all_jobs.any(other => other.action is :shut_down)
+    :canceled => job.patience is not none
+    :unknown(_) | :crashed(_) => false
+  }
+}
+
+test "the rules hold whatever the threads do" (generated: [Service; count], threads: [Jobs; 3]) {
+  set_time_limit(120s)
+  scripts = generated.map(service => service.script())
+  all_jobs = threads.flat_map(jobs => jobs)
+  with Seen = Sightings {} {
+    in_world(scripts, services => simulate(only: [], () => {
+      _ = cores.map([0, 1, 2], thread => {
+        for job in threads[thread] {
+          _ = tasks.sleep(1ms * job.delay)
+
+          // Two of the threads share a lane.
+          tasks.limit_waits(
+            time_limit(job.patience),
+            () => job.run(services, thread % 2),
+          ) catch Error(error) {
+            expect is_explained(error, job, all_jobs, scripts)
+          }
+        }
+      })
+    }))
+  }
+}
