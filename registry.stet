@@ -5,7 +5,6 @@ pub module
 
 part requests, caching, stopping, recording, warming
 
-import cores
 import tasks
 import ./errors
 import ./graph { Id }
@@ -13,7 +12,7 @@ import ./holds { Holder, Ticket }
 import ./hub { Ending, Grant, Hub, HubCleanup, HubState, Scope }
 import ./lanes { Lane, LaneCleanup, LaneId, Lanes, lane_count }
 import ./plans
-import ./schedule { Schedule }
+import ./schedule { OpenSchedules, Schedule, Schedules }
 
 pub type Error = errors.Error
 pub type Phase = graph.Phase
@@ -36,16 +35,25 @@ pub trait Starter {
 // The port that holds a registry's state. Provide it with `new`, around the call of `run`.
 pub port Services {}
 
-pub type State<V: Copy + Owned> { pub hub: HubState<V>, pub lanes: List<Lane<V>> }
+pub type State<V: Copy + Owned> {
+  pub hub: HubState<V>,
+  pub lanes: List<Lane<V>>,
+  pub schedules: OpenSchedules,
+}
 
 pub State<V> is Services {
   with Hub, HubCleanup = edit @hub
   with Lanes, LaneCleanup = edit @lanes
+  with Schedules = edit @schedules
 }
 
 // Returns the state for the services 0 to `count - 1`, none of which has started.
 pub fn new<Service: Owned>(count: Size) -> State<Frozen<Service>> {
-  State { hub: HubState.new(count), lanes: List.filled_by(lane_count, _ => Lane.new()) }
+  State {
+    hub: HubState.new(count),
+    lanes: List.filled_by(lane_count, _ => Lane.new()),
+    schedules: OpenSchedules.new(),
+  }
 }
 
 // A registry that's open. Any thread may read it. A starter is never given it, so whatever a

@@ -1,6 +1,7 @@
 // The order in which a warm-up starts a plan's services. One is *ready* once all that it needed in
 // the recorded run have settled. Steps go by their positions in the plan.
 
+import tasks
 import ./plans { Plan }
 
 type Entry {
@@ -8,6 +9,7 @@ type Entry {
   dependents: List<Size> = [],
   // The length of the longest chain of dependents that's waiting for this step.
   height: Size = 0,
+  is_finished: Bool = false,
 }
 
 type Ready { height: Size, step: Size }
@@ -35,9 +37,11 @@ internal fn Schedule.new(plan: Plan) -> Schedule {
 }
 
 // Hands out a step that's ready, if there is one.
-internal fn Schedule.take_ready(edit self) -> Size? { @ready.pop(goes_first)?.step }
+fn Schedule.take_ready(edit self) -> Size? { @ready.pop(goes_first)?.step }
 
-internal fn Schedule.finish(edit self, step: Size) {
+// It's safe to repeat this, as a cleanup may.
+fn Schedule.finish(edit self, step: Size) {
+  if replace(edit @entries[step].is_finished, true) { return }
   @unfinished_count -= 1
   for dependent in replace(edit @entries[step].dependents, []) {
     edit entry = @entries[dependent]
@@ -48,9 +52,40 @@ internal fn Schedule.finish(edit self, step: Size) {
   }
 }
 
-internal fn Schedule.ready_count(self) -> Size { @ready.size }
-
-internal fn Schedule.is_done(self) -> Bool { @unfinished_count == 0 }
+fn Schedule.is_done(self) -> Bool { @unfinished_count == 0 }
 
 // The longest chain is likely to decide when the warm-up ends.
 fn goes_first(a: Ready, b: Ready) -> Bool { (-a.height, a.step) < (-b.height, b.step) }
+
+internal type Assignment = start(Size) | wait | done
+
+// The warm-ups that are under way. Each one's key is woken when it has steps ready, or is done.
+internal port Schedules {
+  open(key: tasks.Notify, take schedule: Schedule)
+  next(key: tasks.Notify) -> Assignment
+  finish(key: tasks.Notify, step: Size)
+  close(key: tasks.Notify)
+}
+
+internal locked type OpenSchedules { by_key: Map<tasks.Notify, Schedule> = Map() }
+
+internal fn OpenSchedules.new() -> OpenSchedules { OpenSchedules {} }
+
+pub OpenSchedules is Schedules {
+  fn open(edit self, key: tasks.Notify, take schedule: Schedule) { @by_key[key] = schedule }
+
+  fn next(edit self, key: tasks.Notify) -> Assignment {
+    edit schedule =
+      @by_key.get(key) else panic("a warm-up was used inside the `with` of another registry")
+    if schedule.take_ready() is some(step) { return :start(step) }
+    if schedule.is_done() { :done } else { :wait }
+  }
+
+  fn finish(edit self, key: tasks.Notify, step: Size) {
+    edit schedule = @by_key.get(key) else return
+    schedule.finish(step)
+    if not schedule.ready.is_empty() or schedule.is_done() { key.wake_all() }
+  }
+
+  fn close(edit self, key: tasks.Notify) { @by_key.swap_remove(key) }
+}

@@ -26,7 +26,7 @@ test "each step is handed out once, as soon as its needs have finished" (
     expect running.sorted() == ready.map(step => step.id)
 
     step = running.remove(Int(picks.get(finished.size) else 0) % running.size)
-    schedule.finish(step)
+    for _ in 0..2 { schedule.finish(step) }
     finished.add(step)
   }
 

@@ -76,7 +76,10 @@ fn Job.run(self, services: Registry<World>, thread: Int) {
       }
     }
     :restart(id) => client.restart(id)
-    :warm_up(id) => _ = client.warm_up(Plan.parse("{id}:\n{(id + 1) % count}:"), tasks_per_core: 2)
+    :warm_up(id) => {
+      plan = Plan.parse("{id}:\n{(id + 1) % count}:")
+      _ = client.warm_up(services.prepare(plan), max_tasks: 2)
+    }
     :shut_down => client.shut_down()
   }
 

@@ -1,11 +1,19 @@
-import registry { Plan }
+import cores
+import registry { Error, Plan, Registry }
 import sim
 import tasks
-import ./world { Instance, Lives, Script, Witness, ask, in_world, needing }
+import ./world { Instance, Lives, Script, Witness, World, ask, in_world, needing }
 
 with Witness = Lives.new(), registry.Services = registry.new<Instance>(5)
 
 fn slow(needs: [Int]) -> Script { Script { needs: copy needs, takes: 1s } }
+
+// Warms up on two threads.
+fn warm_up(services: Registry<World>, plan: Plan, max_tasks: Size = 16) -> List<(Int, Error)> {
+  warmup = services.prepare(plan)
+  errors = cores.map([0, 1], thread => services.client(thread).warm_up(warmup, max_tasks))
+  errors.flatten().sorted_by(((id, _)) => id)
+}
 
 fn seconds_taken<E>(work: fn() fails E) -> Int fails E {
   began = Clock.monotonic()
@@ -26,7 +34,7 @@ test "a recorded run warms the next one up in the time of its longest chain" {
 
   plan = Plan.parse(recording)
   in_world(scripts, services => {
-    expect seconds_taken(() => { expect services.client().warm_up(plan).is_empty() }) == 3
+    expect seconds_taken(() => { expect warm_up(services, plan).is_empty() }) == 3
     expect seconds_taken(() => { _ = ask(services, 0) }) == 0
   })
 
@@ -34,13 +42,13 @@ test "a recorded run warms the next one up in the time of its longest chain" {
 }
 
 test "an empty plan starts nothing" {
-  in_world([], services => { expect services.client().warm_up(Plan.parse("")).is_empty() })
+  in_world([], services => { expect warm_up(services, Plan.parse("")).is_empty() })
 }
 
 test "a stale plan reports what it couldn't start, and records the real edges" {
   plan = Plan.parse("9:\n0: 9\n1: 0\n2: 1\n")
   in_world([needing([1]), Script {}, Script { ending: :breaks }], services => {
-    expect services.client().warm_up(plan) == [(9, :unknown(9)), (2, :failed(2, "attempt 2"))]
+    expect warm_up(services, plan) == [(2, :failed(2, "attempt 2")), (9, :unknown(9))]
     expect services.record().to_text() == "1:\n0: 1\n"
   })
 
@@ -51,7 +59,7 @@ test "a warm-up shares its starts with requests that are made meanwhile" {
   plan = Plan.parse("3:\n1: 3\n2: 3\n0: 1 2\n")
   in_world([needing([1, 2]), needing([3]), needing([3]), Script {}], services => {
     (errors, outcome) = simulate(only: [], () => {
-      tasks.all(() => services.client().warm_up(plan, tasks_per_core: 2), () => ask(services, 0))
+      tasks.all(() => warm_up(services, plan, max_tasks: 2), () => ask(services, 0))
     })
 
     expect errors.is_empty() and outcome is :got(_)
@@ -63,7 +71,25 @@ test "a warm-up shares its starts with requests that are made meanwhile" {
 test "a warm-up that runs out of time spoils no service" {
   plan = Plan.parse("1:\n0: 1\n")
   in_world([slow([1]), slow([])], services => {
-    expect tasks.limit_waits(1500ms, () => services.client().warm_up(plan)) fails :canceled
+    expect tasks.limit_waits(1500ms, () => warm_up(services, plan)) fails :canceled
     expect ask(services, 0) is :got(_)
+  })
+}
+
+test "a helper that gives up doesn't leave the others waiting" {
+  plan = Plan.parse("1:\n0: 1\n")
+  in_world([slow([1]), slow([])], services => {
+    warmup = services.prepare(plan)
+    _ = tasks.all(
+      () => {
+        expect tasks.limit_waits(500ms, () => services.client().warm_up(warmup)) fails :canceled
+      },
+      () => {
+        _ = tasks.sleep(100ms)
+        expect services.client().warm_up(warmup).is_empty()
+      },
+    )
+
+    expect services.record().to_text() == "1:\n0: 1\n"
   })
 }
