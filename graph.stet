@@ -20,11 +20,48 @@ internal data Node {
 }
 
 internal type Graph { internal readonly nodes: List<Node>, settled_count: Int = 0 }
+  // Whatever a service needs has settled, and stays so for as long as it's needed.
+  claim every id, node in @nodes {
+    every need in node.needs {
+      need < @nodes.size and @nodes[need].phase.is_settled() and @nodes[need].needed_by.has(id)
+    }
+  }
+
+  // A service settles after all that it needs, so there are no circles of needs.
+  claim every node in @nodes {
+    if node.phase.is_settled() { node.settled_at < @settled_count }
+  }
+  claim every node in @nodes {
+    every need in node.needs {
+      if node.phase.is_settled() and need < @nodes.size {
+        @nodes[need].settled_at < node.settled_at
+      }
+    }
+  }
+
+  claim every method {
+    @nodes.size == old @nodes.size
+      and every id, node in @nodes { may_follow((old @nodes)[id], node) }
+  }
+
+// Within a generation, a service that has begun is never idle again, and its outcome never changes.
+spec fn may_follow(before: Node, after: Node) -> Bool {
+  after.generation > before.generation
+    or (after.generation == before.generation and match before.phase {
+      :idle => true
+      :starting => after.phase is not :idle
+      :running | :failed(_) => after.phase == before.phase
+    })
+}
 
 internal fn Graph.new(count: Size) -> Graph { Graph { nodes: List.filled(count, Node {}) } }
 
 // Returns true if the caller is the one that has to build this generation.
 internal fn Graph.try_begin(edit self, id: Id) -> Bool {
+  require id < @nodes.size
+  claim result == ((old @nodes)[id].phase is :idle)
+  claim @nodes[id].phase is not :idle and @nodes[id].generation == (old @nodes)[id].generation
+
   if @nodes[id].phase is not :idle { return false }
   @nodes[id].phase = :starting
   true
@@ -34,6 +71,7 @@ internal fn Graph.try_begin(edit self, id: Id) -> Bool {
 internal fn Graph.add_need(edit self, asker: Id, id: Id) {
   require asker < @nodes.size, id < @nodes.size
   require @nodes[asker].phase is :starting, @nodes[id].phase.is_settled()
+  claim @nodes[asker].needs.has(id)
 
   @nodes[asker].needs.add(id)
   @nodes[id].needed_by.add(asker)
@@ -50,6 +88,7 @@ internal fn Graph.settle(edit self, id: Id, take outcome: Phase) {
 // Makes a service idle again, so that its next start belongs to a new generation.
 internal fn Graph.end_generation(edit self, id: Id) {
   require id < @nodes.size, @nodes[id].needed_by.is_empty()
+  claim @nodes[id].phase is :idle and @nodes[id].generation == (old @nodes)[id].generation + 1
 
   ended = replace(edit @nodes[id], Node { generation: @nodes[id].generation + 1 })
   for need in ended.needs { @nodes[need].needed_by.swap_remove(id) }

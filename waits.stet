@@ -11,7 +11,10 @@ internal fn Waits.new() -> Waits { Waits {} }
 
 // Records that `asker` waits for `target`, unless that would close a circle.
 internal fn Waits.add(edit self, asker: Id, target: Id) fails Error {
-  if @path(target, asker) is some(path) { fail :circle([asker].list() + path) }
+  claim fails == any route: List<Id> { (old self).is_route(route, target, asker) }
+  claim if succeeds { @has_edge(asker, target) } else { identical(self, old self) }
+
+  if @path(target, asker) is some(path) { fail :circle(([asker].list() + path).map(Int)) }
   @targets.get_or_insert(asker, []).push(target)
 }
 
@@ -22,32 +25,97 @@ internal fn Waits.remove(edit self, asker: Id, target: Id) {
 }
 
 // Returns a shortest chain of waits that leads from `from` to `to`, including both.
-fn Waits.path(self, from: Id, to: Id) -> List<Int>? {
+fn Waits.path(self, from: Id, to: Id) -> List<Id>? {
+  claim if result is some(path) { @is_route(path, from, to) }
+  claim if result is none {
+    every route: List<Id> { not @is_route(route, from, to) }
+  }
+
   // Most requests are for a service that isn't waiting for any other.
   if from != to and not @targets.has(from) { return none }
 
   // These are the services that have been reached, and the position of the one before each.
   var reached = Set.of([from]), came_from: List<Size> = [0], done = 0
   while done < reached.size {
+    invariant 0 <= done <= reached.size and @is_tree(reached.keys(), came_from, from)
+    invariant every at in 0..done {
+      reached.key_at(at) != to and @stays_in(reached, reached.key_at(at))
+    }
+
     id = reached.key_at(done)
-    if id == to { return trace_back(reached, came_from, done) }
-    for target in @targets.get(id) else [] {
+    if id == to { return @trace_back(reached, came_from, done) }
+    targets = @targets.get(id) else []
+    for index, target in targets {
+      invariant done < reached.size
+        and reached.key_at(done) == id
+        and @is_tree(reached.keys(), came_from, from)
+      invariant every at in 0..done {
+        reached.key_at(at) != to and @stays_in(reached, reached.key_at(at))
+      }
+
+      invariant every earlier in targets[..index] { reached.has(earlier) }
+
       if reached.add(target) { came_from.push(done) }
     }
 
     done += 1
   }
 
+  prove every route: List<Id> { not @is_route(route, from, to) } by {
+    if @is_route(route, from, to) { route_stays_in(self, reached, route, route.size - 1) }
+  }
+
   none
 }
 
-fn trace_back(reached: Set<Id>, came_from: [Size], end: Size) -> List<Int> {
-  var at = end, path: List<Int> = [reached.key_at(end)]
+fn Waits.trace_back(self, reached: Set<Id>, came_from: [Size], end: Size) -> List<Id> {
+  proved require end < reached.size and @is_tree(reached.keys(), came_from, reached.key_at(0))
+  claim @is_route(result, reached.key_at(0), reached.key_at(end))
+
+  var at = end, path: List<Id> = [reached.key_at(end)]
   while at > 0 {
+    invariant at < reached.size and path.size > 0
+    invariant path[0] == reached.key_at(end) and path[path.size - 1] == reached.key_at(at)
+    invariant every n in 1..path.size { @has_edge(path[n], path[n - 1]) }
+
     at = came_from[at]
     path.push(reached.key_at(at))
   }
 
   path.reverse()
   path
+}
+
+spec fn Waits.has_edge(self, asker: Id, target: Id) -> Bool {
+  @targets.get(asker) is some(targets) and targets.has(target)
+}
+
+spec fn Waits.is_route(self, route: [Id], from: Id, to: Id) -> Bool {
+  route.size > 0
+    and route[0] == from
+    and route[route.size - 1] == to
+    and every at in 1..route.size { @has_edge(route[at - 1], route[at]) }
+}
+
+// Each of `ids` after the root was reached from an earlier one.
+spec fn Waits.is_tree(self, ids: [Id], came_from: [Size], root: Id) -> Bool {
+  ids.size == came_from.size and ids.size > 0 and ids[0] == root and every at in 1..ids.size {
+    came_from[at] < at and @has_edge(ids[came_from[at]], ids[at])
+  }
+}
+
+spec fn Waits.stays_in(self, ids: Set<Id>, asker: Id) -> Bool {
+  every target: Id {
+    if @has_edge(asker, target) { ids.has(target) }
+  }
+}
+
+// A route can't leave a set that no edge leaves.
+proof fn route_stays_in(waits: Waits, ids: Set<Id>, route: [Id], at: Int) {
+  require 0 <= at < route.size, ids.has(route[0])
+  require waits.is_route(route, route[0], route[route.size - 1])
+  require every id in ids { waits.stays_in(ids, id) }
+  claim ids.has(route[at])
+
+  if at > 0 { route_stays_in(waits, ids, route, at - 1) }
 }
