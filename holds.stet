@@ -14,20 +14,32 @@ internal data Ticket { slot: Size, serial: Int }
 type Slot { serial: Int, hold: Hold? = none, is_recalled: Bool = false }
 
 internal type Holds { slots: List<Slot> = [], vacant: List<Size> = [], recalled_count: Size = 0 }
+  claim @recalled_count == @slots.count(slot => slot.is_recalled)
+  claim every at in @vacant {
+    at < @slots.size and @slots[at].hold is none and not @slots[at].is_recalled
+  }
+  claim every i in 0..@vacant.size {
+    every j in 0..i { @vacant[i] != @vacant[j] }
+  }
 
 internal fn Holds.new() -> Holds { Holds {} }
 
 internal fn Holds.add(edit self, holder: Holder, service: Id, is_recalled: Bool = false) -> Ticket {
-  slot = @vacant.pop() else @add_slot()
+  claim @get(result) == Hold { holder, service } and @slots[result.slot].is_recalled == is_recalled
+  claim every at, slot in old @slots {
+    if slot.hold is not none { @slots[at] == slot }
+  }
+
+  if @vacant.is_empty() {
+    @vacant.push(@slots.size)
+    @slots.push(Slot { serial: 0 })
+  }
+
+  slot = @vacant.pop() else panic("a slot is vacant")
   @slots[slot].hold = Hold { holder, service }
   @slots[slot].is_recalled = is_recalled
   @recalled_count += Int(is_recalled)
   Ticket { slot, serial: @slots[slot].serial }
-}
-
-fn Holds.add_slot(edit self) -> Size {
-  @slots.push(Slot { serial: 0 })
-  @slots.size - 1
 }
 
 // Returns none if the ticket has been spent.
@@ -38,6 +50,12 @@ internal fn Holds.get(self, ticket: Ticket) -> Hold? {
 
 // Returns the hold, or does nothing and returns none if the ticket has been spent.
 internal fn Holds.remove(edit self, ticket: Ticket) -> Hold? {
+  require ticket.slot < @slots.size
+  claim result == (old self).get(ticket) and @get(ticket) is none
+  claim every at, slot in old @slots {
+    if at != ticket.slot or result is none { @slots[at] == slot }
+  }
+
   hold = try @get(ticket)
   @recalled_count -= Int(@slots[ticket.slot].is_recalled)
   @slots[ticket.slot] = Slot { serial: ticket.serial + 1 }
@@ -47,6 +65,12 @@ internal fn Holds.remove(edit self, ticket: Ticket) -> Hold? {
 
 // Recalls the holds on these services, and no others.
 internal fn Holds.recall(edit self, services: Set<Id>) {
+  claim @slots.size == old @slots.size
+  claim every at, slot in @slots {
+    slot.hold == (old @slots)[at].hold
+      and slot.is_recalled == (slot.hold is some(hold) and services.has(hold.service))
+  }
+
   for edit slot in @slots {
     slot.is_recalled = slot.hold is some(hold) and services.has(hold.service)
   }
@@ -54,7 +78,11 @@ internal fn Holds.recall(edit self, services: Set<Id>) {
   @recalled_count = @slots.count(slot => slot.is_recalled)
 }
 
-internal fn Holds.has_recalled(self) -> Bool { @recalled_count > 0 }
+internal fn Holds.has_recalled(self) -> Bool {
+  claim result == @slots.any(slot => slot.is_recalled)
+
+  @recalled_count > 0
+}
 
 internal fn Holds.held_by(self, holder: Holder) -> List<Id> {
   @slots.filter_map(slot => if slot.hold is some(hold) and hold.holder == holder {
