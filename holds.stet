@@ -3,7 +3,7 @@
 import tasks
 import ./graph { Id }
 
-internal type Holder = client(tasks.Notify) | starter(Id)
+internal type Holder = client(tasks.Notify) | starter(Id) | warmup
 
 internal data Hold { holder: Holder, service: Id }
 

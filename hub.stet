@@ -210,11 +210,12 @@ fn HubState.closing_held_by(self, holder: Holder, held_in_lane: [Id]) -> Id? {
 }
 
 // Whether a request for a closing service gets the old generation. A turn mustn't hold up those
-// that it may be waiting for, which are starters and the clients that hold a closing service.
-// Everyone else waits, so that it drains. After the commit it only waits for `Starter.stop`.
+// that it may be waiting for: the clients that hold a closing service, and the starters and
+// warm-ups that such a client may wait for. Other clients wait, so that the turn drains. After the
+// commit it only waits for `Starter.stop`.
 fn HubState.lets_through(self, holder: Holder, held_in_lane: [Id]) -> Bool {
   @turn?.to_stop is none
-    and (holder is :starter(_) or @closing_held_by(holder, held_in_lane) is not none)
+    and (holder is not :client(_) or @closing_held_by(holder, held_in_lane) is not none)
 }
 
 fn HubState.add_need(edit self, asker: Id, id: Id) {

@@ -24,7 +24,7 @@ pub type Handle<S: Starter> {
 
 pub fn Handle.service(self) -> read S.Service { @grant.service.value }
 
-// Counts from 0, and goes up with each restart and each start that was canceled.
+// Counts from 0, and goes up whenever a restart or a canceled start ends a generation.
 pub fn Handle.generation(self) -> Int { @grant.generation }
 
 // Returns a handle to a service. If nobody has started it yet, this call does.
@@ -50,16 +50,6 @@ fn Client.get_from_hub(self, id: Id) -> Handle<S> fails Error {
   grant = Frozen.of(granted)
   if turn_count is some(count) { Lanes<Frozen<S.Service>>.offer(@lane, id, grant, count) }
   Handle { client: self, grant, reservation }
-}
-
-// Returns the error if the service couldn't be had, and only fails if the caller is canceled.
-fn Client.try_start(self, id: Id) -> Error? fails Error {
-  _handle = @get(id) catch error {
-    if error is :canceled { fail error }
-    return error
-  }
-
-  none
 }
 
 fn Client.held_in_lane(self) -> List<Id> { Lanes<Frozen<S.Service>>.held_by(@lane, @key) }
@@ -118,6 +108,20 @@ fn Registry.outcome(self, id: Id, reservation: Reservation) -> (Grant<Frozen<S.S
       :wait(wake) => wait_for(wake)
     }
   }
+}
+
+// Returns the error if a service couldn't be had, and only fails if the caller is canceled.
+fn Registry.try_start(self, holder: Holder, id: Id, held_in_lane: fn() -> List<Id>) -> Error?
+    fails Error {
+  {
+    reservation = @reserve(holder, @checked(id), held_in_lane)
+    _ = @outcome(id, reservation)
+  } catch error {
+    if error is :canceled { fail error }
+    return error
+  }
+
+  none
 }
 
 fn Registry.build(self, take attempt: Attempt) {

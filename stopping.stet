@@ -15,7 +15,7 @@ pub fn Client.restart(self, id: Int) fails Error uses Hub, HubCleanup, Lanes, La
 
   var first_error: Error? = none
   for each in if stopped.is_empty() { [service].list() } else { stopped } {
-    error = @try_start(each)
+    error = @registry.try_start(:client(@key), each, () => @held_in_lane())
     if first_error is none { first_error = error }
   }
 

@@ -3,13 +3,17 @@
 part of registry
 
 // One pass through a plan, which any number of threads may share.
-pub unique type Warmup { plan: read Plan, key: tasks.Notify } cleanup Schedules.close(key)
+pub unique type Warmup<S: Starter> {
+  registry: read Registry<S>,
+  plan: read Plan,
+  key: tasks.Notify,
+} cleanup Schedules.close(key)
 
-// Prepares a warm-up. Nothing starts until a client calls `warm_up` with it.
-pub fn Registry.prepare(self, plan: Plan) -> Warmup uses Schedules, tasks {
+// Prepares a warm-up. Nothing starts until it's run.
+pub fn Registry.prepare(self, plan: Plan) -> Warmup<S> uses Schedules, tasks {
   key = tasks.Notify.new()
   Schedules.open(key, Schedule.new(plan))
-  Warmup { plan, key }
+  Warmup { registry: self, plan, key }
 }
 
 // Starts a plan's services, each as soon as those that it needed last time have settled, and
@@ -19,29 +23,29 @@ pub fn Registry.prepare(self, plan: Plan) -> Warmup uses Schedules, tasks {
 // A plan is only a hint, and starters still ask for what they need. So a stale one is safe, and
 // other threads may make requests meanwhile. Returns the services that this call tried and couldn't
 // get, in the order of their numbers, and only fails if it's canceled.
-pub fn Client.warm_up(self, warmup: Warmup, max_tasks: Size = 16) -> List<(Int, Error)> fails Error
-    uses Hub, HubCleanup, Lanes, LaneCleanup, Schedules, tasks {
+pub fn Warmup.run(self, max_tasks: Size = 16) -> List<(Int, Error)> fails Error
+    uses Hub, HubCleanup, LaneCleanup, Schedules, tasks {
   require max_tasks >= 1
 
-  task_count = min(max_tasks, warmup.plan.steps.size)
-  tasks.map_index(task_count, _ => @work_through(warmup)).flatten().sorted_by(((id, _)) => id)
+  task_count = min(max_tasks, @plan.steps.size)
+  tasks.map_index(task_count, _ => @work_through()).flatten().sorted_by(((id, _)) => id)
 }
 
 // Counts a step as finished however its task ends, so that the other threads don't wait for it.
 unique type StepGuard { key: tasks.Notify, step: Size } cleanup Schedules.finish(key, step)
 
-fn Client.work_through(self, warmup: Warmup) -> List<(Int, Error)> fails Error {
+fn Warmup.work_through(self) -> List<(Int, Error)> fails Error {
   var errors = List<(Int, Error)>()
   loop {
     // A canceled task would only use up steps that another thread could start.
     if tasks.is_canceled() { fail :canceled }
-    match Schedules.next(warmup.key) {
+    match Schedules.next(@key) {
       :start(step) => {
-        _guard = StepGuard { key: warmup.key, step }
-        id = warmup.plan.steps[step].id
-        if @try_start(id) is some(error) { errors.push((id, error)) }
+        _guard = StepGuard { key: @key, step }
+        id = @plan.steps[step].id
+        if @registry.try_start(:warmup, id, () => []) is some(error) { errors.push((id, error)) }
       }
-      :wait => wait_for(warmup.key)
+      :wait => wait_for(@key)
       :done => return errors
     }
   }

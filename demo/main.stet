@@ -67,10 +67,8 @@ fn next_run(plan: Plan) {
   with registry.Services = registry.new<Text>(Part.all.size) {
     registry.run(Shop {}, services => {
       warmup = services.prepare(plan)
-      cores.each(cores.count(), thread => {
-        for (id, error) in services.client(thread).warm_up(warmup) {
-          Log.line("service {id}: {error}")
-        }
+      cores.each(cores.count(), _ => {
+        for (id, error) in warmup.run() { Log.line("service {id}: {error}") }
       })
 
       Console.print(

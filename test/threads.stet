@@ -82,8 +82,8 @@ fn warm_up_and_restart(count: Size) {
     registry.run(Tree {}, services => {
       client = services.client()
       warmup = services.prepare(plan)
-      cores.each(4, thread => {
-        if not services.client(thread).warm_up(warmup).is_empty() { panic("the warm-up failed") }
+      cores.each(4, _ => {
+        if not warmup.run().is_empty() { panic("the warm-up failed") }
       })
 
       client.restart(0)

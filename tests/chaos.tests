@@ -78,7 +78,7 @@ fn Job.run(self, services: Registry<World>, thread: Int) {
     :restart(id) => client.restart(id)
     :warm_up(id) => {
       plan = Plan.parse("{id}:\n{(id + 1) % count}:")
-      _ = client.warm_up(services.prepare(plan), max_tasks: 2)
+      _ = services.prepare(plan).run(max_tasks: 2)
     }
     :shut_down => client.shut_down()
   }

@@ -11,7 +11,7 @@ fn slow(needs: [Int]) -> Script { Script { needs: copy needs, takes: 1s } }
 // Warms up on two threads.
 fn warm_up(services: Registry<World>, plan: Plan, max_tasks: Size = 16) -> List<(Int, Error)> {
   warmup = services.prepare(plan)
-  errors = cores.map([0, 1], thread => services.client(thread).warm_up(warmup, max_tasks))
+  errors = cores.map([0, 1], _ => warmup.run(max_tasks))
   errors.flatten().sorted_by(((id, _)) => id)
 }
 
@@ -82,14 +82,39 @@ test "a helper that gives up doesn't leave the others waiting" {
     warmup = services.prepare(plan)
     _ = tasks.all(
       () => {
-        expect tasks.limit_waits(500ms, () => services.client().warm_up(warmup)) fails :canceled
+        expect tasks.limit_waits(500ms, () => warmup.run()) fails :canceled
       },
       () => {
         _ = tasks.sleep(100ms)
-        expect services.client().warm_up(warmup).is_empty()
+        expect warmup.run().is_empty()
       },
     )
 
     expect services.record().to_text() == "1:\n0: 1\n"
+  })
+}
+
+test "a helper with a handle doesn't wait for one that a restart has held up" {
+  sim.set_max_delay(0ms)
+  plan = Plan.parse("1:\n0: 1\n")
+  in_world([Script {}, Script {}], services => {
+    _ = ask(services, 1)
+    warmup = services.prepare(plan)
+    _ = tasks.all(
+      () => {
+        client = services.client()
+        _held = client.get(1)
+        _ = tasks.sleep(3s)
+        expect warmup.run().is_empty()
+      },
+      () => {
+        _ = tasks.sleep(1s)
+        services.client().restart(1)
+      },
+      () => {
+        _ = tasks.sleep(2s)
+        expect warmup.run().is_empty()
+      },
+    )
   })
 }
