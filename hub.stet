@@ -41,12 +41,12 @@ internal port Hub<V: Copy + Owned> {
   open(key: tasks.Notify) -> Size
 
   // Returns none if the request has to wait for the turn that's under way.
-  admit(holder: Holder, id: Id, held_in_lane: [Id]) -> Ticket? fails Error
+  admit(key: tasks.Notify, holder: Holder, id: Id, held_in_lane: [Id]) -> Ticket? fails Error
   poll(ticket: Ticket, may_build: Bool) -> Progress<V>
   finish(id: Id, take ending: Ending<V>)
 
   // Returns what the turn closes and the number of turns so far, or none if another is under way.
-  begin_turn(key: tasks.Notify, scope: Scope) -> (Set<Id>, Int)? fails Error
+  begin_turn(key: tasks.Notify, turn_key: tasks.Notify, scope: Scope) -> (Set<Id>, Int)? fails Error
 
   // Returns a service that the holder is keeping the turn from stopping.
   blocked_by(holder: Holder, held_in_lane: [Id]) -> Id?
@@ -98,7 +98,9 @@ pub HubState<V> is Hub<V> {
     @values.size
   }
 
-  fn admit(edit self, holder: Holder, id: Id, held_in_lane: [Id]) -> Ticket? fails Error {
+  fn admit(edit self, key: tasks.Notify, holder: Holder, id: Id, held_in_lane: [Id]) -> Ticket?
+      fails Error {
+    check_key(@key, key)
     if @is_shut_down { fail :shut_down }
     is_closing = @is_closing(id)
     if is_closing and not @lets_through(holder, held_in_lane) { return none }
@@ -123,7 +125,13 @@ pub HubState<V> is Hub<V> {
 
   fn finish(edit self, id: Id, take ending: Ending<V>) { @end_start(id, ending) }
 
-  fn begin_turn(edit self, key: tasks.Notify, scope: Scope) -> (Set<Id>, Int)? fails Error {
+  fn begin_turn(
+    edit self,
+    key: tasks.Notify,
+    turn_key: tasks.Notify,
+    scope: Scope,
+  ) -> (Set<Id>, Int)? fails Error {
+    check_key(@key, key)
     if @is_shut_down and scope is not :everything { fail :shut_down }
     if @turn is not none { return none }
     closing = match scope {
@@ -132,7 +140,7 @@ pub HubState<V> is Hub<V> {
     }
 
     @holds.recall(closing)
-    @turn = Turn { key, scope, closing }
+    @turn = Turn { key: turn_key, scope, closing }
     @turn_count += 1
     (closing, @turn_count)
   }

@@ -90,10 +90,10 @@ fn Registry.checked(self, id: Int) -> Id fails Error {
 fn Registry.reserve(self, holder: Holder, id: Id, held_in_lane: fn() -> List<Id>) -> Reservation
     fails Error {
   // What the holder has in its lane only matters if the service is closing, which is rare.
-  var admitted = Hub<Frozen<S.Service>>.admit(holder, id, [])
+  var admitted = Hub<Frozen<S.Service>>.admit(@key, holder, id, [])
   loop {
     if admitted is some(ticket) { return Reservation { key: @key, lane: none, ticket } }
-    admitted = Hub<Frozen<S.Service>>.admit(holder, id, held_in_lane())
+    admitted = Hub<Frozen<S.Service>>.admit(@key, holder, id, held_in_lane())
     if admitted is none { wait_for(@key) }
   }
 }

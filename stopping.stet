@@ -47,7 +47,8 @@ fn Client.stop(self, scope: Scope) -> List<Id> fails Error {
 
 fn Client.begin_turn(self, turn_key: tasks.Notify, scope: Scope) fails Error {
   loop {
-    if Hub<Frozen<S.Service>>.begin_turn(turn_key, scope) is some((ids, turn_count)) {
+    if Hub<Frozen<S.Service>>.begin_turn(@registry.key, turn_key, scope)
+        is some((ids, turn_count)) {
       closing = Frozen.of(ids)
       for lane in 0..lane_count { Lanes<Frozen<S.Service>>.recall(lane, closing, turn_count) }
 
