@@ -44,14 +44,17 @@ internal type Graph { internal readonly nodes: List<Node>, settled_count: Int = 
       and every id, node in @nodes { may_follow((old @nodes)[id], node) }
   }
 
-// Within a generation, a service that has begun is never idle again, and its outcome never changes.
+// Within a generation, a service that has begun is never idle again, its outcome never changes,
+// and it loses none of its needs.
 spec fn may_follow(before: Node, after: Node) -> Bool {
-  after.generation > before.generation
-    or (after.generation == before.generation and match before.phase {
-      :idle => true
-      :starting => after.phase is not :idle
-      :running | :failed(_) => after.phase == before.phase
-    })
+  if after.generation != before.generation { return after.generation > before.generation }
+  keeps_phase = match before.phase {
+    :idle => true
+    :starting => after.phase is not :idle
+    :running | :failed(_) => after.phase == before.phase
+  }
+
+  keeps_phase and every need in before.needs { after.needs.has(need) }
 }
 
 internal fn Graph.new(count: Size) -> Graph { Graph { nodes: List.filled(count, Node {}) } }

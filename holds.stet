@@ -22,6 +22,12 @@ internal type Holds { slots: List<Slot> = [], vacant: List<Size> = [], recalled_
     every j in 0..i { @vacant[i] != @vacant[j] }
   }
 
+  // So a ticket that's spent stays spent.
+  claim every method {
+    @slots.size >= old @slots.size
+      and every at, slot in old @slots { @slots[at].serial >= slot.serial }
+  }
+
 internal fn Holds.new() -> Holds { Holds {} }
 
 internal fn Holds.add(edit self, holder: Holder, service: Id, is_recalled: Bool = false) -> Ticket {
@@ -51,6 +57,8 @@ internal fn Holds.get(self, ticket: Ticket) -> Hold? {
 // Returns the hold, or does nothing and returns none if the ticket has been spent.
 internal fn Holds.remove(edit self, ticket: Ticket) -> Hold? {
   require ticket.slot < @slots.size
+  claim if result is not none { @slots[ticket.slot].serial > ticket.serial }
+  claim if (old @slots)[ticket.slot].serial != ticket.serial { result is none }
   claim result == (old self).get(ticket) and @get(ticket) is none
   claim every at, slot in old @slots {
     if at != ticket.slot or result is none { @slots[at] == slot }
