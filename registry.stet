@@ -58,7 +58,9 @@ pub fn new<Service: Owned>(count: Size) -> State<Frozen<Service>> {
 
 // A registry that's open. Any thread may read it. A starter is never given it, so whatever a
 // starter asks for goes through its `Needs`, and is recorded.
-pub type Registry<S: Starter> { starter: read S, key: tasks.Notify, count: Size }
+// It's unique so that clients and handles always borrow it, even if the starter could be copied.
+// That keeps them from outlasting `run`.
+pub unique type Registry<S: Starter> { starter: read S, key: tasks.Notify, count: Size }
 
 // Opens the registry, and calls `body` with it. When that returns or fails, the services that are
 // running are stopped, each before those that it needs.
