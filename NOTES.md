@@ -13,3 +13,18 @@
 5. Every service that started is stopped exactly once.
 6. Nobody is left waiting by a start that failed, panicked or was canceled.
 7. A recorded run only changes how soon services start. A stale one breaks none of these rules.
+
+## Other rules
+- A service's failure reaches its dependents' requesters unchanged, so it names the service or the circle that caused it. A starter may catch it and carry on, and is then restarted along with the service that failed.
+- The request that closes a circle leaves no edge. To retry a whole circle, restart the service that's named first in it.
+- If a panic or a limit stops a starter inside a request or an `isolated` call, that generation's outcome is `:crashed`. So is that of each start that the same call had under way.
+- If a starter fails with `:canceled` though its requester wasn't canceled, as under a time limit of its own, the outcome is `:failed`.
+- Restarts and shutdowns take turns. One stops nothing until all of its services are unused, so one that's canceled before then changes nothing.
+- A restart or a shutdown fails with `:holding` if it, or the one that it's queued behind, would wait for a handle of the calling client's.
+- A service that comes to depend on one that's being restarted is restarted too.
+- A restart that's canceled after it has stopped its services leaves the rest idle, to start on their next use.
+- New requests wait while a shutdown waits for handles, and fail with `:shut_down` once it begins to stop services.
+- Services stop one at a time, in the reverse of the order in which their starts ended. After a cancel, the stops that are left share 5 s in which they can still wait.
+- If a stop panics, that service counts as stopped, and those that weren't reached keep running. A panic that ends the body of `run` stops nothing.
+- A plan has only the services that were running when it was recorded.
+- Each `run` needs a `with` of its own, and using one registry inside another's `with` panics.
