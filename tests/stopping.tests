@@ -100,7 +100,7 @@ test "a restart that would wait for its caller's own handle fails" {
   in_world([needing([1]), Script {}, Script {}], services => {
     _ = ask(services, 2)
     client = services.client()
-    for _ in 0..each(0, 1) { _ = client.get(0) }
+    if each(false, true) { _ = ask(services, 0) }  // Then the handle comes from the lane.
     _held = client.get(0)
     expect client.restart(1) fails :holding(0)
     expect client.shut_down() fails :holding(0)
@@ -191,5 +191,41 @@ test "threads that borrow and restart at once all succeed" {
         }
       })
     })
+  })
+}
+
+test "a restart also waits for a handle that was taken while it drained" {
+  in_world([needing([1]), Script {}], services => {
+    _ = tasks.all(
+      () => restart_after(services, 1s, 1),
+      () => {
+        client = services.client()
+        first = client.get(0)
+        pause(2s)
+        second = client.get(1)
+        _ = take first
+        use(second, () => pause(1m))
+      },
+    )
+  })
+}
+
+test "a waiting task is let through once its job holds a service that joined the restart" {
+  in_world([Script { needs: [1], takes: 1m }, Script {}], services => {
+    _ = tasks.all(
+      () => borrow(services, 1, 2m),
+      () => restart_after(services, 1s, 1),
+      () => {
+        client = services.client()
+        var handles = List<registry.Handle<World>>()
+        _ = tasks.all(
+          () => handles.push(client.get(0)),
+          () => {
+            pause(2s)
+            expect client.get(1).generation() == 0
+          },
+        )
+      },
+    )
   })
 }
