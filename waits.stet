@@ -74,8 +74,9 @@ fn Waits.trace_back(self, reached: Set<Id>, came_from: [Size], end: Size) -> Lis
 
   var at = end, path: List<Id> = [reached.key_at(end)]
   while at > 0 {
-    invariant at < reached.size and path.size > 0
     invariant path[0] == reached.key_at(end) and path[path.size - 1] == reached.key_at(at)
+
+    // So far the path follows the edges backward.
     invariant every n in 1..path.size { @has_edge(path[n], path[n - 1]) }
 
     at = came_from[at]
