@@ -34,7 +34,6 @@ pub fn Cache.clear(edit self) uses HubCleanup, LaneCleanup {
 }
 
 fn Cache.fetch(edit self, id: Int) fails Error {
-  hint.no_inline()
   handle = @client.get(id)
   if handle.reservation.lane is none { @has_hub_handle = true }
   while @handles.size <= id { @handles.push(none) }

@@ -2,8 +2,6 @@
 
 part of registry
 
-import hint
-
 // One thread's way in to the registry, which costs next to nothing to make. A restart takes all of
 // a client's handles to be one job's, so tasks should share a client only if they share a job.
 pub type Client<S: Starter> { registry: read Registry<S>, key: tasks.Notify, lane: LaneId }
@@ -42,7 +40,6 @@ pub fn Client.get(self, id: Int) -> Handle<S> fails Error
 }
 
 fn Client.get_from_hub(self, id: Id) -> Handle<S> fails Error {
-  hint.no_inline()
   reservation = @registry.reserve(:client(@key), id, () => @held_in_lane())
   (granted, turn_count) = @registry.outcome(id, reservation)
 
