@@ -57,10 +57,10 @@ Measured on a virtual machine with four cores, by bench/main.stet and test/threa
 
 | | 1 thread | 4 threads at once |
 |-|-|-|
-| A repeat lookup in a cache | 1.3 ns | 1.3 ns |
-| Getting and dropping a handle | 45 ns | 90 ns |
+| A repeat lookup in a cache | about 1 ns | 1 to 2 ns |
+| Getting and dropping a handle | 40 to 50 ns | 90 to 120 ns |
 
-Threads that pass the same number to `client` share a lock, and the 90 ns becomes 500. Warming up, restarting and stopping 100,000 services takes under a second in all. A service's needs start on its own stack, where a chain of 50,000 fits and one of a million panics. A warm-up starts the needs first, so it doesn't nest.
+Threads that pass the same number to `client` share a lock, and a handle then takes 500 ns or more. Warming up, restarting and stopping 100,000 services takes under a second in all. A service's needs start on its own stack, where a chain of 50,000 fits and one of a million panics. A warm-up starts the needs first, so it doesn't nest.
 
 ## What's proved
 These are about the registry's books, in graph.stet, waits.stet and holds.stet.
