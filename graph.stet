@@ -1,8 +1,7 @@
 // Where each service is in its life, and who asked for whom. This module has no locks or waits.
 
 import ./errors { Error }
-
-internal type Id = Size
+import ./ids { Id, IdSet }
 
 // A service has *settled* once it's running or has failed. That is its generation's outcome.
 pub type Phase = idle | starting | running | failed(Error)
@@ -98,10 +97,10 @@ internal fn Graph.end_generation(edit self, id: Id) {
 }
 
 // Returns `id` and every service that depends on it, however indirectly.
-internal fn Graph.with_dependents(self, id: Id) -> Set<Id> {
-  var found = Set.of([id]), done = 0
-  while done < found.size {
-    found.add_all(@nodes[found.key_at(done)].needed_by)
+internal fn Graph.with_dependents(self, id: Id) -> IdSet {
+  var found = IdSet.of([id]), done = 0
+  while done < found.members.size {
+    for dependent in @nodes[found.members[done]].needed_by { found.add(dependent) }
     done += 1
   }
 

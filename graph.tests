@@ -26,15 +26,15 @@ test "each generation has one builder" {
 }
 
 test "dependents are found through other dependents" {
-  expect diamond().with_dependents(3) == Set.of([0, 1, 2, 3])
-  expect diamond().with_dependents(2) == Set.of([0, 2])
-  expect diamond().with_dependents(5) == Set.of([5])
+  expect diamond().with_dependents(3).members.sorted() == [0, 1, 2, 3]
+  expect diamond().with_dependents(2).members.sorted() == [0, 2]
+  expect diamond().with_dependents(5).members.sorted() == [5]
 }
 
 test "a generation's edges end with it" {
   var graph = diamond()
   graph.end_generation(0)
-  expect graph.nodes[0].needs.is_empty() and graph.with_dependents(3) == Set.of([1, 2, 3])
+  expect graph.nodes[0].needs.is_empty() and graph.with_dependents(3).members.sorted() == [1, 2, 3]
 }
 
 test "the start order has needs first, and leaves out what hasn't settled" {

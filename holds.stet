@@ -1,24 +1,25 @@
 // A table of who is using which service. Adding or removing a hold takes constant time.
 
-import tasks
-import ./graph { Id }
+import ./ids { Id, IdSet }
 
-internal type Holder = client(tasks.Notify) | starter(Id) | warmup
-
-internal data Hold { holder: Holder, service: Id }
+internal data Hold<Holder> { holder: Holder, service: Id }
 
 // A cleanup may run twice, so the serial number keeps a spent ticket from freeing a later hold.
 internal data Ticket { slot: Size, serial: Int }
 
 // A hold is *recalled* if a restart or a shutdown is waiting for it to end.
-type Slot { serial: Int, hold: Hold? = none, is_recalled: Bool = false }
+type Slot<Holder> { serial: Int, hold: Hold<Holder>? = none, is_recalled: Bool = false }
 
-internal type Holds { slots: List<Slot> = [], vacant: List<Size> = [], recalled_count: Size = 0 }
-  claim @recalled_count == @slots.count(slot => slot.is_recalled)
-  claim every at in @vacant {
+internal type Holds<Holder: Plain + Equal> {
+  slots: List<Slot<Holder>> = [],
+  vacant: List<Size> = [],
+  recalled_count: Size = 0,
+}
+  tested claim @recalled_count == @slots.count(slot => slot.is_recalled)
+  tested claim every at in @vacant {
     at < @slots.size and @slots[at].hold is none and not @slots[at].is_recalled
   }
-  claim every i in 0..@vacant.size {
+  tested claim every i in 0..@vacant.size {
     every j in 0..i { @vacant[i] != @vacant[j] }
   }
 
@@ -28,11 +29,12 @@ internal type Holds { slots: List<Slot> = [], vacant: List<Size> = [], recalled_
       and every at, slot in old @slots { @slots[at].serial >= slot.serial }
   }
 
-internal fn Holds.new() -> Holds { Holds {} }
+internal fn Holds.new() -> Holds<Holder> { Holds {} }
 
 internal fn Holds.add(edit self, holder: Holder, service: Id, is_recalled: Bool = false) -> Ticket {
-  claim @get(result) == Hold { holder, service } and @slots[result.slot].is_recalled == is_recalled
-  claim every at, slot in old @slots {
+  tested claim @get(result) == Hold { holder, service }
+    and @slots[result.slot].is_recalled == is_recalled
+  tested claim every at, slot in old @slots {
     if slot.hold is not none { @slots[at] == slot }
   }
 
@@ -49,18 +51,18 @@ internal fn Holds.add(edit self, holder: Holder, service: Id, is_recalled: Bool 
 }
 
 // Returns none if the ticket has been spent.
-internal fn Holds.get(self, ticket: Ticket) -> Hold? {
+internal fn Holds.get(self, ticket: Ticket) -> Hold<Holder>? {
   slot = @slots[ticket.slot]
   if slot.serial == ticket.serial { slot.hold } else { none }
 }
 
 // Returns the hold, or does nothing and returns none if the ticket has been spent.
-internal fn Holds.remove(edit self, ticket: Ticket) -> Hold? {
+internal fn Holds.remove(edit self, ticket: Ticket) -> Hold<Holder>? {
   require ticket.slot < @slots.size
-  claim if result is not none { @slots[ticket.slot].serial > ticket.serial }
-  claim if (old @slots)[ticket.slot].serial != ticket.serial { result is none }
-  claim result == (old self).get(ticket) and @get(ticket) is none
-  claim every at, slot in old @slots {
+  tested claim if result is not none { @slots[ticket.slot].serial > ticket.serial }
+  tested claim if (old @slots)[ticket.slot].serial != ticket.serial { result is none }
+  tested claim result == (old self).get(ticket) and @get(ticket) is none
+  tested claim every at, slot in old @slots {
     if at != ticket.slot or result is none { @slots[at] == slot }
   }
 
@@ -72,9 +74,9 @@ internal fn Holds.remove(edit self, ticket: Ticket) -> Hold? {
 }
 
 // Recalls the holds on these services, and no others.
-internal fn Holds.recall(edit self, services: Set<Id>) {
-  claim @slots.size == old @slots.size
-  claim every at, slot in @slots {
+internal fn Holds.recall(edit self, services: IdSet) {
+  tested claim @slots.size == old @slots.size
+  tested claim every at, slot in @slots {
     slot.hold == (old @slots)[at].hold
       and slot.is_recalled == (slot.hold is some(hold) and services.has(hold.service))
   }
@@ -87,15 +89,21 @@ internal fn Holds.recall(edit self, services: Set<Id>) {
 }
 
 internal fn Holds.has_recalled(self) -> Bool {
-  claim result == @slots.any(slot => slot.is_recalled)
+  tested claim result == @slots.any(slot => slot.is_recalled)
 
   @recalled_count > 0
 }
 
-internal fn Holds.held_by(self, holder: Holder) -> List<Id> {
-  @slots.filter_map(slot => if slot.hold is some(hold) and hold.holder == holder {
-    hold.service
-  } else {
-    none
+internal fn Holds.is_unused(self) -> Bool { @slots.is_empty() }
+
+// Returns the services that this holder has recalled holds on.
+internal fn Holds.recalled_from(self, holder: Holder) -> List<Id> {
+  if not @has_recalled() { return [] }
+  @slots.filter_map(slot => {
+    if slot.is_recalled and slot.hold is some(hold) and hold.holder == holder {
+      hold.service
+    } else {
+      none
+    }
   })
 }

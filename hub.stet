@@ -3,10 +3,13 @@
 
 import tasks
 import ./errors { Error }
-import ./graph { Graph, Id, Node }
-import ./holds { Holder, Holds, Ticket }
+import ./graph { Graph, Node }
+import ./holds { Holds, Ticket }
+import ./ids { Id, IdSet }
 import ./plans { Step }
 import ./waits { Waits }
+
+internal type Holder = client(tasks.Notify) | starter(Id) | warmup
 
 // A running service. V is a pointer to it.
 internal data Grant<V> { service: V, generation: Int }
@@ -31,7 +34,7 @@ internal type Scope = with_dependents(Id) | everything
 type Turn {
   key: tasks.Notify,
   scope: Scope,
-  closing: Set<Id>,
+  closing: IdSet,
   // This is none until the commit. The last of them stops first.
   to_stop: List<Id>? = none,
 }
@@ -40,13 +43,16 @@ internal port Hub<V: Copy + Owned> {
   // Returns the number of services. It can only be called once.
   open(key: tasks.Notify) -> Size
 
+  // Returns a service that's running and isn't closing, and the number of turns so far.
+  try_get(id: Id) -> (Grant<V>, Int)?
+
   // Returns none if the request has to wait for the turn that's under way.
   admit(key: tasks.Notify, holder: Holder, id: Id, held_in_lane: [Id]) -> Ticket? fails Error
   poll(ticket: Ticket, may_build: Bool) -> Progress<V>
   finish(id: Id, take ending: Ending<V>)
 
   // Returns what the turn closes and the number of turns so far, or none if another is under way.
-  begin_turn(key: tasks.Notify, turn_key: tasks.Notify, scope: Scope) -> (Set<Id>, Int)? fails Error
+  begin_turn(key: tasks.Notify, turn_key: tasks.Notify, scope: Scope) -> (IdSet, Int)? fails Error
 
   // Returns a service that the holder is keeping the turn from stopping.
   blocked_by(holder: Holder, held_in_lane: [Id]) -> Id?
@@ -77,7 +83,7 @@ internal locked type HubState<V: Copy + Owned> {
   // A service has a value exactly while it's running.
   values: List<V?>,
   // A request has a hold from its admission until it fails or its handle is dropped.
-  holds: Holds = Holds.new(),
+  holds: Holds<Holder> = Holds.new(),
   // Has an edge for each hold of a starter's.
   waits: Waits = Waits.new(),
   // The keys to wake when starts end. A start that nobody waits for doesn't have one.
@@ -96,6 +102,11 @@ pub HubState<V> is Hub<V> {
     if @key is not none { panic("each call of registry.run needs a `with` of its own") }
     @key = key
     @values.size
+  }
+
+  fn try_get(edit self, id: Id) -> (Grant<V>, Int)? {
+    if @is_shut_down or @is_closing(id) { return none }
+    (Grant { service: try @values[id], generation: @graph.nodes[id].generation }, @turn_count)
   }
 
   fn admit(edit self, key: tasks.Notify, holder: Holder, id: Id, held_in_lane: [Id]) -> Ticket?
@@ -125,18 +136,14 @@ pub HubState<V> is Hub<V> {
 
   fn finish(edit self, id: Id, take ending: Ending<V>) { @end_start(id, ending) }
 
-  fn begin_turn(
-    edit self,
-    key: tasks.Notify,
-    turn_key: tasks.Notify,
-    scope: Scope,
-  ) -> (Set<Id>, Int)? fails Error {
+  fn begin_turn(edit self, key: tasks.Notify, turn_key: tasks.Notify, scope: Scope) -> (IdSet, Int)?
+      fails Error {
     check_key(@key, key)
     if @is_shut_down and scope is not :everything { fail :shut_down }
     if @turn is not none { return none }
     closing = match scope {
       :with_dependents(id) => @graph.with_dependents(id)
-      :everything => Set.of(@all_ids())
+      :everything => IdSet.of(@all_ids())
     }
 
     @holds.recall(closing)
@@ -145,7 +152,7 @@ pub HubState<V> is Hub<V> {
     (closing, @turn_count)
   }
 
-  fn blocked_by(self, holder: Holder, held_in_lane: [Id]) -> Id? {
+  fn blocked_by(edit self, holder: Holder, held_in_lane: [Id]) -> Id? {
     @closing_held_by(holder, held_in_lane)
   }
 
@@ -153,7 +160,7 @@ pub HubState<V> is Hub<V> {
     // A service that's starting is held by its builder, so this waits for starts too.
     if @holds.has_recalled() { return none }
     edit turn = @turn else panic("the caller has the turn")
-    order = @graph.in_start_order(turn.closing.keys())
+    order = @graph.in_start_order(turn.closing.members)
     turn.to_stop = order
     if turn.scope is :everything { @is_shut_down = true }
     order
@@ -214,7 +221,7 @@ fn HubState.is_running(self, id: Id) -> Bool { @graph.nodes[id].phase is :runnin
 fn HubState.is_closing(self, id: Id) -> Bool { @turn is some(turn) and turn.closing.has(id) }
 
 fn HubState.closing_held_by(self, holder: Holder, held_in_lane: [Id]) -> Id? {
-  (@holds.held_by(holder) + held_in_lane).first_where(id => @is_closing(id))
+  (@holds.recalled_from(holder) + held_in_lane).first_where(id => @is_closing(id))
 }
 
 // Whether a request for a closing service gets the old generation. A turn mustn't hold up those

@@ -1,10 +1,13 @@
 // The fast path. A lane has its own lock, its own table of holds and its own pointers to the
 // services that its clients have used. So threads on different lanes write no memory in common.
+//
+// Every operation says `edit self`, even if it only reads. A lock that has had readers takes
+// microseconds to get for the next edit.
 
 import tasks
-import ./graph { Id }
 import ./holds { Holds, Ticket }
 import ./hub { Grant, announce, check_key }
+import ./ids { Id, IdSet }
 
 internal const lane_count = 64
 
@@ -14,21 +17,20 @@ internal type LaneId = Int where 0 <= it < lane_count
 internal port Lanes<V: Copy + Owned> {
   open(lane: Int, key: tasks.Notify)
 
-  // Returns none unless the lane has the service.
-  try_hold(
-    lane: Int,
-    key: tasks.Notify,
-    client: tasks.Notify,
-    id: Id,
-  ) -> (Frozen<Grant<V>>, Ticket)?
+  // Adds a hold, and returns the service if the lane has it. If not, the hold only counts once the
+  // hub has said that the service is running and isn't closing.
+  hold(lane: Int, key: tasks.Notify, client: tasks.Notify, id: Id) -> (Frozen<Grant<V>>?, Ticket)
 
   // Keeps what the hub granted at `turn_count`, unless a later turn has been through this lane.
   offer(lane: Int, id: Id, take grant: Frozen<Grant<V>>, turn_count: Int)
 
-  // Forgets these services, so that the lane's holds on them can only end from now on.
-  recall(lane: Int, closing: Frozen<Set<Id>>, turn_count: Int)
+  // Has the lane forget these services, so that its holds on them can only end from now on. Returns
+  // false if the lane has never been used.
+  recall(lane: Int, closing: Frozen<IdSet>, turn_count: Int) -> Bool
   has_recalled(lane: Int) -> Bool
-  held_by(lane: Int, client: tasks.Notify) -> List<Id>
+
+  // Returns the services that the client has recalled holds on.
+  recalled_from(lane: Int, client: tasks.Notify) -> List<Id>
 }
 
 internal port LaneCleanup {
@@ -38,8 +40,11 @@ internal port LaneCleanup {
 internal locked type Lane<V: Copy + Owned> {
   key: tasks.Notify? = none,
   grants: List<Frozen<Grant<V>>?> = [],
-  holds: Holds = Holds.new(),
+  holds: Holds<tasks.Notify> = Holds.new(),
   turn_count: Int = 0,
+  // A recall that the next operation has to carry out. If a thread is busy on this lane, it does
+  // that itself, so the lanes work at the same time and their memory stays with their own cores.
+  pending: Frozen<IdSet>? = none,
   // Keeps neighboring lanes off each other's cache lines, which would make them ten times slower.
   padding: [u8; 128] = [0; 128],
 }
@@ -49,16 +54,17 @@ internal fn Lane.new() -> Lane<V> { Lane {} }
 pub Lane<V> is Lanes<V> {
   fn open(edit self, _lane: Int, key: tasks.Notify) { @key = key }
 
-  fn try_hold(
+  fn hold(
     edit self,
     _lane: Int,
     key: tasks.Notify,
     client: tasks.Notify,
     id: Id,
-  ) -> (Frozen<Grant<V>>, Ticket)? {
+  ) -> (Frozen<Grant<V>>?, Ticket) {
     check_key(@key, key)
-    grant = try try @grants.get(id)
-    (grant, @holds.add(:client(client), id))
+    if @pending is not none { @sweep() }
+    ticket = @holds.add(client, id)
+    (@grants.get(id) else none, ticket)
   }
 
   fn offer(edit self, _lane: Int, id: Id, take grant: Frozen<Grant<V>>, turn_count: Int) {
@@ -67,19 +73,26 @@ pub Lane<V> is Lanes<V> {
     @grants[id] = grant
   }
 
-  fn recall(edit self, _lane: Int, closing: Frozen<Set<Id>>, turn_count: Int) {
+  fn recall(edit self, _lane: Int, closing: Frozen<IdSet>, turn_count: Int) -> Bool {
     @turn_count = turn_count
-    if @grants.is_empty() { return }
-    for id in closing.value {
-      if id < @grants.size { @grants[id] = none }
-    }
 
-    @holds.recall(closing.value)
+    // A request asks its lane before the hub, so one that has had no holds has no services either.
+    if @holds.is_unused() { return false }
+
+    // If an earlier recall is still pending, its turn never drained, and so stopped nothing.
+    @pending = closing
+    true
   }
 
-  fn has_recalled(self, _lane: Int) -> Bool { @holds.has_recalled() }
+  fn has_recalled(edit self, _lane: Int) -> Bool {
+    if @pending is not none { @sweep() }
+    @holds.has_recalled()
+  }
 
-  fn held_by(self, _lane: Int, client: tasks.Notify) -> List<Id> { @holds.held_by(:client(client)) }
+  fn recalled_from(edit self, _lane: Int, client: tasks.Notify) -> List<Id> {
+    if @pending is not none { @sweep() }
+    @holds.recalled_from(client)
+  }
 }
 
 pub Lane<V> is LaneCleanup {
@@ -89,4 +102,13 @@ pub Lane<V> is LaneCleanup {
     _ = @holds.remove(ticket)
     if was_awaited and not @holds.has_recalled() { announce(@key) }
   }
+}
+
+fn Lane.sweep(edit self) {
+  closing = @pending.take() else return
+  for id in closing.members {
+    if id < @grants.size { @grants[id] = none }
+  }
+
+  @holds.recall(closing.value)
 }

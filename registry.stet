@@ -7,9 +7,10 @@ part requests, caching, stopping, recording, warming
 
 import tasks
 import ./errors
-import ./graph { Id }
-import ./holds { Holder, Ticket }
-import ./hub { Ending, Grant, Hub, HubCleanup, HubState, Scope }
+import ./graph
+import ./holds { Ticket }
+import ./hub { Ending, Grant, Holder, Hub, HubCleanup, HubState, Scope }
+import ./ids { Id }
 import ./lanes { Lane, LaneCleanup, LaneId, Lanes, lane_count }
 import ./plans
 import ./schedule { OpenSchedules, Schedule, Schedules }

@@ -29,27 +29,41 @@ pub fn Handle.generation(self) -> Int { @grant.generation }
 pub fn Client.get(self, id: Int) -> Handle<S> fails Error
     uses Hub, HubCleanup, Lanes, LaneCleanup, tasks {
   service = @registry.checked(id)
-  (grant, ticket) = Lanes<Frozen<S.Service>>.try_hold(@lane, @registry.key, @key, service)
-    else return @get_from_hub(service)
+  (kept, ticket) = Lanes<Frozen<S.Service>>.hold(@lane, @registry.key, @key, service)
+  reservation = Reservation { key: @registry.key, lane: @lane, ticket }
+  grant = kept else return @get_into_lane(service, reservation)
+  Handle { client: self, grant, reservation }
+}
 
-  Handle {
-    client: self,
-    grant,
-    reservation: Reservation { key: @registry.key, lane: @lane, ticket },
+fn Client.get_into_lane(self, id: Id, take reservation: Reservation) -> Handle<S> fails Error {
+  (granted, turn_count) = Hub<Frozen<S.Service>>.try_get(id) else {
+    _ = take reservation
+    return @get_from_hub(id)
   }
+
+  Handle { client: self, grant: @share_with_lane(id, granted, turn_count), reservation }
 }
 
 fn Client.get_from_hub(self, id: Id) -> Handle<S> fails Error {
   reservation = @registry.reserve(:client(@key), id, () => @held_in_lane())
   (granted, turn_count) = @registry.outcome(id, reservation)
+  Handle { client: self, grant: @share_with_lane(id, granted, turn_count), reservation }
+}
 
+fn Client.share_with_lane(
+  self,
+  id: Id,
+  take granted: Grant<Frozen<S.Service>>,
+  turn_count: Int?,
+) -> Frozen<Grant<Frozen<S.Service>>> {
   // This gives the lane a reference count of its own, which other lanes don't compete for.
   grant = Frozen.of(granted)
   if turn_count is some(count) { Lanes<Frozen<S.Service>>.offer(@lane, id, grant, count) }
-  Handle { client: self, grant, reservation }
+  grant
 }
 
-fn Client.held_in_lane(self) -> List<Id> { Lanes<Frozen<S.Service>>.held_by(@lane, @key) }
+// The services in its lane that a turn may be waiting for this client to drop.
+fn Client.held_in_lane(self) -> List<Id> { Lanes<Frozen<S.Service>>.recalled_from(@lane, @key) }
 
 // What a starter asks for other services through. Several of its tasks may ask at once.
 pub type Needs<S: Starter> { registry: read Registry<S>, asker: Id }

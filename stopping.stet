@@ -36,8 +36,8 @@ unique type TurnGuard { key: tasks.Notify, turn_key: tasks.Notify }
 // Returns the services whose generations it ended, in start order.
 fn Client.stop(self, scope: Scope) -> List<Id> fails Error {
   guard = TurnGuard { key: @registry.key, turn_key: tasks.Notify.new() }
-  @begin_turn(guard.turn_key, scope)
-  stopped = @drain()
+  lanes = @begin_turn(guard.turn_key, scope)
+  stopped = @drain(lanes)
   while Hub<Frozen<S.Service>>.next_to_stop() is some((id, value)) {
     as_cleanup(() => @registry.starter.stop(id, value.value))
   }
@@ -45,26 +45,33 @@ fn Client.stop(self, scope: Scope) -> List<Id> fails Error {
   stopped
 }
 
-fn Client.begin_turn(self, turn_key: tasks.Notify, scope: Scope) fails Error {
+// Returns the lanes that have to drain.
+fn Client.begin_turn(self, turn_key: tasks.Notify, scope: Scope) -> List<LaneId> fails Error {
   loop {
     if Hub<Frozen<S.Service>>.begin_turn(@registry.key, turn_key, scope)
         is some((ids, turn_count)) {
       closing = Frozen.of(ids)
-      for lane in 0..lane_count { Lanes<Frozen<S.Service>>.recall(lane, closing, turn_count) }
+      var lanes = List<LaneId>()
+
+      // Its own lane comes first, so that other threads have time to sweep theirs.
+      for n in 0..lane_count {
+        lane = (@lane + n) % lane_count
+        if Lanes<Frozen<S.Service>>.recall(lane, closing, turn_count) { lanes.push(lane) }
+      }
 
       // A client that's waiting may now be one that this turn waits for. It can't tell for sure
       // until its lane has stopped giving out the closing services, so this comes last.
       @registry.key.wake_all()
-      return
+      return lanes
     }
 
     @wait_for_news()
   }
 }
 
-fn Client.drain(self) -> List<Id> fails Error {
-  // A lane that has drained stays so, since new holds on a closing service are all in the hub.
-  for lane in 0..lane_count {
+fn Client.drain(self, lanes: [LaneId]) -> List<Id> fails Error {
+  // A lane that has drained stays so, since only the hub gives out a closing service.
+  for lane in lanes {
     while Lanes<Frozen<S.Service>>.has_recalled(lane) { @wait_for_news() }
   }
 

@@ -2,7 +2,7 @@
 // circle is found whether it's on one thread or spans many.
 
 import ./errors { Error }
-import ./graph { Id }
+import ./ids { Id }
 
 // A starter whose tasks ask at the same time has several edges, and may have the same one twice.
 internal type Waits { targets: Map<Id, List<Id>> = Map() }

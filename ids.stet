@@ -1,0 +1,25 @@
+// A set of services that needs no hashing, since their numbers are close together.
+
+import bitset { BitSet }
+
+internal type Id = Size
+
+// `members` is in the order of adding.
+internal type IdSet { internal readonly members: List<Id> = [], bits: BitSet = BitSet.new() }
+
+internal fn IdSet.new() -> IdSet { IdSet {} }
+
+internal fn IdSet.of(ids: [Id]) -> IdSet {
+  var set = IdSet {}
+  for id in ids { set.add(id) }
+  set
+}
+
+internal fn IdSet.has(self, id: Id) -> Bool { @bits.has(id) }
+
+// Returns true if `id` is new.
+internal fn IdSet.add(edit self, id: Id) -> ignorable Bool {
+  if not @bits.add(id) { return false }
+  @members.push(id)
+  true
+}
