@@ -2,15 +2,21 @@
 
 part of registry
 
+// How many handles a cache gives back each time that it takes its lane's lock.
+const release_batch = 64
+
 // Keeps a handle to each service that one thread has looked up, so that a repeat lookup only reads
 // a list. Those handles hold up a restart like any others, so call `refresh` between jobs, and
 // `clear` before the thread goes idle.
 pub type Cache<S: Starter> {
   client: read Client<S>,
   handles: List<Handle<S>?> = [],
-  held: List<Id> = [],
+  // The services that it has had handles to since it was last cleared.
+  fetched: IdSet = IdSet.new(),
   // A lane can't say whether a restart wants a handle that came from the hub.
-  has_hub_handle: Bool = false,
+  from_hub: List<Id> = [],
+  // The last turn whose recalled handles it has dropped.
+  turn_count: Int = 0,
 }
 
 pub fn Client.cache(self) -> Cache<S> { Cache { client: self } }
@@ -22,21 +28,43 @@ pub fn Cache.get(edit self, id: Int) -> edit Handle<S> fails Error
   @handles[id] else panic("fetch stores a handle or fails")
 }
 
-// Clears the cache if a restart or a shutdown may be waiting for it. This takes its lane's lock.
+// Drops the handles that a restart or a shutdown may be waiting for. This takes its lane's lock.
 pub fn Cache.refresh(edit self) uses HubCleanup, Lanes, LaneCleanup {
-  if @has_hub_handle or Lanes<Frozen<S.Service>>.has_recalled(@client.lane) { @clear() }
+  while @from_hub.pop() is some(id) { @handles[id] = none }
+  @turn_count = Lanes<Frozen<S.Service>>.recall_after(@client.lane, @turn_count) else return
+  @client.drop_all(edit @handles, @client.held_in_lane())
 }
 
 // Drops all of the handles.
 pub fn Cache.clear(edit self) uses HubCleanup, LaneCleanup {
-  while @held.pop() is some(id) { @handles[id] = none }
-  @has_hub_handle = false
+  @client.drop_all(edit @handles, @fetched.members)
+  @fetched.clear()
+  @from_hub.clear()
 }
 
 fn Cache.fetch(edit self, id: Int) fails Error {
   handle = @client.get(id)
-  if handle.reservation.lane is none { @has_hub_handle = true }
+  if handle.reservation.lane is none { @from_hub.push(id) }
   while @handles.size <= id { @handles.push(none) }
   @handles[id] = handle
-  @held.push(id)
+  @fetched.add(id)
+}
+
+// Drops those of a cache's handles that are to these services.
+fn Client.drop_all(self, edit handles: [Handle<S>?], ids: [Id]) {
+  for batch in ids.chunks(release_batch) {
+    var reservations = List<Reservation>()
+    reservations.reserve(batch.size)
+    for id in batch {
+      if id >= handles.size { continue }
+      handle = handles[id].take() else continue
+      if handle.reservation.lane == @lane and handle.reservation.key == @registry.key {
+        reservations.push(take handle.reservation)
+      }
+    }
+
+    if reservations.is_empty() { continue }
+    LaneCleanup.release_all(@lane, @registry.key, reservations.map(each => each.ticket))
+    for reservation in take reservations { reservation.cancel_cleanup() }
+  }
 }

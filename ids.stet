@@ -23,3 +23,9 @@ internal fn IdSet.add(edit self, id: Id) -> ignorable Bool {
   @members.push(id)
   true
 }
+
+// Takes time for each member, and none for the numbers between them.
+internal fn IdSet.clear(edit self) {
+  for id in @members { @bits.remove(id) }
+  @members.clear()
+}

@@ -29,12 +29,16 @@ internal port Lanes<V: Copy + Owned> {
   recall(lane: Int, closing: Frozen<IdSet>, turn_count: Int) -> Bool
   has_recalled(lane: Int) -> Bool
 
+  // Returns the number of turns so far, if one after `turn_count` has recalled a hold that's live.
+  recall_after(lane: Int, turn_count: Int) -> Int?
+
   // Returns the services that the client has recalled holds on.
   recalled_from(lane: Int, client: tasks.Notify) -> List<Id>
 }
 
 internal port LaneCleanup {
   release(lane: Int, key: tasks.Notify, ticket: Ticket)
+  release_all(lane: Int, key: tasks.Notify, tickets: [Ticket])
 }
 
 internal locked type Lane<V: Copy + Owned> {
@@ -89,6 +93,11 @@ pub Lane<V> is Lanes<V> {
     @holds.has_recalled()
   }
 
+  fn recall_after(edit self, _lane: Int, turn_count: Int) -> Int? {
+    if @pending is not none { @sweep() }
+    if @holds.has_recalled() and @turn_count > turn_count { @turn_count } else { none }
+  }
+
   fn recalled_from(edit self, _lane: Int, client: tasks.Notify) -> List<Id> {
     if @pending is not none { @sweep() }
     @holds.recalled_from(client)
@@ -98,10 +107,19 @@ pub Lane<V> is Lanes<V> {
 pub Lane<V> is LaneCleanup {
   fn release(edit self, _lane: Int, key: tasks.Notify, ticket: Ticket) {
     check_key(@key, key)
-    was_awaited = @holds.has_recalled()
-    _ = @holds.remove(ticket)
-    if was_awaited and not @holds.has_recalled() { announce(@key) }
+    @end_hold(ticket)
   }
+
+  fn release_all(edit self, _lane: Int, key: tasks.Notify, tickets: [Ticket]) {
+    check_key(@key, key)
+    for ticket in tickets { @end_hold(ticket) }
+  }
+}
+
+inline fn Lane.end_hold(edit self, ticket: Ticket) {
+  was_awaited = @holds.has_recalled()
+  _ = @holds.remove(ticket)
+  if was_awaited and not @holds.has_recalled() { announce(@key) }
 }
 
 fn Lane.sweep(edit self) {

@@ -10,7 +10,7 @@ import ./errors
 import ./graph
 import ./holds { Ticket }
 import ./hub { Ending, Grant, Holder, Hub, HubCleanup, HubState, Scope }
-import ./ids { Id }
+import ./ids { Id, IdSet }
 import ./lanes { Lane, LaneCleanup, LaneId, Lanes, lane_count }
 import ./plans
 import ./schedule { OpenSchedules, Schedule, Schedules }

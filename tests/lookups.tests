@@ -101,3 +101,36 @@ test "a refresh keeps handles that nobody is waiting for, and a clear drops them
     expect client.restart(0) succeeds
   })
 }
+
+test "a refresh drops the handles that each restart is waiting for, and keeps the others" {
+  in_world([Script {}, Script {}], services => {
+    for id in [0, 1] { _ = ask(services, id) }
+    client = services.client()
+    var cache = client.cache()
+    _ = cache.get(1).generation()
+    for generation in 0..3 {
+      expect cache.get(0).generation() == generation
+      _ = tasks.all(
+        () => {
+          _ = tasks.sleep(1s)
+          cache.refresh()
+        },
+        () => services.client().restart(0),
+      )
+    }
+
+    expect client.restart(1) fails :holding(1)
+  })
+}
+
+test "a handle that's swapped out of a cache outlasts a clear" {
+  in_world([Script {}, Script {}], services => {
+    for id in [0, 1] { _ = ask(services, id) }
+    (client, other) = (services.client(0), services.client(1))
+    var cache = client.cache()
+    _swapped = replace(edit cache.get(0), other.get(1))
+    cache.clear()
+    expect client.restart(0) fails :holding(0)
+    expect other.restart(1) succeeds
+  })
+}
