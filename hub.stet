@@ -14,14 +14,20 @@ internal type Holder = client(tasks.Notify) | starter(Id) | warmup
 // A running service. V is a pointer to it.
 internal data Grant<V> { service: V, generation: Int }
 
-// What a request has to do next.
+// What a request has to do next. Once it has its outcome, its hold has ended, unless a client is
+// being given the service.
 internal type Progress<V> =
   // A lane may keep the grant only if it comes with the number of turns so far.
   | running(Grant<V>, Int?)
+  // The service is running, and the request didn't want it.
+  | started
   | failed(Error)
   // Build this generation.
   | build(Int)
   | wait(tasks.Notify)
+
+// A restart or a warm-up only asks that a service starts, and doesn't want it.
+internal data Request { holder: Holder, id: Id, wants_service: Bool }
 
 // How a call of the starter ended.
 internal type Ending<V> = started(V) | failed(Error) | abandoned
@@ -46,10 +52,20 @@ internal port Hub<V: Copy + Owned> {
   // Returns a service that's running and isn't closing, and the number of turns so far.
   try_get(id: Id) -> (Grant<V>, Int)?
 
+  // The same for a starter, which then depends on the service. It doesn't wait, so it needs no
+  // hold.
+  try_need(key: tasks.Notify, asker: Id, id: Id) -> V?
+
   // Returns none if the request has to wait for the turn that's under way.
-  admit(key: tasks.Notify, holder: Holder, id: Id, held_in_lane: [Id]) -> Ticket? fails Error
-  poll(ticket: Ticket, may_build: Bool) -> Progress<V>
-  finish(id: Id, take ending: Ending<V>)
+  admit(
+    key: tasks.Notify,
+    request: Request,
+    held_in_lane: [Id],
+    may_build: Bool,
+  ) -> (Ticket, Progress<V>)? fails Error
+
+  poll(request: Request, ticket: Ticket, may_build: Bool) -> Progress<V>
+  finish(request: Request, ticket: Ticket, take ending: Ending<V>) -> Progress<V>
 
   // Returns what the turn closes and the number of turns so far, or none if another is under way.
   begin_turn(key: tasks.Notify, turn_key: tasks.Notify, scope: Scope) -> (IdSet, Int)? fails Error
@@ -109,32 +125,39 @@ pub HubState<V> is Hub<V> {
     (Grant { service: try @values[id], generation: @graph.nodes[id].generation }, @turn_count)
   }
 
-  fn admit(edit self, key: tasks.Notify, holder: Holder, id: Id, held_in_lane: [Id]) -> Ticket?
-      fails Error {
+  fn try_need(edit self, key: tasks.Notify, asker: Id, id: Id) -> V? {
+    check_key(@key, key)
+    if @values[id] is none or @is_closing(id) { return none }
+    @graph.add_need(asker, id)
+    @values[id]
+  }
+
+  fn admit(
+    edit self,
+    key: tasks.Notify,
+    request: Request,
+    held_in_lane: [Id],
+    may_build: Bool,
+  ) -> (Ticket, Progress<V>)? fails Error {
     check_key(@key, key)
     if @is_shut_down { fail :shut_down }
-    is_closing = @is_closing(id)
-    if is_closing and not @lets_through(holder, held_in_lane) { return none }
-    if holder is :starter(asker) { @waits.add(asker, id) }
-    @holds.add(holder, id, is_recalled: is_closing)
+    is_closing = @is_closing(request.id)
+    if is_closing and not @lets_through(request.holder, held_in_lane) { return none }
+    if request.holder is :starter(asker) { @waits.add(asker, request.id) }
+    ticket = @holds.add(request.holder, request.id, is_recalled: is_closing)
+    (ticket, @advance(request, ticket, may_build))
   }
 
-  fn poll(edit self, ticket: Ticket, may_build: Bool) -> Progress<V> {
-    hold = @holds.get(ticket) else panic("a request keeps its hold while it polls")
-    id = hold.service
-    if may_build and @graph.try_begin(id) { return :build(@graph.nodes[id].generation) }
-    if not @graph.nodes[id].phase.is_settled() {
-      return :wait(@wakes.get_or_insert_by(id, () => tasks.Notify.new()))
-    }
-
-    if hold.holder is :starter(asker) { @add_need(asker, id) }
-    if @graph.nodes[id].phase is :failed(error) { return :failed(error) }
-    value = @values[id] else panic("a running service has a value")
-    grant = Grant { service: value, generation: @graph.nodes[id].generation }
-    :running(grant, if @is_closing(id) { none } else { @turn_count })
+  fn poll(edit self, request: Request, ticket: Ticket, may_build: Bool) -> Progress<V> {
+    @advance(request, ticket, may_build)
   }
 
-  fn finish(edit self, id: Id, take ending: Ending<V>) { @end_start(id, ending) }
+  fn finish(edit self, request: Request, ticket: Ticket, take ending: Ending<V>) -> Progress<V> {
+    @end_start(request.id, ending)
+
+    // Only a builder that was canceled leaves the service idle.
+    @advance(request, ticket, may_build: false)
+  }
 
   fn begin_turn(edit self, key: tasks.Notify, turn_key: tasks.Notify, scope: Scope) -> (IdSet, Int)?
       fails Error {
@@ -193,10 +216,7 @@ pub HubState<V> is Hub<V> {
 pub HubState<V> is HubCleanup {
   fn release(edit self, key: tasks.Notify, ticket: Ticket) {
     check_key(@key, key)
-    was_awaited = @holds.has_recalled()
-    hold = @holds.remove(ticket) else return
-    if was_awaited and not @holds.has_recalled() { announce(@key) }
-    if hold.holder is :starter(asker) { @waits.remove(asker, hold.service) }
+    @end_hold(ticket)
   }
 
   fn report_crash(edit self, key: tasks.Notify, id: Id, generation: Int) {
@@ -233,6 +253,32 @@ fn HubState.lets_through(self, holder: Holder, held_in_lane: [Id]) -> Bool {
     and (holder is not :client(_) or @closing_held_by(holder, held_in_lane) is not none)
 }
 
+fn HubState.advance(edit self, request: Request, ticket: Ticket, may_build: Bool) -> Progress<V> {
+  id = request.id
+  if may_build and @graph.try_begin(id) { return :build(@graph.nodes[id].generation) }
+  if not @graph.nodes[id].phase.is_settled() {
+    return :wait(@wakes.get_or_insert_by(id, () => tasks.Notify.new()))
+  }
+
+  if request.holder is :starter(asker) { @add_need(asker, id) }
+  if not (request.lends() and @is_running(id)) { @end_hold(ticket) }
+  if @graph.nodes[id].phase is :failed(error) { return :failed(error) }
+  if not request.wants_service { return :started }
+  value = @values[id] else panic("a running service has a value")
+  grant = Grant { service: value, generation: @graph.nodes[id].generation }
+  :running(grant, if @is_closing(id) { none } else { @turn_count })
+}
+
+// Whether the request ends in a handle, which keeps its hold.
+internal fn Request.lends(self) -> Bool { @wants_service and @holder is :client(_) }
+
+fn HubState.end_hold(edit self, ticket: Ticket) {
+  was_awaited = @holds.has_recalled()
+  hold = @holds.remove(ticket) else return
+  if was_awaited and not @holds.has_recalled() { announce(@key) }
+  if hold.holder is :starter(asker) { @waits.remove(asker, hold.service) }
+}
+
 fn HubState.add_need(edit self, asker: Id, id: Id) {
   @graph.add_need(asker, id)
 
@@ -253,7 +299,7 @@ fn HubState.end_start(edit self, id: Id, take ending: Ending<V>) {
     :abandoned => @graph.end_generation(id)
   }
 
-  if @wakes.swap_remove(id) is some(wake) { wake.wake_all() }
+  if not @wakes.is_empty() and @wakes.swap_remove(id) is some(wake) { wake.wake_all() }
 }
 
 // A port's calls go to the nearest `with`, which may be another registry's.

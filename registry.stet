@@ -9,7 +9,7 @@ import tasks
 import ./errors
 import ./graph
 import ./holds { Ticket }
-import ./hub { Ending, Grant, Holder, Hub, HubCleanup, HubState, Scope }
+import ./hub { Ending, Grant, Holder, Hub, HubCleanup, HubState, Progress, Request, Scope }
 import ./ids { Id, IdSet }
 import ./lanes { Lane, LaneCleanup, LaneId, Lanes, lane_count }
 import ./plans

@@ -45,8 +45,9 @@ fn Client.get_into_lane(self, id: Id, take reservation: Reservation) -> Handle<S
 }
 
 fn Client.get_from_hub(self, id: Id) -> Handle<S> fails Error {
-  reservation = @registry.reserve(:client(@key), id, () => @held_in_lane())
-  (granted, turn_count) = @registry.outcome(id, reservation)
+  request = Request { holder: :client(@key), id, wants_service: true }
+  (reservation, outcome) = @registry.settle(request, () => @held_in_lane())
+  :running(granted, turn_count) = take outcome else panic("it wanted the service")
   Handle { client: self, grant: @share_with_lane(id, granted, turn_count), reservation }
 }
 
@@ -73,8 +74,12 @@ pub type Needs<S: Starter> { registry: read Registry<S>, asker: Id }
 pub fn Needs.get(self, id: Int) -> Frozen<S.Service> fails Error
     uses Hub, HubCleanup, LaneCleanup, tasks {
   service = @registry.checked(id)
-  reservation = @registry.reserve(:starter(@asker), service, () => [])
-  @registry.outcome(service, reservation).0.service
+  if Hub<Frozen<S.Service>>.try_need(@registry.key, @asker, service) is some(value) { return value }
+  request = Request { holder: :starter(@asker), id: service, wants_service: true }
+  (reservation, outcome) = @registry.settle(request, () => [])
+  reservation.cancel_cleanup()
+  :running(granted, _) = take outcome else panic("it wanted the service")
+  granted.service
 }
 
 // Keeps a service's generation from being stopped. A request has one before it waits, so that a
@@ -98,35 +103,59 @@ fn Registry.checked(self, id: Int) -> Id fails Error {
   if 0 <= id < @count { id } else { fail :unknown(id) }
 }
 
-fn Registry.reserve(self, holder: Holder, id: Id, held_in_lane: fn() -> List<Id>) -> Reservation
-    fails Error {
-  // What the holder has in its lane only matters if the service is closing, which is rare.
-  var admitted = Hub<Frozen<S.Service>>.admit(@key, holder, id, [])
+// Waits or builds until the service has an outcome, and fails unless it's running. By then the hub
+// has ended the reservation's hold, unless that's for a handle.
+fn Registry.settle(
+  self,
+  request: Request,
+  held_in_lane: fn() -> List<Id>,
+) -> (Reservation, Progress<Frozen<S.Service>>) fails Error {
+  (ticket, first) = @admit(request, held_in_lane)
+  reservation = Reservation { key: @key, lane: none, ticket }
+  var progress = first
   loop {
-    if admitted is some(ticket) { return Reservation { key: @key, lane: none, ticket } }
-    admitted = Hub<Frozen<S.Service>>.admit(@key, holder, id, held_in_lane())
-    if admitted is none { wait_for(@key) }
+    match progress {
+      :running(_, _) | :started => return (reservation, progress)
+      :failed(error) => fail error
+      :build(generation) => progress = @build(request, ticket, generation)
+      :wait(wake) => {
+        wait_for(wake)
+        progress = Hub<Frozen<S.Service>>.poll(request, ticket, may_build: not tasks.is_canceled())
+      }
+    }
   }
 }
 
-fn Registry.outcome(self, id: Id, reservation: Reservation) -> (Grant<Frozen<S.Service>>, Int?)
-    fails Error {
-  loop {
-    match Hub<Frozen<S.Service>>.poll(reservation.ticket, may_build: not tasks.is_canceled()) {
-      :running(grant, turn_count) => return (grant, turn_count)
-      :failed(error) => fail error
-      :build(generation) => @build(Attempt { key: @key, id, generation })
-      :wait(wake) => wait_for(wake)
-    }
+fn Registry.admit(
+  self,
+  request: Request,
+  held_in_lane: fn() -> List<Id>,
+) -> (Ticket, Progress<Frozen<S.Service>>) fails Error {
+  // What the holder has in its lane only matters if the service is closing, which is rare.
+  var admitted = @try_admit(request, [])
+  while admitted is none {
+    admitted = @try_admit(request, held_in_lane())
+    if admitted is none { wait_for(@key) }
   }
+
+  admitted else panic("the loop has ended")
+}
+
+fn Registry.try_admit(
+  self,
+  request: Request,
+  held_in_lane: [Id],
+) -> (Ticket, Progress<Frozen<S.Service>>)? fails Error {
+  Hub<Frozen<S.Service>>.admit(@key, request, held_in_lane, may_build: not tasks.is_canceled())
 }
 
 // Returns the error if a service couldn't be had, and only fails if the caller is canceled.
 fn Registry.try_start(self, holder: Holder, id: Id, held_in_lane: fn() -> List<Id>) -> Error?
     fails Error {
   {
-    reservation = @reserve(holder, @checked(id), held_in_lane)
-    _ = @outcome(id, reservation)
+    (reservation, _) =
+      @settle(Request { holder, id: @checked(id), wants_service: false }, held_in_lane)
+    reservation.cancel_cleanup()
   } catch error {
     if error is :canceled { fail error }
     return error
@@ -135,16 +164,23 @@ fn Registry.try_start(self, holder: Holder, id: Id, held_in_lane: fn() -> List<I
   none
 }
 
-fn Registry.build(self, take attempt: Attempt) {
-  id = attempt.id
+fn Registry.build(
+  self,
+  request: Request,
+  ticket: Ticket,
+  generation: Int,
+) -> Progress<Frozen<S.Service>> {
+  id = request.id
+  attempt = Attempt { key: @key, id, generation }
   ending: Ending<Frozen<S.Service>> = {
     :started(Frozen.of(@starter.start(id, Needs { registry: self, asker: id })))
   } catch error {
     failed_ending(id, error)
   }
 
-  Hub<Frozen<S.Service>>.finish(id, ending)
+  progress = Hub<Frozen<S.Service>>.finish(request, ticket, ending)
   attempt.cancel_cleanup()
+  progress
 }
 
 fn failed_ending<V>(id: Id, error: Error) -> Ending<V> {
