@@ -26,18 +26,22 @@ internal type Progress<V> =
   | build(Int)
   | wait(tasks.Notify)
 
+// A request for a closing service may have to wait for the turn, whose key it's given.
+internal type Admission<V> = admitted(Ticket, Progress<V>) | closing(tasks.Notify)
+
 // A restart or a warm-up only asks that a service starts, and doesn't want it.
 internal data Request { holder: Holder, id: Id, wants_service: Bool }
 
 // How a call of the starter ended.
 internal type Ending<V> = started(V) | failed(Error) | abandoned
 
-// What a restart or a shutdown stops.
-internal type Scope = with_dependents(Id) | everything
+// What a turn stops. One that stops nothing only keeps the others out.
+internal type Scope = with_dependents(Id) | everything | nothing
 
 // A restart or a shutdown that's under way. They take turns. First one *drains*, which is to wait
 // until nobody uses any service that it's closing. Then it *commits*, and stops them all.
 type Turn {
+  // This is woken when the whole call is over, which for a restart is after its starts.
   key: tasks.Notify,
   scope: Scope,
   closing: IdSet,
@@ -56,13 +60,8 @@ internal port Hub<V: Copy + Owned> {
   // hold.
   try_need(key: tasks.Notify, asker: Id, id: Id) -> V?
 
-  // Returns none if the request has to wait for the turn that's under way.
-  admit(
-    key: tasks.Notify,
-    request: Request,
-    held_in_lane: [Id],
-    may_build: Bool,
-  ) -> (Ticket, Progress<V>)? fails Error
+  admit(key: tasks.Notify, request: Request, held_in_lane: [Id], may_build: Bool) -> Admission<V>
+    fails Error
 
   poll(request: Request, ticket: Ticket, may_build: Bool) -> Progress<V>
   finish(request: Request, ticket: Ticket, take ending: Ending<V>) -> Progress<V>
@@ -77,6 +76,9 @@ internal port Hub<V: Copy + Owned> {
   // that stops, in start order.
   commit() -> List<Id>?
   next_to_stop() -> (Id, V)?
+
+  // Returns those of these services that are running.
+  grants(ids: [Id]) -> List<(Id, Grant<V>)>
 
   node(key: tasks.Notify, id: Id) -> Node
 
@@ -122,7 +124,7 @@ pub HubState<V> is Hub<V> {
 
   fn try_get(edit self, id: Id) -> (Grant<V>, Int)? {
     if @is_shut_down or @is_closing(id) { return none }
-    (Grant { service: try @values[id], generation: @graph.nodes[id].generation }, @turn_count)
+    (try @grant(id), @turn_count)
   }
 
   fn try_need(edit self, key: tasks.Notify, asker: Id, id: Id) -> V? {
@@ -138,14 +140,17 @@ pub HubState<V> is Hub<V> {
     request: Request,
     held_in_lane: [Id],
     may_build: Bool,
-  ) -> (Ticket, Progress<V>)? fails Error {
+  ) -> Admission<V> fails Error {
     check_key(@key, key)
     if @is_shut_down { fail :shut_down }
     is_closing = @is_closing(request.id)
-    if is_closing and not @lets_through(request.holder, held_in_lane) { return none }
+    if is_closing and not @lets_through(request.holder, held_in_lane) {
+      return :closing(@turn?.key else panic("only a turn closes a service"))
+    }
+
     if request.holder is :starter(asker) { @waits.add(asker, request.id) }
     ticket = @holds.add(request.holder, request.id, is_recalled: is_closing)
-    (ticket, @advance(request, ticket, may_build))
+    :admitted(ticket, @advance(request, ticket, may_build))
   }
 
   fn poll(edit self, request: Request, ticket: Ticket, may_build: Bool) -> Progress<V> {
@@ -167,6 +172,7 @@ pub HubState<V> is Hub<V> {
     closing = match scope {
       :with_dependents(id) => @graph.with_dependents(id)
       :everything => IdSet.of(@all_ids())
+      :nothing => IdSet.new()
     }
 
     @holds.recall(closing)
@@ -198,6 +204,16 @@ pub HubState<V> is Hub<V> {
     }
 
     none
+  }
+
+  fn grants(edit self, ids: [Id]) -> List<(Id, Grant<V>)> {
+    var grants = List<(Id, Grant<V>)>()
+    grants.reserve(ids.size)
+    for id in ids {
+      if @grant(id) is some(grant) { grants.push((id, grant)) }
+    }
+
+    grants
   }
 
   fn node(self, key: tasks.Notify, id: Id) -> Node {
@@ -238,6 +254,10 @@ fn HubState.all_ids(self) -> List<Id> { List.filled_by(@values.size, id => id) }
 
 fn HubState.is_running(self, id: Id) -> Bool { @graph.nodes[id].phase is :running }
 
+fn HubState.grant(self, id: Id) -> Grant<V>? {
+  Grant { service: try @values[id], generation: @graph.nodes[id].generation }
+}
+
 fn HubState.is_closing(self, id: Id) -> Bool { @turn is some(turn) and turn.closing.has(id) }
 
 fn HubState.closing_held_by(self, holder: Holder, held_in_lane: [Id]) -> Id? {
@@ -264,8 +284,7 @@ fn HubState.advance(edit self, request: Request, ticket: Ticket, may_build: Bool
   if not (request.lends() and @is_running(id)) { @end_hold(ticket) }
   if @graph.nodes[id].phase is :failed(error) { return :failed(error) }
   if not request.wants_service { return :started }
-  value = @values[id] else panic("a running service has a value")
-  grant = Grant { service: value, generation: @graph.nodes[id].generation }
+  grant = @grant(id) else panic("a running service has a value")
   :running(grant, if @is_closing(id) { none } else { @turn_count })
 }
 

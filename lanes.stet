@@ -34,6 +34,12 @@ internal port Lanes<V: Copy + Owned> {
 
   // Returns the services that the client has recalled holds on.
   recalled_from(lane: Int, client: tasks.Notify) -> List<Id>
+
+  // Returns the services that the last recall took from the lane.
+  take_forgotten(lane: Int) -> List<Id>
+
+  // Gives the lane these services, all at once. The caller has to have the turn.
+  restock(lane: Int, take grants: List<(Id, Grant<V>)>)
 }
 
 internal port LaneCleanup {
@@ -41,14 +47,17 @@ internal port LaneCleanup {
   release_all(lane: Int, key: tasks.Notify, tickets: [Ticket])
 }
 
+// What a turn leaves for a lane's next operation to do. So if a thread is busy on the lane, it does
+// that itself. The lanes then work at the same time, and their memory stays with their own cores.
+type Chore<V> = sweep(Frozen<IdSet>) | restock(List<(Id, Grant<V>)>)
+
 internal locked type Lane<V: Copy + Owned> {
   key: tasks.Notify? = none,
   grants: List<Frozen<Grant<V>>?> = [],
   holds: Holds<tasks.Notify> = Holds.new(),
   turn_count: Int = 0,
-  // A recall that the next operation has to carry out. If a thread is busy on this lane, it does
-  // that itself, so the lanes work at the same time and their memory stays with their own cores.
-  pending: Frozen<IdSet>? = none,
+  chore: Chore<V>? = none,
+  forgotten: List<Id> = [],
   // Keeps neighboring lanes off each other's cache lines, which would make them ten times slower.
   padding: [u8; 128] = [0; 128],
 }
@@ -66,7 +75,7 @@ pub Lane<V> is Lanes<V> {
     id: Id,
   ) -> (Frozen<Grant<V>>?, Ticket) {
     check_key(@key, key)
-    if @pending is not none { @sweep() }
+    @catch_up()
     ticket = @holds.add(client, id)
     (@grants.get(id) else none, ticket)
   }
@@ -83,25 +92,29 @@ pub Lane<V> is Lanes<V> {
     // A request asks its lane before the hub, so one that has had no holds has no services either.
     if @holds.is_unused() { return false }
 
-    // If an earlier recall is still pending, its turn never drained, and so stopped nothing.
-    @pending = closing
+    // If this replaces an earlier sweep, that one's turn never drained, and so stopped nothing.
+    @chore = :sweep(closing)
     true
   }
 
   fn has_recalled(edit self, _lane: Int) -> Bool {
-    if @pending is not none { @sweep() }
+    @catch_up()
     @holds.has_recalled()
   }
 
   fn recall_after(edit self, _lane: Int, turn_count: Int) -> Int? {
-    if @pending is not none { @sweep() }
+    @catch_up()
     if @holds.has_recalled() and @turn_count > turn_count { @turn_count } else { none }
   }
 
   fn recalled_from(edit self, _lane: Int, client: tasks.Notify) -> List<Id> {
-    if @pending is not none { @sweep() }
+    @catch_up()
     @holds.recalled_from(client)
   }
+
+  fn take_forgotten(edit self, _lane: Int) -> List<Id> { replace(edit @forgotten, []) }
+
+  fn restock(edit self, _lane: Int, take grants: List<(Id, Grant<V>)>) { @chore = :restock(grants) }
 }
 
 pub Lane<V> is LaneCleanup {
@@ -122,11 +135,21 @@ inline fn Lane.end_hold(edit self, ticket: Ticket) {
   if was_awaited and not @holds.has_recalled() { announce(@key) }
 }
 
-fn Lane.sweep(edit self) {
-  closing = @pending.take() else return
-  for id in closing.members {
-    if id < @grants.size { @grants[id] = none }
-  }
+inline fn Lane.catch_up(edit self) {
+  if @chore is not none { @do_chore() }
+}
 
-  @holds.recall(closing.value)
+fn Lane.do_chore(edit self) {
+  chore = @chore.take() else return
+  match take chore {
+    :sweep(closing) => {
+      @forgotten.clear()
+      for id in closing.members {
+        if id < @grants.size and @grants[id].take() is not none { @forgotten.push(id) }
+      }
+
+      @holds.recall(closing.value)
+    }
+    :restock(grants) => for (id, grant) in take grants { @grants[id] = Frozen.of(grant) }
+  }
 }

@@ -9,7 +9,9 @@ import tasks
 import ./errors
 import ./graph
 import ./holds { Ticket }
-import ./hub { Ending, Grant, Holder, Hub, HubCleanup, HubState, Progress, Request, Scope }
+import ./hub {
+  Admission, Ending, Grant, Holder, Hub, HubCleanup, HubState, Progress, Request, Scope,
+}
 import ./ids { Id, IdSet }
 import ./lanes { Lane, LaneCleanup, LaneId, Lanes, lane_count }
 import ./plans

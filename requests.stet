@@ -2,6 +2,9 @@
 
 part of registry
 
+// That's time for a restart to start a few thousand quick services.
+const max_linger = 2ms
+
 // One thread's way in to the registry, which costs next to nothing to make. A restart takes all of
 // a client's handles to be one job's, so tasks should share a client only if they share a job.
 pub type Client<S: Starter> { registry: read Registry<S>, key: tasks.Notify, lane: LaneId }
@@ -132,21 +135,29 @@ fn Registry.admit(
   held_in_lane: fn() -> List<Id>,
 ) -> (Ticket, Progress<Frozen<S.Service>>) fails Error {
   // What the holder has in its lane only matters if the service is closing, which is rare.
-  var admitted = @try_admit(request, [])
-  while admitted is none {
-    admitted = @try_admit(request, held_in_lane())
-    if admitted is none { wait_for(@key) }
+  if @try_admit(request, []) is :admitted(ticket, progress) { return (ticket, progress) }
+  var may_linger = request.lends()
+  loop {
+    match @try_admit(request, held_in_lane()) {
+      :admitted(ticket, progress) => return (ticket, progress)
+      :closing(turn_key) => if replace(edit may_linger, false) {
+        linger(turn_key)
+      } else {
+        wait_for(@key)
+      }
+    }
   }
-
-  admitted else panic("the loop has ended")
 }
 
-fn Registry.try_admit(
-  self,
-  request: Request,
-  held_in_lane: [Id],
-) -> (Ticket, Progress<Frozen<S.Service>>)? fails Error {
+fn Registry.try_admit(self, request: Request, held_in_lane: [Id]) -> Admission<Frozen<S.Service>>
+    fails Error {
   Hub<Frozen<S.Service>>.admit(@key, request, held_in_lane, may_build: not tasks.is_canceled())
+}
+
+// Gives a restart a moment to start its services again by itself. Quick starts take several times
+// as long if other threads join in, since they only compete for the hub.
+fn linger(turn_key: tasks.Notify) fails Error {
+  if turn_key.wait(max_linger) is not :woke and tasks.is_canceled() { fail :canceled }
 }
 
 // Returns the error if a service couldn't be had, and only fails if the caller is canceled.

@@ -11,7 +11,8 @@ part of registry
 pub fn Client.restart(self, id: Int) fails Error uses Hub, HubCleanup, Lanes, LaneCleanup, tasks {
   service = @registry.checked(id)
   if tasks.is_canceled() { fail :canceled }
-  stopped = @stop(:with_dependents(service))
+  all_clear = AllClear { turn_key: tasks.Notify.new() }
+  (stopped, lanes) = @stop(:with_dependents(service), all_clear.turn_key)
 
   var first_error: Error? = none
   for each in if stopped.is_empty() { [service].list() } else { stopped } {
@@ -19,30 +20,56 @@ pub fn Client.restart(self, id: Int) fails Error uses Hub, HubCleanup, Lanes, La
     if first_error is none { first_error = error }
   }
 
+  @restock(lanes)
   if first_error is some(error) { fail error }
+}
+
+// Gives the lanes the new generations of what they had, which saves each from asking the hub for
+// them one by one. If another turn is under way, they'll just have to.
+fn Client.restock(self, lanes: [LaneId]) {
+  guard = TurnGuard { key: @registry.key, turn_key: tasks.Notify.new() }
+
+  // It has shut down.
+  begun = Hub<Frozen<S.Service>>.begin_turn(@registry.key, guard.turn_key, :nothing) catch _ {
+    return
+  }
+
+  if begun is none { return }
+  for lane in lanes {
+    ids = Lanes<Frozen<S.Service>>.take_forgotten(lane)
+    if not ids.is_empty() {
+      Lanes<Frozen<S.Service>>.restock(lane, Hub<Frozen<S.Service>>.grants(ids))
+    }
+  }
 }
 
 // Waits as `restart` does, and then stops every service for good. `run` calls this as it ends, so
 // it's only needed to shut down while other threads are still making requests.
 pub fn Client.shut_down(self) fails Error uses Hub, HubCleanup, Lanes, LaneCleanup, tasks {
-  _ = @stop(:everything)
+  all_clear = AllClear { turn_key: tasks.Notify.new() }
+  _ = @stop(:everything, all_clear.turn_key)
 }
+
+// Wakes the requests that are lingering, however a restart or a shutdown ends.
+unique type AllClear { turn_key: tasks.Notify } cleanup wake_all(turn_key)
+
+fn wake_all(key: tasks.Notify) { key.wake_all() }
 
 // Lets requests in again, however a turn ends. Whatever it didn't get to stop is still running,
 // and so is all that those services need.
 unique type TurnGuard { key: tasks.Notify, turn_key: tasks.Notify }
   cleanup HubCleanup.end_turn(key, turn_key)
 
-// Returns the services whose generations it ended, in start order.
-fn Client.stop(self, scope: Scope) -> List<Id> fails Error {
-  guard = TurnGuard { key: @registry.key, turn_key: tasks.Notify.new() }
-  lanes = @begin_turn(guard.turn_key, scope)
+// Returns the services whose generations it ended, in start order, and the lanes that are in use.
+fn Client.stop(self, scope: Scope, turn_key: tasks.Notify) -> (List<Id>, List<LaneId>) fails Error {
+  _guard = TurnGuard { key: @registry.key, turn_key }
+  lanes = @begin_turn(turn_key, scope)
   stopped = @drain(lanes)
   while Hub<Frozen<S.Service>>.next_to_stop() is some((id, value)) {
     as_cleanup(() => @registry.starter.stop(id, value.value))
   }
 
-  stopped
+  (stopped, lanes)
 }
 
 // Returns the lanes that have to drain.

@@ -229,3 +229,19 @@ test "a waiting task is let through once its job holds a service that joined the
     )
   })
 }
+
+test "a request that waited for a restart's stops isn't kept waiting by its other starts" {
+  sim.set_max_delay(0ms)
+  in_world([Script { needs: [1], takes: 1h }, Script { takes: 0ms }], services => {
+    _ = ask(services, 0)
+    began = Clock.monotonic()
+    _ = tasks.all(
+      () => services.client().restart(1),
+      () => {
+        pause(1ms)
+        expect ask(services, 1) == :got(Instance { id: 1, serial: 2 })
+        expect Clock.monotonic() - began <= 4ms
+      },
+    )
+  })
+}
