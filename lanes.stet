@@ -11,7 +11,7 @@ import ./ids { Id, IdSet }
 
 internal const lane_count = 64
 
-internal type LaneId = Int where 0 <= it < lane_count
+internal type LaneId = u8 where it < lane_count
 
 // The first argument of each operation picks the lane.
 internal port Lanes<V: Copy + Owned> {

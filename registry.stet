@@ -63,14 +63,22 @@ pub fn new<Service: Owned>(count: Size) -> State<Frozen<Service>> {
 // starter asks for goes through its `Needs`, and is recorded.
 // It's unique so that clients and handles always borrow it, even if the starter could be copied.
 // That keeps them from outlasting `run`.
-pub unique type Registry<S: Starter> { starter: read S, key: tasks.Notify, count: Size }
+pub unique type Registry<S: Starter> {
+  starter: read S,
+  key: tasks.Notify,
+  count: Size,
+  anchor: Anchor,
+}
+
+// What a handle borrows, which takes less room than a whole client would.
+unique type Anchor {}
 
 // Opens the registry, and calls `body` with it. When that returns or fails, the services that are
 // running are stopped, each before those that it needs.
 pub fn run<S: Starter, R: Owned, E>(starter: S, body: fn(Registry<S>) -> R fails E) -> R fails E
     uses Hub, HubCleanup, Lanes, LaneCleanup, tasks {
   key = tasks.Notify.new()
-  registry = Registry { starter, key, count: Hub<Frozen<S.Service>>.open(key) }
+  registry = Registry { starter, key, count: Hub<Frozen<S.Service>>.open(key), anchor: Anchor {} }
   for lane in 0..lane_count { Lanes<Frozen<S.Service>>.open(lane, key) }
   result = body(registry) catch failure {
     registry.close()

@@ -12,13 +12,13 @@ pub type Client<S: Starter> { registry: read Registry<S>, key: tasks.Notify, lan
 // Returns a new client. Any number will do for `thread`, but lookups are fastest if each thread
 // always passes its own, counting from 0.
 pub fn Registry.client(self, thread: Int = 0) -> Client<S> uses tasks {
-  Client { registry: self, key: tasks.Notify.new(), lane: thread.floor_mod(lane_count) }
+  Client { registry: self, key: tasks.Notify.new(), lane: u8(thread.floor_mod(lane_count)) }
 }
 
-// A borrowed service, which won't stop until the handle is dropped. A handle borrows its client,
-// so it can't outlast the registry.
+// A borrowed service, which won't stop until the handle is dropped. It borrows from the registry,
+// so it can't outlast that.
 pub type Handle<S: Starter> {
-  client: read Client<S>,
+  anchor: read Anchor,
   grant: Frozen<Grant<Frozen<S.Service>>>,
   reservation: Reservation,
 }
@@ -29,13 +29,14 @@ pub fn Handle.service(self) -> read S.Service { @grant.service.value }
 pub fn Handle.generation(self) -> Int { @grant.generation }
 
 // Returns a handle to a service. If nobody has started it yet, this call does.
-pub fn Client.get(self, id: Int) -> Handle<S> fails Error
+// It's inline because a call of a function that may wait would add a quarter to a repeat lookup.
+pub inline fn Client.get(self, id: Int) -> Handle<S> fails Error
     uses Hub, HubCleanup, Lanes, LaneCleanup, tasks {
   service = @registry.checked(id)
   (kept, ticket) = Lanes<Frozen<S.Service>>.hold(@lane, @registry.key, @key, service)
   reservation = Reservation { key: @registry.key, lane: @lane, ticket }
   grant = kept else return @get_into_lane(service, reservation)
-  Handle { client: self, grant, reservation }
+  Handle { anchor: @registry.anchor, grant, reservation }
 }
 
 fn Client.get_into_lane(self, id: Id, take reservation: Reservation) -> Handle<S> fails Error {
@@ -44,14 +45,14 @@ fn Client.get_into_lane(self, id: Id, take reservation: Reservation) -> Handle<S
     return @get_from_hub(id)
   }
 
-  Handle { client: self, grant: @share_with_lane(id, granted, turn_count), reservation }
+  Handle { anchor: @registry.anchor, grant: @share_with_lane(id, granted, turn_count), reservation }
 }
 
 fn Client.get_from_hub(self, id: Id) -> Handle<S> fails Error {
   request = Request { holder: :client(@key), id, wants_service: true }
   (reservation, outcome) = @registry.settle(request, () => @held_in_lane())
   :running(granted, turn_count) = take outcome else panic("it wanted the service")
-  Handle { client: self, grant: @share_with_lane(id, granted, turn_count), reservation }
+  Handle { anchor: @registry.anchor, grant: @share_with_lane(id, granted, turn_count), reservation }
 }
 
 fn Client.share_with_lane(

@@ -82,7 +82,7 @@ fn Client.begin_turn(self, turn_key: tasks.Notify, scope: Scope) -> List<LaneId>
 
       // Its own lane comes first, so that other threads have time to sweep theirs.
       for n in 0..lane_count {
-        lane = (@lane + n) % lane_count
+        lane = u8((Int(@lane) + n) % lane_count)
         if Lanes<Frozen<S.Service>>.recall(lane, closing, turn_count) { lanes.push(lane) }
       }
 
