@@ -6,101 +6,169 @@ import ./ids { Id, IdSet }
 // A service has *settled* once it's running or has failed. That is its generation's outcome.
 pub type Phase = idle | starting | running | failed(Error)
 
-internal fn Phase.is_settled(self) -> Bool { self is :running | :failed(_) }
+// A phase as it's stored. A service that's starting has the number of its needs so far.
+internal type Stage = idle | starting(Size) | running | failed(Box<Error>)
+
+internal fn Stage.is_settled(self) -> Bool { self is :running | :failed(_) }
+
+internal fn Stage.phase(self) -> Phase {
+  match self {
+    :idle => :idle
+    :starting(_) => :starting
+    :running => :running
+    :failed(error) => :failed(error.value)
+  }
+}
 
 internal data Node {
-  phase: Phase = :idle,
+  stage: Stage = :idle,
   generation: Int = 0,
   // How many starts had settled before this one did.
   settled_at: Int = 0,
-  // The services whose outcomes this one's starter was given, and the same edges in reverse.
-  needs: Set<Id> = Set(),
-  needed_by: Set<Id> = Set(),
 }
 
-internal type Graph { internal readonly nodes: List<Node>, settled_count: Int = 0 }
+// The services whose outcomes a starter was given, in that order, and the same edges in reverse.
+// They outlast their generation, and count again one by one as the next starter asks for the same.
+// So a restart seldom writes here, and every core can keep these in its cache.
+type Edges { targets: List<Id> = [], sources: Set<Id> = Set() }
+
+internal type Graph {
+  internal readonly nodes: List<Node>,
+  edges: List<Edges>,
+  settled_count: Int = 0,
+}
   // Whatever a service needs has settled, and stays so for as long as it's needed.
-  claim every id, node in @nodes {
-    every need in node.needs {
-      need < @nodes.size and @nodes[need].phase.is_settled() and @nodes[need].needed_by.has(id)
+  tested claim every id in 0..@nodes.size {
+    every need in @needs(id) {
+      need < @nodes.size and @nodes[need].stage.is_settled() and @needed_by(need).has(id)
     }
   }
 
   // A service settles after all that it needs, so there are no circles of needs.
-  claim every node in @nodes {
-    if node.phase.is_settled() { node.settled_at < @settled_count }
+  tested claim every node in @nodes {
+    if node.stage.is_settled() { node.settled_at < @settled_count }
   }
-  claim every node in @nodes {
-    every need in node.needs {
-      if node.phase.is_settled() and need < @nodes.size {
+  tested claim every id, node in @nodes {
+    every need in @needs(id) {
+      if node.stage.is_settled() and need < @nodes.size {
         @nodes[need].settled_at < node.settled_at
       }
     }
   }
 
   claim every method {
-    @nodes.size == old @nodes.size
-      and every id, node in @nodes { may_follow((old @nodes)[id], node) }
+    @nodes.size == old @nodes.size and every id in 0..@nodes.size { may_follow(old self, self, id) }
   }
 
 // Within a generation, a service that has begun is never idle again, its outcome never changes,
 // and it loses none of its needs.
-spec fn may_follow(before: Node, after: Node) -> Bool {
+spec fn may_follow(earlier: Graph, later: Graph, id: Id) -> Bool {
+  (before, after) = (earlier.nodes[id], later.nodes[id])
   if after.generation != before.generation { return after.generation > before.generation }
-  keeps_phase = match before.phase {
+  keeps_stage = match before.stage {
     :idle => true
-    :starting => after.phase is not :idle
-    :running | :failed(_) => after.phase == before.phase
+    :starting(_) => after.stage is not :idle
+    :running | :failed(_) => after.stage == before.stage
   }
 
-  keeps_phase and every need in before.needs { after.needs.has(need) }
+  keeps_stage and every need in earlier.needs(id) { later.needs(id).has(need) }
 }
 
-internal fn Graph.new(count: Size) -> Graph { Graph { nodes: List.filled(count, Node {}) } }
+internal fn Graph.new(count: Size) -> Graph {
+  Graph { nodes: List.filled(count, Node {}), edges: List.filled(count, Edges {}) }
+}
+
+// Returns the services whose outcomes this generation's starter has been given.
+internal fn Graph.needs(self, id: Id) -> [Id] {
+  targets = @edges[id].targets
+  match @nodes[id].stage {
+    :idle => targets[..0]
+    :starting(count) => targets[..count]
+    :running | :failed(_) => targets
+  }
+}
+
+internal fn Graph.needed_by(self, id: Id) -> List<Id> {
+  @edges[id].sources.filter_map(source => if @counts(source, id) { source } else { none })
+}
+
+// Whether an edge that's stored belongs to its source's present generation.
+fn Graph.counts(self, source: Id, target: Id) -> Bool {
+  match @nodes[source].stage {
+    :idle => false
+    :starting(count) => @edges[source].targets[..count].has(target)
+    :running | :failed(_) => true
+  }
+}
 
 // Returns true if the caller is the one that has to build this generation.
 internal fn Graph.try_begin(edit self, id: Id) -> Bool {
   require id < @nodes.size
-  claim result == ((old @nodes)[id].phase is :idle)
-  claim @nodes[id].phase is not :idle and @nodes[id].generation == (old @nodes)[id].generation
+  tested claim result == ((old @nodes)[id].stage is :idle)
+  tested claim @nodes[id].stage is not :idle
+    and @nodes[id].generation == (old @nodes)[id].generation
 
-  if @nodes[id].phase is not :idle { return false }
-  @nodes[id].phase = :starting
+  if @nodes[id].stage is not :idle { return false }
+  @nodes[id].stage = :starting(0)
   true
 }
 
 // Records that the starter of `asker` has been given the outcome of `id`.
 internal fn Graph.add_need(edit self, asker: Id, id: Id) {
   require asker < @nodes.size, id < @nodes.size
-  require @nodes[asker].phase is :starting, @nodes[id].phase.is_settled()
-  claim @nodes[asker].needs.has(id)
+  require @nodes[asker].stage is :starting(_), @nodes[id].stage.is_settled()
+  tested claim @needs(asker).has(id)
 
-  @nodes[asker].needs.add(id)
-  @nodes[id].needed_by.add(asker)
+  :starting(count) = @nodes[asker].stage else panic("it's required")
+  if @edges[asker].targets.get(count) != id {
+    cut_edges(edit @edges, asker, count)
+    if not @edges[id].sources.add(asker) { return }
+    @edges[asker].targets.push(id)
+  }
+
+  @nodes[asker].stage = :starting(count + 1)
 }
 
-internal fn Graph.settle(edit self, id: Id, take outcome: Phase) {
-  require id < @nodes.size, @nodes[id].phase is :starting, outcome.is_settled()
+internal fn Graph.settle(edit self, id: Id, take outcome: Stage) {
+  require id < @nodes.size, @nodes[id].stage is :starting(_), outcome.is_settled()
 
-  @nodes[id].phase = outcome
+  cut_edges(edit @edges, id, @needs(id).size)
+  @nodes[id].stage = outcome
   @nodes[id].settled_at = @settled_count
   @settled_count += 1
 }
 
+// Removes all but the first `count` of the edges from `source`.
+fn cut_edges(edit edges: [Edges], source: Id, count: Size) {
+  for at in count..edges[source].targets.size {
+    edges[edges[source].targets[at]].sources.swap_remove(source)
+  }
+
+  if count < edges[source].targets.size { edges[source].targets.truncate(count) }
+}
+
 // Makes a service idle again, so that its next start belongs to a new generation.
 internal fn Graph.end_generation(edit self, id: Id) {
-  require id < @nodes.size, @nodes[id].needed_by.is_empty()
-  claim @nodes[id].phase is :idle and @nodes[id].generation == (old @nodes)[id].generation + 1
+  require id < @nodes.size, not @is_needed(id)
+  tested claim @nodes[id].stage is :idle
+    and @nodes[id].generation == (old @nodes)[id].generation + 1
 
-  ended = replace(edit @nodes[id], Node { generation: @nodes[id].generation + 1 })
-  for need in ended.needs { @nodes[need].needed_by.swap_remove(id) }
+  @nodes[id] = Node { generation: @nodes[id].generation + 1 }
+}
+
+internal fn Graph.is_needed(self, id: Id) -> Bool {
+  @edges[id].sources.any(source => @counts(source, id))
 }
 
 // Returns `id` and every service that depends on it, however indirectly.
 internal fn Graph.with_dependents(self, id: Id) -> IdSet {
   var found = IdSet.of([id]), done = 0
   while done < found.members.size {
-    for dependent in @nodes[found.members[done]].needed_by { found.add(dependent) }
+    target = found.members[done]
+    for source in @edges[target].sources {
+      if not found.has(source) and @counts(source, target) { found.add(source) }
+    }
+
     done += 1
   }
 
@@ -110,7 +178,7 @@ internal fn Graph.with_dependents(self, id: Id) -> IdSet {
 // Returns those of `ids` that have settled, each after all that it needs. A starter can only be
 // given an outcome that has already settled, so the order of settling is such an order.
 internal fn Graph.in_start_order(self, ids: [Id]) -> List<Id> {
-  var settled = ids.filter(id => @nodes[id].phase.is_settled())
+  var settled = ids.filter(id => @nodes[id].stage.is_settled())
   settled.sort_by_int(id => @nodes[id].settled_at)
   settled
 }

@@ -18,7 +18,7 @@ fn diamond() -> Graph {
 test "each generation has one builder" {
   var graph = Graph.new(1)
   expect graph.try_begin(0) and not graph.try_begin(0)
-  graph.settle(0, :failed(:failed(0, "no disk")))
+  graph.settle(0, :failed(Box.of(Error.failed(0, "no disk"))))
   expect not graph.try_begin(0)
 
   graph.end_generation(0)
@@ -34,9 +34,48 @@ test "dependents are found through other dependents" {
 test "a generation's edges end with it" {
   var graph = diamond()
   graph.end_generation(0)
-  expect graph.nodes[0].needs.is_empty() and graph.with_dependents(3).members.sorted() == [1, 2, 3]
+  expect graph.needs(0).is_empty() and graph.with_dependents(3).members.sorted() == [1, 2, 3]
 }
 
 test "the start order has needs first, and leaves out what hasn't settled" {
   expect diamond().in_start_order([0, 1, 2, 3, 4, 5]) == [3, 2, 4, 1, 0]
+}
+
+const few = 5
+
+type Few = Int where 0 <= it < few
+type Step = begin(Few) | need(Few, Few) | settle(Few) | end(Few)
+
+// The plain version has just the edges that count.
+fn depends_on(edges: [(Int, Int)], source: Int, target: Int) -> Bool {
+  source == target or edges.any(edge => edge.0 == source and depends_on(edges, edge.1, target))
+}
+
+test "the edges that count are those of a plain list" (steps: List<Step>) {
+  var graph = diamond(), edges: List<(Int, Int)> = [(2, 3), (1, 3), (0, 1), (0, 2)]
+  for step in steps {
+    match step {
+      :begin(id) => _ = graph.try_begin(id)
+      :need(asker, id) => if graph.nodes[id].stage.is_settled() {
+        _ = graph.try_begin(asker)
+        if graph.nodes[asker].stage is not :starting(_) { continue }
+        graph.add_need(asker, id)
+        edges.push_unique((asker, id))
+      }
+      :settle(id) => if graph.nodes[id].stage is :starting(_) { graph.settle(id, :running) }
+      :end(id) => if not edges.any(edge => edge.1 == id) {
+        graph.end_generation(id)
+        edges.retain(edge => edge.0 != id)
+      }
+    }
+
+    for id in 0..few {
+      expect graph.needs(id).map(Int) == edges.filter(edge => edge.0 == id).map(edge => edge.1)
+      sources = edges.filter(edge => edge.1 == id).map(edge => edge.0).sorted()
+      expect graph.needed_by(id).map(Int).sorted() == sources
+      expect graph.is_needed(id) == not sources.is_empty()
+      closing = graph.with_dependents(id)
+      expect every other in 0..few { closing.has(other) == depends_on(edges, other, id) }
+    }
+  }
 }

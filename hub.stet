@@ -3,7 +3,7 @@
 
 import tasks
 import ./errors { Error }
-import ./graph { Graph, Node }
+import ./graph { Graph, Phase }
 import ./holds { Holds, Ticket }
 import ./ids { Id, IdSet }
 import ./plans { Step }
@@ -80,7 +80,8 @@ internal port Hub<V: Copy + Owned> {
   // Returns those of these services that are running.
   grants(ids: [Id]) -> List<(Id, Grant<V>)>
 
-  node(key: tasks.Notify, id: Id) -> Node
+  // Returns a service's phase and generation, what it needs and what needs it.
+  status(key: tasks.Notify, id: Id) -> (Phase, Int, List<Id>, List<Id>)
 
   // Returns the running services, in start order.
   running(key: tasks.Notify) -> List<Step>
@@ -216,15 +217,16 @@ pub HubState<V> is Hub<V> {
     grants
   }
 
-  fn node(self, key: tasks.Notify, id: Id) -> Node {
+  fn status(self, key: tasks.Notify, id: Id) -> (Phase, Int, List<Id>, List<Id>) {
     check_key(@key, key)
-    @graph.nodes[id]
+    node = @graph.nodes[id]
+    (node.stage.phase(), node.generation, copy @graph.needs(id), @graph.needed_by(id))
   }
 
   fn running(self, key: tasks.Notify) -> List<Step> {
     check_key(@key, key)
     @graph.in_start_order(@all_ids()).filter(id => @is_running(id)).map(id => {
-      Step { id, needs: @graph.nodes[id].needs.keys().filter(need => @is_running(need)).sorted() }
+      Step { id, needs: @graph.needs(id).filter(need => @is_running(need)).sorted() }
     })
   }
 }
@@ -237,7 +239,7 @@ pub HubState<V> is HubCleanup {
 
   fn report_crash(edit self, key: tasks.Notify, id: Id, generation: Int) {
     check_key(@key, key)
-    if @graph.nodes[id].phase is :starting and @graph.nodes[id].generation == generation {
+    if @graph.nodes[id].stage is :starting(_) and @graph.nodes[id].generation == generation {
       @end_start(id, :failed(:crashed(id)))
     }
   }
@@ -252,7 +254,7 @@ pub HubState<V> is HubCleanup {
 
 fn HubState.all_ids(self) -> List<Id> { List.filled_by(@values.size, id => id) }
 
-fn HubState.is_running(self, id: Id) -> Bool { @graph.nodes[id].phase is :running }
+fn HubState.is_running(self, id: Id) -> Bool { @graph.nodes[id].stage is :running }
 
 fn HubState.grant(self, id: Id) -> Grant<V>? {
   Grant { service: try @values[id], generation: @graph.nodes[id].generation }
@@ -276,13 +278,13 @@ fn HubState.lets_through(self, holder: Holder, held_in_lane: [Id]) -> Bool {
 fn HubState.advance(edit self, request: Request, ticket: Ticket, may_build: Bool) -> Progress<V> {
   id = request.id
   if may_build and @graph.try_begin(id) { return :build(@graph.nodes[id].generation) }
-  if not @graph.nodes[id].phase.is_settled() {
+  if not @graph.nodes[id].stage.is_settled() {
     return :wait(@wakes.get_or_insert_by(id, () => tasks.Notify.new()))
   }
 
   if request.holder is :starter(asker) { @add_need(asker, id) }
   if not (request.lends() and @is_running(id)) { @end_hold(ticket) }
-  if @graph.nodes[id].phase is :failed(error) { return :failed(error) }
+  if @graph.nodes[id].stage is :failed(error) { return :failed(error.value) }
   if not request.wants_service { return :started }
   grant = @grant(id) else panic("a running service has a value")
   :running(grant, if @is_closing(id) { none } else { @turn_count })
@@ -314,7 +316,7 @@ fn HubState.end_start(edit self, id: Id, take ending: Ending<V>) {
       @graph.settle(id, :running)
       @values[id] = value
     }
-    :failed(error) => @graph.settle(id, :failed(error))
+    :failed(error) => @graph.settle(id, :failed(Box.of(error)))
     :abandoned => @graph.end_generation(id)
   }
 

@@ -8,12 +8,12 @@ pub data Status { phase: Phase, generation: Int, needs: List<Int>, needed_by: Li
 
 // Returns how a service is doing, without starting it.
 pub fn Registry.status(self, id: Int) -> Status fails Error uses Hub {
-  node = Hub<Frozen<S.Service>>.node(@key, @checked(id))
+  (phase, generation, needs, needed_by) = Hub<Frozen<S.Service>>.status(@key, @checked(id))
   Status {
-    phase: node.phase,
-    generation: node.generation,
-    needs: node.needs.map(need => Int(need)).sorted(),
-    needed_by: node.needed_by.map(dependent => Int(dependent)).sorted(),
+    phase,
+    generation,
+    needs: needs.map(Int).sorted(),
+    needed_by: needed_by.map(Int).sorted(),
   }
 }
 
