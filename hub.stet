@@ -200,6 +200,7 @@ pub HubState<V> is Hub<V> {
     edit turn = @turn else panic("the caller has the turn")
     edit to_stop = turn.to_stop else panic("the caller has committed")
     while to_stop.pop() is some(id) {
+      // allow(slow-guard): every stop checks that the service has no dependent.
       @graph.end_generation(id)
       if @values[id].take() is some(value) { return (id, value) }
     }
@@ -317,6 +318,7 @@ fn HubState.end_start(edit self, id: Id, take ending: Ending<V>) {
       @values[id] = value
     }
     :failed(error) => @graph.settle(id, :failed(Box.of(error)))
+    // allow(slow-guard): it reads the edges to this one service.
     :abandoned => @graph.end_generation(id)
   }
 
