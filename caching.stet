@@ -45,7 +45,7 @@ pub fn Cache.clear(edit self) uses HubCleanup, LaneCleanup {
 fn Cache.fetch(edit self, id: Int) fails Error {
   handle = @client.get(id)
   if handle.reservation.lane is none { @from_hub.push(id) }
-  while @handles.size <= id { @handles.push(none) }
+  if id >= @handles.size { make_place(edit @handles, id, @client.registry.count) }
   @handles[id] = handle
   @fetched.add(id)
 }

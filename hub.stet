@@ -14,6 +14,9 @@ internal type Holder = client(tasks.Notify) | starter(Id) | warmup
 // A running service. V is a pointer to it.
 internal data Grant<V> { service: V, generation: Int }
 
+// The services that a lane wants, and those of them that it's to get.
+internal type Order<V> = List<(Id, Grant<V>?)>
+
 // What a request has to do next. Once it has its outcome, its hold has ended, unless a client is
 // being given the service.
 internal type Progress<V> =
@@ -77,8 +80,8 @@ internal port Hub<V: Copy + Owned> {
   commit() -> List<Id>?
   next_to_stop() -> (Id, V)?
 
-  // Returns those of these services that are running.
-  grants(ids: [Id]) -> List<(Id, Grant<V>)>
+  // Fills in those of these services that are running.
+  fill(take order: Order<V>) -> Order<V>
 
   // Returns a service's phase and generation, what it needs and what needs it.
   status(key: tasks.Notify, id: Id) -> (Phase, Int, List<Id>, List<Id>)
@@ -208,14 +211,9 @@ pub HubState<V> is Hub<V> {
     none
   }
 
-  fn grants(edit self, ids: [Id]) -> List<(Id, Grant<V>)> {
-    var grants = List<(Id, Grant<V>)>()
-    grants.reserve(ids.size)
-    for id in ids {
-      if @grant(id) is some(grant) { grants.push((id, grant)) }
-    }
-
-    grants
+  fn fill(edit self, take order: Order<V>) -> Order<V> {
+    for edit line in order { line.1 = @grant(line.0) }
+    order
   }
 
   fn status(self, key: tasks.Notify, id: Id) -> (Phase, Int, List<Id>, List<Id>) {

@@ -29,3 +29,12 @@ internal fn IdSet.clear(edit self) {
   for id in @members { @bits.remove(id) }
   @members.clear()
 }
+
+// Makes a place for `id` in a list that has at most one for each of `count` services.
+internal fn make_place<T>(edit places: List<T?>, id: Id, count: Size) {
+  require id < count
+
+  // Growing step by step would leave freed blocks behind, and end with too much room.
+  if id >= count / 8 { places.reserve(count - places.size) }
+  while places.size <= id { places.push(none) }
+}

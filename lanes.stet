@@ -6,8 +6,8 @@
 
 import tasks
 import ./holds { Holds, Ticket }
-import ./hub { Grant, announce, check_key }
-import ./ids { Id, IdSet }
+import ./hub { Grant, Order, announce, check_key }
+import ./ids { Id, IdSet, make_place }
 
 internal const lane_count = 64
 
@@ -15,7 +15,7 @@ internal type LaneId = u8 where it < lane_count
 
 // The first argument of each operation picks the lane.
 internal port Lanes<V: Copy + Owned> {
-  open(lane: Int, key: tasks.Notify)
+  open(lane: Int, key: tasks.Notify, count: Size)
 
   // Adds a hold, and returns the service if the lane has it. If not, the hold only counts once the
   // hub has said that the service is running and isn't closing.
@@ -36,10 +36,10 @@ internal port Lanes<V: Copy + Owned> {
   recalled_from(lane: Int, client: tasks.Notify) -> List<Id>
 
   // Returns the services that the last recall took from the lane.
-  take_forgotten(lane: Int) -> List<Id>
+  take_order(lane: Int) -> Order<V>
 
   // Gives the lane these services, all at once. The caller has to have the turn.
-  restock(lane: Int, take grants: List<(Id, Grant<V>)>)
+  restock(lane: Int, take order: Order<V>)
 }
 
 internal port LaneCleanup {
@@ -49,15 +49,17 @@ internal port LaneCleanup {
 
 // What a turn leaves for a lane's next operation to do. So if a thread is busy on the lane, it does
 // that itself. The lanes then work at the same time, and their memory stays with their own cores.
-type Chore<V> = sweep(Frozen<IdSet>) | restock(List<(Id, Grant<V>)>)
+type Chore = sweep(Frozen<IdSet>) | restock
 
 internal locked type Lane<V: Copy + Owned> {
   key: tasks.Notify? = none,
+  count: Size = 0,
   grants: List<Frozen<Grant<V>>?> = [],
   holds: Holds<tasks.Notify> = Holds.new(),
   turn_count: Int = 0,
-  chore: Chore<V>? = none,
-  forgotten: List<Id> = [],
+  chore: Chore? = none,
+  // What the last sweep took away. The same list goes to the hub and back, time after time.
+  order: Order<V> = [],
   // Keeps neighboring lanes off each other's cache lines, which would make them ten times slower.
   padding: [u8; 128] = [0; 128],
 }
@@ -65,7 +67,10 @@ internal locked type Lane<V: Copy + Owned> {
 internal fn Lane.new() -> Lane<V> { Lane {} }
 
 pub Lane<V> is Lanes<V> {
-  fn open(edit self, _lane: Int, key: tasks.Notify) { @key = key }
+  fn open(edit self, _lane: Int, key: tasks.Notify, count: Size) {
+    @key = key
+    @count = count
+  }
 
   fn hold(
     edit self,
@@ -82,7 +87,7 @@ pub Lane<V> is Lanes<V> {
 
   fn offer(edit self, _lane: Int, id: Id, take grant: Frozen<Grant<V>>, turn_count: Int) {
     if turn_count < @turn_count { return }
-    if id >= @grants.size { @grants.grow_to(id + 1, none) }
+    if id >= @grants.size { make_place(edit @grants, id, @count) }
     @grants[id] = grant
   }
 
@@ -112,9 +117,12 @@ pub Lane<V> is Lanes<V> {
     @holds.recalled_from(client)
   }
 
-  fn take_forgotten(edit self, _lane: Int) -> List<Id> { replace(edit @forgotten, []) }
+  fn take_order(edit self, _lane: Int) -> Order<V> { replace(edit @order, []) }
 
-  fn restock(edit self, _lane: Int, take grants: List<(Id, Grant<V>)>) { @chore = :restock(grants) }
+  fn restock(edit self, _lane: Int, take order: Order<V>) {
+    @order = order
+    @chore = :restock
+  }
 }
 
 pub Lane<V> is LaneCleanup {
@@ -143,13 +151,15 @@ fn Lane.do_chore(edit self) {
   chore = @chore.take() else return
   match take chore {
     :sweep(closing) => {
-      @forgotten.clear()
+      @order.clear()
       for id in closing.members {
-        if id < @grants.size and @grants[id].take() is not none { @forgotten.push(id) }
+        if id < @grants.size and @grants[id].take() is not none { @order.push((id, none)) }
       }
 
       @holds.recall(closing.value)
     }
-    :restock(grants) => for (id, grant) in take grants { @grants[id] = Frozen.of(grant) }
+    :restock => for edit line in @order {
+      if line.1.take() is some(grant) { @grants[line.0] = Frozen.of(grant) }
+    }
   }
 }

@@ -12,7 +12,7 @@ import ./holds { Ticket }
 import ./hub {
   Admission, Ending, Grant, Holder, Hub, HubCleanup, HubState, Progress, Request, Scope,
 }
-import ./ids { Id, IdSet }
+import ./ids { Id, IdSet, make_place }
 import ./lanes { Lane, LaneCleanup, LaneId, Lanes, lane_count }
 import ./plans
 import ./schedule { OpenSchedules, Schedule, Schedules }
@@ -79,7 +79,7 @@ pub fn run<S: Starter, R: Owned, E>(starter: S, body: fn(Registry<S>) -> R fails
     uses Hub, HubCleanup, Lanes, LaneCleanup, tasks {
   key = tasks.Notify.new()
   registry = Registry { starter, key, count: Hub<Frozen<S.Service>>.open(key), anchor: Anchor {} }
-  for lane in 0..lane_count { Lanes<Frozen<S.Service>>.open(lane, key) }
+  for lane in 0..lane_count { Lanes<Frozen<S.Service>>.open(lane, key, registry.count) }
   result = body(registry) catch failure {
     registry.close()
     fail failure

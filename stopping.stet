@@ -36,10 +36,8 @@ fn Client.restock(self, lanes: [LaneId]) {
 
   if begun is none { return }
   for lane in lanes {
-    ids = Lanes<Frozen<S.Service>>.take_forgotten(lane)
-    if not ids.is_empty() {
-      Lanes<Frozen<S.Service>>.restock(lane, Hub<Frozen<S.Service>>.grants(ids))
-    }
+    order = Lanes<Frozen<S.Service>>.take_order(lane)
+    Lanes<Frozen<S.Service>>.restock(lane, Hub<Frozen<S.Service>>.fill(order))
   }
 }
 
