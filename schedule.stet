@@ -14,7 +14,12 @@ type Entry {
 
 type Ready { height: Size, step: Size }
 
-internal type Schedule { entries: List<Entry>, ready: Heap<Ready>, unfinished_count: Size }
+internal type Schedule {
+  entries: List<Entry>,
+  ready: Heap<Ready>,
+  unfinished_count: Size,
+  has_leader: Bool = false,
+}
 
 internal fn Schedule.new(plan: Plan) -> Schedule {
   var positions = Map<Size, Size>()
@@ -62,6 +67,9 @@ internal type Assignment = start(Size) | wait | done
 // The warm-ups that are under way. Each one's key is woken when it has steps ready, or is done.
 internal port Schedules {
   open(key: tasks.Notify, take schedule: Schedule)
+
+  // Returns whether anyone has called this before, and how many steps haven't finished.
+  join(key: tasks.Notify) -> (Bool, Size)
   next(key: tasks.Notify) -> Assignment
   finish(key: tasks.Notify, step: Size)
   close(key: tasks.Notify)
@@ -71,12 +79,20 @@ internal locked type OpenSchedules { by_key: Map<tasks.Notify, Schedule> = Map()
 
 internal fn OpenSchedules.new() -> OpenSchedules { OpenSchedules {} }
 
+fn schedule_at(by_key: Map<tasks.Notify, Schedule>, key: tasks.Notify) -> edit Schedule {
+  by_key.get(key) else panic("a warm-up was used inside the `with` of another registry")
+}
+
 pub OpenSchedules is Schedules {
   fn open(edit self, key: tasks.Notify, take schedule: Schedule) { @by_key[key] = schedule }
 
+  fn join(edit self, key: tasks.Notify) -> (Bool, Size) {
+    edit schedule = schedule_at(edit @by_key, key)
+    (replace(edit schedule.has_leader, true), schedule.unfinished_count)
+  }
+
   fn next(edit self, key: tasks.Notify) -> Assignment {
-    edit schedule =
-      @by_key.get(key) else panic("a warm-up was used inside the `with` of another registry")
+    edit schedule = schedule_at(edit @by_key, key)
     if schedule.take_ready() is some(step) { return :start(step) }
     if schedule.is_done() { :done } else { :wait }
   }

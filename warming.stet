@@ -2,6 +2,11 @@
 
 part of registry
 
+// If one thread makes this many starts in a nap, they're so quick that a second thread would only
+// slow it down, by competing for the hub.
+const brisk_start_count = 400
+const nap = 1ms
+
 // One pass through a plan, which any number of threads may share.
 pub unique type Warmup<S: Starter> {
   registry: read Registry<S>,
@@ -27,8 +32,21 @@ pub fn Warmup.run(self, max_tasks: Size = 16) -> List<(Int, Error)> fails Error
     uses Hub, HubCleanup, LaneCleanup, Schedules, tasks {
   require max_tasks >= 1
 
+  @stand_by()
   task_count = min(max_tasks, @plan.steps.size)
   tasks.map_index(task_count, _ => @work_through()).flatten().sorted_by(((id, _)) => id)
+}
+
+// Returns when this thread is the first, or its help may be of use.
+fn Warmup.stand_by(self) fails Error {
+  (has_leader, unfinished_count) = Schedules.join(@key)
+  if not has_leader { return }
+  var left = unfinished_count
+  while left >= 2 * brisk_start_count {
+    if tasks.sleep(nap) is not :woke { fail :canceled }
+    before = replace(edit left, Schedules.join(@key).1)
+    if before - left < brisk_start_count { return }
+  }
 }
 
 // Counts a step as finished however its task ends, so that the other threads don't wait for it.

@@ -118,3 +118,17 @@ test "a helper with a handle doesn't wait for one that a restart has held up" {
     )
   })
 }
+
+test "a thread that stood by joins a large warm-up whose starts are slow" {
+  set_time_limit(120s)
+  sim.set_max_delay(0ms)
+  count = 800
+  var text = ""
+  for id in 0..count { text.add("{id}:\n") }
+  plan = Plan.parse(text)
+  with registry.Services = registry.new<Instance>(count) {
+    in_world(List.filled(count, slow([])), services => {
+      expect seconds_taken(() => { expect warm_up(services, plan, max_tasks: 200).is_empty() }) == 2
+    })
+  }
+}
