@@ -1,5 +1,6 @@
 // Where each service is in its life, and who asked for whom. This module has no locks or waits.
 
+import ./edges { Edges }
 import ./errors { Error }
 import ./ids { Id, IdSet }
 
@@ -27,29 +28,32 @@ internal data Node {
   settled_at: Int = 0,
 }
 
-// The services whose outcomes a starter was given, in that order, and the same edges in reverse.
-// They outlast their generation, and count again one by one as the next starter asks for the same.
-// So a restart seldom writes here, and every core can keep these in its cache.
-type Edges { targets: List<Id> = [], sources: Set<Id> = Set() }
-
 internal type Graph {
   internal readonly nodes: List<Node>,
-  edges: List<Edges>,
+  // From each service to those whose outcomes its starter was given. They outlast their generation,
+  // and count again one by one as the next starter asks for the same. So a restart seldom writes
+  // here, and every core can keep them in its cache.
+  edges: Edges,
   settled_count: Int = 0,
 }
+  claim @edges.ends.size == @nodes.size
+  claim every id, node in @nodes {
+    if node.stage is :starting(count) { count <= @edges.ends[id].targets.size }
+  }
+
   // Whatever a service needs has settled, and stays so for as long as it's needed.
-  tested claim every id in 0..@nodes.size {
-    every need in @needs(id) {
-      need < @nodes.size and @nodes[need].stage.is_settled() and @needed_by(need).has(id)
+  claim every id, node in @nodes {
+    every need in counted(node.stage, @edges.ends[id].targets) {
+      need < @nodes.size and @nodes[need].stage.is_settled()
     }
   }
 
   // A service settles after all that it needs, so there are no circles of needs.
-  tested claim every node in @nodes {
+  claim every node in @nodes {
     if node.stage.is_settled() { node.settled_at < @settled_count }
   }
-  tested claim every id, node in @nodes {
-    every need in @needs(id) {
+  claim every id, node in @nodes {
+    every need in counted(node.stage, @edges.ends[id].targets) {
       if node.stage.is_settled() and need < @nodes.size {
         @nodes[need].settled_at < node.settled_at
       }
@@ -75,13 +79,14 @@ spec fn may_follow(earlier: Graph, later: Graph, id: Id) -> Bool {
 }
 
 internal fn Graph.new(count: Size) -> Graph {
-  Graph { nodes: List.filled(count, Node {}), edges: List.filled(count, Edges {}) }
+  Graph { nodes: List.filled(count, Node {}), edges: Edges.new(count) }
 }
 
 // Returns the services whose outcomes this generation's starter has been given.
-internal fn Graph.needs(self, id: Id) -> [Id] {
-  targets = @edges[id].targets
-  match @nodes[id].stage {
+internal fn Graph.needs(self, id: Id) -> [Id] { counted(@nodes[id].stage, @edges.ends[id].targets) }
+
+fn counted(stage: Stage, targets: [Id]) -> [Id] {
+  match stage {
     :idle => targets[..0]
     :starting(count) => targets[..count]
     :running | :failed(_) => targets
@@ -89,14 +94,17 @@ internal fn Graph.needs(self, id: Id) -> [Id] {
 }
 
 internal fn Graph.needed_by(self, id: Id) -> List<Id> {
-  @edges[id].sources.filter_map(source => if @counts(source, id) { source } else { none })
+  require id < @nodes.size
+  claim every other in 0..@nodes.size { result.has(other) == @needs(other).has(id) }
+
+  @edges.ends[id].sources.filter_map(source => if @counts(source, id) { source } else { none })
 }
 
 // Whether an edge that's stored belongs to its source's present generation.
 fn Graph.counts(self, source: Id, target: Id) -> Bool {
   match @nodes[source].stage {
     :idle => false
-    :starting(count) => @edges[source].targets[..count].has(target)
+    :starting(count) => @edges.ends[source].targets[..count].has(target)
     :running | :failed(_) => true
   }
 }
@@ -104,9 +112,8 @@ fn Graph.counts(self, source: Id, target: Id) -> Bool {
 // Returns true if the caller is the one that has to build this generation.
 internal fn Graph.try_begin(edit self, id: Id) -> Bool {
   require id < @nodes.size
-  tested claim result == ((old @nodes)[id].stage is :idle)
-  tested claim @nodes[id].stage is not :idle
-    and @nodes[id].generation == (old @nodes)[id].generation
+  claim result == ((old @nodes)[id].stage is :idle)
+  claim @nodes[id].stage is not :idle and @nodes[id].generation == (old @nodes)[id].generation
 
   if @nodes[id].stage is not :idle { return false }
   @nodes[id].stage = :starting(0)
@@ -117,13 +124,12 @@ internal fn Graph.try_begin(edit self, id: Id) -> Bool {
 internal fn Graph.add_need(edit self, asker: Id, id: Id) {
   require asker < @nodes.size, id < @nodes.size
   require @nodes[asker].stage is :starting(_), @nodes[id].stage.is_settled()
-  tested claim @needs(asker).has(id)
+  claim @needs(asker).has(id)
 
   :starting(count) = @nodes[asker].stage else panic("it's required")
-  if @edges[asker].targets.get(count) != id {
-    cut_edges(edit @edges, asker, count)
-    if not @edges[id].sources.add(asker) { return }
-    @edges[asker].targets.push(id)
+  if @edges.ends[asker].targets.get(count) != id {
+    @edges.cut(asker, count)
+    if not @edges.add(asker, id) { return }
   }
 
   @nodes[asker].stage = :starting(count + 1)
@@ -132,32 +138,25 @@ internal fn Graph.add_need(edit self, asker: Id, id: Id) {
 internal fn Graph.settle(edit self, id: Id, take outcome: Stage) {
   require id < @nodes.size, @nodes[id].stage is :starting(_), outcome.is_settled()
 
-  cut_edges(edit @edges, id, @needs(id).size)
+  @edges.cut(id, @needs(id).size)
   @nodes[id].stage = outcome
   @nodes[id].settled_at = @settled_count
   @settled_count += 1
 }
 
-// Removes all but the first `count` of the edges from `source`.
-fn cut_edges(edit edges: [Edges], source: Id, count: Size) {
-  for at in count..edges[source].targets.size {
-    edges[edges[source].targets[at]].sources.swap_remove(source)
-  }
-
-  if count < edges[source].targets.size { edges[source].targets.truncate(count) }
-}
-
 // Makes a service idle again, so that its next start belongs to a new generation.
 internal fn Graph.end_generation(edit self, id: Id) {
   require id < @nodes.size, not @is_needed(id)
-  tested claim @nodes[id].stage is :idle
-    and @nodes[id].generation == (old @nodes)[id].generation + 1
+  claim @nodes[id].stage is :idle and @nodes[id].generation == (old @nodes)[id].generation + 1
 
   @nodes[id] = Node { generation: @nodes[id].generation + 1 }
 }
 
 internal fn Graph.is_needed(self, id: Id) -> Bool {
-  @edges[id].sources.any(source => @counts(source, id))
+  require id < @nodes.size
+  claim result == any other in 0..@nodes.size { @needs(other).has(id) }
+
+  @edges.ends[id].sources.any(source => @counts(source, id))
 }
 
 // Returns `id` and every service that depends on it, however indirectly.
@@ -165,7 +164,7 @@ internal fn Graph.with_dependents(self, id: Id) -> IdSet {
   var found = IdSet.of([id]), done = 0
   while done < found.members.size {
     target = found.members[done]
-    for source in @edges[target].sources {
+    for source in @edges.ends[target].sources {
       if not found.has(source) and @counts(source, target) { found.add(source) }
     }
 

@@ -15,11 +15,11 @@ internal type Holds<Holder: Plain + Equal> {
   vacant: List<Size> = [],
   recalled_count: Size = 0,
 }
-  tested claim @recalled_count == @slots.count(slot => slot.is_recalled)
-  tested claim every at in @vacant {
+  claim @recalled_count == @slots.count(slot => slot.is_recalled)
+  claim every at in @vacant {
     at < @slots.size and @slots[at].hold is none and not @slots[at].is_recalled
   }
-  tested claim every i in 0..@vacant.size {
+  claim every i in 0..@vacant.size {
     every j in 0..i { @vacant[i] != @vacant[j] }
   }
 
@@ -32,9 +32,8 @@ internal type Holds<Holder: Plain + Equal> {
 internal fn Holds.new() -> Holds<Holder> { Holds {} }
 
 internal fn Holds.add(edit self, holder: Holder, service: Id, is_recalled: Bool = false) -> Ticket {
-  tested claim @get(result) == Hold { holder, service }
-    and @slots[result.slot].is_recalled == is_recalled
-  tested claim every at, slot in old @slots {
+  claim @get(result) == Hold { holder, service } and @slots[result.slot].is_recalled == is_recalled
+  claim every at, slot in old @slots {
     if slot.hold is not none { @slots[at] == slot }
   }
 
@@ -59,10 +58,10 @@ internal fn Holds.get(self, ticket: Ticket) -> Hold<Holder>? {
 // Returns the hold, or does nothing and returns none if the ticket has been spent.
 internal fn Holds.remove(edit self, ticket: Ticket) -> Hold<Holder>? {
   require ticket.slot < @slots.size
-  tested claim if result is not none { @slots[ticket.slot].serial > ticket.serial }
-  tested claim if (old @slots)[ticket.slot].serial != ticket.serial { result is none }
-  tested claim result == (old self).get(ticket) and @get(ticket) is none
-  tested claim every at, slot in old @slots {
+  claim if result is not none { @slots[ticket.slot].serial > ticket.serial }
+  claim if (old @slots)[ticket.slot].serial != ticket.serial { result is none }
+  claim result == (old self).get(ticket) and @get(ticket) is none
+  claim every at, slot in old @slots {
     if at != ticket.slot or result is none { @slots[at] == slot }
   }
 
@@ -75,8 +74,8 @@ internal fn Holds.remove(edit self, ticket: Ticket) -> Hold<Holder>? {
 
 // Recalls the holds on these services, and no others.
 internal fn Holds.recall(edit self, services: IdSet) {
-  tested claim @slots.size == old @slots.size
-  tested claim every at, slot in @slots {
+  claim @slots.size == old @slots.size
+  claim every at, slot in @slots {
     slot.hold == (old @slots)[at].hold
       and slot.is_recalled == (slot.hold is some(hold) and services.has(hold.service))
   }
@@ -89,7 +88,7 @@ internal fn Holds.recall(edit self, services: IdSet) {
 }
 
 internal fn Holds.has_recalled(self) -> Bool {
-  tested claim result == @slots.any(slot => slot.is_recalled)
+  claim result == @slots.any(slot => slot.is_recalled)
 
   @recalled_count > 0
 }

@@ -6,6 +6,7 @@ internal type Id = Size
 
 // `members` is in the order of adding.
 internal type IdSet { internal readonly members: List<Id> = [], bits: BitSet = BitSet.new() }
+  claim every id: Id { @bits.has(id) == @members.has(id) }
 
 internal fn IdSet.new() -> IdSet { IdSet {} }
 
@@ -15,10 +16,17 @@ internal fn IdSet.of(ids: [Id]) -> IdSet {
   set
 }
 
-internal fn IdSet.has(self, id: Id) -> Bool { @bits.has(id) }
+internal fn IdSet.has(self, id: Id) -> Bool {
+  claim result == @members.has(id)
+
+  @bits.has(id)
+}
 
 // Returns true if `id` is new.
 internal fn IdSet.add(edit self, id: Id) -> ignorable Bool {
+  claim result == not (old @members).has(id)
+  claim @members == if result { old @members + [id] } else { old @members }
+
   if not @bits.add(id) { return false }
   @members.push(id)
   true
