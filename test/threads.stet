@@ -73,6 +73,29 @@ fn race_with_restarts() {
   }
 }
 
+// Every thread restarts now and then, so that one's restart meets another's starts and restocking.
+fn race_restarts_with_each_other() {
+  count = 256
+  with Census = Running {}, registry.Services = registry.new<Int>(count) {
+    registry.run(Tree {}, services => cores.each(4, thread => {
+      client = services.client(thread)
+      var cache = client.cache()
+      for _ in 0..1000 {
+        for _ in 0..Random.below(40) {
+          id = Random.below(count)
+          if not Census.is_running(id, cache.get(id).service()) { panic("a service had stopped") }
+          cache.refresh()
+        }
+
+        cache.clear()
+        client.restart(Random.below(1 << Random.below(9)))
+      }
+    }))
+
+    if not Census.is_empty() { panic("a service was left running") }
+  }
+}
+
 fn warm_up_and_restart(count: Size) {
   var text = "0:\n"
   for id in 1..count { text.add("{id}: {id / 2}\n") }
@@ -97,5 +120,6 @@ fn warm_up_and_restart(count: Size) {
 
 fn main() {
   race_with_restarts()
+  race_restarts_with_each_other()
   warm_up_and_restart(100_000)
 }

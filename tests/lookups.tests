@@ -134,3 +134,30 @@ test "a handle that's swapped out of a cache outlasts a clear" {
     expect other.restart(1) succeeds
   })
 }
+
+test "restarts that overlap never restock a lane with a stopped service" {
+  in_world([Script { needs: [1], takes: 0ms }, Script { takes: 0ms }], services => {
+    for thread in 0..3 {
+      for id in [0, 1] { _ = ask(services, id, thread) }
+    }
+
+    simulate(only: [], () => {
+      _ = cores.map([0, 1, 2], thread => {
+        client = services.client(thread)
+        if thread < 2 { return client.restart(thread) }
+        var cache = client.cache()
+        for id in [0, 1, 0] {
+          use(cache.get(id), () => { _ = tasks.sleep(1ms) })
+          cache.refresh()
+        }
+      })
+    })
+
+    for thread in 0..3 {
+      client = services.client(thread)
+      for id in [0, 1] {
+        expect client.get(id).generation() == services.status(id).generation
+      }
+    }
+  })
+}
