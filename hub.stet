@@ -104,7 +104,7 @@ internal locked type HubState<V: Copy + Owned> {
   graph: Graph,
   // A service has a value exactly while it's running.
   values: List<V?>,
-  // A request has a hold from its admission until it fails or its handle is dropped.
+  // A request has a hold from its admission until its outcome, or until its handle is dropped.
   holds: Holds<Holder> = Holds.new(),
   // Has an edge for each hold of a starter's.
   waits: Waits = Waits.new(),

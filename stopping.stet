@@ -29,7 +29,7 @@ pub fn Client.restart(self, id: Int) fails Error uses Hub, HubCleanup, Lanes, La
 fn Client.restock(self, lanes: [LaneId]) {
   guard = TurnGuard { key: @registry.key, turn_key: tasks.Notify.new() }
 
-  // It has shut down.
+  // This only fails if the registry has shut down.
   begun = Hub<Frozen<S.Service>>.begin_turn(@registry.key, guard.turn_key, :nothing) catch _ {
     return
   }

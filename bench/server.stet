@@ -4,7 +4,6 @@
 // clears the cache at the end of a stretch, since a new client could otherwise wait for a restart
 // that's waiting for the cache. An argument sets the stretch, which is half of the requests.
 
-import arrays
 import cores
 import random
 import registry { Client, Error, Needs, Plan, Registry, Starter }
@@ -56,7 +55,8 @@ fn Server.pick(self, edit rng: random.Rng) -> Int {
 }
 
 fn Server.request_by_handles(self, client: Client<Server>, edit rng: random.Rng) {
-  ids = arrays.map([0; lookup_count], _ => @pick(edit rng))
+  var ids = [0; lookup_count]
+  for edit id in ids { id = @pick(edit rng) }
   (a, b, c, d) = (client.get(ids[0]), client.get(ids[1]), client.get(ids[2]), client.get(ids[3]))
   (e, f, g, h) = (client.get(ids[4]), client.get(ids[5]), client.get(ids[6]), client.get(ids[7]))
   first = a.service() + b.service() + c.service() + d.service()
