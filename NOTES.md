@@ -4,6 +4,7 @@
 - **What does "register numbered services" allow?** Here a registry has the services 0 to `count - 1`, fixed when it's made. There are no gaps, and none can be added later.
 - **Is a failed start tried again?** Here it isn't: the failure is that generation's outcome, and later requesters get it too, until someone restarts the service.
 - **What if the first requester gives up while it's building?** Here, if the starter then fails, that generation ends with no outcome, and a waiter builds the next. Otherwise one impatient caller would break the service for all.
+- **May a thread mix its cache with new clients?** The tuning ticket's load does. A new client can wait for a restart that's waiting for the same thread's cache, and then neither ends. That rule is unchanged, so bench/server.stet clears the cache before it turns to new clients.
 
 ## Rules that must always hold
 1. A service starts at most once per generation.
@@ -22,6 +23,9 @@
 - Restarts and shutdowns take turns. One stops nothing until all of its services are unused, so one that's canceled before then changes nothing.
 - A restart or a shutdown fails with `:holding` if it, or the one that it's queued behind, would wait for a handle of the calling client's.
 - A service that comes to depend on one that's being restarted is restarted too.
+- A request that has to wait for a restart may wait up to 2 ms longer, so that a quick restart can start its services by itself.
+- `refresh` drops the handles that a restart or a shutdown is waiting for, and may drop others. Only `clear` is sure to drop them all.
+- In a warm-up with 800 steps or more left, a second thread waits 1 ms before it helps, and goes on waiting while the others make 400 starts a millisecond.
 - A restart that's canceled after it has stopped its services leaves the rest idle, to start on their next use.
 - New requests wait while a shutdown waits for handles, and fail with `:shut_down` once it begins to stop services.
 - Services stop one at a time, in the reverse of the order in which their starts ended. After a cancel, the stops that are left share 5 s in which they can still wait.

@@ -50,24 +50,26 @@ demo/main.stet also shows a circle, a restart and a warm-up.
 | `services.record()` | Returns this run as a `Plan`, to save by `to_text()` and read by `Plan.parse(text)`. |
 | `services.prepare(plan)` | Returns a warm-up. Each thread that calls its `run()` helps to start the plan's services. |
 
-**Use one client for all of a job's handles.** During a restart, a client that holds one of the affected services can still get the others, so that it can finish. Other clients wait. So a job that holds a handle from one client and asks through a second may wait for itself, and the registry can't see that. Nor can it see waits on your own locks or queues.
+**Use one client for all of a job's handles.** During a restart, a client that holds one of the affected services can still get the others, so that it can finish. Other clients wait. So a job that holds a handle from one client and asks through a second may wait for itself, and the registry can't see that. A cache's handles count too, so clear a thread's cache before that thread asks through another client. Nor can the registry see waits on your own locks or queues.
 
 ## Speed
-Measured on a virtual machine with four cores, by bench/main.stet and test/threads.stet.
+Measured on a virtual machine with four cores, by the programs in bench/ and by test/threads.stet.
 
 | | 1 thread | 4 threads at once |
 |-|-|-|
-| A repeat lookup in a cache | about 1 ns | 1 to 2 ns |
-| Getting and dropping a handle | 40 to 50 ns | 90 to 120 ns |
+| A repeat lookup in a cache | about 1 ns | about 1 ns |
+| Getting and dropping a handle | about 30 ns | about 60 ns |
 
-Threads that pass the same number to `client` share a lock, and a handle then takes 500 ns or more. Warming up, restarting and stopping 100,000 services takes under a second in all. A service's needs start on its own stack, where a chain of 50,000 fits and one of a million panics. A warm-up starts the needs first, so it doesn't nest.
+bench/server.stet is five lives of a server with 5,000 services, in which four threads make 160 million lookups and 1,000 restarts. It takes 2.2 to 2.4 s and 13 MB, or 1.5 s without the restarts.
+
+Threads that pass the same number to `client` share a lock, and a handle then takes 300 ns or more. Warming up, restarting and stopping 100,000 services takes under a second in all. A service's needs start on its own stack, where a chain of 50,000 fits and one of a million panics. A warm-up starts the needs first, so it doesn't nest.
 
 ## What's proved
-These are about the registry's books, in graph.stet, waits.stet and holds.stet.
+These are about the registry's books, in graph.stet, edges.stet, waits.stet, holds.stet and ids.stet.
 - A start is granted exactly when the service is idle, and it isn't idle again in that generation. Once a generation has succeeded or failed, that record never changes.
-- A service that's recorded as a need is never idle or starting while the dependent's generation lasts. That rests on a check at every stop, which panics if there's a dependent. A need's start always ends before its dependent's.
+- A service that's recorded as a need is never idle or starting while the dependent's generation lasts. That rests on a check at every stop, which panics if there's a dependent. A need's start always ends before its dependent's. A service's direct dependents are exactly those that have it as a need.
 - A starter's wait is refused exactly when the recorded waits lead back to it, and the route that the search finds is made of recorded waits.
 - A table of holds never puts a new hold over a live one, a second release changes no hold, and the table knows exactly whether a restart is still waiting for one of them.
 
 ## What's only tested
-All that involves threads: that the locks and waits keep those books correctly, that waiters get the same outcome, that nothing stops under a handle, that each service that started stops once and in order, and that nobody waits forever. Simulations check these on generated services, with circles, failures, deadlines and restarts, and test/threads.stet races real threads with restarts. Panics, plans and warm-ups have tests of their own.
+All that involves threads: that the locks and waits keep those books correctly, that waiters get the same outcome, that nothing stops under a handle, that each service that started stops once and in order, and that nobody waits forever. Simulations check these on generated services, with circles, failures, deadlines and restarts, and test/threads.stet races real threads with restarts. Panics, plans and warm-ups have tests of their own. Finding all that a restart covers is only tested too: tests/plain.tests compares one task's requests, restarts and recordings with those of a plain registry.
