@@ -7,6 +7,9 @@ internal type Id = Size
 // `members` is in the order of adding.
 internal type IdSet { internal readonly members: List<Id> = [], bits: BitSet = BitSet.new() }
   claim every id: Id { @bits.has(id) == @members.has(id) }
+  claim every i in 0..@members.size {
+    every j in 0..i { @members[i] != @members[j] }
+  }
 
 internal fn IdSet.new() -> IdSet { IdSet {} }
 
@@ -34,8 +37,7 @@ internal fn IdSet.add(edit self, id: Id) -> ignorable Bool {
 
 // Takes time for each member, and none for the numbers between them.
 internal fn IdSet.clear(edit self) {
-  for id in @members { @bits.remove(id) }
-  @members.clear()
+  while @members.pop() is some(id) { @bits.remove(id) }
 }
 
 // Makes a place for `id` in a list that has at most one for each of `count` services.
