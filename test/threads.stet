@@ -2,6 +2,7 @@
 
 import cores
 import registry { Error, Needs, Plan, Registry, Starter }
+import tasks
 
 // Service n needs n / 2, so they form a tree, and every service depends on 0.
 type Tree {}
@@ -96,6 +97,35 @@ fn race_restarts_with_each_other() {
   }
 }
 
+// The caches last the whole run and are only refreshed, so a lane is always being filled when a
+// restart begins. Restarts overlap, and those that run out of time leave their recalls behind.
+fn race_caches_with_impatient_restarts() {
+  count = 16
+  with Census = Running {}, registry.Services = registry.new<Int>(count) {
+    registry.run(Tree {}, services => cores.each(4, thread => {
+      // A thread that has to wait for its lane's lock is far likelier to be overtaken.
+      client = services.client(thread % 2)
+      var cache = client.cache()
+      for _ in 0..10_000 {
+        for _ in 0..Random.below(40) {
+          id = Random.below(count)
+          if not Census.is_running(id, cache.get(id).service()) { panic("a service had stopped") }
+          cache.refresh()
+        }
+
+        patience = if Random.below(2) == 0 { 20us * Random.below(10) } else { forever }
+        tasks.limit_waits(patience, () => client.restart(Random.below(count))) catch error {
+          if error is not :canceled | :holding(_) { fail error }
+        }
+
+        cache.refresh()
+      }
+    }))
+
+    if not Census.is_empty() { panic("a service was left running") }
+  }
+}
+
 fn warm_up_and_restart(count: Size) {
   var text = "0:\n"
   for id in 1..count { text.add("{id}: {id / 2}\n") }
@@ -121,5 +151,6 @@ fn warm_up_and_restart(count: Size) {
 fn main() {
   race_with_restarts()
   race_restarts_with_each_other()
+  race_caches_with_impatient_restarts()
   warm_up_and_restart(100_000)
 }
