@@ -24,3 +24,25 @@ test "a lane doesn't keep a service that it fetched just before a restart" {
     expect ask(services, 0) == :got(Instance { id: 0, serial: 1 })
   })
 }
+
+// Until its lane has been recalled, a client can't see that the restart is waiting for its handle.
+// It goes to sleep, and only the wake that follows the recall tells it.
+test "a client that queues behind a restart learns that it's in the way" {
+  first = each(0, 1)
+  in_world([Script { takes: 0ms }, Script { takes: 0ms }], services => {
+    // With these, the handles below come from the lanes.
+    for id in [0, 1] { _ = ask(services, id, thread: id) }
+    has_restarted = simulate(only: [], () => cores.map([first, 1 - first], id => {
+      client = services.client(id)
+      _held = client.get(id)
+      client.restart(1 - id) catch error {
+        expect error == :holding(id)
+        return false
+      }
+
+      true
+    }))
+
+    expect has_restarted.has(true)
+  })
+}
