@@ -161,3 +161,32 @@ test "restarts that overlap never restock a lane with a stopped service" {
     }
   })
 }
+
+// A cache gives its handles back in batches of 64.
+test "a cache of any size lets a restart through once it's cleared or refreshed" {
+  (count, is_cleared) = (each(63, 64, 65, 128, 129, 200), each(true, false))
+  scripts =
+    List.filled_by(count, id => Script { needs: if id == 0 { [] } else { [0] }, takes: 0ms })
+  with registry.Services = registry.new<Instance>(count) {
+    in_world(scripts, services => {
+      // Most of the handles come from the lane, and every fiftieth from the hub.
+      for id in 0..count {
+        if id % 50 != 49 { _ = ask(services, id) }
+      }
+
+      client = services.client()
+      var cache = client.cache()
+      for id in 0..count { expect cache.get(id).generation() == 0 }
+      _ = tasks.all(
+        () => {
+          _ = tasks.sleep(1s)
+          expect Witness.stops().is_empty()
+          if is_cleared { cache.clear() } else { cache.refresh() }
+        },
+        () => tasks.limit_waits(1m, () => services.client().restart(0)),
+      )
+
+      for id in 0..count { expect cache.get(id).generation() == 1 }
+    })
+  }
+}
