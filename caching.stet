@@ -31,7 +31,9 @@ pub fn Cache.get(edit self, id: Int) -> edit Handle<S> fails Error
 // Drops the handles that a restart or a shutdown may be waiting for. This takes its lane's lock.
 pub fn Cache.refresh(edit self) uses HubCleanup, Lanes, LaneCleanup {
   while @from_hub.pop() is some(id) { @handles[id] = none }
-  @turn_count = Lanes<Frozen<S.Service>>.recall_after(@client.lane, @turn_count) else return
+  @turn_count = Lanes<Frozen<S.Service>>.recall_after(
+    @client.lane, @client.registry.key, @turn_count,
+  ) else return
   @client.drop_all(edit @handles, @client.held_in_lane())
 }
 

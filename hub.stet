@@ -56,6 +56,9 @@ internal port Hub<V: Copy + Owned> {
   // Returns the number of services. It can only be called once.
   open(key: tasks.Notify) -> Size
 
+  // Panics unless this is that registry's hub.
+  check(key: tasks.Notify)
+
   // Returns a service that's running and isn't closing, and the number of turns so far.
   try_get(id: Id) -> (Grant<V>, Int)?
 
@@ -125,6 +128,8 @@ pub HubState<V> is Hub<V> {
     @key = key
     @values.size
   }
+
+  fn check(self, key: tasks.Notify) { check_key(@key, key) }
 
   fn try_get(edit self, id: Id) -> (Grant<V>, Int)? {
     if @is_shut_down or @is_closing(id) { return none }

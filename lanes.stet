@@ -30,7 +30,7 @@ internal port Lanes<V: Copy + Owned> {
   has_recalled(lane: Int) -> Bool
 
   // Returns the number of turns so far, if one after `turn_count` has recalled a hold that's live.
-  recall_after(lane: Int, turn_count: Int) -> Int?
+  recall_after(lane: Int, key: tasks.Notify, turn_count: Int) -> Int?
 
   // Returns the services that the client has recalled holds on.
   recalled_from(lane: Int, client: tasks.Notify) -> List<Id>
@@ -107,7 +107,8 @@ pub Lane<V> is Lanes<V> {
     @holds.has_recalled()
   }
 
-  fn recall_after(edit self, _lane: Int, turn_count: Int) -> Int? {
+  fn recall_after(edit self, _lane: Int, key: tasks.Notify, turn_count: Int) -> Int? {
+    check_key(@key, key)
     @catch_up()
     if @holds.has_recalled() and @turn_count > turn_count { @turn_count } else { none }
   }

@@ -15,7 +15,8 @@ pub unique type Warmup<S: Starter> {
 } cleanup Schedules.close(key)
 
 // Prepares a warm-up. Nothing starts until it's run.
-pub fn Registry.prepare(self, plan: Plan) -> Warmup<S> uses Schedules, tasks {
+pub fn Registry.prepare(self, plan: Plan) -> Warmup<S> uses Hub, Schedules, tasks {
+  Hub<Frozen<S.Service>>.check(@key)
   key = tasks.Notify.new()
   Schedules.open(key, Schedule.new(plan))
   Warmup { registry: self, plan, key }
