@@ -64,6 +64,18 @@ internal type Graph {
     @nodes.size == old @nodes.size and every id in 0..@nodes.size { may_follow(old self, self, id) }
   }
 
+  // Only `add_need` gives a service a need, so an edge that's left from an earlier generation never
+  // counts by itself.
+  claim every method except [add_need] {
+    every id in 0..@nodes.size {
+      if @nodes[id].generation == (old @nodes)[id].generation {
+        @needs(id) == (old self).needs(id)
+      } else {
+        @needs(id).is_empty()
+      }
+    }
+  }
+
 // Within a generation, a service that has begun is never idle again, its outcome never changes,
 // and it loses none of its needs.
 spec fn may_follow(earlier: Graph, later: Graph, id: Id) -> Bool {
@@ -79,6 +91,9 @@ spec fn may_follow(earlier: Graph, later: Graph, id: Id) -> Bool {
 }
 
 internal fn Graph.new(count: Size) -> Graph {
+  claim result.nodes.size == count
+  claim every id, node in result.nodes { node.stage is :idle and result.needs(id).is_empty() }
+
   Graph { nodes: List.filled(count, Node {}), edges: Edges.new(count) }
 }
 
@@ -124,7 +139,9 @@ internal fn Graph.try_begin(edit self, id: Id) -> Bool {
 internal fn Graph.add_need(edit self, asker: Id, id: Id) {
   require asker < @nodes.size, id < @nodes.size
   require @nodes[asker].stage is :starting(_), @nodes[id].stage.is_settled()
-  claim @needs(asker).has(id)
+  spec before = old self
+  claim @needs(asker) == before.needs(asker) + if before.needs(asker).has(id) { [] } else { [id] }
+  claim every other in 0..@nodes.size { other == asker or @needs(other) == before.needs(other) }
 
   :starting(count) = @nodes[asker].stage else panic("it's required")
   if @edges.ends[asker].targets.get(count) != id {
