@@ -2,7 +2,7 @@
 
 import ./edges { Edges }
 import ./errors { Error }
-import ./ids { Id, IdSet }
+import ./ids { Id, IdSet, has_no_repeats }
 
 // A service has *settled* once it's running or has failed. That is its generation's outcome.
 pub type Phase = idle | starting | running | failed(Error)
@@ -178,10 +178,25 @@ internal fn Graph.is_needed(self, id: Id) -> Bool {
 
 // Returns `id` and every service that depends on it, however indirectly.
 internal fn Graph.with_dependents(self, id: Id) -> IdSet {
+  require id < @nodes.size
+  claim result.members.has(id) and @has_all_dependents(result.members)
+  claim @has_only_dependents(result.members, id)
+
   var found = IdSet.of([id]), done = 0
   while done < found.members.size {
+    invariant 0 <= done <= found.members.size and @has_only_dependents(found.members, id)
+    invariant every at in 0..done { @has_dependents_of(found.members, found.members[at]) }
+
     target = found.members[done]
-    for source in @edges.ends[target].sources {
+    sources = @edges.ends[target].sources
+    for source in sources {
+      invariant done < found.members.size and found.members[done] == target
+      invariant @has_only_dependents(found.members, id)
+      invariant every at in 0..done { @has_dependents_of(found.members, found.members[at]) }
+      invariant every other in 0..@nodes.size {
+        if @needs(other).has(target) { _rest.has(other) or found.members.has(other) }
+      }
+
       if not found.has(source) and @counts(source, target) { found.add(source) }
     }
 
@@ -191,9 +206,42 @@ internal fn Graph.with_dependents(self, id: Id) -> IdSet {
   found
 }
 
+// Whatever needs one of these services is one of them.
+internal spec fn Graph.has_all_dependents(self, ids: [Id]) -> Bool {
+  every id in ids { @has_dependents_of(ids, id) }
+}
+
+spec fn Graph.has_dependents_of(self, ids: [Id], id: Id) -> Bool {
+  every other in 0..@nodes.size {
+    if @needs(other).has(id) { ids.has(other) }
+  }
+}
+
+// The first of these services is `root`, and each of the others needs an earlier one.
+internal spec fn Graph.has_only_dependents(self, ids: [Id], root: Id) -> Bool {
+  ids.size > 0
+    and ids[0] == root
+    and (every id in ids { id < @nodes.size })
+    and every at in 1..ids.size {
+      any earlier in 0..at { @needs(ids[at]).has(ids[earlier]) }
+    }
+}
+
 // Returns those of `ids` that have settled, each after all that it needs. A starter can only be
 // given an outcome that has already settled, so the order of settling is such an order.
 internal fn Graph.in_start_order(self, ids: [Id]) -> List<Id> {
+  claim every id in 0..@nodes.size {
+    result.has(id) == (ids.has(id) and @nodes[id].stage.is_settled())
+  }
+
+  claim every id in result { id < @nodes.size }
+  claim if has_no_repeats(ids) { has_no_repeats(result) }
+
+  // Stopping goes from the end, so it comes to each dependent before what that needs.
+  claim every at, id in result {
+    every earlier in 0..=at { not @needs(result[earlier]).has(id) }
+  }
+
   var settled = ids.filter(id => @nodes[id].stage.is_settled())
   settled.sort_by_int(id => @nodes[id].settled_at)
   settled

@@ -7,13 +7,20 @@ internal type Id = Size
 // `members` is in the order of adding.
 internal type IdSet { internal readonly members: List<Id> = [], bits: BitSet = BitSet.new() }
   claim every id: Id { @bits.has(id) == @members.has(id) }
-  claim every i in 0..@members.size {
-    every j in 0..i { @members[i] != @members[j] }
+  claim has_no_repeats(@members)
+
+internal spec fn has_no_repeats(ids: [Id]) -> Bool {
+  every i in 0..ids.size {
+    every j in 0..i { ids[i] != ids[j] }
   }
+}
 
 internal fn IdSet.new() -> IdSet { IdSet {} }
 
 internal fn IdSet.of(ids: [Id]) -> IdSet {
+  claim every id: Id { result.members.has(id) == ids.has(id) }
+  claim if ids.size == 1 { result.members == ids }
+
   var set = IdSet {}
   for id in ids { set.add(id) }
   set
