@@ -6,19 +6,54 @@ import ./ids { Id }
 
 // A starter whose tasks ask at the same time has several edges, and may have the same one twice.
 internal type Waits { targets: Map<Id, List<Id>> = Map() }
+  // No starters are ever left waiting for each other.
+  claim every route: List<Id> { not @is_circle(route) }
 
-internal fn Waits.new() -> Waits { Waits {} }
+internal fn Waits.new() -> Waits {
+  claim every from: Id {
+    every to: Id { result.count(from, to) == 0 }
+  }
+
+  Waits {}
+}
 
 // Records that `asker` waits for `target`, unless that would close a circle.
 internal fn Waits.add(edit self, asker: Id, target: Id) fails Error {
   claim fails == any route: List<Id> { (old self).is_route(route, target, asker) }
   claim if succeeds { @has_edge(asker, target) } else { identical(self, old self) }
+  claim every from: Id {
+    every to: Id {
+      @count(from, to)
+        == (old self).count(from, to) + Int(succeeds and from == asker and to == target)
+    }
+  }
+
+  // The error names the wait that was refused, and then recorded waits that lead back to the asker.
+  claim fails == fails :circle(_)
+  claim if fails :circle(ids) {
+    any route: List<Id> {
+      (old self).is_route(route, target, asker)
+        and ids.size == route.size + 1
+        and ids[0] == asker
+        and every at, id in route { ids[at + 1] == id }
+    }
+  }
 
   if @path(target, asker) is some(path) { fail :circle(([asker].list() + path).map(Int)) }
+  spec before = self
   @targets.get_or_insert(asker, []).push(target)
+  prove every route: List<Id> { not @is_circle(route) } by {
+    prove before.is_route(way_back(before, route, asker, target), target, asker)
+  }
 }
 
 internal fn Waits.remove(edit self, asker: Id, target: Id) {
+  claim every from: Id {
+    every to: Id {
+      @count(from, to) == (old self).count(from, to) - Int(from == asker and to == target)
+    }
+  }
+
   edit targets = @targets.get(asker) else panic("a wait is added before it's removed")
   targets.swap_remove(targets.find(target) else panic("a wait is added before it's removed"))
   if targets.is_empty() { @targets.swap_remove(asker) }
@@ -87,8 +122,17 @@ fn Waits.trace_back(self, reached: Set<Id>, came_from: [Size], end: Size) -> Lis
   path
 }
 
+// How many times `asker` is waiting for `target`.
+internal spec fn Waits.count(self, asker: Id, target: Id) -> Int {
+  if @targets.get(asker) is some(targets) { targets.count_of(target) } else { 0 }
+}
+
 spec fn Waits.has_edge(self, asker: Id, target: Id) -> Bool {
   @targets.get(asker) is some(targets) and targets.has(target)
+}
+
+spec fn Waits.is_circle(self, route: [Id]) -> Bool {
+  route.size > 1 and @is_route(route, route[0], route[0])
 }
 
 spec fn Waits.is_route(self, route: [Id], from: Id, to: Id) -> Bool {
@@ -119,4 +163,42 @@ proof fn route_stays_in(waits: Waits, ids: Set<Id>, route: [Id], at: Int) {
   claim ids.has(route[at])
 
   if at > 0 { route_stays_in(waits, ids, route, at - 1) }
+}
+
+// If a circle only closes by one new edge, the rest of it leads from that edge's end to its start.
+// That's the part from the circle's last use of the edge around to its first.
+spec fn way_back(waits: Waits, circle: [Id], asker: Id, target: Id) -> [Id] {
+  opaque
+
+  require circle.size > 1, circle[0] == circle[circle.size - 1], not waits.is_circle(circle)
+  require every at in 1..circle.size {
+    waits.has_edge(circle[at - 1], circle[at]) or (circle[at - 1] == asker and circle[at] == target)
+  }
+
+  claim result.size <= circle.size and waits.is_route(result, target, asker)
+
+  var first = 0, last = 0
+  for at in 1..circle.size {
+    invariant 0 <= first <= last < at and (first == 0) == (last == 0)
+    invariant if first > 0 { circle[first - 1] == asker and circle[last] == target }
+    invariant every n in 1..at {
+      first <= n <= last or waits.has_edge(circle[n - 1], circle[n])
+    }
+
+    if not waits.has_edge(circle[at - 1], circle[at]) {
+      if first == 0 { first = at }
+      last = at
+    }
+  }
+
+  back = circle[last..] + circle[1..first]
+  prove every at in 1..back.size { waits.has_edge(back[at - 1], back[at]) } by {
+    cases at < circle.size - last, at == circle.size - last
+    prove if at < circle.size - last { waits.has_edge(circle[last + at - 1], circle[last + at]) }
+    prove if at >= circle.size - last {
+      waits.has_edge(circle[at - (circle.size - last)], circle[at - (circle.size - last) + 1])
+    }
+  }
+
+  back
 }
