@@ -8,10 +8,10 @@ internal data Hold<Holder> { holder: Holder, service: Id }
 internal data Ticket { slot: Size, serial: Int }
 
 // A hold is *recalled* if a restart or a shutdown is waiting for it to end.
-type Slot<Holder> { serial: Int, hold: Hold<Holder>? = none, is_recalled: Bool = false }
+internal data Slot<Holder> { serial: Int, hold: Hold<Holder>? = none, is_recalled: Bool = false }
 
 internal type Holds<Holder: Plain + Equal> {
-  slots: List<Slot<Holder>> = [],
+  internal readonly slots: List<Slot<Holder>> = [],
   vacant: List<Size> = [],
   recalled_count: Size = 0,
 }

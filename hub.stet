@@ -4,7 +4,7 @@
 import tasks
 import ./errors { Error }
 import ./graph { Graph, Phase }
-import ./holds { Holds, Ticket }
+import ./holds { Hold, Holds, Ticket }
 import ./ids { Id, IdSet }
 import ./plans { Step }
 import ./waits { Waits }
@@ -117,6 +117,58 @@ internal locked type HubState<V: Copy + Owned> {
   turn_count: Int = 0,
   is_shut_down: Bool = false,
 }
+  claim @values.size == @graph.nodes.size
+  claim every id, node in @graph.nodes { (@values[id] is not none) == (node.stage is :running) }
+
+  // A turn closes every dependent of what it closes, and waits for just the holds on those.
+  claim if @turn is some(turn) {
+    (every id in turn.closing.members { id < @values.size })
+      and @graph.has_all_dependents(turn.closing.members)
+  }
+  claim if @turn is some(turn) {
+    every slot in @holds.slots {
+      slot.is_recalled == (slot.hold is some(hold) and turn.closing.members.has(hold.service))
+    }
+  }
+
+  // Once it has committed, nobody holds one of them.
+  claim every slot in @holds.slots {
+    if slot.hold is some(hold) { not @is_stopping(hold.service) }
+  }
+  claim if @turn is some(turn) and turn.to_stop is some(to_stop) {
+    every id in to_stop { turn.closing.members.has(id) }
+  }
+
+  // An outcome lasts until a turn that has committed stops the service.
+  claim every method {
+    @values.size == old @values.size and every id in 0..@values.size {
+      if not (old self).is_stopping(id) { keeps_outcome(old self, self, id) }
+    }
+  }
+
+  // So nothing stops under a hold, and all who hold a start get the same outcome.
+  claim every method {
+    every slot in old @holds.slots {
+      if slot.hold is some(hold) and hold.service < @values.size {
+        keeps_outcome(old self, self, hold.service)
+      }
+    }
+  }
+
+internal spec fn HubState.is_stopping(self, id: Id) -> Bool {
+  @turn is some(turn) and turn.to_stop is not none and turn.closing.members.has(id)
+}
+
+// If the service had settled, it has the same generation, the same outcome and the same value.
+internal spec fn keeps_outcome<V: Copy + Owned>(
+  earlier: HubState<V>,
+  later: HubState<V>,
+  id: Id,
+) -> Bool {
+  not earlier.graph.nodes[id].stage.is_settled()
+    or (later.graph.nodes[id] == earlier.graph.nodes[id]
+      and identical(later.values[id], earlier.values[id]))
+}
 
 internal fn HubState.new(count: Size) -> HubState<V> {
   HubState { graph: Graph.new(count), values: List.filled_by(count, _ => none) }
@@ -163,10 +215,12 @@ pub HubState<V> is Hub<V> {
   }
 
   fn poll(edit self, request: Request, ticket: Ticket, may_build: Bool) -> Progress<V> {
+    @check_ticket(request, ticket)
     @advance(request, ticket, may_build)
   }
 
   fn finish(edit self, request: Request, ticket: Ticket, take ending: Ending<V>) -> Progress<V> {
+    @check_ticket(request, ticket)
     @end_start(request.id, ending)
 
     // Only a builder that was canceled leaves the service idle.
@@ -279,7 +333,20 @@ fn HubState.lets_through(self, holder: Holder, held_in_lane: [Id]) -> Bool {
     and (holder is not :client(_) or @closing_held_by(holder, held_in_lane) is not none)
 }
 
+fn HubState.is_held_for(self, request: Request, ticket: Ticket) -> Bool {
+  ticket.slot < @holds.slots.size
+    and @holds.get(ticket) == Hold { holder: request.holder, service: request.id }
+}
+
+fn HubState.check_ticket(self, request: Request, ticket: Ticket) {
+  if not @is_held_for(request, ticket) {
+    panic("a request keeps its hold until it has its outcome")
+  }
+}
+
 fn HubState.advance(edit self, request: Request, ticket: Ticket, may_build: Bool) -> Progress<V> {
+  proved require @is_held_for(request, ticket)
+
   id = request.id
   if may_build and @graph.try_begin(id) { return :build(@graph.nodes[id].generation) }
   if not @graph.nodes[id].stage.is_settled() {
@@ -305,6 +372,8 @@ fn HubState.end_hold(edit self, ticket: Ticket) {
 }
 
 fn HubState.add_need(edit self, asker: Id, id: Id) {
+  proved require not @is_stopping(id)
+
   @graph.add_need(asker, id)
 
   // A new dependent of a closing service has to stop with it.
@@ -315,6 +384,9 @@ fn HubState.add_need(edit self, asker: Id, id: Id) {
 }
 
 fn HubState.end_start(edit self, id: Id, take ending: Ending<V>) {
+  require id < @graph.nodes.size, @graph.nodes[id].stage is :starting(_)
+  claim identical(@holds, old @holds)
+
   match take ending {
     :started(value) => {
       @graph.settle(id, :running)
