@@ -165,6 +165,7 @@ internal fn Graph.settle(edit self, id: Id, take outcome: Stage) {
 internal fn Graph.end_generation(edit self, id: Id) {
   require id < @nodes.size, not @is_needed(id)
   claim @nodes[id].stage is :idle and @nodes[id].generation == (old @nodes)[id].generation + 1
+  claim every other in 0..@nodes.size { other == id or @nodes[other] == (old @nodes)[other] }
 
   @nodes[id] = Node { generation: @nodes[id].generation + 1 }
 }
@@ -206,6 +207,13 @@ internal fn Graph.with_dependents(self, id: Id) -> IdSet {
   found
 }
 
+// None of these services needs itself or a later one.
+internal spec fn Graph.has_needs_first(self, ids: [Id]) -> Bool {
+  every at, id in ids {
+    id < @nodes.size and every later in at..ids.size { not @needs(id).has(ids[later]) }
+  }
+}
+
 // Whatever needs one of these services is one of them.
 internal spec fn Graph.has_all_dependents(self, ids: [Id]) -> Bool {
   every id in ids { @has_dependents_of(ids, id) }
@@ -238,9 +246,7 @@ internal fn Graph.in_start_order(self, ids: [Id]) -> List<Id> {
   claim if has_no_repeats(ids) { has_no_repeats(result) }
 
   // Stopping goes from the end, so it comes to each dependent before what that needs.
-  claim every at, id in result {
-    every earlier in 0..=at { not @needs(result[earlier]).has(id) }
-  }
+  claim @has_needs_first(result)
 
   var settled = ids.filter(id => @nodes[id].stage.is_settled())
   settled.sort_by_int(id => @nodes[id].settled_at)

@@ -139,11 +139,21 @@ internal locked type HubState<V: Copy + Owned> {
     every id in to_stop { turn.closing.members.has(id) }
   }
 
+  // Those that it has yet to come to are in order, and the rest are idle.
+  claim if @turn is some(turn) and turn.to_stop is some(to_stop) {
+    @graph.has_needs_first(to_stop)
+      and every id in turn.closing.members { to_stop.has(id) or @graph.nodes[id].stage is :idle }
+  }
+
   // An outcome lasts until a turn that has committed stops the service.
   claim every method {
     @values.size == old @values.size and every id in 0..@values.size {
       if not (old self).is_stopping(id) { keeps_outcome(old self, self, id) }
     }
+  }
+
+  claim every method except [next_to_stop] {
+    every id in 0..@values.size { keeps_outcome(old self, self, id) }
   }
 
   // So nothing stops under a hold, and all who hold a start get the same outcome.
@@ -229,6 +239,23 @@ pub HubState<V> is Hub<V> {
 
   fn begin_turn(edit self, key: tasks.Notify, turn_key: tasks.Notify, scope: Scope) -> (IdSet, Int)?
       fails Error {
+    claim fails == (@is_shut_down and scope is not :everything)
+    claim if succeeds { (result is none) == (old @turn is not none) }
+    claim if succeeds and result is some((ids, turn_count)) {
+      @turn is some(turn)
+        and turn.closing.members == ids.members
+        and turn.to_stop is none
+        and turn_count == @turn_count
+        and @turn_count == old @turn_count + 1
+        and match scope {
+          :with_dependents(id) => @graph.has_only_dependents(ids.members, id)
+          :everything => every id in 0..@values.size { ids.members.has(id) }
+          :nothing => ids.members.is_empty()
+        }
+    } else {
+      identical(self, old self)
+    }
+
     check_key(@key, key)
     if @is_shut_down and scope is not :everything { fail :shut_down }
     if @turn is not none { return none }
@@ -249,9 +276,24 @@ pub HubState<V> is Hub<V> {
   }
 
   fn commit(edit self) -> List<Id>? {
-    // A service that's starting is held by its builder, so this waits for starts too.
+    claim if @turn is not none {
+      (result is none)
+        == @holds.slots.any(slot => slot.hold is some(hold) and @is_closing(hold.service))
+    }
+
+    claim if result is some(ids) {
+      every id in 0..@values.size {
+        @is_stopping(id) == (old self).is_closing(id)
+          and ids.has(id) == (@is_stopping(id) and @graph.nodes[id].stage is not :idle)
+      }
+    }
+
     if @holds.has_recalled() { return none }
     edit turn = @turn else panic("the caller has the turn")
+    if turn.closing.members.any(id => @graph.nodes[id].stage is :starting(_)) {
+      panic("a service that's starting is held by its builder")
+    }
+
     order = @graph.in_start_order(turn.closing.members)
     turn.to_stop = order
     if turn.scope is :everything { @is_shut_down = true }
@@ -259,9 +301,34 @@ pub HubState<V> is Hub<V> {
   }
 
   fn next_to_stop(edit self) -> (Id, V)? {
+    spec before = old self
+
+    // It gives up one service that was running, and only if no other that's running needs it.
+    claim if result is some((id, value)) {
+      before.is_stopping(id)
+        and identical(before.values[id], some(value))
+        and @values[id] is none
+        and every other in 0..@values.size {
+          not (before.is_running(other) and before.graph.needs(other).has(id))
+        }
+    }
+
+    // None goes without being given up, and none of the turn's is left at the end.
+    claim every id in 0..@values.size {
+      (result is some((stopped, _)) and stopped == id) or identical(@values[id], before.values[id])
+    }
+
+    claim if result is none {
+      every id in 0..@values.size {
+        if @is_stopping(id) { @graph.nodes[id].stage is :idle }
+      }
+    }
+
     edit turn = @turn else panic("the caller has the turn")
     edit to_stop = turn.to_stop else panic("the caller has committed")
     while to_stop.pop() is some(id) {
+      prove not @graph.is_needed(id)  // So the check in the next call never fails.
+
       // allow(slow-guard): every stop checks that the service has no dependent.
       @graph.end_generation(id)
       if @values[id].take() is some(value) { return (id, value) }
