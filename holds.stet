@@ -29,6 +29,10 @@ internal type Holds<Holder: Plain + Equal> {
       and every at, slot in old @slots { @slots[at].serial >= slot.serial }
   }
 
+internal spec fn Holds.count(self, holder: Holder, service: Id) -> Int {
+  @slots.count(slot => slot.hold == Hold { holder, service })
+}
+
 internal fn Holds.new() -> Holds<Holder> { Holds {} }
 
 internal fn Holds.add(edit self, holder: Holder, service: Id, is_recalled: Bool = false) -> Ticket {

@@ -105,11 +105,9 @@ internal locked type HubState<V: Copy + Owned> {
   // Identifies the registry, once it's open. It's woken whenever a turn has news.
   key: tasks.Notify? = none,
   graph: Graph,
-  // A service has a value exactly while it's running.
   values: List<V?>,
   // A request has a hold from its admission until its outcome, or until its handle is dropped.
   holds: Holds<Holder> = Holds.new(),
-  // Has an edge for each hold of a starter's.
   waits: Waits = Waits.new(),
   // The keys to wake when starts end. A start that nobody waits for doesn't have one.
   wakes: Map<Id, tasks.Notify> = Map(),
@@ -119,6 +117,16 @@ internal locked type HubState<V: Copy + Owned> {
 }
   claim @values.size == @graph.nodes.size
   claim every id, node in @graph.nodes { (@values[id] is not none) == (node.stage is :running) }
+
+  // The waits that can be blamed for a circle are just the starters' requests that are under way.
+  claim every asker: Id {
+    every id: Id { @waits.count(asker, id) == @holds.count(:starter(asker), id) }
+  }
+
+  // Nobody is left with a key for a start that's over.
+  claim every id, _ in @wakes {
+    id < @values.size and not @graph.nodes[id].stage.is_settled()
+  }
 
   // A turn closes every dependent of what it closes, and waits for just the holds on those.
   claim if @turn is some(turn) {
@@ -180,6 +188,43 @@ internal spec fn keeps_outcome<V: Copy + Owned>(
       and identical(later.values[id], earlier.values[id]))
 }
 
+// A request gets its generation's outcome if there is one. It only builds a service that was idle,
+// and it keeps its hold for as long as it builds, waits or has a handle.
+spec fn HubState.is_answer(
+  self,
+  before: HubState<V>,
+  request: Request,
+  ticket: Ticket,
+  may_build: Bool,
+  progress: Progress<V>,
+) -> Bool {
+  if request.id >= min(@values.size, before.values.size) { return false }
+  (id, node) = (request.id, @graph.nodes[request.id])
+  is_held = @is_held_for(request, ticket)
+  match progress {
+    :running(grant, turn_count) => @is_current(id, grant)
+      and is_held == request.lends()
+      and turn_count == if @is_closing(id) { none } else { some(@turn_count) }
+    :started => node.stage is :running and not request.wants_service and not is_held
+    :failed(error) => node.stage is :failed(kept) and kept.value == error and not is_held
+    :build(generation) => may_build
+      and before.graph.nodes[id].stage is :idle
+      and node.stage is :starting(_)
+      and node.generation == generation
+      and is_held
+    :wait(wake) => (node.stage is :starting(_) or (node.stage is :idle and not may_build))
+      and @wakes.get(id) == wake
+      and is_held
+  }
+}
+
+// The service is running, and this is its present generation.
+internal spec fn HubState.is_current(self, id: Id, grant: Grant<V>) -> Bool {
+  id < @values.size
+    and identical(@values[id], some(grant.service))
+    and @graph.nodes[id].generation == grant.generation
+}
+
 internal fn HubState.new(count: Size) -> HubState<V> {
   HubState { graph: Graph.new(count), values: List.filled_by(count, _ => none) }
 }
@@ -194,6 +239,12 @@ pub HubState<V> is Hub<V> {
   fn check(self, key: tasks.Notify) { check_key(@key, key) }
 
   fn try_get(edit self, id: Id) -> (Grant<V>, Int)? {
+    claim identical(self, old self)
+    claim (result is none) == (@is_shut_down or @is_closing(id) or not @is_running(id))
+    claim if result is some((grant, turn_count)) {
+      @is_current(id, grant) and turn_count == @turn_count
+    }
+
     if @is_shut_down or @is_closing(id) { return none }
     (try @grant(id), @turn_count)
   }
@@ -212,6 +263,23 @@ pub HubState<V> is Hub<V> {
     held_in_lane: [Id],
     may_build: Bool,
   ) -> Admission<V> fails Error {
+    spec before = old self
+    claim (fails :shut_down) == before.is_shut_down
+    claim if fails {
+      identical(self, before) and (fails :shut_down or fails :circle(_))
+    }
+
+    claim if fails :circle(ids) {
+      request.holder is :starter(asker) and @waits.names_circle(ids, asker, request.id)
+    }
+
+    claim if succeeds {
+      match result {
+        :admitted(ticket, progress) => @is_answer(before, request, ticket, may_build, progress)
+        :closing(_) => before.is_closing(request.id) and identical(self, before)
+      }
+    }
+
     check_key(@key, key)
     if @is_shut_down { fail :shut_down }
     is_closing = @is_closing(request.id)
@@ -225,11 +293,21 @@ pub HubState<V> is Hub<V> {
   }
 
   fn poll(edit self, request: Request, ticket: Ticket, may_build: Bool) -> Progress<V> {
+    claim @is_answer(old self, request, ticket, may_build, result)
+
     @check_ticket(request, ticket)
     @advance(request, ticket, may_build)
   }
 
   fn finish(edit self, request: Request, ticket: Ticket, take ending: Ending<V>) -> Progress<V> {
+    claim match ending {
+      :started(value) => identical(@values[request.id], some(value))
+      :failed(error) => @graph.nodes[request.id].stage is :failed(kept) and kept.value == error
+      :abandoned => @graph.nodes[request.id].stage is :idle
+    }
+
+    claim @is_answer(old self, request, ticket, false, result)
+
     @check_ticket(request, ticket)
     @end_start(request.id, ending)
 
@@ -413,6 +491,7 @@ fn HubState.check_ticket(self, request: Request, ticket: Ticket) {
 
 fn HubState.advance(edit self, request: Request, ticket: Ticket, may_build: Bool) -> Progress<V> {
   proved require @is_held_for(request, ticket)
+  claim @is_answer(old self, request, ticket, may_build, result)
 
   id = request.id
   if may_build and @graph.try_begin(id) { return :build(@graph.nodes[id].generation) }

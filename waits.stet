@@ -30,14 +30,7 @@ internal fn Waits.add(edit self, asker: Id, target: Id) fails Error {
 
   // The error names the wait that was refused, and then recorded waits that lead back to the asker.
   claim fails == fails :circle(_)
-  claim if fails :circle(ids) {
-    any route: List<Id> {
-      (old self).is_route(route, target, asker)
-        and ids.size == route.size + 1
-        and ids[0] == asker
-        and every at, id in route { ids[at + 1] == id }
-    }
-  }
+  claim if fails :circle(ids) { @names_circle(ids, asker, target) }
 
   if @path(target, asker) is some(path) { fail :circle(([asker].list() + path).map(Int)) }
   spec before = self
@@ -135,11 +128,21 @@ spec fn Waits.is_circle(self, route: [Id]) -> Bool {
   route.size > 1 and @is_route(route, route[0], route[0])
 }
 
-spec fn Waits.is_route(self, route: [Id], from: Id, to: Id) -> Bool {
+internal spec fn Waits.is_route(self, route: [Id], from: Id, to: Id) -> Bool {
   route.size > 0
     and route[0] == from
     and route[route.size - 1] == to
     and every at in 1..route.size { @has_edge(route[at - 1], route[at]) }
+}
+
+// `ids` is the asker, and then a route of waits from the target back to it.
+internal spec fn Waits.names_circle(self, ids: [Int], asker: Id, target: Id) -> Bool {
+  any route: List<Id> {
+    @is_route(route, target, asker)
+      and ids.size == route.size + 1
+      and ids[0] == asker
+      and every at, id in route { ids[at + 1] == id }
+  }
 }
 
 // Each of `ids` after the root was reached from an earlier one.
