@@ -164,6 +164,23 @@ internal locked type HubState<V: Copy + Owned> {
     every id in 0..@values.size { keeps_outcome(old self, self, id) }
   }
 
+  // A service only gets a need by asking, as these methods' own claims say.
+  claim every method except [try_need, admit, poll, finish, advance, add_need] {
+    every id in 0..@values.size {
+      every need in @graph.needs(id) { (old @graph).needs(id).has(need) }
+    }
+  }
+
+  // A service only joins a turn that's under way by coming to depend on one of its services.
+  claim every method {
+    if old @turn is some(was) and @turn is some(turn) {
+      every id in turn.closing.members {
+        was.closing.members.has(id)
+          or any need in @graph.needs(id) { was.closing.members.has(need) }
+      }
+    }
+  }
+
   // So nothing stops under a hold, and all who hold a start get the same outcome.
   claim every method {
     every slot in old @holds.slots {
@@ -200,6 +217,7 @@ spec fn HubState.is_answer(
 ) -> Bool {
   if request.id >= min(@values.size, before.values.size) { return false }
   (id, node) = (request.id, @graph.nodes[request.id])
+  if not @records_need(before, request.holder, id, node.stage.is_settled()) { return false }
   is_held = @is_held_for(request, ticket)
   match progress {
     :running(grant, turn_count) => @is_current(id, grant)
@@ -215,6 +233,22 @@ spec fn HubState.is_answer(
     :wait(wake) => (node.stage is :starting(_) or (node.stage is :idle and not may_build))
       and @wakes.get(id) == wake
       and is_held
+  }
+}
+
+// A starter depends on the service once it has been given the outcome, and no other need is new.
+spec fn HubState.records_need(
+  self,
+  before: HubState<V>,
+  holder: Holder,
+  id: Id,
+  is_given: Bool,
+) -> Bool {
+  before.values.size == @values.size and every asker in 0..@values.size {
+    is_new = is_given and holder == :starter(asker)
+    (not is_new or @graph.needs(asker).has(id)) and every need in @graph.needs(asker) {
+      before.graph.needs(asker).has(need) or (is_new and need == id)
+    }
   }
 }
 
@@ -250,6 +284,9 @@ pub HubState<V> is Hub<V> {
   }
 
   fn try_need(edit self, key: tasks.Notify, asker: Id, id: Id) -> V? {
+    claim if result is not none { identical(result, @values[id]) and not @is_closing(id) }
+    claim @records_need(old self, :starter(asker), id, result is not none)
+
     check_key(@key, key)
     if @values[id] is none or @is_closing(id) { return none }
     @graph.add_need(asker, id)
@@ -519,6 +556,7 @@ fn HubState.end_hold(edit self, ticket: Ticket) {
 
 fn HubState.add_need(edit self, asker: Id, id: Id) {
   proved require not @is_stopping(id)
+  claim @records_need(old self, :starter(asker), id, true)
 
   @graph.add_need(asker, id)
 
