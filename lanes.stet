@@ -5,7 +5,7 @@
 // microseconds to get for the next edit.
 
 import tasks
-import ./holds { Holds, Ticket }
+import ./holds { Hold, Holds, Ticket }
 import ./hub { Grant, Order, announce, check_key }
 import ./ids { Id, IdSet, make_place }
 
@@ -63,6 +63,68 @@ internal locked type Lane<V: Copy + Owned> {
   // Keeps neighboring lanes off each other's cache lines, which would make them ten times slower.
   padding: [u8; 128] = [0; 128],
 }
+  // So a turn can pass over a lane that has never been used.
+  claim if @holds.is_unused() { @grants.is_empty() and @chore is none }
+
+  // The lane lets go of a hold only when it's given the ticket.
+  claim every method except [release, release_all, end_hold] {
+    every at, slot in old @holds.slots {
+      if slot.hold is not none {
+        @holds.slots[at].hold == slot.hold and @holds.slots[at].serial == slot.serial
+      }
+    }
+  }
+
+  // It only gets a service by an offer or a restock.
+  claim every method except [offer, restock] { @has_no_more_than(old self) }
+
+spec fn Lane.has_no_more_than(self, before: Lane<V>) -> Bool {
+  every id: Id {
+    every grant: Grant<V> {
+      if @has(id, grant) { before.has(id, grant) }
+    }
+  }
+}
+
+// Whether the lane has this grant, or will once it has done its chore.
+internal spec fn Lane.has(self, id: Id, grant: Grant<V>) -> Bool {
+  (id < @grants.size and @grants[id] is some(kept) and identical(kept.value, grant))
+    or (@chore is some(:restock) and is_in_order(@order, id, grant))
+}
+
+internal spec fn is_in_order<V: Copy + Owned>(
+  order: [(Id, Grant<V>?)],
+  id: Id,
+  grant: Grant<V>,
+) -> Bool {
+  any line in order { line.0 == id and identical(line.1, some(grant)) }
+}
+
+// Whether the lane will drop this service and recall its holds, before it next lends anything.
+internal spec fn Lane.will_sweep(self, id: Id) -> Bool {
+  @chore is some(:sweep(closing)) and closing.members.has(id)
+}
+
+// What a lane looks like once it has caught up. It has none of the services that it was to sweep,
+// and just the holds on those are recalled.
+spec fn Lane.has_caught_up(self, before: Lane<V>) -> Bool {
+  @chore is none
+    and @turn_count == before.turn_count
+    and (every id, kept in @grants {
+      if before.will_sweep(id) { kept is none }
+    })
+    and @holds.slots.size >= before.holds.slots.size
+    and every at, slot in before.holds.slots {
+      if slot.hold is some(hold) {
+        @holds.slots[at].is_recalled
+          == if before.chore is some(:sweep(_)) {
+            before.will_sweep(hold.service)
+          } else {
+            slot.is_recalled
+          }
+      }
+    }
+}
 
 internal fn Lane.new() -> Lane<V> { Lane {} }
 
@@ -79,6 +141,11 @@ pub Lane<V> is Lanes<V> {
     client: tasks.Notify,
     id: Id,
   ) -> (Frozen<Grant<V>>?, Ticket) {
+    claim @has_caught_up(old self)
+    claim result.1.slot < @holds.slots.size
+      and @holds.get(result.1) == Hold { holder: client, service: id }
+    claim identical(result.0, @grants.get(id) else none)
+
     check_key(@key, key)
     @catch_up()
     ticket = @holds.add(client, id)
@@ -86,15 +153,35 @@ pub Lane<V> is Lanes<V> {
   }
 
   fn offer(edit self, _lane: Int, id: Id, take grant: Frozen<Grant<V>>, turn_count: Int) {
+    // The hub may have stopped the service since it granted this.
+    claim if turn_count < old @turn_count {
+      identical(self, old self)
+    } else {
+      @has(id, grant.value)
+    }
+
+    claim every other: Id {
+      every kept: Grant<V> {
+        if @has(other, kept) {
+          (old self).has(other, kept) or (other == id and identical(kept, grant.value))
+        }
+      }
+    }
+
+    @check_used()
     if turn_count < @turn_count { return }
     if id >= @grants.size { make_place(edit @grants, id, @count) }
     @grants[id] = grant
   }
 
   fn recall(edit self, _lane: Int, closing: Frozen<IdSet>, turn_count: Int) -> Bool {
+    claim @turn_count == turn_count and result == not @holds.is_unused()
+    claim if result {
+      every id in closing.members { @will_sweep(id) }
+    }
+
     @turn_count = turn_count
 
-    // A request asks its lane before the hub, so one that has had no holds has no services either.
     if @holds.is_unused() { return false }
 
     // If this replaces an earlier sweep, that one's turn never drained, and so stopped nothing.
@@ -103,17 +190,30 @@ pub Lane<V> is Lanes<V> {
   }
 
   fn has_recalled(edit self, _lane: Int) -> Bool {
+    claim @has_caught_up(old self) and result == @holds.slots.any(slot => slot.is_recalled)
+
     @catch_up()
     @holds.has_recalled()
   }
 
   fn recall_after(edit self, _lane: Int, key: tasks.Notify, turn_count: Int) -> Int? {
+    claim @has_caught_up(old self)
+    claim result
+      == if @holds.has_recalled() and @turn_count > turn_count { some(@turn_count) } else { none }
+
     check_key(@key, key)
     @catch_up()
     if @holds.has_recalled() and @turn_count > turn_count { @turn_count } else { none }
   }
 
   fn recalled_from(edit self, _lane: Int, client: tasks.Notify) -> List<Id> {
+    claim @has_caught_up(old self)
+    claim every id: Id {
+      result.has(id) == @holds.slots.any(
+        slot => slot.is_recalled and slot.hold == Hold { holder: client, service: id }
+      )
+    }
+
     @catch_up()
     @holds.recalled_from(client)
   }
@@ -121,6 +221,13 @@ pub Lane<V> is Lanes<V> {
   fn take_order(edit self, _lane: Int) -> Order<V> { replace(edit @order, []) }
 
   fn restock(edit self, _lane: Int, take order: Order<V>) {
+    claim every id: Id {
+      every grant: Grant<V> {
+        if @has(id, grant) { (old self).has(id, grant) or is_in_order(order, id, grant) }
+      }
+    }
+
+    @check_used()
     @order = order
     @chore = :restock
   }
@@ -133,9 +240,17 @@ pub Lane<V> is LaneCleanup {
   }
 
   fn release_all(edit self, _lane: Int, key: tasks.Notify, tickets: [Ticket]) {
+    claim every ticket in tickets {
+      ticket.slot < @holds.slots.size and @holds.get(ticket) is none
+    }
+
     check_key(@key, key)
     for ticket in tickets { @end_hold(ticket) }
   }
+}
+
+fn Lane.check_used(self) {
+  if @holds.is_unused() { panic("a request asks its lane before the hub") }
 }
 
 inline fn Lane.end_hold(edit self, ticket: Ticket) {
@@ -149,6 +264,8 @@ inline fn Lane.catch_up(edit self) {
 }
 
 fn Lane.do_chore(edit self) {
+  claim @has_caught_up(old self)
+
   chore = @chore.take() else return
   match take chore {
     :sweep(closing) => {
