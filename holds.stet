@@ -33,6 +33,23 @@ internal spec fn Holds.count(self, holder: Holder, service: Id) -> Int {
   @slots.count(slot => slot.hold == Hold { holder, service })
 }
 
+// Every hold that was live still is, unless it has one of these tickets.
+internal spec fn Holds.keeps_holds(self, before: Holds<Holder>, spent: [Ticket]) -> Bool {
+  @slots.size >= before.slots.size and every at, slot in before.slots {
+    @slots[at].serial >= slot.serial
+      and (slot.hold is none
+        or (@slots[at].hold == slot.hold and @slots[at].serial == slot.serial)
+        or (@slots[at].serial > slot.serial
+          and any ticket in spent { ticket.slot == at and ticket.serial == slot.serial }))
+  }
+}
+
+// The ticket is for a hold on this service, or else it has been spent for good.
+internal spec fn Holds.is_or_was_for(self, ticket: Ticket, service: Id) -> Bool {
+  ticket.slot < @slots.size
+    and (@slots[ticket.slot].serial > ticket.serial or @get(ticket)?.service == service)
+}
+
 internal fn Holds.new() -> Holds<Holder> { Holds {} }
 
 internal fn Holds.add(edit self, holder: Holder, service: Id, is_recalled: Bool = false) -> Ticket {

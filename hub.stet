@@ -43,7 +43,7 @@ internal type Scope = with_dependents(Id) | everything | nothing
 
 // A restart or a shutdown that's under way. They take turns. First one *drains*, which is to wait
 // until nobody uses any service that it's closing. Then it *commits*, and stops them all.
-type Turn {
+internal data Turn {
   // This is woken when the whole call is over, which for a restart is after its starts.
   key: tasks.Notify,
   scope: Scope,
@@ -104,15 +104,15 @@ internal port HubCleanup {
 internal locked type HubState<V: Copy + Owned> {
   // Identifies the registry, once it's open. It's woken whenever a turn has news.
   key: tasks.Notify? = none,
-  graph: Graph,
-  values: List<V?>,
+  internal readonly graph: Graph,
+  internal readonly values: List<V?>,
   // A request has a hold from its admission until its outcome, or until its handle is dropped.
-  holds: Holds<Holder> = Holds.new(),
+  internal readonly holds: Holds<Holder> = Holds.new(),
   waits: Waits = Waits.new(),
   // The keys to wake when starts end. A start that nobody waits for doesn't have one.
   wakes: Map<Id, tasks.Notify> = Map(),
-  turn: Turn? = none,
-  turn_count: Int = 0,
+  internal readonly turn: Turn? = none,
+  internal readonly turn_count: Int = 0,
   is_shut_down: Bool = false,
 }
   claim @values.size == @graph.nodes.size
@@ -171,17 +171,30 @@ internal locked type HubState<V: Copy + Owned> {
     }
   }
 
-  // A service only joins a turn that's under way by coming to depend on one of its services.
+  // No service leaves a turn that's under way, and one only joins it if its starter is given one of
+  // the turn's services. So one that's running never joins.
   claim every method {
     if old @turn is some(was) and @turn is some(turn) {
-      every id in turn.closing.members {
-        was.closing.members.has(id)
-          or any need in @graph.needs(id) { was.closing.members.has(need) }
-      }
+      (every id in was.closing.members { turn.closing.members.has(id) })
+        and every id in turn.closing.members {
+          was.closing.members.has(id)
+            or (@graph.nodes[id].stage is :starting(_)
+              and any need in @graph.needs(id) { was.closing.members.has(need) })
+        }
     }
   }
+  claim every method except [begin_turn, commit, end_turn] {
+    @turn_count == old @turn_count
+      and @is_draining() == (old self).is_draining()
+      and (@turn is none) == (old @turn is none)
+  }
 
-  // So nothing stops under a hold, and all who hold a start get the same outcome.
+  // A hold only ends by its own ticket.
+  claim every method except [admit, poll, finish, advance, release, end_hold] {
+    @holds.keeps_holds(old @holds, [])
+  }
+
+  // Nothing stops under a hold, and all who hold a start get the same outcome.
   claim every method {
     every slot in old @holds.slots {
       if slot.hold is some(hold) and hold.service < @values.size {
@@ -189,6 +202,8 @@ internal locked type HubState<V: Copy + Owned> {
       }
     }
   }
+
+internal spec fn HubState.is_draining(self) -> Bool { @turn is some(turn) and turn.to_stop is none }
 
 internal spec fn HubState.is_stopping(self, id: Id) -> Bool {
   @turn is some(turn) and turn.to_stop is not none and turn.closing.members.has(id)
@@ -264,7 +279,7 @@ internal fn HubState.new(count: Size) -> HubState<V> {
 }
 
 pub HubState<V> is Hub<V> {
-  fn open(edit self, key: tasks.Notify) -> Size {
+  internal fn open(edit self, key: tasks.Notify) -> Size {
     if @key is not none { panic("each call of registry.run needs a `with` of its own") }
     @key = key
     @values.size
@@ -272,7 +287,7 @@ pub HubState<V> is Hub<V> {
 
   fn check(self, key: tasks.Notify) { check_key(@key, key) }
 
-  fn try_get(edit self, id: Id) -> (Grant<V>, Int)? {
+  internal fn try_get(edit self, id: Id) -> (Grant<V>, Int)? {
     claim identical(self, old self)
     claim (result is none) == (@is_shut_down or @is_closing(id) or not @is_running(id))
     claim if result is some((grant, turn_count)) {
@@ -283,7 +298,7 @@ pub HubState<V> is Hub<V> {
     (try @grant(id), @turn_count)
   }
 
-  fn try_need(edit self, key: tasks.Notify, asker: Id, id: Id) -> V? {
+  internal fn try_need(edit self, key: tasks.Notify, asker: Id, id: Id) -> V? {
     claim if result is not none { identical(result, @values[id]) and not @is_closing(id) }
     claim @records_need(old self, :starter(asker), id, result is not none)
 
@@ -293,7 +308,7 @@ pub HubState<V> is Hub<V> {
     @values[id]
   }
 
-  fn admit(
+  internal fn admit(
     edit self,
     key: tasks.Notify,
     request: Request,
@@ -301,6 +316,7 @@ pub HubState<V> is Hub<V> {
     may_build: Bool,
   ) -> Admission<V> fails Error {
     spec before = old self
+    claim @holds.keeps_holds(before.holds, [])
     claim (fails :shut_down) == before.is_shut_down
     claim if fails {
       identical(self, before) and (fails :shut_down or fails :circle(_))
@@ -329,14 +345,20 @@ pub HubState<V> is Hub<V> {
     :admitted(ticket, @advance(request, ticket, may_build))
   }
 
-  fn poll(edit self, request: Request, ticket: Ticket, may_build: Bool) -> Progress<V> {
+  internal fn poll(edit self, request: Request, ticket: Ticket, may_build: Bool) -> Progress<V> {
     claim @is_answer(old self, request, ticket, may_build, result)
+    claim @holds.keeps_holds(old @holds, [ticket])
 
     @check_ticket(request, ticket)
     @advance(request, ticket, may_build)
   }
 
-  fn finish(edit self, request: Request, ticket: Ticket, take ending: Ending<V>) -> Progress<V> {
+  internal fn finish(
+    edit self,
+    request: Request,
+    ticket: Ticket,
+    take ending: Ending<V>,
+  ) -> Progress<V> {
     claim match ending {
       :started(value) => identical(@values[request.id], some(value))
       :failed(error) => @graph.nodes[request.id].stage is :failed(kept) and kept.value == error
@@ -344,6 +366,7 @@ pub HubState<V> is Hub<V> {
     }
 
     claim @is_answer(old self, request, ticket, false, result)
+    claim @holds.keeps_holds(old @holds, [ticket])
 
     @check_ticket(request, ticket)
     @end_start(request.id, ending)
@@ -352,8 +375,12 @@ pub HubState<V> is Hub<V> {
     @advance(request, ticket, may_build: false)
   }
 
-  fn begin_turn(edit self, key: tasks.Notify, turn_key: tasks.Notify, scope: Scope) -> (IdSet, Int)?
-      fails Error {
+  internal fn begin_turn(
+    edit self,
+    key: tasks.Notify,
+    turn_key: tasks.Notify,
+    scope: Scope,
+  ) -> (IdSet, Int)? fails Error {
     claim fails == (@is_shut_down and scope is not :everything)
     claim if succeeds { (result is none) == (old @turn is not none) }
     claim if succeeds and result is some((ids, turn_count)) {
@@ -390,7 +417,7 @@ pub HubState<V> is Hub<V> {
     @closing_held_by(holder, held_in_lane)
   }
 
-  fn commit(edit self) -> List<Id>? {
+  internal fn commit(edit self) -> List<Id>? {
     claim if @turn is not none {
       (result is none)
         == @holds.slots.any(slot => slot.hold is some(hold) and @is_closing(hold.service))
@@ -415,7 +442,7 @@ pub HubState<V> is Hub<V> {
     order
   }
 
-  fn next_to_stop(edit self) -> (Id, V)? {
+  internal fn next_to_stop(edit self) -> (Id, V)? {
     spec before = old self
 
     // It gives up one service that was running, and only if no other that's running needs it.
@@ -452,7 +479,7 @@ pub HubState<V> is Hub<V> {
     none
   }
 
-  fn fill(edit self, take order: Order<V>) -> Order<V> {
+  internal fn fill(edit self, take order: Order<V>) -> Order<V> {
     for edit line in order { line.1 = @grant(line.0) }
     order
   }
@@ -472,19 +499,21 @@ pub HubState<V> is Hub<V> {
 }
 
 pub HubState<V> is HubCleanup {
-  fn release(edit self, key: tasks.Notify, ticket: Ticket) {
+  internal fn release(edit self, key: tasks.Notify, ticket: Ticket) {
+    claim @holds.keeps_holds(old @holds, [ticket])
+
     check_key(@key, key)
     @end_hold(ticket)
   }
 
-  fn report_crash(edit self, key: tasks.Notify, id: Id, generation: Int) {
+  internal fn report_crash(edit self, key: tasks.Notify, id: Id, generation: Int) {
     check_key(@key, key)
     if @graph.nodes[id].stage is :starting(_) and @graph.nodes[id].generation == generation {
       @end_start(id, :failed(:crashed(id)))
     }
   }
 
-  fn end_turn(edit self, key: tasks.Notify, turn_key: tasks.Notify) {
+  internal fn end_turn(edit self, key: tasks.Notify, turn_key: tasks.Notify) {
     check_key(@key, key)
     if @turn?.key != turn_key { return }
     @turn = none
@@ -500,7 +529,9 @@ fn HubState.grant(self, id: Id) -> Grant<V>? {
   Grant { service: try @values[id], generation: @graph.nodes[id].generation }
 }
 
-fn HubState.is_closing(self, id: Id) -> Bool { @turn is some(turn) and turn.closing.has(id) }
+internal fn HubState.is_closing(self, id: Id) -> Bool {
+  @turn is some(turn) and turn.closing.has(id)
+}
 
 fn HubState.closing_held_by(self, holder: Holder, held_in_lane: [Id]) -> Id? {
   (@holds.recalled_from(holder) + held_in_lane).first_where(id => @is_closing(id))
@@ -529,6 +560,7 @@ fn HubState.check_ticket(self, request: Request, ticket: Ticket) {
 fn HubState.advance(edit self, request: Request, ticket: Ticket, may_build: Bool) -> Progress<V> {
   proved require @is_held_for(request, ticket)
   claim @is_answer(old self, request, ticket, may_build, result)
+  claim @holds.keeps_holds(old @holds, [ticket])
 
   id = request.id
   if may_build and @graph.try_begin(id) { return :build(@graph.nodes[id].generation) }
@@ -537,6 +569,8 @@ fn HubState.advance(edit self, request: Request, ticket: Ticket, may_build: Bool
   }
 
   if request.holder is :starter(asker) { @add_need(asker, id) }
+  prove @is_held_for(request, ticket) and @holds.keeps_holds(old @holds, [])
+
   if not (request.lends() and @is_running(id)) { @end_hold(ticket) }
   if @graph.nodes[id].stage is :failed(error) { return :failed(error.value) }
   if not request.wants_service { return :started }
@@ -548,6 +582,10 @@ fn HubState.advance(edit self, request: Request, ticket: Ticket, may_build: Bool
 internal fn Request.lends(self) -> Bool { @wants_service and @holder is :client(_) }
 
 fn HubState.end_hold(edit self, ticket: Ticket) {
+  claim ticket.slot < @holds.slots.size and @holds.get(ticket) is none
+  claim @holds.keeps_holds(old @holds, [ticket])
+  claim identical(self, HubState { ..old self, holds: @holds, waits: @waits })
+
   was_awaited = @holds.has_recalled()
   hold = @holds.remove(ticket) else return
   if was_awaited and not @holds.has_recalled() { announce(@key) }
@@ -557,6 +595,7 @@ fn HubState.end_hold(edit self, ticket: Ticket) {
 fn HubState.add_need(edit self, asker: Id, id: Id) {
   proved require not @is_stopping(id)
   claim @records_need(old self, :starter(asker), id, true)
+  claim @holds.keeps_holds(old @holds, [])
 
   @graph.add_need(asker, id)
 

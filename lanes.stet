@@ -55,8 +55,8 @@ internal locked type Lane<V: Copy + Owned> {
   key: tasks.Notify? = none,
   count: Size = 0,
   grants: List<Frozen<Grant<V>>?> = [],
-  holds: Holds<tasks.Notify> = Holds.new(),
-  turn_count: Int = 0,
+  internal readonly holds: Holds<tasks.Notify> = Holds.new(),
+  internal readonly turn_count: Int = 0,
   chore: Chore? = none,
   // What the last sweep took away. The same list goes to the hub and back, time after time.
   order: Order<V> = [],
@@ -67,13 +67,7 @@ internal locked type Lane<V: Copy + Owned> {
   claim if @holds.is_unused() { @grants.is_empty() and @chore is none }
 
   // The lane lets go of a hold only when it's given the ticket.
-  claim every method except [release, release_all, end_hold] {
-    every at, slot in old @holds.slots {
-      if slot.hold is not none {
-        @holds.slots[at].hold == slot.hold and @holds.slots[at].serial == slot.serial
-      }
-    }
-  }
+  claim every method except [release, release_all, end_hold] { @holds.keeps_holds(old @holds, []) }
 
   // It only gets a service by an offer or a restock.
   claim every method except [offer, restock] { @has_no_more_than(old self) }
@@ -105,6 +99,13 @@ internal spec fn Lane.will_sweep(self, id: Id) -> Bool {
   @chore is some(:sweep(closing)) and closing.members.has(id)
 }
 
+// Whether the hold is recalled, and no sweep is about to decide that afresh.
+internal spec fn Lane.is_awaited(self, ticket: Ticket) -> Bool {
+  @chore is not some(:sweep(_))
+    and ticket.slot < @holds.slots.size
+    and @holds.slots[ticket.slot].is_recalled
+}
+
 // What a lane looks like once it has caught up. It has none of the services that it was to sweep,
 // and just the holds on those are recalled.
 spec fn Lane.has_caught_up(self, before: Lane<V>) -> Bool {
@@ -129,12 +130,12 @@ spec fn Lane.has_caught_up(self, before: Lane<V>) -> Bool {
 internal fn Lane.new() -> Lane<V> { Lane {} }
 
 pub Lane<V> is Lanes<V> {
-  fn open(edit self, _lane: Int, key: tasks.Notify, count: Size) {
+  internal fn open(edit self, _lane: Int, key: tasks.Notify, count: Size) {
     @key = key
     @count = count
   }
 
-  fn hold(
+  internal fn hold(
     edit self,
     _lane: Int,
     key: tasks.Notify,
@@ -152,7 +153,7 @@ pub Lane<V> is Lanes<V> {
     (@grants.get(id) else none, ticket)
   }
 
-  fn offer(edit self, _lane: Int, id: Id, take grant: Frozen<Grant<V>>, turn_count: Int) {
+  internal fn offer(edit self, _lane: Int, id: Id, take grant: Frozen<Grant<V>>, turn_count: Int) {
     // The hub may have stopped the service since it granted this.
     claim if turn_count < old @turn_count {
       identical(self, old self)
@@ -174,7 +175,7 @@ pub Lane<V> is Lanes<V> {
     @grants[id] = grant
   }
 
-  fn recall(edit self, _lane: Int, closing: Frozen<IdSet>, turn_count: Int) -> Bool {
+  internal fn recall(edit self, _lane: Int, closing: Frozen<IdSet>, turn_count: Int) -> Bool {
     claim @turn_count == turn_count and result == not @holds.is_unused()
     claim if result {
       every id in closing.members { @will_sweep(id) }
@@ -189,14 +190,14 @@ pub Lane<V> is Lanes<V> {
     true
   }
 
-  fn has_recalled(edit self, _lane: Int) -> Bool {
+  internal fn has_recalled(edit self, _lane: Int) -> Bool {
     claim @has_caught_up(old self) and result == @holds.slots.any(slot => slot.is_recalled)
 
     @catch_up()
     @holds.has_recalled()
   }
 
-  fn recall_after(edit self, _lane: Int, key: tasks.Notify, turn_count: Int) -> Int? {
+  internal fn recall_after(edit self, _lane: Int, key: tasks.Notify, turn_count: Int) -> Int? {
     claim @has_caught_up(old self)
     claim result
       == if @holds.has_recalled() and @turn_count > turn_count { some(@turn_count) } else { none }
@@ -206,7 +207,7 @@ pub Lane<V> is Lanes<V> {
     if @holds.has_recalled() and @turn_count > turn_count { @turn_count } else { none }
   }
 
-  fn recalled_from(edit self, _lane: Int, client: tasks.Notify) -> List<Id> {
+  internal fn recalled_from(edit self, _lane: Int, client: tasks.Notify) -> List<Id> {
     claim @has_caught_up(old self)
     claim every id: Id {
       result.has(id) == @holds.slots.any(
@@ -218,9 +219,9 @@ pub Lane<V> is Lanes<V> {
     @holds.recalled_from(client)
   }
 
-  fn take_order(edit self, _lane: Int) -> Order<V> { replace(edit @order, []) }
+  internal fn take_order(edit self, _lane: Int) -> Order<V> { replace(edit @order, []) }
 
-  fn restock(edit self, _lane: Int, take order: Order<V>) {
+  internal fn restock(edit self, _lane: Int, take order: Order<V>) {
     claim every id: Id {
       every grant: Grant<V> {
         if @has(id, grant) { (old self).has(id, grant) or is_in_order(order, id, grant) }
@@ -234,12 +235,15 @@ pub Lane<V> is Lanes<V> {
 }
 
 pub Lane<V> is LaneCleanup {
-  fn release(edit self, _lane: Int, key: tasks.Notify, ticket: Ticket) {
+  internal fn release(edit self, _lane: Int, key: tasks.Notify, ticket: Ticket) {
+    claim @holds.keeps_holds(old @holds, [ticket])
+
     check_key(@key, key)
     @end_hold(ticket)
   }
 
-  fn release_all(edit self, _lane: Int, key: tasks.Notify, tickets: [Ticket]) {
+  internal fn release_all(edit self, _lane: Int, key: tasks.Notify, tickets: [Ticket]) {
+    claim @holds.keeps_holds(old @holds, tickets)
     claim every ticket in tickets {
       ticket.slot < @holds.slots.size and @holds.get(ticket) is none
     }
