@@ -171,7 +171,8 @@ pub fn System.recall_after(edit self, turn_count: Int) {
 
 pub fn System.recalled_from(edit self, client: tasks.Notify) { _ = @lane.recalled_from(0, client) }
 
-// The steps of a turn. Each waits for its stage, and the turn may end at any of them.
+// The steps of a turn. Each waits for its stage, as stopping.stet's claims say that a client's
+// do. The turn may end at any of them.
 
 pub fn System.begin_turn(edit self, turn_key: tasks.Notify, scope: Scope) fails Error {
   (closing, turn_count) = @hub.begin_turn(@key, turn_key, scope) else return

@@ -10,7 +10,7 @@ import ./errors
 import ./graph
 import ./holds { Ticket }
 import ./hub {
-  Admission, Ending, Grant, Holder, Hub, HubCleanup, HubState, Progress, Request, Scope,
+  Admission, Ending, Grant, Holder, Hub, HubCleanup, HubState, Progress, Request, Scope, announce,
 }
 import ./ids { Id, IdSet, make_place }
 import ./lanes { Lane, LaneCleanup, LaneId, Lanes, lane_count }

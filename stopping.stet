@@ -27,6 +27,19 @@ pub fn Client.restart(self, id: Int) fails Error uses Hub, HubCleanup, Lanes, La
 // Gives the lanes the new generations of what they had, which saves each from asking the hub for
 // them one by one. If another turn is under way, they'll just have to.
 fn Client.restock(self, lanes: [LaneId]) {
+  // A lane only gets what the hub filled in during a turn that stops nothing, and is still under
+  // way.
+  claim before Hub<Frozen<S.Service>>.fill(_) {
+    Hub<Frozen<S.Service>>.begin_turn(scope: :nothing) returned some(_)
+      and HubCleanup.end_turn never called
+  }
+
+  claim before Lanes<Frozen<S.Service>>.restock(_, order) {
+    last Hub<Frozen<S.Service>>.fill returned filled
+      and identical(filled, order)
+      and HubCleanup.end_turn never called
+  }
+
   guard = TurnGuard { key: @registry.key, turn_key: tasks.Notify.new() }
 
   // This only fails if the registry has shut down.
@@ -61,8 +74,7 @@ unique type TurnGuard { key: tasks.Notify, turn_key: tasks.Notify }
 // Returns the services whose generations it ended, in start order, and the lanes that are in use.
 fn Client.stop(self, scope: Scope, turn_key: tasks.Notify) -> (List<Id>, List<LaneId>) fails Error {
   _guard = TurnGuard { key: @registry.key, turn_key }
-  lanes = @begin_turn(turn_key, scope)
-  stopped = @drain(lanes)
+  (stopped, lanes) = @commit_turn(turn_key, scope)
   while Hub<Frozen<S.Service>>.next_to_stop() is some((id, value)) {
     as_cleanup(() => @registry.starter.stop(id, value.value))
   }
@@ -70,8 +82,46 @@ fn Client.stop(self, scope: Scope, turn_key: tasks.Notify) -> (List<Id>, List<La
   (stopped, lanes)
 }
 
+// Takes a turn as far as its commit, and returns what `stop` does.
+fn Client.commit_turn(self, turn_key: tasks.Notify, scope: Scope) -> (List<Id>, List<LaneId>)
+    fails Error {
+  // It commits only once every lane has been recalled, and has drained if it's in use.
+  claim before Hub<Frozen<S.Service>>.commit() {
+    every lane in 0..lane_count {
+      Lanes<Frozen<S.Service>>.recall(lane) returned false
+        or (Lanes<Frozen<S.Service>>.recall(lane) returned true
+          and Lanes<Frozen<S.Service>>.has_recalled(lane) returned false)
+    }
+  }
+
+  claim before Lanes<Frozen<S.Service>>.recall(_) {
+    Lanes<Frozen<S.Service>>.has_recalled never called
+  }
+
+  lanes = @begin_turn(turn_key, scope)
+  (@drain(lanes), lanes)
+}
+
 // Returns the lanes that have to drain.
 fn Client.begin_turn(self, turn_key: tasks.Notify, scope: Scope) -> List<LaneId> fails Error {
+  claim before Lanes<Frozen<S.Service>>.recall(_, closing, turn_count) {
+    last Hub<Frozen<S.Service>>.begin_turn returned begun
+      and begun is some((ids, count))
+      and closing.members == ids.members
+      and turn_count == count
+  }
+
+  claim if succeeds {
+    every lane in 0..lane_count {
+      Lanes<Frozen<S.Service>>.recall(lane) returned false
+        or (Lanes<Frozen<S.Service>>.recall(lane) returned true and result.has(u8(lane)))
+    }
+  }
+
+  // The wake comes after the last recall.
+  claim if succeeds { announce called }
+  claim before Lanes<Frozen<S.Service>>.recall(_) { announce never called }
+
   loop {
     if Hub<Frozen<S.Service>>.begin_turn(@registry.key, turn_key, scope)
         is some((ids, turn_count)) {
@@ -80,13 +130,20 @@ fn Client.begin_turn(self, turn_key: tasks.Notify, scope: Scope) -> List<LaneId>
 
       // Its own lane comes first, so that other threads have time to sweep theirs.
       for n in 0..lane_count {
+        invariant every lane in 0..lane_count {
+          if (lane - Int(@lane)).floor_mod(lane_count) < n {
+            Lanes<Frozen<S.Service>>.recall(lane) returned false
+              or (Lanes<Frozen<S.Service>>.recall(lane) returned true and lanes.has(u8(lane)))
+          }
+        }
+
         lane = u8((Int(@lane) + n) % lane_count)
         if Lanes<Frozen<S.Service>>.recall(lane, closing, turn_count) { lanes.push(lane) }
       }
 
       // A client that's waiting may now be one that this turn waits for. It can't tell for sure
       // until its lane has stopped giving out the closing services, so this comes last.
-      @registry.key.wake_all()
+      announce(@registry.key)
       return lanes
     }
 
@@ -95,6 +152,10 @@ fn Client.begin_turn(self, turn_key: tasks.Notify, scope: Scope) -> List<LaneId>
 }
 
 fn Client.drain(self, lanes: [LaneId]) -> List<Id> fails Error {
+  claim before Hub<Frozen<S.Service>>.commit() {
+    every lane in lanes { Lanes<Frozen<S.Service>>.has_recalled(lane) returned false }
+  }
+
   // A lane that has drained stays so, since only the hub gives out a closing service.
   for lane in lanes {
     while Lanes<Frozen<S.Service>>.has_recalled(lane) { @wait_for_news() }
