@@ -18,6 +18,7 @@ pub type Cache<S: Starter> {
   // The last turn whose recalled handles it has dropped.
   turn_count: Int = 0,
 }
+  claim every id, handle in @handles { handle is none or @fetched.members.has(id) }
 
 pub fn Client.cache(self) -> Cache<S> { Cache { client: self } }
 
@@ -30,7 +31,19 @@ pub fn Cache.get(edit self, id: Int) -> edit Handle<S> fails Error
 
 // Drops the handles that a restart or a shutdown may be waiting for. This takes its lane's lock.
 pub fn Cache.refresh(edit self) uses HubCleanup, Lanes, LaneCleanup {
-  while @from_hub.pop() is some(id) { @handles[id] = none }
+  claim every id in old @from_hub { id >= @handles.size or @handles[id] is none }
+  claim every Lanes<Frozen<S.Service>>.recalled_from(_, _) returned ids {
+    every id in ids { id >= @handles.size or @handles[id] is none }
+  }
+
+  while @from_hub.pop() is some(id) {
+    invariant every each in old @from_hub {
+      @from_hub.has(each) or each >= @handles.size or @handles[each] is none
+    }
+
+    @handles[id] = none
+  }
+
   @turn_count = Lanes<Frozen<S.Service>>.recall_after(
     @client.lane, @client.registry.key, @turn_count,
   ) else return
@@ -39,6 +52,8 @@ pub fn Cache.refresh(edit self) uses HubCleanup, Lanes, LaneCleanup {
 
 // Drops all of the handles.
 pub fn Cache.clear(edit self) uses HubCleanup, LaneCleanup {
+  claim every handle in @handles { handle is none }
+
   @client.drop_all(edit @handles, @fetched.members)
   @fetched.clear()
   @from_hub.clear()
@@ -54,10 +69,19 @@ fn Cache.fetch(edit self, id: Int) fails Error {
 
 // Drops those of a cache's handles that are to these services.
 fn Client.drop_all(self, edit handles: [Handle<S>?], ids: [Id]) {
+  claim has_dropped(old handles, handles, ids)
+
+  spec var done = 0
   for batch in ids.chunks(release_batch) {
+    invariant 0 <= done <= ids.size
+      and _rest.remaining() == ids[done..].chunks(release_batch).remaining()
+    invariant has_dropped(old handles, handles, ids[..done])
+
     var reservations = List<Reservation>()
     reservations.reserve(batch.size)
-    for id in batch {
+    for at, id in batch {
+      invariant has_dropped(old handles, handles, ids[..done + at])
+
       if id >= handles.size { continue }
       handle = handles[id].take() else continue
       if handle.reservation.lane == @lane and handle.reservation.key == @registry.key {
@@ -65,8 +89,15 @@ fn Client.drop_all(self, edit handles: [Handle<S>?], ids: [Id]) {
       }
     }
 
+    spec done += batch.size
     if reservations.is_empty() { continue }
     LaneCleanup.release_all(@lane, @registry.key, reservations.map(each => each.ticket))
     for reservation in take reservations { reservation.cancel_cleanup() }
   }
+}
+
+// The handles to these services are gone, and no others.
+spec fn has_dropped<T>(before: [T?], after: [T?], ids: [Id]) -> Bool {
+  after.size == before.size
+    and every id, handle in after { (handle is none) == (ids.has(id) or before[id] is none) }
 }
