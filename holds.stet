@@ -118,6 +118,11 @@ internal fn Holds.is_unused(self) -> Bool { @slots.is_empty() }
 
 // Returns the services that this holder has recalled holds on.
 internal fn Holds.recalled_from(self, holder: Holder) -> List<Id> {
+  claim every id: Id {
+    result.has(id)
+      == @slots.any(slot => slot.is_recalled and slot.hold == Hold { holder, service: id })
+  }
+
   if not @has_recalled() { return [] }
   @slots.filter_map(slot => {
     if slot.is_recalled and slot.hold is some(hold) and hold.holder == holder {

@@ -209,6 +209,12 @@ internal spec fn HubState.is_stopping(self, id: Id) -> Bool {
   @turn is some(turn) and turn.to_stop is not none and turn.closing.members.has(id)
 }
 
+spec fn HubState.is_in_the_way(self, holder: Holder, held_in_lane: [Id], id: Id) -> Bool {
+  @is_closing(id)
+    and (held_in_lane.has(id)
+      or @holds.slots.any(slot => slot.hold == Hold { holder, service: id }))
+}
+
 // If the service had settled, it has the same generation, the same outcome and the same value.
 internal spec fn keeps_outcome<V: Copy + Owned>(
   earlier: HubState<V>,
@@ -333,6 +339,13 @@ pub HubState<V> is Hub<V> {
       }
     }
 
+    // A turn that's draining never holds up a client that it's waiting for.
+    claim every id: Id {
+      if before.is_draining() and before.is_in_the_way(request.holder, held_in_lane, id) {
+        if succeeds { result is not :closing(_) }
+      }
+    }
+
     check_key(@key, key)
     if @is_shut_down { fail :shut_down }
     is_closing = @is_closing(request.id)
@@ -414,6 +427,14 @@ pub HubState<V> is Hub<V> {
   }
 
   fn blocked_by(edit self, holder: Holder, held_in_lane: [Id]) -> Id? {
+    claim every id: Id {
+      if result == id { @is_in_the_way(holder, held_in_lane, id) }
+    }
+
+    claim every id: Id {
+      if @is_in_the_way(holder, held_in_lane, id) { result is not none }
+    }
+
     @closing_held_by(holder, held_in_lane)
   }
 
@@ -507,6 +528,16 @@ pub HubState<V> is HubCleanup {
   }
 
   internal fn report_crash(edit self, key: tasks.Notify, id: Id, generation: Int) {
+    // It ends that generation's start if that's still under way, and never a later one.
+    claim id < @values.size and {
+      node = (old @graph).nodes[id]
+      if node.stage is :starting(_) and node.generation == generation {
+        @graph.nodes[id].stage is :failed(error) and error.value == :crashed(id)
+      } else {
+        identical(self, old self)
+      }
+    }
+
     check_key(@key, key)
     if @graph.nodes[id].stage is :starting(_) and @graph.nodes[id].generation == generation {
       @end_start(id, :failed(:crashed(id)))
