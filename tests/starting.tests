@@ -122,3 +122,29 @@ test "a starter's panic is reported to its waiters" {
     expect builder is none and waiter == :refused(:crashed(0)) and ask(services, 0) == waiter
   })
 }
+
+test "a panic ends every start that its call had under way, even as a restart drains" {
+  sim.allow_panics(1)
+  in_world([needing([2, 1]), Script { ending: :panics }, Script {}], services => {
+    _ = ask(services, 2)
+    simulate(only: [], () => {
+      _ = cores.map(
+        [0, 1, 2],
+        thread => tasks.isolated(() => if thread < 2 {
+          // Once it has been restarted, 0 only passes on the failure of 1.
+          outcome = ask(services, 0)
+          expect outcome == :refused(:crashed(0))
+            or (outcome == :refused(:crashed(1)) and services.status(0).generation == 1)
+        } else {
+          _ = tasks.sleep(15ms)
+          services.client().restart(2) catch :crashed(_) {}
+        }) catch tasks.StopReport(_) {},
+      )
+    })
+
+    expect services.status(1).phase == :failed(:crashed(1))
+    dependent = services.status(0)
+    expect dependent.phase == :failed(:crashed(if dependent.generation == 0 { 0 } else { 1 }))
+    expect ask(services, 2) is :got(_)
+  })
+}

@@ -245,3 +245,73 @@ test "a request that waited for a restart's stops isn't kept waiting by its othe
     )
   })
 }
+
+test "a restart by a caller that's already canceled stops nothing" {
+  in_world([Script {}], services => {
+    _ = ask(services, 0)
+    expect tasks.limit_waits(0ms, () => services.client().restart(0)) fails :canceled
+    expect Witness.stops().is_empty()
+  })
+}
+
+test "a restart that's canceled after its stops leaves the rest to start on their next use" {
+  in_world([needing([1]), Script { takes: 1m }], services => {
+    _ = ask(services, 0)
+    expect tasks.limit_waits(1s, () => services.client().restart(1)) fails :canceled
+    expect Witness.stops() == [0, 1] and Witness.starts() == [0, 1, 1]
+    expect [0, 1].all(id => services.status(id).phase is :idle) and ask(services, 0) is :got(_)
+  })
+}
+
+test "a restart's starts pass a shutdown that's waiting for the same client's handle" {
+  in_world([needing([1]), Script { takes: 1m }, Script {}], services => {
+    for id in [0, 2] { _ = ask(services, id) }
+    _ = tasks.all(
+      () => {
+        client = services.client()
+        _held = client.get(2)
+        expect client.restart(1) succeeds
+      },
+      () => {
+        pause(30s)
+        services.client().shut_down()
+      },
+    )
+
+    expect Witness.stops() == [0, 1, 0, 1, 2]
+  })
+}
+
+test "a request waits for a shutdown that's draining, and is refused only if that goes ahead" {
+  goes_ahead = each(true, false)
+  in_world([Script {}, Script {}], services => {
+    before = ask(services, 1)
+    (_, _, outcome) = tasks.all(
+      () => borrow(services, 0, 1h),
+      () => {
+        pause(1m)
+        patience = if goes_ahead { forever } else { 10m }
+        tasks.limit_waits(patience, () => services.client().shut_down()) catch :canceled {}
+      },
+      () => {
+        pause(2m)
+        ask(services, 1)
+      },
+    )
+
+    expect outcome == if goes_ahead { :refused(:shut_down) } else { before }
+  })
+}
+
+test "a shutdown whose stop panics still refuses the services that it left running" {
+  sim.allow_panics(1)
+  in_world([Script { needs: [1], stop_panics: true }, Script {}], services => {
+    for id in [0, 1] { _ = ask(services, id) }
+    expect tasks.isolated(() => services.client().shut_down()) fails tasks.StopReport { .. }
+    expect ask(services, 1) == :refused(:shut_down)
+    expect services.client().restart(1) fails :shut_down
+    expect Witness.stops() == [0]
+  })
+
+  expect Witness.stops() == [0, 1]
+}

@@ -132,3 +132,12 @@ test "a thread that stood by joins a large warm-up whose starts are slow" {
     })
   }
 }
+
+test "a helper that's already canceled uses up none of the steps" {
+  plan = Plan.parse("0:\n1:\n")
+  in_world([Script {}, Script {}], services => {
+    warmup = services.prepare(plan)
+    expect tasks.limit_waits(0ms, () => warmup.run()) fails :canceled
+    expect warmup.run().is_empty() and Witness.starts().sorted() == [0, 1]
+  })
+}
