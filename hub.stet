@@ -153,6 +153,15 @@ internal locked type HubState<V: Copy + Owned> {
       and every id in turn.closing.members { to_stop.has(id) or @graph.nodes[id].stage is :idle }
   }
 
+  // A service is only built when it's idle, and it's idle only once in a generation.
+  claim every method {
+    every id, was in old @graph.nodes {
+      node = @graph.nodes[id]
+      node.generation > was.generation
+        or (node.generation == was.generation and (was.stage is :idle or node.stage is not :idle))
+    }
+  }
+
   // An outcome lasts until a turn that has committed stops the service.
   claim every method {
     @values.size == old @values.size and every id in 0..@values.size {
@@ -242,7 +251,8 @@ spec fn HubState.is_answer(
   is_held = @is_held_for(request, ticket)
   match progress {
     :running(grant, turn_count) => @is_current(id, grant)
-      and is_held == request.lends()
+      and request.wants_service
+      and is_held == (request.holder is :client(_))
       and turn_count == if @is_closing(id) { none } else { some(@turn_count) }
     :started => node.stage is :running and not request.wants_service and not is_held
     :failed(error) => node.stage is :failed(kept) and kept.value == error and not is_held

@@ -150,7 +150,7 @@ fn note(
   progress: Progress<Int>,
 ) {
   :running(grant, turn_count) = progress else return
-  if not request.lends() { return }
+  if request.holder is not :client(_) { return }
   handles.push(Handle { ticket, id: request.id, grant })
   if turn_count is some(count) {
     offers.push(Offer { id: request.id, grant, turn_count: count })
