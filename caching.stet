@@ -32,6 +32,8 @@ pub fn Cache.get(edit self, id: Int) -> edit Handle<S> fails Error
 // Drops the handles that a restart or a shutdown may be waiting for. This takes its lane's lock.
 pub fn Cache.refresh(edit self) uses HubCleanup, Lanes, LaneCleanup {
   claim every id in old @from_hub { id >= @handles.size or @handles[id] is none }
+  claim Lanes<Frozen<S.Service>>.recall_after returned none
+    or Lanes<Frozen<S.Service>>.recalled_from called
   claim every Lanes<Frozen<S.Service>>.recalled_from(_, _) returned ids {
     every id in ids { id >= @handles.size or @handles[id] is none }
   }

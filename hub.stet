@@ -531,6 +531,7 @@ pub HubState<V> is Hub<V> {
 
 pub HubState<V> is HubCleanup {
   internal fn release(edit self, key: tasks.Notify, ticket: Ticket) {
+    claim ticket.slot < @holds.slots.size and @holds.get(ticket) is none
     claim @holds.keeps_holds(old @holds, [ticket])
 
     check_key(@key, key)

@@ -222,6 +222,10 @@ pub Lane<V> is Lanes<V> {
   internal fn take_order(edit self, _lane: Int) -> Order<V> { replace(edit @order, []) }
 
   internal fn restock(edit self, _lane: Int, take order: Order<V>) {
+    claim every line in order {
+      if line.1 is some(grant) { @has(line.0, grant) }
+    }
+
     claim every id: Id {
       every grant: Grant<V> {
         if @has(id, grant) { (old self).has(id, grant) or is_in_order(order, id, grant) }
@@ -236,6 +240,7 @@ pub Lane<V> is Lanes<V> {
 
 pub Lane<V> is LaneCleanup {
   internal fn release(edit self, _lane: Int, key: tasks.Notify, ticket: Ticket) {
+    claim ticket.slot < @holds.slots.size and @holds.get(ticket) is none
     claim @holds.keeps_holds(old @holds, [ticket])
 
     check_key(@key, key)
