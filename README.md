@@ -52,6 +52,8 @@ demo/main.stet also shows a circle, a restart and a warm-up.
 
 **Use one client for all of a job's handles.** During a restart, a client that holds one of the affected services can still get the others, so that it can finish. Other clients wait. So a job that holds a handle from one client and asks through a second may wait for itself, and the registry can't see that. A cache's handles count too, so clear a thread's cache before that thread asks through another client. Nor can the registry see waits on your own locks or queues.
 
+**A limit can skip a stop.** If a limit on an `isolated` call stops it just as a starter returns, or just before a `stop`, that service's `stop` isn't called. So start and restart services that must be stopped outside such limits.
+
 ## Speed
 Measured on a virtual machine with four cores, by the programs in bench/ and by test/threads.stet.
 
@@ -65,11 +67,31 @@ bench/server.stet is five lives of a server with 5,000 services, in which four t
 Threads that pass the same number to `client` share a lock, and a handle then takes 300 ns or more. Warming up, restarting and stopping 100,000 services takes under a second in all. A service's needs start on its own stack, where a chain of 50,000 fits and one of a million panics. A warm-up starts the needs first, so it doesn't nest.
 
 ## What's proved
-These are about the registry's books, in graph.stet, edges.stet, waits.stet, holds.stet and ids.stet.
-- A start is granted exactly when the service is idle, and it isn't idle again in that generation. Once a generation has succeeded or failed, that record never changes.
-- A service that's recorded as a need is never idle or starting while the dependent's generation lasts. That rests on a check at every stop, which panics if there's a dependent. A need's start always ends before its dependent's. A service's direct dependents are exactly those that have it as a need.
-- A starter's wait is refused exactly when the recorded waits lead back to it, and the route that the search finds is made of recorded waits.
-- A table of holds never puts a new hold over a live one, a second release changes no hold, and the table knows exactly whether a restart is still waiting for one of them.
+The registry keeps its books in a *hub* and 64 *lanes*, each behind its own lock. A *turn* is a restart or a shutdown. The proofs are about those operations, in any order. They take the locks for granted, and say nothing about a call that panics. Generic code is proved for the types of service that this project's own programs use.
+
+- **One start.** The hub only tells a request to build a service that's idle, and it isn't idle again in that generation.
+- **One outcome.** Once a generation has succeeded or failed, every request that the hub answers gets that outcome. It lasts until all that were waiting for it have had it or given up. A late report of a crash doesn't spoil a later generation.
+- **Circles.** Waiting starters never form a circle. A request is only blamed for one if other starters' requests that are under way lead back to it, and its error names that route.
+- **Needs.** A generation's needs are exactly the services whose outcomes the hub gave to its starter, whatever an earlier generation asked for.
+- **What a restart covers.** It's the service and all that depend on it, however indirectly. Another service only joins by coming to depend on one of those. A shutdown covers every service.
+- **Stopping.** The hub gives each running service of a turn up to be stopped exactly once, and never while another that's running needs it. When it has no more to give, all of the turn's services are idle.
+- **No service stops under a handle.** proved.stet runs the real hub and a real lane through any sequence of lookups, releases, starts and turns, including turns that give up. Until a handle is released, its service is running, in the handle's generation. A client is proved to take a turn's steps in the order that this relies on: it recalls and drains every lane before it commits, and restocks a lane only during a turn of its own.
+- **Caches.** `clear` leaves no handle in a cache of any size. `refresh` leaves none that came from the hub, or that its lane reports as recalled.
+
+## Where the proofs stop
+These join the proved parts together, and are only tested.
+- That a client does what the hub says: it calls the starter only when it's told to build, names the right starter when it asks for a need, passes the outcome on, and calls `stop` for each service that it's given.
+- That a lookup takes the steps that proved.stet gives it. It keeps its lane's hold while it asks the hub, offers the lane just what the hub said, and releases the hold when the handle is dropped, from a cache too.
+- That a client asks for the turn that its caller wanted and keeps it until its last stop, and that `refresh` asks its lane after every turn that recalls one of its handles.
+
+## What's checked as it runs
+Each of these panics, and ends the process.
+- One registry is used inside another's `with`, or two calls of `run` share one. test/misuse.sh tries each call that reaches the registry's state.
+- The registry's own code breaks a rule that the proofs rest on: a request goes on without its hold, a turn commits while one of its services is starting, a lane that was never used is given a service, or a generation ends while it has a dependent.
+
+The compiler refuses a handle or a client that would outlast `run`, and test/misuse.sh checks that it does.
 
 ## What's only tested
-All that involves threads: that the locks and waits keep those books correctly, that waiters get the same outcome, that nothing stops under a handle, that each service that started stops once and in order, and that nobody waits forever. Simulations check these on generated services, with circles, failures, deadlines and restarts, and test/threads.stet races real threads with restarts. Panics, plans and warm-ups have tests of their own. Finding all that a restart covers is only tested too: tests/plain.tests compares one task's requests, restarts and recordings with those of a plain registry.
+- **That nobody waits forever.** Simulations check it on generated services, with circles, failures, deadlines and restarts, and on the narrow races in tests/races.tests. Two parts are proved: a turn wakes the waiters after its last recall, and while it drains, the hub lets through a client that it knows the turn is waiting for.
+- **Real threads.** test/threads.stet races them with restarts that overlap and run out of time. test/limits.stet stops them by a limit on processor time, and checks that the registry carries on.
+- **The rest:** cancels, panics, starting services again after a restart, statuses, plans and warm-ups. tests/plain.tests compares one task's requests, restarts and recordings with those of a plain registry.
