@@ -315,3 +315,19 @@ test "a shutdown whose stop panics still refuses the services that it left runni
 
   expect Witness.stops() == [0, 1]
 }
+
+test "a client that has no handle can restart or shut down during a restart of its own" {
+  is_restart = each(true, false)
+  in_world([Script { takes: 1m }], services => {
+    client = services.client()
+    _ = tasks.all(
+      () => client.restart(0),
+      () => {
+        pause(30s)
+        if is_restart { client.restart(0) } else { client.shut_down() }
+      },
+    )
+
+    expect Witness.stops() == [0]
+  })
+}
