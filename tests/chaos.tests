@@ -26,8 +26,20 @@ data Service {
 
 type Action = get(Id) | get_cached(Id, Id) | restart(Id) | warm_up(Id) | shut_down
 
-// A job is one client, which holds these services while it acts.
-data Job { holds: Ids, action: Action, delay: Millis, patience: Millis? }
+fn Action.takes_handle_to(self, id: Int) -> Bool {
+  match self {
+    :get(wanted) => wanted == id
+    :get_cached(first, second) => first == id or second == id
+    :restart(_) | :warm_up(_) | :shut_down => false
+  }
+}
+
+// A job is one client, which holds these services while it acts. A second task may share it.
+data Job { holds: Ids, action: Action, meanwhile: Action?, delay: Millis, patience: Millis? }
+
+fn Job.actions(self) -> List<Action> {
+  if @meanwhile is some(second) { [@action, second] } else { [@action] }
+}
 
 type Jobs = List<Job> where it.size <= 4
 
@@ -58,15 +70,8 @@ fn check(id: Int, handle: registry.Handle<World>) {
   use(handle, () => { _ = tasks.sleep(3ms) })
 }
 
-fn Job.run(self, services: Registry<World>, thread: Int) {
-  client = services.client(thread)
-  var handles = List<registry.Handle<World>>()
-  for id in @holds {
-    handles.push(client.get(id))
-    _ = tasks.sleep(1ms * @delay)
-  }
-
-  match @action {
+fn Action.run(self, services: Registry<World>, client: registry.Client<World>) {
+  match self {
     :get(id) => check(id, client.get(id))
     :get_cached(first, second) => {
       var cache = client.cache()
@@ -82,6 +87,21 @@ fn Job.run(self, services: Registry<World>, thread: Int) {
     }
     :shut_down => client.shut_down()
   }
+}
+
+fn Job.run(self, services: Registry<World>, thread: Int) {
+  client = services.client(thread)
+  var handles = List<registry.Handle<World>>()
+  for id in @holds {
+    handles.push(client.get(id))
+    _ = tasks.sleep(1ms * @delay)
+  }
+
+  actions = @actions()
+  tasks.each_index(actions.size, at => {
+    if at > 0 { _ = tasks.sleep(1ms * @delay) }
+    actions[at].run(services, client)
+  })
 
   for at, handle in handles { check(@holds[at], handle) }
 }
@@ -93,8 +113,10 @@ fn is_explained(error: Error, job: Job, all_jobs: [Job], scripts: [Script]) -> B
       and ids.first() == ids.last()
       and every at in 1..ids.size { scripts[ids[at - 1]].needs.has(ids[at]) }
     :failed(id, _) => scripts[id].ending is :breaks or scripts[id].patience != forever
-    :holding(id) => job.holds.any(held => held == id) and job.action is :restart(_) | :shut_down
-    :shut_down => all_jobs.any(other => other.action is :shut_down)
+    :holding(id) => job.actions().any(action => action is :restart(_) | :shut_down)
+      and (job.holds.any(held => held == id)
+        or job.actions().any(action => action.takes_handle_to(id)))
+    :shut_down => all_jobs.any(other => other.actions().has(:shut_down))
     :canceled => job.patience is not none
     :unknown(_) | :crashed(_) => false
   }
