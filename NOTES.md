@@ -22,7 +22,7 @@
 - If a panic or a limit stops a starter inside a request or an `isolated` call, that generation's outcome is `:crashed`. So is that of each start that the same call had under way.
 - If a starter fails with `:canceled` though its requester wasn't canceled, as under a time limit of its own, the outcome is `:failed`.
 - Restarts and shutdowns take turns. One stops nothing until all of its services are unused, so one that's canceled before then changes nothing.
-- A restart or a shutdown fails with `:holding` if it, or the one that it's queued behind, would wait for a handle of the calling client's.
+- A restart or a shutdown fails with `:holding` if it, or the one that it's queued behind, would wait for a handle that the calling client has, or that another of its tasks is getting.
 - A service that comes to depend on one that's being restarted is restarted too.
 - A request that has to wait for a restart may wait up to 2 ms longer, so that a quick restart can start its services by itself.
 - `refresh` drops the handles that a restart or a shutdown is waiting for, and may drop others. Only `clear` is sure to drop them all.

@@ -9,7 +9,9 @@ import ./ids { Id, IdSet }
 import ./plans { Step }
 import ./waits { Waits }
 
-internal type Holder = client(tasks.Notify) | starter(Id) | warmup
+// Who makes a request. A restart's starts have its client's key, but they never become handles, so
+// they don't put that client in a turn's way.
+internal type Holder = client(tasks.Notify) | starter(Id) | restart(tasks.Notify) | warmup
 
 // A running service. V is a pointer to it.
 internal data Grant<V> { service: V, generation: Int }
@@ -32,8 +34,7 @@ internal type Progress<V> =
 // A request for a closing service may have to wait for the turn, whose key it's given.
 internal type Admission<V> = admitted(Ticket, Progress<V>) | closing(tasks.Notify)
 
-// A restart or a warm-up only asks that a service starts, and doesn't want it.
-internal data Request { holder: Holder, id: Id, wants_service: Bool }
+internal data Request { holder: Holder, id: Id }
 
 // How a call of the starter ended.
 internal type Ending<V> = started(V) | failed(Error) | abandoned
@@ -75,8 +76,8 @@ internal port Hub<V: Copy + Owned> {
   // Returns what the turn closes and the number of turns so far, or none if another is under way.
   begin_turn(key: tasks.Notify, turn_key: tasks.Notify, scope: Scope) -> (IdSet, Int)? fails Error
 
-  // Returns a service that the holder is keeping the turn from stopping.
-  blocked_by(holder: Holder, held_in_lane: [Id]) -> Id?
+  // Returns a service that the client is keeping the turn from stopping.
+  blocked_by(client: tasks.Notify, held_in_lane: [Id]) -> Id?
 
   // Call this once the lanes have drained. If the hub has too, it commits the turn and returns what
   // that stops, in start order.
@@ -218,10 +219,10 @@ internal spec fn HubState.is_stopping(self, id: Id) -> Bool {
   @turn is some(turn) and turn.to_stop is not none and turn.closing.members.has(id)
 }
 
-spec fn HubState.is_in_the_way(self, holder: Holder, held_in_lane: [Id], id: Id) -> Bool {
+spec fn HubState.is_in_the_way(self, client: tasks.Notify, held_in_lane: [Id], id: Id) -> Bool {
   @is_closing(id)
     and (held_in_lane.has(id)
-      or @holds.slots.any(slot => slot.hold == Hold { holder, service: id }))
+      or @holds.slots.any(slot => slot.hold == Hold { holder: Holder.client(client), service: id }))
 }
 
 // If the service had settled, it has the same generation, the same outcome and the same value.
@@ -251,10 +252,10 @@ spec fn HubState.is_answer(
   is_held = @is_held_for(request, ticket)
   match progress {
     :running(grant, turn_count) => @is_current(id, grant)
-      and request.wants_service
+      and request.holder is :client(_) | :starter(_)
       and is_held == (request.holder is :client(_))
       and turn_count == if @is_closing(id) { none } else { some(@turn_count) }
-    :started => node.stage is :running and not request.wants_service and not is_held
+    :started => node.stage is :running and request.holder is :restart(_) | :warmup and not is_held
     :failed(error) => node.stage is :failed(kept) and kept.value == error and not is_held
     :build(generation) => may_build
       and before.graph.nodes[id].stage is :idle
@@ -351,7 +352,9 @@ pub HubState<V> is Hub<V> {
 
     // A turn that's draining never holds up a client that it's waiting for.
     claim every id: Id {
-      if before.is_draining() and before.is_in_the_way(request.holder, held_in_lane, id) {
+      if request.holder is :client(client) | :restart(client)
+          and before.is_draining()
+          and before.is_in_the_way(client, held_in_lane, id) {
         if succeeds { result is not :closing(_) }
       }
     }
@@ -436,16 +439,16 @@ pub HubState<V> is Hub<V> {
     (closing, @turn_count)
   }
 
-  fn blocked_by(edit self, holder: Holder, held_in_lane: [Id]) -> Id? {
+  fn blocked_by(edit self, client: tasks.Notify, held_in_lane: [Id]) -> Id? {
     claim every id: Id {
-      if result == id { @is_in_the_way(holder, held_in_lane, id) }
+      if result == id { @is_in_the_way(client, held_in_lane, id) }
     }
 
     claim every id: Id {
-      if @is_in_the_way(holder, held_in_lane, id) { result is not none }
+      if @is_in_the_way(client, held_in_lane, id) { result is not none }
     }
 
-    @closing_held_by(holder, held_in_lane)
+    @closing_held_by(client, held_in_lane)
   }
 
   internal fn commit(edit self) -> List<Id>? {
@@ -575,8 +578,8 @@ internal fn HubState.is_closing(self, id: Id) -> Bool {
   @turn is some(turn) and turn.closing.has(id)
 }
 
-fn HubState.closing_held_by(self, holder: Holder, held_in_lane: [Id]) -> Id? {
-  (@holds.recalled_from(holder) + held_in_lane).first_where(id => @is_closing(id))
+fn HubState.closing_held_by(self, client: tasks.Notify, held_in_lane: [Id]) -> Id? {
+  (@holds.recalled_from(:client(client)) + held_in_lane).first_where(id => @is_closing(id))
 }
 
 // Whether a request for a closing service gets the old generation. A turn mustn't hold up those
@@ -584,8 +587,10 @@ fn HubState.closing_held_by(self, holder: Holder, held_in_lane: [Id]) -> Id? {
 // warm-ups that such a client may wait for. Other clients wait, so that the turn drains. After the
 // commit it only waits for `Starter.stop`.
 fn HubState.lets_through(self, holder: Holder, held_in_lane: [Id]) -> Bool {
-  @turn?.to_stop is none
-    and (holder is not :client(_) or @closing_held_by(holder, held_in_lane) is not none)
+  @turn?.to_stop is none and match holder {
+    :client(client) | :restart(client) => @closing_held_by(client, held_in_lane) is not none
+    :starter(_) | :warmup => true
+  }
 }
 
 fn HubState.is_held_for(self, request: Request, ticket: Ticket) -> Bool {
@@ -615,13 +620,16 @@ fn HubState.advance(edit self, request: Request, ticket: Ticket, may_build: Bool
 
   if not (request.lends() and @is_running(id)) { @end_hold(ticket) }
   if @graph.nodes[id].stage is :failed(error) { return :failed(error.value) }
-  if not request.wants_service { return :started }
+  if not request.wants_service() { return :started }
   grant = @grant(id) else panic("a running service has a value")
   :running(grant, if @is_closing(id) { none } else { @turn_count })
 }
 
+// A restart or a warm-up only asks that a service starts.
+fn Request.wants_service(self) -> Bool { @holder is :client(_) | :starter(_) }
+
 // Whether the request ends in a handle, which keeps its hold.
-internal fn Request.lends(self) -> Bool { @wants_service and @holder is :client(_) }
+internal fn Request.lends(self) -> Bool { @holder is :client(_) }
 
 fn HubState.end_hold(edit self, ticket: Ticket) {
   claim ticket.slot < @holds.slots.size and @holds.get(ticket) is none

@@ -3,7 +3,7 @@
 test "a turn stops a service once its handle from the lane has been dropped" {
   var system = System.new(1)
   (client, turn_key) = (tasks.Notify.new(), tasks.Notify.new())
-  request = Request { holder: :client(client), id: 0, wants_service: true }
+  request = Request { holder: :client(client), id: 0 }
   system.release_in_lane(system.hold(client, 0))
   from_hub = system.admit(request, [], may_build: true) else panic("no turn is under way")
   system.finish(request, from_hub, :started(7))
@@ -33,7 +33,7 @@ test "a turn stops a service once its handle from the lane has been dropped" {
 test "a lane lends what it was restocked with" {
   var system = System.new(1)
   (client, turn_key) = (tasks.Notify.new(), tasks.Notify.new())
-  request = Request { holder: :warmup, id: 0, wants_service: false }
+  request = Request { holder: :warmup, id: 0 }
   ticket = system.admit(request, [], may_build: true) else panic("no turn is under way")
   system.finish(request, ticket, :started(7))
   system.try_get(system.hold(client, 0))

@@ -49,7 +49,7 @@ fn Client.get_into_lane(self, id: Id, take reservation: Reservation) -> Handle<S
 }
 
 fn Client.get_from_hub(self, id: Id) -> Handle<S> fails Error {
-  request = Request { holder: :client(@key), id, wants_service: true }
+  request = Request { holder: :client(@key), id }
   (reservation, outcome) = @registry.settle(request, () => @held_in_lane())
   :running(granted, turn_count) = take outcome else panic("it wanted the service")
   Handle { anchor: @registry.anchor, grant: @share_with_lane(id, granted, turn_count), reservation }
@@ -79,7 +79,7 @@ pub fn Needs.get(self, id: Int) -> Frozen<S.Service> fails Error
     uses Hub, HubCleanup, LaneCleanup, tasks {
   service = @registry.checked(id)
   if Hub<Frozen<S.Service>>.try_need(@registry.key, @asker, service) is some(value) { return value }
-  request = Request { holder: :starter(@asker), id: service, wants_service: true }
+  request = Request { holder: :starter(@asker), id: service }
   (reservation, outcome) = @registry.settle(request, () => [])
   reservation.cancel_cleanup()
   :running(granted, _) = take outcome else panic("it wanted the service")
@@ -164,9 +164,10 @@ fn linger(turn_key: tasks.Notify) fails Error {
 // Returns the error if a service couldn't be had, and only fails if the caller is canceled.
 fn Registry.try_start(self, holder: Holder, id: Id, held_in_lane: fn() -> List<Id>) -> Error?
     fails Error {
+  require holder is :restart(_) | :warmup
+
   {
-    (reservation, _) =
-      @settle(Request { holder, id: @checked(id), wants_service: false }, held_in_lane)
+    (reservation, _) = @settle(Request { holder, id: @checked(id) }, held_in_lane)
     reservation.cancel_cleanup()
   } catch error {
     if error is :canceled { fail error }

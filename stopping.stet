@@ -16,7 +16,7 @@ pub fn Client.restart(self, id: Int) fails Error uses Hub, HubCleanup, Lanes, La
 
   var first_error: Error? = none
   for each in if stopped.is_empty() { [service].list() } else { stopped } {
-    error = @registry.try_start(:client(@key), each, () => @held_in_lane())
+    error = @registry.try_start(:restart(@key), each, () => @held_in_lane())
     if first_error is none { first_error = error }
   }
 
@@ -169,9 +169,7 @@ fn Client.drain(self, lanes: [LaneId]) -> List<Id> fails Error {
 
 // Waits for the turn that's under way, whoever's it is, unless that is waiting for this client.
 fn Client.wait_for_news(self) fails Error {
-  if Hub<Frozen<S.Service>>.blocked_by(:client(@key), @held_in_lane()) is some(id) {
-    fail :holding(id)
-  }
+  if Hub<Frozen<S.Service>>.blocked_by(@key, @held_in_lane()) is some(id) { fail :holding(id) }
 
   wait_for(@registry.key)
 }
