@@ -141,3 +141,13 @@ test "a helper that's already canceled uses up none of the steps" {
     expect warmup.run().is_empty() and Witness.starts().sorted() == [0, 1]
   })
 }
+
+test "a start that a helper gave up on is made by the next" {
+  plan = Plan.parse("0:\n")
+  in_world([slow([])], services => {
+    warmup = services.prepare(plan)
+    expect tasks.limit_waits(500ms, () => warmup.run()) fails :canceled
+    expect warmup.run().is_empty()
+    expect services.status(0).phase == :running
+  })
+}
