@@ -151,3 +151,53 @@ test "a start that a helper gave up on is made by the next" {
     expect services.status(0).phase == :running
   })
 }
+
+type Millis = Int where 0 <= it <= 40
+type Exit = stays | times_out(Millis) | panics(Millis)
+
+data Helper { delay: Millis, has_two_tasks: Bool, exit: Exit }
+
+// Returns none if it left early.
+fn Helper.run(self, warmup: registry.Warmup<World>) -> List<(Int, Error)>? {
+  _ = tasks.sleep(1ms * @delay)
+  max_tasks: Size = if @has_two_tasks { 2 } else { 1 }
+  match @exit {
+    :stays => warmup.run(max_tasks)
+    :times_out(ms) => tasks.limit_waits(
+      1ms * ms,
+      () => some(warmup.run(max_tasks)),
+    ) catch :canceled {
+      none
+    }
+    :panics(ms) => tasks.isolated(
+      () => tasks.cancel_when(
+        () => some(warmup.run(max_tasks)),
+        () => if tasks.sleep(1ms * ms) is :woke { panic("another of the helper's tasks broke") },
+      )
+    ) catch tasks.StopReport(_) {
+      none
+    }
+  }
+}
+
+test "a warm-up that returns has settled its whole plan, however its other helpers end" (
+  helpers: [Helper; 3],
+  is_stale: Bool,
+  asks_meanwhile: Bool,
+) {
+  sim.allow_panics(helpers.size)
+  plan = Plan.parse(if is_stale { "0:\n1: 0\n2: 1\n3:\n" } else { "1:\n0: 1\n2:\n3:\n" })
+  in_world([needing([1]), Script {}, Script {}, Script { ending: :breaks }], services => {
+    warmup = services.prepare(plan)
+    _ = simulate(only: [], () => cores.map([0, 1, 2, 3], thread => {
+      helper = helpers.get(thread) else {
+        if asks_meanwhile { _ = tasks.limit_waits(8ms, () => ask(services, 2)) }
+        return
+      }
+
+      errors = helper.run(warmup) else return
+      expect plan.steps.all(step => services.status(step.id).phase is :running | :failed(_))
+      expect errors.all(((id, error)) => services.status(id).phase == :failed(error))
+    }))
+  })
+}
