@@ -27,6 +27,7 @@
 - A request that has to wait for a restart may wait up to 2 ms longer, so that a quick restart can start its services by itself.
 - `refresh` drops the handles that a restart or a shutdown is waiting for, and may drop others. Only `clear` is sure to drop them all.
 - In a warm-up with 800 steps or more left, a second thread waits 1 ms before it helps, and goes on waiting while the others make 400 starts a millisecond.
+- If a warm-up's helper is canceled or stopped, its steps go to the other helpers, or to the next call of `run`. So a call that returns has seen the whole plan start or fail. Each call only reports the failures that it met itself.
 - A restart that's canceled after it has stopped its services leaves the rest idle, to start on their next use.
 - New requests wait while a shutdown waits for handles, and fail with `:shut_down` once it begins to stop services.
 - Services stop one at a time, in the reverse of the order in which their starts ended. After a cancel, the stops that are left share 5 s in which they can still wait.

@@ -44,7 +44,13 @@ internal fn Schedule.new(plan: Plan) -> Schedule {
 // Hands out a step that's ready, if there is one.
 fn Schedule.take_ready(edit self) -> Size? { @ready.pop(goes_first)?.step }
 
-// It's safe to repeat this, as a cleanup may.
+// Makes a step that was handed out ready again. A cleanup may repeat this, which only has the step
+// handed out twice.
+fn Schedule.give_back(edit self, step: Size) {
+  @ready.push(Ready { height: @entries[step].height, step }, goes_first)
+}
+
+// It's safe to repeat this.
 fn Schedule.finish(edit self, step: Size) {
   if replace(edit @entries[step].is_finished, true) { return }
   @unfinished_count -= 1
@@ -71,6 +77,7 @@ internal port Schedules {
   // Returns whether anyone has called this before, and how many steps haven't finished.
   join(key: tasks.Notify) -> (Bool, Size)
   next(key: tasks.Notify) -> Assignment
+  give_back(key: tasks.Notify, step: Size)
   finish(key: tasks.Notify, step: Size)
   close(key: tasks.Notify)
 }
@@ -97,8 +104,14 @@ pub OpenSchedules is Schedules {
     if schedule.is_done() { :done } else { :wait }
   }
 
-  fn finish(edit self, key: tasks.Notify, step: Size) {
+  fn give_back(edit self, key: tasks.Notify, step: Size) {
     edit schedule = @by_key.get(key) else return
+    schedule.give_back(step)
+    key.wake_all()
+  }
+
+  fn finish(edit self, key: tasks.Notify, step: Size) {
+    edit schedule = schedule_at(edit @by_key, key)
     schedule.finish(step)
     if not schedule.ready.is_empty() or schedule.is_done() { key.wake_all() }
   }

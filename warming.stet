@@ -50,19 +50,21 @@ fn Warmup.stand_by(self) fails Error {
   }
 }
 
-// Counts a step as finished however its task ends, so that the other threads don't wait for it.
-unique type StepGuard { key: tasks.Notify, step: Size } cleanup Schedules.finish(key, step)
+// If a step's task is canceled or stopped, this leaves the step for another to take.
+unique type StepGuard { key: tasks.Notify, step: Size } cleanup Schedules.give_back(key, step)
 
 fn Warmup.work_through(self) -> List<(Int, Error)> fails Error {
   var errors = List<(Int, Error)>()
   loop {
-    // A canceled task would only use up steps that another thread could start.
+    // A canceled task would only hold steps that another thread could start.
     if tasks.is_canceled() { fail :canceled }
     match Schedules.next(@key) {
       :start(step) => {
-        _guard = StepGuard { key: @key, step }
+        guard = StepGuard { key: @key, step }
         id = @plan.steps[step].id
         if @registry.try_start(:warmup, id, () => []) is some(error) { errors.push((id, error)) }
+        Schedules.finish(@key, step)
+        guard.cancel_cleanup()
       }
       :wait => wait_for(@key)
       :done => return errors
