@@ -1,5 +1,5 @@
 // A limit on processor time stops its caller at whichever step it has reached, which no simulation
-// does. Wherever that is, it must leave no hold, no turn and no start behind.
+// does. Wherever that is, it must leave no hold, no turn and no start behind, and skip no stop.
 
 import cores
 import registry { Error, Needs, Registry, Starter }
@@ -7,7 +7,7 @@ import tasks
 
 const count = 64
 
-// Service n needs n / 2.
+// Service n needs n / 2, and is the serial number of its start.
 type Tree {}
 
 Tree is Starter {
@@ -16,7 +16,34 @@ Tree is Starter {
   fn start(self, id: Int, needs: Needs<Tree>) -> Int fails Error {
     // allow(may-not-terminate): the registry refuses circles, and the tree is shallow.
     if id > 0 { _ = needs.get(id / 2) }
-    id
+    Census.next_serial()
+  }
+
+  fn stop(self, _id: Int, serial: Int) { _notice = StopNotice { serial } }
+}
+
+// A limit could cut a plain call of the census off, but not a cleanup.
+unique type StopNotice { serial: Int } cleanup Census.stop(serial)
+
+locked port Census = Running { next_serial, see, stop, is_empty }
+
+// `seen` has the services that were given to someone, until their `stop` is called.
+type Running { seen: Set<Int> = Set(), start_count: Int = 0 }
+
+fn Running.next_serial(edit self) -> Int {
+  @start_count += 1
+  @start_count
+}
+
+fn Running.see(edit self, serial: Int) { @seen.add(serial) }
+fn Running.stop(edit self, serial: Int) { @seen.swap_remove(serial) }
+fn Running.is_empty(self) -> Bool { @seen.is_empty() }
+
+fn keep_restarting(services: Registry<Tree>) fails Error {
+  client = services.client()
+  loop {
+    client.restart(0)
+    Census.see(client.get(0).service())
   }
 }
 
@@ -38,20 +65,21 @@ fn churn(services: Registry<Tree>, thread: Int) fails Error {
   }
 }
 
-fn churn_until_stopped(services: Registry<Tree>, thread: Int) fails Error {
+fn until_stopped(work: concurrent fn() fails Error) fails Error {
   limits = tasks.Limits { cpu: :total(1ms) }
-  tasks.isolated(limits: limits, () => churn(services, thread)) catch tasks.StopReport(report) {
+  tasks.isolated(limits: limits, work) catch tasks.StopReport(report) {
     if report.reason is not :cpu { panic("something other than the limit stopped a caller") }
   }
 }
 
 fn main() {
-  with registry.Services = registry.new<Int>(count) {
+  with Census = Running {}, registry.Services = registry.new<Int>(count) {
     // A wait for something that was left behind would fail at this deadline.
     tasks.limit_waits(50s, () => registry.run(Tree {}, services => {
+      for _ in 0..150 { until_stopped(() => keep_restarting(services)) }
       for thread_count in [1, 4] {
         cores.each(thread_count, thread => {
-          for _ in 0..150 { churn_until_stopped(services, thread) }
+          for _ in 0..150 { until_stopped(() => churn(services, thread)) }
         })
 
         client = services.client()
@@ -62,5 +90,7 @@ fn main() {
         if services.record().steps.size != count { panic("a service couldn't be started again") }
       }
     }))
+
+    if not Census.is_empty() { panic("a service was never stopped") }
   }
 }
