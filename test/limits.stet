@@ -15,7 +15,7 @@ Tree is Starter {
 
   fn start(self, id: Int, needs: Needs<Tree>) -> Int fails Error {
     // allow(may-not-terminate): the registry refuses circles, and the tree is shallow.
-    if id > 0 { _ = needs.get(id / 2) }
+    if id > 0 { Census.see(needs.get(id / 2).value) }
     Census.next_serial()
   }
 
@@ -55,7 +55,9 @@ fn churn(services: Registry<Tree>, thread: Int) fails Error {
     {
       for _ in 0..Random.below(40) {
         id = Random.below(count)
-        if cache.get(id).service() != client.get(id).service() { panic("a lookup was wrong") }
+        serial = cache.get(id).service()
+        if serial != client.get(id).service() { panic("a lookup was wrong") }
+        Census.see(serial)
         cache.refresh()
       }
     } catch :crashed(_) {}
