@@ -1,7 +1,7 @@
 # Notes
 
 ## Open questions
-- **Must a service be stopped if a limit stops its requester just as its starter returns?** Rule 5 says so, but today it isn't. If a limit, such as on processor time, stops an `isolated` call after the starter's last step and before the hub hears of it, the outcome is `:crashed` and `stop` is never called. In the same way, a limit can stop a restart just before or during a `stop`, and that service counts as stopped. A cleanup can't carry a service, whose type is generic, and no way is known for a package to put a limit off. So start and restart services that must be stopped outside such limits.
+- **Must a service be stopped if a limit stops its requester just as its starter returns?** Rule 5 says so, but today it isn't. If a limit, such as on processor time, stops an `isolated` call after the starter's last step and before the hub hears of it, the outcome is `:crashed` and `stop` is never called. A limit can also cut a `stop` short, and that service counts as stopped. A cleanup can't carry a service, whose type is generic, and no way is known for a package to put a limit off. So start and restart services that must be stopped outside such limits. The alternative is to run starters and stops in tasks of the registry's own, but the spec has the first requester build.
 - **What does "register numbered services" allow?** Here a registry has the services 0 to `count - 1`, fixed when it's made. There are no gaps, and none can be added later.
 - **Is a failed start tried again?** Here it isn't: the failure is that generation's outcome, and later requesters get it too, until someone restarts the service.
 - **What if the first requester gives up while it's building?** Here, if the starter then fails, that generation ends with no outcome, and a waiter builds the next. Otherwise one impatient caller would break the service for all.

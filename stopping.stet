@@ -75,9 +75,14 @@ unique type TurnGuard { key: tasks.Notify, turn_key: tasks.Notify }
 fn Client.stop(self, scope: Scope, turn_key: tasks.Notify) -> (List<Id>, List<LaneId>) fails Error {
   _guard = TurnGuard { key: @registry.key, turn_key }
   (stopped, lanes) = @commit_turn(turn_key, scope)
-  while Hub<Frozen<S.Service>>.next_to_stop() is some((id, value)) {
-    as_cleanup(() => @registry.starter.stop(id, value.value))
-  }
+
+  // A limit can stop a task as it enters `as_cleanup`, waits or edits shared state. So none of
+  // those may come between the hub giving a service up and the call of its `stop`.
+  as_cleanup(() => {
+    while Hub<Frozen<S.Service>>.next_to_stop() is some((id, value)) {
+      @registry.starter.stop(id, value.value)
+    }
+  })
 
   (stopped, lanes)
 }
