@@ -8,7 +8,7 @@ import ./ids { Id, IdSet, has_no_repeats }
 pub type Phase = idle | starting | running | failed(Error)
 
 // A phase as it's stored. A service that's starting has the number of its needs so far.
-internal type Stage = idle | starting(Size) | running | failed(Box<Error>)
+internal type Stage = idle | starting(Size) | running | failed(Frozen<Error>)
 
 internal fn Stage.is_settled(self) -> Bool { self is :running | :failed(_) }
 
@@ -159,6 +159,20 @@ internal fn Graph.settle(edit self, id: Id, take outcome: Stage) {
   @nodes[id].stage = outcome
   @nodes[id].settled_at = @settled_count
   @settled_count += 1
+}
+
+// Returns the error as a service should keep it. If its starter only passed on the failure of a
+// need, the two share one copy, since a circle or a reason may be long and reach very many
+// services.
+internal fn Graph.shared_failure(self, id: Id, take error: Error) -> Frozen<Error> {
+  require id < @nodes.size
+  claim result.value == error
+
+  for need in @needs(id) {
+    if @nodes[need].stage is :failed(kept) and kept.value == error { return kept }
+  }
+
+  Frozen.of(error)
 }
 
 // Makes a service idle again, so that its next start belongs to a new generation.

@@ -665,7 +665,7 @@ fn HubState.end_start(edit self, id: Id, take ending: Ending<V>) {
       @graph.settle(id, :running)
       @values[id] = value
     }
-    :failed(error) => @graph.settle(id, :failed(Box.of(error)))
+    :failed(error) => @graph.settle(id, :failed(@graph.shared_failure(id, error)))
     // allow(slow-guard): it reads the edges to this one service.
     :abandoned => @graph.end_generation(id)
   }
