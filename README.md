@@ -69,14 +69,15 @@ Threads that pass the same number to `client` share a lock, and a handle then ta
 ## What's proved
 The registry keeps its books in a *hub* and 64 *lanes*, each behind its own lock. A *turn* is a restart or a shutdown. The proofs are about those operations, in any order. They take the locks for granted, and say nothing about a call that panics. Generic code is proved for the types of service that this project's own programs use.
 
-- **One start.** The hub only tells a request to build a service that's idle, and it isn't idle again in that generation.
+- **One start.** The hub only tells a request to build a service that's idle, and it isn't idle again in that generation. A start only ends when the hub is told that it finished or crashed.
 - **One outcome.** Once a generation has succeeded or failed, every request that the hub answers gets that outcome. It lasts until all that were waiting for it have had it or given up. A late report of a crash doesn't spoil a later generation.
 - **Circles.** Waiting starters never form a circle. A request is only blamed for one if other starters' requests that are under way lead back to it, and its error names that route.
 - **Needs.** A generation's needs are exactly the services whose outcomes the hub gave to its starter, whatever an earlier generation asked for.
 - **What a restart covers.** It's the service and all that depend on it, however indirectly. Another service only joins by coming to depend on one of those. A shutdown covers every service.
 - **Stopping.** The hub gives each running service of a turn up to be stopped exactly once, and never while another that's running needs it. When it has no more to give, all of the turn's services are idle.
+- **Turns.** Only its own key ends a turn. The hub refuses clients with `:shut_down` from a shutdown's commit on, and never before.
 - **No service stops under a handle.** proved.stet runs the real hub and a real lane through any sequence of lookups, releases, starts and turns, including turns that give up. Until a handle is released, its service is running, in the handle's generation. A client is proved to take a turn's steps in the order that this relies on: it recalls and drains every lane before it commits, and restocks a lane only during a turn of its own.
-- **Caches.** `clear` leaves no handle in a cache of any size. `refresh` leaves none that came from the hub, or that its lane reports as recalled.
+- **Caches.** `clear` leaves no handle in a cache of any size. A cache notes each service that it gets from the hub. `refresh` drops its handles to those, and to any that its own lane reports as recalled from its client.
 
 ## Where the proofs stop
 These join the proved parts together, and are only tested.
@@ -92,6 +93,6 @@ Each of these panics, and ends the process.
 The compiler refuses a handle or a client that would outlast `run`, and test/misuse.sh checks that it does.
 
 ## What's only tested
-- **That nobody waits forever.** Simulations check it on generated services, with circles, failures, deadlines and restarts, and on the narrow races in tests/races.tests. Two parts are proved: a turn wakes the waiters after its last recall, and while it drains, the hub lets through a client that it knows the turn is waiting for.
+- **That nobody waits forever.** Simulations check it on generated services, with circles, failures, deadlines and restarts, and on the narrow races in tests/races.tests. Two parts are proved: a turn calls for a wake after its last recall, and while it drains, the hub lets through starters, warm-ups and any client that it knows the turn is waiting for.
 - **Real threads.** test/threads.stet races them with restarts that overlap and run out of time. test/limits.stet stops them by a limit on processor time, and checks that the registry carries on.
 - **The rest:** cancels, panics, starting services again after a restart, statuses, plans and warm-ups. tests/plain.tests compares one task's requests, restarts and recordings with those of a plain registry.

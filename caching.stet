@@ -33,7 +33,7 @@ pub fn Cache.get(edit self, id: Int) -> edit Handle<S> fails Error
 pub fn Cache.refresh(edit self) uses HubCleanup, Lanes, LaneCleanup {
   claim every id in old @from_hub { id >= @handles.size or @handles[id] is none }
   claim Lanes<Frozen<S.Service>>.recall_after returned none
-    or Lanes<Frozen<S.Service>>.recalled_from called
+    or Lanes<Frozen<S.Service>>.recalled_from(Int(@client.lane), @client.key) called
   claim every Lanes<Frozen<S.Service>>.recalled_from(_, _) returned ids {
     every id in ids { id >= @handles.size or @handles[id] is none }
   }
@@ -62,6 +62,14 @@ pub fn Cache.clear(edit self) uses HubCleanup, LaneCleanup {
 }
 
 fn Cache.fetch(edit self, id: Int) fails Error {
+  // So `refresh` knows of every handle that came from the hub.
+  claim every each in old @from_hub { @from_hub.has(each) }
+  claim if succeeds {
+    0 <= id < @handles.size
+      and @handles[id] is some(kept)
+      and (kept.reservation.lane is not none or @from_hub.has(id))
+  }
+
   handle = @client.get(id)
   if handle.reservation.lane is none { @from_hub.push(id) }
   if id >= @handles.size { make_place(edit @handles, id, @client.registry.count) }

@@ -140,7 +140,10 @@ internal locked type HubState<V: Copy + Owned> {
     }
   }
 
-  // Once it has committed, nobody holds one of them.
+  // Once it has committed, none of them is starting, and nobody holds one.
+  claim every id, node in @graph.nodes {
+    if node.stage is :starting(_) { not @is_stopping(id) }
+  }
   claim every slot in @holds.slots {
     if slot.hold is some(hold) { not @is_stopping(hold.service) }
   }
@@ -162,6 +165,9 @@ internal locked type HubState<V: Copy + Owned> {
         or (node.generation == was.generation and (was.stage is :idle or node.stage is not :idle))
     }
   }
+
+  // A start only ends when its builder finishes or crashes, so two never overlap.
+  claim every method except [finish, report_crash, end_start] { @keeps_starts(old self, []) }
 
   // An outcome lasts until a turn that has committed stops the service.
   claim every method {
@@ -199,6 +205,11 @@ internal locked type HubState<V: Copy + Owned> {
       and (@turn is none) == (old @turn is none)
   }
 
+  claim every method except [begin_turn, end_turn] {
+    @turn?.key == (old @turn)?.key and @turn?.scope == (old @turn)?.scope
+  }
+  claim every method except [commit] { @is_shut_down == old @is_shut_down }
+
   // A hold only ends by its own ticket.
   claim every method except [admit, poll, finish, advance, release, end_hold] {
     @holds.keeps_holds(old @holds, [])
@@ -223,6 +234,15 @@ spec fn HubState.is_in_the_way(self, client: tasks.Notify, held_in_lane: [Id], i
   @is_closing(id)
     and (held_in_lane.has(id)
       or @holds.slots.any(slot => slot.hold == Hold { holder: Holder.client(client), service: id }))
+}
+
+// Every start that was under way still is, unless it's one of these services'.
+spec fn HubState.keeps_starts(self, before: HubState<V>, ended: [Id]) -> Bool {
+  @graph.nodes.size == before.graph.nodes.size and every id, was in before.graph.nodes {
+    if was.stage is :starting(_) and not ended.has(id) {
+      @graph.nodes[id].stage is :starting(_) and @graph.nodes[id].generation == was.generation
+    }
+  }
 }
 
 // If the service had settled, it has the same generation, the same outcome and the same value.
@@ -359,6 +379,11 @@ pub HubState<V> is Hub<V> {
       }
     }
 
+    // Nor does it hold up a starter or a warm-up, which such a client may be waiting for.
+    claim if succeeds and before.is_draining() and request.holder is :starter(_) | :warmup {
+      result is not :closing(_)
+    }
+
     check_key(@key, key)
     if @is_shut_down { fail :shut_down }
     is_closing = @is_closing(request.id)
@@ -392,6 +417,7 @@ pub HubState<V> is Hub<V> {
     }
 
     claim @is_answer(old self, request, ticket, false, result)
+    claim @keeps_starts(old self, [request.id])
     claim @holds.keeps_holds(old @holds, [ticket])
 
     @check_ticket(request, ticket)
@@ -411,6 +437,8 @@ pub HubState<V> is Hub<V> {
     claim if succeeds { (result is none) == (old @turn is not none) }
     claim if succeeds and result is some((ids, turn_count)) {
       @turn is some(turn)
+        and turn.key == turn_key
+        and turn.scope == scope
         and turn.closing.members == ids.members
         and turn.to_stop is none
         and turn_count == @turn_count
@@ -463,6 +491,9 @@ pub HubState<V> is Hub<V> {
           and ids.has(id) == (@is_stopping(id) and @graph.nodes[id].stage is not :idle)
       }
     }
+
+    claim @is_shut_down
+      == (old @is_shut_down or (result is not none and @turn?.scope is some(:everything)))
 
     if @holds.has_recalled() { return none }
     edit turn = @turn else panic("the caller has the turn")
@@ -552,6 +583,8 @@ pub HubState<V> is HubCleanup {
       }
     }
 
+    claim @keeps_starts(old self, [id])
+
     check_key(@key, key)
     if @graph.nodes[id].stage is :starting(_) and @graph.nodes[id].generation == generation {
       @end_start(id, :failed(:crashed(id)))
@@ -559,6 +592,9 @@ pub HubState<V> is HubCleanup {
   }
 
   internal fn end_turn(edit self, key: tasks.Notify, turn_key: tasks.Notify) {
+    // A caller that gave up in the queue doesn't end the turn that it was waiting for.
+    claim if (old @turn)?.key == turn_key { @turn is none } else { identical(self, old self) }
+
     check_key(@key, key)
     if @turn?.key != turn_key { return }
     @turn = none
