@@ -52,6 +52,8 @@ demo/main.stet also shows a circle, a restart and a warm-up.
 
 **Use one client for all of a job's handles.** During a restart, a client that holds one of the affected services can still get the others, so that it can finish. Other clients wait. So a job that holds a handle from one client and asks through a second may wait for itself, and the registry can't see that. A cache's handles count too, so clear a thread's cache before that thread asks through another client. Nor can the registry see waits on your own locks or queues.
 
+**A starter that can do without a need should still pass `:canceled` on,** unless that came from a time limit of its own. Otherwise one impatient requester leaves everyone with a service that went without.
+
 **A limit can lose a start, or cut a stop short.** If a limit on processor time or memory stops a request or an `isolated` call just as a starter returns, the outcome is `:crashed`. Nobody is given that service, and its `stop` isn't called. Once a service is running, its `stop` is called, but a limit can end that at any wait or change of shared state. So start and restart services that must be stopped outside such limits.
 
 ## Speed
@@ -66,6 +68,8 @@ bench/server.stet is five lives of a server with 5,000 services, in which four t
 
 Threads that pass the same number to `client` share a lock, and a handle then takes 300 ns or more. Warming up, restarting and stopping 100,000 services takes under a second in all. A service's needs start on its own stack, where a chain of 50,000 fits and one of a million panics. A warm-up starts the needs first, so it doesn't nest.
 
+Three things take time that grows with the square of a chain's length. Naming a circle of 50,000 services takes 1.6 s. A chain of 40,000 that starts on a service while that is being restarted takes 1.8 s. And if 20,000 tasks each start one link of a chain, and each waits for the one before, they take 4.5 s.
+
 ## What's proved
 The registry keeps its books in a *hub* and 64 *lanes*, each behind its own lock. A *turn* is a restart or a shutdown. The proofs are about those operations, in any order. They take the locks for granted, and say nothing about a call that panics. Generic code is proved for the types of service that this project's own programs use.
 
@@ -75,7 +79,7 @@ The registry keeps its books in a *hub* and 64 *lanes*, each behind its own lock
 - **Needs.** A generation's needs are exactly the services whose outcomes the hub gave to its starter, whatever an earlier generation asked for.
 - **What a restart covers.** It's the service and all that depend on it, however indirectly. Another service only joins by coming to depend on one of those. A shutdown covers every service.
 - **Stopping.** The hub gives each running service of a turn up to be stopped exactly once, and never while another that's running needs it. When it has no more to give, all of the turn's services are idle.
-- **Turns.** Only its own key ends a turn. The hub refuses clients with `:shut_down` from a shutdown's commit on, and never before.
+- **Turns.** Only its own key ends a turn. Only a shutdown's commit closes the hub, which from then on refuses every request.
 - **No service stops under a handle.** proved.stet runs the real hub and a real lane through any sequence of lookups, releases, starts and turns, including turns that give up. Until a handle is released, its service is running, in the handle's generation. A client is proved to take a turn's steps in the order that this relies on: it recalls and drains every lane before it commits, and restocks a lane only during a turn of its own.
 - **Caches.** `clear` leaves no handle in a cache of any size. A cache notes each service that it gets from the hub. `refresh` drops its handles to those, and to any that its own lane reports as recalled from its client.
 
@@ -94,5 +98,6 @@ The compiler refuses a handle or a client that would outlast `run`, and test/mis
 
 ## What's only tested
 - **That nobody waits forever.** Simulations check it on generated services, with circles, failures, deadlines and restarts, and on the narrow races in tests/races.tests. Two parts are proved: a turn calls for a wake after its last recall, and while it drains, the hub lets through starters, warm-ups and any client that it knows the turn is waiting for.
-- **Real threads.** test/threads.stet races them with restarts that overlap and run out of time. test/limits.stet stops them by a limit on processor time, and checks that the registry carries on.
+- **Real threads.** test/threads.stet races them with restarts that overlap and run out of time. test/limits.stet stops them by a limit on processor time, and checks that the registry carries on, and calls `stop` for every service that anyone was given.
+- **Memory.** test/failures.stet spreads long failures through 10,000 services, under a limit.
 - **The rest:** cancels, panics, starting services again after a restart, statuses, plans and warm-ups. tests/plain.tests compares one task's requests, restarts and recordings with those of a plain registry.

@@ -205,6 +205,7 @@ internal locked type HubState<V: Copy + Owned> {
       and (@turn is none) == (old @turn is none)
   }
 
+  // A turn keeps its owner and its scope, and a shutdown is for good.
   claim every method except [begin_turn, end_turn] {
     @turn?.key == (old @turn)?.key and @turn?.scope == (old @turn)?.scope
   }
