@@ -14,6 +14,8 @@ pub data Script {
   is_tolerant: Bool = false,
   // How long it waits for each need.
   patience: Duration = forever,
+  // How long it works after that, whether or not it's canceled meanwhile.
+  lingers: Duration? = none,
   ending: Ending = :succeeds,
   stop_panics: Bool = false,
 }
@@ -42,6 +44,7 @@ pub World is Starter {
       Witness.depend(instance, need.value)
     })
 
+    if script.lingers is some(time) { _ = tasks.sleep(time) }
     match script.ending {
       :succeeds => Witness.succeed(instance)
       :breaks => fail :failed(id, "attempt {instance.serial}")
@@ -106,6 +109,11 @@ pub fn Lives.count_borrowers(edit self, instance: Instance, change: Int) {
 pub fn Lives.starts(self) -> List<Int> { @lives.map(life => life.id) }
 
 pub fn Lives.stops(self) -> List<Int> { @stopped }
+
+// The services that this call of `start` was given.
+pub fn Lives.needs_of(self, instance: Instance) -> List<Int> {
+  @lives[instance.serial].needs.map(serial => @lives[serial].id)
+}
 
 pub fn Lives.is_all_over(self) -> Bool { @lives.all(life => life.stage is :over) }
 

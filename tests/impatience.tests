@@ -1,0 +1,101 @@
+// A requester that gives up mustn't leave everyone else with a service that went without a need.
+
+import registry { Plan, Registry }
+import sim
+import tasks
+import ./world { Instance, Lives, Script, Witness, World, ask, in_world }
+
+const count = 4
+
+with Witness = Lives.new(), registry.Services = registry.new<Instance>(count)
+
+const slow = Script { takes: 100ms }
+const quick = Script { takes: 0ms }
+
+fn tolerating(needs: [Int]) -> Script { Script { ..quick, needs: copy needs, is_tolerant: true } }
+
+fn ask_briefly(services: Registry<World>, id: Int) -> world.Outcome {
+  tasks.limit_waits(20ms, () => ask(services, id))
+}
+
+// Returns the generation that a patient caller is given, and the services that it has.
+fn inspect(services: Registry<World>, id: Int) -> (Int, List<Int>) {
+  client = services.client()
+  handle = client.get(id)
+  (handle.generation(), Witness.needs_of(handle.service()))
+}
+
+test "a service that went without because its requester gave up is stopped, and built again" {
+  sim.set_max_delay(0ms)
+  in_world([tolerating([3, 1]), slow, quick, quick], services => {
+    expect ask_briefly(services, 0) == :refused(:canceled)
+    expect Witness.stops() == [0]
+    expect services.status(0).phase == :idle and services.status(3).phase == :running
+    expect inspect(services, 0) == (1, [3, 1])
+  })
+}
+
+// The witness checks that the stop has returned before the next start.
+test "a waiter builds the next generation of a service that wasn't kept" {
+  sim.set_max_delay(0ms)
+  in_world([tolerating([1]), slow], services => {
+    (first, second) = tasks.all(
+      () => ask_briefly(services, 0),
+      () => {
+        _ = tasks.sleep(5ms)
+        inspect(services, 0)
+      },
+    )
+
+    expect first == :refused(:canceled) and second == (1, [1]) and Witness.stops() == [0]
+  })
+}
+
+test "a service is kept if none of its requests was canceled, however late it returns" {
+  sim.set_max_delay(0ms)
+  in_world([Script { ..quick, needs: [1], lingers: 50ms }, slow], services => {
+    _ = ask(services, 1)
+    _ = ask_briefly(services, 0)
+    expect services.status(0).phase == :running and Witness.stops().is_empty()
+    expect inspect(services, 0) == (0, [1])
+  })
+}
+
+test "a service that ran out of its own time is kept, unless its requester gives up too" {
+  sim.set_max_delay(0ms)
+  is_late = each(false, true)
+  lingers = if is_late { 50ms } else { 5ms }
+  in_world([Script { ..tolerating([1]), patience: 5ms, lingers }, slow], services => {
+    expect (ask_briefly(services, 0) == :refused(:canceled)) == is_late
+    expect services.status(0).phase == if is_late { :idle } else { :running }
+  })
+}
+
+type Requester = starter | restart | helper
+
+test "the requester that gives up may be a starter, a restart or a warm-up's helper" {
+  sim.set_max_delay(0ms)
+  requester = each(Requester.all)
+  plan = Plan.parse("0:\n")
+  in_world([tolerating([1]), slow, tolerating([0])], services => {
+    expect tasks.limit_waits(20ms, () => match requester {
+      :starter => { _ = services.client().get(2) }
+      :restart => services.client().restart(0)
+      :helper => { _ = services.prepare(plan).run() }
+    }) fails :canceled
+
+    expect Witness.stops() == if requester is :starter { [0, 2].list() } else { [0].list() }
+    expect inspect(services, 0) == (1, [1])
+  })
+}
+
+test "if the stop of a service that isn't kept panics, its generation still has no outcome" {
+  sim.set_max_delay(0ms)
+  sim.allow_panics(1)
+  in_world([Script { ..tolerating([1]), stop_panics: true }, slow], services => {
+    expect tasks.isolated(() => ask_briefly(services, 0)) fails tasks.StopReport { .. }
+    expect services.status(0).phase == :idle and services.status(0).generation == 1
+  })
+
+  expect Witness.stops() == [0]
+}
