@@ -21,6 +21,7 @@ data Service {
   patience: Millis?,
   asks_at_once: Bool,
   is_tolerant: Bool,
+  lingers: Millis?,
   breaks: Bool,
 }
 
@@ -52,6 +53,7 @@ fn Service.script(self) -> Script {
     patience: time_limit(@patience),
     asks_at_once: @asks_at_once,
     is_tolerant: @is_tolerant,
+    lingers: @lingers.map(n => 1ms * n),
     ending: if @breaks { :breaks } else { :succeeds },
   }
 }
@@ -127,8 +129,8 @@ test "the rules hold whatever the threads do" (generated: [Service; count], thre
   scripts = generated.map(service => service.script())
   all_jobs = threads.flat_map(jobs => jobs)
   with Seen = Sightings {} {
-    in_world(scripts, services => simulate(only: [], () => {
-      _ = cores.map([0, 1, 2], thread => {
+    in_world(scripts, services => {
+      _ = simulate(only: [], () => cores.map([0, 1, 2], thread => {
         for job in threads[thread] {
           _ = tasks.sleep(1ms * job.delay)
 
@@ -140,7 +142,11 @@ test "the rules hold whatever the threads do" (generated: [Service; count], thre
             expect is_explained(error, job, all_jobs, scripts)
           }
         }
-      })
-    }))
+      }))
+
+      for id in 0..count {
+        expect (services.status(id).phase == :running) == Witness.is_running(id)
+      }
+    })
   }
 }

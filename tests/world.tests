@@ -37,6 +37,7 @@ pub World is Starter {
     max_tasks = if script.asks_at_once { tasks.unlimited } else { 1 }
     tasks.each_index(script.needs.size, max_tasks: max_tasks, at => {
       need = tasks.limit_waits(script.patience, () => needs.get(script.needs[at])) catch error {
+        if error is :canceled { Witness.note_cancel(instance) }
         if script.is_tolerant { return }
         fail error
       }
@@ -46,7 +47,7 @@ pub World is Starter {
 
     if script.lingers is some(time) { _ = tasks.sleep(time) }
     match script.ending {
-      :succeeds => Witness.succeed(instance)
+      :succeeds => Witness.succeed(instance, tasks.is_canceled())
       :breaks => fail :failed(id, "attempt {instance.serial}")
       :panics => panic("the script says so")
     }
@@ -66,8 +67,16 @@ pub World is Starter {
 // Ends a call of `start` or `stop`, even after a panic.
 unique type Visit { instance: Instance } cleanup Witness.leave(instance)
 
-type Stage = starting | running | stopping | over
-type Life { id: Int, stage: Stage = :starting, needs: List<Int> = [], borrowers: Int = 0 }
+// A service is *spoiled* if its requester's cancel may have cost it a need. It can only be stopped.
+type Stage = starting | running | spoiled | stopping | over
+
+type Life {
+  id: Int,
+  stage: Stage = :starting,
+  needs: List<Int> = [],
+  has_canceled_request: Bool = false,
+  borrowers: Int = 0,
+}
 
 pub locked port Witness = Lives
 
@@ -86,10 +95,18 @@ pub fn Lives.depend(edit self, dependent: Instance, need: Instance) {
   @lives[dependent.serial].needs.push(need.serial)
 }
 
-pub fn Lives.succeed(edit self, instance: Instance) { @lives[instance.serial].stage = :running }
+pub fn Lives.note_cancel(edit self, asker: Instance) {
+  @lives[asker.serial].has_canceled_request = true
+}
+
+pub fn Lives.succeed(edit self, instance: Instance, is_canceled: Bool) {
+  edit life = @lives[instance.serial]
+  life.stage = if is_canceled and life.has_canceled_request { :spoiled } else { :running }
+}
 
 pub fn Lives.begin_stop(edit self, instance: Instance) {
-  expect @lives[instance.serial].stage is :running and @lives[instance.serial].borrowers == 0
+  expect @lives[instance.serial].stage is :running | :spoiled
+  expect @lives[instance.serial].borrowers == 0
   expect @lives.all(life => life.stage is :over or not life.needs.has(instance.serial))
   @lives[instance.serial].stage = :stopping
   @stopped.push(instance.id)
@@ -97,7 +114,7 @@ pub fn Lives.begin_stop(edit self, instance: Instance) {
 
 pub fn Lives.leave(edit self, instance: Instance) {
   edit life = @lives[instance.serial]
-  if life.stage is not :running { life.stage = :over }
+  if life.stage is :starting | :stopping { life.stage = :over }
 }
 
 pub fn Lives.count_borrowers(edit self, instance: Instance, change: Int) {
@@ -113,6 +130,10 @@ pub fn Lives.stops(self) -> List<Int> { @stopped }
 // The services that this call of `start` was given.
 pub fn Lives.needs_of(self, instance: Instance) -> List<Int> {
   @lives[instance.serial].needs.map(serial => @lives[serial].id)
+}
+
+pub fn Lives.is_running(self, id: Int) -> Bool {
+  @lives.any(life => life.id == id and life.stage is :running)
 }
 
 pub fn Lives.is_all_over(self) -> Bool { @lives.all(life => life.stage is :over) }
