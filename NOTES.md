@@ -8,11 +8,13 @@
 5. Every service that started is stopped exactly once. The exception is a limit on processor time or memory: one that strikes just as a starter returns can lose that service's `stop`, and one can cut a `stop` short.
 6. Nobody is left waiting by a start that failed, panicked or was canceled.
 7. A recorded run only changes how soon services start. A stale one breaks none of these rules.
+8. Nobody is given a service that went without a need because its requester was canceled.
 
 ## Other rules
 - A registry has the services 0 to `count - 1`, fixed when it's made. There are no gaps, and none can be added later.
 - A failed start isn't tried again. The failure is that generation's outcome, and later requesters get it too, until a restart covers the service.
 - If a starter fails and its requester has been canceled, that generation ends with no outcome, and a waiter builds the next.
+- A service isn't kept if one of its starter's requests ended in `:canceled`, for whatever reason, and its requester is canceled by the time the starter returns. The requester stops it while its needs still run, and then gets `:canceled`. The generation ends with no outcome, even if that stop panics. Any other service that a starter returns is kept, however late.
 - A service's failure reaches its dependents' requesters unchanged, so it names the service or the circle that caused it. A starter may catch it and carry on, and is then restarted along with the service that failed.
 - The request that closes a circle leaves no edge. To retry a whole circle, restart the service that's named first in it.
 - If a panic or a limit stops a starter inside a request or an `isolated` call, that generation's outcome is `:crashed`. So is that of each start that the same call had under way.
@@ -28,7 +30,7 @@
 - If a warm-up's helper is canceled or stopped, its steps go to the other helpers, or to the next call of `run`. So a call that returns has seen the whole plan start or fail. Each call only reports the failures that it met itself.
 - A restart that's canceled after it has stopped its services leaves the rest idle, to start on their next use.
 - New requests wait while a shutdown waits for handles, and fail with `:shut_down` once it begins to stop services.
-- Services stop one at a time, in the reverse of the order in which their starts ended. After a cancel, the stops that are left share 5 s in which they can still wait.
+- A restart or a shutdown stops services one at a time, in the reverse of the order in which their starts ended. The stop of a service that isn't kept may overlap others. After a cancel, the stops that are left share 5 s in which they can still wait.
 - If a stop panics, that service counts as stopped, and those that weren't reached keep running. A panic that ends the body of `run` stops nothing.
 - A plan has only the services that were running when it was recorded.
 - Each `run` needs a `with` of its own, and a call that reaches one registry's state inside another's `with` panics. Making a client or a cache, a repeat lookup in a cache and dropping a warm-up aren't checked, and such a warm-up's memory is only freed with its registry's. If the two have different types of service, `status`, `record`, `prepare` and a `refresh` that drops nothing reach the right registry, and work.

@@ -52,7 +52,7 @@ demo/main.stet also shows a circle, a restart and a warm-up.
 
 **Use one client for all of a job's handles.** During a restart, a client that holds one of the affected services can still get the others, so that it can finish. Other clients wait. So a job that holds a handle from one client and asks through a second may wait for itself, and the registry can't see that. A cache's handles count too, so clear a thread's cache before that thread asks through another client. Nor can the registry see waits on your own locks or queues.
 
-**A starter that can do without a need should still pass `:canceled` on,** unless that came from a time limit of its own. Otherwise one impatient requester leaves everyone with a service that went without.
+**A starter may do without a need on any error.** If one of its requests ended in `:canceled`, and its requester has given up by the time it returns, the service is stopped at once and the next requester builds it again.
 
 **A limit can lose a start, or cut a stop short.** If a limit on processor time or memory stops a request or an `isolated` call just as a starter returns, the outcome is `:crashed`. Nobody is given that service, and its `stop` isn't called. Once a service is running, its `stop` is called, but a limit can end that at any wait or change of shared state. So start and restart services that must be stopped outside such limits.
 

@@ -26,6 +26,8 @@ internal data Node {
   generation: Int = 0,
   // How many starts had settled before this one did.
   settled_at: Int = 0,
+  // Whether one of this generation's own requests has ended in `:canceled`.
+  has_canceled_request: Bool = false,
 }
 
 internal type Graph {
@@ -150,6 +152,12 @@ internal fn Graph.add_need(edit self, asker: Id, id: Id) {
   }
 
   @nodes[asker].stage = :starting(count + 1)
+}
+
+internal fn Graph.note_cancel(edit self, asker: Id) {
+  require asker < @nodes.size, @nodes[asker].stage is :starting(_)
+
+  @nodes[asker].has_canceled_request = true
 }
 
 internal fn Graph.settle(edit self, id: Id, take outcome: Stage) {

@@ -73,6 +73,10 @@ internal port Hub<V: Copy + Owned> {
   poll(request: Request, ticket: Ticket, may_build: Bool) -> Progress<V>
   finish(request: Request, ticket: Ticket, take ending: Ending<V>) -> Progress<V>
 
+  // Records, for the rest of its start, that one of a starter's requests has ended in `:canceled`.
+  note_cancel(asker: Id)
+  has_canceled_request(asker: Id) -> Bool
+
   // Returns what the turn closes and the number of turns so far, or none if another is under way.
   begin_turn(key: tasks.Notify, turn_key: tasks.Notify, scope: Scope) -> (IdSet, Int)? fails Error
 
@@ -99,6 +103,7 @@ internal port Hub<V: Copy + Owned> {
 internal port HubCleanup {
   release(key: tasks.Notify, ticket: Ticket)
   report_crash(key: tasks.Notify, id: Id, generation: Int)
+  abandon(key: tasks.Notify, id: Id, generation: Int)
   end_turn(key: tasks.Notify, turn_key: tasks.Notify)
 }
 
@@ -166,8 +171,10 @@ internal locked type HubState<V: Copy + Owned> {
     }
   }
 
-  // A start only ends when its builder finishes or crashes, so two never overlap.
-  claim every method except [finish, report_crash, end_start] { @keeps_starts(old self, []) }
+  // A start only ends when its builder finishes, crashes or abandons it, so two never overlap.
+  claim every method except [finish, report_crash, abandon, end_start] {
+    @keeps_starts(old self, [])
+  }
 
   // An outcome lasts until a turn that has committed stops the service.
   claim every method {
@@ -428,6 +435,14 @@ pub HubState<V> is Hub<V> {
     @advance(request, ticket, may_build: false)
   }
 
+  internal fn note_cancel(edit self, asker: Id) {
+    claim asker < @values.size and @graph.nodes[asker].has_canceled_request
+
+    @graph.note_cancel(asker)
+  }
+
+  fn has_canceled_request(edit self, asker: Id) -> Bool { @graph.nodes[asker].has_canceled_request }
+
   internal fn begin_turn(
     edit self,
     key: tasks.Notify,
@@ -587,9 +602,24 @@ pub HubState<V> is HubCleanup {
     claim @keeps_starts(old self, [id])
 
     check_key(@key, key)
-    if @graph.nodes[id].stage is :starting(_) and @graph.nodes[id].generation == generation {
-      @end_start(id, :failed(:crashed(id)))
+    if @is_building(id, generation) { @end_start(id, :failed(:crashed(id))) }
+  }
+
+  internal fn abandon(edit self, key: tasks.Notify, id: Id, generation: Int) {
+    // Likewise, but the generation has no outcome.
+    claim id < @values.size and {
+      node = (old @graph).nodes[id]
+      if node.stage is :starting(_) and node.generation == generation {
+        @graph.nodes[id].stage is :idle
+      } else {
+        identical(self, old self)
+      }
     }
+
+    claim @keeps_starts(old self, [id])
+
+    check_key(@key, key)
+    if @is_building(id, generation) { @end_start(id, :abandoned) }
   }
 
   internal fn end_turn(edit self, key: tasks.Notify, turn_key: tasks.Notify) {
@@ -606,6 +636,10 @@ pub HubState<V> is HubCleanup {
 fn HubState.all_ids(self) -> List<Id> { List.filled_by(@values.size, id => id) }
 
 fn HubState.is_running(self, id: Id) -> Bool { @graph.nodes[id].stage is :running }
+
+fn HubState.is_building(self, id: Id, generation: Int) -> Bool {
+  @graph.nodes[id].stage is :starting(_) and @graph.nodes[id].generation == generation
+}
 
 fn HubState.grant(self, id: Id) -> Grant<V>? {
   Grant { service: try @values[id], generation: @graph.nodes[id].generation }

@@ -163,6 +163,10 @@ pub fn System.report_crash(edit self, id: Id, generation: Int) {
   @hub.report_crash(@key, id, generation)
 }
 
+pub fn System.note_cancel(edit self, asker: Id) { @hub.note_cancel(asker) }
+
+pub fn System.abandon(edit self, id: Id, generation: Int) { @hub.abandon(@key, id, generation) }
+
 // What a refresh or a waiting client asks its lane, which may have that do its chore.
 
 pub fn System.recall_after(edit self, turn_count: Int) {

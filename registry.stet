@@ -32,7 +32,9 @@ pub trait Starter {
   concurrent start(self, id: Int, needs: Needs<Self>) -> Self.Service fails Error
 
   // Is called once for each start that succeeded. The services that it needs are still running.
-  stop(self, _id: Int, _service: Self.Service) {}
+  // If a service isn't kept because its requester gave up, that requester calls this, perhaps while
+  // other services are stopping.
+  concurrent stop(self, _id: Int, _service: Self.Service) {}
 }
 
 // The port that holds a registry's state. Provide it with `new`, around the call of `run`.

@@ -80,7 +80,11 @@ pub fn Needs.get(self, id: Int) -> Frozen<S.Service> fails Error
   service = @registry.checked(id)
   if Hub<Frozen<S.Service>>.try_need(@registry.key, @asker, service) is some(value) { return value }
   request = Request { holder: :starter(@asker), id: service }
-  (reservation, outcome) = @registry.settle(request, () => [])
+  (reservation, outcome) = @registry.settle(request, () => []) catch error {
+    if error is :canceled { Hub<Frozen<S.Service>>.note_cancel(@asker) }
+    fail error
+  }
+
   reservation.cancel_cleanup()
   :running(granted, _) = take outcome else panic("it wanted the service")
   granted.service
@@ -102,6 +106,10 @@ fn release(key: tasks.Notify, lane: LaneId?, ticket: Ticket) {
 // If a panic or a limit stops a starter, this tells its waiters.
 unique type Attempt { key: tasks.Notify, id: Id, generation: Int }
   cleanup HubCleanup.report_crash(key, id, generation)
+
+// If a panic or a limit ends the `stop` of a service that isn't kept, this lets a waiter build.
+unique type Discard { key: tasks.Notify, id: Id, generation: Int }
+  cleanup HubCleanup.abandon(key, id, generation)
 
 fn Registry.checked(self, id: Int) -> Id fails Error {
   if 0 <= id < @count { id } else { fail :unknown(id) }
@@ -186,7 +194,7 @@ fn Registry.build(
   id = request.id
   attempt = Attempt { key: @key, id, generation }
   ending: Ending<Frozen<S.Service>> = {
-    :started(Frozen.of(@starter.start(id, Needs { registry: self, asker: id })))
+    @keep_or_stop(id, generation, @starter.start(id, Needs { registry: self, asker: id }))
   } catch error {
     failed_ending(id, error)
   }
@@ -194,6 +202,24 @@ fn Registry.build(
   progress = Hub<Frozen<S.Service>>.finish(request, ticket, ending)
   attempt.cancel_cleanup()
   progress
+}
+
+// Decides what becomes of a service that its starter has just returned. It isn't kept if the
+// builder's own cancel may have cost it a need, since the other requesters would have waited.
+fn Registry.keep_or_stop(
+  self,
+  id: Id,
+  generation: Int,
+  take service: S.Service,
+) -> Ending<Frozen<S.Service>> {
+  is_spoiled = tasks.is_canceled() and Hub<Frozen<S.Service>>.has_canceled_request(id)
+  if not is_spoiled { return :started(Frozen.of(service)) }
+
+  // The start is still under way, so its needs can't stop and the next generation can't begin.
+  discard = Discard { key: @key, id, generation }
+  as_cleanup(() => @starter.stop(id, service))
+  discard.cancel_cleanup()
+  :abandoned
 }
 
 fn failed_ending<V>(id: Id, error: Error) -> Ending<V> {
