@@ -3,26 +3,16 @@
 import registry { Plan, Registry }
 import sim
 import tasks
-import ./world { Instance, Lives, Script, Witness, World, ask, in_world }
+import ./world { Instance, Lives, Script, Witness, World, ask, in_world, inspect, quick, slow }
 
 const count = 4
 
 with Witness = Lives.new(), registry.Services = registry.new<Instance>(count)
 
-const slow = Script { takes: 100ms }
-const quick = Script { takes: 0ms }
-
 fn tolerating(needs: [Int]) -> Script { Script { ..quick, needs: copy needs, is_tolerant: true } }
 
 fn ask_briefly(services: Registry<World>, id: Int) -> world.Outcome {
   tasks.limit_waits(20ms, () => ask(services, id))
-}
-
-// Returns the generation that a patient caller is given, and the services that it has.
-fn inspect(services: Registry<World>, id: Int) -> (Int, List<Int>) {
-  client = services.client()
-  handle = client.get(id)
-  (handle.generation(), Witness.needs_of(handle.service()))
 }
 
 test "a service that went without because its requester gave up is stopped, and built again" {

@@ -3,7 +3,7 @@
 import registry { Error, Handle, Needs, Registry, Starter }
 import tasks
 
-pub type Ending = succeeds | breaks | panics
+pub type Ending = succeeds | breaks | panics | panics_once
 
 // What one service's starter does. It works for `takes`, and then asks for its needs.
 pub data Script {
@@ -17,6 +17,7 @@ pub data Script {
   // How long it works after that, whether or not it's canceled meanwhile.
   lingers: Duration? = none,
   ending: Ending = :succeeds,
+  stop_takes: Duration = 1ms,
   stop_panics: Bool = false,
 }
 
@@ -50,6 +51,9 @@ pub World is Starter {
       :succeeds => Witness.succeed(instance, tasks.is_canceled())
       :breaks => fail :failed(id, "attempt {instance.serial}")
       :panics => panic("the script says so")
+      :panics_once => if Witness.starts().find(id) == instance.serial {
+        panic("the script says so")
+      }
     }
 
     instance
@@ -59,7 +63,7 @@ pub World is Starter {
     expect service.id == id
     Witness.begin_stop(service)
     _visit = Visit { instance: service }
-    expect tasks.sleep(1ms) is :woke
+    expect tasks.sleep(@scripts[id].stop_takes) is :woke
     if @scripts[id].stop_panics { panic("the script says so") }
   }
 }
@@ -159,5 +163,15 @@ pub fn ask(services: Registry<World>, id: Int, thread: Int = 0) -> Outcome {
   handle = client.get(id) catch error { return :refused(error) }
   :got(handle.service())
 }
+
+// Returns the generation that a patient caller is given, and the services that it has.
+pub fn inspect(services: Registry<World>, id: Int) -> (Int, List<Int>) {
+  client = services.client()
+  handle = client.get(id)
+  (handle.generation(), Witness.needs_of(handle.service()))
+}
+
+pub const slow = Script { takes: 100ms }
+pub const quick = Script { takes: 0ms }
 
 pub fn needing(needs: [Int]) -> Script { Script { needs: copy needs } }

@@ -1,0 +1,151 @@
+// A restart covers the services that asked for one of its own and got no answer.
+
+import cores
+import registry { Registry }
+import sim
+import tasks
+import ./world {
+  Instance, Lives, Script, Witness, World, ask, in_world, inspect, needing, quick, slow, use,
+}
+
+with Witness = Lives.new(), registry.Services = registry.new<Instance>(4)
+
+// It gives each of these 20 ms, and then does without.
+fn impatient_for(needs: [Int]) -> Script {
+  Script { ..quick, needs: copy needs, patience: 20ms, is_tolerant: true }
+}
+
+// Returns the services that a restart stopped, and those that it started.
+fn restart(services: Registry<World>, id: Int) -> (List<Int>, List<Int>) {
+  (stop_count, start_count) = (Witness.stops().size, Witness.starts().size)
+  services.client().restart(id)
+  (copy Witness.stops()[stop_count..], copy Witness.starts()[start_count..])
+}
+
+test "a restart mends a service that went without, and its dependents" {
+  sim.set_max_delay(0ms)
+  in_world([impatient_for([1]), slow, needing([0])], services => {
+    expect ask(services, 2) is :got(_) and inspect(services, 0) == (0, [])
+    expect services.status(0).needs.is_empty() and services.status(1).needed_by.is_empty()
+    expect services.status(1).phase == :idle
+    expect restart(services, 1) == ([2, 0], [1, 0, 2])
+    expect inspect(services, 0) == (1, [1])
+  })
+}
+
+test "a restart would wait for the handles of those that went without" {
+  sim.set_max_delay(0ms)
+  in_world([impatient_for([1]), slow, needing([0])], services => {
+    client = services.client()
+    _held = client.get(2)
+    expect client.restart(1) fails :holding(2)
+    expect Witness.stops().is_empty()
+  })
+}
+
+test "a restart mends a service that ran out of time, though its need has started since" {
+  sim.set_max_delay(0ms)
+  in_world([Script { ..impatient_for([1]), is_tolerant: false }, slow], services => {
+    expect ask(services, 0) is :refused(:failed(0, _))
+    expect ask(services, 1) is :got(_) and services.status(0).phase is :failed(_)
+    services.client().restart(1)
+    expect inspect(services, 0) == (1, [1])
+  })
+}
+
+test "a restart mends the services that crashed along with it" {
+  sim.allow_panics(1)
+  in_world([needing([1]), Script { ending: :panics_once }, needing([0])], services => {
+    expect tasks.isolated(() => ask(services, 2)) fails tasks.StopReport { .. }
+    for id in 0..3 { expect services.status(id).phase == :failed(:crashed(id)) }
+    services.client().restart(1)
+    for id in 0..3 {
+      expect services.status(id).phase == :running and services.status(id).generation == 1
+    }
+  })
+}
+
+test "two services that have asked for each other stop in the order of their needs" {
+  sim.set_max_delay(0ms)
+  in_world([impatient_for([1]), Script { ..slow, needs: [0] }], services => {
+    expect ask(services, 0) is :got(_) and ask(services, 1) is :got(_)
+    expect services.record().to_text() == "0:\n1: 0\n"
+    expect restart(services, each(0, 1)).0 == [1, 0]
+    expect [0, 1].all(id => services.status(id).phase == :running)
+  })
+}
+
+test "a request that ran out of time behind a restart's stops counts for the next restart" {
+  sim.set_max_delay(0ms)
+  in_world([impatient_for([1]), Script { stop_takes: 1s }], services => {
+    _ = ask(services, 1)
+    _ = tasks.all(
+      () => services.client().restart(1),
+      () => {
+        _ = tasks.sleep(1ms)
+        expect inspect(services, 0) == (0, [])
+      },
+    )
+
+    services.client().restart(1)
+    expect inspect(services, 0) == (1, [1])
+  })
+}
+
+test "the request that closes a circle doesn't bring its asker into a restart" {
+  in_world([needing([1]), Script { needs: [0], is_tolerant: true }], services => {
+    _ = ask(services, 0)
+    expect restart(services, 0) == ([0], [0])
+  })
+}
+
+test "restarting the asker doesn't start the service that it gave up on" {
+  sim.set_max_delay(0ms)
+  in_world([impatient_for([1]), slow], services => {
+    _ = ask(services, 0)
+    services.client().restart(0)
+    expect inspect(services, 0) == (1, []) and services.status(1).phase == :idle
+  })
+}
+
+fn borrow_after(services: Registry<World>, delay: Duration, id: Int, time: Duration) {
+  _ = tasks.sleep(delay)
+  _ = ask(services, id)  // Then the handle comes from the lane.
+  client = services.client()
+  use(client.get(id), () => { _ = tasks.sleep(time) })
+}
+
+// 0 gives up on 1 before the restart of 3 begins, and 1 only comes to need 3 after that.
+test "a service that joins a restart brings those that had no answer from it" {
+  sim.set_max_delay(0ms)
+  in_world([impatient_for([1]), Script { ..slow, needs: [3] }, needing([0]), quick], services => {
+    (_, _, _, (stops, starts)) = tasks.all(
+      () => borrow_after(services, 0ms, 3, 1s),
+      () => ask(services, 1),
+      () => borrow_after(services, 1ms, 2, 2s),
+      () => {
+        _ = tasks.sleep(50ms)
+        restart(services, 3)
+      },
+    )
+
+    expect stops == [1, 2, 0, 3] and starts == [3, 1, 0, 2]
+    expect inspect(services, 0) == (1, [1]) and inspect(services, 2) == (1, [0])
+  })
+}
+
+// The restart can begin before the hub has heard that the panic ended the other two starts.
+test "a restart that follows a crash at once covers all that crashed with it" {
+  sim.allow_panics(1)
+  in_world([needing([1]), Script { takes: 1h, ending: :panics_once }, needing([0])], services => {
+    _ = simulate(only: [], () => cores.map([0, 1], thread => if thread == 0 {
+      expect tasks.isolated(() => ask(services, 2)) fails tasks.StopReport { .. }
+    } else {
+      _ = tasks.sleep(30m)
+      expect ask(services, 1) == :refused(:crashed(1))
+      services.client().restart(1)
+    }))
+
+    for id in 0..3 { expect services.status(id).phase == :running }
+  })
+}
