@@ -5,7 +5,7 @@
 import cores
 import registry { Error, Plan, Registry }
 import tasks
-import ./world { Instance, Lives, Script, Witness, World, in_world, use }
+import ./world { Instance, Lives, Script, Witness, World, in_world, restart_and_check, use }
 
 const count = 4
 
@@ -82,7 +82,7 @@ fn Action.run(self, services: Registry<World>, client: registry.Client<World>) {
         cache.refresh()
       }
     }
-    :restart(id) => client.restart(id)
+    :restart(id) => restart_and_check(services, client, id)
     :warm_up(id) => {
       plan = Plan.parse("{id}:\n{(id + 1) % count}:")
       _ = services.prepare(plan).run(max_tasks: 2)

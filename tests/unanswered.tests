@@ -5,10 +5,13 @@ import registry { Registry }
 import sim
 import tasks
 import ./world {
-  Instance, Lives, Script, Witness, World, ask, in_world, inspect, needing, quick, slow, use,
+  Instance, Lives, Script, Witness, World, ask, in_world, inspect, needing, quick,
+  restart_and_check, slow, use,
 }
 
-with Witness = Lives.new(), registry.Services = registry.new<Instance>(4)
+const count = 4
+
+with Witness = Lives.new(), registry.Services = registry.new<Instance>(count)
 
 // It gives each of these 20 ms, and then does without.
 fn impatient_for(needs: [Int]) -> Script {
@@ -147,5 +150,77 @@ test "a restart that follows a crash at once covers all that crashed with it" {
     }))
 
     for id in 0..3 { expect services.status(id).phase == :running }
+  })
+}
+
+type Id = Int where 0 <= it < count
+type Ids = List<Id> where it.size <= 2
+type Millis = Int where 0 <= it <= 30
+
+data Service {
+  needs: Ids,
+  takes: Millis,
+  patience: Millis?,
+  asks_at_once: Bool,
+  is_tolerant: Bool,
+  panics_once: Bool,
+}
+
+data Caller { id: Id, restarts: Bool, delay: Millis, patience: Millis? }
+
+fn time_limit(patience: Millis?) -> Duration { patience.map(n => 1ms * n) else forever }
+
+fn Service.script(self) -> Script {
+  Script {
+    needs: @needs.map(id => Int(id)),
+    takes: 1ms * @takes,
+    patience: time_limit(@patience),
+    asks_at_once: @asks_at_once,
+    is_tolerant: @is_tolerant,
+    ending: if @panics_once { :panics_once } else { :succeeds },
+    stop_takes: 1ms * @takes,
+  }
+}
+
+fn Caller.run(self, services: Registry<World>) {
+  _ = tasks.sleep(1ms * @delay)
+  tasks.isolated(() => tasks.limit_waits(time_limit(@patience), () => if @restarts {
+    restart_and_check(services, services.client(), @id) catch _ {}
+  } else {
+    _ = ask(services, @id)
+  })) catch tasks.StopReport(_) {}
+}
+
+// Returns `id` and the services whose present generations asked for it, however indirectly.
+fn with_askers(services: Registry<World>, id: Int) -> List<Int> {
+  var found: List<Int> = [id]
+  for at in 0..count {
+    target = found.get(at) else break
+    for asker in services.status(target).needed_by { found.push_unique(asker) }
+    for (asker, generation) in Witness.unanswered_by(target) {
+      if services.status(asker).generation == generation { found.push_unique(asker) }
+    }
+  }
+
+  found
+}
+
+test "a restart renews just the services that asked for its own, however their requests ended" (
+  generated: [Service; count],
+  callers: [Caller; 4],
+  root: Id,
+) {
+  set_time_limit(120s)
+  sim.allow_panics(generated.count(service => service.panics_once))
+  in_world(generated.map(service => service.script()), services => {
+    _ = simulate(only: [], () => cores.map(callers, caller => caller.run(services)))
+
+    covered = with_askers(services, root)
+    before = List.filled_by(count, id => services.status(id))
+    Caller { id: root, restarts: true, delay: 0, patience: none }.run(services)
+    for id, was in before {
+      if was.phase is :idle { continue }
+      expect (services.status(id).generation > was.generation) == covered.has(id)
+    }
   })
 }

@@ -1,6 +1,6 @@
 // A starter that follows a script, and a witness that checks the rules from outside the registry.
 
-import registry { Error, Handle, Needs, Registry, Starter }
+import registry { Client, Error, Handle, Needs, Registry, Starter }
 import tasks
 
 pub type Ending = succeeds | breaks | panics | panics_once
@@ -37,12 +37,14 @@ pub World is Starter {
 
     max_tasks = if script.asks_at_once { tasks.unlimited } else { 1 }
     tasks.each_index(script.needs.size, max_tasks: max_tasks, at => {
+      question = Question { asker: instance, id: script.needs[at] }
       need = tasks.limit_waits(script.patience, () => needs.get(script.needs[at])) catch error {
-        if error is :canceled { Witness.note_cancel(instance) }
+        if error is :canceled { Witness.note_cancel(instance) } else { question.cancel_cleanup() }
         if script.is_tolerant { return }
         fail error
       }
 
+      question.cancel_cleanup()
       Witness.depend(instance, need.value)
     })
 
@@ -71,13 +73,19 @@ pub World is Starter {
 // Ends a call of `start` or `stop`, even after a panic.
 unique type Visit { instance: Instance } cleanup Witness.leave(instance)
 
+// Reports a request that ends in a cancel or a panic.
+unique type Question { asker: Instance, id: Int } cleanup Witness.give_up(asker, id)
+
 // A service is *spoiled* if its requester's cancel may have cost it a need. It can only be stopped.
 type Stage = starting | running | spoiled | stopping | over
 
 type Life {
   id: Int,
+  generation: Int,
   stage: Stage = :starting,
   needs: List<Int> = [],
+  // The services that it asked for, and had no answer from.
+  unanswered: List<Int> = [],
   has_canceled_request: Bool = false,
   borrowers: Int = 0,
 }
@@ -90,7 +98,7 @@ pub fn Lives.new() -> Lives { Lives {} }
 
 pub fn Lives.begin(edit self, id: Int) -> Instance {
   expect @lives.all(life => life.id != id or life.stage is :over)
-  @lives.push(Life { id })
+  @lives.push(Life { id, generation: @lives.count(life => life.id == id) })
   Instance { id, serial: @lives.size - 1 }
 }
 
@@ -101,6 +109,10 @@ pub fn Lives.depend(edit self, dependent: Instance, need: Instance) {
 
 pub fn Lives.note_cancel(edit self, asker: Instance) {
   @lives[asker.serial].has_canceled_request = true
+}
+
+pub fn Lives.give_up(edit self, asker: Instance, id: Int) {
+  @lives[asker.serial].unanswered.push(id)
 }
 
 pub fn Lives.succeed(edit self, instance: Instance, is_canceled: Bool) {
@@ -136,6 +148,11 @@ pub fn Lives.needs_of(self, instance: Instance) -> List<Int> {
   @lives[instance.serial].needs.map(serial => @lives[serial].id)
 }
 
+// The services that have ever had no answer from this one, each with its generation then.
+pub fn Lives.unanswered_by(self, id: Int) -> List<(Int, Int)> {
+  @lives.filter(life => life.unanswered.has(id)).map(life => (life.id, life.generation))
+}
+
 pub fn Lives.is_running(self, id: Int) -> Bool {
   @lives.any(life => life.id == id and life.stage is :running)
 }
@@ -153,6 +170,13 @@ pub fn use(handle: Handle<World>, work: fn()) {
 pub fn in_world<E>(scripts: [Script], body: fn(Registry<World>) fails E) fails E {
   registry.run(World { scripts: copy scripts }, body)
   expect Witness.is_all_over()
+}
+
+// Restarts a service, and checks that no generation is left that had given up on it before.
+pub fn restart_and_check(services: Registry<World>, client: Client<World>, id: Int) {
+  askers = Witness.unanswered_by(id)
+  client.restart(id)
+  for (asker, generation) in askers { expect services.status(asker).generation > generation }
 }
 
 // Returns a request's outcome as a value, so that several can be compared.
