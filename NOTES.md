@@ -1,5 +1,9 @@
 # Notes
 
+## Open questions
+- **Should a restart start a service that it doesn't cover, if a covered one had no answer from it?** Here it doesn't. If 0 gave up on 1, restarting 1 starts 1 and then 0, but restarting 0 starts only 0, which may give up again. Otherwise that restart would wait without limit for the very service that 0 chose not to wait for.
+- **Should other requests wait until a restart has started what they had no answer from?** Here they only wait the usual 2 ms. So a request for 0 during the restart of a slow 1 can start 0 early, and 0 may run out of time again. The next restart of 1 covers it.
+
 ## Rules that must always hold
 1. A service starts at most once per generation.
 2. Everyone who waits for a start gets the same outcome.
@@ -9,6 +13,8 @@
 6. Nobody is left waiting by a start that failed, panicked or was canceled.
 7. A recorded run only changes how soon services start. A stale one breaks none of these rules.
 8. Nobody is given a service that went without a need because its requester was canceled.
+9. After a restart succeeds, no service is left over from a generation that had asked for the restarted one, and given up or crashed before that restart began.
+10. No restart waits forever because two services have asked for each other.
 
 ## Other rules
 - A registry has the services 0 to `count - 1`, fixed when it's made. There are no gaps, and none can be added later.
@@ -16,12 +22,15 @@
 - If a starter fails and its requester has been canceled, that generation ends with no outcome, and a waiter builds the next.
 - A service isn't kept if one of its starter's requests ended in `:canceled`, for whatever reason, and its requester is canceled by the time the starter returns. The requester stops it while its needs still run, and then gets `:canceled`. The generation ends with no outcome, even if that stop panics. Any other service that a starter returns is kept, however late.
 - A service's failure reaches its dependents' requesters unchanged, so it names the service or the circle that caused it. A starter may catch it and carry on, and is then restarted along with the service that failed.
-- The request that closes a circle leaves no edge. To retry a whole circle, restart the service that's named first in it.
+- A starter's request has *no answer* if it gives up or crashes before it has the outcome. That's remembered until the asker's generation ends, whatever becomes of the service that it asked for. It isn't a need: it has no say in the order of stopping, and neither a status nor a plan lists it.
+- A restart covers each service that needs a covered one or had no answer from it. It waits for their handles, stops them and starts them again.
+- A restart starts a covered service before those that had no answer from it, even if it was idle. Where such requests and needs form a circle, they start in any order.
+- The request that closes a circle counts for nothing. To retry a whole circle, restart the service that's named first in it.
 - If a panic or a limit stops a starter inside a request or an `isolated` call, that generation's outcome is `:crashed`. So is that of each start that the same call had under way.
 - If a starter fails with `:canceled` though its requester wasn't canceled, as under a time limit of its own, the outcome is `:failed`.
 - Restarts and shutdowns take turns. One stops nothing until all of its services are unused, so one that's canceled before then changes nothing.
 - A restart or a shutdown fails with `:holding` if it, or the one that it's queued behind, would wait for a handle that the calling client has, or that another of its tasks is getting.
-- A service that comes to depend on one that's being restarted is restarted too.
+- A service that comes to depend on one that's being restarted is restarted too, and so are those that had no answer from it. A request that's given up once a restart has begun to stop services is left to the next.
 - A request that has to wait for a restart may wait up to 2 ms longer, so that a quick restart can start its services by itself.
 - A restart starts its services again one at a time, though other requests may start some of them meanwhile.
 - A thread that mixes its cache with new clients can wait for itself: a new client may wait for a restart that's waiting for the cache, and then neither ends.

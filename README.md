@@ -44,7 +44,7 @@ demo/main.stet also shows a circle, a restart and a warm-up.
 | `client.get(id)` | Returns a handle, after starting the service if nobody has. It won't stop until the handle is dropped. |
 | `needs.get(id)` | The same for a starter, which then depends on that service. To report its own trouble, a starter writes `fail :failed(id, "why")`. |
 | `client.cache()` | Keeps handles, so that `cache.get(id)` takes no lock. Call `refresh()` between jobs and `clear()` before going idle, or it holds up restarts. |
-| `client.restart(id)` | Waits for the handles to a service and its dependents, stops them, and starts them again. |
+| `client.restart(id)` | Waits for the handles to a service and its dependents, stops them, and starts them again. A service that asked for one of them, and gave up or crashed, is restarted too. |
 | `client.shut_down()` | The same for every service, and for good. |
 | `services.status(id)` | Gives a service's phase and generation, what it needs and what needs it. |
 | `services.record()` | Returns this run as a `Plan`, to save by `to_text()` and read by `Plan.parse(text)`. |

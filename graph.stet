@@ -36,9 +36,15 @@ internal type Graph {
   // and count again one by one as the next starter asks for the same. So a restart seldom writes
   // here, and every core can keep them in its cache.
   edges: Edges,
+  // From each service to those that its present generation asked for, and had no answer from. These
+  // aren't needs. They can form circles, and they outlast their targets' generations.
+  unanswered_edges: Edges,
   settled_count: Int = 0,
 }
-  claim @edges.ends.size == @nodes.size
+  claim @edges.ends.size == @nodes.size and @unanswered_edges.ends.size == @nodes.size
+  claim every id, node in @nodes {
+    if node.stage is :idle { @unanswered_edges.ends[id].targets.is_empty() }
+  }
   claim every id, node in @nodes {
     if node.stage is :starting(count) { count <= @edges.ends[id].targets.size }
   }
@@ -78,6 +84,17 @@ internal type Graph {
     }
   }
 
+  // A request with no answer counts until its asker's generation ends, and no longer.
+  claim every method except [add_unanswered] {
+    every id in 0..@nodes.size {
+      if @nodes[id].generation == (old @nodes)[id].generation {
+        @unanswered(id) == (old self).unanswered(id)
+      } else {
+        @unanswered(id).is_empty()
+      }
+    }
+  }
+
 // Within a generation, a service that has begun is never idle again, its outcome never changes,
 // and it loses none of its needs.
 spec fn may_follow(earlier: Graph, later: Graph, id: Id) -> Bool {
@@ -96,7 +113,11 @@ internal fn Graph.new(count: Size) -> Graph {
   claim result.nodes.size == count
   claim every id, node in result.nodes { node.stage is :idle and result.needs(id).is_empty() }
 
-  Graph { nodes: List.filled(count, Node {}), edges: Edges.new(count) }
+  Graph {
+    nodes: List.filled(count, Node {}),
+    edges: Edges.new(count),
+    unanswered_edges: Edges.new(count),
+  }
 }
 
 // Returns the services whose outcomes this generation's starter has been given.
@@ -108,6 +129,13 @@ fn counted(stage: Stage, targets: [Id]) -> [Id] {
     :starting(count) => targets[..count]
     :running | :failed(_) => targets
   }
+}
+
+internal spec fn Graph.unanswered(self, id: Id) -> [Id] { @unanswered_edges.ends[id].targets }
+
+// A service's *askers* are those that need it, and those that had no answer from it.
+internal spec fn Graph.has_asked(self, asker: Id, id: Id) -> Bool {
+  @needs(asker).has(id) or @unanswered(asker).has(id)
 }
 
 internal fn Graph.needed_by(self, id: Id) -> List<Id> {
@@ -154,6 +182,20 @@ internal fn Graph.add_need(edit self, asker: Id, id: Id) {
   @nodes[asker].stage = :starting(count + 1)
 }
 
+// Records that the starter of `asker` gave up on `id`, or crashed while it was asking.
+internal fn Graph.add_unanswered(edit self, asker: Id, id: Id) {
+  require asker < @nodes.size, id < @nodes.size, @nodes[asker].stage is :starting(_)
+  spec before = old self
+  claim @nodes == before.nodes
+  claim @unanswered(asker)
+    == before.unanswered(asker) + if before.unanswered(asker).has(id) { [] } else { [id] }
+  claim every other in 0..@nodes.size {
+    other == asker or @unanswered(other) == before.unanswered(other)
+  }
+
+  _ = @unanswered_edges.add(asker, id)
+}
+
 internal fn Graph.note_cancel(edit self, asker: Id) {
   require asker < @nodes.size, @nodes[asker].stage is :starting(_)
 
@@ -189,6 +231,7 @@ internal fn Graph.end_generation(edit self, id: Id) {
   claim @nodes[id].stage is :idle and @nodes[id].generation == (old @nodes)[id].generation + 1
   claim every other in 0..@nodes.size { other == id or @nodes[other] == (old @nodes)[other] }
 
+  @unanswered_edges.cut(id, 0)
   @nodes[id] = Node { generation: @nodes[id].generation + 1 }
 }
 
@@ -199,34 +242,65 @@ internal fn Graph.is_needed(self, id: Id) -> Bool {
   @edges.ends[id].sources.any(source => @counts(source, id))
 }
 
-// Returns `id` and every service that depends on it, however indirectly.
-internal fn Graph.with_dependents(self, id: Id) -> IdSet {
-  require id < @nodes.size
-  claim result.members.has(id) and @has_all_dependents(result.members)
-  claim @has_only_dependents(result.members, id)
+// Returns these services and all of their askers, however indirect.
+internal fn Graph.with_askers(self, roots: IdSet) -> IdSet {
+  require every id in roots.members { id < @nodes.size }
+  claim @has_all_askers(result.members) and @has_only_askers(result.members, roots.members)
 
-  var found = IdSet.of([id]), done = 0
+  var found = roots, done = 0
   while done < found.members.size {
-    invariant 0 <= done <= found.members.size and @has_only_dependents(found.members, id)
-    invariant every at in 0..done { @has_dependents_of(found.members, found.members[at]) }
+    invariant 0 <= done <= found.members.size and @has_only_askers(found.members, roots.members)
+    invariant every at in 0..done { @has_askers_of(found.members, found.members[at]) }
 
-    target = found.members[done]
-    sources = @edges.ends[target].sources
-    for source in sources {
-      invariant done < found.members.size and found.members[done] == target
-      invariant @has_only_dependents(found.members, id)
-      invariant every at in 0..done { @has_dependents_of(found.members, found.members[at]) }
-      invariant every other in 0..@nodes.size {
-        if @needs(other).has(target) { _rest.has(other) or found.members.has(other) }
-      }
-
-      if not found.has(source) and @counts(source, target) { found.add(source) }
-    }
-
+    @add_askers(edit found, found.members[done])
     done += 1
   }
 
   found
+}
+
+fn Graph.add_askers(self, edit found: IdSet, id: Id) {
+  require id < @nodes.size
+  spec before = old found.members
+  claim @has_askers_of(found.members, id) and @only_adds_askers(before, found.members, id)
+
+  dependents = @edges.ends[id].sources
+  for source in dependents {
+    invariant @only_adds_askers(before, found.members, id)
+    invariant every other in 0..@nodes.size {
+      if @needs(other).has(id) { _rest.has(other) or found.members.has(other) }
+    }
+
+    if not found.has(source) and @counts(source, id) { found.add(source) }
+  }
+
+  unanswered = @unanswered_edges.ends[id].sources
+  for source in unanswered {
+    invariant @only_adds_askers(before, found.members, id)
+    invariant every other in 0..@nodes.size {
+      if @has_asked(other, id) { _rest.has(other) or found.members.has(other) }
+    }
+
+    found.add(source)
+  }
+}
+
+spec fn Graph.only_adds_askers(self, before: [Id], after: [Id], id: Id) -> Bool {
+  after.size >= before.size
+    and (every at, kept in before { after[at] == kept })
+    and every at in before.size..after.size {
+      after[at] < @nodes.size and @has_asked(after[at], id)
+    }
+}
+
+// Whether some other service has had no answer from one of these.
+internal fn Graph.has_unanswered_outside(self, ids: IdSet) -> Bool {
+  require every id in ids.members { id < @nodes.size }
+  claim result == any id in ids.members {
+    any other in 0..@nodes.size { @unanswered(other).has(id) and not ids.members.has(other) }
+  }
+
+  ids.members.any(id => @unanswered_edges.ends[id].sources.any(source => not ids.has(source)))
 }
 
 // None of these services needs itself or a later one.
@@ -247,13 +321,24 @@ spec fn Graph.has_dependents_of(self, ids: [Id], id: Id) -> Bool {
   }
 }
 
-// The first of these services is `root`, and each of the others needs an earlier one.
-internal spec fn Graph.has_only_dependents(self, ids: [Id], root: Id) -> Bool {
-  ids.size > 0
-    and ids[0] == root
+// Whatever has asked for one of these services is one of them.
+internal spec fn Graph.has_all_askers(self, ids: [Id]) -> Bool {
+  every id in ids { @has_askers_of(ids, id) }
+}
+
+spec fn Graph.has_askers_of(self, ids: [Id], id: Id) -> Bool {
+  every other in 0..@nodes.size {
+    if @has_asked(other, id) { ids.has(other) }
+  }
+}
+
+// These services begin with `roots`, and each of the others has asked for an earlier one.
+internal spec fn Graph.has_only_askers(self, ids: [Id], roots: [Id]) -> Bool {
+  ids.size >= roots.size
+    and (every at, root in roots { ids[at] == root })
     and (every id in ids { id < @nodes.size })
-    and every at in 1..ids.size {
-      any earlier in 0..at { @needs(ids[at]).has(ids[earlier]) }
+    and every at in roots.size..ids.size {
+      any earlier in 0..at { @has_asked(ids[at], ids[earlier]) }
     }
 }
 
@@ -273,4 +358,41 @@ internal fn Graph.in_start_order(self, ids: [Id]) -> List<Id> {
   var settled = ids.filter(id => @nodes[id].stage.is_settled())
   settled.sort_by_int(id => @nodes[id].settled_at)
   settled
+}
+
+internal spec fn Graph.is_worth_starting(self, root: Id, id: Id) -> Bool {
+  id == root
+    or @nodes[id].stage is not :idle
+    or any other in 0..@nodes.size { @unanswered(other).has(id) }
+}
+
+// Returns what a restart of `root` starts, in order. It covers `closing`, of which `settled` are
+// those that it stops, in start order.
+internal fn Graph.restart_order(self, root: Id, closing: [Id], settled: [Id]) -> List<Id> {
+  wanted = closing.filter(id => not @unanswered_edges.ends[id].sources.is_empty())
+  if wanted.is_empty() and @nodes[root].stage.is_settled() { return copy settled }
+  @with_askers_last(settled + ([root] + wanted).filter(id => @nodes[id].stage is :idle))
+}
+
+type Visit = enter(Id) | leave(Id)
+
+// Returns these services and their askers. Each comes before its askers and all of theirs, except
+// for an asker that it's in a circle with. An order that's already like that is kept.
+fn Graph.with_askers_last(self, ids: [Id]) -> List<Id> {
+  // A depth-first search leaves a service after its askers. It has its own stack, since a chain may
+  // be very long.
+  var stack = ids.map(id => Visit.enter(id)), seen = IdSet.new(), order = List<Id>()
+  while stack.pop() is some(visit) {
+    match visit {
+      :enter(id) => if seen.add(id) {
+        stack.push(:leave(id))
+        for asker in @needed_by(id) { stack.push(:enter(asker)) }
+        for asker in @unanswered_edges.ends[id].sources { stack.push(:enter(asker)) }
+      }
+      :leave(id) => order.push(id)
+    }
+  }
+
+  order.reverse()
+  order
 }

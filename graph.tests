@@ -4,6 +4,8 @@ fn Graph.start(edit self, id: Id, needs: [Id]) {
   @settle(id, :running)
 }
 
+fn Graph.covered_by(self, id: Id) -> IdSet { @with_askers(IdSet.of([id])) }
+
 // 0 needs 1 and 2, which both need 3. Nobody needs 4, and 5 hasn't started.
 fn diamond() -> Graph {
   var graph = Graph.new(6)
@@ -26,15 +28,15 @@ test "each generation has one builder" {
 }
 
 test "dependents are found through other dependents" {
-  expect diamond().with_dependents(3).members.sorted() == [0, 1, 2, 3]
-  expect diamond().with_dependents(2).members.sorted() == [0, 2]
-  expect diamond().with_dependents(5).members.sorted() == [5]
+  expect diamond().covered_by(3).members.sorted() == [0, 1, 2, 3]
+  expect diamond().covered_by(2).members.sorted() == [0, 2]
+  expect diamond().covered_by(5).members.sorted() == [5]
 }
 
 test "a generation's edges end with it" {
   var graph = diamond()
   graph.end_generation(0)
-  expect graph.needs(0).is_empty() and graph.with_dependents(3).members.sorted() == [1, 2, 3]
+  expect graph.needs(0).is_empty() and graph.covered_by(3).members.sorted() == [1, 2, 3]
 }
 
 test "the start order has needs first, and leaves out what hasn't settled" {
@@ -74,8 +76,38 @@ test "the edges that count are those of a plain list" (steps: List<Step>) {
       sources = edges.filter(edge => edge.1 == id).map(edge => edge.0).sorted()
       expect graph.needed_by(id).map(Int).sorted() == sources
       expect graph.is_needed(id) == not sources.is_empty()
-      closing = graph.with_dependents(id)
+      closing = graph.covered_by(id)
       expect every other in 0..few { closing.has(other) == depends_on(edges, other, id) }
     }
+  }
+}
+
+type Targets = List<Few> where it.size <= 2
+
+data Asks { needs: Targets, unanswered: Targets }
+
+test "a restart starts each service before its askers, except in a circle" (
+  starts: List<(Few, Asks)>,
+  root: Few,
+) {
+  var graph = Graph.new(few), edges = List<(Id, Id)>()
+  for (id, asks) in starts {
+    if not graph.try_begin(id) { continue }
+    needs = asks.needs.filter(need => graph.nodes[need].stage.is_settled())
+    for need in needs { graph.add_need(id, need) }
+    for target in asks.unanswered { graph.add_unanswered(id, target) }
+    for target in needs + asks.unanswered { edges.push((id, target)) }
+    graph.settle(id, :running)
+  }
+
+  closing = graph.covered_by(root)
+  order = graph.restart_order(root, closing.members, graph.in_start_order(closing.members))
+  expect order.sorted() == closing.members.sorted()
+  for (asker, target) in edges {
+    at = order.find(target) else continue
+
+    // Starting any of these may start the asker.
+    later = graph.covered_by(asker)
+    expect later.has(target) or later.members.all(id => order[at..].has(id))
   }
 }

@@ -40,7 +40,7 @@ internal data Request { holder: Holder, id: Id }
 internal type Ending<V> = started(V) | failed(Error) | abandoned
 
 // What a turn stops. One that stops nothing only keeps the others out.
-internal type Scope = with_dependents(Id) | everything | nothing
+internal type Scope = with_askers(Id) | everything | nothing
 
 // A restart or a shutdown that's under way. They take turns. First one *drains*, which is to wait
 // until nobody uses any service that it's closing. Then it *commits*, and stops them all.
@@ -52,6 +52,15 @@ internal data Turn {
   // This is none until the commit. The last of them stops first.
   to_stop: List<Id>? = none,
 }
+
+// What a turn has to do next, once its lanes have drained.
+internal type Verdict =
+  | wait
+  // A service outside the turn has had no answer from one inside. It may have handles in any lane,
+  // so the turn has to begin again to cover it.
+  | widen
+  // Stop the services. A restart then starts these, in this order.
+  | committed(List<Id>)
 
 internal port Hub<V: Copy + Owned> {
   // Returns the number of services. It can only be called once.
@@ -78,14 +87,15 @@ internal port Hub<V: Copy + Owned> {
   has_canceled_request(asker: Id) -> Bool
 
   // Returns what the turn closes and the number of turns so far, or none if another is under way.
+  // Repeating the call before the commit widens the turn, which then counts as a new one.
   begin_turn(key: tasks.Notify, turn_key: tasks.Notify, scope: Scope) -> (IdSet, Int)? fails Error
 
   // Returns a service that the client is keeping the turn from stopping.
   blocked_by(client: tasks.Notify, held_in_lane: [Id]) -> Id?
 
-  // Call this once the lanes have drained. If the hub has too, it commits the turn and returns what
-  // that stops, in start order.
-  commit() -> List<Id>?
+  // Call this once the lanes have drained. It commits the turn if the hub has too, and the turn
+  // covers all that it should.
+  commit() -> Verdict
   next_to_stop() -> (Id, V)?
 
   // Fills in those of these services that are running.
@@ -101,7 +111,11 @@ internal port Hub<V: Copy + Owned> {
 // What cleanups call, since they can't name a port that has a type parameter. Each operation is
 // safe to repeat.
 internal port HubCleanup {
+  // If a starter's hold is still live, its request has had no answer.
   release(key: tasks.Notify, ticket: Ticket)
+
+  // The same for a request that was never admitted.
+  withdraw(key: tasks.Notify, request: Request)
   report_crash(key: tasks.Notify, id: Id, generation: Int)
   abandon(key: tasks.Notify, id: Id, generation: Int)
   end_turn(key: tasks.Notify, turn_key: tasks.Notify)
@@ -142,6 +156,14 @@ internal locked type HubState<V: Copy + Owned> {
   claim if @turn is some(turn) {
     every slot in @holds.slots {
       slot.is_recalled == (slot.hold is some(hold) and turn.closing.members.has(hold.service))
+    }
+  }
+
+  claim if @turn is some(turn) {
+    match turn.scope {
+      :with_askers(root) => turn.closing.members.has(root)
+      :everything => true
+      :nothing => turn.closing.members.is_empty()
     }
   }
 
@@ -194,9 +216,21 @@ internal locked type HubState<V: Copy + Owned> {
     }
   }
 
-  // No service leaves a turn that's under way, and one only joins it if its starter is given one of
-  // the turn's services. So one that's running never joins.
-  claim every method {
+  // A request with no answer counts until its asker's generation ends, and only these methods
+  // record one.
+  claim every method except [release, withdraw, add_unanswered] {
+    every id, was in old @graph.nodes {
+      if @graph.nodes[id].generation == was.generation {
+        @graph.unanswered(id) == (old @graph).unanswered(id)
+      } else {
+        @graph.unanswered(id).is_empty()
+      }
+    }
+  }
+
+  // No service leaves a turn that's under way. Until it begins again, one only joins it if its
+  // starter is given one of the turn's services, so one that's running never does.
+  claim every method except [begin_turn] {
     if old @turn is some(was) and @turn is some(turn) {
       (every id in was.closing.members { turn.closing.members.has(id) })
         and every id in turn.closing.members {
@@ -308,6 +342,17 @@ spec fn HubState.records_need(
     is_new = is_given and holder == :starter(asker)
     (not is_new or @graph.needs(asker).has(id)) and every need in @graph.needs(asker) {
       before.graph.needs(asker).has(need) or (is_new and need == id)
+    }
+  }
+}
+
+// If the request is a starter's, it's recorded as having had no answer. No other request is, and
+// none is forgotten.
+spec fn HubState.records_unanswered(self, before: HubState<V>, request: Hold<Holder>?) -> Bool {
+  before.values.size == @values.size and every asker in 0..@values.size {
+    every id: Id {
+      is_new = request == Hold { holder: Holder.starter(asker), service: id }
+      @graph.unanswered(asker).has(id) == (before.graph.unanswered(asker).has(id) or is_new)
     }
   }
 }
@@ -450,7 +495,16 @@ pub HubState<V> is Hub<V> {
     scope: Scope,
   ) -> (IdSet, Int)? fails Error {
     claim fails == (@is_shut_down and scope is not :everything)
-    claim if succeeds { (result is none) == (old @turn is not none) }
+    claim if succeeds {
+      (result is none)
+        == (old @turn is some(was)
+          and (was.key != turn_key or was.scope != scope or was.to_stop is not none))
+    }
+
+    claim every id: Id {
+      if (old self).is_closing(id) { @is_closing(id) }
+    }
+
     claim if succeeds and result is some((ids, turn_count)) {
       @turn is some(turn)
         and turn.key == turn_key
@@ -460,7 +514,12 @@ pub HubState<V> is Hub<V> {
         and turn_count == @turn_count
         and @turn_count == old @turn_count + 1
         and match scope {
-          :with_dependents(id) => @graph.has_only_dependents(ids.members, id)
+          :with_askers(id) => @graph.has_all_askers(ids.members)
+            and if old @turn is some(was) {
+              @graph.has_only_askers(ids.members, was.closing.members)
+            } else {
+              @graph.has_only_askers(ids.members, [id])
+            }
           :everything => every id in 0..@values.size { ids.members.has(id) }
           :nothing => ids.members.is_empty()
         }
@@ -470,9 +529,9 @@ pub HubState<V> is Hub<V> {
 
     check_key(@key, key)
     if @is_shut_down and scope is not :everything { fail :shut_down }
-    if @turn is not none { return none }
+    if @turn is some(turn) and not turn.may_widen(turn_key, scope) { return none }
     closing = match scope {
-      :with_dependents(id) => @graph.with_dependents(id)
+      :with_askers(id) => @graph.with_askers(@turn?.closing else IdSet.of([id]))
       :everything => IdSet.of(@all_ids())
       :nothing => IdSet.new()
     }
@@ -495,24 +554,37 @@ pub HubState<V> is Hub<V> {
     @closing_held_by(client, held_in_lane)
   }
 
-  internal fn commit(edit self) -> List<Id>? {
+  internal fn commit(edit self) -> Verdict {
     claim if @turn is not none {
-      (result is none)
+      (result is :wait)
         == @holds.slots.any(slot => slot.hold is some(hold) and @is_closing(hold.service))
     }
 
-    claim if result is some(ids) {
+    claim if result is :committed(_) {
+      every id in 0..@values.size { @is_stopping(id) == (old self).is_closing(id) }
+    } else {
+      identical(self, old self)
+    }
+
+    // Once it has drained, it commits just if it leaves out no service that has asked for its own.
+    claim if result is not :wait and @turn is some(turn) {
+      (result is :committed(_)) == @graph.has_all_askers(turn.closing.members)
+    }
+
+    // A restart starts what it stops. Of its idle services, it starts the one that was named and
+    // those that gave someone no answer.
+    claim if result is :committed(ids) and @turn?.scope is some(:with_askers(root)) {
       every id in 0..@values.size {
-        @is_stopping(id) == (old self).is_closing(id)
-          and ids.has(id) == (@is_stopping(id) and @graph.nodes[id].stage is not :idle)
+        ids.has(id) == (@is_stopping(id) and @graph.is_worth_starting(root, id))
       }
     }
 
     claim @is_shut_down
-      == (old @is_shut_down or (result is not none and @turn?.scope is some(:everything)))
+      == (old @is_shut_down or (result is :committed(_) and @turn?.scope is some(:everything)))
 
-    if @holds.has_recalled() { return none }
+    if @holds.has_recalled() { return :wait }
     edit turn = @turn else panic("the caller has the turn")
+    if @graph.has_unanswered_outside(turn.closing) { return :widen }
     if turn.closing.members.any(id => @graph.nodes[id].stage is :starting(_)) {
       panic("a service that's starting is held by its builder")
     }
@@ -520,7 +592,8 @@ pub HubState<V> is Hub<V> {
     order = @graph.in_start_order(turn.closing.members)
     turn.to_stop = order
     if turn.scope is :everything { @is_shut_down = true }
-    order
+    :with_askers(root) = turn.scope else return :committed([])
+    :committed(@graph.restart_order(root, turn.closing.members, order))
   }
 
   internal fn next_to_stop(edit self) -> (Id, V)? {
@@ -583,9 +656,21 @@ pub HubState<V> is HubCleanup {
   internal fn release(edit self, key: tasks.Notify, ticket: Ticket) {
     claim ticket.slot < @holds.slots.size and @holds.get(ticket) is none
     claim @holds.keeps_holds(old @holds, [ticket])
+    claim ticket.slot < old @holds.slots.size
+      and @records_unanswered(old self, (old @holds).get(ticket))
 
     check_key(@key, key)
+
+    // This is one step, so a turn that's waiting for the hold can't commit without hearing of it.
+    if @holds.get(ticket) is some(hold) { @add_unanswered(hold.holder, hold.service) }
     @end_hold(ticket)
+  }
+
+  internal fn withdraw(edit self, key: tasks.Notify, request: Request) {
+    claim @records_unanswered(old self, Hold { holder: request.holder, service: request.id })
+
+    check_key(@key, key)
+    @add_unanswered(request.holder, request.id)
   }
 
   internal fn report_crash(edit self, key: tasks.Notify, id: Id, generation: Int) {
@@ -631,6 +716,10 @@ pub HubState<V> is HubCleanup {
     @turn = none
     announce(@key)
   }
+}
+
+fn Turn.may_widen(self, key: tasks.Notify, scope: Scope) -> Bool {
+  @key == key and @scope == scope and @to_stop is none
 }
 
 fn HubState.all_ids(self) -> List<Id> { List.filled_by(@values.size, id => id) }
@@ -725,6 +814,11 @@ fn HubState.add_need(edit self, asker: Id, id: Id) {
     @holds.recall(turn.closing)
     announce(@key)
   }
+}
+
+// Cleanups run newest first, so even after a panic a request ends before its asker's start does.
+fn HubState.add_unanswered(edit self, holder: Holder, id: Id) {
+  if holder is :starter(asker) { @graph.add_unanswered(asker, id) }
 }
 
 fn HubState.end_start(edit self, id: Id, take ending: Ending<V>) {

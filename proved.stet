@@ -163,6 +163,8 @@ pub fn System.report_crash(edit self, id: Id, generation: Int) {
   @hub.report_crash(@key, id, generation)
 }
 
+pub fn System.withdraw(edit self, request: Request) { @hub.withdraw(@key, request) }
+
 pub fn System.note_cancel(edit self, asker: Id) { @hub.note_cancel(asker) }
 
 pub fn System.abandon(edit self, id: Id, generation: Int) { @hub.abandon(@key, id, generation) }
@@ -176,7 +178,7 @@ pub fn System.recall_after(edit self, turn_count: Int) {
 pub fn System.recalled_from(edit self, client: tasks.Notify) { _ = @lane.recalled_from(0, client) }
 
 // The steps of a turn. Each waits for its stage, as stopping.stet's claims say that a client's
-// do. The turn may end at any of them.
+// do. The turn may end at any of them, or begin again to widen.
 
 pub fn System.begin_turn(edit self, turn_key: tasks.Notify, scope: Scope) fails Error {
   (closing, turn_count) = @hub.begin_turn(@key, turn_key, scope) else return

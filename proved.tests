@@ -11,7 +11,7 @@ test "a turn stops a service once its handle from the lane has been dropped" {
   from_lane = system.hold(client, 0)
   expect system.hub_handles.size == 1 and system.lane_handles.size == 1
 
-  system.begin_turn(turn_key, :with_dependents(0))
+  system.begin_turn(turn_key, :with_askers(0))
   system.recall()
   system.drain()
   expect system.stage is :recalled

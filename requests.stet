@@ -74,7 +74,8 @@ fn Client.held_in_lane(self) -> List<Id> { Lanes<Frozen<S.Service>>.recalled_fro
 pub type Needs<S: Starter> { registry: read Registry<S>, asker: Id }
 
 // Returns a service, as `Client.get` does, and records that the one being started depends on it.
-// The new service may keep the result, since it will be stopped first.
+// The new service may keep the result, since it will be stopped first. If the request is given up,
+// the new service doesn't depend on this one, but is still restarted with it.
 pub fn Needs.get(self, id: Int) -> Frozen<S.Service> fails Error
     uses Hub, HubCleanup, LaneCleanup, tasks {
   service = @registry.checked(id)
@@ -102,6 +103,11 @@ fn release(key: tasks.Notify, lane: LaneId?, ticket: Ticket) {
     HubCleanup.release(key, ticket)
   }
 }
+
+// Stands in for a reservation while a turn keeps a request out, so that the hub still hears if a
+// starter gives up or crashes then.
+unique type Deferral { key: tasks.Notify, request: Request }
+  cleanup HubCleanup.withdraw(key, request)
 
 // If a panic or a limit stops a starter, this tells its waiters.
 unique type Attempt { key: tasks.Notify, id: Id, generation: Int }
@@ -145,6 +151,22 @@ fn Registry.admit(
 ) -> (Ticket, Progress<Frozen<S.Service>>) fails Error {
   // What the holder has in its lane only matters if the service is closing, which is rare.
   if @try_admit(request, []) is :admitted(ticket, progress) { return (ticket, progress) }
+  deferral = Deferral { key: @key, request }
+  admitted = @wait_to_admit(request, held_in_lane) catch error {
+    // The request that closes a circle counts for nothing.
+    if error is :circle(_) { deferral.cancel_cleanup() }
+    fail error
+  }
+
+  deferral.cancel_cleanup()
+  admitted
+}
+
+fn Registry.wait_to_admit(
+  self,
+  request: Request,
+  held_in_lane: fn() -> List<Id>,
+) -> (Ticket, Progress<Frozen<S.Service>>) fails Error {
   var may_linger = request.lends()
   loop {
     match @try_admit(request, held_in_lane()) {

@@ -3,7 +3,8 @@
 part of registry
 
 // Stops a service and all that depend on it, and starts them again. It also retries a service that
-// failed, and starts one that's idle.
+// failed, and starts one that's idle. A service that asked for one of these and had no answer,
+// because it gave up or crashed, is restarted like a dependent.
 //
 // It first waits for their handles to be dropped, and new requests for them wait for it. If it's
 // canceled then, nothing has been stopped. If any of them fails to start, it still tries the rest,
@@ -12,10 +13,10 @@ pub fn Client.restart(self, id: Int) fails Error uses Hub, HubCleanup, Lanes, La
   service = @registry.checked(id)
   if tasks.is_canceled() { fail :canceled }
   all_clear = AllClear { turn_key: tasks.Notify.new() }
-  (stopped, lanes) = @stop(:with_dependents(service), all_clear.turn_key)
+  (to_start, lanes) = @stop(:with_askers(service), all_clear.turn_key)
 
   var first_error: Error? = none
-  for each in if stopped.is_empty() { [service].list() } else { stopped } {
+  for each in to_start {
     error = @registry.try_start(:restart(@key), each, () => @held_in_lane())
     if first_error is none { first_error = error }
   }
@@ -71,10 +72,10 @@ fn wake_all(key: tasks.Notify) { key.wake_all() }
 unique type TurnGuard { key: tasks.Notify, turn_key: tasks.Notify }
   cleanup HubCleanup.end_turn(key, turn_key)
 
-// Returns the services whose generations it ended, in start order, and the lanes that are in use.
+// Returns the services that a restart should then start, in order, and the lanes that are in use.
 fn Client.stop(self, scope: Scope, turn_key: tasks.Notify) -> (List<Id>, List<LaneId>) fails Error {
   _guard = TurnGuard { key: @registry.key, turn_key }
-  (stopped, lanes) = @commit_turn(turn_key, scope)
+  committed = @commit_turn(turn_key, scope)
 
   // A limit can stop a task as it enters `as_cleanup`, waits or edits shared state. So none of
   // those may come between the hub giving a service up and the call of its `stop`.
@@ -84,11 +85,20 @@ fn Client.stop(self, scope: Scope, turn_key: tasks.Notify) -> (List<Id>, List<La
     }
   })
 
-  (stopped, lanes)
+  committed
 }
 
 // Takes a turn as far as its commit, and returns what `stop` does.
 fn Client.commit_turn(self, turn_key: tasks.Notify, scope: Scope) -> (List<Id>, List<LaneId>)
+    fails Error {
+  // The turn is wider each time around, and lets no request in meanwhile.
+  loop {
+    if @try_commit_turn(turn_key, scope) is some(committed) { return committed }
+  }
+}
+
+// Returns none if the turn has to widen.
+fn Client.try_commit_turn(self, turn_key: tasks.Notify, scope: Scope) -> (List<Id>, List<LaneId>)?
     fails Error {
   // It commits only once every lane has been recalled, and has drained if it's in use.
   claim before Hub<Frozen<S.Service>>.commit() {
@@ -104,7 +114,7 @@ fn Client.commit_turn(self, turn_key: tasks.Notify, scope: Scope) -> (List<Id>, 
   }
 
   lanes = @begin_turn(turn_key, scope)
-  (@drain(lanes), lanes)
+  (try @drain(lanes), lanes)
 }
 
 // Returns the lanes that have to drain.
@@ -156,7 +166,7 @@ fn Client.begin_turn(self, turn_key: tasks.Notify, scope: Scope) -> List<LaneId>
   }
 }
 
-fn Client.drain(self, lanes: [LaneId]) -> List<Id> fails Error {
+fn Client.drain(self, lanes: [LaneId]) -> List<Id>? fails Error {
   claim before Hub<Frozen<S.Service>>.commit() {
     every lane in lanes { Lanes<Frozen<S.Service>>.has_recalled(lane) returned false }
   }
@@ -167,8 +177,11 @@ fn Client.drain(self, lanes: [LaneId]) -> List<Id> fails Error {
   }
 
   loop {
-    if Hub<Frozen<S.Service>>.commit() is some(stopped) { return stopped }
-    @wait_for_news()
+    match Hub<Frozen<S.Service>>.commit() {
+      :committed(to_start) => return to_start
+      :widen => return none
+      :wait => @wait_for_news()
+    }
   }
 }
 

@@ -49,15 +49,13 @@ pub World is Starter {
     })
 
     if script.lingers is some(time) { _ = tasks.sleep(time) }
-    match script.ending {
-      :succeeds => Witness.succeed(instance, tasks.is_canceled())
-      :breaks => fail :failed(id, "attempt {instance.serial}")
-      :panics => panic("the script says so")
-      :panics_once => if Witness.starts().find(id) == instance.serial {
-        panic("the script says so")
-      }
+    if script.ending is :breaks { fail :failed(id, "attempt {instance.serial}") }
+    if script.ending is :panics
+        or (script.ending is :panics_once and Witness.starts().find(id) == instance.serial) {
+      panic("the script says so")
     }
 
+    Witness.succeed(instance, tasks.is_canceled())
     instance
   }
 
