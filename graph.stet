@@ -96,7 +96,7 @@ internal type Graph {
   }
 
 // Within a generation, a service that has begun is never idle again, its outcome never changes,
-// and it loses none of its needs.
+// and it loses none of its needs, nor the mark of a canceled request.
 spec fn may_follow(earlier: Graph, later: Graph, id: Id) -> Bool {
   (before, after) = (earlier.nodes[id], later.nodes[id])
   if after.generation != before.generation { return after.generation > before.generation }
@@ -106,7 +106,9 @@ spec fn may_follow(earlier: Graph, later: Graph, id: Id) -> Bool {
     :running | :failed(_) => after.stage == before.stage
   }
 
-  keeps_stage and every need in earlier.needs(id) { later.needs(id).has(need) }
+  keeps_stage
+    and (after.has_canceled_request or not before.has_canceled_request)
+    and every need in earlier.needs(id) { later.needs(id).has(need) }
 }
 
 internal fn Graph.new(count: Size) -> Graph {
@@ -143,6 +145,13 @@ internal fn Graph.needed_by(self, id: Id) -> List<Id> {
   claim every other in 0..@nodes.size { result.has(other) == @needs(other).has(id) }
 
   @edges.ends[id].sources.filter_map(source => if @counts(source, id) { source } else { none })
+}
+
+fn Graph.askers(self, id: Id) -> List<Id> {
+  require id < @nodes.size
+  claim every asker in result { asker < @nodes.size and @has_asked(asker, id) }
+
+  @needed_by(id) + @unanswered_edges.ends[id].sources.keys()
 }
 
 // Whether an edge that's stored belongs to its source's present generation.
@@ -293,6 +302,16 @@ spec fn Graph.only_adds_askers(self, before: [Id], after: [Id], id: Id) -> Bool 
     }
 }
 
+// Whether some service has had no answer from this one.
+fn Graph.owes_answer(self, id: Id) -> Bool {
+  require id < @nodes.size
+  claim result == any other in 0..@nodes.size { @unanswered(other).has(id) }
+
+  sources = @unanswered_edges.ends[id].sources
+  prove if sources.size > 0 { @unanswered(sources.key_at(0)).has(id) }
+  not sources.is_empty()
+}
+
 // Whether some other service has had no answer from one of these.
 internal fn Graph.has_unanswered_outside(self, ids: IdSet) -> Bool {
   require every id in ids.members { id < @nodes.size }
@@ -369,25 +388,46 @@ internal spec fn Graph.is_worth_starting(self, root: Id, id: Id) -> Bool {
 // Returns what a restart of `root` starts, in order. It covers `closing`, of which `settled` are
 // those that it stops, in start order.
 internal fn Graph.restart_order(self, root: Id, closing: [Id], settled: [Id]) -> List<Id> {
-  wanted = closing.filter(id => not @unanswered_edges.ends[id].sources.is_empty())
+  proved require closing.has(root) and @has_all_askers(closing)
+  proved require (every id in closing { id < @nodes.size })
+    and every id in settled { id < @nodes.size }
+  proved require every id in 0..@nodes.size {
+    settled.has(id) == (closing.has(id) and @nodes[id].stage is not :idle)
+  }
+
+  claim every id in 0..@nodes.size {
+    result.has(id) == (closing.has(id) and @is_worth_starting(root, id))
+  }
+
+  wanted = closing.filter(id => @owes_answer(id))
   if wanted.is_empty() and @nodes[root].stage.is_settled() { return copy settled }
   @with_askers_last(settled + ([root] + wanted).filter(id => @nodes[id].stage is :idle))
 }
 
 type Visit = enter(Id) | leave(Id)
 
-// Returns these services and their askers. Each comes before its askers and all of theirs, except
-// for an asker that it's in a circle with. An order that's already like that is kept.
+// Puts each of these services before its askers and all of theirs, except for an asker that it's in
+// a circle with. An order that's already like that is kept.
 fn Graph.with_askers_last(self, ids: [Id]) -> List<Id> {
+  proved require @has_all_askers(ids)
+  claim every id: Id { result.has(id) == ids.has(id) }
+
   // A depth-first search leaves a service after its askers. It has its own stack, since a chain may
   // be very long.
   var stack = ids.map(id => Visit.enter(id)), seen = IdSet.new(), order = List<Id>()
   while stack.pop() is some(visit) {
+    invariant every id: Id {
+      seen.members.has(id) == (order.has(id) or stack.has(:leave(id)))
+    }
+
+    invariant every id: Id {
+      ids.has(id) == (seen.members.has(id) or stack.has(:enter(id)))
+    }
+
     match visit {
       :enter(id) => if seen.add(id) {
         stack.push(:leave(id))
-        for asker in @needed_by(id) { stack.push(:enter(asker)) }
-        for asker in @unanswered_edges.ends[id].sources { stack.push(:enter(asker)) }
+        stack.append(@askers(id).map(asker => Visit.enter(asker)))
       }
       :leave(id) => order.push(id)
     }

@@ -216,6 +216,15 @@ internal locked type HubState<V: Copy + Owned> {
     }
   }
 
+  // A canceled request is remembered until its asker's generation ends.
+  claim every method {
+    every id, was in old @graph.nodes {
+      if was.has_canceled_request and @graph.nodes[id].generation == was.generation {
+        @graph.nodes[id].has_canceled_request
+      }
+    }
+  }
+
   // A request with no answer counts until its asker's generation ends, and only these methods
   // record one.
   claim every method except [release, withdraw, add_unanswered] {
