@@ -102,6 +102,26 @@ test "the request that closes a circle doesn't bring its asker into a restart" {
   })
 }
 
+test "a request that closes a circle counts for nothing, even if a restart had kept it waiting" {
+  sim.set_max_delay(0ms)
+  scripts = [
+    Script { ..slow, needs: [1], is_tolerant: true },
+    Script { ..impatient_for([0]), stop_takes: 1s },
+  ]
+  in_world(scripts, services => {
+    _ = ask(services, 1)
+    _ = simulate(only: [], () => cores.map([0, 1], id => if id == 0 {
+      _ = ask(services, 0)
+    } else {
+      services.client().restart(1)
+    }))
+
+    // Either may have asked first, and that one now needs the other.
+    first = if services.status(0).needs == [1] { 0 } else { 1 }
+    expect restart(services, first) == ([first], [first])
+  })
+}
+
 test "restarting the asker doesn't start the service that it gave up on" {
   sim.set_max_delay(0ms)
   in_world([impatient_for([1]), slow], services => {
@@ -134,6 +154,24 @@ test "a service that joins a restart brings those that had no answer from it" {
 
     expect stops == [1, 2, 0, 3] and starts == [3, 1, 0, 2]
     expect inspect(services, 0) == (1, [1]) and inspect(services, 2) == (1, [0])
+  })
+}
+
+// As above, but 1's requester gives up before the restart has drained.
+test "a service that joined a restart and then went idle still starts before its askers" {
+  sim.set_max_delay(0ms)
+  in_world([impatient_for([1]), Script { ..slow, needs: [3, 2] }, slow, quick], services => {
+    (_, _, _, (stops, starts)) = tasks.all(
+      () => borrow_after(services, 0ms, 3, 1s),
+      () => tasks.limit_waits(150ms, () => ask(services, 1)),
+      () => borrow_after(services, 1ms, 0, 0s),
+      () => {
+        _ = tasks.sleep(50ms)
+        restart(services, 3)
+      },
+    )
+
+    expect stops == [0, 3] and starts == [2, 3, 1, 2, 0] and inspect(services, 0) == (1, [1])
   })
 }
 
