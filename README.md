@@ -73,31 +73,35 @@ Three things take time that grows with the square of a chain's length. Naming a 
 ## What's proved
 The registry keeps its books in a *hub* and 64 *lanes*, each behind its own lock. A *turn* is a restart or a shutdown. The proofs are about those operations, in any order. They take the locks for granted, and say nothing about a call that panics. Generic code is proved for the types of service that this project's own programs use.
 
-- **One start.** The hub only tells a request to build a service that's idle, and it isn't idle again in that generation. A start only ends when the hub is told that it finished or crashed.
+- **One start.** The hub only tells a request to build a service that's idle, and it isn't idle again in that generation. A start only ends when the hub is told that it finished, crashed or was abandoned.
 - **One outcome.** Once a generation has succeeded or failed, every request that the hub answers gets that outcome. It lasts until all that were waiting for it have had it or given up. A late report of a crash doesn't spoil a later generation.
 - **Circles.** Waiting starters never form a circle. A request is only blamed for one if other starters' requests that are under way lead back to it, and its error names that route.
 - **Needs.** A generation's needs are exactly the services whose outcomes the hub gave to its starter, whatever an earlier generation asked for.
-- **What a restart covers.** It's the service and all that depend on it, however indirectly. Another service only joins by coming to depend on one of those. A shutdown covers every service.
+- **Requests with no answer.** The hub records just the starters' requests that are released or withdrawn before they have an outcome. It remembers each until the asker's generation ends, and none makes a need. If it's told that a starter's request was canceled, it remembers that for as long.
+- **What a restart covers.** When it begins to stop services, it covers the one that was named, and every service that needs a covered one or had no answer from it. A service only joins in one of those two ways. A shutdown covers every service.
+- **What a restart starts.** The hub lists the covered services that weren't idle, the one that was named, and any covered one that a service had no answer from. Their order is only tested.
 - **Stopping.** The hub gives each running service of a turn up to be stopped exactly once, and never while another that's running needs it. When it has no more to give, all of the turn's services are idle.
 - **Turns.** Only its own key ends a turn. Only a shutdown's commit closes the hub, which from then on refuses every request.
-- **No service stops under a handle.** proved.stet runs the real hub and a real lane through any sequence of lookups, releases, starts and turns, including turns that give up. Until a handle is released, its service is running, in the handle's generation. A client is proved to take a turn's steps in the order that this relies on: it recalls and drains every lane before it commits, and restocks a lane only during a turn of its own.
+- **No service stops under a handle.** proved.stet runs the real hub and a real lane through any sequence of lookups, releases, starts and turns, including turns that give up, or widen to cover a running service. Until a handle is released, its service is running, in the handle's generation. A client is proved to take a turn's steps in the order that this relies on: it recalls and drains every lane before it commits, and restocks a lane only during a turn of its own.
 - **Caches.** `clear` leaves no handle in a cache of any size. A cache notes each service that it gets from the hub. `refresh` drops its handles to those, and to any that its own lane reports as recalled from its client.
 
 ## Where the proofs stop
 These join the proved parts together, and are only tested.
 - That a client does what the hub says: it calls the starter only when it's told to build, names the right starter when it asks for a need, passes the outcome on, and calls `stop` for each service that it's given.
+- That nobody is given a service that went without because its requester was canceled. The client tells the hub of each canceled request, and stops such a service itself.
+- That a client releases or withdraws each request that gets no answer, and widens its turn when the hub asks.
 - That a lookup takes the steps that proved.stet gives it. It keeps its lane's hold while it asks the hub, offers the lane just what the hub said, and releases the hold when the handle is dropped, from a cache too.
 - That a client asks for the turn that its caller wanted and keeps it until its last stop, and that `refresh` asks its lane after every turn that recalls one of its handles.
 
 ## What's checked as it runs
 Each of these panics, and ends the process.
 - One registry is used inside another's `with`, or two calls of `run` share one. test/misuse.sh tries each call that reaches the registry's state.
-- The registry's own code breaks a rule that the proofs rest on: a request goes on without its hold, a turn commits while one of its services is starting, a lane that was never used is given a service, or a generation ends while it has a dependent.
+- The registry's own code breaks a rule that the proofs rest on: a request goes on without its hold, a turn commits while one of its services is starting, a starter's request outlasts its start, a lane that was never used is given a service, or a generation ends while it has a dependent.
 
 The compiler refuses a handle or a client that would outlast `run`, and test/misuse.sh checks that it does.
 
 ## What's only tested
 - **That nobody waits forever.** Simulations check it on generated services, with circles, failures, deadlines and restarts, and on the narrow races in tests/races.tests. Two parts are proved: a turn calls for a wake after its last recall, and while it drains, the hub lets through starters, warm-ups and any client that it knows the turn is waiting for.
-- **Real threads.** test/threads.stet races them with restarts that overlap and run out of time. test/limits.stet stops them by a limit on processor time, and checks that the registry carries on, and calls `stop` for every service that anyone was given.
+- **Real threads.** test/threads.stet races them with restarts that overlap and run out of time. test/giving_up.stet races impatient callers, and restarts a chain of 100,000 requests that had no answer. test/limits.stet stops threads by a limit on processor time, and checks that the registry carries on, and calls `stop` for every service that anyone was given.
 - **Memory.** test/failures.stet spreads long failures through 10,000 services, under a limit.
-- **The rest:** cancels, panics, starting services again after a restart, statuses, plans and warm-ups. tests/plain.tests compares one task's requests, restarts and recordings with those of a plain registry.
+- **The rest:** cancels, panics, starting services again after a restart, statuses, plans and warm-ups. tests/plain.tests compares one task's requests, restarts and recordings with those of a plain registry. Its starters never give up, so tests/unanswered.tests works out from outside what a restart should cover after generated timeouts and panics.
