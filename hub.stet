@@ -777,6 +777,8 @@ fn HubState.advance(edit self, request: Request, ticket: Ticket, may_build: Bool
   proved require @is_held_for(request, ticket)
   claim @is_answer(old self, request, ticket, may_build, result)
   claim @holds.keeps_holds(old @holds, [ticket])
+  claim request.id < @values.size
+    and (may_build or @graph.nodes[request.id] == (old @graph).nodes[request.id])
 
   id = request.id
   if may_build and @graph.try_begin(id) { return :build(@graph.nodes[id].generation) }
@@ -832,7 +834,12 @@ fn HubState.add_unanswered(edit self, holder: Holder, id: Id) {
 
 fn HubState.end_start(edit self, id: Id, take ending: Ending<V>) {
   require id < @graph.nodes.size, @graph.nodes[id].stage is :starting(_)
-  claim identical(@holds, old @holds)
+  claim identical(@holds, old @holds) and @keeps_starts(old self, [id])
+  claim match ending {
+    :started(value) => identical(@values[id], some(value))
+    :failed(error) => @graph.nodes[id].stage is :failed(kept) and kept.value == error
+    :abandoned => @graph.nodes[id].stage is :idle
+  }
 
   match take ending {
     :started(value) => {
