@@ -307,9 +307,7 @@ fn Graph.owes_answer(self, id: Id) -> Bool {
   require id < @nodes.size
   claim result == any other in 0..@nodes.size { @unanswered(other).has(id) }
 
-  sources = @unanswered_edges.ends[id].sources
-  prove if sources.size > 0 { @unanswered(sources.key_at(0)).has(id) }
-  not sources.is_empty()
+  not @unanswered_edges.ends[id].sources.is_empty()
 }
 
 // Whether some other service has had no answer from one of these.
