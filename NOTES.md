@@ -1,12 +1,11 @@
 # Notes
 
 ## Open questions
-- **Should a restart start a service that it doesn't cover, if a covered one had no answer from it?** Here it doesn't. If 0 gave up on 1, restarting 1 starts 1 and then 0, but restarting 0 starts only 0, which may give up again. Otherwise that restart would wait without limit for the very service that 0 chose not to wait for.
-- **Should other requests wait until a restart has started what they had no answer from?** Here they only wait the usual 2 ms. So a request for 0 during the restart of a slow 1 can start 0 early, and 0 may run out of time again. The next restart of 1 covers it.
+- **Does a later answer cancel an earlier request that had none?** Here it doesn't. If a starter gives up on 1, or is given a failure of 1 that's then retried, and it asks again and gets 1, its status has 1 in both lists, and recover restarts it once. The registry can't tell what the starter did without 1 in between. So "apart from the needs" is read as "in a list of their own".
 
 ## Rules that must always hold
 1. A service starts at most once per generation.
-2. Everyone who waits for a start gets the same outcome.
+2. Everyone who waits for a start gets the same outcome, even with a pause of zero.
 3. A request that would close a circular wait fails with the circle named, and no other request is blamed for one.
 4. No service stops while a dependent or a borrowed handle is still live.
 5. Every service that started is stopped exactly once. The exception is a limit on processor time or memory: one that strikes just as a starter returns can lose that service's `stop`, and one can cut a `stop` short.
@@ -15,16 +14,30 @@
 8. Nobody is given a service that went without a need because its requester was canceled.
 9. After a restart succeeds, no service is left over from a generation that had asked for the restarted one, and given up or crashed before that restart began.
 10. No restart waits forever because two services have asked for each other.
+11. Only a restart starts a failed service again before its failure is due, and however many ask once it's due, they share one start.
+12. A retry never stops a service, and recover stops only what its second step covers.
 
 ## Other rules
 - A registry has the services 0 to `count - 1`, fixed when it's made. There are no gaps, and none can be added later.
-- A failed start isn't tried again. The failure is that generation's outcome, and later requesters get it too, until a restart covers the service.
+- A failure is its generation's outcome, and later requesters get it too, until it's retried or a restart covers the service.
+- A service's *count* is the number of its own failures since it last ran. The starter is asked once for each of them how long it stands. It's *due* once that pause has passed, counting from when `start` returned. No pause means never, and a negative one is zero. A panic in `pause` is a crash of that start.
+- A failure that equals one that the starter was given isn't the service's own, and falls due when that one does, even if that has been retried since. If it equals several, it goes by the last to fall due. Circles and crashes aren't counted, and never fall due. A generation with no outcome leaves the count alone.
+- The next request for a due failure ends that generation and builds the next, whoever makes it, unless it's already canceled. Nothing starts in the background.
+- A call, with all the starts under it, never retries a failure that came after it began. A call is a client's `get`, `restart` or `recover`, or one thread's `run` of a warm-up.
+- A failure isn't retried while one of its waiters has yet to get it, or while a restart or a shutdown that covers it is waiting for handles or stopping services.
+- A retry stops nothing and waits for no handle. Each service that was given the old failure stays as it is, and now counts as having had no answer.
 - If a starter fails and its requester has been canceled, that generation ends with no outcome, and a waiter builds the next.
 - A service isn't kept if one of its starter's requests ended in `:canceled`, for whatever reason, and its requester is canceled by the time the starter returns. The requester stops it while its needs still run, and then gets `:canceled`. The generation ends with no outcome, even if that stop panics. Any other service that a starter returns is kept, however late.
 - A service's failure reaches its dependents' requesters unchanged, so it names the service or the circle that caused it. A starter may catch it and carry on, and is then restarted along with the service that failed.
-- A starter's request has *no answer* if it gives up or crashes before it has the outcome. That's remembered until the asker's generation ends, whatever becomes of the service that it asked for. It isn't a need: it has no say in the order of stopping, and neither a status nor a plan lists it.
+- A starter's request has *no answer* if it gives up or crashes before it has the outcome. That's remembered until the asker's generation ends, whatever becomes of the service that it asked for. It isn't a need: it has no say in the order of stopping, a plan doesn't list it, and a status lists it separately.
 - A restart covers each service that needs a covered one or had no answer from it. It waits for their handles, stops them and starts them again.
 - A restart starts a covered service before those that had no answer from it, even if it was idle. Where such requests and needs form a circle, they start in any order.
+- A restart doesn't start a service that it doesn't cover, even if a covered one had no answer from it. So restarting only the asker may have it give up again. Recover mends that.
+- Other requests don't wait until a restart has started what they had no answer from. So one can start the asker early, which may run out of time again. Recover mends that too.
+- A restart ignores the pauses of the services that it covers, and doesn't reset their counts.
+- Recover first starts each service whose failure is due, and each idle one that some service had no answer from, causes first. It lists them once, as it begins, and waits as any request would for one that another caller's restart covers.
+- Recover then restarts, together, the running or failed services that had no answer from one that's now running. It doesn't pick one whose restart would also stop every running service that it had no answer from. It picks when its turn comes, so several recovers at once restart each service once.
+- Recover returns the services that it set out to start, in order of number. One that's in both steps has the second's outcome. It fails if it's canceled or the registry has shut down, even with nothing to do.
 - The request that closes a circle counts for nothing. To retry a whole circle, restart the service that's named first in it.
 - If a panic or a limit stops a starter inside a request or an `isolated` call, that generation's outcome is `:crashed`. So is that of each start that the same call had under way.
 - If a starter fails with `:canceled` though its requester wasn't canceled, as under a time limit of its own, the outcome is `:failed`.
