@@ -51,6 +51,17 @@ test "a service is kept if none of its requests was canceled, however late it re
   })
 }
 
+test "a need's failure isn't taken for a cancel" {
+  sim.set_max_delay(0ms)
+  scripts = [quick, Script { ending: :breaks }, Script { ..tolerating([1]), lingers: 50ms }]
+  in_world(scripts, services => {
+    expect ask(services, 1) is :refused(:failed(1, _))
+    _ = ask_briefly(services, 2)
+    expect services.status(2).phase == :running and services.status(2).generation == 0
+    expect Witness.stops().is_empty()
+  })
+}
+
 test "a service that ran out of its own time is kept, unless its requester gives up too" {
   sim.set_max_delay(0ms)
   is_late = each(false, true)
