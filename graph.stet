@@ -2,13 +2,14 @@
 
 import ./edges { Edges }
 import ./errors { Error }
+import ./failures { Failure, is_countable }
 import ./ids { Id, IdSet, has_no_repeats }
 
 // A service has *settled* once it's running or has failed. That is its generation's outcome.
 pub type Phase = idle | starting | running | failed(Error)
 
 // A phase as it's stored. A service that's starting has the number of its needs so far.
-internal type Stage = idle | starting(Size) | running | failed(Frozen<Error>)
+internal type Stage = idle | starting(Size) | running | failed(Frozen<Failure>)
 
 internal fn Stage.is_settled(self) -> Bool { self is :running | :failed(_) }
 
@@ -17,7 +18,7 @@ internal fn Stage.phase(self) -> Phase {
     :idle => :idle
     :starting(_) => :starting
     :running => :running
-    :failed(error) => :failed(error.value)
+    :failed(failure) => :failed(failure.error)
   }
 }
 
@@ -28,6 +29,8 @@ internal data Node {
   settled_at: Int = 0,
   // Whether one of this generation's own requests has ended in `:canceled`.
   has_canceled_request: Bool = false,
+  // The number of its own failures since it last ran, in this generation and earlier ones.
+  failure_count: Int = 0,
 }
 
 internal type Graph {
@@ -133,7 +136,7 @@ fn counted(stage: Stage, targets: [Id]) -> [Id] {
   }
 }
 
-internal spec fn Graph.unanswered(self, id: Id) -> [Id] { @unanswered_edges.ends[id].targets }
+internal fn Graph.unanswered(self, id: Id) -> [Id] { @unanswered_edges.ends[id].targets }
 
 // A service's *askers* are those that need it, and those that had no answer from it.
 internal spec fn Graph.has_asked(self, asker: Id, id: Id) -> Bool {
@@ -215,23 +218,47 @@ internal fn Graph.settle(edit self, id: Id, take outcome: Stage) {
   require id < @nodes.size, @nodes[id].stage is :starting(_), outcome.is_settled()
 
   @edges.cut(id, @needs(id).size)
+  if outcome is :running { @nodes[id].failure_count = 0 }
   @nodes[id].stage = outcome
   @nodes[id].settled_at = @settled_count
   @settled_count += 1
 }
 
-// Returns the error as a service should keep it. If its starter only passed on the failure of a
-// need, the two share one copy, since a circle or a reason may be long and reach very many
-// services.
-internal fn Graph.shared_failure(self, id: Id, take error: Error) -> Frozen<Error> {
-  require id < @nodes.size
-  claim result.value == error
+// If a starter only passed on a need's failure, the two share one copy. So they fall due together,
+// and a long circle or reason can reach very many services.
+internal fn Graph.settle_failure(edit self, id: Id, take failure: Failure) {
+  require id < @nodes.size, @nodes[id].stage is :starting(_)
 
+  original = @given_failure(id, failure.error)
+  if original is none and is_countable(failure.error) { @nodes[id].failure_count += 1 }
+  @settle(id, :failed(original else Frozen.of(failure)))
+}
+
+// Returns the count that a service would have if it failed with this error, or none if that
+// wouldn't be a failure of its own.
+internal fn Graph.next_failure_count(self, id: Id, error: Error) -> Int? {
+  require id < @nodes.size
+
+  if not is_countable(error) or @given_failure(id, error) is not none { return none }
+  @nodes[id].failure_count + 1
+}
+
+// Returns the failure with this error that a starter has been given. If there are several, it may
+// be passing any of them on, so this is the last to fall due.
+fn Graph.given_failure(self, id: Id, error: Error) -> Frozen<Failure>? {
+  require id < @nodes.size
+
+  var found: Frozen<Failure>? = none
   for need in @needs(id) {
-    if @nodes[need].stage is :failed(kept) and kept.value == error { return kept }
+    if @nodes[need].stage is :failed(given) { keep_last_due(edit found, given, error) }
   }
 
-  Frozen.of(error)
+  found
+}
+
+fn keep_last_due(edit found: Frozen<Failure>?, given: Frozen<Failure>, error: Error) {
+  if found is some(kept) and not given.outlasts(kept.value) { return }
+  if given.error == error { found = given }
 }
 
 // Makes a service idle again, so that its next start belongs to a new generation.
@@ -241,7 +268,10 @@ internal fn Graph.end_generation(edit self, id: Id) {
   claim every other in 0..@nodes.size { other == id or @nodes[other] == (old @nodes)[other] }
 
   @unanswered_edges.cut(id, 0)
-  @nodes[id] = Node { generation: @nodes[id].generation + 1 }
+  @nodes[id] = Node {
+    generation: @nodes[id].generation + 1,
+    failure_count: @nodes[id].failure_count,
+  }
 }
 
 internal fn Graph.is_needed(self, id: Id) -> Bool {

@@ -20,7 +20,7 @@ fn diamond() -> Graph {
 test "each generation has one builder" {
   var graph = Graph.new(1)
   expect graph.try_begin(0) and not graph.try_begin(0)
-  graph.settle(0, :failed(Frozen.of(Error.failed(0, "no disk"))))
+  graph.settle(0, :failed(Frozen.of(Failure { error: :failed(0, "no disk") })))
   expect not graph.try_begin(0)
 
   graph.end_generation(0)

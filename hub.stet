@@ -3,7 +3,8 @@
 
 import tasks
 import ./errors { Error }
-import ./graph { Graph, Phase }
+import ./failures { Failure }
+import ./graph { Graph, Node }
 import ./holds { Hold, Holds, Ticket }
 import ./ids { Id, IdSet }
 import ./plans { Step }
@@ -37,7 +38,7 @@ internal type Admission<V> = admitted(Ticket, Progress<V>) | closing(tasks.Notif
 internal data Request { holder: Holder, id: Id }
 
 // How a call of the starter ended.
-internal type Ending<V> = started(V) | failed(Error) | abandoned
+internal type Ending<V> = started(V) | failed(Failure) | abandoned
 
 // What a turn stops. One that stops nothing only keeps the others out.
 internal type Scope = with_askers(Id) | everything | nothing
@@ -86,6 +87,9 @@ internal port Hub<V: Copy + Owned> {
   note_cancel(asker: Id)
   has_canceled_request(asker: Id) -> Bool
 
+  // Returns the count that this error would give a service that's starting, if it's its own.
+  next_failure_count(id: Id, error: Error) -> Int?
+
   // Returns what the turn closes and the number of turns so far, or none if another is under way.
   // Repeating the call before the commit widens the turn, which then counts as a new one.
   begin_turn(key: tasks.Notify, turn_key: tasks.Notify, scope: Scope) -> (IdSet, Int)? fails Error
@@ -101,8 +105,8 @@ internal port Hub<V: Copy + Owned> {
   // Fills in those of these services that are running.
   fill(take order: Order<V>) -> Order<V>
 
-  // Returns a service's phase and generation, what it needs and what needs it.
-  status(key: tasks.Notify, id: Id) -> (Phase, Int, List<Id>, List<Id>)
+  // Returns a service's node, what it needs, what needs it and what it had no answer from.
+  status(key: tasks.Notify, id: Id) -> (Node, List<Id>, List<Id>, List<Id>)
 
   // Returns the running services, in start order.
   running(key: tasks.Notify) -> List<Step>
@@ -327,7 +331,7 @@ spec fn HubState.is_answer(
       and is_held == (request.holder is :client(_))
       and turn_count == if @is_closing(id) { none } else { some(@turn_count) }
     :started => node.stage is :running and request.holder is :restart(_) | :warmup and not is_held
-    :failed(error) => node.stage is :failed(kept) and kept.value == error and not is_held
+    :failed(error) => node.stage is :failed(kept) and kept.error == error and not is_held
     :build(generation) => may_build
       and before.graph.nodes[id].stage is :idle
       and node.stage is :starting(_)
@@ -474,7 +478,8 @@ pub HubState<V> is Hub<V> {
   ) -> Progress<V> {
     claim match ending {
       :started(value) => identical(@values[request.id], some(value))
-      :failed(error) => @graph.nodes[request.id].stage is :failed(kept) and kept.value == error
+      :failed(failure) =>
+        @graph.nodes[request.id].stage is :failed(kept) and kept.error == failure.error
       :abandoned => @graph.nodes[request.id].stage is :idle
     }
 
@@ -496,6 +501,10 @@ pub HubState<V> is Hub<V> {
   }
 
   fn has_canceled_request(edit self, asker: Id) -> Bool { @graph.nodes[asker].has_canceled_request }
+
+  fn next_failure_count(edit self, id: Id, error: Error) -> Int? {
+    @graph.next_failure_count(id, error)
+  }
 
   internal fn begin_turn(
     edit self,
@@ -647,10 +656,9 @@ pub HubState<V> is Hub<V> {
     order
   }
 
-  fn status(self, key: tasks.Notify, id: Id) -> (Phase, Int, List<Id>, List<Id>) {
+  fn status(self, key: tasks.Notify, id: Id) -> (Node, List<Id>, List<Id>, List<Id>) {
     check_key(@key, key)
-    node = @graph.nodes[id]
-    (node.stage.phase(), node.generation, copy @graph.needs(id), @graph.needed_by(id))
+    (@graph.nodes[id], copy @graph.needs(id), @graph.needed_by(id), copy @graph.unanswered(id))
   }
 
   fn running(self, key: tasks.Notify) -> List<Step> {
@@ -687,7 +695,7 @@ pub HubState<V> is HubCleanup {
     claim id < @values.size and {
       node = (old @graph).nodes[id]
       if node.stage is :starting(_) and node.generation == generation {
-        @graph.nodes[id].stage is :failed(error) and error.value == :crashed(id)
+        @graph.nodes[id].stage is :failed(failure) and failure.error == :crashed(id)
       } else {
         identical(self, old self)
       }
@@ -696,7 +704,7 @@ pub HubState<V> is HubCleanup {
     claim @keeps_starts(old self, [id])
 
     check_key(@key, key)
-    if @is_building(id, generation) { @end_start(id, :failed(:crashed(id))) }
+    if @is_building(id, generation) { @end_start(id, :failed(Failure { error: :crashed(id) })) }
   }
 
   internal fn abandon(edit self, key: tasks.Notify, id: Id, generation: Int) {
@@ -790,7 +798,7 @@ fn HubState.advance(edit self, request: Request, ticket: Ticket, may_build: Bool
   prove @is_held_for(request, ticket) and @holds.keeps_holds(old @holds, [])
 
   if not (request.lends() and @is_running(id)) { @end_hold(ticket) }
-  if @graph.nodes[id].stage is :failed(error) { return :failed(error.value) }
+  if @graph.nodes[id].stage is :failed(failure) { return :failed(failure.error) }
   if not request.wants_service() { return :started }
   grant = @grant(id) else panic("a running service has a value")
   :running(grant, if @is_closing(id) { none } else { @turn_count })
@@ -837,7 +845,7 @@ fn HubState.end_start(edit self, id: Id, take ending: Ending<V>) {
   claim identical(@holds, old @holds) and @keeps_starts(old self, [id])
   claim match ending {
     :started(value) => identical(@values[id], some(value))
-    :failed(error) => @graph.nodes[id].stage is :failed(kept) and kept.value == error
+    :failed(failure) => @graph.nodes[id].stage is :failed(kept) and kept.error == failure.error
     :abandoned => @graph.nodes[id].stage is :idle
   }
 
@@ -846,7 +854,7 @@ fn HubState.end_start(edit self, id: Id, take ending: Ending<V>) {
       @graph.settle(id, :running)
       @values[id] = value
     }
-    :failed(error) => @graph.settle(id, :failed(@graph.shared_failure(id, error)))
+    :failed(failure) => @graph.settle_failure(id, failure)
     // allow(slow-guard): it reads the edges to this one service.
     :abandoned => @graph.end_generation(id)
   }

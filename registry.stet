@@ -7,6 +7,7 @@ part requests, caching, stopping, recording, warming
 
 import tasks
 import ./errors
+import ./failures { Failure }
 import ./graph
 import ./holds { Ticket }
 import ./hub {
@@ -35,6 +36,11 @@ pub trait Starter {
   // If a service isn't kept because its requester gave up, that requester calls this, perhaps while
   // other services are stopping.
   concurrent stop(self, _id: Int, _service: Self.Service) {}
+
+  // Returns how long a failure stands before a request may retry it, or none for never. It's asked
+  // once for each of a service's own failures, and `count` is the number of those since it last
+  // ran, including this one. The start's waiters are still waiting, but no lock is held.
+  concurrent pause(self, _id: Int, _error: Error, _count: Int) -> Duration? { none }
 }
 
 // The port that holds a registry's state. Provide it with `new`, around the call of `run`.

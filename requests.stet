@@ -31,7 +31,7 @@ pub fn Handle.generation(self) -> Int { @grant.generation }
 // Returns a handle to a service. If nobody has started it yet, this call does.
 // It's inline because a call of a function that may wait would add a quarter to a repeat lookup.
 pub inline fn Client.get(self, id: Int) -> Handle<S> fails Error
-    uses Hub, HubCleanup, Lanes, LaneCleanup, tasks {
+    uses Clock.monotonic, Hub, HubCleanup, Lanes, LaneCleanup, tasks {
   service = @registry.checked(id)
   (kept, ticket) = Lanes<Frozen<S.Service>>.hold(@lane, @registry.key, @key, service)
   reservation = Reservation { key: @registry.key, lane: @lane, ticket }
@@ -77,7 +77,7 @@ pub type Needs<S: Starter> { registry: read Registry<S>, asker: Id }
 // The new service may keep the result, since it will be stopped first. If the request is given up,
 // the new service doesn't depend on this one, but is still restarted with it.
 pub fn Needs.get(self, id: Int) -> Frozen<S.Service> fails Error
-    uses Hub, HubCleanup, LaneCleanup, tasks {
+    uses Clock.monotonic, Hub, HubCleanup, LaneCleanup, tasks {
   service = @registry.checked(id)
   if Hub<Frozen<S.Service>>.try_need(@registry.key, @asker, service) is some(value) { return value }
   request = Request { holder: :starter(@asker), id: service }
@@ -218,7 +218,7 @@ fn Registry.build(
   ending: Ending<Frozen<S.Service>> = {
     @keep_or_stop(id, generation, @starter.start(id, Needs { registry: self, asker: id }))
   } catch error {
-    failed_ending(id, error)
+    @failed_ending(id, error)
   }
 
   progress = Hub<Frozen<S.Service>>.finish(request, ticket, ending)
@@ -244,16 +244,18 @@ fn Registry.keep_or_stop(
   :abandoned
 }
 
-fn failed_ending<V>(id: Id, error: Error) -> Ending<V> {
+fn Registry.failed_ending(self, id: Id, take error: Error) -> Ending<Frozen<S.Service>> {
   // The builder's own deadline says nothing about the service, so a waiter gets to try.
   if tasks.is_canceled() { return :abandoned }
 
   // The starter's own time limit ran out. Its waiters mustn't think that they were canceled.
-  if error is :canceled {
-    return :failed(:failed(id, "a service that it needs took too long"))
-  }
+  if error is :canceled { error = :failed(id, "a service that it needs took too long") }
 
-  :failed(error)
+  ended_at = Clock.monotonic()
+  count =
+    Hub<Frozen<S.Service>>.next_failure_count(id, error) else return :failed(Failure { error })
+  pause = @starter.pause(id, error, count)
+  :failed(Failure.new(error, ended_at, pause))
 }
 
 fn wait_for(wake: tasks.Notify) fails Error {

@@ -9,7 +9,8 @@ part of registry
 // It first waits for their handles to be dropped, and new requests for them wait for it. If it's
 // canceled then, nothing has been stopped. If any of them fails to start, it still tries the rest,
 // and then fails with the first error.
-pub fn Client.restart(self, id: Int) fails Error uses Hub, HubCleanup, Lanes, LaneCleanup, tasks {
+pub fn Client.restart(self, id: Int) fails Error
+    uses Clock.monotonic, Hub, HubCleanup, Lanes, LaneCleanup, tasks {
   service = @registry.checked(id)
   if tasks.is_canceled() { fail :canceled }
   all_clear = AllClear { turn_key: tasks.Notify.new() }

@@ -30,7 +30,7 @@ pub fn Registry.prepare(self, plan: Plan) -> Warmup<S> uses Hub, Schedules, task
 // other threads may make requests meanwhile. Returns the services that this call tried and couldn't
 // get, in the order of their numbers, and only fails if it's canceled.
 pub fn Warmup.run(self, max_tasks: Size = 16) -> List<(Int, Error)> fails Error
-    uses Hub, HubCleanup, LaneCleanup, Schedules, tasks {
+    uses Clock.monotonic, Hub, HubCleanup, LaneCleanup, Schedules, tasks {
   require max_tasks >= 1
 
   @stand_by()

@@ -3,13 +3,13 @@
 import registry { Plan, Registry }
 import sim
 import tasks
-import ./world { Instance, Lives, Script, Witness, World, ask, in_world, inspect, quick, slow }
+import ./world {
+  Instance, Lives, Script, Witness, World, ask, in_world, inspect, quick, slow, tolerating,
+}
 
 const count = 4
 
 with Witness = Lives.new(), registry.Services = registry.new<Instance>(count)
-
-fn tolerating(needs: [Int]) -> Script { Script { ..quick, needs: copy needs, is_tolerant: true } }
 
 fn ask_briefly(services: Registry<World>, id: Int) -> world.Outcome {
   tasks.limit_waits(20ms, () => ask(services, id))

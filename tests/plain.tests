@@ -52,7 +52,12 @@ Kitchen is Starter {
   fn stop(self, id: Int, _service: (Int, Int)) { Diary.end(id) }
 }
 
-data Entry { phase: Phase = :idle, generation: Int = 0, needs: List<Int> = [] }
+data Entry {
+  phase: Phase = :idle,
+  generation: Int = 0,
+  needs: List<Int> = [],
+  failure_count: Int = 0,
+}
 
 type Model {
   kitchen: Kitchen,
@@ -82,16 +87,20 @@ fn Model.build(edit self, id: Int) {
     :running
   }
 
+  var is_own = recipe.breaks
   for need in recipe.needs {
     _ = @get(need) catch error {
       if recipe.is_tolerant { continue }
       phase = :failed(error)
+      is_own = need >= @entries.size
       break
     }
   }
 
   _ = @starting.pop()
   @entries[id].phase = phase
+  if phase is :running { @entries[id].failure_count = 0 }
+  if is_own { @entries[id].failure_count += 1 }
   @settled.push(id)
 }
 
@@ -108,7 +117,10 @@ fn Model.affected(self, id: Int) -> List<Int> {
 fn Model.stop(edit self, ids: [Int]) {
   for id in reverse ids {
     if @entries[id].phase is :running { @events.push(:stop(id)) }
-    @entries[id] = Entry { generation: @entries[id].generation + 1 }
+    @entries[id] = Entry {
+      generation: @entries[id].generation + 1,
+      failure_count: @entries[id].failure_count,
+    }
   }
 
   @settled.retain(id => not ids.has(id))
@@ -133,6 +145,7 @@ fn Model.statuses(self) -> List<Status> {
       generation: entry.generation,
       needs: entry.needs.sorted(),
       needed_by: [],
+      failure_count: entry.failure_count,
     }
   })
 

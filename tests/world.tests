@@ -3,7 +3,8 @@
 import registry { Client, Error, Handle, Needs, Registry, Starter }
 import tasks
 
-pub type Ending = succeeds | breaks | panics | panics_once
+// `breaks_first(n)` fails its first n starts.
+pub type Ending = succeeds | breaks | breaks_first(Int) | panics | panics_once
 
 // What one service's starter does. It works for `takes`, and then asks for its needs.
 pub data Script {
@@ -17,6 +18,8 @@ pub data Script {
   // How long it works after that, whether or not it's canceled meanwhile.
   lingers: Duration? = none,
   ending: Ending = :succeeds,
+  // Its failures stand for this long, times their count.
+  pause: Duration? = none,
   stop_takes: Duration = 1ms,
   stop_panics: Bool = false,
 }
@@ -49,7 +52,11 @@ pub World is Starter {
     })
 
     if script.lingers is some(time) { _ = tasks.sleep(time) }
-    if script.ending is :breaks { fail :failed(id, "attempt {instance.serial}") }
+    if script.ending is :breaks
+        or (script.ending is :breaks_first(n) and Witness.starts().count(each => each == id) <= n) {
+      fail :failed(id, "attempt {instance.serial}")
+    }
+
     if script.ending is :panics
         or (script.ending is :panics_once and Witness.starts().find(id) == instance.serial) {
       panic("the script says so")
@@ -65,6 +72,11 @@ pub World is Starter {
     _visit = Visit { instance: service }
     expect tasks.sleep(@scripts[id].stop_takes) is :woke
     if @scripts[id].stop_panics { panic("the script says so") }
+  }
+
+  fn pause(self, id: Int, _error: Error, count: Int) -> Duration? {
+    Witness.note_pause(id, count)
+    (try @scripts[id].pause) * count
   }
 }
 
@@ -90,7 +102,11 @@ type Life {
 
 pub locked port Witness = Lives
 
-pub port type Lives { lives: List<Life> = [], stopped: List<Int> = [] }
+pub port type Lives {
+  lives: List<Life> = [],
+  stopped: List<Int> = [],
+  paused: List<(Int, Int)> = [],
+}
 
 pub fn Lives.new() -> Lives { Lives {} }
 
@@ -118,6 +134,8 @@ pub fn Lives.succeed(edit self, instance: Instance, is_canceled: Bool) {
   life.stage = if is_canceled and life.has_canceled_request { :spoiled } else { :running }
 }
 
+pub fn Lives.note_pause(edit self, id: Int, count: Int) { @paused.push((id, count)) }
+
 pub fn Lives.begin_stop(edit self, instance: Instance) {
   expect @lives[instance.serial].stage is :running | :spoiled
   expect @lives[instance.serial].borrowers == 0
@@ -140,6 +158,9 @@ pub fn Lives.count_borrowers(edit self, instance: Instance, change: Int) {
 pub fn Lives.starts(self) -> List<Int> { @lives.map(life => life.id) }
 
 pub fn Lives.stops(self) -> List<Int> { @stopped }
+
+// The service and the count of each call of `pause`, in order.
+pub fn Lives.pauses(self) -> List<(Int, Int)> { @paused }
 
 // The services that this call of `start` was given.
 pub fn Lives.needs_of(self, instance: Instance) -> List<Int> {
@@ -197,3 +218,20 @@ pub const slow = Script { takes: 100ms }
 pub const quick = Script { takes: 0ms }
 
 pub fn needing(needs: [Int]) -> Script { Script { needs: copy needs } }
+
+pub fn tolerating(needs: [Int]) -> Script {
+  Script { ..quick, needs: copy needs, is_tolerant: true }
+}
+
+// Service 1 ends like this, and 0 passes its error on. 2 does without 1, and 3 needs 2.
+pub fn outage(ending: Ending) -> List<Script> {
+  scripts = [
+    Script { ..quick, needs: [1] },
+    Script { ending },
+    tolerating([1]),
+    Script { ..quick, needs: [2] },
+  ]
+  scripts.map(script => Script { ..script, pause: 100ms })
+}
+
+pub fn pass(time: Duration) { expect tasks.sleep(time) is :woke }
