@@ -39,6 +39,15 @@ internal fn Edges.add(edit self, source: Id, target: Id) -> Bool {
   true
 }
 
+// The other edges keep their order.
+internal fn Edges.remove(edit self, source: Id, target: Id) {
+  require source < @ends.size, target < @ends.size
+
+  at = @ends[source].targets.find(target) else panic("an edge is added before it's removed")
+  @ends[source].targets.remove(at)
+  @ends[target].sources.swap_remove(source)
+}
+
 // Removes all but the first `count` of the edges from `source`.
 internal fn Edges.cut(edit self, source: Id, count: Size) {
   require source < @ends.size, count <= @ends[source].targets.size

@@ -16,6 +16,10 @@ internal fn Failure.new(take error: Error, ended_at: MonotonicTime, pause: Durat
   Failure { error, due_at: pause.map(time => ended_at + max(time, 0s)) }
 }
 
+internal fn Failure.is_due(self, now: MonotonicTime) -> Bool {
+  @due_at is some(time) and time <= now
+}
+
 internal fn Failure.due_in(self, now: MonotonicTime) -> Duration? { max((try @due_at) - now, 0s) }
 
 internal fn Failure.outlasts(self, other: Failure) -> Bool {

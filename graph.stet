@@ -42,7 +42,10 @@ internal type Graph {
   // From each service to those that its present generation asked for, and had no answer from. These
   // aren't needs. They can form circles, and they outlast their targets' generations.
   unanswered_edges: Edges,
-  settled_count: Int = 0,
+  // The failures that a starter was given and that have been retried since. It may still pass one
+  // on, so they're kept until its start ends.
+  retried: Map<Id, List<Frozen<Failure>>> = Map(),
+  internal readonly settled_count: Int = 0,
 }
   claim @edges.ends.size == @nodes.size and @unanswered_edges.ends.size == @nodes.size
   claim every id, node in @nodes {
@@ -218,6 +221,7 @@ internal fn Graph.settle(edit self, id: Id, take outcome: Stage) {
   require id < @nodes.size, @nodes[id].stage is :starting(_), outcome.is_settled()
 
   @edges.cut(id, @needs(id).size)
+  if not @retried.is_empty() { @retried.swap_remove(id) }
   if outcome is :running { @nodes[id].failure_count = 0 }
   @nodes[id].stage = outcome
   @nodes[id].settled_at = @settled_count
@@ -253,6 +257,7 @@ fn Graph.given_failure(self, id: Id, error: Error) -> Frozen<Failure>? {
     if @nodes[need].stage is :failed(given) { keep_last_due(edit found, given, error) }
   }
 
+  for given in @retried.get(id) else [] { keep_last_due(edit found, given, error) }
   found
 }
 
@@ -268,9 +273,30 @@ internal fn Graph.end_generation(edit self, id: Id) {
   claim every other in 0..@nodes.size { other == id or @nodes[other] == (old @nodes)[other] }
 
   @unanswered_edges.cut(id, 0)
+  if not @retried.is_empty() { @retried.swap_remove(id) }
   @nodes[id] = Node {
     generation: @nodes[id].generation + 1,
     failure_count: @nodes[id].failure_count,
+  }
+}
+
+// Ends a failed generation. The services that were given its failure now have had no answer.
+internal fn Graph.retry(edit self, id: Id) {
+  require id < @nodes.size, @nodes[id].stage is :failed(_)
+
+  for asker in @needed_by(id) { @take_back_failure(asker, id) }
+
+  // allow(slow-guard): it reads the edges to this one service.
+  @end_generation(id)
+}
+
+fn Graph.take_back_failure(edit self, asker: Id, id: Id) {
+  :failed(failure) = @nodes[id].stage else panic("only a failure is retried")
+  @edges.remove(asker, id)
+  _ = @unanswered_edges.add(asker, id)
+  if @nodes[asker].stage is :starting(count) {
+    @retried.get_or_insert(asker, []).push(failure)
+    @nodes[asker].stage = :starting(count - 1)
   }
 }
 

@@ -35,7 +35,11 @@ internal type Progress<V> =
 // A request for a closing service may have to wait for the turn, whose key it's given.
 internal type Admission<V> = admitted(Ticket, Progress<V>) | closing(tasks.Notify)
 
-internal data Request { holder: Holder, id: Id }
+// A call of the package, with all the starts under it. It's known by how many starts had settled
+// when it began, since the clock may not tick between that and a failure.
+internal data Call { settled_count: Int }
+
+internal data Request { holder: Holder, id: Id, call: Call }
 
 // How a call of the starter ended.
 internal type Ending<V> = started(V) | failed(Failure) | abandoned
@@ -77,8 +81,16 @@ internal port Hub<V: Copy + Owned> {
   // hold.
   try_need(key: tasks.Notify, asker: Id, id: Id) -> V?
 
-  admit(key: tasks.Notify, request: Request, held_in_lane: [Id], may_build: Bool) -> Admission<V>
-    fails Error
+  begin_call(key: tasks.Notify) -> Call
+
+  // This is also where a failure that's due is retried.
+  admit(
+    key: tasks.Notify,
+    request: Request,
+    held_in_lane: [Id],
+    may_build: Bool,
+    now: MonotonicTime,
+  ) -> Admission<V> fails Error
 
   poll(request: Request, ticket: Ticket, may_build: Bool) -> Progress<V>
   finish(request: Request, ticket: Ticket, take ending: Ending<V>) -> Progress<V>
@@ -132,6 +144,8 @@ internal locked type HubState<V: Copy + Owned> {
   internal readonly values: List<V?>,
   // A request has a hold from its admission until its outcome, or until its handle is dropped.
   internal readonly holds: Holds<Holder> = Holds.new(),
+  // How many of those are on each service.
+  hold_counts: List<Size>,
   waits: Waits = Waits.new(),
   // The keys to wake when starts end. A start that nobody waits for doesn't have one.
   wakes: Map<Id, tasks.Notify> = Map(),
@@ -378,7 +392,11 @@ internal spec fn HubState.is_current(self, id: Id, grant: Grant<V>) -> Bool {
 }
 
 internal fn HubState.new(count: Size) -> HubState<V> {
-  HubState { graph: Graph.new(count), values: List.filled_by(count, _ => none) }
+  HubState {
+    graph: Graph.new(count),
+    values: List.filled_by(count, _ => none),
+    hold_counts: List.filled(count, 0),
+  }
 }
 
 pub HubState<V> is Hub<V> {
@@ -411,12 +429,18 @@ pub HubState<V> is Hub<V> {
     @values[id]
   }
 
+  fn begin_call(edit self, key: tasks.Notify) -> Call {
+    check_key(@key, key)
+    Call { settled_count: @graph.settled_count }
+  }
+
   internal fn admit(
     edit self,
     key: tasks.Notify,
     request: Request,
     held_in_lane: [Id],
     may_build: Bool,
+    now: MonotonicTime,
   ) -> Admission<V> fails Error {
     spec before = old self
     claim @holds.keeps_holds(before.holds, [])
@@ -457,8 +481,11 @@ pub HubState<V> is Hub<V> {
       return :closing(@turn?.key else panic("only a turn closes a service"))
     }
 
+    retries = may_build and @may_retry(request, now)
     if request.holder is :starter(asker) { @waits.add(asker, request.id) }
+    if retries { @graph.retry(request.id) }
     ticket = @holds.add(request.holder, request.id, is_recalled: is_closing)
+    @hold_counts[request.id] += 1
     :admitted(ticket, @advance(request, ticket, may_build))
   }
 
@@ -770,6 +797,16 @@ fn HubState.lets_through(self, holder: Holder, held_in_lane: [Id]) -> Bool {
   }
 }
 
+// A hold on a failed service is a waiter's, which has yet to get the failure.
+fn HubState.may_retry(self, request: Request, now: MonotonicTime) -> Bool {
+  node = @graph.nodes[request.id]
+  node.stage is :failed(failure)
+    and failure.is_due(now)
+    and node.settled_at < request.call.settled_count
+    and @hold_counts[request.id] == 0
+    and not @is_closing(request.id)
+}
+
 fn HubState.is_held_for(self, request: Request, ticket: Ticket) -> Bool {
   ticket.slot < @holds.slots.size
     and @holds.get(ticket) == Hold { holder: request.holder, service: request.id }
@@ -813,10 +850,16 @@ internal fn Request.lends(self) -> Bool { @holder is :client(_) }
 fn HubState.end_hold(edit self, ticket: Ticket) {
   claim ticket.slot < @holds.slots.size and @holds.get(ticket) is none
   claim @holds.keeps_holds(old @holds, [ticket])
-  claim identical(self, HubState { ..old self, holds: @holds, waits: @waits })
+  claim identical(self, HubState {
+    ..old self,
+    holds: @holds,
+    hold_counts: @hold_counts,
+    waits: @waits,
+  })
 
   was_awaited = @holds.has_recalled()
   hold = @holds.remove(ticket) else return
+  @hold_counts[hold.service] -= 1
   if was_awaited and not @holds.has_recalled() { announce(@key) }
   if hold.holder is :starter(asker) { @waits.remove(asker, hold.service) }
 }

@@ -127,9 +127,15 @@ pub fn System.release_in_hub(edit self, ticket: Ticket) { @hub.release(@key, tic
 
 // The steps of `Registry.settle` and `Needs.get`.
 
-pub fn System.admit(edit self, request: Request, held_in_lane: [Id], may_build: Bool) -> Ticket?
-    fails Error {
-  :admitted(ticket, progress) = @hub.admit(@key, request, held_in_lane, may_build) else return none
+pub fn System.admit(
+  edit self,
+  request: Request,
+  held_in_lane: [Id],
+  may_build: Bool,
+  now: MonotonicTime,
+) -> Ticket? fails Error {
+  :admitted(ticket, progress) =
+    @hub.admit(@key, request, held_in_lane, may_build, now) else return none
   note(edit @hub_handles, edit @offers, request, ticket, progress)
   ticket
 }

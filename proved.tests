@@ -3,9 +3,10 @@
 test "a turn stops a service once its handle from the lane has been dropped" {
   var system = System.new(1)
   (client, turn_key) = (tasks.Notify.new(), tasks.Notify.new())
-  request = Request { holder: :client(client), id: 0 }
+  request = Request { holder: :client(client), id: 0, call: hub.Call { settled_count: 0 } }
   system.release_in_lane(system.hold(client, 0))
-  from_hub = system.admit(request, [], may_build: true) else panic("no turn is under way")
+  from_hub = system.admit(request, [], may_build: true, now: Clock.monotonic())
+    else panic("no turn is under way")
   system.finish(request, from_hub, :started(7))
   system.offer(0)
   from_lane = system.hold(client, 0)
@@ -33,8 +34,9 @@ test "a turn stops a service once its handle from the lane has been dropped" {
 test "a lane lends what it was restocked with" {
   var system = System.new(1)
   (client, turn_key) = (tasks.Notify.new(), tasks.Notify.new())
-  request = Request { holder: :warmup, id: 0 }
-  ticket = system.admit(request, [], may_build: true) else panic("no turn is under way")
+  request = Request { holder: :warmup, id: 0, call: hub.Call { settled_count: 0 } }
+  ticket = system.admit(request, [], may_build: true, now: Clock.monotonic())
+    else panic("no turn is under way")
   system.finish(request, ticket, :started(7))
   system.try_get(system.hold(client, 0))
   system.offer(0)

@@ -11,7 +11,8 @@ import ./failures { Failure }
 import ./graph
 import ./holds { Ticket }
 import ./hub {
-  Admission, Ending, Grant, Holder, Hub, HubCleanup, HubState, Progress, Request, Scope, announce,
+  Admission, Call, Ending, Grant, Holder, Hub, HubCleanup, HubState, Progress, Request, Scope,
+  announce,
 }
 import ./ids { Id, IdSet, make_place }
 import ./lanes { Lane, LaneCleanup, LaneId, Lanes, lane_count }

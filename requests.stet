@@ -28,7 +28,8 @@ pub fn Handle.service(self) -> read S.Service { @grant.service.value }
 // Counts from 0, and goes up whenever a restart or a canceled start ends a generation.
 pub fn Handle.generation(self) -> Int { @grant.generation }
 
-// Returns a handle to a service. If nobody has started it yet, this call does.
+// Returns a handle to a service. If nobody has started it yet, or its failure is due, this call
+// starts it.
 // It's inline because a call of a function that may wait would add a quarter to a repeat lookup.
 pub inline fn Client.get(self, id: Int) -> Handle<S> fails Error
     uses Clock.monotonic, Hub, HubCleanup, Lanes, LaneCleanup, tasks {
@@ -49,7 +50,7 @@ fn Client.get_into_lane(self, id: Id, take reservation: Reservation) -> Handle<S
 }
 
 fn Client.get_from_hub(self, id: Id) -> Handle<S> fails Error {
-  request = Request { holder: :client(@key), id }
+  request = Request { holder: :client(@key), id, call: @registry.begin_call() }
   (reservation, outcome) = @registry.settle(request, () => @held_in_lane())
   :running(granted, turn_count) = take outcome else panic("it wanted the service")
   Handle { anchor: @registry.anchor, grant: @share_with_lane(id, granted, turn_count), reservation }
@@ -71,7 +72,7 @@ fn Client.share_with_lane(
 fn Client.held_in_lane(self) -> List<Id> { Lanes<Frozen<S.Service>>.recalled_from(@lane, @key) }
 
 // What a starter asks for other services through. Several of its tasks may ask at once.
-pub type Needs<S: Starter> { registry: read Registry<S>, asker: Id }
+pub type Needs<S: Starter> { registry: read Registry<S>, asker: Id, call: Call }
 
 // Returns a service, as `Client.get` does, and records that the one being started depends on it.
 // The new service may keep the result, since it will be stopped first. If the request is given up,
@@ -80,7 +81,7 @@ pub fn Needs.get(self, id: Int) -> Frozen<S.Service> fails Error
     uses Clock.monotonic, Hub, HubCleanup, LaneCleanup, tasks {
   service = @registry.checked(id)
   if Hub<Frozen<S.Service>>.try_need(@registry.key, @asker, service) is some(value) { return value }
-  request = Request { holder: :starter(@asker), id: service }
+  request = Request { holder: :starter(@asker), id: service, call: @call }
   (reservation, outcome) = @registry.settle(request, () => []) catch error {
     if error is :canceled { Hub<Frozen<S.Service>>.note_cancel(@asker) }
     fail error
@@ -116,6 +117,8 @@ unique type Attempt { key: tasks.Notify, id: Id, generation: Int }
 // If a panic or a limit ends the `stop` of a service that isn't kept, this lets a waiter build.
 unique type Discard { key: tasks.Notify, id: Id, generation: Int }
   cleanup HubCleanup.abandon(key, id, generation)
+
+fn Registry.begin_call(self) -> Call { Hub<Frozen<S.Service>>.begin_call(@key) }
 
 fn Registry.checked(self, id: Int) -> Id fails Error {
   if 0 <= id < @count { id } else { fail :unknown(id) }
@@ -182,7 +185,13 @@ fn Registry.wait_to_admit(
 
 fn Registry.try_admit(self, request: Request, held_in_lane: [Id]) -> Admission<Frozen<S.Service>>
     fails Error {
-  Hub<Frozen<S.Service>>.admit(@key, request, held_in_lane, may_build: not tasks.is_canceled())
+  Hub<Frozen<S.Service>>.admit(
+    @key,
+    request,
+    held_in_lane,
+    may_build: not tasks.is_canceled(),
+    now: Clock.monotonic(),
+  )
 }
 
 // Gives a restart a moment to start its services again by itself. Quick starts take several times
@@ -192,12 +201,17 @@ fn linger(turn_key: tasks.Notify) fails Error {
 }
 
 // Returns the error if a service couldn't be had, and only fails if the caller is canceled.
-fn Registry.try_start(self, holder: Holder, id: Id, held_in_lane: fn() -> List<Id>) -> Error?
-    fails Error {
+fn Registry.try_start(
+  self,
+  holder: Holder,
+  id: Id,
+  call: Call,
+  held_in_lane: fn() -> List<Id>,
+) -> Error? fails Error {
   require holder is :restart(_) | :warmup
 
   {
-    (reservation, _) = @settle(Request { holder, id: @checked(id) }, held_in_lane)
+    (reservation, _) = @settle(Request { holder, id: @checked(id), call }, held_in_lane)
     reservation.cancel_cleanup()
   } catch error {
     if error is :canceled { fail error }
@@ -216,7 +230,8 @@ fn Registry.build(
   id = request.id
   attempt = Attempt { key: @key, id, generation }
   ending: Ending<Frozen<S.Service>> = {
-    @keep_or_stop(id, generation, @starter.start(id, Needs { registry: self, asker: id }))
+    needs = Needs { registry: self, asker: id, call: request.call }
+    @keep_or_stop(id, generation, @starter.start(id, needs))
   } catch error {
     @failed_ending(id, error)
   }

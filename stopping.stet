@@ -2,9 +2,9 @@
 
 part of registry
 
-// Stops a service and all that depend on it, and starts them again. It also retries a service that
-// failed, and starts one that's idle. A service that asked for one of these and had no answer,
-// because it gave up or crashed, is restarted like a dependent.
+// Stops a service and all that depend on it, and starts them again. It also starts one that's idle,
+// or that failed, whatever its pause. A service that asked for one of these and had no answer is
+// restarted like a dependent.
 //
 // It first waits for their handles to be dropped, and new requests for them wait for it. If it's
 // canceled then, nothing has been stopped. If any of them fails to start, it still tries the rest,
@@ -13,12 +13,13 @@ pub fn Client.restart(self, id: Int) fails Error
     uses Clock.monotonic, Hub, HubCleanup, Lanes, LaneCleanup, tasks {
   service = @registry.checked(id)
   if tasks.is_canceled() { fail :canceled }
+  call = @registry.begin_call()
   all_clear = AllClear { turn_key: tasks.Notify.new() }
   (to_start, lanes) = @stop(:with_askers(service), all_clear.turn_key)
 
   var first_error: Error? = none
   for each in to_start {
-    error = @registry.try_start(:restart(@key), each, () => @held_in_lane())
+    error = @registry.try_start(:restart(@key), each, call, () => @held_in_lane())
     if first_error is none { first_error = error }
   }
 

@@ -33,9 +33,10 @@ pub fn Warmup.run(self, max_tasks: Size = 16) -> List<(Int, Error)> fails Error
     uses Clock.monotonic, Hub, HubCleanup, LaneCleanup, Schedules, tasks {
   require max_tasks >= 1
 
+  call = @registry.begin_call()
   @stand_by()
   task_count = min(max_tasks, @plan.steps.size)
-  tasks.map_index(task_count, _ => @work_through()).flatten().sorted_by(((id, _)) => id)
+  tasks.map_index(task_count, _ => @work_through(call)).flatten().sorted_by(((id, _)) => id)
 }
 
 // Returns when this thread is the first, or its help may be of use.
@@ -53,7 +54,7 @@ fn Warmup.stand_by(self) fails Error {
 // If a step's task is canceled or stopped, this leaves the step for another to take.
 unique type StepGuard { key: tasks.Notify, step: Size } cleanup Schedules.give_back(key, step)
 
-fn Warmup.work_through(self) -> List<(Int, Error)> fails Error {
+fn Warmup.work_through(self, call: Call) -> List<(Int, Error)> fails Error {
   var errors = List<(Int, Error)>()
   loop {
     // A canceled task would only hold steps that another thread could start.
@@ -62,7 +63,10 @@ fn Warmup.work_through(self) -> List<(Int, Error)> fails Error {
       :start(step) => {
         guard = StepGuard { key: @key, step }
         id = @plan.steps[step].id
-        if @registry.try_start(:warmup, id, () => []) is some(error) { errors.push((id, error)) }
+        if @registry.try_start(:warmup, id, call, () => []) is some(error) {
+          errors.push((id, error))
+        }
+
         Schedules.finish(@key, step)
         guard.cancel_cleanup()
       }

@@ -15,7 +15,9 @@ pub data Script {
   is_tolerant: Bool = false,
   // How long it waits for each need.
   patience: Duration = forever,
-  // How long it works after that, whether or not it's canceled meanwhile.
+  // How long it takes to pass a need's error on.
+  hesitates: Duration? = none,
+  // How long it works after asking, whether or not it's canceled meanwhile.
   lingers: Duration? = none,
   ending: Ending = :succeeds,
   // Its failures stand for this long, times their count.
@@ -44,6 +46,7 @@ pub World is Starter {
       need = tasks.limit_waits(script.patience, () => needs.get(script.needs[at])) catch error {
         if error is :canceled { Witness.note_cancel(instance) } else { question.cancel_cleanup() }
         if script.is_tolerant { return }
+        if script.hesitates is some(time) { _ = tasks.sleep(time) }
         fail error
       }
 
@@ -205,6 +208,11 @@ pub fn ask(services: Registry<World>, id: Int, thread: Int = 0) -> Outcome {
   client = services.client(thread)
   handle = client.get(id) catch error { return :refused(error) }
   :got(handle.service())
+}
+
+pub fn ask_after(services: Registry<World>, delay: Duration, id: Int) -> Outcome {
+  pass(delay)
+  ask(services, id)
 }
 
 // Returns the generation that a patient caller is given, and the services that it has.
