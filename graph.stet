@@ -1,5 +1,6 @@
 // Where each service is in its life, and who asked for whom. This module has no locks or waits.
 
+import graph { strongly_connected_components }
 import ./edges { Edges }
 import ./errors { Error }
 import ./failures { Failure, is_countable }
@@ -127,6 +128,8 @@ internal fn Graph.new(count: Size) -> Graph {
     unanswered_edges: Edges.new(count),
   }
 }
+
+internal fn Graph.all_ids(self) -> List<Id> { List.filled_by(@nodes.size, id => id) }
 
 // Returns the services whose outcomes this generation's starter has been given.
 internal fn Graph.needs(self, id: Id) -> [Id] { counted(@nodes[id].stage, @edges.ends[id].targets) }
@@ -433,16 +436,16 @@ internal fn Graph.in_start_order(self, ids: [Id]) -> List<Id> {
   settled
 }
 
-internal spec fn Graph.is_worth_starting(self, root: Id, id: Id) -> Bool {
-  id == root
+internal spec fn Graph.is_worth_starting(self, root: Id?, id: Id) -> Bool {
+  root == id
     or @nodes[id].stage is not :idle
     or any other in 0..@nodes.size { @unanswered(other).has(id) }
 }
 
-// Returns what a restart of `root` starts, in order. It covers `closing`, of which `settled` are
-// those that it stops, in start order.
-internal fn Graph.restart_order(self, root: Id, closing: [Id], settled: [Id]) -> List<Id> {
-  proved require closing.has(root) and @has_all_askers(closing)
+// Returns what a restart starts, in order. `root` is the service that it named, if any. It covers
+// `closing`, of which `settled` are those that it stops, in start order.
+internal fn Graph.restart_order(self, root: Id?, closing: [Id], settled: [Id]) -> List<Id> {
+  proved require (root is not some(named) or closing.has(named)) and @has_all_askers(closing)
   proved require (every id in closing { id < @nodes.size })
     and every id in settled { id < @nodes.size }
   proved require every id in 0..@nodes.size {
@@ -454,8 +457,54 @@ internal fn Graph.restart_order(self, root: Id, closing: [Id], settled: [Id]) ->
   }
 
   wanted = closing.filter(id => @owes_answer(id))
-  if wanted.is_empty() and @nodes[root].stage.is_settled() { return copy settled }
-  @with_askers_last(settled + ([root] + wanted).filter(id => @nodes[id].stage is :idle))
+  roots: List<Id> = if root is some(id) { [id] } else { [] }
+  idle = (roots + wanted).filter(id => @nodes[id].stage is :idle)
+  if wanted.is_empty() and idle.is_empty() { return copy settled }
+  @with_askers_last(settled + idle)
+}
+
+// A service is *overdue* if its failure is due, or it's idle and some service had no answer from
+// it.
+fn Graph.is_overdue(self, id: Id, now: MonotonicTime) -> Bool {
+  match @nodes[id].stage {
+    :idle => @owes_answer(id)
+    :failed(failure) => failure.is_due(now)
+    :starting(_) | :running => false
+  }
+}
+
+// Returns the overdue services, in the order that a restart would start them.
+internal fn Graph.overdue(self, now: MonotonicTime) -> List<Id> {
+  ids = IdSet.of(@all_ids().filter(id => @is_overdue(id, now)))
+  @with_askers_last(@with_askers(ids).members).filter(id => ids.has(id))
+}
+
+// Whether a service has settled, and had no answer from one that's now running.
+fn Graph.has_missed_out(self, id: Id) -> Bool {
+  @nodes[id].stage.is_settled() and @unanswered(id).any(target => @nodes[target].stage is :running)
+}
+
+// A service is *mendable* if it has missed out on one that its own restart would leave running.
+internal fn Graph.mendable(self) -> IdSet {
+  ids = @all_ids().filter(id => @has_missed_out(id))
+
+  // It has asked for that one, so its restart covers that one just if the two are in a circle.
+  circles = @number_circles(@with_askers(IdSet.of(ids)).members)
+  IdSet.of(ids.filter(id => @unanswered(id).any(target => {
+    @nodes[target].stage is :running and circles.get(target) != circles.get(id)
+  })))
+}
+
+// Gives two of these services the same number if each has asked for the other, however indirectly.
+// They have to include all of their askers.
+fn Graph.number_circles(self, ids: [Id]) -> Map<Id, Size> {
+  asks = ids.flat_map(id => @askers(id).map(asker => (asker, id)))
+  var numbers = Map<Id, Size>()
+  for number, circle in strongly_connected_components(ids, asks) {
+    for id in circle { numbers[id] = number }
+  }
+
+  numbers
 }
 
 type Visit = enter(Id) | leave(Id)

@@ -86,10 +86,8 @@ type Targets = List<Few> where it.size <= 2
 
 data Asks { needs: Targets, unanswered: Targets }
 
-test "a restart starts each service before its askers, except in a circle" (
-  starts: List<(Few, Asks)>,
-  root: Few,
-) {
+// Returns a graph with these starts, and who asked for whom.
+fn started(starts: [(Few, Asks)]) -> (Graph, List<(Id, Id)>) {
   var graph = Graph.new(few), edges = List<(Id, Id)>()
   for (id, asks) in starts {
     if not graph.try_begin(id) { continue }
@@ -100,6 +98,14 @@ test "a restart starts each service before its askers, except in a circle" (
     graph.settle(id, :running)
   }
 
+  (graph, edges)
+}
+
+test "a restart starts each service before its askers, except in a circle" (
+  starts: List<(Few, Asks)>,
+  root: Few,
+) {
+  (graph, edges) = started(starts)
   closing = graph.covered_by(root)
   order = graph.restart_order(root, closing.members, graph.in_start_order(closing.members))
   expect order.sorted() == closing.members.sorted()
@@ -110,4 +116,14 @@ test "a restart starts each service before its askers, except in a circle" (
     later = graph.covered_by(asker)
     expect later.has(target) or later.members.all(id => order[at..].has(id))
   }
+}
+
+test "a service is mendable unless its restart would stop all that it missed" (
+  starts: List<(Few, Asks)>,
+) {
+  (graph, _) = started(starts)
+  expect graph.mendable().members
+    == graph.all_ids().filter(id => graph.unanswered(id).any(target => {
+      graph.nodes[target].stage is :running and not graph.covered_by(id).has(target)
+    }))
 }

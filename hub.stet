@@ -44,8 +44,9 @@ internal data Request { holder: Holder, id: Id, call: Call }
 // How a call of the starter ended.
 internal type Ending<V> = started(V) | failed(Failure) | abandoned
 
-// What a turn stops. One that stops nothing only keeps the others out.
-internal type Scope = with_askers(Id) | everything | nothing
+// What a turn stops. `mendable` is recover's second step. A turn that stops nothing only keeps the
+// others out.
+internal type Scope = with_askers(Id) | mendable | everything | nothing
 
 // A restart or a shutdown that's under way. They take turns. First one *drains*, which is to wait
 // until nobody uses any service that it's closing. Then it *commits*, and stops them all.
@@ -101,6 +102,13 @@ internal port Hub<V: Copy + Owned> {
 
   // Returns the count that this error would give a service that's starting, if it's its own.
   next_failure_count(id: Id, error: Error) -> Int?
+
+  // Returns what recover's first step starts, in order.
+  overdue(now: MonotonicTime) -> List<Id>
+
+  // Whether its second step has anything to restart.
+  has_mendable() -> Bool
+  has_shut_down() -> Bool
 
   // Returns what the turn closes and the number of turns so far, or none if another is under way.
   // Repeating the call before the commit widens the turn, which then counts as a new one.
@@ -180,7 +188,7 @@ internal locked type HubState<V: Copy + Owned> {
   claim if @turn is some(turn) {
     match turn.scope {
       :with_askers(root) => turn.closing.members.has(root)
-      :everything => true
+      :mendable | :everything => true
       :nothing => turn.closing.members.is_empty()
     }
   }
@@ -533,6 +541,12 @@ pub HubState<V> is Hub<V> {
     @graph.next_failure_count(id, error)
   }
 
+  fn overdue(edit self, now: MonotonicTime) -> List<Id> { @graph.overdue(now) }
+
+  fn has_mendable(edit self) -> Bool { not @graph.mendable().members.is_empty() }
+
+  fn has_shut_down(edit self) -> Bool { @is_shut_down }
+
   internal fn begin_turn(
     edit self,
     key: tasks.Notify,
@@ -565,6 +579,12 @@ pub HubState<V> is Hub<V> {
             } else {
               @graph.has_only_askers(ids.members, [id])
             }
+          :mendable => @graph.has_all_askers(ids.members)
+            and if old @turn is some(was) {
+              @graph.has_only_askers(ids.members, was.closing.members)
+            } else {
+              @graph.has_only_askers(ids.members, @graph.mendable().members)
+            }
           :everything => every id in 0..@values.size { ids.members.has(id) }
           :nothing => ids.members.is_empty()
         }
@@ -577,7 +597,8 @@ pub HubState<V> is Hub<V> {
     if @turn is some(turn) and not turn.may_widen(turn_key, scope) { return none }
     closing = match scope {
       :with_askers(id) => @graph.with_askers(@turn?.closing else IdSet.of([id]))
-      :everything => IdSet.of(@all_ids())
+      :mendable => @graph.with_askers(@turn?.closing else @graph.mendable())
+      :everything => IdSet.of(@graph.all_ids())
       :nothing => IdSet.new()
     }
 
@@ -637,7 +658,12 @@ pub HubState<V> is Hub<V> {
     order = @graph.in_start_order(turn.closing.members)
     turn.to_stop = order
     if turn.scope is :everything { @is_shut_down = true }
-    :with_askers(root) = turn.scope else return :committed([])
+    root: Id? = match turn.scope {
+      :with_askers(id) => id
+      :mendable => none
+      :everything | :nothing => return :committed([])
+    }
+
     :committed(@graph.restart_order(root, turn.closing.members, order))
   }
 
@@ -690,7 +716,7 @@ pub HubState<V> is Hub<V> {
 
   fn running(self, key: tasks.Notify) -> List<Step> {
     check_key(@key, key)
-    @graph.in_start_order(@all_ids()).filter(id => @is_running(id)).map(id => {
+    @graph.in_start_order(@graph.all_ids()).filter(id => @is_running(id)).map(id => {
       Step { id, needs: @graph.needs(id).filter(need => @is_running(need)).sorted() }
     })
   }
@@ -765,8 +791,6 @@ pub HubState<V> is HubCleanup {
 fn Turn.may_widen(self, key: tasks.Notify, scope: Scope) -> Bool {
   @key == key and @scope == scope and @to_stop is none
 }
-
-fn HubState.all_ids(self) -> List<Id> { List.filled_by(@values.size, id => id) }
 
 fn HubState.is_running(self, id: Id) -> Bool { @graph.nodes[id].stage is :running }
 

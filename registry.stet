@@ -3,7 +3,7 @@
 
 pub module
 
-part requests, caching, stopping, recording, warming
+part requests, caching, stopping, recovering, recording, warming
 
 import tasks
 import ./errors

@@ -13,18 +13,24 @@ pub fn Client.restart(self, id: Int) fails Error
     uses Clock.monotonic, Hub, HubCleanup, Lanes, LaneCleanup, tasks {
   service = @registry.checked(id)
   if tasks.is_canceled() { fail :canceled }
-  call = @registry.begin_call()
-  all_clear = AllClear { turn_key: tasks.Notify.new() }
-  (to_start, lanes) = @stop(:with_askers(service), all_clear.turn_key)
-
   var first_error: Error? = none
-  for each in to_start {
-    error = @registry.try_start(:restart(@key), each, call, () => @held_in_lane())
+  @renew(:with_askers(service), @registry.begin_call(), (_, error) => {
     if first_error is none { first_error = error }
-  }
+  })
 
-  @restock(lanes)
   if first_error is some(error) { fail error }
+}
+
+// Stops a scope's services and starts them again, and reports how each start ended.
+fn Client.renew(self, scope: Scope, call: Call, report: fn(Id, Error?)) fails Error {
+  all_clear = AllClear { turn_key: tasks.Notify.new() }
+  (to_start, lanes) = @stop(scope, all_clear.turn_key)
+  for id in to_start { report(id, @try_start(id, call)) }
+  @restock(lanes)
+}
+
+fn Client.try_start(self, id: Id, call: Call) -> Error? fails Error {
+  @registry.try_start(:restart(@key), id, call, () => @held_in_lane())
 }
 
 // Gives the lanes the new generations of what they had, which saves each from asking the hub for
