@@ -5,7 +5,12 @@ import registry { Cache, Client, Error, Handle, Needs, Phase, Registry, Starter,
 import tasks
 
 // What a starter does. Each service takes its recipes in turn, so its needs change as it restarts.
-data Recipe { needs: List<Int>, is_tolerant: Bool = false, breaks: Bool = false }
+data Recipe {
+  needs: List<Int>,
+  is_tolerant: Bool = false,
+  breaks: Bool = false,
+  pause: Duration? = none,
+}
 
 type Kitchen { recipes: List<List<Recipe>> }
 
@@ -15,7 +20,7 @@ fn Kitchen.recipe(self, id: Int, attempt: Int) -> Recipe {
 
 type Event = start(Int) | stop(Int)
 
-locked port Diary = Events { begin, end, drain }
+locked port Diary = Events { begin, last_attempt, end, so_far, drain }
 
 type Events { events: List<Event> = [], attempts: Map<Int, Int> = Map() }
 
@@ -25,7 +30,11 @@ fn Events.begin(edit self, id: Int) -> Int {
   @attempts[id] - 1
 }
 
+fn Events.last_attempt(self, id: Int) -> Int { @attempts[id] - 1 }
+
 fn Events.end(edit self, id: Int) { @events.push(:stop(id)) }
+
+fn Events.so_far(self) -> List<Event> { @events }
 
 fn Events.drain(edit self) -> List<Event> { replace(edit @events, []) }
 
@@ -50,13 +59,35 @@ Kitchen is Starter {
   }
 
   fn stop(self, id: Int, _service: (Int, Int)) { Diary.end(id) }
+
+  fn pause(self, id: Int, _error: Error, count: Int) -> Duration? {
+    (try @recipe(id, Diary.last_attempt(id)).pause) * count
+  }
 }
 
 data Entry {
   phase: Phase = :idle,
   generation: Int = 0,
   needs: List<Int> = [],
+  unanswered: List<Int> = [],
   failure_count: Int = 0,
+  due_at: MonotonicTime? = none,
+}
+
+// Returns these services and all that have asked for them, however indirectly.
+fn with_askers(entries: [Entry], ids: [Int]) -> Set<Int> {
+  var found = Set.of(ids)
+  loop {
+    size = found.size
+    for id, entry in entries {
+      if entry.needs.any(need => found.has(need))
+          or entry.unanswered.any(other => found.has(other)) {
+        found.add(id)
+      }
+    }
+
+    if found.size == size { return found }
+  }
 }
 
 type Model {
@@ -65,11 +96,27 @@ type Model {
   starting: List<Int> = [],
   settled: List<Int> = [],
   events: List<Event> = [],
+  // When the present call began, and the services that it has built. Starts take no time.
+  now: MonotonicTime,
+  built: List<Int> = [],
+}
+
+fn Model.is_due(self, id: Int) -> Bool {
+  @entries[id].due_at is some(time) and time <= @now and not @built.has(id)
+}
+
+fn Model.retry(edit self, id: Int) {
+  @stop([id])
+  for edit entry in @entries {
+    if entry.needs.has(id) { entry.unanswered.push_unique(id) }
+    entry.needs.retain(need => need != id)
+  }
 }
 
 fn Model.get(edit self, id: Int) -> Int fails Error {
   if not 0 <= id < @entries.size { fail :unknown(id) }
   if @starting.find(id) is some(at) { fail :circle(@starting.last_items(1) + @starting[at..]) }
+  if @is_due(id) { @retry(id) }
   if @entries[id].phase is :idle { @build(id) }
   if @starting.last() is some(asker) { @entries[asker].needs.push_unique(id) }
   if @entries[id].phase is :failed(error) { fail error }
@@ -93,6 +140,7 @@ fn Model.build(edit self, id: Int) {
       if recipe.is_tolerant { continue }
       phase = :failed(error)
       is_own = need >= @entries.size
+      if not is_own { @entries[id].due_at = @entries[need].due_at }
       break
     }
   }
@@ -100,18 +148,19 @@ fn Model.build(edit self, id: Int) {
   _ = @starting.pop()
   @entries[id].phase = phase
   if phase is :running { @entries[id].failure_count = 0 }
-  if is_own { @entries[id].failure_count += 1 }
+  if is_own {
+    @entries[id].failure_count += 1
+    @entries[id].due_at = recipe.pause.map(pause => @now + pause * @entries[id].failure_count)
+  }
+
+  @built.push(id)
   @settled.push(id)
 }
 
-// Returns those that a restart of `id` stops, in start order.
-fn Model.affected(self, id: Int) -> List<Int> {
-  var found = List<Int>()
-  for each in @settled {
-    if each == id or @entries[each].needs.any(need => found.has(need)) { found.push(each) }
-  }
-
-  found
+// Returns those that a restart of these services stops, in start order.
+fn Model.affected(self, ids: [Int]) -> List<Int> {
+  covered = with_askers(@entries, ids)
+  @settled.filter(id => covered.has(id))
 }
 
 fn Model.stop(edit self, ids: [Int]) {
@@ -126,16 +175,57 @@ fn Model.stop(edit self, ids: [Int]) {
   @settled.retain(id => not ids.has(id))
 }
 
-// Returns the first error.
-fn Model.restart(edit self, id: Int) -> Error? {
-  ids = @affected(id)
+// Returns the errors that may come first. `seen` is what the real registry did.
+fn Model.restart(edit self, id: Int, seen: [Event]) -> List<Error> {
+  (ids, before) = (@affected([id]), @entries)
+  has_one_order = not (ids + [id]).any(each => @owes_answer(each))
   @stop(ids)
-  var errors = List<Error>()
-  for each in ids + [id] {
-    errors.extend(error_of(() => { _ = @get(each) }))
-  }
+  if not has_one_order { @start_as_seen(ids + [id], before, seen) }
+  errors = (ids + [id]).filter_map(each => @try_get(each))
+  if has_one_order { errors.first_items(1) } else { errors }
+}
 
-  errors.first()
+fn Model.try_get(edit self, id: Int) -> Error? {
+  error_of(() => { _ = @get(id) }).first()
+}
+
+fn Model.owes_answer(self, id: Int) -> Bool { @entries.any(entry => entry.unanswered.has(id)) }
+
+fn Model.would_build(self, id: Int) -> Bool { @entries[id].phase is :idle or @is_due(id) }
+
+// Several orders have causes first, so this follows the real registry's, and checks it.
+fn Model.start_as_seen(edit self, ids: [Int], before: [Entry], seen: [Event]) {
+  while seen.get(@events.size) is some(:start(id)) and ids.has(id) and @would_build(id) {
+    for cause in before[id].needs + before[id].unanswered {
+      if ids.has(cause) and @would_build(cause) { expect with_askers(before, [id]).has(cause) }
+    }
+
+    _ = @try_get(id)
+  }
+}
+
+// Recover's first step.
+fn Model.start_overdue(edit self, edit errors: Map<Int, Error?>, seen: [Event]) {
+  ids = List.filled_by(@entries.size, id => id).filter(id => {
+    @is_due(id) or (@entries[id].phase is :idle and @owes_answer(id))
+  })
+
+  @start_as_seen(ids, @entries, seen)
+  for id in ids { errors[id] = @try_get(id) }
+}
+
+// Returns those that recover's second step stops, in start order.
+fn Model.to_mend(self) -> List<Int> {
+  @affected(@settled.filter(id => @entries[id].unanswered.any(other => {
+    @entries[other].phase is :running and not @affected([id]).has(other)
+  })))
+}
+
+fn Model.mend(edit self, edit errors: Map<Int, Error?>, seen: [Event]) {
+  (ids, before) = (@to_mend(), @entries)
+  @stop(ids)
+  @start_as_seen(ids, before, seen)
+  for id in ids { errors[id] = @try_get(id) }
 }
 
 fn Model.statuses(self) -> List<Status> {
@@ -145,7 +235,9 @@ fn Model.statuses(self) -> List<Status> {
       generation: entry.generation,
       needs: entry.needs.sorted(),
       needed_by: [],
+      unanswered: entry.unanswered.sorted(),
       failure_count: entry.failure_count,
+      due_in: entry.due_at.map(time => max(time - Clock.monotonic(), 0s)),
     }
   })
 
@@ -171,12 +263,20 @@ fn error_of(call: fn() fails Error) -> List<Error> {
   []
 }
 
-// One client holds handles and has a cache, and either it or another one restarts.
-type Step<Id> = hold(Id) | drop(u8) | cached(Id) | refresh | clear | restart(Id, Bool)
+// One client holds handles and has a cache, and either it or another one restarts or recovers.
+type Step<Id> =
+  | hold(Id)
+  | drop(u8)
+  | cached(Id)
+  | refresh
+  | clear
+  | restart(Id, Bool)
+  | recover(Bool)
+  | wait(u8)
 
 fn compare(kitchen: Kitchen, steps: [Step<Int>]) {
   count = kitchen.recipes.size
-  var model = Model { kitchen, entries: List.filled(count, Entry {}) }
+  var model = Model { kitchen, entries: List.filled(count, Entry {}), now: Clock.monotonic() }
   with Diary = Events {}, registry.Services = registry.new<(Int, Int)>(count) {
     registry.run(kitchen, services => {
       take_steps(services, edit model, steps)
@@ -197,6 +297,14 @@ fn take_steps(services: Registry<Kitchen>, edit model: Model, steps: [Step<Int>]
   // one.
   var cached: List<Int>? = []
   for step in steps {
+    model.now = Clock.monotonic()
+    model.built.clear()
+    if step is :restart(_, _) | :recover(_) and cached is none {
+      cache.clear()
+      cached = []
+    }
+
+    held = handles.map(handle => handle.service().0) + (cached else [])
     match step {
       :hold(id) => {
         error = error_of(() => handles.push(client.get(id)))
@@ -224,26 +332,42 @@ fn take_steps(services: Registry<Kitchen>, edit model: Model, steps: [Step<Int>]
         cached = []
       }
       :restart(id, is_holder) => {
-        if cached is none {
-          cache.clear()
-          cached = []
-        }
-
-        held = handles.map(handle => handle.service().0) + (cached else [])
-        in_the_way = model.affected(id).filter(each => held.has(each))
+        in_the_way = model.affected([id]).filter(each => held.has(each))
         restarter = if is_holder { client } else { services.client(2) }
         error = error_of(() => tasks.limit_waits(1s, () => restarter.restart(id))).first()
         if in_the_way.is_empty() {
-          expect error == model.restart(id)
-        } else if is_holder {
-          expect error is some(:holding(blocker)) and in_the_way.has(blocker)
+          errors = model.restart(id, Diary.so_far())
+          expect if error is some(first) { errors.has(first) } else { errors.is_empty() }
         } else {
-          expect error == :canceled
+          expect_blocked(error, in_the_way, is_holder)
         }
       }
+      :recover(is_holder) => {
+        recoverer = if is_holder { client } else { services.client(2) }
+        var report = List<(Int, Error?)>(), errors = Map<Int, Error?>()
+        error =
+          error_of(() => { report = tasks.limit_waits(1s, () => recoverer.recover()) }).first()
+        model.start_overdue(edit errors, Diary.so_far())
+        in_the_way = model.to_mend().filter(each => held.has(each))
+        if in_the_way.is_empty() {
+          model.mend(edit errors, Diary.so_far())
+          expect error is none and report == errors.keys().sorted().map(id => (id, errors[id]))
+        } else {
+          expect_blocked(error, in_the_way, is_holder)
+        }
+      }
+      :wait(millis) => _ = tasks.sleep(1ms * Int(millis))
     }
 
     expect Diary.drain() == replace(edit model.events, [])
+  }
+}
+
+fn expect_blocked(error: Error?, in_the_way: [Int], is_holder: Bool) {
+  if is_holder {
+    expect error is some(:holding(blocker)) and in_the_way.has(blocker)
+  } else {
+    expect error == :canceled
   }
 }
 
@@ -253,13 +377,18 @@ const few = 6
 type FewId = Int where 0 <= it <= few
 type FewIds = List<FewId> where it.size <= 4
 
-data FewRecipe { needs: FewIds, is_tolerant: Bool, breaks: Bool }
+data FewRecipe { needs: FewIds, is_tolerant: Bool, breaks: Bool, pause: i8? }
 
 test "generated services and steps" (recipes: [[FewRecipe; 3]; few], steps: List<Step<FewId>>) {
   kitchen = Kitchen {
     recipes: recipes.map(turns => turns.map(recipe => {
       needs = recipe.needs.map(id => Int(id))
-      Recipe { needs, is_tolerant: recipe.is_tolerant, breaks: recipe.breaks }
+      Recipe {
+        needs,
+        is_tolerant: recipe.is_tolerant,
+        breaks: recipe.breaks,
+        pause: recipe.pause.map(n => 1ms * Int(n)),
+      }
     })),
   }
 
@@ -270,6 +399,8 @@ test "generated services and steps" (recipes: [[FewRecipe; 3]; few], steps: List
     :refresh => :refresh
     :clear => :clear
     :restart(id, is_holder) => :restart(id, is_holder)
+    :recover(is_holder) => :recover(is_holder)
+    :wait(millis) => :wait(millis)
   }))
 }
 
@@ -284,19 +415,44 @@ test "a server in layers" (seed: u32) {
     needs = List.filled_by(wanted, _ => if rng.below(4) == 0 { 0 } else { rng.below(below) })
     var other = needs.filter(_ => rng.below(4) > 0)
     if rng.below(2) == 0 { rng.shuffle(edit other) }
-    odd = Recipe { needs: other, is_tolerant: true, breaks: rng.below(20) == 0 }
+    pause = if rng.below(2) == 0 { some(100ms) } else { none }
+    odd = Recipe { needs: other, is_tolerant: true, breaks: rng.below(20) == 0, pause }
     [Recipe { needs }, Recipe { needs }, odd].list()
   })
 
   compare(Kitchen { recipes }, List.filled_by(300, _ => {
     id = rng.below(count)
-    match rng.below(20) {
+    match rng.below(22) {
       0..=2 => Step<Int>.hold(id)
       3..=7 => :drop(u8(id))
       8..=15 => :cached(id)
       16 => :refresh
       17 => :clear
+      18 => :recover(rng.below(2) == 0)
+      19 => :wait(u8(id))
       else => :restart(id / (1 + rng.below(30)), rng.below(2) == 0)
     }
+  }))
+}
+
+// The tests above seldom get as far as recover's second step, or a circle of requests with no
+// answer.
+test "services that keep failing and recovering" (seed: u32) {
+  var rng = random.new(seed)
+  recipes = List.filled_by(few, _ => List.filled_by(5, _ => {
+    Recipe {
+      needs: List.filled_by(rng.below(3), _ => rng.below(few)),
+      is_tolerant: rng.below(4) > 0,
+      breaks: rng.below(3) == 0,
+      pause: 50ms * rng.below(3),
+    }
+  }))
+
+  compare(Kitchen { recipes }, List.filled_by(100, _ => match rng.below(8) {
+    0 | 1 => Step<Int>.hold(rng.below(few))
+    2..=4 => :drop(0)
+    5 => :wait(50)
+    6 => :recover(rng.below(2) == 0)
+    else => :restart(rng.below(few), rng.below(2) == 0)
   }))
 }
