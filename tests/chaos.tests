@@ -23,15 +23,18 @@ data Service {
   is_tolerant: Bool,
   lingers: Millis?,
   breaks: Bool,
+  breaks_once: Bool,
+  hesitates: Millis?,
+  pause: Millis?,
 }
 
-type Action = get(Id) | get_cached(Id, Id) | restart(Id) | warm_up(Id) | shut_down
+type Action = get(Id) | get_cached(Id, Id) | restart(Id) | recover | warm_up(Id) | shut_down
 
 fn Action.takes_handle_to(self, id: Int) -> Bool {
   match self {
     :get(wanted) => wanted == id
     :get_cached(first, second) => first == id or second == id
-    :restart(_) | :warm_up(_) | :shut_down => false
+    :restart(_) | :recover | :warm_up(_) | :shut_down => false
   }
 }
 
@@ -54,7 +57,9 @@ fn Service.script(self) -> Script {
     asks_at_once: @asks_at_once,
     is_tolerant: @is_tolerant,
     lingers: @lingers.map(n => 1ms * n),
-    ending: if @breaks { :breaks } else { :succeeds },
+    ending: if @breaks { :breaks } else if @breaks_once { :breaks_first(1) } else { :succeeds },
+    hesitates: @hesitates.map(n => 1ms * n),
+    pause: @pause.map(n => 1ms * n),
   }
 }
 
@@ -83,6 +88,7 @@ fn Action.run(self, services: Registry<World>, client: registry.Client<World>) {
       }
     }
     :restart(id) => restart_and_check(services, client, id)
+    :recover => _ = client.recover()
     :warm_up(id) => {
       plan = Plan.parse("{id}:\n{(id + 1) % count}:")
       _ = services.prepare(plan).run(max_tasks: 2)
@@ -114,8 +120,9 @@ fn is_explained(error: Error, job: Job, all_jobs: [Job], scripts: [Script]) -> B
     :circle(ids) => ids.size >= 2
       and ids.first() == ids.last()
       and every at in 1..ids.size { scripts[ids[at - 1]].needs.has(ids[at]) }
-    :failed(id, _) => scripts[id].ending is :breaks or scripts[id].patience != forever
-    :holding(id) => job.actions().any(action => action is :restart(_) | :shut_down)
+    :failed(id, _) =>
+      scripts[id].ending is :breaks | :breaks_first(_) or scripts[id].patience != forever
+    :holding(id) => job.actions().any(action => action is :restart(_) | :recover | :shut_down)
       and (job.holds.any(held => held == id)
         or job.actions().any(action => action.takes_handle_to(id)))
     :shut_down => all_jobs.any(other => other.actions().has(:shut_down))

@@ -5,8 +5,8 @@ import registry { Error, Registry }
 import sim
 import tasks
 import ./world {
-  Instance, Lives, Script, Witness, World, ask, in_world, inspect, needing, outage, pass, quick,
-  slow, tolerating,
+  Instance, Lives, Script, Witness, World, ask, ask_after, in_world, inspect, needing, outage, pass,
+  quick, slow, tolerating,
 }
 
 with Witness = Lives.new(), registry.Services = registry.new<Instance>(8)
@@ -210,5 +210,71 @@ test "threads that recover at once start and restart each service once" {
     pass(1h)
     _ = simulate(only: [], () => cores.map([0, 1, 2], thread => services.client(thread).recover()))
     expect Witness.starts() == [4, 1, 3, 2, 1, 2, 3, 4] and Witness.stops() == [4, 3, 2]
+  })
+}
+
+const few = 4
+
+type Id = Int where 0 <= it < few
+type Ids = List<Id> where it.size <= 2
+type Millis = Int where 0 <= it <= 30
+type Failures = Int where 0 <= it <= 2
+
+data Service {
+  needs: Ids,
+  takes: Millis,
+  patience: Millis?,
+  asks_at_once: Bool,
+  is_tolerant: Bool,
+  hesitates: Millis?,
+  failures: Failures,
+  pause: Millis,
+}
+
+// It only asks for earlier services, so there are no circles.
+fn Service.script(self, id: Int) -> Script {
+  Script {
+    needs: if id == 0 { [] } else { @needs.map(need => need % id) },
+    takes: 1ms * @takes,
+    patience: @patience.map(n => 1ms * n) else forever,
+    asks_at_once: @asks_at_once,
+    is_tolerant: @is_tolerant,
+    hesitates: @hesitates.map(n => 1ms * n),
+    ending: :breaks_first(@failures),
+    pause: 1ms * @pause,
+  }
+}
+
+test "no request retries early, and once an outage is over, recover makes every service whole" (
+  generated: [Service; few],
+  callers: [(Id, Millis); 8],
+) {
+  set_time_limit(120s)
+  sim.set_max_delay(0ms)
+  scripts = List.filled_by(few, id => generated[id].script(id))
+  in_world(scripts, services => {
+    _ = simulate(
+      only: [],
+      () => cores.map(callers, ((id, delay)) => ask_after(services, 3ms * delay, id)),
+    )
+    expect not Witness.has_early_start()
+
+    // Only a time limit can have a service stopped, by spoiling it.
+    if generated.all(service => service.patience is none) { expect Witness.stops().is_empty() }
+
+    // Each service can take a round for each failure, one to be found and one to be mended.
+    for _ in 0..4 * few {
+      pass(1s)
+      _ = recover(services)
+    }
+
+    expect recover(services) == Recovery {}
+    for (id, _) in callers { expect services.status(id).phase == :running }
+    for id, script in scripts {
+      status = services.status(id)
+      if status.phase is :idle { continue }
+      expect status.phase == :running and status.unanswered.is_empty()
+      expect inspect(services, id).1.sorted() == script.needs.sorted()
+    }
   })
 }

@@ -78,8 +78,9 @@ pub World is Starter {
   }
 
   fn pause(self, id: Int, _error: Error, count: Int) -> Duration? {
-    Witness.note_pause(id, count)
-    (try @scripts[id].pause) * count
+    pause = @scripts[id].pause.map(time => time * count)
+    Witness.note_pause(id, count, pause)
+    pause
   }
 }
 
@@ -109,12 +110,15 @@ pub port type Lives {
   lives: List<Life> = [],
   stopped: List<Int> = [],
   paused: List<(Int, Int)> = [],
+  due_at: Map<Int, MonotonicTime> = Map(),
+  early_count: Int = 0,
 }
 
 pub fn Lives.new() -> Lives { Lives {} }
 
 pub fn Lives.begin(edit self, id: Int) -> Instance {
   expect @lives.all(life => life.id != id or life.stage is :over)
+  if @due_at.swap_remove(id) is some(time) and Clock.monotonic() < time { @early_count += 1 }
   @lives.push(Life { id, generation: @lives.count(life => life.id == id) })
   Instance { id, serial: @lives.size - 1 }
 }
@@ -137,7 +141,10 @@ pub fn Lives.succeed(edit self, instance: Instance, is_canceled: Bool) {
   life.stage = if is_canceled and life.has_canceled_request { :spoiled } else { :running }
 }
 
-pub fn Lives.note_pause(edit self, id: Int, count: Int) { @paused.push((id, count)) }
+pub fn Lives.note_pause(edit self, id: Int, count: Int, pause: Duration?) {
+  @paused.push((id, count))
+  @due_at[id] = Clock.monotonic() + (pause else forever)
+}
 
 pub fn Lives.begin_stop(edit self, instance: Instance) {
   expect @lives[instance.serial].stage is :running | :spoiled
@@ -164,6 +171,9 @@ pub fn Lives.stops(self) -> List<Int> { @stopped }
 
 // The service and the count of each call of `pause`, in order.
 pub fn Lives.pauses(self) -> List<(Int, Int)> { @paused }
+
+// Whether any service has been started before its own failure was due.
+pub fn Lives.has_early_start(self) -> Bool { @early_count > 0 }
 
 // The services that this call of `start` was given.
 pub fn Lives.needs_of(self, instance: Instance) -> List<Int> {

@@ -1,0 +1,148 @@
+// Retries and recover, on real threads and at real size.
+
+import cores
+import registry { Error, Needs, Registry, Starter }
+import tasks
+
+// Service n needs n / 2, and the odd ones can do without it. A third of the starts fail.
+type Flaky {}
+
+Flaky is Starter {
+  Service = Int
+
+  fn start(self, id: Int, needs: Needs<Flaky>) -> Int fails Error {
+    Census.begin(id)
+    if id > 0 {
+      // allow(may-not-terminate): the registry refuses circles, and the tree is shallow.
+      _ = needs.get(id / 2) catch error {
+        if id % 2 == 0 {
+          Census.end(id)
+          fail error
+        }
+      }
+    }
+
+    if Random.below(3) == 0 {
+      Census.break_down(id)
+      fail :failed(id, "it's down")
+    }
+
+    Census.succeed(id)
+    id
+  }
+
+  fn stop(self, id: Int, _service: Int) { Census.end(id) }
+
+  fn pause(self, id: Int, _error: Error, count: Int) -> Duration? {
+    Census.check_count(id, count)
+    pause_for(count)
+  }
+}
+
+fn pause_for(count: Int) -> Duration { 100us * (count - 1) }
+
+locked port Census = Lives { begin, succeed, break_down, check_count, end, is_empty }
+
+type Lives { live: Set<Int> = Set(), failure_counts: Map<Int, Int> = Map() }
+
+fn Lives.begin(edit self, id: Int) {
+  if not @live.add(id) { panic("a service started twice") }
+}
+
+fn Lives.succeed(edit self, id: Int) { @failure_counts.swap_remove(id) }
+
+fn Lives.break_down(edit self, id: Int) {
+  @failure_counts.increment(id)
+  @end(id)
+}
+
+fn Lives.check_count(self, id: Int, count: Int) {
+  if @failure_counts.get(id) != count { panic("a count was wrong") }
+}
+
+fn Lives.end(edit self, id: Int) {
+  if not @live.swap_remove(id) { panic("a service ended twice") }
+}
+
+fn Lives.is_empty(self) -> Bool { @live.is_empty() }
+
+fn act(services: Registry<Flaky>, thread: Int, id: Int) fails Error {
+  client = services.client(thread)
+  match Random.below(8) {
+    0 => _ = client.recover()
+    1 => client.restart(id / 4) catch :failed(_, _) {}
+    else => _ = client.get(id).service() catch :failed(_, _) {}
+  }
+}
+
+fn race_through_outages() {
+  count = 16
+  with Census = Lives {}, registry.Services = registry.new<Int>(count) {
+    registry.run(Flaky {}, services => {
+      cores.each(4, thread => {
+        for _ in 0..20_000 { act(services, thread, Random.below(count)) }
+      })
+
+      // Recover has to get there by itself, and fails at this deadline if it can't.
+      tasks.limit_waits(30s, () => {
+        while services.record().steps.size < count { _ = services.client().recover() }
+      })
+    })
+
+    if not Census.is_empty() { panic("a service was left running") }
+  }
+}
+
+// Service 0 fails until it's mended. Each of the others asks for the one before, or else for 0.
+type Outage { is_chain: Bool, is_tolerant: Bool }
+
+locked port Mains = Switch { turn_on, is_on }
+
+type Switch { has_power: Bool = false }
+
+fn Switch.turn_on(edit self) { @has_power = true }
+fn Switch.is_on(self) -> Bool { @has_power }
+
+// A service is true if it's whole.
+Outage is Starter {
+  Service = Bool
+
+  fn start(self, id: Int, needs: Needs<Outage>) -> Bool fails Error {
+    if id == 0 {
+      return if Mains.is_on() { true } else { fail :failed(0, "no power") }
+    }
+
+    // allow(may-not-terminate): a service only asks for an earlier one.
+    needs.get(if @is_chain { id - 1 } else { 0 }).value catch error {
+      if not @is_tolerant { fail error }
+      false
+    }
+  }
+
+  // The others are all asked for in one call, so none of them retries 0.
+  fn pause(self, _id: Int, _error: Error, _count: Int) -> Duration? { 0s }
+}
+
+fn recover_many(outage: Outage, count: Size) {
+  plan = registry.Plan.parse(List.filled_by(count, id => "{id}:\n").join(""))
+  with Mains = Switch {}, registry.Services = registry.new<Bool>(count) {
+    registry.run(outage, services => {
+      _ = services.prepare(plan).run(max_tasks: 1)
+      Mains.turn_on()
+      client = services.client()
+      if client.recover().count(((_, error)) => error is none) != count {
+        panic("recover left a service out")
+      }
+
+      if not client.get(count - 1).service() { panic("recover left a service without its need") }
+      if not client.recover().is_empty() { panic("recover had more to do") }
+    })
+  }
+}
+
+fn main() {
+  race_through_outages()
+  for is_chain in [false, true] {
+    for is_tolerant in [false, true] { recover_many(Outage { is_chain, is_tolerant }, 100_000) }
+  }
+}
