@@ -42,6 +42,11 @@ internal fn Edges.add(edit self, source: Id, target: Id) -> Bool {
 // The other edges keep their order.
 internal fn Edges.remove(edit self, source: Id, target: Id) {
   require source < @ends.size, target < @ends.size
+  spec before = old @ends
+  claim @ends.size == before.size
+  claim every id, end in @ends { id == source or end.targets == before[id].targets }
+  claim before[source].targets.find(target) is some(gap)
+    and @ends[source].targets == before[source].targets[..gap] + before[source].targets[gap + 1..]
 
   at = @ends[source].targets.find(target) else panic("an edge is added before it's removed")
   @ends[source].targets.remove(at)

@@ -81,7 +81,7 @@ internal type Graph {
 
   // Only `add_need` gives a service a need, so an edge that's left from an earlier generation never
   // counts by itself.
-  claim every method except [add_need] {
+  claim every method except [add_need, retry, take_back_failure] {
     every id in 0..@nodes.size {
       if @nodes[id].generation == (old @nodes)[id].generation {
         @needs(id) == (old self).needs(id)
@@ -92,7 +92,7 @@ internal type Graph {
   }
 
   // A request with no answer counts until its asker's generation ends, and no longer.
-  claim every method except [add_unanswered] {
+  claim every method except [add_unanswered, retry, take_back_failure] {
     every id in 0..@nodes.size {
       if @nodes[id].generation == (old @nodes)[id].generation {
         @unanswered(id) == (old self).unanswered(id)
@@ -102,8 +102,27 @@ internal type Graph {
     }
   }
 
+  // So a call can tell which outcomes came after it began.
+  claim every method {
+    @settled_count >= old @settled_count and every id, was in old @nodes {
+      if @nodes[id].stage.is_settled() {
+        if was.stage.is_settled() {
+          @nodes[id].settled_at == was.settled_at
+        } else {
+          @nodes[id].settled_at >= old @settled_count
+        }
+      }
+    }
+  }
+
+  // A count outlasts generations, and only changes as a start settles.
+  claim every method except [settle, settle_failure] {
+    every id in 0..@nodes.size { @nodes[id].failure_count == (old @nodes)[id].failure_count }
+  }
+
 // Within a generation, a service that has begun is never idle again, its outcome never changes,
-// and it loses none of its needs, nor the mark of a canceled request.
+// and it keeps the mark of a canceled request. It only loses a need that had failed, and has then
+// had no answer from it.
 spec fn may_follow(earlier: Graph, later: Graph, id: Id) -> Bool {
   (before, after) = (earlier.nodes[id], later.nodes[id])
   if after.generation != before.generation { return after.generation > before.generation }
@@ -115,7 +134,13 @@ spec fn may_follow(earlier: Graph, later: Graph, id: Id) -> Bool {
 
   keeps_stage
     and (after.has_canceled_request or not before.has_canceled_request)
-    and every need in earlier.needs(id) { later.needs(id).has(need) }
+    and every need in earlier.needs(id) {
+      later.needs(id).has(need) or (earlier.has_failed(need) and later.unanswered(id).has(need))
+    }
+}
+
+spec fn Graph.has_failed(self, id: Id) -> Bool {
+  id < @nodes.size and @nodes[id].stage is :failed(_)
 }
 
 internal fn Graph.new(count: Size) -> Graph {
@@ -152,6 +177,7 @@ internal spec fn Graph.has_asked(self, asker: Id, id: Id) -> Bool {
 internal fn Graph.needed_by(self, id: Id) -> List<Id> {
   require id < @nodes.size
   claim every other in 0..@nodes.size { result.has(other) == @needs(other).has(id) }
+  claim has_no_repeats(result) and every other in result { other < @nodes.size }
 
   @edges.ends[id].sources.filter_map(source => if @counts(source, id) { source } else { none })
 }
@@ -222,6 +248,10 @@ internal fn Graph.note_cancel(edit self, asker: Id) {
 
 internal fn Graph.settle(edit self, id: Id, take outcome: Stage) {
   require id < @nodes.size, @nodes[id].stage is :starting(_), outcome.is_settled()
+  claim every other, node in @nodes {
+    node.failure_count
+      == if other == id and outcome is :running { 0 } else { (old @nodes)[other].failure_count }
+  }
 
   @edges.cut(id, @needs(id).size)
   if not @retried.is_empty() { @retried.swap_remove(id) }
@@ -235,6 +265,13 @@ internal fn Graph.settle(edit self, id: Id, take outcome: Stage) {
 // and a long circle or reason can reach very many services.
 internal fn Graph.settle_failure(edit self, id: Id, take failure: Failure) {
   require id < @nodes.size, @nodes[id].stage is :starting(_)
+  spec before = old self
+  claim @nodes[id].stage is :failed(kept)
+    and kept.error == failure.error
+    and kept.value == (before.given_failure(id, failure.error)?.value else failure)
+  claim @nodes[id].failure_count
+    == (before.next_failure_count(id, failure.error) else before.nodes[id].failure_count)
+  claim every other in 0..@nodes.size { other == id or @nodes[other] == before.nodes[other] }
 
   original = @given_failure(id, failure.error)
   if original is none and is_countable(failure.error) { @nodes[id].failure_count += 1 }
@@ -254,14 +291,43 @@ internal fn Graph.next_failure_count(self, id: Id, error: Error) -> Int? {
 // be passing any of them on, so this is the last to fall due.
 fn Graph.given_failure(self, id: Id, error: Error) -> Frozen<Failure>? {
   require id < @nodes.size
+  claim if result is some(found) { found.error == error and @was_given(id, found) }
+  claim every given: Frozen<Failure> {
+    if given.error == error and @was_given(id, given) { lasts_as_long(result, given) }
+  }
 
   var found: Frozen<Failure>? = none
-  for need in @needs(id) {
+  for at, need in @needs(id) {
+    invariant every earlier in @needs(id)[..at] {
+      if @nodes[earlier].stage is :failed(seen) and seen.error == error {
+        lasts_as_long(found, seen)
+      }
+    }
+
     if @nodes[need].stage is :failed(given) { keep_last_due(edit found, given, error) }
   }
 
-  for given in @retried.get(id) else [] { keep_last_due(edit found, given, error) }
+  spec from_needs = found
+  retried = @retried.get(id) else []
+  for at, given in retried {
+    invariant if from_needs is some(seen) { lasts_as_long(found, seen) }
+    invariant every seen in retried[..at] { seen.error != error or lasts_as_long(found, seen) }
+
+    keep_last_due(edit found, given, error)
+  }
+
   found
+}
+
+spec fn Graph.was_given(self, id: Id, failure: Frozen<Failure>) -> Bool {
+  (@retried.get(id) is some(failures) and failures.has(failure)) or any need in @needs(id) {
+    need < @nodes.size and @nodes[need].stage == :failed(failure)
+  }
+}
+
+spec fn lasts_as_long(failure: Frozen<Failure>?, other: Frozen<Failure>) -> Bool {
+  failure is some(kept)
+    and (kept.due_at is not some(ours) or (other.due_at is some(theirs) and theirs <= ours))
 }
 
 fn keep_last_due(edit found: Frozen<Failure>?, given: Frozen<Failure>, error: Error) {
@@ -286,14 +352,28 @@ internal fn Graph.end_generation(edit self, id: Id) {
 // Ends a failed generation. The services that were given its failure now have had no answer.
 internal fn Graph.retry(edit self, id: Id) {
   require id < @nodes.size, @nodes[id].stage is :failed(_)
+  spec before = old self
+  claim @nodes[id].stage is :idle and @nodes[id].generation == before.nodes[id].generation + 1
+  claim every other in 0..@nodes.size {
+    other == id or @only_loses(before, other, id, before.needs(other).has(id))
+  }
 
-  for asker in @needed_by(id) { @take_back_failure(asker, id) }
+  askers = @needed_by(id)
+  for at, asker in askers {
+    invariant @nodes.size == before.nodes.size
+      and every other in 0..@nodes.size { @only_loses(before, other, id, askers[..at].has(other)) }
+
+    @take_back_failure(asker, id)
+  }
 
   // allow(slow-guard): it reads the edges to this one service.
   @end_generation(id)
 }
 
 fn Graph.take_back_failure(edit self, asker: Id, id: Id) {
+  proved require asker < @nodes.size and id < @nodes.size and @needs(asker).has(id)
+  claim every other in 0..@nodes.size { @only_loses(old self, other, id, other == asker) }
+
   :failed(failure) = @nodes[id].stage else panic("only a failure is retried")
   @edges.remove(asker, id)
   _ = @unanswered_edges.add(asker, id)
@@ -301,6 +381,21 @@ fn Graph.take_back_failure(edit self, asker: Id, id: Id) {
     @retried.get_or_insert(asker, []).push(failure)
     @nodes[asker].stage = :starting(count - 1)
   }
+}
+
+// The asker is as it was, except that if `is_lost`, it has had no answer from `id` instead of
+// needing it.
+internal spec fn Graph.only_loses(self, before: Graph, asker: Id, id: Id, is_lost: Bool) -> Bool {
+  (was, node) = (before.nodes[asker], @nodes[asker])
+  node == Node { ..was, stage: node.stage }
+    and (node.stage == was.stage or (node.stage is :starting(_) and was.stage is :starting(_)))
+    and (every other: Id {
+      @needs(asker).has(other) == (before.needs(asker).has(other) and not (is_lost and other == id))
+    })
+    and every other: Id {
+      @unanswered(asker).has(other)
+        == (before.unanswered(asker).has(other) or (is_lost and other == id))
+    }
 }
 
 internal fn Graph.is_needed(self, id: Id) -> Bool {
@@ -475,6 +570,12 @@ fn Graph.is_overdue(self, id: Id, now: MonotonicTime) -> Bool {
 
 // Returns the overdue services, in the order that a restart would start them.
 internal fn Graph.overdue(self, now: MonotonicTime) -> List<Id> {
+  claim every id, node in @nodes {
+    result.has(id)
+      == ((node.stage is :failed(failure) and failure.is_due(now))
+        or (node.stage is :idle and any other in 0..@nodes.size { @unanswered(other).has(id) }))
+  }
+
   ids = IdSet.of(@all_ids().filter(id => @is_overdue(id, now)))
   @with_askers_last(@with_askers(ids).members).filter(id => ids.has(id))
 }
@@ -486,6 +587,12 @@ fn Graph.has_missed_out(self, id: Id) -> Bool {
 
 // A service is *mendable* if it has missed out on one that its own restart would leave running.
 internal fn Graph.mendable(self) -> IdSet {
+  claim every id in result.members {
+    id < @nodes.size and @nodes[id].stage.is_settled() and any target in @unanswered(id) {
+      target < @nodes.size and @nodes[target].stage is :running
+    }
+  }
+
   ids = @all_ids().filter(id => @has_missed_out(id))
 
   // It has asked for that one, so its restart covers that one just if the two are in a circle.

@@ -33,6 +33,10 @@ internal spec fn Holds.count(self, holder: Holder, service: Id) -> Int {
   @slots.count(slot => slot.hold == Hold { holder, service })
 }
 
+internal spec fn Holds.count_on(self, service: Id) -> Int {
+  @slots.count(slot => slot.hold?.service == service)
+}
+
 // Every hold that was live still is, unless it has one of these tickets.
 internal spec fn Holds.keeps_holds(self, before: Holds<Holder>, spent: [Ticket]) -> Bool {
   @slots.size >= before.slots.size and every at, slot in before.slots {

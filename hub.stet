@@ -164,6 +164,9 @@ internal locked type HubState<V: Copy + Owned> {
   claim @values.size == @graph.nodes.size
   claim every id, node in @graph.nodes { (@values[id] is not none) == (node.stage is :running) }
 
+  claim @hold_counts.size == @values.size
+  claim every id, count in @hold_counts { count == @holds.count_on(id) }
+
   // The waits that can be blamed for a circle are just the starters' requests that are under way.
   claim every asker: Id {
     every id: Id { @waits.count(asker, id) == @holds.count(:starter(asker), id) }
@@ -224,14 +227,16 @@ internal locked type HubState<V: Copy + Owned> {
     @keeps_starts(old self, [])
   }
 
-  // An outcome lasts until a turn that has committed stops the service.
-  claim every method {
-    @values.size == old @values.size and every id in 0..@values.size {
+  // An outcome lasts until a turn that has committed stops the service. Only `admit` can end one
+  // sooner, by a retry, and its own claims say when.
+  claim every method { @values.size == old @values.size }
+  claim every method except [admit] {
+    every id in 0..@values.size {
       if not (old self).is_stopping(id) { keeps_outcome(old self, self, id) }
     }
   }
 
-  claim every method except [next_to_stop] {
+  claim every method except [admit, next_to_stop] {
     every id in 0..@values.size { keeps_outcome(old self, self, id) }
   }
 
@@ -253,7 +258,7 @@ internal locked type HubState<V: Copy + Owned> {
 
   // A request with no answer counts until its asker's generation ends, and only these methods
   // record one.
-  claim every method except [release, withdraw, add_unanswered] {
+  claim every method except [admit, release, withdraw, add_unanswered] {
     every id, was in old @graph.nodes {
       if @graph.nodes[id].generation == was.generation {
         @graph.unanswered(id) == (old @graph).unanswered(id)
@@ -313,6 +318,16 @@ spec fn HubState.is_in_the_way(self, client: tasks.Notify, held_in_lane: [Id], i
       or @holds.slots.any(slot => slot.hold == Hold { holder: Holder.client(client), service: id }))
 }
 
+// The failure is due, came before the request's call began, has no waiter and isn't in a turn.
+spec fn HubState.is_retryable(self, request: Request, now: MonotonicTime) -> Bool {
+  request.id < @graph.nodes.size
+    and @graph.nodes[request.id].stage is :failed(failure)
+    and failure.is_due(now)
+    and @graph.nodes[request.id].settled_at < request.call.settled_count
+    and (every slot in @holds.slots { slot.hold?.service != request.id })
+    and not @is_closing(request.id)
+}
+
 // Every start that was under way still is, unless it's one of these services'.
 spec fn HubState.keeps_starts(self, before: HubState<V>, ended: [Id]) -> Bool {
   @graph.nodes.size == before.graph.nodes.size and every id, was in before.graph.nodes {
@@ -333,8 +348,8 @@ internal spec fn keeps_outcome<V: Copy + Owned>(
       and identical(later.values[id], earlier.values[id]))
 }
 
-// A request gets its generation's outcome if there is one. It only builds a service that was idle,
-// and it keeps its hold for as long as it builds, waits or has a handle.
+// A request gets its generation's outcome if there is one. It only builds a service that was idle
+// or has a new generation, and it keeps its hold for as long as it builds, waits or has a handle.
 spec fn HubState.is_answer(
   self,
   before: HubState<V>,
@@ -355,7 +370,7 @@ spec fn HubState.is_answer(
     :started => node.stage is :running and request.holder is :restart(_) | :warmup and not is_held
     :failed(error) => node.stage is :failed(kept) and kept.error == error and not is_held
     :build(generation) => may_build
-      and before.graph.nodes[id].stage is :idle
+      and (before.graph.nodes[id].stage is :idle or before.graph.nodes[id].generation < generation)
       and node.stage is :starting(_)
       and node.generation == generation
       and is_held
@@ -438,6 +453,8 @@ pub HubState<V> is Hub<V> {
   }
 
   fn begin_call(edit self, key: tasks.Notify) -> Call {
+    claim result.settled_count == @graph.settled_count
+
     check_key(@key, key)
     Call { settled_count: @graph.settled_count }
   }
@@ -465,6 +482,32 @@ pub HubState<V> is Hub<V> {
       match result {
         :admitted(ticket, progress) => @is_answer(before, request, ticket, may_build, progress)
         :closing(_) => before.is_closing(request.id) and identical(self, before)
+      }
+    }
+
+    // A retry builds the next generation, and stops nothing. All that changes for the others is
+    // that those that needed the failure have now had no answer.
+    spec is_retry = may_build and before.is_retryable(request, now)
+    claim identical(@values, before.values)
+    claim if succeeds and is_retry {
+      result is :admitted(_, :build(generation))
+        and generation == before.graph.nodes[request.id].generation + 1
+        and @graph.unanswered(request.id).is_empty()
+    }
+
+    claim every id in 0..@values.size {
+      (succeeds and is_retry and id == request.id) or keeps_outcome(before, self, id)
+    }
+
+    claim every asker in 0..@values.size {
+      if not (succeeds and is_retry) {
+        @graph.unanswered(asker) == before.graph.unanswered(asker)
+      } else {
+        asker == request.id or every id: Id {
+          @graph.unanswered(asker).has(id)
+            == (before.graph.unanswered(asker).has(id)
+              or (id == request.id and before.graph.needs(asker).has(id)))
+        }
       }
     }
 
@@ -642,6 +685,12 @@ pub HubState<V> is Hub<V> {
     claim if result is :committed(ids) and @turn?.scope is some(:with_askers(root)) {
       every id in 0..@values.size {
         ids.has(id) == (@is_stopping(id) and @graph.is_worth_starting(root, id))
+      }
+    }
+
+    claim if result is :committed(ids) and @turn?.scope is some(:mendable) {
+      every id in 0..@values.size {
+        ids.has(id) == (@is_stopping(id) and @graph.is_worth_starting(none, id))
       }
     }
 
@@ -823,6 +872,8 @@ fn HubState.lets_through(self, holder: Holder, held_in_lane: [Id]) -> Bool {
 
 // A hold on a failed service is a waiter's, which has yet to get the failure.
 fn HubState.may_retry(self, request: Request, now: MonotonicTime) -> Bool {
+  claim result == @is_retryable(request, now)
+
   node = @graph.nodes[request.id]
   node.stage is :failed(failure)
     and failure.is_due(now)
@@ -848,6 +899,9 @@ fn HubState.advance(edit self, request: Request, ticket: Ticket, may_build: Bool
   claim @holds.keeps_holds(old @holds, [ticket])
   claim request.id < @values.size
     and (may_build or @graph.nodes[request.id] == (old @graph).nodes[request.id])
+  claim if may_build and (old @graph).nodes.get(request.id) is some(was) and was.stage is :idle {
+    result is :build(generation) and generation == was.generation
+  }
 
   id = request.id
   if may_build and @graph.try_begin(id) { return :build(@graph.nodes[id].generation) }
