@@ -1,7 +1,7 @@
 # registry
-A Stet package for services that start on first use. The first thread to ask for a service builds it while the others wait. A circular wait fails with the circle named, a service can be restarted with its dependents, and everything stops in a safe order.
+A Stet package for services that start on first use. The first thread to ask for a service builds it while the others wait. A circular wait fails with the circle named, a failed start can be retried, a service can be restarted with its dependents, and everything stops in a safe order.
 
-Add it with `stet add DIR you/registry`, and grant it `may use tasks`.
+Add it with `stet add DIR you/registry`, and grant it `may use Clock.monotonic, tasks`.
 
 ```stet
 import cores
@@ -44,9 +44,10 @@ demo/main.stet also shows a circle, a restart and a warm-up.
 | `client.get(id)` | Returns a handle, after starting the service if nobody has. It won't stop until the handle is dropped. |
 | `needs.get(id)` | The same for a starter, which then depends on that service. To report its own trouble, a starter writes `fail :failed(id, "why")`. |
 | `client.cache()` | Keeps handles, so that `cache.get(id)` takes no lock. Call `refresh()` between jobs and `clear()` before going idle, or it holds up restarts. |
-| `client.restart(id)` | Waits for the handles to a service and its dependents, stops them, and starts them again. A service that asked for one of them, and gave up or crashed, is restarted too. |
+| `client.restart(id)` | Waits for the handles to a service and its dependents, stops them, and starts them again. A service that asked for one of them, and had no answer, is restarted too. |
+| `client.recover()` | Starts the services whose failures are due, and restarts those that went without. See below. |
 | `client.shut_down()` | The same for every service, and for good. |
-| `services.status(id)` | Gives a service's phase and generation, what it needs and what needs it. |
+| `services.status(id)` | Gives a service's phase and generation, what it needs, what needs it and what it had no answer from, its count of failures, and the time until its failure is due. |
 | `services.record()` | Returns this run as a `Plan`, to save by `to_text()` and read by `Plan.parse(text)`. |
 | `services.prepare(plan)` | Returns a warm-up. Each thread that calls its `run()` helps to start the plan's services. |
 
@@ -55,6 +56,79 @@ demo/main.stet also shows a circle, a restart and a warm-up.
 **A starter may do without a need on any error.** If one of its requests ended in `:canceled`, and its requester has given up by the time it returns, the service is stopped at once and the next requester builds it again.
 
 **A limit can lose a start, or cut a stop short.** If a limit on processor time or memory stops a request or an `isolated` call just as a starter returns, the outcome is `:crashed`. Nobody is given that service, and its `stop` isn't called. Once a service is running, its `stop` is called, but a limit can end that at any wait or change of shared state. So start and restart services that must be stopped outside such limits.
+
+## Recovering from failures
+A failure stands until a restart, unless the starter has a `pause`. That's given the service, its error and its *count*, which is the number of its own failures since it last ran. Once the pause has passed, the failure is *due*, and the next request starts the service again. A need's failure that's passed on unchanged falls due with the original. Circles and crashes never do.
+
+A retry stops nothing, so a service that did without carries on that way. It has had *no answer*, like one that gave up or crashed while it was asking. To mend those, call `recover` every second or so, from a client that holds no handles.
+
+```stet
+import tasks
+import you/registry { Error, Needs, Registry, Starter }
+
+const database = 0
+const pages = 1
+
+type Site { outage_ends: MonotonicTime }
+
+Site is Starter {
+  Service = Text
+
+  fn start(self, id: Int, needs: Needs<Site>) -> Text fails Error {
+    if id == pages {
+      // allow(may-not-terminate): the registry refuses circles.
+      source = needs.get(database) catch _ { return "a stale page" }
+      return "a page from {source.value}"
+    }
+
+    if Clock.monotonic() < @outage_ends { fail :failed(id, "connection refused") }
+    "the database"
+  }
+
+  fn pause(self, _id: Int, _error: Error, count: Int) -> Duration? { min(500ms * count, 30s) }
+}
+
+fn serve(services: Registry<Site>) fails Error {
+  for _ in 0..4 {
+    Console.print(services.client().get(pages).service())
+    status = services.status(database)
+    if status.due_in is some(time) {
+      Console.print("  the database's failure {status.failure_count} is due in {time}")
+    }
+
+    _ = tasks.sleep(800ms)
+  }
+}
+
+// Its client holds no handles, so this only fails when the server stops.
+fn keep_recovering(services: Registry<Site>) fails Error {
+  client = services.client()
+  while tasks.sleep(1s) is :woke {
+    for (id, error) in client.recover() {
+      Console.print(if error is some(why) { "  {why}" } else { "  service {id} is back" })
+    }
+  }
+}
+
+fn main() {
+  with registry.Services = registry.new<Text>(2) {
+    registry.run(Site { outage_ends: Clock.monotonic() + 1.5s }, services => {
+      tasks.cancel_when(
+        () => serve(services),
+        () => {
+          keep_recovering(services) catch _ {}
+        },
+      )
+    })
+  }
+}
+```
+
+That's demo/server.stet. `recover` takes two steps.
+1. It starts each service whose failure is due, and each idle one that some service had no answer from, causes first. Running services stay available.
+2. It restarts, together, the running or failed services that had no answer from one that's now running. It doesn't pick a service whose restart would stop every such one too. This step waits for handles as any restart does.
+
+It returns the services that it set out to start, with the error of each that didn't. It only fails with `:canceled`, `:shut_down` or `:holding`. A starter's panic reaches it as it would any requester, so call it in `tasks.isolated` to outlive one.
 
 ## Speed
 Measured on a virtual machine with four cores, by the programs in bench/ and by test/threads.stet.
@@ -68,18 +142,23 @@ bench/server.stet is five lives of a server with 5,000 services, in which four t
 
 Threads that pass the same number to `client` share a lock, and a handle then takes 300 ns or more. Warming up, restarting and stopping 100,000 services takes under a second in all. A service's needs start on its own stack, where a chain of 50,000 fits and one of a million panics. A warm-up starts the needs first, so it doesn't nest.
 
-Three things take time that grows with the square of a chain's length. Naming a circle of 50,000 services takes 1.6 s. A chain of 40,000 that starts on a service while that is being restarted takes 1.8 s. And if 20,000 tasks each start one link of a chain, and each waits for the one before, they take 4.5 s.
+With nothing to do, `recover` only looks through the services under the hub's lock, which a repeat lookup doesn't take. That's about 15 µs for 5,000 services, and 0.5 ms for 100,000. Recovering 100,000 takes under a second. Its result has a copy of the error for each service that failed.
+
+Three things take time that grows with the square of a chain's length. Naming a circle of 50,000 services takes 1.6 s. A chain of 40,000 that starts on a service while that is being restarted takes 1.8 s. And if 20,000 tasks each start one link of a chain, and each waits for the one before, they take 4.5 s. Retrying all of one service's needs grows with the square of their number, and takes 0.5 s for 100,000.
 
 ## What's proved
-The registry keeps its books in a *hub* and 64 *lanes*, each behind its own lock. A *turn* is a restart or a shutdown. The proofs are about those operations, in any order. They take the locks for granted, and say nothing about a call that panics. Generic code is proved for the types of service that this project's own programs use.
+The registry keeps its books in a *hub* and 64 *lanes*, each behind its own lock. A *turn* is a restart, recover's second step or a shutdown. The proofs are about those operations, in any order. They take the locks for granted, and say nothing about a call that panics. Generic code is proved for the types of service that this project's own programs use.
 
-- **One start.** The hub only tells a request to build a service that's idle, and it isn't idle again in that generation. A start only ends when the hub is told that it finished, crashed or was abandoned.
+- **One start.** The hub only tells a request to build a service that's idle, or a new generation of one that it retries, and it isn't idle again in that generation. A start only ends when the hub is told that it finished, crashed or was abandoned.
 - **One outcome.** Once a generation has succeeded or failed, every request that the hub answers gets that outcome. It lasts until all that were waiting for it have had it or given up. A late report of a crash doesn't spoil a later generation.
+- **Retries.** Outside a turn, the hub only ends a failed generation as it admits a request that may build. It does so just if the failure is due, came before that request's call began, has no waiter left and isn't covered by a turn. That request builds the next generation, and no other service's outcome changes.
+- **Counts and pauses.** A failure is due just when its pause has passed. One that equals a failure of the starter's needs, or one that's remembered from a retry, falls due with the last of those. A count only changes as a start succeeds or fails, and success makes it 0. Which failures add to it, and that retried ones are remembered, are only tested.
 - **Circles.** Waiting starters never form a circle. A request is only blamed for one if other starters' requests that are under way lead back to it, and its error names that route.
-- **Needs.** A generation's needs are exactly the services whose outcomes the hub gave to its starter, whatever an earlier generation asked for.
-- **Requests with no answer.** The hub records just the starters' requests that are released or withdrawn before they have an outcome. It remembers each until the asker's generation ends, and none makes a need. If it's told that a starter's request was canceled, it remembers that for as long.
+- **Needs.** A generation's needs are exactly the services whose outcomes the hub gave to its starter, whatever an earlier generation asked for, less any whose failures have been retried.
+- **Requests with no answer.** The hub records just the starters' requests that are released or withdrawn before they have an outcome, or whose failures it retries. It remembers each until the asker's generation ends, and none makes a need. If it's told that a starter's request was canceled, it remembers that for as long.
 - **What a restart covers.** When it begins to stop services, it covers the one that was named, and every service that needs a covered one or had no answer from it. A service only joins in one of those two ways. A shutdown covers every service.
 - **What a restart starts.** The hub lists the covered services that weren't idle, the one that was named, and any covered one that a service had no answer from. Their order is only tested.
+- **Recover.** The list for its first step has just the services whose failures are due, and the idle ones that a service had no answer from. Its second step only picks running or failed services that had no answer from a running one, and covers and starts what a restart of those would. Which of them it leaves out is only tested.
 - **Stopping.** The hub gives each running service of a turn up to be stopped exactly once, and never while another that's running needs it. When it has no more to give, all of the turn's services are idle.
 - **Turns.** Only its own key ends a turn. Only a shutdown's commit closes the hub, which from then on refuses every request.
 - **No service stops under a handle.** proved.stet runs the real hub and a real lane through any sequence of lookups, releases, starts and turns, including turns that give up, or widen to cover a running service. Until a handle is released, its service is running, in the handle's generation. A client is proved to take a turn's steps in the order that this relies on: it recalls and drains every lane before it commits, and restocks a lane only during a turn of its own.
@@ -90,6 +169,7 @@ These join the proved parts together, and are only tested.
 - That a client does what the hub says: it calls the starter only when it's told to build, names the right starter when it asks for a need, passes the outcome on, and calls `stop` for each service that it's given.
 - That nobody is given a service that went without because its requester was canceled. The client tells the hub of each canceled request, and stops such a service itself.
 - That a client releases or withdraws each request that gets no answer, and widens its turn when the hub asks.
+- That a client gives the hub the right time, has all the starts under a call share its beginning, and asks the starter for one pause for each of a service's own failures.
 - That a lookup takes the steps that proved.stet gives it. It keeps its lane's hold while it asks the hub, offers the lane just what the hub said, and releases the hold when the handle is dropped, from a cache too.
 - That a client asks for the turn that its caller wanted and keeps it until its last stop, and that `refresh` asks its lane after every turn that recalls one of its handles.
 
@@ -101,7 +181,7 @@ Each of these panics, and ends the process.
 The compiler refuses a handle or a client that would outlast `run`, and test/misuse.sh checks that it does.
 
 ## What's only tested
-- **That nobody waits forever.** Simulations check it on generated services, with circles, failures, deadlines and restarts, and on the narrow races in tests/races.tests. Two parts are proved: a turn calls for a wake after its last recall, and while it drains, the hub lets through starters, warm-ups and any client that it knows the turn is waiting for.
-- **Real threads.** test/threads.stet races them with restarts that overlap and run out of time. test/giving_up.stet races impatient callers, and restarts a chain of 100,000 requests that had no answer. test/limits.stet stops threads by a limit on processor time, and checks that the registry carries on, and calls `stop` for every service that anyone was given.
+- **That nobody waits forever.** Simulations check it on generated services, with circles, failures, deadlines, retries, restarts and recovers, and on the narrow races in tests/races.tests. Two parts are proved: a turn calls for a wake after its last recall, and while it drains, the hub lets through starters, warm-ups and any client that it knows the turn is waiting for.
+- **Real threads.** test/threads.stet races them with restarts that overlap and run out of time. test/giving_up.stet races impatient callers, and restarts a chain of 100,000 requests that had no answer. test/outages.stet races retries and recover, and recovers 100,000 services at once. test/limits.stet stops threads by a limit on processor time, and checks that the registry carries on, and calls `stop` for every service that anyone was given.
 - **Memory.** test/failures.stet spreads long failures through 10,000 services, under a limit.
-- **The rest:** cancels, panics, starting services again after a restart, statuses, plans and warm-ups. tests/plain.tests compares one task's requests, restarts and recordings with those of a plain registry. Its starters never give up, so tests/unanswered.tests works out from outside what a restart should cover after generated timeouts and panics.
+- **The rest:** cancels, panics, starting services again after a restart, what recover returns, statuses, plans and warm-ups. tests/plain.tests compares one task's requests, retries, restarts, recovers and recordings with those of a plain registry. Its starters never give up, so tests/unanswered.tests works out from outside what a restart should cover after generated timeouts and panics. tests/recovering.tests checks that generated threads never retry early, and that recover makes every service whole once an outage is over.

@@ -10,8 +10,8 @@ import ./ids { Id, IdSet }
 import ./plans { Step }
 import ./waits { Waits }
 
-// Who makes a request. A restart's starts have its client's key, but they never become handles, so
-// they don't put that client in a turn's way.
+// Who makes a request. The starts of a restart or a recover have its client's key, but they never
+// become handles, so they don't put that client in a turn's way.
 internal type Holder = client(tasks.Notify) | starter(Id) | restart(tasks.Notify) | warmup
 
 // A running service. V is a pointer to it.
