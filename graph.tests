@@ -127,3 +127,34 @@ test "a service is mendable unless its restart would stop all that it missed" (
       graph.nodes[target].stage is :running and not graph.covered_by(id).has(target)
     }))
 }
+
+const down = Error.failed(1, "down")
+
+// Service 1 fails, always with the same error, and 0's starter is given that.
+fn Graph.give_failure(edit self, due_at: MonotonicTime) {
+  expect @try_begin(1)
+  @settle_failure(1, Failure { error: down, due_at })
+  _ = @try_begin(0)
+  @add_need(0, 1)
+}
+
+test "a starter that was given the same error twice passes on the one that's due last" {
+  var graph = Graph.new(2)
+  now = Clock.monotonic()
+  graph.give_failure(now)
+  graph.retry(1)
+  graph.give_failure(now + 1s)
+  if each(false, true) { graph.retry(1) }
+  graph.settle_failure(0, Failure { error: down })
+  expect graph.nodes[0].stage is :failed(failure) and failure.due_at == now + 1s
+  expect graph.nodes.map(node => node.failure_count) == [0, 2]
+}
+
+test "a failure that was retried is forgotten with the generation that was given it" {
+  var graph = Graph.new(2)
+  graph.give_failure(Clock.monotonic())
+  graph.retry(1)
+  expect graph.next_failure_count(0, down) is none
+  graph.end_generation(0)
+  expect graph.try_begin(0) and graph.next_failure_count(0, down) == 1
+}

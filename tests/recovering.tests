@@ -171,6 +171,25 @@ test "with nothing to do, recover waits for no handle and no other restart" {
   })
 }
 
+test "recover doesn't wait for a restart that's waiting for its caller's handle" {
+  sim.set_max_delay(0ms)
+  in_world(outage(:breaks_first(1)), services => {
+    _ = ask(services, 3)  // Then the handle comes from the lane.
+    client = services.client()
+    var held = some(client.get(3))
+    pass(100ms)
+    _ = tasks.all(
+      () => {
+        expect client.recover() == [(1, some(Error.failed(1, "attempt 2")))]
+        _ = held.take()
+      },
+      () => services.client().restart(1),
+    )
+
+    expect Witness.starts() == [3, 2, 1, 1, 2, 3]
+  })
+}
+
 test "a recover that's canceled keeps what it has started, and the next one finishes" {
   sim.set_max_delay(0ms)
   in_world(slow_start(), services => {
