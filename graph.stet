@@ -266,9 +266,7 @@ internal fn Graph.settle(edit self, id: Id, take outcome: Stage) {
 internal fn Graph.settle_failure(edit self, id: Id, take failure: Failure) {
   require id < @nodes.size, @nodes[id].stage is :starting(_)
   spec before = old self
-  claim @nodes[id].stage is :failed(kept)
-    and kept.error == failure.error
-    and kept.value == (before.given_failure(id, failure.error)?.value else failure)
+  claim @has_settled_failure(before, id, failure)
   claim @nodes[id].failure_count
     == (before.next_failure_count(id, failure.error) else before.nodes[id].failure_count)
   claim every other in 0..@nodes.size { other == id or @nodes[other] == before.nodes[other] }
@@ -276,6 +274,14 @@ internal fn Graph.settle_failure(edit self, id: Id, take failure: Failure) {
   original = @given_failure(id, failure.error)
   if original is none and is_countable(failure.error) { @nodes[id].failure_count += 1 }
   @settle(id, :failed(original else Frozen.of(failure)))
+}
+
+// The service has this error. It's due when the original is, or else when `failure` says.
+internal spec fn Graph.has_settled_failure(self, before: Graph, id: Id, failure: Failure) -> Bool {
+  id < min(@nodes.size, before.nodes.size)
+    and @nodes[id].stage is :failed(kept)
+    and kept.error == failure.error
+    and kept.value == (before.given_failure(id, failure.error)?.value else failure)
 }
 
 // Returns the count that a service would have if it failed with this error, or none if that

@@ -556,8 +556,7 @@ pub HubState<V> is Hub<V> {
   ) -> Progress<V> {
     claim match ending {
       :started(value) => identical(@values[request.id], some(value))
-      :failed(failure) =>
-        @graph.nodes[request.id].stage is :failed(kept) and kept.error == failure.error
+      :failed(failure) => @graph.has_settled_failure(old @graph, request.id, failure)
       :abandoned => @graph.nodes[request.id].stage is :idle
     }
 
@@ -966,7 +965,7 @@ fn HubState.end_start(edit self, id: Id, take ending: Ending<V>) {
   claim identical(@holds, old @holds) and @keeps_starts(old self, [id])
   claim match ending {
     :started(value) => identical(@values[id], some(value))
-    :failed(failure) => @graph.nodes[id].stage is :failed(kept) and kept.error == failure.error
+    :failed(failure) => @graph.has_settled_failure(old @graph, id, failure)
     :abandoned => @graph.nodes[id].stage is :idle
   }
 
