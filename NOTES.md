@@ -1,7 +1,8 @@
 # Notes
 
 ## Open questions
-- **Does a later answer cancel an earlier request that had none?** Here it doesn't. If a starter gives up on 1, or is given a failure of 1 that's then retried, and it asks again and gets 1, its status has 1 in both lists, and recover restarts it once. The registry can't tell what the starter did without 1 in between. So "apart from the needs" is read as "in a list of their own".
+- **Does a stop count as a restart in rule 11?** Here it does, since it's "a restart without the starts" and leaves all that it covers idle. So a failed service that it covers starts on its next use, whatever its pause, as it does after a restart that's canceled before its starts. A caller that stops a failing service again and again defeats its pauses.
+- **Does a stop fail if it's canceled once it has begun to stop services?** Here it finishes and returns them, so `:canceled` always means that nothing has changed. A restart does fail then, but only because it still has its starts to make.
 
 ## Rules that must always hold
 1. A service starts at most once per generation.
@@ -16,6 +17,8 @@
 10. No restart waits forever because two services have asked for each other.
 11. Only a restart starts a failed service again before its failure is due, and however many ask once it's due, they share one start.
 12. A retry never stops a service, and recover stops only what its second step covers.
+13. A stop starts nothing, and stops only what a restart of that service would.
+14. Each service that a stop returns has been stopped exactly once, and isn't stopped again at shutdown unless it has started since.
 
 ## Other rules
 - A registry has the services 0 to `count - 1`, fixed when it's made. There are no gaps, and none can be added later.
@@ -30,18 +33,22 @@
 - A service isn't kept if one of its starter's requests ended in `:canceled`, for whatever reason, and its requester is canceled by the time the starter returns. The requester stops it while its needs still run, and then gets `:canceled`. The generation ends with no outcome, even if that stop panics. Any other service that a starter returns is kept, however late.
 - A service's failure reaches its dependents' requesters unchanged, so it names the service or the circle that caused it. A starter may catch it and carry on, and is then restarted along with the service that failed.
 - A starter's request has *no answer* if it gives up or crashes before it has the outcome. That's remembered until the asker's generation ends, whatever becomes of the service that it asked for. It isn't a need: it has no say in the order of stopping, a plan doesn't list it, and a status lists it separately.
+- A later answer doesn't cancel an earlier request that had none, since the registry can't tell what the starter did in between. If a starter has no answer from a service, asks again and gets it, its status has that service in both lists, and recover restarts it once.
 - A restart covers each service that needs a covered one or had no answer from it. It waits for their handles, stops them and starts them again.
 - A restart starts a covered service before those that had no answer from it, even if it was idle. Where such requests and needs form a circle, they start in any order.
 - A restart doesn't start a service that it doesn't cover, even if a covered one had no answer from it. So restarting only the asker may have it give up again. Recover mends that.
 - Other requests don't wait until a restart has started what they had no answer from. So one can start the asker early, which may run out of time again. Recover mends that too.
 - A restart ignores the pauses of the services that it covers, and doesn't reset their counts.
+- A *stop*, by `client.stop`, is a restart without the starts. What these rules say of a restart's covering, waiting, stopping and failing goes for it too. The services that it covers are left idle, and each starts on its next use. Those that were running or had failed have a new generation, and keep their counts.
+- A stop returns the running services that it stopped, in order of number, and not those that had failed or were idle.
+- A stop doesn't keep a service idle. A request that had to wait for it goes on, and starts what it asks for. So does a restart, a recover or a warm-up that still has starts to make.
 - Recover first starts each service whose failure is due, and each idle one that some service had no answer from, causes first. It lists them once, as it begins, and waits as any request would for one that another caller's restart covers.
 - Recover then restarts, together, the running or failed services that had no answer from one that's now running. It doesn't pick one whose restart would also stop every running service that it had no answer from. It picks when its turn comes, so several recovers at once restart each service once.
 - Recover returns the services that it set out to start, in order of number. One that's in both steps has the second's outcome. It fails if it's canceled or the registry has shut down, even with nothing to do.
 - The request that closes a circle counts for nothing. To retry a whole circle, restart the service that's named first in it.
 - If a panic or a limit stops a starter inside a request or an `isolated` call, that generation's outcome is `:crashed`. So is that of each start that the same call had under way.
 - If a starter fails with `:canceled` though its requester wasn't canceled, as under a time limit of its own, the outcome is `:failed`.
-- Restarts and shutdowns take turns. One stops nothing until all of its services are unused, so one that's canceled before then changes nothing.
+- Restarts, stops and shutdowns take turns. One stops nothing until all of its services are unused, so one that's canceled before then changes nothing.
 - A restart or a shutdown fails with `:holding` if it, or the one that it's queued behind, would wait for a handle that the calling client has, or that another of its tasks is getting.
 - A service that comes to depend on one that's being restarted is restarted too, and so are those that had no answer from it. A request that's given up once a restart has begun to stop services is left to the next.
 - A request that has to wait for a restart may wait up to 2 ms longer, so that a quick restart can start its services by itself.
@@ -53,6 +60,6 @@
 - A restart that's canceled after it has stopped its services leaves the rest idle, to start on their next use.
 - New requests wait while a shutdown waits for handles, and fail with `:shut_down` once it begins to stop services.
 - A restart or a shutdown stops services one at a time, in the reverse of the order in which their starts ended. The stop of a service that isn't kept may overlap others. After a cancel, the stops that are left share 5 s in which they can still wait.
-- If a stop panics, that service counts as stopped, and those that weren't reached keep running. A panic that ends the body of `run` stops nothing.
+- If a starter's `stop` panics, that service counts as stopped, and those that weren't reached keep running. A panic that ends the body of `run` stops nothing.
 - A plan has only the services that were running when it was recorded.
 - Each `run` needs a `with` of its own, and a call that reaches one registry's state inside another's `with` panics. Making a client or a cache, a repeat lookup in a cache and dropping a warm-up aren't checked, and such a warm-up's memory is only freed with its registry's. If the two have different types of service, `status`, `record`, `prepare` and a `refresh` that drops nothing reach the right registry, and work.
