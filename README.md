@@ -1,5 +1,5 @@
 # registry
-A Stet package for services that start on first use. The first thread to ask for a service builds it while the others wait. A circular wait fails with the circle named, a failed start can be retried, a service can be restarted with its dependents, and everything stops in a safe order.
+A Stet package for services that start on first use. The first thread to ask for a service builds it while the others wait. A circular wait fails with the circle named, a failed start can be retried, a service can be restarted or stopped with its dependents, and everything stops in a safe order.
 
 Add it with `stet add DIR you/registry`, and grant it `may use Clock.monotonic, tasks`.
 
@@ -43,22 +43,23 @@ demo/main.stet also shows a circle, a restart and a warm-up.
 | `services.client(thread)` | Makes a client for one thread or job. |
 | `client.get(id)` | Returns a handle, after starting the service if nobody has. It won't stop until the handle is dropped. |
 | `needs.get(id)` | The same for a starter, which then depends on that service. To report its own trouble, a starter writes `fail :failed(id, "why")`. |
-| `client.cache()` | Keeps handles, so that `cache.get(id)` takes no lock. Call `refresh()` between jobs and `clear()` before going idle, or it holds up restarts. |
+| `client.cache()` | Keeps handles, so that `cache.get(id)` takes no lock. Call `refresh()` between jobs and `clear()` before going idle, or it holds up restarts and stops. |
 | `client.restart(id)` | Waits for the handles to a service and its dependents, stops them, and starts them again. A service that asked for one of them, and had no answer, is restarted too. |
+| `client.stop(id)` | A restart without the starts. The services are left idle, even those that had failed, and each starts on its next use. Returns the running ones that it stopped, in order of number. |
 | `client.recover()` | Starts the services whose failures are due, and restarts those that went without. See below. |
-| `client.shut_down()` | The same for every service, and for good. |
+| `client.shut_down()` | Waits for all handles, and stops every service for good. |
 | `services.status(id)` | Gives a service's phase and generation, what it needs, what needs it and what it had no answer from, its count of failures, and the time until its failure is due. |
 | `services.record()` | Returns this run as a `Plan`, to save by `to_text()` and read by `Plan.parse(text)`. |
 | `services.prepare(plan)` | Returns a warm-up. Each thread that calls its `run()` helps to start the plan's services. |
 
-**Use one client for all of a job's handles.** During a restart, a client that holds one of the affected services can still get the others, so that it can finish. Other clients wait. So a job that holds a handle from one client and asks through a second may wait for itself, and the registry can't see that. A cache's handles count too, so clear a thread's cache before that thread asks through another client. Nor can the registry see waits on your own locks or queues.
+**Use one client for all of a job's handles.** During a restart or a stop, a client that holds one of the affected services can still get the others, so that it can finish. Other clients wait. So a job that holds a handle from one client and asks through a second may wait for itself, and the registry can't see that. A cache's handles count too, so clear a thread's cache before that thread asks through another client. Nor can the registry see waits on your own locks or queues.
 
 **A starter may do without a need on any error.** If one of its requests ended in `:canceled`, and its requester has given up by the time it returns, the service is stopped at once and the next requester builds it again.
 
 **A limit can lose a start, or cut a stop short.** If a limit on processor time or memory stops a request or an `isolated` call just as a starter returns, the outcome is `:crashed`. Nobody is given that service, and its `stop` isn't called. Once a service is running, its `stop` is called, but a limit can end that at any wait or change of shared state. So start and restart services that must be stopped outside such limits.
 
 ## Recovering from failures
-A failure stands until a restart, unless the starter has a `pause`. That's given the service, its error and its *count*, which is the number of its own failures since it last ran. Once the pause has passed, the failure is *due*, and the next request starts the service again. A need's failure that's passed on unchanged falls due with the original. Circles and crashes never do.
+A failure stands until a restart or a stop covers the service, unless the starter has a `pause`. That's given the service, its error and its *count*, which is the number of its own failures since it last ran. Once the pause has passed, the failure is *due*, and the next request starts the service again. A need's failure that's passed on unchanged falls due with the original. Circles and crashes never do.
 
 A retry stops nothing, so a service that did without carries on that way. It has had *no answer*, like one that gave up or crashed while it was asking. To mend those, call `recover` every second or so, from a client that holds no handles.
 
@@ -147,7 +148,7 @@ With nothing to do, `recover` only looks through the services under the hub's lo
 Three things take time that grows with the square of a chain's length. Naming a circle of 50,000 services takes 1.6 s. A chain of 40,000 that starts on a service while that is being restarted takes 1.8 s. And if 20,000 tasks each start one link of a chain, and each waits for the one before, they take 4.5 s. Retrying all of one service's needs grows with the square of their number, and takes 0.5 s for 100,000.
 
 ## What's proved
-The registry keeps its books in a *hub* and 64 *lanes*, each behind its own lock. A *turn* is a restart, recover's second step or a shutdown. The proofs are about those operations, in any order. They take the locks for granted, and say nothing about a call that panics. Generic code is proved for the types of service that this project's own programs use.
+The registry keeps its books in a *hub* and 64 *lanes*, each behind its own lock. A *turn* is a restart, a stop, recover's second step or a shutdown. The proofs are about those operations, in any order. They take the locks for granted, and say nothing about a call that panics. Generic code is proved for the types of service that this project's own programs use.
 
 - **One start.** The hub only tells a request to build a service that's idle, or a new generation of one that it retries, and it isn't idle again in that generation. A start only ends when the hub is told that it finished, crashed or was abandoned.
 - **One outcome.** Once a generation has succeeded or failed, every request that the hub answers gets that outcome. It lasts until all that were waiting for it have had it or given up. A late report of a crash doesn't spoil a later generation.

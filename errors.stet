@@ -10,7 +10,7 @@ pub type Error =
   | failed(Int, Text)
   // A panic or a limit stopped this service's starter.
   | crashed(Int)
-  // A restart or a shutdown would wait for the caller's own handle to this service.
+  // A restart, a stop or a shutdown would wait for the caller's own handle to this service.
   | holding(Int)
   | shut_down
   // The caller was canceled, or passed its deadline.

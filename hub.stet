@@ -44,12 +44,12 @@ internal data Request { holder: Holder, id: Id, call: Call }
 // How a call of the starter ended.
 internal type Ending<V> = started(V) | failed(Failure) | abandoned
 
-// What a turn stops. `mendable` is recover's second step. A turn that stops nothing only keeps the
-// others out.
-internal type Scope = with_askers(Id) | mendable | everything | nothing
+// What a turn stops. `with_askers` is a restart, and `stop` is one without the starts. `mendable`
+// is recover's second step. A turn that stops nothing only keeps the others out.
+internal type Scope = with_askers(Id) | stop(Id) | mendable | everything | nothing
 
-// A restart or a shutdown that's under way. They take turns. First one *drains*, which is to wait
-// until nobody uses any service that it's closing. Then it *commits*, and stops them all.
+// A restart, a stop or a shutdown that's under way. They take turns. First one *drains*, which is
+// to wait until nobody uses any service that it's closing. Then it *commits*, and stops them all.
 internal data Turn {
   // This is woken when the whole call is over, which for a restart is after its starts.
   key: tasks.Notify,
@@ -190,7 +190,7 @@ internal locked type HubState<V: Copy + Owned> {
 
   claim if @turn is some(turn) {
     match turn.scope {
-      :with_askers(root) => turn.closing.members.has(root)
+      :with_askers(root) | :stop(root) => turn.closing.members.has(root)
       :mendable | :everything => true
       :nothing => turn.closing.members.is_empty()
     }
@@ -615,7 +615,7 @@ pub HubState<V> is Hub<V> {
         and turn_count == @turn_count
         and @turn_count == old @turn_count + 1
         and match scope {
-          :with_askers(id) => @graph.has_all_askers(ids.members)
+          :with_askers(id) | :stop(id) => @graph.has_all_askers(ids.members)
             and if old @turn is some(was) {
               @graph.has_only_askers(ids.members, was.closing.members)
             } else {
@@ -638,7 +638,7 @@ pub HubState<V> is Hub<V> {
     if @is_shut_down and scope is not :everything { fail :shut_down }
     if @turn is some(turn) and not turn.may_widen(turn_key, scope) { return none }
     closing = match scope {
-      :with_askers(id) => @graph.with_askers(@turn?.closing else IdSet.of([id]))
+      :with_askers(id) | :stop(id) => @graph.with_askers(@turn?.closing else IdSet.of([id]))
       :mendable => @graph.with_askers(@turn?.closing else @graph.mendable())
       :everything => IdSet.of(@graph.all_ids())
       :nothing => IdSet.new()
@@ -709,7 +709,7 @@ pub HubState<V> is Hub<V> {
     root: Id? = match turn.scope {
       :with_askers(id) => id
       :mendable => none
-      :everything | :nothing => return :committed([])
+      :stop(_) | :everything | :nothing => return :committed([])
     }
 
     :committed(@graph.restart_order(root, turn.closing.members, order))

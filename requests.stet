@@ -25,7 +25,8 @@ pub type Handle<S: Starter> {
 
 pub fn Handle.service(self) -> read S.Service { @grant.service.value }
 
-// Counts from 0, and goes up whenever a restart, a retry or a canceled start ends a generation.
+// Counts from 0, and goes up whenever a restart, a stop, a retry or a canceled start ends a
+// generation.
 pub fn Handle.generation(self) -> Int { @grant.generation }
 
 // Returns a handle to a service. If nobody has started it yet, or its failure is due, this call

@@ -1,4 +1,4 @@
-// Restarts and shutdowns.
+// Restarts, stops and shutdowns.
 
 part of registry
 
@@ -24,7 +24,7 @@ pub fn Client.restart(self, id: Int) fails Error
 // Stops a scope's services and starts them again, and reports how each start ended.
 fn Client.renew(self, scope: Scope, call: Call, report: fn(Id, Error?)) fails Error {
   all_clear = AllClear { turn_key: tasks.Notify.new() }
-  (to_start, lanes) = @stop(scope, all_clear.turn_key)
+  (to_start, lanes) = @take_turn(scope, all_clear.turn_key, _ => {})
   for id in to_start { report(id, @try_start(id, call)) }
   @restock(lanes)
 }
@@ -63,14 +63,30 @@ fn Client.restock(self, lanes: [LaneId]) {
   }
 }
 
+// A restart without the starts. The services that it covers are left idle, even those that had
+// failed, and each starts on its next use. Returns the running ones that it stopped, in the order
+// of their numbers.
+//
+// If it's canceled before it has begun to stop services, nothing has changed. After that it
+// finishes, and doesn't fail.
+pub fn Client.stop(self, id: Int) -> List<Int> fails Error
+    uses Hub, HubCleanup, Lanes, LaneCleanup, tasks {
+  service = @registry.checked(id)
+  if tasks.is_canceled() { fail :canceled }
+  all_clear = AllClear { turn_key: tasks.Notify.new() }
+  var stopped = List<Int>()
+  _ = @take_turn(:stop(service), all_clear.turn_key, each => stopped.push(each))
+  stopped.sorted()
+}
+
 // Waits as `restart` does, and then stops every service for good. `run` calls this as it ends, so
 // it's only needed to shut down while other threads are still making requests.
 pub fn Client.shut_down(self) fails Error uses Hub, HubCleanup, Lanes, LaneCleanup, tasks {
   all_clear = AllClear { turn_key: tasks.Notify.new() }
-  _ = @stop(:everything, all_clear.turn_key)
+  _ = @take_turn(:everything, all_clear.turn_key, _ => {})
 }
 
-// Wakes the requests that are lingering, however a restart or a shutdown ends.
+// Wakes the requests that are lingering, however a restart, a stop or a shutdown ends.
 unique type AllClear { turn_key: tasks.Notify } cleanup wake_all(turn_key)
 
 fn wake_all(key: tasks.Notify) { key.wake_all() }
@@ -80,8 +96,14 @@ fn wake_all(key: tasks.Notify) { key.wake_all() }
 unique type TurnGuard { key: tasks.Notify, turn_key: tasks.Notify }
   cleanup HubCleanup.end_turn(key, turn_key)
 
-// Returns the services that a restart should then start, in order, and the lanes that are in use.
-fn Client.stop(self, scope: Scope, turn_key: tasks.Notify) -> (List<Id>, List<LaneId>) fails Error {
+// Stops a scope's services, and reports each one that was running. Returns the services that a
+// restart should then start, in order, and the lanes that are in use.
+fn Client.take_turn(
+  self,
+  scope: Scope,
+  turn_key: tasks.Notify,
+  report: fn(Id),
+) -> (List<Id>, List<LaneId>) fails Error {
   _guard = TurnGuard { key: @registry.key, turn_key }
   committed = @commit_turn(turn_key, scope)
 
@@ -90,13 +112,14 @@ fn Client.stop(self, scope: Scope, turn_key: tasks.Notify) -> (List<Id>, List<La
   as_cleanup(() => {
     while Hub<Frozen<S.Service>>.next_to_stop() is some((id, value)) {
       @registry.starter.stop(id, value.value)
+      report(id)
     }
   })
 
   committed
 }
 
-// Takes a turn as far as its commit, and returns what `stop` does.
+// Takes a turn as far as its commit, and returns what `take_turn` does.
 fn Client.commit_turn(self, turn_key: tasks.Notify, scope: Scope) -> (List<Id>, List<LaneId>)
     fails Error {
   // The turn is wider each time around, and lets no request in meanwhile.
@@ -122,7 +145,7 @@ fn Client.try_commit_turn(self, turn_key: tasks.Notify, scope: Scope) -> (List<I
   }
 
   lanes = @begin_turn(turn_key, scope)
-  (try @drain(lanes), lanes)
+  (try @drain(lanes, scope), lanes)
 }
 
 // Returns the lanes that have to drain.
@@ -174,7 +197,7 @@ fn Client.begin_turn(self, turn_key: tasks.Notify, scope: Scope) -> List<LaneId>
   }
 }
 
-fn Client.drain(self, lanes: [LaneId]) -> List<Id>? fails Error {
+fn Client.drain(self, lanes: [LaneId], scope: Scope) -> List<Id>? fails Error {
   claim before Hub<Frozen<S.Service>>.commit() {
     every lane in lanes { Lanes<Frozen<S.Service>>.has_recalled(lane) returned false }
   }
@@ -185,6 +208,8 @@ fn Client.drain(self, lanes: [LaneId]) -> List<Id>? fails Error {
   }
 
   loop {
+    // A wait that has been woken doesn't report a cancel that follows the wake.
+    if scope is :stop(_) and tasks.is_canceled() { fail :canceled }
     match Hub<Frozen<S.Service>>.commit() {
       :committed(to_start) => return to_start
       :widen => return none
