@@ -175,6 +175,14 @@ fn Model.stop(edit self, ids: [Int]) {
   @settled.retain(id => not ids.has(id))
 }
 
+// Returns the running services that a client's stop stops.
+fn Model.stop_with_askers(edit self, id: Int) -> List<Int> {
+  ids = @affected([id])
+  running = ids.filter(each => @entries[each].phase is :running)
+  @stop(ids)
+  running.sorted()
+}
+
 // Returns the errors that may come first. `seen` is what the real registry did.
 fn Model.restart(edit self, id: Int, seen: [Event]) -> List<Error> {
   (ids, before) = (@affected([id]), @entries)
@@ -263,7 +271,8 @@ fn error_of(call: fn() fails Error) -> List<Error> {
   []
 }
 
-// One client holds handles and has a cache, and either it or another one restarts or recovers.
+// One client holds handles and has a cache, and either it or another one restarts, stops or
+// recovers.
 type Step<Id> =
   | hold(Id)
   | drop(u8)
@@ -271,6 +280,7 @@ type Step<Id> =
   | refresh
   | clear
   | restart(Id, Bool)
+  | stop(Id, Bool)
   | recover(Bool)
   | wait(u8)
 
@@ -299,7 +309,7 @@ fn take_steps(services: Registry<Kitchen>, edit model: Model, steps: [Step<Int>]
   for step in steps {
     model.now = Clock.monotonic()
     model.built.clear()
-    if step is :restart(_, _) | :recover(_) and cached is none {
+    if step is :restart(_, _) | :stop(_, _) | :recover(_) and cached is none {
       cache.clear()
       cached = []
     }
@@ -338,6 +348,19 @@ fn take_steps(services: Registry<Kitchen>, edit model: Model, steps: [Step<Int>]
         if in_the_way.is_empty() {
           errors = model.restart(id, Diary.so_far())
           expect if error is some(first) { errors.has(first) } else { errors.is_empty() }
+        } else {
+          expect_blocked(error, in_the_way, is_holder)
+        }
+      }
+      :stop(id, is_holder) => {
+        in_the_way = model.affected([id]).filter(each => held.has(each))
+        stopper = if is_holder { client } else { services.client(2) }
+        var stopped = List<Int>()
+        error = error_of(() => { stopped = tasks.limit_waits(1s, () => stopper.stop(id)) }).first()
+        if id >= model.entries.size {
+          expect error == :unknown(id)
+        } else if in_the_way.is_empty() {
+          expect error is none and stopped == model.stop_with_askers(id)
         } else {
           expect_blocked(error, in_the_way, is_holder)
         }
@@ -399,6 +422,7 @@ test "generated services and steps" (recipes: [[FewRecipe; 3]; few], steps: List
     :refresh => :refresh
     :clear => :clear
     :restart(id, is_holder) => :restart(id, is_holder)
+    :stop(id, is_holder) => :stop(id, is_holder)
     :recover(is_holder) => :recover(is_holder)
     :wait(millis) => :wait(millis)
   }))
@@ -422,7 +446,7 @@ test "a server in layers" (seed: u32) {
 
   compare(Kitchen { recipes }, List.filled_by(300, _ => {
     id = rng.below(count)
-    match rng.below(22) {
+    match rng.below(23) {
       0..=2 => Step<Int>.hold(id)
       3..=7 => :drop(u8(id))
       8..=15 => :cached(id)
@@ -430,6 +454,7 @@ test "a server in layers" (seed: u32) {
       17 => :clear
       18 => :recover(rng.below(2) == 0)
       19 => :wait(u8(id))
+      20 => :stop(id / (1 + rng.below(30)), rng.below(2) == 0)
       else => :restart(id / (1 + rng.below(30)), rng.below(2) == 0)
     }
   }))
@@ -448,11 +473,12 @@ test "services that keep failing and recovering" (seed: u32) {
     }
   }))
 
-  compare(Kitchen { recipes }, List.filled_by(100, _ => match rng.below(8) {
+  compare(Kitchen { recipes }, List.filled_by(100, _ => match rng.below(9) {
     0 | 1 => Step<Int>.hold(rng.below(few))
     2..=4 => :drop(0)
     5 => :wait(50)
     6 => :recover(rng.below(2) == 0)
+    7 => :stop(rng.below(few), rng.below(2) == 0)
     else => :restart(rng.below(few), rng.below(2) == 0)
   }))
 }
