@@ -5,7 +5,9 @@
 import cores
 import registry { Error, Plan, Registry }
 import tasks
-import ./world { Instance, Lives, Script, Witness, World, in_world, restart_and_check, use }
+import ./world {
+  Instance, Lives, Script, Witness, World, in_world, restart_and_check, stop_and_check, use,
+}
 
 const count = 4
 
@@ -28,13 +30,20 @@ data Service {
   pause: Millis?,
 }
 
-type Action = get(Id) | get_cached(Id, Id) | restart(Id) | recover | warm_up(Id) | shut_down
+type Action =
+  | get(Id)
+  | get_cached(Id, Id)
+  | restart(Id)
+  | stop(Id)
+  | recover
+  | warm_up(Id)
+  | shut_down
 
 fn Action.takes_handle_to(self, id: Int) -> Bool {
   match self {
     :get(wanted) => wanted == id
     :get_cached(first, second) => first == id or second == id
-    :restart(_) | :recover | :warm_up(_) | :shut_down => false
+    :restart(_) | :stop(_) | :recover | :warm_up(_) | :shut_down => false
   }
 }
 
@@ -88,6 +97,7 @@ fn Action.run(self, services: Registry<World>, client: registry.Client<World>) {
       }
     }
     :restart(id) => restart_and_check(services, client, id)
+    :stop(id) => _ = stop_and_check(services, client, id)
     :recover => _ = client.recover()
     :warm_up(id) => {
       plan = Plan.parse("{id}:\n{(id + 1) % count}:")
@@ -122,7 +132,8 @@ fn is_explained(error: Error, job: Job, all_jobs: [Job], scripts: [Script]) -> B
       and every at in 1..ids.size { scripts[ids[at - 1]].needs.has(ids[at]) }
     :failed(id, _) =>
       scripts[id].ending is :breaks | :breaks_first(_) or scripts[id].patience != forever
-    :holding(id) => job.actions().any(action => action is :restart(_) | :recover | :shut_down)
+    :holding(id) => job.actions()
+        .any(action => action is :restart(_) | :stop(_) | :recover | :shut_down)
       and (job.holds.any(held => held == id)
         or job.actions().any(action => action.takes_handle_to(id)))
     :shut_down => all_jobs.any(other => other.actions().has(:shut_down))

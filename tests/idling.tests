@@ -1,5 +1,6 @@
 // A stop is a restart without the starts, so it leaves its services idle.
 
+import cores
 import registry { Phase, Registry }
 import sim
 import tasks
@@ -165,5 +166,75 @@ test "a stop that's canceled once it has begun to stop services finishes, and re
     _ = ask(services, 2)
     expect tasks.limit_waits(500ms, () => services.client().stop(0)) == [0, 1, 2]
     expect Witness.stops() == [2, 1, 0]
+  })
+}
+
+test "threads that stop at once return each service once between them" {
+  in_world(tree(), services => {
+    for id in [2, 3] { _ = ask(services, id) }
+    stopped = simulate(only: [], () => cores.map([0, 1, 1], id => services.client(id).stop(id)))
+    expect stopped.flat_map(ids => ids).sorted() == [0, 1, 2, 3]
+    expect Witness.stops().size == 4 and Witness.starts().size == 4
+  })
+}
+
+test "a restart and a shutdown wait their turns behind a stop" {
+  sim.set_max_delay(0ms)
+  is_restart = each(true, false)
+  in_world(tree().map(script => Script { ..script, stop_takes: 1s }), services => {
+    for id in [2, 3] { _ = ask(services, id) }
+    _ = tasks.all(
+      () => { expect services.client().stop(1) == [1, 2] },
+      () => {
+        pass(500ms)
+        if is_restart { services.client().restart(0) } else { services.client().shut_down() }
+      },
+    )
+
+    expect Witness.stops() == [2, 1, 3, 0]
+    expect [1, 2].all(id => state(services, id) == (:idle, 1))
+  })
+}
+
+test "a stop that's queued behind a shutdown fails" {
+  sim.set_max_delay(0ms)
+  in_world(tree(), services => {
+    _ = ask(services, 1)
+    _ = tasks.all(
+      () => {
+        client = services.client()
+        use(client.get(1), () => pass(1s))
+      },
+      () => {
+        pass(10ms)
+        services.client().shut_down()
+      },
+      () => {
+        pass(20ms)
+        expect services.client().stop(3) fails :shut_down
+      },
+    )
+  })
+}
+
+test "a stop covers a service that comes to need its own while it waits" {
+  sim.set_max_delay(0ms)
+  in_world(tree(), services => {
+    _ = ask(services, 0)
+    _ = tasks.all(
+      () => {
+        client = services.client()
+        use(client.get(0), () => pass(1s))
+      },
+      () => {
+        pass(1ms)
+        expect services.client().stop(0) == [0, 1]
+      },
+      () => {
+        pass(2ms)
+        _ = ask(services, 1)
+        expect Witness.stops().is_empty()
+      },
+    )
   })
 }

@@ -5,8 +5,8 @@ import registry { Registry }
 import sim
 import tasks
 import ./world {
-  Instance, Lives, Script, Witness, World, ask, in_world, inspect, needing, quick,
-  restart_and_check, slow, use,
+  Instance, Lives, Script, Witness, World, ask, ask_after, in_world, inspect, needing, quick,
+  restart_and_check, slow, stop_and_check, use,
 }
 
 const count = 4
@@ -92,6 +92,16 @@ test "a request that ran out of time behind a restart's stops counts for the nex
 
     services.client().restart(1)
     expect inspect(services, 0) == (1, [1])
+  })
+}
+
+test "a later answer doesn't cancel an earlier request that had none" {
+  sim.set_max_delay(0ms)
+  in_world([impatient_for([1, 1]), Script { takes: 30ms }], services => {
+    _ = tasks.all(() => ask(services, 1), () => ask_after(services, 1ms, 0))
+    expect services.status(0).needs == [1] and services.status(0).unanswered == [1]
+    expect services.client().recover() == [(0, none)]
+    expect services.client().recover().is_empty()
   })
 }
 
@@ -259,6 +269,34 @@ test "a restart renews just the services that asked for its own, however their r
     for id, was in before {
       if was.phase is :idle { continue }
       expect (services.status(id).generation > was.generation) == covered.has(id)
+    }
+  })
+}
+
+test "a stop ends just the generations that a restart would, and starts nothing" (
+  generated: [Service; count],
+  callers: [Caller; 4],
+  root: Id,
+) {
+  set_time_limit(120s)
+  sim.allow_panics(generated.count(service => service.panics_once))
+  in_world(generated.map(service => service.script()), services => {
+    _ = simulate(only: [], () => cores.map(callers, caller => caller.run(services)))
+
+    (covered, starts) = (with_askers(services, root), Witness.starts())
+    before = List.filled_by(count, id => services.status(id))
+    running = covered.filter(id => Witness.is_running(id)).sorted()
+    expect stop_and_check(services, services.client(), root) == running
+    expect Witness.starts() == starts
+    for id, was in before {
+      now = services.status(id)
+      is_ended = covered.has(id) and was.phase is not :idle
+      expect (now.phase, now.generation)
+        == if is_ended {
+          (registry.Phase.idle, was.generation + 1)
+        } else {
+          (was.phase, was.generation)
+        }
     }
   })
 }

@@ -211,6 +211,15 @@ pub fn restart_and_check(services: Registry<World>, client: Client<World>, id: I
   for (asker, generation) in askers { expect services.status(asker).generation > generation }
 }
 
+// Stops a service, and checks the same. Each service that it returns has to have been stopped.
+pub fn stop_and_check(services: Registry<World>, client: Client<World>, id: Int) -> List<Int> {
+  (askers, stop_count) = (Witness.unanswered_by(id), Witness.stops().size)
+  stopped = client.stop(id)
+  expect stopped.all(each => Witness.stops()[stop_count..].has(each))
+  for (asker, generation) in askers { expect services.status(asker).generation > generation }
+  stopped
+}
+
 // Returns a request's outcome as a value, so that several can be compared.
 pub type Outcome = got(Instance) | refused(Error)
 
