@@ -27,8 +27,8 @@ expect_panic() {
 }
 
 expect_panic run "needs a .with. of its own"
-for call in get drop_from_hub drop_from_lane cache_get refresh clear restart recover shut_down \
-  status record prepare warm_up; do
+for call in get drop_from_hub drop_from_lane cache_get refresh clear restart stop recover \
+  shut_down status record prepare warm_up; do
   expect_panic "$call" "was used inside the .with. of another"
 done
 

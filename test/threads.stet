@@ -1,4 +1,5 @@
-// What a simulation can't show: real threads racing with restarts, and a registry of real size.
+// What a simulation can't show: real threads racing with restarts and stops, and a registry of real
+// size.
 
 import cores
 import registry { Error, Needs, Plan, Registry, Starter }
@@ -126,6 +127,56 @@ fn race_caches_with_impatient_restarts() {
   }
 }
 
+// Only `stop` stops anything here, so its results have to account for every start.
+fn race_stops_with_lookups() {
+  count = 32
+  with Census = Running {}, registry.Services = registry.new<Int>(count) {
+    registry.run(Tree {}, services => {
+      counts = cores.map([0, 1, 2, 3], thread => {
+        client = services.client(thread % 2)
+        var cache = client.cache(), stop_count = 0
+        for _ in 0..5000 {
+          for _ in 0..Random.below(40) {
+            id = Random.below(count)
+            if not Census.is_running(id, cache.get(id).service()) { panic("a service had stopped") }
+            cache.refresh()
+          }
+
+          cache.clear()
+          patience = if Random.below(2) == 0 { 20us * Random.below(10) } else { forever }
+          stopped = tasks.limit_waits(
+            patience,
+            () => client.stop(Random.below(count)),
+          ) catch :canceled {
+            continue
+          }
+
+          stop_count += stopped.size
+        }
+
+        stop_count
+      })
+
+      stop_count = counts.sum() + services.client().stop(0).size
+      if stop_count != Census.start_count() { panic("the stops didn't return what they stopped") }
+      if not Census.is_empty() { panic("a service was left running") }
+    })
+  }
+}
+
+fn stop_all(count: Size) {
+  ids = List.filled_by(count, id => id)
+  with Census = Running {}, registry.Services = registry.new<Int>(count) {
+    registry.run(Tree {}, services => {
+      client = services.client()
+      for id in ids { _ = client.get(id).service() }
+      if client.stop(0) != ids or not Census.is_empty() { panic("the stop left something out") }
+    })
+
+    if Census.start_count() != count { panic("the stop started a service") }
+  }
+}
+
 fn warm_up_and_restart(count: Size) {
   var text = "0:\n"
   for id in 1..count { text.add("{id}: {id / 2}\n") }
@@ -152,5 +203,7 @@ fn main() {
   race_with_restarts()
   race_restarts_with_each_other()
   race_caches_with_impatient_restarts()
+  race_stops_with_lookups()
+  stop_all(100_000)
   warm_up_and_restart(100_000)
 }

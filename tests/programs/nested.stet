@@ -28,6 +28,7 @@ fn misuse(outer: Registry<Numbers>, call: Str) {
       "refresh" => cache.refresh()
       "clear" => cache.clear()
       "restart" => client.restart(1)
+      "stop" => _ = client.stop(1)
       "recover" => _ = client.recover()
       "shut_down" => client.shut_down()
       "status" => _ = outer.status(0)
