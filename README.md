@@ -157,8 +157,9 @@ The registry keeps its books in a *hub* and 64 *lanes*, each behind its own lock
 - **Circles.** Waiting starters never form a circle. A request is only blamed for one if other starters' requests that are under way lead back to it, and its error names that route.
 - **Needs.** A generation's needs are exactly the services whose outcomes the hub gave to its starter, whatever an earlier generation asked for, less any whose failures have been retried.
 - **Requests with no answer.** The hub records just the starters' requests that are released or withdrawn before they have an outcome, or whose failures it retries. It remembers each until the asker's generation ends, and none makes a need. If it's told that a starter's request was canceled, it remembers that for as long.
-- **What a restart covers.** When it begins to stop services, it covers the one that was named, and every service that needs a covered one or had no answer from it. A service only joins in one of those two ways. A shutdown covers every service.
+- **What a restart or a stop covers.** When it begins to stop services, it covers the one that was named, and every service that needs a covered one or had no answer from it. A service only joins in one of those two ways. A shutdown covers every service.
 - **What a restart starts.** The hub lists the covered services that weren't idle, the one that was named, and any covered one that a service had no answer from. Their order is only tested.
+- **A stop starts nothing.** No route leads from `client.stop` to the code that calls a starter's `start` or retries a failure. What it returns, and what a cancel does to it, are only tested.
 - **Recover.** The list for its first step has just the services whose failures are due, and the idle ones that a service had no answer from. Its second step only picks running or failed services that had no answer from a running one, and covers and starts what a restart of those would. Which of them it leaves out is only tested.
 - **Stopping.** The hub gives each running service of a turn up to be stopped exactly once, and never while another that's running needs it. When it has no more to give, all of the turn's services are idle.
 - **Turns.** Only its own key ends a turn. Only a shutdown's commit closes the hub, which from then on refuses every request.
@@ -185,4 +186,4 @@ The compiler refuses a handle or a client that would outlast `run`, and test/mis
 - **That nobody waits forever.** Simulations check it on generated services, with circles, failures, deadlines, retries, restarts, stops and recovers, and on the narrow races in tests/races.tests. Two parts are proved: a turn calls for a wake after its last recall, and while it drains, the hub lets through starters, warm-ups and any client that it knows the turn is waiting for.
 - **Real threads.** test/threads.stet races them with restarts and stops that overlap and run out of time. test/giving_up.stet races impatient callers, and restarts a chain of 100,000 requests that had no answer. test/outages.stet races retries and recover, and recovers 100,000 services at once. test/limits.stet stops threads by a limit on processor time, and checks that the registry carries on, and calls `stop` for every service that anyone was given.
 - **Memory.** test/failures.stet spreads long failures through 10,000 services, under a limit. test/nightly.stet checks that a stop frees a service.
-- **The rest:** cancels, panics, starting services again after a restart, what recover returns, statuses, plans and warm-ups. tests/plain.tests compares one task's requests, retries, restarts, stops, recovers and recordings with those of a plain registry. Its starters never give up, so tests/unanswered.tests works out from outside what a restart or a stop should cover after generated timeouts and panics. tests/recovering.tests checks that generated threads never retry early, and that recover makes every service whole once an outage is over.
+- **The rest:** cancels, panics, starting services again after a restart, what a stop or recover returns, statuses, plans and warm-ups. tests/plain.tests compares one task's requests, retries, restarts, stops, recovers and recordings with those of a plain registry. Its starters never give up, so tests/unanswered.tests works out from outside what a restart or a stop should cover after generated timeouts and panics. tests/recovering.tests checks that generated threads never retry early, and that recover makes every service whole once an outage is over.

@@ -71,6 +71,10 @@ fn Client.restock(self, lanes: [LaneId]) {
 // finishes, and doesn't fail.
 pub fn Client.stop(self, id: Int) -> List<Int> fails Error
     uses Hub, HubCleanup, Lanes, LaneCleanup, tasks {
+  // It starts nothing, and retries nothing.
+  claim never uses Registry.build
+  claim never uses Hub.admit
+
   service = @registry.checked(id)
   if tasks.is_canceled() { fail :canceled }
   all_clear = AllClear { turn_key: tasks.Notify.new() }
