@@ -143,47 +143,47 @@ bench/server.stet is five lives of a server with 5,000 services, in which four t
 
 Threads that pass the same number to `client` share a lock, and a handle then takes 300 ns or more. Warming up, restarting and stopping 100,000 services takes under a second in all. A service's needs start on its own stack, where a chain of 50,000 fits and one of a million panics. A warm-up starts the needs first, so it doesn't nest.
 
-With nothing to do, `recover` only looks through the services under the hub's lock, which a repeat lookup doesn't take. That's about 15 µs for 5,000 services, and 0.5 ms for 100,000. Recovering 100,000 takes under a second. Its result has a copy of the error for each service that failed.
+With nothing to do, `recover` only looks through the services under the registry's main lock, which a repeat lookup doesn't take. That's about 15 µs for 5,000 services, and 0.5 ms for 100,000. Recovering 100,000 takes under a second. Its result has a copy of the error for each service that failed.
 
 Three things take time that grows with the square of a chain's length. Naming a circle of 50,000 services takes 1.6 s. A chain of 40,000 that starts on a service while that is being restarted takes 1.8 s. And if 20,000 tasks each start one link of a chain, and each waits for the one before, they take 4.5 s. Retrying all of one service's needs grows with the square of their number, and takes 0.5 s for 100,000.
 
 ## What's proved
-The registry keeps its books in a *hub* and 64 *lanes*, each behind its own lock. A *turn* is a restart, a stop, recover's second step or a shutdown. The proofs are about those operations, in any order. They take the locks for granted, and say nothing about a call that panics. Generic code is proved for the types of service that this project's own programs use.
+The proofs are about the registry's *records*: which services are running, who asked for whom, and who has a handle. They hold in whatever order threads reach those records. That your calls then act on them is mostly only tested, as the next section says.
 
-- **One start.** The hub only tells a request to build a service that's idle, or a new generation of one that it retries, and it isn't idle again in that generation. A start only ends when the hub is told that it finished, crashed or was abandoned.
-- **One outcome.** Once a generation has succeeded or failed, every request that the hub answers gets that outcome. It lasts until all that were waiting for it have had it or given up. A late report of a crash doesn't spoil a later generation.
-- **Retries.** Outside a turn, the hub only ends a failed generation as it admits a request that may build. It does so just if the failure is due, came before that request's call began, has no waiter left and isn't covered by a turn. That request builds the next generation, and no other service's outcome changes.
-- **Counts and pauses.** A failure is due just when its pause has passed. One that equals a failure of the starter's needs, or one that's remembered from a retry, falls due with the last of those. A count only changes as a start succeeds or fails, and success makes it 0. Which failures add to it, and that retried ones are remembered, are only tested.
-- **Circles.** Waiting starters never form a circle. A request is only blamed for one if other starters' requests that are under way lead back to it, and its error names that route.
-- **Needs.** A generation's needs are exactly the services whose outcomes the hub gave to its starter, whatever an earlier generation asked for, less any whose failures have been retried.
-- **Requests with no answer.** The hub records just the starters' requests that are released or withdrawn before they have an outcome, or whose failures it retries. It remembers each until the asker's generation ends, and none makes a need. If it's told that a starter's request was canceled, it remembers that for as long.
-- **What a restart or a stop covers.** When it begins to stop services, it covers the one that was named, and every service that needs a covered one or had no answer from it. A service only joins in one of those two ways. A shutdown covers every service.
-- **What a restart starts.** The hub lists the covered services that weren't idle, the one that was named, and any covered one that a service had no answer from. Their order is only tested.
-- **A stop starts nothing.** No route leads from `client.stop` to the code that calls a starter's `start` or retries a failure. What it returns, and what a cancel does to it, are only tested.
-- **Recover.** The list for its first step has just the services whose failures are due, and the idle ones that a service had no answer from. Its second step only picks running or failed services that had no answer from a running one, and covers and starts what a restart of those would. Which of them it leaves out is only tested.
-- **Stopping.** The hub gives each running service of a turn up to be stopped exactly once, and never while another that's running needs it. When it has no more to give, all of the turn's services are idle.
-- **Turns.** Only its own key ends a turn. Only a shutdown's commit closes the hub, which from then on refuses every request.
-- **No service stops under a handle.** proved.stet runs the real hub and a real lane through any sequence of lookups, releases, starts and turns, including turns that give up, or widen to cover a running service. Until a handle is released, its service is running, in the handle's generation. A client is proved to take a turn's steps in the order that this relies on: it recalls and drains every lane before it commits, and restocks a lane only during a turn of its own.
-- **Caches.** `clear` leaves no handle in a cache of any size. A cache notes each service that it gets from the hub. `refresh` drops its handles to those, and to any that its own lane reports as recalled from its client.
+A *generation* is one life of a service, and its *outcome* is the service or its failure. A *turn* is a restart, a stop, recover's second step or a shutdown, for as long as it's waiting for handles or stopping services. It *covers* the services that it acts on.
+
+- **One start.** At most one request is told to start each generation of a service. The next generation can't begin until that start has finished, crashed or been given up.
+- **One outcome.** Every request that's answered from a generation gets the same outcome. It lasts until all that were waiting for it have had it or given up. A crash that's reported late doesn't spoil a later generation.
+- **No service stops under a handle.** Until a handle is dropped, its service is running, in the handle's generation. That holds even if a turn gives up, or comes to cover more services while it waits.
+- **Circles.** Starters never wait for each other in a circle. A request is only blamed for one if it really would close it, and its error names the route.
+- **Needs.** A generation needs exactly the services whose outcomes its starter was given, less any failures that have been retried since.
+- **Requests with no answer.** A starter has had no answer from a service just if it gave up or crashed while it was asking, or the failure that it was given has been retried. That's remembered until the starter's generation ends, and isn't a need.
+- **What a turn covers.** By the time it stops anything, a restart or a stop covers the service that was named, and every service that needs a covered one or had no answer from it. Nothing else joins it. A shutdown covers every service.
+- **Stopping.** Each running service that a turn covers is handed over to be stopped exactly once, and never while a running service needs it. Once the last has been, all that the turn covers are idle.
+- **What a restart starts.** It sets out to start the service that was named, the covered ones that weren't idle, and any covered one that a service had no answer from. Their order is only tested.
+- **A stop starts nothing,** and retries no failure. What it returns is only tested.
+- **Turns.** One turn runs at a time, and no other caller can end it. Only a shutdown closes the registry, and no request gets in once that has begun to stop services.
+- **Retries.** A request that isn't canceled retries a failure just if that is due, came before the request's call began, has no waiter left and isn't covered by a turn. Only a turn can end a failure otherwise. A retry changes no other service's outcome.
+- **Counts and pauses.** A failure is due just when its pause has passed. A need's failure that's passed on unchanged falls due with the original, or with the last of several that are equal. A count only changes as a start succeeds or fails, and success makes it 0. Which failures add to it, and passing on one that has been retried since, are only tested.
+- **Recover.** Its first step lists just the services whose failures are due, and the idle ones that a service had no answer from. Its second step only picks running or failed services that had no answer from a running one, and covers and starts what a restart of those would. That it picks all that it should is only tested.
+- **Caches.** `clear` leaves no handle in a cache. `refresh` drops every handle that it's told a turn is waiting for.
 
 ## Where the proofs stop
-These join the proved parts together, and are only tested.
-- That a client does what the hub says: it calls the starter only when it's told to build, names the right starter when it asks for a need, passes the outcome on, and calls `stop` for each service that it's given.
-- That nobody is given a service that went without because its requester was canceled. The client tells the hub of each canceled request, and stops such a service itself.
-- That a client releases or withdraws each request that gets no answer, and widens its turn when the hub asks.
-- That a client gives the hub the right time, has all the starts under a call share its beginning, and asks the starter for one pause for each of a service's own failures.
-- That a lookup takes the steps that proved.stet gives it. It keeps its lane's hold while it asks the hub, offers the lane just what the hub said, and releases the hold when the handle is dropped, from a cache too.
-- That a client asks for the turn that its caller wanted and keeps it until its last stop, and that `refresh` asks its lane after every turn that recalls one of its handles.
+They take the locks for granted, and say nothing about a call that panics. Generic code is proved for the types of service that this project's own programs use. These join the proved parts together, and are only tested.
+- **That each call does what the records say.** It calls `start` only when it's told to, passes the outcome on, and calls `stop` for each service that's handed over. It asks for the turn that you wanted, widens that when it's told to, and keeps it until its last `stop`.
+- **That each call tells the records the truth:** which starter is asking, what time it is, when the call began, whether it's canceled, and which requests had no answer. It asks the starter for one pause for each of a service's own failures.
+- **That a handle is on record** from before its lookup is answered until it's dropped, in a cache too. A lookup takes the steps that proved.stet gives it, and `refresh` hears of every turn that's waiting for one of its handles.
+- **What a cancel does.** Nobody should be given a service that went without a need because its requester was canceled, and a turn that's canceled while it waits for handles should change nothing. Neither is proved, and REVIEWS.md has a case in which each fails.
 
 ## What's checked as it runs
 Each of these panics, and ends the process.
 - One registry is used inside another's `with`, or two calls of `run` share one. test/misuse.sh tries each call that reaches the registry's state.
-- The registry's own code breaks a rule that the proofs rest on: a request goes on without its hold, a turn commits while one of its services is starting, a starter's request outlasts its start, a lane that was never used is given a service, or a generation ends while it has a dependent.
+- The registry's own code breaks a rule that the proofs rest on: a request goes on when it's no longer on record, a turn begins to stop services while one of them is starting, a starter's request outlasts its start, a service is kept for repeat lookups where none was ever made, or a generation ends while it has a dependent.
 
 The compiler refuses a handle or a client that would outlast `run`, and test/misuse.sh checks that it does.
 
 ## What's only tested
-- **That nobody waits forever.** Simulations check it on generated services, with circles, failures, deadlines, retries, restarts, stops and recovers, and on the narrow races in tests/races.tests. Two parts are proved: a turn calls for a wake after its last recall, and while it drains, the hub lets through starters, warm-ups and any client that it knows the turn is waiting for.
+- **That nobody waits forever.** Simulations check it on generated services, with circles, failures, deadlines, retries, restarts, stops and recovers, and on the narrow races in tests/races.tests. Two parts are proved: a turn wakes the waiting requests once it has marked the handles that it wants back, and while it waits for those, it doesn't hold up starters, warm-ups or a client that's known to have one. How soon a waiting request hears of a shutdown isn't proved, and REVIEWS.md has a case in which it's late.
 - **Real threads.** test/threads.stet races them with restarts and stops that overlap and run out of time. test/giving_up.stet races impatient callers, and restarts a chain of 100,000 requests that had no answer. test/outages.stet races retries and recover, and recovers 100,000 services at once. test/limits.stet stops threads by a limit on processor time, and checks that the registry carries on, and calls `stop` for every service that anyone was given.
 - **Memory.** test/failures.stet spreads long failures through 10,000 services, under a limit. test/nightly.stet checks that a stop frees a service.
 - **The rest:** cancels, panics, starting services again after a restart, what a stop or recover returns, statuses, plans and warm-ups. tests/plain.tests compares one task's requests, retries, restarts, stops, recovers and recordings with those of a plain registry. Its starters never give up, so tests/unanswered.tests works out from outside what a restart or a stop should cover after generated timeouts and panics. tests/recovering.tests checks that generated threads never retry early, and that recover makes every service whole once an outage is over.
