@@ -2,7 +2,6 @@
 
 ## Open questions
 - **Does a stop count as a restart in rule 11?** Here it does, since it's "a restart without the starts" and leaves all that it covers idle. So a failed service that it covers starts on its next use, whatever its pause, as it does after a restart that's canceled before its starts. A caller that stops a failing service again and again defeats its pauses.
-- **Does a stop fail if it's canceled once it has begun to stop services?** Here it finishes and returns them, so `:canceled` always means that nothing has changed. A restart does fail then, but only because it still has its starts to make.
 
 ## Rules that must always hold
 1. A service starts at most once per generation.
@@ -41,6 +40,7 @@
 - A restart ignores the pauses of the services that it covers, and doesn't reset their counts.
 - A *stop*, by `client.stop`, is a restart without the starts. What these rules say of a restart's covering, waiting, stopping and failing goes for it too. The services that it covers are left idle, and each starts on its next use. Those that were running or had failed have a new generation, and keep their counts.
 - A stop returns the running services that it stopped, in order of number, and not those that had failed or were idle.
+- A stop that's canceled once it has begun to stop services finishes, and returns them. So its `:canceled` always means that nothing has changed.
 - A stop doesn't keep a service idle. A request that had to wait for it goes on, and starts what it asks for. So does a restart, a recover or a warm-up that still has starts to make.
 - Recover first starts each service whose failure is due, and each idle one that some service had no answer from, causes first. It lists them once, as it begins, and waits as any request would for one that another caller's restart covers.
 - Recover then restarts, together, the running or failed services that had no answer from one that's now running. It doesn't pick one whose restart would also stop every running service that it had no answer from. It picks when its turn comes, so several recovers at once restart each service once.
