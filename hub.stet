@@ -292,6 +292,13 @@ internal locked type HubState<V: Copy + Owned> {
   }
   claim every method except [commit] { @is_shut_down == old @is_shut_down }
 
+  // Those that wait for a turn are woken whenever it ends, or begins to refuse them.
+  claim every method {
+    if @is_shut_down != old @is_shut_down or (@turn is none and old @turn is not none) {
+      announce called
+    }
+  }
+
   // A hold only ends by its own ticket.
   claim every method except [admit, poll, finish, advance, release, end_hold] {
     @holds.keeps_holds(old @holds, [])
