@@ -18,6 +18,7 @@
 12. A retry never stops a service, and recover stops only what its second step covers.
 13. A stop starts nothing, and stops only what a restart of that service would.
 14. Each service that a stop returns has been stopped exactly once, and isn't stopped again at shutdown unless it has started since.
+15. No request that a shutdown will refuse waits for a service's stop.
 
 ## Other rules
 - A registry has the services 0 to `count - 1`, fixed when it's made. There are no gaps, and none can be added later.
@@ -58,7 +59,7 @@
 - In a warm-up with 800 steps or more left, a second thread waits 1 ms before it helps, and goes on waiting while the others make 400 starts a millisecond.
 - If a warm-up's helper is canceled or stopped, its steps go to the other helpers, or to the next call of `run`. So a call that returns has seen the whole plan start or fail. Each call only reports the failures that it met itself.
 - A restart that's canceled after it has stopped its services leaves the rest idle, to start on their next use.
-- New requests wait while a shutdown waits for handles, and fail with `:shut_down` once it begins to stop services.
+- New requests wait while a shutdown waits for handles, and fail with `:shut_down` as soon as it begins to stop services. So do the restarts, stops and recovers that are queued behind it. A shutdown that's itself still queued refuses nobody.
 - A restart or a shutdown stops services one at a time, in the reverse of the order in which their starts ended. The stop of a service that isn't kept may overlap others. After a cancel, the stops that are left share 5 s in which they can still wait.
 - If a starter's `stop` panics, that service counts as stopped, and those that weren't reached keep running. A panic that ends the body of `run` stops nothing.
 - A plan has only the services that were running when it was recorded.

@@ -47,7 +47,7 @@ demo/main.stet also shows a circle, a restart and a warm-up.
 | `client.restart(id)` | Waits for the handles to a service and its dependents, stops them, and starts them again. A service that asked for one of them, and had no answer, is restarted too. |
 | `client.stop(id)` | A restart without the starts. The services are left idle, even those that had failed, and each starts on its next use. Returns the running ones that it stopped, in order of number. |
 | `client.recover()` | Starts the services whose failures are due, and restarts those that went without. See below. |
-| `client.shut_down()` | Waits for all handles, and stops every service for good. |
+| `client.shut_down()` | Waits for all handles, and stops every service for good. Waiting requests fail as it begins to stop services, so a `stop` may wait for the jobs that made them. |
 | `services.status(id)` | Gives a service's phase and generation, what it needs, what needs it and what it had no answer from, its count of failures, and the time until its failure is due. |
 | `services.record()` | Returns this run as a `Plan`, to save by `to_text()` and read by `Plan.parse(text)`. |
 | `services.prepare(plan)` | Returns a warm-up. Each thread that calls its `run()` helps to start the plan's services. |
@@ -183,7 +183,7 @@ Each of these panics, and ends the process.
 The compiler refuses a handle or a client that would outlast `run`, and test/misuse.sh checks that it does.
 
 ## What's only tested
-- **That nobody waits forever.** Simulations check it on generated services, with circles, failures, deadlines, retries, restarts, stops and recovers, and on the narrow races in tests/races.tests. Two parts are proved: a turn wakes the waiting requests once it has marked the handles that it wants back, and while it waits for those, it doesn't hold up starters, warm-ups or a client that's known to have one. How soon a waiting request hears of a shutdown isn't proved, and REVIEWS.md has a case in which it's late.
+- **That nobody waits forever.** Simulations check it on generated services, with circles, failures, deadlines, retries, restarts, stops and recovers, and on the narrow races in tests/races.tests. Two parts are proved. A turn sends a wake once it has marked the handles that it wants back, again as a shutdown begins to stop services, and when it ends. And while it waits for those handles, it doesn't hold up starters, warm-ups or a client that's known to have one. That each waiting call then hears of a shutdown at once is tested by tests/refusals.tests, and on real threads by test/closing.stet.
 - **Real threads.** test/threads.stet races them with restarts and stops that overlap and run out of time. test/giving_up.stet races impatient callers, and restarts a chain of 100,000 requests that had no answer. test/outages.stet races retries and recover, and recovers 100,000 services at once. test/limits.stet stops threads by a limit on processor time, and checks that the registry carries on, and calls `stop` for every service that anyone was given.
 - **Memory.** test/failures.stet spreads long failures through 10,000 services, under a limit. test/nightly.stet checks that a stop frees a service.
 - **The rest:** cancels, panics, starting services again after a restart, what a stop or recover returns, statuses, plans and warm-ups. tests/plain.tests compares one task's requests, retries, restarts, stops, recovers and recordings with those of a plain registry. Its starters never give up, so tests/unanswered.tests works out from outside what a restart or a stop should cover after generated timeouts and panics. tests/recovering.tests checks that generated threads never retry early, and that recover makes every service whole once an outage is over.

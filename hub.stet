@@ -51,7 +51,8 @@ internal type Scope = with_askers(Id) | stop(Id) | mendable | everything | nothi
 // A restart, a stop or a shutdown that's under way. They take turns. First one *drains*, which is
 // to wait until nobody uses any service that it's closing. Then it *commits*, and stops them all.
 internal data Turn {
-  // This is woken when the whole call is over, which for a restart is after its starts.
+  // This is woken when the whole call is over, which for a restart is after its starts. A
+  // shutdown's is also woken as it commits.
   key: tasks.Notify,
   scope: Scope,
   closing: IdSet,
@@ -712,7 +713,14 @@ pub HubState<V> is Hub<V> {
 
     order = @graph.in_start_order(turn.closing.members)
     turn.to_stop = order
-    if turn.scope is :everything { @is_shut_down = true }
+    if turn.scope is :everything {
+      @is_shut_down = true
+
+      // A service's `stop` may wait for those that are about to be refused. Some are lingering.
+      announce(@key)
+      turn.key.wake_all()
+    }
+
     root: Id? = match turn.scope {
       :with_askers(id) => id
       :mendable => none
