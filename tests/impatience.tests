@@ -4,7 +4,7 @@ import registry { Plan, Registry }
 import sim
 import tasks
 import ./world {
-  Instance, Lives, Script, Witness, World, ask, in_world, inspect, quick, slow, tolerating,
+  Instance, Lives, Script, Witness, World, ask, in_world, inspect, pass, quick, slow, tolerating,
 }
 
 const count = 4
@@ -59,6 +59,43 @@ test "a need's failure isn't taken for a cancel" {
     _ = ask_briefly(services, 2)
     expect services.status(2).phase == :running and services.status(2).generation == 0
     expect Witness.stops().is_empty()
+  })
+}
+
+// Service 0 has failed, 300 ms ago. 1 does without it, and only asks once its requester has gone.
+// Returns what that requester gets, and what a patient one does.
+fn ask_after_outage(services: Registry<World>) -> (world.Outcome, (Int, List<Int>)) {
+  expect ask(services, 0) is :refused(:failed(0, _))
+  pass(300ms)
+  tasks.all(
+    () => ask_briefly(services, 1),
+    () => {
+      pass(10ms)
+      inspect(services, 1)
+    },
+  )
+}
+
+fn brief_outage(pause: Duration) -> List<Script> {
+  [
+    Script { ending: :breaks_first(1), pause },
+    Script { ..tolerating([0]), takes: 50ms, is_heedless: true },
+  ]
+}
+
+test "a requester's cancel doesn't leave a service with a failure that's due" {
+  sim.set_max_delay(0ms)
+  in_world(brief_outage(100ms), services => {
+    (first, second) = ask_after_outage(services)
+    expect first == :refused(:canceled) and second == (1, [0])
+    expect Witness.starts() == [0, 1, 1, 0]
+  })
+}
+
+test "a failure that isn't due is given to a canceled starter, and the result is kept" {
+  sim.set_max_delay(0ms)
+  in_world(brief_outage(1h), services => {
+    expect ask_after_outage(services).1 == (0, []) and Witness.starts() == [0, 1]
   })
 }
 

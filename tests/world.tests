@@ -10,6 +10,8 @@ pub type Ending = succeeds | breaks | breaks_first(Int) | panics | panics_once
 pub data Script {
   needs: List<Int> = [],
   takes: Duration = 10ms,
+  // Whether it goes on to ask even if a cancel cuts that work short.
+  is_heedless: Bool = false,
   asks_at_once: Bool = false,
   // Whether it carries on without a need that it couldn't get.
   is_tolerant: Bool = false,
@@ -38,7 +40,9 @@ pub World is Starter {
     script = @scripts[id]
     instance = Witness.begin(id)
     _visit = Visit { instance }
-    if tasks.sleep(script.takes) is not :woke { fail :failed(id, "interrupted") }
+    if tasks.sleep(script.takes) is not :woke and not script.is_heedless {
+      fail :failed(id, "interrupted")
+    }
 
     max_tasks = if script.asks_at_once { tasks.unlimited } else { 1 }
     tasks.each_index(script.needs.size, max_tasks: max_tasks, at => {
