@@ -519,6 +519,11 @@ pub HubState<V> is Hub<V> {
       }
     }
 
+    // Only a client is ever given a failure that a patient request would have retried.
+    claim if succeeds and result is :admitted(_, :failed(_)) and before.is_retryable(request, now) {
+      request.holder is :client(_)
+    }
+
     // A turn that's draining never holds up a client that it's waiting for.
     claim every id: Id {
       if request.holder is :client(client) | :restart(client)

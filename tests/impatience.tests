@@ -1,6 +1,7 @@
 // A requester that gives up mustn't leave everyone else with a service that went without a need.
 
-import registry { Plan, Registry }
+import cores
+import registry { Error, Plan, Registry }
 import sim
 import tasks
 import ./world {
@@ -136,4 +137,57 @@ test "if the stop of a service that isn't kept panics, its generation still has 
   })
 
   expect Witness.stops() == [0]
+}
+
+type Id = Int where 0 <= it < count
+type Ids = List<Id> where it.size <= 2
+type Millis = Int where 0 <= it <= 30
+
+data Service { needs: Ids, takes: Millis, is_heedless: Bool, is_tolerant: Bool }
+
+// It only asks for earlier services, so there are no circles.
+fn Service.script(self, id: Int, has_failed: Bool) -> Script {
+  Script {
+    needs: if id == 0 { [] } else { @needs.map(need => need % id) },
+    takes: 1ms * @takes,
+    is_heedless: @is_heedless,
+    is_tolerant: @is_tolerant,
+    ending: if has_failed { :breaks_first(1) } else { :succeeds },
+    pause: 1h,
+  }
+}
+
+type Action = get | restart | recover | warm_up
+
+fn Action.run(self, services: Registry<World>, id: Int) {
+  match self {
+    :get => _ = services.client().get(id).generation()
+    :restart => services.client().restart(id)
+    :recover => _ = services.client().recover()
+    :warm_up => {
+      plan = Plan.parse("{id}:\n")
+      for (_, error) in services.prepare(plan).run() { fail error }
+    }
+  }
+}
+
+test "once an outage is over, no caller's cancel costs a service a need" (
+  generated: [Service; count],
+  last_failed: Id,
+  callers: [(Action, Id, Millis); 3],
+) {
+  set_time_limit(120s)
+  scripts = List.filled_by(count, id => generated[id].script(id, id <= last_failed))
+  in_world(scripts, services => {
+    for id in 0..=last_failed { expect ask(services, id) is :refused(_) }
+    pass(1h)
+    _ = simulate(only: [], () => cores.map(callers, ((action, id, patience)) => {
+      tasks.limit_waits(1ms * patience, () => action.run(services, id)) catch Error(error) {
+        // A caller with no time at all may be told of the old failure.
+        expect error is :canceled | :failed(_, _)
+      }
+    }))
+
+    for id, script in scripts { expect inspect(services, id).1 == script.needs }
+  })
 }
