@@ -19,13 +19,14 @@
 13. A stop starts nothing, and stops only what a restart of that service would.
 14. Each service that a stop returns has been stopped exactly once, and isn't stopped again at shutdown unless it has started since.
 15. No request that a shutdown will refuse waits for a service's stop.
+16. Another caller's cancel never leaves a healthy service failed, or without a need.
 
 ## Other rules
 - A registry has the services 0 to `count - 1`, fixed when it's made. There are no gaps, and none can be added later.
 - A failure is its generation's outcome, and later requesters get it too, until it's retried or a restart covers the service.
 - A service's *count* is the number of its own failures since it last ran. The starter is asked once for each of them how long it stands. It's *due* once that pause has passed, counting from when `start` returned. No pause means never, and a negative one is zero. A panic in `pause` is a crash of that start.
 - A failure that equals one that the starter was given isn't the service's own, and falls due when that one does, even if that has been retried since. If it equals several, it goes by the last to fall due. Circles and crashes aren't counted, and never fall due. A generation with no outcome leaves the count alone.
-- The next request for a due failure ends that generation and builds the next, whoever makes it, unless it's already canceled. Nothing starts in the background.
+- The next request for a due failure ends that generation and builds the next, whoever makes it, unless it's already canceled. Then a client gets the old failure, and any other request ends in `:canceled`, as it would for an idle service. Nothing starts in the background.
 - A call, with all the starts under it, never retries a failure that came after it began. A call is a client's `get`, `restart` or `recover`, or one thread's `run` of a warm-up.
 - A failure isn't retried while one of its waiters has yet to get it, or while a restart or a shutdown that covers it is waiting for handles or stopping services.
 - A retry stops nothing and waits for no handle. Each service that was given the old failure stays as it is, and now counts as having had no answer.

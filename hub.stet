@@ -32,8 +32,12 @@ internal type Progress<V> =
   | build(Int)
   | wait(tasks.Notify)
 
-// A request for a closing service may have to wait for the turn, whose key it's given.
-internal type Admission<V> = admitted(Ticket, Progress<V>) | closing(tasks.Notify)
+internal type Admission<V> =
+  | admitted(Ticket, Progress<V>)
+  // The request has to wait for the turn that has this key.
+  | closing(tasks.Notify)
+  // The request would have retried a failure, but it's canceled.
+  | canceled
 
 // A call of the package, with all the starts under it. It's known by how many starts had settled
 // when it began, since the clock may not tick between that and a failure.
@@ -490,6 +494,7 @@ pub HubState<V> is Hub<V> {
       match result {
         :admitted(ticket, progress) => @is_answer(before, request, ticket, may_build, progress)
         :closing(_) => before.is_closing(request.id) and identical(self, before)
+        :canceled => not may_build and before.is_retryable(request, now) and identical(self, before)
       }
     }
 
@@ -545,9 +550,11 @@ pub HubState<V> is Hub<V> {
       return :closing(@turn?.key else panic("only a turn closes a service"))
     }
 
-    retries = may_build and @may_retry(request, now)
+    // A client may still be told of the old failure, since nothing is built on what it's told.
+    is_retryable = @may_retry(request, now)
+    if is_retryable and not may_build and not request.lends() { return :canceled }
     if request.holder is :starter(asker) { @waits.add(asker, request.id) }
-    if retries { @graph.retry(request.id) }
+    if is_retryable and may_build { @graph.retry(request.id) }
     ticket = @holds.add(request.holder, request.id, is_recalled: is_closing)
     @hold_counts[request.id] += 1
     :admitted(ticket, @advance(request, ticket, may_build))

@@ -106,8 +106,8 @@ fn release(key: tasks.Notify, lane: LaneId?, ticket: Ticket) {
   }
 }
 
-// Stands in for a reservation while a turn keeps a request out, so that the hub still hears if a
-// starter gives up or crashes then.
+// Stands in for a reservation until a request is admitted, so that the hub still hears if a starter
+// gives up or crashes before then.
 unique type Deferral { key: tasks.Notify, request: Request }
   cleanup HubCleanup.withdraw(key, request)
 
@@ -180,6 +180,7 @@ fn Registry.wait_to_admit(
       } else {
         wait_for(@key)
       }
+      :canceled => fail :canceled
     }
   }
 }

@@ -93,6 +93,15 @@ test "a requester's cancel doesn't leave a service with a failure that's due" {
   })
 }
 
+test "a starter whose own time has run out has no answer from a failure that's due" {
+  var scripts = brief_outage(0ms)
+  scripts[1].patience = 0ms
+  in_world(scripts, services => {
+    expect ask(services, 0) is :refused(_) and inspect(services, 1) == (0, [])
+    expect services.status(1).unanswered == [0] and services.status(0).generation == 0
+  })
+}
+
 test "a failure that isn't due is given to a canceled starter, and the result is kept" {
   sim.set_max_delay(0ms)
   in_world(brief_outage(1h), services => {
