@@ -109,6 +109,30 @@ test "a failure that isn't due is given to a canceled starter, and the result is
   })
 }
 
+type Turn = restart | stop | shut_down
+
+test "a turn that gives up doesn't leave a service with a failure that's due" {
+  sim.set_max_delay(0ms)
+  turn = each(Turn.all)
+  in_world(brief_outage(100ms) + [tolerating([0])], services => {
+    (holder, client) = (services.client(), services.client())
+    _held = holder.get(2)
+    pass(300ms)
+    _ = tasks.all(
+      () => ask(services, 1),
+      () => {
+        expect tasks.limit_waits(1s, () => match turn {
+          :restart => client.restart(0)
+          :stop => _ = client.stop(0)
+          :shut_down => client.shut_down()
+        }) fails :canceled
+      },
+    )
+
+    expect inspect(services, 1) == (0, [0])
+  })
+}
+
 test "a service that ran out of its own time is kept, unless its requester gives up too" {
   sim.set_max_delay(0ms)
   is_late = each(false, true)
