@@ -28,7 +28,7 @@
 - A failure that equals one that the starter was given isn't the service's own, and falls due when that one does, even if that has been retried since. If it equals several, it goes by the last to fall due. Circles and crashes aren't counted, and never fall due. A generation with no outcome leaves the count alone.
 - The next request for a due failure ends that generation and builds the next, whoever makes it, unless it's already canceled. Then a client gets the old failure, and any other request ends in `:canceled`, as it would for an idle service. Nothing starts in the background.
 - A call, with all the starts under it, never retries a failure that came after it began. A call is a client's `get`, `restart` or `recover`, or one thread's `run` of a warm-up.
-- A failure isn't retried while one of its waiters has yet to get it, or while a restart or a shutdown that covers it is waiting for handles or stopping services.
+- A failure isn't retried while one of its waiters has yet to get it, or while a restart or a shutdown that covers it is waiting for handles or stopping services. The exception is a starter's request while that's still waiting, since it may give up (rule 16).
 - A retry stops nothing and waits for no handle. Each service that was given the old failure stays as it is, and now counts as having had no answer.
 - If a starter fails and its requester has been canceled, that generation ends with no outcome, and a waiter builds the next.
 - A service isn't kept if one of its starter's requests ended in `:canceled`, for whatever reason, and its requester is canceled by the time the starter returns. The requester stops it while its needs still run, and then gets `:canceled`. The generation ends with no outcome, even if that stop panics. Any other service that a starter returns is kept, however late.

@@ -163,7 +163,7 @@ A *generation* is one life of a service, and its *outcome* is the service or its
 - **What a restart starts.** It sets out to start the service that was named, the covered ones that weren't idle, and any covered one that a service had no answer from. Their order is only tested.
 - **A stop starts nothing,** and retries no failure. What it returns is only tested.
 - **Turns.** One turn runs at a time, and no other caller can end it. Only a shutdown closes the registry, and no request gets in once that has begun to stop services.
-- **Retries.** A request that isn't canceled retries a failure just if that is due, came before the request's call began, has no waiter left and isn't covered by a turn. Only a turn can end a failure otherwise. A retry changes no other service's outcome.
+- **Retries.** A request that isn't canceled retries a failure just if that is due, came before the request's call began, has no waiter left and isn't covered by a turn. A starter's request also does so under a turn that's still waiting for handles. If the request is canceled, only a client is given that failure. Only a turn can end a failure otherwise. A retry changes no other service's outcome.
 - **Counts and pauses.** A failure is due just when its pause has passed. A need's failure that's passed on unchanged falls due with the original, or with the last of several that are equal. A count only changes as a start succeeds or fails, and success makes it 0. Which failures add to it, and passing on one that has been retried since, are only tested.
 - **Recover.** Its first step lists just the services whose failures are due, and the idle ones that a service had no answer from. Its second step only picks running or failed services that had no answer from a running one, and covers and starts what a restart of those would. That it picks all that it should is only tested.
 - **Caches.** `clear` leaves no handle in a cache. `refresh` drops every handle that it's told a turn is waiting for.
@@ -173,7 +173,7 @@ They take the locks for granted, and say nothing about a call that panics. Gener
 - **That each call does what the records say.** It calls `start` only when it's told to, passes the outcome on, and calls `stop` for each service that's handed over. It asks for the turn that you wanted, widens that when it's told to, and keeps it until its last `stop`.
 - **That each call tells the records the truth:** which starter is asking, what time it is, when the call began, whether it's canceled, and which requests had no answer. It asks the starter for one pause for each of a service's own failures.
 - **That a handle is on record** from before its lookup is answered until it's dropped, in a cache too. A lookup takes the steps that proved.stet gives it, and `refresh` hears of every turn that's waiting for one of its handles.
-- **What a cancel does.** Nobody should be given a service that went without a need because its requester was canceled, and a turn that's canceled while it waits for handles should change nothing. Neither is proved, and REVIEWS.md has a case in which each fails.
+- **What a cancel does.** Nobody should be given a service that went without a need because its requester was canceled, and a turn that's canceled while it waits for handles should change nothing. Neither is proved. tests/impatience.tests races cancels to check the first, and REVIEWS.md has a case in which a restart or a shutdown breaks the second.
 
 ## What's checked as it runs
 Each of these panics, and ends the process.

@@ -330,14 +330,16 @@ spec fn HubState.is_in_the_way(self, client: tasks.Notify, held_in_lane: [Id], i
       or @holds.slots.any(slot => slot.hold == Hold { holder: Holder.client(client), service: id }))
 }
 
-// The failure is due, came before the request's call began, has no waiter and isn't in a turn.
+// The failure is due, came before the request's call began and has no waiter. If it's in a turn,
+// that has yet to stop anything, and the request is a starter's.
 spec fn HubState.is_retryable(self, request: Request, now: MonotonicTime) -> Bool {
   request.id < @graph.nodes.size
     and @graph.nodes[request.id].stage is :failed(failure)
     and failure.is_due(now)
     and @graph.nodes[request.id].settled_at < request.call.settled_count
     and (every slot in @holds.slots { slot.hold?.service != request.id })
-    and not @is_closing(request.id)
+    and not @is_stopping(request.id)
+    and (request.holder is :starter(_) or not @is_closing(request.id))
 }
 
 // Every start that was under way still is, unless it's one of these services'.
@@ -896,7 +898,8 @@ fn HubState.lets_through(self, holder: Holder, held_in_lane: [Id]) -> Bool {
   }
 }
 
-// A hold on a failed service is a waiter's, which has yet to get the failure.
+// A hold on a failed service is a waiter's, which has yet to get the failure. A starter can't leave
+// the failure to a turn, which may give up and leave its service without the need.
 fn HubState.may_retry(self, request: Request, now: MonotonicTime) -> Bool {
   claim result == @is_retryable(request, now)
 
@@ -905,7 +908,7 @@ fn HubState.may_retry(self, request: Request, now: MonotonicTime) -> Bool {
     and failure.is_due(now)
     and node.settled_at < request.call.settled_count
     and @hold_counts[request.id] == 0
-    and not @is_closing(request.id)
+    and (not @is_closing(request.id) or (request.holder is :starter(_) and @turn?.to_stop is none))
 }
 
 fn HubState.is_held_for(self, request: Request, ticket: Ticket) -> Bool {
