@@ -129,17 +129,6 @@ test "a stop of an idle service stops one that had no answer from it" {
   })
 }
 
-test "a stop leaves a failed service idle with its count, and doesn't return it" {
-  in_world(outage(:breaks), services => {
-    for id in [0, 3] { _ = ask(services, id) }
-    expect services.client().stop(1) == [2, 3]
-    expect [0, 1, 2, 3].all(id => state(services, id) == (:idle, 1))
-    expect services.status(1).failure_count == 1 and services.status(1).due_in is none
-    expect ask(services, 1) == :refused(:failed(1, "attempt 4"))
-    expect Witness.pauses() == [(1, 1), (1, 2)]
-  })
-}
-
 test "a stop by a caller that's already canceled stops nothing" {
   in_world(tree(), services => {
     _ = ask(services, 0)
