@@ -245,6 +245,15 @@ internal locked type HubState<V: Copy + Owned> {
     every id in 0..@values.size { keeps_outcome(old self, self, id) }
   }
 
+  // Apart from a retry, only a restart or a shutdown ends a failure.
+  claim every method except [admit] {
+    every id, was in old @graph.nodes {
+      if was.stage is :failed(_) and not keeps_outcome(old self, self, id) {
+        (old @turn)?.scope is some(:with_askers(_) | :mendable | :everything)
+      }
+    }
+  }
+
   // A service only gets a need by asking, as these methods' own claims say.
   claim every method except [try_need, admit, poll, finish, advance, add_need] {
     every id in 0..@values.size {

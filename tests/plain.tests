@@ -70,9 +70,13 @@ data Entry {
   generation: Int = 0,
   needs: List<Int> = [],
   unanswered: List<Int> = [],
+  // Those that it asked for, and that have been stopped since it failed.
+  lapsed: List<Int> = [],
   failure_count: Int = 0,
   due_at: MonotonicTime? = none,
 }
+
+fn Entry.asked(self) -> List<Int> { @needs + @unanswered + @lapsed }
 
 // Returns these services and all that have asked for them, however indirectly.
 fn with_askers(entries: [Entry], ids: [Int]) -> Set<Int> {
@@ -80,10 +84,7 @@ fn with_askers(entries: [Entry], ids: [Int]) -> Set<Int> {
   loop {
     size = found.size
     for id, entry in entries {
-      if entry.needs.any(need => found.has(need))
-          or entry.unanswered.any(other => found.has(other)) {
-        found.add(id)
-      }
+      if entry.asked().any(other => found.has(other)) { found.add(id) }
     }
 
     if found.size == size { return found }
@@ -177,16 +178,25 @@ fn Model.stop(edit self, ids: [Int]) {
 
 // Returns the running services that a client's stop stops.
 fn Model.stop_with_askers(edit self, id: Int) -> List<Int> {
-  ids = @affected([id])
-  running = ids.filter(each => @entries[each].phase is :running)
-  @stop(ids)
+  running = @affected([id]).filter(each => @entries[each].phase is :running)
+  overdue = @overdue()
+  @stop(running)
+  for edit entry in @entries {
+    entry.lapsed = entry.asked().filter(other => running.has(other) or entry.lapsed.has(other))
+    entry.needs.retain(need => not running.has(need))
+  }
+
+  expect @overdue().all(each => overdue.has(each))
   running.sorted()
 }
 
 // Returns the errors that may come first. `seen` is what the real registry did.
 fn Model.restart(edit self, id: Int, seen: [Event]) -> List<Error> {
   (ids, before) = (@affected([id]), @entries)
-  has_one_order = not (ids + [id]).any(each => @owes_answer(each))
+  has_one_order = not @entries.any(entry => {
+    (entry.unanswered + entry.lapsed).any(other => other == id or ids.has(other))
+  })
+
   @stop(ids)
   if not has_one_order { @start_as_seen(ids + [id], before, seen) }
   errors = (ids + [id]).filter_map(each => @try_get(each))
@@ -197,14 +207,16 @@ fn Model.try_get(edit self, id: Int) -> Error? {
   error_of(() => { _ = @get(id) }).first()
 }
 
-fn Model.owes_answer(self, id: Int) -> Bool { @entries.any(entry => entry.unanswered.has(id)) }
+fn Model.owes_answer(self, id: Int) -> Bool {
+  @entries.any(entry => entry.unanswered.has(id) and not entry.lapsed.has(id))
+}
 
 fn Model.would_build(self, id: Int) -> Bool { @entries[id].phase is :idle or @is_due(id) }
 
 // Several orders have causes first, so this follows the real registry's, and checks it.
 fn Model.start_as_seen(edit self, ids: [Int], before: [Entry], seen: [Event]) {
   while seen.get(@events.size) is some(:start(id)) and ids.has(id) and @would_build(id) {
-    for cause in before[id].needs + before[id].unanswered {
+    for cause in before[id].asked() {
       if ids.has(cause) and @would_build(cause) { expect with_askers(before, [id]).has(cause) }
     }
 
@@ -212,12 +224,15 @@ fn Model.start_as_seen(edit self, ids: [Int], before: [Entry], seen: [Event]) {
   }
 }
 
-// Recover's first step.
-fn Model.start_overdue(edit self, edit errors: Map<Int, Error?>, seen: [Event]) {
-  ids = List.filled_by(@entries.size, id => id).filter(id => {
+fn Model.overdue(self) -> List<Int> {
+  List.filled_by(@entries.size, id => id).filter(id => {
     @is_due(id) or (@entries[id].phase is :idle and @owes_answer(id))
   })
+}
 
+// Recover's first step.
+fn Model.start_overdue(edit self, edit errors: Map<Int, Error?>, seen: [Event]) {
+  ids = @overdue()
   @start_as_seen(ids, @entries, seen)
   for id in ids { errors[id] = @try_get(id) }
 }

@@ -264,6 +264,22 @@ fn Service.script(self, id: Int) -> Script {
   }
 }
 
+test "no mix of requests and stops starts a failed service early" (
+  generated: [Service; few],
+  callers: [(Id, Id, Millis); 6],
+) {
+  set_time_limit(120s)
+  sim.set_max_delay(0ms)
+  in_world(List.filled_by(few, id => generated[id].script(id)), services => {
+    _ = simulate(only: [], () => cores.map(callers, ((wanted, unwanted, delay)) => {
+      _ = ask_after(services, 3ms * delay, wanted)
+      _ = services.client().stop(unwanted)
+    }))
+
+    expect not Witness.has_early_start()
+  })
+}
+
 test "no request retries early, and once an outage is over, recover makes every service whole" (
   generated: [Service; few],
   callers: [(Id, Millis); 8],

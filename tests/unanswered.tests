@@ -273,7 +273,7 @@ test "a restart renews just the services that asked for its own, however their r
   })
 }
 
-test "a stop ends just the generations that a restart would, and starts nothing" (
+test "a stop ends just the running generations that a restart would, and starts nothing" (
   generated: [Service; count],
   callers: [Caller; 4],
   root: Id,
@@ -290,7 +290,7 @@ test "a stop ends just the generations that a restart would, and starts nothing"
     expect Witness.starts() == starts
     for id, was in before {
       now = services.status(id)
-      is_ended = covered.has(id) and was.phase is not :idle
+      is_ended = covered.has(id) and was.phase is :running
       expect (now.phase, now.generation)
         == if is_ended {
           (registry.Phase.idle, was.generation + 1)

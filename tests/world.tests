@@ -215,12 +215,17 @@ pub fn restart_and_check(services: Registry<World>, client: Client<World>, id: I
   for (asker, generation) in askers { expect services.status(asker).generation > generation }
 }
 
-// Stops a service, and checks the same. Each service that it returns has to have been stopped.
+// Stops a service, and checks the same of the generations that ran. Each service that it returns
+// has to have been stopped.
 pub fn stop_and_check(services: Registry<World>, client: Client<World>, id: Int) -> List<Int> {
   (askers, stop_count) = (Witness.unanswered_by(id), Witness.stops().size)
   stopped = client.stop(id)
   expect stopped.all(each => Witness.stops()[stop_count..].has(each))
-  for (asker, generation) in askers { expect services.status(asker).generation > generation }
+  for (asker, generation) in askers {
+    status = services.status(asker)
+    expect status.generation > generation or status.phase is :failed(_)
+  }
+
   stopped
 }
 
