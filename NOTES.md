@@ -1,7 +1,7 @@
 # Notes
 
 ## Open questions
-- **Does a stop count as a restart in rule 11?** Here it does, since it's "a restart without the starts" and leaves all that it covers idle. So a failed service that it covers starts on its next use, whatever its pause, as it does after a restart that's canceled before its starts. A caller that stops a failing service again and again defeats its pauses.
+- **After a stop, does a restart still cover a failed service that only needed it indirectly?** Here it doesn't. Say that a failed report needed the database, which needed the settings. Once a stop has left the database idle, it needs nothing, so a restart of the settings doesn't reach the report. A restart of the database does.
 
 ## Rules that must always hold
 1. A service starts at most once per generation.
@@ -14,7 +14,7 @@
 8. Nobody is given a service that went without a need because its requester was canceled.
 9. After a restart succeeds, no service is left over from a generation that had asked for the restarted one, and given up or crashed before that restart began.
 10. No restart waits forever because two services have asked for each other.
-11. Only a restart starts a failed service again before its failure is due, and however many ask once it's due, they share one start.
+11. Only a restart starts a failed service again before its failure is due, and however many ask once it's due, they share one start. A stop doesn't count as one.
 12. A retry never stops a service, and recover stops only what its second step covers.
 13. A stop starts nothing, and stops only what a restart of that service would.
 14. Each service that a stop returns has been stopped exactly once, and isn't stopped again at shutdown unless it has started since.
@@ -35,12 +35,15 @@
 - A service's failure reaches its dependents' requesters unchanged, so it names the service or the circle that caused it. A starter may catch it and carry on, and is then restarted along with the service that failed.
 - A starter's request has *no answer* if it gives up or crashes before it has the outcome. That's remembered until the asker's generation ends, whatever becomes of the service that it asked for. It isn't a need: it has no say in the order of stopping, a plan doesn't list it, and a status lists it separately.
 - A later answer doesn't cancel an earlier request that had none, since the registry can't tell what the starter did in between. If a starter has no answer from a service, asks again and gets it, its status has that service in both lists, and recover restarts it once.
-- A restart covers each service that needs a covered one or had no answer from it. It waits for their handles, stops them and starts them again.
+- A restart covers each service that needs a covered one, had no answer from it, or has a lapsed request for it. It waits for their handles, stops them and starts them again.
 - A restart starts a covered service before those that had no answer from it, even if it was idle. Where such requests and needs form a circle, they start in any order.
 - A restart doesn't start a service that it doesn't cover, even if a covered one had no answer from it. So restarting only the asker may have it give up again. Recover mends that.
 - Other requests don't wait until a restart has started what they had no answer from. So one can start the asker early, which may run out of time again. Recover mends that too.
 - A restart ignores the pauses of the services that it covers, and doesn't reset their counts.
-- A *stop*, by `client.stop`, is a restart without the starts. What these rules say of a restart's covering, waiting, stopping and failing goes for it too. The services that it covers are left idle, and each starts on its next use. Those that were running or had failed have a new generation, and keep their counts.
+- A *stop*, by `client.stop`, is a restart without the starts. What these rules say of a restart's covering, waiting, stopping and failing goes for it too. The running services that it covers are left idle in a new generation, and each starts on its next use.
+- A stop ends no failure: not a service's own, one that's passed on, a circle or a crash. Each keeps its generation, error, count and due time.
+- If a failed service had asked for one that a stop stops, that request *lapses*. A later restart or stop of that one still covers the failed service, but its status no longer lists the need.
+- A stop gives recover no new reason to start a service, so recover starts none for a request that has lapsed. If that request had no answer, recover still restarts its asker once the service is running again.
 - A stop returns the running services that it stopped, in order of number, and not those that had failed or were idle.
 - A stop that's canceled once it has begun to stop services finishes, and returns them. So its `:canceled` always means that nothing has changed.
 - A stop doesn't keep a service idle. A request that had to wait for it goes on, and starts what it asks for. So does a restart, a recover or a warm-up that still has starts to make.

@@ -45,7 +45,7 @@ demo/main.stet also shows a circle, a restart and a warm-up.
 | `needs.get(id)` | The same for a starter, which then depends on that service. To report its own trouble, a starter writes `fail :failed(id, "why")`. |
 | `client.cache()` | Keeps handles, so that `cache.get(id)` takes no lock. Call `refresh()` between jobs and `clear()` before going idle, or it holds up restarts and stops. |
 | `client.restart(id)` | Waits for the handles to a service and its dependents, stops them, and starts them again. A service that asked for one of them, and had no answer, is restarted too. |
-| `client.stop(id)` | A restart without the starts. The services are left idle, even those that had failed, and each starts on its next use. Returns the running ones that it stopped, in order of number. |
+| `client.stop(id)` | A restart without the starts. The running services are left idle, and each starts on its next use. Those that have failed keep their failures and their pauses. Returns the ones that it stopped, in order of number. |
 | `client.recover()` | Starts the services whose failures are due, and restarts those that went without. See below. |
 | `client.shut_down()` | Waits for all handles, and stops every service for good. Waiting requests fail as it begins to stop services, so a `stop` may wait for the jobs that made them. |
 | `services.status(id)` | Gives a service's phase and generation, what it needs, what needs it and what it had no answer from, its count of failures, and the time until its failure is due. |
@@ -59,7 +59,7 @@ demo/main.stet also shows a circle, a restart and a warm-up.
 **A limit can lose a start, or cut a stop short.** If a limit on processor time or memory stops a request or an `isolated` call just as a starter returns, the outcome is `:crashed`. Nobody is given that service, and its `stop` isn't called. Once a service is running, its `stop` is called, but a limit can end that at any wait or change of shared state. So start and restart services that must be stopped outside such limits.
 
 ## Recovering from failures
-A failure stands until a restart or a stop covers the service, unless the starter has a `pause`. That's given the service, its error and its *count*, which is the number of its own failures since it last ran. Once the pause has passed, the failure is *due*, and the next request starts the service again. A need's failure that's passed on unchanged falls due with the original. Circles and crashes never do.
+A failure stands until a restart covers the service, unless the starter has a `pause`. That's given the service, its error and its *count*, which is the number of its own failures since it last ran. Once the pause has passed, the failure is *due*, and the next request starts the service again. A need's failure that's passed on unchanged falls due with the original. Circles and crashes never do.
 
 A retry stops nothing, so a service that did without carries on that way. It has had *no answer*, like one that gave up or crashed while it was asking. To mend those, call `recover` every second or so, from a client that holds no handles.
 
@@ -126,7 +126,7 @@ fn main() {
 ```
 
 That's demo/server.stet. `recover` takes two steps.
-1. It starts each service whose failure is due, and each idle one that some service had no answer from, causes first. Running services stay available.
+1. It starts each service whose failure is due, and each idle one that some service had no answer from, causes first. It doesn't undo a stop. Running services stay available.
 2. It restarts, together, the running or failed services that had no answer from one that's now running. It doesn't pick a service whose restart would stop every such one too. This step waits for handles as any restart does.
 
 It returns the services that it set out to start, with the error of each that didn't. It only fails with `:canceled`, `:shut_down` or `:holding`. A starter's panic reaches it as it would any requester, so call it in `tasks.isolated` to outlive one.
@@ -156,16 +156,16 @@ A *generation* is one life of a service, and its *outcome* is the service or its
 - **One outcome.** Every request that's answered from a generation gets the same outcome. It lasts until all that were waiting for it have had it or given up. A crash that's reported late doesn't spoil a later generation.
 - **No service stops under a handle.** Until a handle is dropped, its service is running, in the handle's generation. That holds even if a turn gives up, or comes to cover more services while it waits.
 - **Circles.** Starters never wait for each other in a circle. A request is only blamed for one if it really would close it, and its error names the route.
-- **Needs.** A generation needs exactly the services whose outcomes its starter was given, less any failures that have been retried since.
+- **Needs.** A generation needs exactly the services whose outcomes its starter was given, less any failures that have been retried since. If it has failed, it also loses those that a stop has stopped, and its requests for them have *lapsed*.
 - **Requests with no answer.** A starter has had no answer from a service just if it gave up or crashed while it was asking, or the failure that it was given has been retried. That's remembered until the starter's generation ends, and isn't a need.
-- **What a turn covers.** By the time it stops anything, a restart or a stop covers the service that was named, and every service that needs a covered one or had no answer from it. Nothing else joins it. A shutdown covers every service.
-- **Stopping.** Each running service that a turn covers is handed over to be stopped exactly once, and never while a running service needs it. Once the last has been, all that the turn covers are idle.
+- **What a turn covers.** By the time it stops anything, a restart or a stop covers the service that was named, and every service that needs a covered one, had no answer from it or has a lapsed request for it. Nothing else joins it. A shutdown covers every service.
+- **Stopping.** Each running service that a turn covers is handed over to be stopped exactly once, and never while a running service needs it. Once the last has been, all that the turn covers are idle, apart from the failures that a stop leaves.
 - **What a restart starts.** It sets out to start the service that was named, the covered ones that weren't idle, and any covered one that a service had no answer from. Their order is only tested.
-- **A stop starts nothing,** and retries no failure. What it returns is only tested.
+- **A stop starts nothing,** and ends no failure. What it returns is only tested.
 - **Turns.** One turn runs at a time, and no other caller can end it. Only a shutdown closes the registry, and no request gets in once that has begun to stop services.
-- **Retries.** A request that isn't canceled retries a failure just if that is due, came before the request's call began, has no waiter left and isn't covered by a turn. A starter's request also does so under a turn that's still waiting for handles. If the request is canceled, only a client is given that failure. Only a turn can end a failure otherwise. A retry changes no other service's outcome.
+- **Retries.** A request that isn't canceled retries a failure just if that is due, came before the request's call began, has no waiter left and isn't covered by a turn. A starter's request also does so under a turn that's still waiting for handles. If the request is canceled, only a client is given that failure. Only a restart, recover's second step or a shutdown can end a failure otherwise. A retry changes no other service's outcome.
 - **Counts and pauses.** A failure is due just when its pause has passed. A need's failure that's passed on unchanged falls due with the original, or with the last of several that are equal. A count only changes as a start succeeds or fails, and success makes it 0. Which failures add to it, and passing on one that has been retried since, are only tested.
-- **Recover.** Its first step lists just the services whose failures are due, and the idle ones that a service had no answer from. Its second step only picks running or failed services that had no answer from a running one, and covers and starts what a restart of those would. That it picks all that it should is only tested.
+- **Recover.** Its first step lists just the services whose failures are due, and the idle ones that a service had no answer from, unless that request has lapsed. Its second step only picks running or failed services that had no answer from a running one, and covers and starts what a restart of those would. That it picks all that it should is only tested.
 - **Caches.** `clear` leaves no handle in a cache. `refresh` drops every handle that it's told a turn is waiting for.
 
 ## Where the proofs stop

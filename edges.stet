@@ -1,6 +1,6 @@
 // Edges between services, which can be followed either way.
 
-import ./ids { Id }
+import ./ids { Id, IdSet }
 
 // A service's targets are in the order that they were added.
 internal data Ends { targets: List<Id> = [], sources: Set<Id> = Set() }
@@ -39,6 +39,18 @@ internal fn Edges.add(edit self, source: Id, target: Id) -> Bool {
   true
 }
 
+internal fn Edges.add_all(edit self, source: Id, targets: [Id]) {
+  require source < @ends.size, every target in targets { target < @ends.size }
+  spec before = old @ends
+  claim @ends.size == before.size
+  claim every id, end in @ends { id == source or end.targets == before[id].targets }
+  claim every target: Id {
+    @ends[source].targets.has(target) == (before[source].targets.has(target) or targets.has(target))
+  }
+
+  for target in targets { _ = @add(source, target) }
+}
+
 // The other edges keep their order.
 internal fn Edges.remove(edit self, source: Id, target: Id) {
   require source < @ends.size, target < @ends.size
@@ -51,6 +63,22 @@ internal fn Edges.remove(edit self, source: Id, target: Id) {
   at = @ends[source].targets.find(target) else panic("an edge is added before it's removed")
   @ends[source].targets.remove(at)
   @ends[target].sources.swap_remove(source)
+}
+
+// The same for many edges, which takes no longer than for one.
+internal fn Edges.remove_all(edit self, source: Id, targets: IdSet) {
+  require source < @ends.size
+  spec before = old @ends
+  claim @ends.size == before.size
+  claim every id, end in @ends { id == source or end.targets == before[id].targets }
+  claim every target: Id {
+    @ends[source].targets.has(target)
+      == (before[source].targets.has(target) and not targets.members.has(target))
+  }
+
+  kept = @ends[source].targets.filter(target => not targets.has(target))
+  @cut(source, 0)
+  @add_all(source, kept)
 }
 
 // Removes all but the first `count` of the edges from `source`.

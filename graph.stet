@@ -43,6 +43,10 @@ internal type Graph {
   // From each service to those that its present generation asked for, and had no answer from. These
   // aren't needs. They can form circles, and they outlast their targets' generations.
   unanswered_edges: Edges,
+  // From each failed service to those that it asked for, and that have been stopped since. Its
+  // request has *lapsed*: a restart of one still covers it, but it isn't a need any more, or a
+  // reason to start one.
+  lapsed_edges: Edges,
   // The failures that a starter was given and that have been retried since. It may still pass one
   // on, so they're kept until its start ends.
   retried: Map<Id, List<Frozen<Failure>>> = Map(),
@@ -51,6 +55,10 @@ internal type Graph {
   claim @edges.ends.size == @nodes.size and @unanswered_edges.ends.size == @nodes.size
   claim every id, node in @nodes {
     if node.stage is :idle { @unanswered_edges.ends[id].targets.is_empty() }
+  }
+  claim @lapsed_edges.ends.size == @nodes.size
+  claim every id, node in @nodes {
+    node.stage is :failed(_) or @lapsed_edges.ends[id].targets.is_empty()
   }
   claim every id, node in @nodes {
     if node.stage is :starting(count) { count <= @edges.ends[id].targets.size }
@@ -81,7 +89,7 @@ internal type Graph {
 
   // Only `add_need` gives a service a need, so an edge that's left from an earlier generation never
   // counts by itself.
-  claim every method except [add_need, retry, take_back_failure] {
+  claim every method except [add_need, retry, take_back_failure, spare_failures, lapse] {
     every id in 0..@nodes.size {
       if @nodes[id].generation == (old @nodes)[id].generation {
         @needs(id) == (old self).needs(id)
@@ -98,6 +106,15 @@ internal type Graph {
         @unanswered(id) == (old self).unanswered(id)
       } else {
         @unanswered(id).is_empty()
+      }
+    }
+  }
+
+  // The same goes for one that has lapsed.
+  claim every method except [spare_failures, lapse] {
+    every id in 0..@nodes.size {
+      if @nodes[id].generation == (old @nodes)[id].generation {
+        @lapsed(id) == (old self).lapsed(id)
       }
     }
   }
@@ -121,8 +138,8 @@ internal type Graph {
   }
 
 // Within a generation, a service that has begun is never idle again, its outcome never changes,
-// and it keeps the mark of a canceled request. It only loses a need that had failed, and has then
-// had no answer from it.
+// and it keeps the mark of a canceled request. It only loses a need that lapses, or that had failed
+// and that it has then had no answer from.
 spec fn may_follow(earlier: Graph, later: Graph, id: Id) -> Bool {
   (before, after) = (earlier.nodes[id], later.nodes[id])
   if after.generation != before.generation { return after.generation > before.generation }
@@ -135,7 +152,9 @@ spec fn may_follow(earlier: Graph, later: Graph, id: Id) -> Bool {
   keeps_stage
     and (after.has_canceled_request or not before.has_canceled_request)
     and every need in earlier.needs(id) {
-      later.needs(id).has(need) or (earlier.has_failed(need) and later.unanswered(id).has(need))
+      later.needs(id).has(need)
+        or later.lapsed(id).has(need)
+        or (earlier.has_failed(need) and later.unanswered(id).has(need))
     }
 }
 
@@ -151,6 +170,7 @@ internal fn Graph.new(count: Size) -> Graph {
     nodes: List.filled(count, Node {}),
     edges: Edges.new(count),
     unanswered_edges: Edges.new(count),
+    lapsed_edges: Edges.new(count),
   }
 }
 
@@ -169,9 +189,12 @@ fn counted(stage: Stage, targets: [Id]) -> [Id] {
 
 internal fn Graph.unanswered(self, id: Id) -> [Id] { @unanswered_edges.ends[id].targets }
 
-// A service's *askers* are those that need it, and those that had no answer from it.
+internal fn Graph.lapsed(self, id: Id) -> [Id] { @lapsed_edges.ends[id].targets }
+
+// A service's *askers* are those that need it, those that had no answer from it, and those whose
+// requests for it have lapsed.
 internal spec fn Graph.has_asked(self, asker: Id, id: Id) -> Bool {
-  @needs(asker).has(id) or @unanswered(asker).has(id)
+  @needs(asker).has(id) or @unanswered(asker).has(id) or @lapsed(asker).has(id)
 }
 
 internal fn Graph.needed_by(self, id: Id) -> List<Id> {
@@ -186,7 +209,7 @@ fn Graph.askers(self, id: Id) -> List<Id> {
   require id < @nodes.size
   claim every asker in result { asker < @nodes.size and @has_asked(asker, id) }
 
-  @needed_by(id) + @unanswered_edges.ends[id].sources.keys()
+  @needed_by(id) + @unanswered_edges.ends[id].sources.keys() + @lapsed_edges.ends[id].sources.keys()
 }
 
 // Whether an edge that's stored belongs to its source's present generation.
@@ -348,10 +371,48 @@ internal fn Graph.end_generation(edit self, id: Id) {
   claim every other in 0..@nodes.size { other == id or @nodes[other] == (old @nodes)[other] }
 
   @unanswered_edges.cut(id, 0)
+  @lapsed_edges.cut(id, 0)
   if not @retried.is_empty() { @retried.swap_remove(id) }
   @nodes[id] = Node {
     generation: @nodes[id].generation + 1,
     failure_count: @nodes[id].failure_count,
+  }
+}
+
+// Lets the failures among these services outlast the running ones, which a stop is about to end.
+internal fn Graph.spare_failures(edit self, ids: IdSet) {
+  require every id in ids.members { id < @nodes.size }
+  claim @has_lapsed(old self, ids.members, ids.members)
+
+  for at, id in ids.members {
+    invariant @has_lapsed(old self, ids.members[..at], ids.members)
+
+    if @nodes[id].stage is :failed(_) { @lapse(id, ids) }
+  }
+}
+
+fn Graph.lapse(edit self, id: Id, targets: IdSet) {
+  require id < @nodes.size, @nodes[id].stage is :failed(_)
+  claim @has_lapsed(old self, [id], targets.members)
+
+  asked = @needs(id) + @unanswered(id)
+  ending = IdSet.of(asked.filter(each => targets.has(each) and @nodes[each].stage is :running))
+  @lapsed_edges.add_all(id, ending.members)
+  @edges.remove_all(id, ending)
+}
+
+// All that has changed is that the requests of failed `askers` for running `targets` have lapsed.
+internal spec fn Graph.has_lapsed(self, before: Graph, askers: [Id], targets: [Id]) -> Bool {
+  @nodes == before.nodes and every asker in 0..@nodes.size {
+    every id in 0..@nodes.size {
+      lapses = askers.has(asker)
+        and @has_failed(asker)
+        and targets.has(id)
+        and @nodes[id].stage is :running
+      @needs(asker).has(id) == (before.needs(asker).has(id) and not lapses)
+        and @lapsed(asker).has(id)
+          == (before.lapsed(asker).has(id) or (before.has_asked(asker, id) and lapses))
+    }
   }
 }
 
@@ -447,6 +508,18 @@ fn Graph.add_askers(self, edit found: IdSet, id: Id) {
   for source in unanswered {
     invariant @only_adds_askers(before, found.members, id)
     invariant every other in 0..@nodes.size {
+      if @needs(other).has(id) or @unanswered(other).has(id) {
+        _rest.has(other) or found.members.has(other)
+      }
+    }
+
+    found.add(source)
+  }
+
+  lapsed = @lapsed_edges.ends[id].sources
+  for source in lapsed {
+    invariant @only_adds_askers(before, found.members, id)
+    invariant every other in 0..@nodes.size {
       if @has_asked(other, id) { _rest.has(other) or found.members.has(other) }
     }
 
@@ -470,14 +543,28 @@ fn Graph.owes_answer(self, id: Id) -> Bool {
   not @unanswered_edges.ends[id].sources.is_empty()
 }
 
-// Whether some other service has had no answer from one of these.
-internal fn Graph.has_unanswered_outside(self, ids: IdSet) -> Bool {
+// The same, leaving out the requests that have lapsed.
+fn Graph.is_wanted(self, id: Id) -> Bool {
+  require id < @nodes.size
+  claim result
+    == any other in 0..@nodes.size { @unanswered(other).has(id) and not @lapsed(other).has(id) }
+
+  @unanswered_edges.ends[id].sources.any(source => not @lapsed_edges.ends[id].sources.has(source))
+}
+
+// Whether one of these has an asker that isn't among them, leaving out those that need it.
+internal fn Graph.has_asker_outside(self, ids: IdSet) -> Bool {
   require every id in ids.members { id < @nodes.size }
   claim result == any id in ids.members {
-    any other in 0..@nodes.size { @unanswered(other).has(id) and not ids.members.has(other) }
+    any other in 0..@nodes.size {
+      (@unanswered(other).has(id) or @lapsed(other).has(id)) and not ids.members.has(other)
+    }
   }
 
-  ids.members.any(id => @unanswered_edges.ends[id].sources.any(source => not ids.has(source)))
+  ids.members.any(id => {
+    @unanswered_edges.ends[id].sources.any(source => not ids.has(source))
+      or @lapsed_edges.ends[id].sources.any(source => not ids.has(source))
+  })
 }
 
 // None of these services needs itself or a later one.
@@ -560,15 +647,16 @@ internal fn Graph.restart_order(self, root: Id?, closing: [Id], settled: [Id]) -
   wanted = closing.filter(id => @owes_answer(id))
   roots: List<Id> = if root is some(id) { [id] } else { [] }
   idle = (roots + wanted).filter(id => @nodes[id].stage is :idle)
-  if wanted.is_empty() and idle.is_empty() { return copy settled }
+  has_lapsed = closing.any(id => not @lapsed(id).is_empty())
+  if wanted.is_empty() and idle.is_empty() and not has_lapsed { return copy settled }
   @with_askers_last(settled + idle)
 }
 
 // A service is *overdue* if its failure is due, or it's idle and some service had no answer from
-// it.
+// it since it was last stopped.
 fn Graph.is_overdue(self, id: Id, now: MonotonicTime) -> Bool {
   match @nodes[id].stage {
-    :idle => @owes_answer(id)
+    :idle => @is_wanted(id)
     :failed(failure) => failure.is_due(now)
     :starting(_) | :running => false
   }
@@ -579,7 +667,9 @@ internal fn Graph.overdue(self, now: MonotonicTime) -> List<Id> {
   claim every id, node in @nodes {
     result.has(id)
       == ((node.stage is :failed(failure) and failure.is_due(now))
-        or (node.stage is :idle and any other in 0..@nodes.size { @unanswered(other).has(id) }))
+        or (node.stage is :idle and any other in 0..@nodes.size {
+          @unanswered(other).has(id) and not @lapsed(other).has(id)
+        }))
   }
 
   ids = IdSet.of(@all_ids().filter(id => @is_overdue(id, now)))

@@ -48,7 +48,8 @@ internal data Request { holder: Holder, id: Id, call: Call }
 // How a call of the starter ended.
 internal type Ending<V> = started(V) | failed(Failure) | abandoned
 
-// What a turn stops. `with_askers` is a restart, and `stop` is one without the starts. `mendable`
+// What a turn stops. `with_askers` is a restart, and `stop` is one without the starts, which ends
+// no failure. `mendable`
 // is recover's second step. A turn that stops nothing only keeps the others out.
 internal type Scope = with_askers(Id) | stop(Id) | mendable | everything | nothing
 
@@ -67,8 +68,8 @@ internal data Turn {
 // What a turn has to do next, once its lanes have drained.
 internal type Verdict =
   | wait
-  // A service outside the turn has had no answer from one inside. It may have handles in any lane,
-  // so the turn has to begin again to cover it.
+  // A service outside the turn has had no answer from one inside, or its request has lapsed. It or
+  // its askers may have handles in any lane, so the turn has to begin again to cover them.
   | widen
   // Stop the services. A restart then starts these, in this order.
   | committed(List<Id>)
@@ -211,11 +212,15 @@ internal locked type HubState<V: Copy + Owned> {
   claim if @turn is some(turn) and turn.to_stop is some(to_stop) {
     every id in to_stop { turn.closing.members.has(id) }
   }
+  claim if @turn is some(turn) and turn.scope is :stop(_) and turn.to_stop is some(to_stop) {
+    every id in to_stop { @graph.nodes[id].stage is not :failed(_) }
+  }
 
-  // Those that it has yet to come to are in order, and the rest are idle.
+  // Those that it has yet to come to are in order, and it's done with the rest.
   claim if @turn is some(turn) and turn.to_stop is some(to_stop) {
     @graph.has_needs_first(to_stop)
-      and every id in turn.closing.members { to_stop.has(id) or @graph.nodes[id].stage is :idle }
+      and @graph.has_all_dependents(to_stop)
+      and every id in turn.closing.members { to_stop.has(id) or @is_done_with(id) }
   }
 
   // A service is only built when it's idle, and it's idle only once in a generation.
@@ -331,6 +336,13 @@ internal spec fn HubState.is_draining(self) -> Bool { @turn is some(turn) and tu
 
 internal spec fn HubState.is_stopping(self, id: Id) -> Bool {
   @turn is some(turn) and turn.to_stop is not none and turn.closing.members.has(id)
+}
+
+// The service is idle, or it's a failure that a stop has left.
+spec fn HubState.is_done_with(self, id: Id) -> Bool {
+  id < @graph.nodes.size
+    and (@graph.nodes[id].stage is :idle
+      or (@graph.nodes[id].stage is :failed(_) and @turn?.scope is some(:stop(_))))
 }
 
 spec fn HubState.is_in_the_way(self, client: tasks.Notify, held_in_lane: [Id], id: Id) -> Bool {
@@ -729,9 +741,16 @@ pub HubState<V> is Hub<V> {
 
     if @holds.has_recalled() { return :wait }
     edit turn = @turn else panic("the caller has the turn")
-    if @graph.has_unanswered_outside(turn.closing) { return :widen }
+    if @graph.has_asker_outside(turn.closing) { return :widen }
     if turn.closing.members.any(id => @graph.nodes[id].stage is :starting(_)) {
       panic("a service that's starting is held by its builder")
+    }
+
+    if turn.scope is :stop(_) {
+      @graph.spare_failures(turn.closing)
+      running = turn.closing.members.filter(id => @graph.nodes[id].stage is :running)
+      turn.to_stop = @graph.in_start_order(running)
+      return :committed([])
     }
 
     order = @graph.in_start_order(turn.closing.members)
@@ -773,13 +792,15 @@ pub HubState<V> is Hub<V> {
 
     claim if result is none {
       every id in 0..@values.size {
-        if @is_stopping(id) { @graph.nodes[id].stage is :idle }
+        if @is_stopping(id) { @is_done_with(id) }
       }
     }
 
     edit turn = @turn else panic("the caller has the turn")
     edit to_stop = turn.to_stop else panic("the caller has committed")
     while to_stop.pop() is some(id) {
+      invariant @graph.has_needs_first(to_stop) and @graph.has_all_dependents(to_stop)
+
       prove not @graph.is_needed(id)  // So the check in the next call never fails.
 
       // allow(slow-guard): every stop checks that the service has no dependent.

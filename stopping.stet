@@ -63,9 +63,8 @@ fn Client.restock(self, lanes: [LaneId]) {
   }
 }
 
-// A restart without the starts. The services that it covers are left idle, even those that had
-// failed, and each starts on its next use. Returns the running ones that it stopped, in the order
-// of their numbers.
+// Stops the running services that a restart would cover, and returns them in the order of their
+// numbers. Each starts on its next use. Those that have failed keep their failures.
 //
 // If it's canceled before it has begun to stop services, nothing has changed. After that it
 // finishes, and doesn't fail.
