@@ -2,6 +2,7 @@
 // service. Warm-ups, restarts and recover have to find that one.
 
 import cores
+import random
 import registry { Error, Plan, Registry }
 import sim
 import ./world {
@@ -73,4 +74,67 @@ test "recover enters the circle in the same place, after an outage of the settin
     expect services.client().recover() == [(0, none), (1, none), (2, none)]
     expect inspect(services, 1).1 == [0, 2]
   })
+}
+
+fn random_scripts(edit rng: random.Rng) -> List<Script> {
+  List.filled_by(count, _ => Script {
+    needs: List.filled_by(rng.below(3), _ => rng.below(count)),
+    takes: 1ms * rng.below(3),
+    is_tolerant: rng.below(4) > 0,
+  })
+}
+
+// Makes a few requests and stops, and returns false if any service fails.
+fn run_healthily(services: Registry<World>, edit rng: random.Rng) -> Bool {
+  for _ in 0..1 + rng.below(5) {
+    id = rng.below(count)
+    if rng.below(4) == 0 { _ = services.client().stop(id) } else { _ = ask(services, id) }
+  }
+
+  not has_failure(services)
+}
+
+fn has_failure(services: Registry<World>) -> Bool {
+  List.filled_by(count, id => services.status(id)).any(status => status.phase is :failed(_))
+}
+
+// Returns each running service, and what it needs.
+fn running(services: Registry<World>) -> List<(Int, List<Int>)> {
+  List
+    .filled_by(count, id => id)
+    .filter(id => are_running(services, [id]))
+    .map(id => (id, services.status(id).needs))
+}
+
+fn expect_as_whole(services: Registry<World>, healthy: [(Int, List<Int>)]) {
+  now = running(services)
+  expect not has_failure(services) and healthy.all(service => now.has(service))
+}
+
+test "restarts and warm-ups leave every service of a healthy run as whole as it was" (seed: u32) {
+  set_time_limit(120s)
+  var rng = random.new(seed)
+  for _ in 0..10 {
+    scripts = random_scripts(edit rng)
+    var healthy = List<(Int, List<Int>)>(), text = ""
+    with registry.Services = registry.new<Instance>(count) {
+      in_world(scripts, services => {
+        if not run_healthily(services, edit rng) { return }
+        healthy = running(services)
+        text = services.record().to_text()
+        for (id, _) in healthy {
+          services.client().restart(id)
+          expect_as_whole(services, healthy)
+        }
+      })
+    }
+
+    plan = Plan.parse(text)
+    with registry.Services = registry.new<Instance>(count) {
+      in_world(scripts, services => {
+        expect warm_up(services, plan, Size(1 + rng.below(3))).is_empty()
+        expect_as_whole(services, healthy)
+      })
+    }
+  }
 }
