@@ -2,6 +2,7 @@
 
 ## Open questions
 - **After a stop, does a restart still cover a failed service that only needed it indirectly?** Here it doesn't. Say that a failed report needed the database, which needed the settings. Once a stop has left the database idle, it needs nothing, so a restart of the settings doesn't reach the report. A restart of the database does.
+- **What should happen if overlapping circles were entered in different places?** That takes two services that were each done without in one knot of circles, and either callers that raced into it, or a stop or a restart of part of it. Such a run can be healthy though no order of requests would start it all the same way again, so its warm-up or restart may still leave a service failed with a circle, or without a need. Mending that would mean refusing a request that closes no circle, or retrying one, so rules 3 and 11 win over rule 17 there.
 
 ## Rules that must always hold
 1. A service starts at most once per generation.
@@ -20,6 +21,7 @@
 14. Each service that a stop returns has been stopped exactly once, and isn't stopped again at shutdown unless it has started since.
 15. No request that a shutdown will refuse waits for a service's stop.
 16. Another caller's cancel never leaves a healthy service failed, or without a need.
+17. Nor does a healthy run's recording, so long as the starters behave as they did and nobody else is making requests. The same goes for a restart.
 
 ## Other rules
 - A registry has the services 0 to `count - 1`, fixed when it's made. There are no gaps, and none can be added later.
@@ -36,8 +38,8 @@
 - A starter's request has *no answer* if it gives up or crashes before it has the outcome. That's remembered until the asker's generation ends, whatever becomes of the service that it asked for. It isn't a need: it has no say in the order of stopping, a plan doesn't list it, and a status lists it separately.
 - A later answer doesn't cancel an earlier request that had none, since the registry can't tell what the starter did in between. If a starter has no answer from a service, asks again and gets it, its status has that service in both lists, and recover restarts it once.
 - A restart covers each service that needs a covered one, had no answer from it, or has a lapsed request for it. It waits for their handles, stops them and starts them again.
-- A restart starts a covered service before those that had no answer from it, even if it was idle. Where such requests and needs form a circle, they start in any order.
-- A restart doesn't start a service that it doesn't cover, even if a covered one had no answer from it. So restarting only the asker may have it give up again. Recover mends that.
+- A restart starts a covered service before those that had no answer from it, even if it was idle. Where such requests and needs form a circle, they start in any order, apart from the rule on entries below.
+- Entries aside, a restart doesn't start a service that it doesn't cover, even if a covered one had no answer from it. So restarting only the asker may have it give up again. Recover mends that.
 - Other requests don't wait until a restart has started what they had no answer from. So one can start the asker early, which may run out of time again. Recover mends that too.
 - A restart ignores the pauses of the services that it covers, and doesn't reset their counts.
 - A *stop*, by `client.stop`, is a restart without the starts. What these rules say of a restart's covering, waiting, stopping and failing goes for it too. The running services that it covers are left idle in a new generation, and each starts on its next use.
@@ -50,7 +52,9 @@
 - Recover first starts each service whose failure is due, and each idle one that some service had no answer from, causes first. It lists them once, as it begins, and waits as any request would for one that another caller's restart covers.
 - Recover then restarts, together, the running or failed services that had no answer from one that's now running. It doesn't pick one whose restart would also stop every running service that it had no answer from. It picks when its turn comes, so several recovers at once restart each service once.
 - Recover returns the services that it set out to start, in order of number. One that's in both steps has the second's outcome. It fails if it's canceled or the registry has shut down, even with nothing to do.
-- The request that closes a circle counts for nothing. To retry a whole circle, restart the service that's named first in it.
+- The request that closes a circle is neither a need nor a request with no answer. To retry a whole circle, restart the service that's named first in it.
+- If a service did without because its request closed a circle, a warm-up, a restart and recover begin that circle at its *entry*, which is the service that was asked for first. The entry starts after all that the circle needs. That's remembered until the service next starts successfully. A plain request still begins where it's told to.
+- If the entry is idle, a restart or recover starts it too, with the idle services that it last needed, and reports their errors. The circle's starters would ask for them anyway.
 - If a panic or a limit stops a starter inside a request or an `isolated` call, that generation's outcome is `:crashed`. So is that of each start that the same call had under way.
 - If a starter fails with `:canceled` though its requester wasn't canceled, as under a time limit of its own, the outcome is `:failed`.
 - Restarts, stops and shutdowns take turns. One stops nothing until all of its services are unused, so one that's canceled before then changes nothing.
@@ -66,5 +70,5 @@
 - New requests wait while a shutdown waits for handles, and fail with `:shut_down` as soon as it begins to stop services. So do the restarts, stops and recovers that are queued behind it. A shutdown that's itself still queued refuses nobody.
 - A restart or a shutdown stops services one at a time, in the reverse of the order in which their starts ended. The stop of a service that isn't kept may overlap others. After a cancel, the stops that are left share 5 s in which they can still wait.
 - If a starter's `stop` panics, that service counts as stopped, and those that weren't reached keep running. A panic that ends the body of `run` stops nothing.
-- A plan has only the services that were running when it was recorded.
+- A plan has the services that were running when it was recorded. If one did without in a circle whose entry wasn't running, it also has that and what it last needed. An entry's line lists all that its circle needed, and each of the rest lists just the line before. A plan that was saved without entries still loads, but can't say where to begin a circle.
 - Each `run` needs a `with` of its own, and a call that reaches one registry's state inside another's `with` panics. Making a client or a cache, a repeat lookup in a cache and dropping a warm-up aren't checked, and such a warm-up's memory is only freed with its registry's. If the two have different types of service, `status`, `record`, `prepare` and a `refresh` that drops nothing reach the right registry, and work.

@@ -56,6 +56,8 @@ demo/main.stet also shows a circle, a restart and a warm-up.
 
 **A starter may do without a need on any error.** If one of its requests ended in `:canceled`, and its requester has given up by the time it returns, the service is stopped at once and the next requester builds it again.
 
+**That includes a circle.** If the metrics need the logger, and the logger asks for them and does without, then a request for the metrics starts both, but one for the logger leaves the metrics failed. So ask for the metrics first. Warm-ups, restarts and recover then begin that circle at the same service, its *entry*. NOTES.md's open questions have the one case where that isn't enough.
+
 **A limit can lose a start, or cut a stop short.** If a limit on processor time or memory stops a request or an `isolated` call just as a starter returns, the outcome is `:crashed`. Nobody is given that service, and its `stop` isn't called. Once a service is running, its `stop` is called, but a limit can end that at any wait or change of shared state. So start and restart services that must be stopped outside such limits.
 
 ## Recovering from failures
@@ -141,7 +143,7 @@ Measured on a virtual machine with four cores, by the programs in bench/ and by 
 
 bench/server.stet is five lives of a server with 5,000 services, in which four threads make 160 million lookups and 1,000 restarts. It takes 2.2 to 2.4 s and 13 MB, or 1.5 s without the restarts.
 
-Threads that pass the same number to `client` share a lock, and a handle then takes 300 ns or more. Warming up, restarting and stopping 100,000 services takes under a second in all. A service's needs start on its own stack, where a chain of 50,000 fits and one of a million panics. A warm-up starts the needs first, so it doesn't nest.
+Threads that pass the same number to `client` share a lock, and a handle then takes 300 ns or more. Warming up, restarting and stopping 100,000 services takes under a second in all. A service's needs start on its own stack, where a chain of 50,000 fits and one of a million panics. A warm-up starts the needs first, so it only nests within a circle.
 
 With nothing to do, `recover` only looks through the services under the registry's main lock, which a repeat lookup doesn't take. That's about 15 µs for 5,000 services, and 0.5 ms for 100,000. Recovering 100,000 takes under a second. Its result has a copy of the error for each service that failed.
 
@@ -160,12 +162,12 @@ A *generation* is one life of a service, and its *outcome* is the service or its
 - **Requests with no answer.** A starter has had no answer from a service just if it gave up or crashed while it was asking, or the failure that it was given has been retried. That's remembered until the starter's generation ends, and isn't a need.
 - **What a turn covers.** By the time it stops anything, a restart or a stop covers the service that was named, and every service that needs a covered one, had no answer from it or has a lapsed request for it. Nothing else joins it. A shutdown covers every service.
 - **Stopping.** Each running service that a turn covers is handed over to be stopped exactly once, and never while a running service needs it. Once the last has been, all that the turn covers are idle, apart from the failures that a stop leaves.
-- **What a restart starts.** It sets out to start the service that was named, the covered ones that weren't idle, and any covered one that a service had no answer from. Their order is only tested.
+- **What a restart starts.** It sets out to start the service that was named, the covered ones that weren't idle, and any covered one that a service had no answer from. It adds no others unless a covered one did without in a circle, and then only idle ones. Which those are, and the order, are only tested.
 - **A stop starts nothing,** and ends no failure. What it returns is only tested.
 - **Turns.** One turn runs at a time, and no other caller can end it. Only a shutdown closes the registry, and no request gets in once that has begun to stop services.
 - **Retries.** A request that isn't canceled retries a failure just if that is due, came before the request's call began, has no waiter left and isn't covered by a turn. A starter's request also does so under a turn that's still waiting for handles. If the request is canceled, only a client is given that failure. Only a restart, recover's second step or a shutdown can end a failure otherwise. A retry changes no other service's outcome.
 - **Counts and pauses.** A failure is due just when its pause has passed. A need's failure that's passed on unchanged falls due with the original, or with the last of several that are equal. A count only changes as a start succeeds or fails, and success makes it 0. Which failures add to it, and passing on one that has been retried since, are only tested.
-- **Recover.** Its first step lists just the services whose failures are due, and the idle ones that a service had no answer from, unless that request has lapsed. Its second step only picks running or failed services that had no answer from a running one, and covers and starts what a restart of those would. That it picks all that it should is only tested.
+- **Recover.** Its first step lists just the services whose failures are due, and the idle ones that a service had no answer from, unless that request has lapsed. It adds idle ones for circles as a restart does. Its second step only picks running or failed services that had no answer from a running one, and covers and starts what a restart of those would. That it picks all that it should is only tested.
 - **Caches.** `clear` leaves no handle in a cache. `refresh` drops every handle that it's told a turn is waiting for.
 
 ## Where the proofs stop
@@ -185,5 +187,6 @@ The compiler refuses a handle or a client that would outlast `run`, and test/mis
 ## What's only tested
 - **That nobody waits forever.** Simulations check it on generated services, with circles, failures, deadlines, retries, restarts, stops and recovers, and on the narrow races in tests/races.tests. Two parts are proved. A turn sends a wake once it has marked the handles that it wants back, again as a shutdown begins to stop services, and when it ends. And while it waits for those handles, it doesn't hold up starters, warm-ups or a client that's known to have one. That each waiting call then hears of a shutdown at once is tested by tests/refusals.tests, and on real threads by test/closing.stet.
 - **Real threads.** test/threads.stet races them with restarts and stops that overlap and run out of time. test/giving_up.stet races impatient callers, and restarts a chain of 100,000 requests that had no answer. test/outages.stet races retries and recover, and recovers 100,000 services at once. test/limits.stet stops threads by a limit on processor time, and checks that the registry carries on, and calls `stop` for every service that anyone was given.
+- **Where a circle is entered.** tests/replays.tests restarts and warms up random healthy runs, and expects each service back with all that it had. test/entries.stet does so on real threads, with 100,000 services.
 - **Memory.** test/failures.stet spreads long failures through 10,000 services, under a limit. test/nightly.stet checks that a stop frees a service.
 - **The rest:** cancels, panics, starting services again after a restart, what a stop or recover returns, statuses, plans and warm-ups. tests/plain.tests compares one task's requests, retries, restarts, stops, recovers and recordings with those of a plain registry. Its starters never give up, so tests/unanswered.tests works out from outside what a restart or a stop should cover after generated timeouts and panics. tests/recovering.tests checks that generated threads never retry early, and that recover makes every service whole once an outage is over.

@@ -179,6 +179,11 @@ internal fn Graph.all_ids(self) -> List<Id> { List.filled_by(@nodes.size, id => 
 // Returns the services whose outcomes this generation's starter has been given.
 internal fn Graph.needs(self, id: Id) -> [Id] { counted(@nodes[id].stage, @edges.ends[id].targets) }
 
+// The same, but an idle service still has those of its last generation.
+internal fn Graph.last_needs(self, id: Id) -> [Id] { @edges.ends[id].targets }
+
+internal fn Graph.is_idle(self, id: Id) -> Bool { @nodes[id].stage is :idle }
+
 fn counted(stage: Stage, targets: [Id]) -> [Id] {
   match stage {
     :idle => targets[..0]
@@ -640,6 +645,7 @@ internal fn Graph.restart_order(self, root: Id?, closing: [Id], settled: [Id]) -
     settled.has(id) == (closing.has(id) and @nodes[id].stage is not :idle)
   }
 
+  claim every id in result { closing.has(id) }
   claim every id in 0..@nodes.size {
     result.has(id) == (closing.has(id) and @is_worth_starting(root, id))
   }
@@ -692,16 +698,16 @@ internal fn Graph.mendable(self) -> IdSet {
   ids = @all_ids().filter(id => @has_missed_out(id))
 
   // It has asked for that one, so its restart covers that one just if the two are in a circle.
-  circles = @number_circles(@with_askers(IdSet.of(ids)).members)
+  covered = @with_askers(IdSet.of(ids)).members
+  circles = number_circles(covered, covered.flat_map(id => @askers(id).map(asker => (asker, id))))
   IdSet.of(ids.filter(id => @unanswered(id).any(target => {
     @nodes[target].stage is :running and circles.get(target) != circles.get(id)
   })))
 }
 
-// Gives two of these services the same number if each has asked for the other, however indirectly.
-// They have to include all of their askers.
-fn Graph.number_circles(self, ids: [Id]) -> Map<Id, Size> {
-  asks = ids.flat_map(id => @askers(id).map(asker => (asker, id)))
+// Gives two services the same number if each has asked for the other, however indirectly. Otherwise
+// an asker has the higher one.
+internal fn number_circles(ids: [Id], asks: [(Id, Id)]) -> Map<Id, Size> {
   var numbers = Map<Id, Size>()
   for number, circle in strongly_connected_components(ids, asks) {
     for id in circle { numbers[id] = number }

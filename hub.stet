@@ -2,6 +2,7 @@
 // and the calls of the starter come between them.
 
 import tasks
+import ./entries { Refusals }
 import ./errors { Error }
 import ./failures { Failure }
 import ./graph { Graph, Node }
@@ -106,6 +107,9 @@ internal port Hub<V: Copy + Owned> {
   note_cancel(asker: Id)
   has_canceled_request(asker: Id) -> Bool
 
+  // Records that a starter's request would have closed a circle.
+  note_refusal(asker: Id, id: Id)
+
   // Returns the count that this error would give a service that's starting, if it's its own.
   next_failure_count(id: Id, error: Error) -> Int?
 
@@ -134,8 +138,8 @@ internal port Hub<V: Copy + Owned> {
   // Returns a service's node, what it needs, what needs it and what it had no answer from.
   status(key: tasks.Notify, id: Id) -> (Node, List<Id>, List<Id>, List<Id>)
 
-  // Returns the running services, in start order.
-  running(key: tasks.Notify) -> List<Step>
+  // Returns the steps of a plan that starts the running services.
+  steps(key: tasks.Notify) -> List<Step>
 }
 
 // What cleanups call, since they can't name a port that has a type parameter. Each operation is
@@ -161,6 +165,7 @@ internal locked type HubState<V: Copy + Owned> {
   // How many of those are on each service.
   hold_counts: List<Size>,
   waits: Waits = Waits.new(),
+  refusals: Refusals = Refusals.new(),
   // The keys to wake when starts end. A start that nobody waits for doesn't have one.
   wakes: Map<Id, tasks.Notify> = Map(),
   internal readonly turn: Turn? = none,
@@ -343,6 +348,19 @@ spec fn HubState.is_done_with(self, id: Id) -> Bool {
   id < @graph.nodes.size
     and (@graph.nodes[id].stage is :idle
       or (@graph.nodes[id].stage is :failed(_) and @turn?.scope is some(:stop(_))))
+}
+
+// These are the turn's services that are worth starting. Any others are idle, and are only there if
+// one of the turn's has done without in a circle.
+spec fn HubState.restarts_just(self, ids: [Id], root: Id?) -> Bool {
+  every id in 0..@values.size {
+    if @is_stopping(id) and @graph.is_worth_starting(root, id) {
+      ids.has(id)
+    } else {
+      not ids.has(id)
+        or (@graph.is_idle(id) and @turn is some(turn) and @refusals.has_any(turn.closing.members))
+    }
+  }
 }
 
 spec fn HubState.is_in_the_way(self, client: tasks.Notify, held_in_lane: [Id], id: Id) -> Bool {
@@ -622,11 +640,15 @@ pub HubState<V> is Hub<V> {
 
   fn has_canceled_request(edit self, asker: Id) -> Bool { @graph.nodes[asker].has_canceled_request }
 
+  internal fn note_refusal(edit self, asker: Id, id: Id) { @refusals.add(asker, id) }
+
   fn next_failure_count(edit self, id: Id, error: Error) -> Int? {
     @graph.next_failure_count(id, error)
   }
 
-  fn overdue(edit self, now: MonotonicTime) -> List<Id> { @graph.overdue(now) }
+  fn overdue(edit self, now: MonotonicTime) -> List<Id> {
+    @refusals.start_order(@graph, @graph.overdue(now))
+  }
 
   fn has_mendable(edit self) -> Bool { not @graph.mendable().members.is_empty() }
 
@@ -725,15 +747,11 @@ pub HubState<V> is Hub<V> {
     // A restart starts what it stops. Of its idle services, it starts the one that was named and
     // those that gave someone no answer.
     claim if result is :committed(ids) and @turn?.scope is some(:with_askers(root)) {
-      every id in 0..@values.size {
-        ids.has(id) == (@is_stopping(id) and @graph.is_worth_starting(root, id))
-      }
+      @restarts_just(ids, root)
     }
 
     claim if result is :committed(ids) and @turn?.scope is some(:mendable) {
-      every id in 0..@values.size {
-        ids.has(id) == (@is_stopping(id) and @graph.is_worth_starting(none, id))
-      }
+      @restarts_just(ids, none)
     }
 
     claim @is_shut_down
@@ -769,7 +787,8 @@ pub HubState<V> is Hub<V> {
       :stop(_) | :everything | :nothing => return :committed([])
     }
 
-    :committed(@graph.restart_order(root, turn.closing.members, order))
+    to_start = @graph.restart_order(root, turn.closing.members, order)
+    :committed(@refusals.start_order(@graph, to_start))
   }
 
   internal fn next_to_stop(edit self) -> (Id, V)? {
@@ -821,11 +840,9 @@ pub HubState<V> is Hub<V> {
     (@graph.nodes[id], copy @graph.needs(id), @graph.needed_by(id), copy @graph.unanswered(id))
   }
 
-  fn running(self, key: tasks.Notify) -> List<Step> {
+  fn steps(self, key: tasks.Notify) -> List<Step> {
     check_key(@key, key)
-    @graph.in_start_order(@graph.all_ids()).filter(id => @is_running(id)).map(id => {
-      Step { id, needs: @graph.needs(id).filter(need => @is_running(need)).sorted() }
-    })
+    @refusals.steps(@graph, @graph.in_start_order(@graph.all_ids()).filter(id => @is_running(id)))
   }
 }
 
@@ -1029,6 +1046,7 @@ fn HubState.end_start(edit self, id: Id, take ending: Ending<V>) {
     :abandoned => @graph.nodes[id].stage is :idle
   }
 
+  @refusals.end_start(id, ending is :started(_))
   match take ending {
     :started(value) => {
       @graph.settle(id, :running)

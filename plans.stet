@@ -1,9 +1,9 @@
 // A recorded run, and its form as text: one line for each service, such as "4: 0 2" if service 4
-// needed 0 and 2.
+// needed 0 and 2. In a circle, a line says what to wait for instead (see entries.stet).
 
 pub data Step { id: Size, needs: List<Size> }
 
-// Each service is listed once, after all that it needed. So a plan has no circles.
+// Each service is listed once, after all that it waits for. So a plan has no circles.
 pub type Plan { pub readonly steps: List<Step> }
 
 // The first line is number 1.

@@ -173,6 +173,8 @@ pub fn System.withdraw(edit self, request: Request) { @hub.withdraw(@key, reques
 
 pub fn System.note_cancel(edit self, asker: Id) { @hub.note_cancel(asker) }
 
+pub fn System.note_refusal(edit self, asker: Id, id: Id) { @hub.note_refusal(asker, id) }
+
 pub fn System.abandon(edit self, id: Id, generation: Int) { @hub.abandon(@key, id, generation) }
 
 // What a refresh or a waiting client asks its lane, which may have that do its chore.

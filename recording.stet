@@ -34,5 +34,5 @@ pub fn Registry.status(self, id: Int) -> Status fails Error uses Clock.monotonic
 
 // Returns the services that are running now and what each needed, for a later run to warm up by.
 pub fn Registry.record(self) -> Plan uses Hub {
-  Plan.of(Hub<Frozen<S.Service>>.running(@key)) else panic("a service settles after its needs")
+  Plan.of(Hub<Frozen<S.Service>>.steps(@key)) else panic("a service settles after its needs")
 }

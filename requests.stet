@@ -157,7 +157,7 @@ fn Registry.admit(
   if @try_admit(request, []) is :admitted(ticket, progress) { return (ticket, progress) }
   deferral = Deferral { key: @key, request }
   admitted = @wait_to_admit(request, held_in_lane) catch error {
-    // The request that closes a circle counts for nothing.
+    // The request that closes a circle doesn't count as having had no answer.
     if error is :circle(_) { deferral.cancel_cleanup() }
     fail error
   }
@@ -193,7 +193,13 @@ fn Registry.try_admit(self, request: Request, held_in_lane: [Id]) -> Admission<F
     held_in_lane,
     may_build: not tasks.is_canceled(),
     now: Clock.monotonic(),
-  )
+  ) catch error {
+    if error is :circle(_) and request.holder is :starter(asker) {
+      Hub<Frozen<S.Service>>.note_refusal(asker, request.id)
+    }
+
+    fail error
+  }
 }
 
 // Gives a restart a moment to start its services again by itself. Quick starts take several times

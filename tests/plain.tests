@@ -72,6 +72,9 @@ data Entry {
   unanswered: List<Int> = [],
   // Those that it asked for, and that have been stopped since it failed.
   lapsed: List<Int> = [],
+  // The needs that it had when it went idle, and the circles that it closed when it last ran.
+  last_needs: List<Int> = [],
+  refused: List<Int> = [],
   failure_count: Int = 0,
   due_at: MonotonicTime? = none,
 }
@@ -89,6 +92,25 @@ fn with_askers(entries: [Entry], ids: [Int]) -> Set<Int> {
 
     if found.size == size { return found }
   }
+}
+
+// Returns these services, and all that `next` leads to from them.
+fn closure(ids: [Int], next: fn(Int) -> List<Int>) -> List<Int> {
+  var found = copy ids, done = 0
+  while found.get(done) is some(id) {
+    for other in next(id) { found.push_unique(other) }
+    done += 1
+  }
+
+  found
+}
+
+// Whether `cause` leads back to `id`. A refusal counts both ways, since it closed a circle.
+fn leads_back(entries: [Entry], cause: Int, id: Int) -> Bool {
+  closure([cause], each => {
+    refusers = List.filled_by(entries.size, n => n).filter(n => entries[n].refused.has(each))
+    entries[each].asked() + entries[each].last_needs + entries[each].refused + refusers
+  }).has(id)
 }
 
 type Model {
@@ -135,8 +157,10 @@ fn Model.build(edit self, id: Int) {
     :running
   }
 
-  var is_own = recipe.breaks
+  var is_own = recipe.breaks, refused = List<Int>()
+  @entries[id].last_needs = []
   for need in recipe.needs {
+    if @starting.has(need) { refused.push(need) }
     _ = @get(need) catch error {
       if recipe.is_tolerant { continue }
       phase = :failed(error)
@@ -148,7 +172,11 @@ fn Model.build(edit self, id: Int) {
 
   _ = @starting.pop()
   @entries[id].phase = phase
-  if phase is :running { @entries[id].failure_count = 0 }
+  if phase is :running {
+    @entries[id].failure_count = 0
+    @entries[id].refused = refused
+  }
+
   if is_own {
     @entries[id].failure_count += 1
     @entries[id].due_at = recipe.pause.map(pause => @now + pause * @entries[id].failure_count)
@@ -169,6 +197,8 @@ fn Model.stop(edit self, ids: [Int]) {
     if @entries[id].phase is :running { @events.push(:stop(id)) }
     @entries[id] = Entry {
       generation: @entries[id].generation + 1,
+      last_needs: @entries[id].needs,
+      refused: @entries[id].refused,
       failure_count: @entries[id].failure_count,
     }
   }
@@ -190,16 +220,32 @@ fn Model.stop_with_askers(edit self, id: Int) -> List<Int> {
   running.sorted()
 }
 
+// Adds the services that these were refused and would now start, and all that those would.
+fn Model.with_circles(self, ids: [Int], would_start: fn(Phase) -> Bool) -> List<Int> {
+  closure(ids, id => {
+    entry = @entries[id]
+    asked = if ids.has(id) { entry.refused } else { entry.refused + entry.needs + entry.last_needs }
+    asked.filter(other => would_start(@entries[other].phase))
+  })
+}
+
+fn Model.to_start(self, ids: [Int]) -> List<Int> { @with_circles(ids, phase => phase is :idle) }
+
+fn Model.has_refusal(self, ids: [Int]) -> Bool {
+  ids.any(id => @entries.get(id) is some(entry) and not entry.refused.is_empty())
+}
+
 // Returns the errors that may come first. `seen` is what the real registry did.
 fn Model.restart(edit self, id: Int, seen: [Event]) -> List<Error> {
   (ids, before) = (@affected([id]), @entries)
-  has_one_order = not @entries.any(entry => {
+  has_one_order = not @has_refusal(ids + [id]) and not @entries.any(entry => {
     (entry.unanswered + entry.lapsed).any(other => other == id or ids.has(other))
   })
 
+  wanted = if has_one_order { ids + [id] } else { @to_start(ids + [id]) }
   @stop(ids)
-  if not has_one_order { @start_as_seen(ids + [id], before, seen) }
-  errors = (ids + [id]).filter_map(each => @try_get(each))
+  if not has_one_order { @start_as_seen(wanted, before, seen) }
+  errors = wanted.filter_map(each => @try_get(each))
   if has_one_order { errors.first_items(1) } else { errors }
 }
 
@@ -217,7 +263,7 @@ fn Model.would_build(self, id: Int) -> Bool { @entries[id].phase is :idle or @is
 fn Model.start_as_seen(edit self, ids: [Int], before: [Entry], seen: [Event]) {
   while seen.get(@events.size) is some(:start(id)) and ids.has(id) and @would_build(id) {
     for cause in before[id].asked() {
-      if ids.has(cause) and @would_build(cause) { expect with_askers(before, [id]).has(cause) }
+      if ids.has(cause) and @would_build(cause) { expect leads_back(before, cause, id) }
     }
 
     _ = @try_get(id)
@@ -232,7 +278,7 @@ fn Model.overdue(self) -> List<Int> {
 
 // Recover's first step.
 fn Model.start_overdue(edit self, edit errors: Map<Int, Error?>, seen: [Event]) {
-  ids = @overdue()
+  ids = @to_start(@overdue())
   @start_as_seen(ids, @entries, seen)
   for id in ids { errors[id] = @try_get(id) }
 }
@@ -245,8 +291,8 @@ fn Model.to_mend(self) -> List<Int> {
 }
 
 fn Model.mend(edit self, edit errors: Map<Int, Error?>, seen: [Event]) {
-  (ids, before) = (@to_mend(), @entries)
-  @stop(ids)
+  (ids, before) = (@to_start(@to_mend()), @entries)
+  @stop(@to_mend())
   @start_as_seen(ids, before, seen)
   for id in ids { errors[id] = @try_get(id) }
 }
@@ -271,14 +317,19 @@ fn Model.statuses(self) -> List<Status> {
   statuses
 }
 
-fn Model.recording(self) -> Text {
+// replays.tests checks the order of a plan that has circles, by running it.
+fn Model.check_recording(self, plan: registry.Plan) {
+  running = @settled.filter(id => @entries[id].phase is :running)
+  expect plan.steps.map(step => Int(step.id)).sorted() == @with_circles(running, _ => true).sorted()
+  if @has_refusal(running) { return }
+
   var text = ""
-  for id in @settled.filter(id => @entries[id].phase is :running) {
+  for id in running {
     needs = @entries[id].needs.filter(need => @entries[need].phase is :running).sorted()
     text.add("{id}:{needs.map(need => " {need}").join("")}\n")
   }
 
-  text
+  expect plan.to_text() == text
 }
 
 fn error_of(call: fn() fails Error) -> List<Error> {
@@ -306,7 +357,7 @@ fn compare(kitchen: Kitchen, steps: [Step<Int>]) {
     registry.run(kitchen, services => {
       take_steps(services, edit model, steps)
       expect List.filled_by(count, id => services.status(id)) == model.statuses()
-      expect services.record().to_text() == model.recording()
+      model.check_recording(services.record())
     })
 
     model.stop(model.settled)

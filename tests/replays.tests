@@ -6,7 +6,7 @@ import random
 import registry { Error, Plan, Registry }
 import sim
 import ./world {
-  Instance, Lives, Script, Witness, World, ask, in_world, inspect, needing, pass, tolerating,
+  Instance, Lives, Script, Witness, World, ask, in_world, inspect, needing, pass, quick, tolerating,
 }
 
 const count = 5
@@ -76,6 +76,83 @@ test "recover enters the circle in the same place, after an outage of the settin
   })
 }
 
+test "a restart still finds the entry after starts that failed before they got to the circle" {
+  var scripts = metered()
+  scripts[0].ending = :breaks_on(2)
+  scripts[1].needs = [2]
+  scripts[2].insists_on = [0]
+  in_world(scripts, services => {
+    _ = ask(services, 1)
+    expect services.client().restart(0) fails :failed(0, _)
+    expect [1, 2].all(id => services.status(id).phase is :failed(:failed(0, _)))
+    services.client().restart(0)
+    expect are_running(services, [0, 1, 2])
+  })
+}
+
+test "a restart still mends a circle that was entered at the wrong service" {
+  in_world(metered(), services => {
+    _ = ask(services, 2)
+    expect services.status(1).phase == :failed(:circle([1, 2, 1]))
+    services.client().restart(1)
+    expect are_running(services, [1, 2])
+  })
+}
+
+test "a circle is entered in the same place, even if that service has been stopped" {
+  in_world(metered(), services => {
+    _ = ask(services, 1)
+    expect services.client().stop(1) == [1]
+    expect services.record().to_text() == "0:\n1: 0\n2: 1\n"
+    services.client().restart(0)
+    expect are_running(services, [0, 1, 2])
+  })
+}
+
+test "if a stop has given a circle two entries, a restart takes the older" {
+  scripts = [tolerating([2]), needing([2]), tolerating([0, 3]), tolerating([1])]
+  in_world(scripts, services => {
+    _ = ask(services, 1)
+    _ = services.client().stop(2)
+    for id in [0, 1] { expect ask(services, id) is :got(_) }
+    services.client().restart(3)
+    expect are_running(services, [0, 1, 2, 3])
+  })
+}
+
+test "a circle that two threads entered at once is restarted whole, if it came out whole" {
+  in_world(metered(), services => {
+    _ = simulate(only: [], () => cores.map([1, 2], id => ask(services, id)))
+    if has_failure(services) { return }
+    services.client().restart(0)
+    expect are_running(services, [0, 1, 2])
+  })
+}
+
+test "a circle only holds up the steps that need it, and its plan is safe once it's stale" {
+  sim.set_max_delay(0ms)
+  var scripts = (metered() + [quick]).map(script => Script { ..script, takes: 1s }), text = ""
+  scripts[4].takes = 4s
+  with registry.Services = registry.new<Instance>(count) {
+    in_world(scripts, services => {
+      for id in [1, 3, 4] { _ = ask(services, id) }
+      text = services.record().to_text()
+    })
+  }
+
+  // Now it's the logger that can't do without, and the metrics don't ask for it.
+  if each(false, true) {
+    scripts[1].needs = [0]
+    scripts[2].is_tolerant = false
+  }
+
+  plan = Plan.parse(text)
+  in_world(scripts, services => {
+    began = Clock.monotonic()
+    expect warm_up(services, plan, 1).is_empty() and Clock.monotonic() - began == 4s
+  })
+}
+
 fn random_scripts(edit rng: random.Rng) -> List<Script> {
   List.filled_by(count, _ => Script {
     needs: List.filled_by(rng.below(3), _ => rng.below(count)),
@@ -84,13 +161,11 @@ fn random_scripts(edit rng: random.Rng) -> List<Script> {
   })
 }
 
-// Makes a few requests and stops, and returns false if any service fails.
+// Makes a few requests and then stops, and returns false if any service fails. A request after a
+// stop could enter circles that overlap in two places, which is an open question in NOTES.md.
 fn run_healthily(services: Registry<World>, edit rng: random.Rng) -> Bool {
-  for _ in 0..1 + rng.below(5) {
-    id = rng.below(count)
-    if rng.below(4) == 0 { _ = services.client().stop(id) } else { _ = ask(services, id) }
-  }
-
+  for _ in 0..1 + rng.below(5) { _ = ask(services, rng.below(count)) }
+  for _ in 0..rng.below(3) { _ = services.client().stop(rng.below(count)) }
   not has_failure(services)
 }
 
@@ -106,9 +181,12 @@ fn running(services: Registry<World>) -> List<(Int, List<Int>)> {
     .map(id => (id, services.status(id).needs))
 }
 
+// A service may gain one that it did without, if that's now running by the time it asks.
 fn expect_as_whole(services: Registry<World>, healthy: [(Int, List<Int>)]) {
-  now = running(services)
-  expect not has_failure(services) and healthy.all(service => now.has(service))
+  expect not has_failure(services)
+  for (id, needs) in healthy {
+    expect are_running(services, [id]) and needs.all(need => services.status(id).needs.has(need))
+  }
 }
 
 test "restarts and warm-ups leave every service of a healthy run as whole as it was" (seed: u32) {

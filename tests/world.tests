@@ -3,8 +3,8 @@
 import registry { Client, Error, Handle, Needs, Registry, Starter }
 import tasks
 
-// `breaks_first(n)` fails its first n starts.
-pub type Ending = succeeds | breaks | breaks_first(Int) | panics | panics_once
+// `breaks_first(n)` fails its first n starts, and `breaks_on(n)` just the nth.
+pub type Ending = succeeds | breaks | breaks_first(Int) | breaks_on(Int) | panics | panics_once
 
 // What one service's starter does. It works for `takes`, and then asks for its needs.
 pub data Script {
@@ -15,6 +15,8 @@ pub data Script {
   asks_at_once: Bool = false,
   // Whether it carries on without a need that it couldn't get.
   is_tolerant: Bool = false,
+  // The needs that it can't do without, even so.
+  insists_on: List<Int> = [],
   // How long it waits for each need.
   patience: Duration = forever,
   // How long it takes to pass a need's error on.
@@ -49,7 +51,7 @@ pub World is Starter {
       question = Question { asker: instance, id: script.needs[at] }
       need = tasks.limit_waits(script.patience, () => needs.get(script.needs[at])) catch error {
         if error is :canceled { Witness.note_cancel(instance) } else { question.cancel_cleanup() }
-        if script.is_tolerant { return }
+        if script.is_tolerant and not script.insists_on.has(script.needs[at]) { return }
         if script.hesitates is some(time) { _ = tasks.sleep(time) }
         fail error
       }
@@ -59,8 +61,10 @@ pub World is Starter {
     })
 
     if script.lingers is some(time) { _ = tasks.sleep(time) }
+    start_count = Witness.starts().count(each => each == id)
     if script.ending is :breaks
-        or (script.ending is :breaks_first(n) and Witness.starts().count(each => each == id) <= n) {
+        or (script.ending is :breaks_first(n) and start_count <= n)
+        or script.ending == :breaks_on(start_count) {
       fail :failed(id, "attempt {instance.serial}")
     }
 
