@@ -152,6 +152,24 @@ test "a start that a helper gave up on is made by the next" {
   })
 }
 
+test "a starter's panic doesn't break the unrelated starts that are under way" {
+  sim.allow_panics(1)
+  plan = Plan.parse("0:\n1:\n2: 0\n3:\n")
+  scripts = [
+    Script { takes: 100ms },
+    Script { takes: 100ms },
+    needing([0]),
+    Script { ending: :panics },
+  ]
+  in_world(scripts, services => {
+    errors = tasks.isolated(() => services.prepare(plan).run()) catch tasks.StopReport(_) { [] }
+    for id in 0..3 { expect ask(services, id) is :got(_) }
+    expect ask(services, 3) == :refused(:crashed(3)) and errors == [(3, :crashed(3))]
+  })
+
+  expect Witness.stops().sorted() == [0, 1, 2]
+}
+
 type Millis = Int where 0 <= it <= 40
 type Exit = stays | times_out(Millis) | panics(Millis)
 
