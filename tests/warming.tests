@@ -219,3 +219,49 @@ test "a warm-up that returns has settled its whole plan, however its other helpe
     }))
   })
 }
+
+type Id = Int where 0 <= it < 5
+type Ids = List<Id> where it.size <= 2
+
+data Service { needs: Ids, takes: Millis, panics: Bool, is_in_plan: Bool }
+
+// Whether it panics, or needs one that does. It only asks for earlier services.
+fn is_doomed(scripts: [Script], id: Int) -> Bool {
+  scripts[id].ending is :panics
+    or scripts[id].needs.any(need => need < id and is_doomed(scripts, need))
+}
+
+test "panics in a warm-up fail just the services that they would with no plan, and are reported" (
+  generated: [Service; 5],
+  has_two_tasks: Bool,
+) {
+  set_time_limit(120s)
+  sim.allow_panics(generated.count(service => service.panics))
+  scripts = List.filled_by(5, id => Script {
+    needs: if id == 0 { [] } else { generated[id].needs.map(need => need % id) },
+    takes: 1ms * generated[id].takes,
+    ending: if generated[id].panics { :panics } else { :succeeds },
+  })
+
+  // The plan knows of no needs, so starts nest and wait for each other.
+  planned = List.filled_by(5, id => id).filter(id => generated[id].is_in_plan)
+  plan = Plan.parse(planned.map(id => "{id}:\n").join(""))
+  in_world(scripts, services => {
+    errors = simulate(only: [], () => {
+      tasks.isolated(
+        () => warm_up(services, plan, if has_two_tasks { 2 } else { 16 })
+      ) catch tasks.StopReport(_) {
+        []
+      }
+    })
+
+    for id in 0..5 {
+      if not is_doomed(scripts, id) { expect ask(services, id) is :got(_) }
+    }
+
+    expect errors.map(((id, _)) => id) == planned.filter(id => is_doomed(scripts, id))
+    expect errors.all(
+      ((id, error)) => error is :crashed(_) and ask(services, id) == :refused(error)
+    )
+  })
+}
