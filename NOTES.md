@@ -55,7 +55,7 @@
 - The request that closes a circle is neither a need nor a request with no answer. To retry a whole circle, restart the service that's named first in it.
 - If a service did without because its request closed a circle, a warm-up, a restart and recover begin that circle at its *entry*, which is the service that was asked for first. The entry starts after all that the circle needs. That's remembered until the service next starts successfully. A plain request still begins where it's told to.
 - If the entry is idle, a restart or recover starts it too, with the idle services that it last needed, and reports their errors. The circle's starters would ask for them anyway.
-- If a panic or a limit stops a starter inside a request or an `isolated` call, that generation's outcome is `:crashed`. So is that of each start that the same call had under way.
+- If a panic or a limit stops a starter inside a request or an `isolated` call, that generation's outcome is `:crashed`. So is that of each start that the same call had under way. Each step of a warm-up is such a call, so a starter's panic doesn't reach the other steps. A limit or a panic around the whole warm-up does.
 - If a starter fails with `:canceled` though its requester wasn't canceled, as under a time limit of its own, the outcome is `:failed`.
 - Restarts, stops and shutdowns take turns. One stops nothing until all of its services are unused, so one that's canceled before then changes nothing.
 - A restart or a shutdown fails with `:holding` if it, or the one that it's queued behind, would wait for a handle that the calling client has, or that another of its tasks is getting.

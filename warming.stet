@@ -28,7 +28,8 @@ pub fn Registry.prepare(self, plan: Plan) -> Warmup<S> uses Hub, Schedules, task
 //
 // A plan is only a hint, and starters still ask for what they need. So a stale one is safe, and
 // other threads may make requests meanwhile. Returns the services that this call tried and couldn't
-// get, in the order of their numbers, and only fails if it's canceled.
+// get, in the order of their numbers, and only fails if it's canceled. A starter's panic doesn't
+// reach the caller, but is returned as `:crashed`.
 pub fn Warmup.run(self, max_tasks: Size = 16) -> List<(Int, Error)> fails Error
     uses Clock.monotonic, Hub, HubCleanup, LaneCleanup, Schedules, tasks {
   require max_tasks >= 1
@@ -63,15 +64,20 @@ fn Warmup.work_through(self, call: Call) -> List<(Int, Error)> fails Error {
       :start(step) => {
         guard = StepGuard { key: @key, step }
         id = @plan.steps[step].id
-        if @registry.try_start(:warmup, id, call, () => []) is some(error) {
-          errors.push((id, error))
-        }
-
+        if @try_start(id, call) is some(error) { errors.push((id, error)) }
         Schedules.finish(@key, step)
         guard.cancel_cleanup()
       }
       :wait => wait_for(@key)
       :done => return errors
     }
+  }
+}
+
+// A panic stops all the tasks of its unit of work, so each step is a unit of its own.
+fn Warmup.try_start(self, id: Id, call: Call) -> Error? fails Error {
+  tasks.isolated(() => @registry.try_start(:warmup, id, call, () => [])) catch tasks.StopReport(_) {
+    if tasks.is_canceled() { fail :canceled }
+    Error.crashed(id)
   }
 }
