@@ -186,7 +186,7 @@ The compiler refuses a handle or a client that would outlast `run`, and test/mis
 
 ## What's only tested
 - **That nobody waits forever.** Simulations check it on generated services, with circles, failures, deadlines, retries, restarts, stops and recovers, and on the narrow races in tests/races.tests. Two parts are proved. A turn sends a wake once it has marked the handles that it wants back, again as a shutdown begins to stop services, and when it ends. And while it waits for those handles, it doesn't hold up starters, warm-ups or a client that's known to have one. That each waiting call then hears of a shutdown at once is tested by tests/refusals.tests, and on real threads by test/closing.stet.
-- **Real threads.** test/threads.stet races them with restarts and stops that overlap and run out of time. test/giving_up.stet races impatient callers, and restarts a chain of 100,000 requests that had no answer. test/outages.stet races retries and recover, and recovers 100,000 services at once. test/limits.stet stops threads by a limit on processor time, and checks that the registry carries on, and calls `stop` for every service that anyone was given. It also stops a warm-up by a limit on memory.
+- **Real threads.** test/threads.stet races them with restarts and stops that overlap and run out of time. test/giving_up.stet races impatient callers, and restarts a chain of 100,000 requests that had no answer. test/outages.stet races retries and recover, recovers 100,000 services at once, and stops as many around their failures. test/limits.stet stops threads by a limit on processor time, and checks that the registry carries on, and calls `stop` for every service that anyone was given. It also stops a warm-up by a limit on memory.
 - **Where a circle is entered.** tests/replays.tests restarts and warms up random healthy runs, and expects each service back with all that it had. test/entries.stet does so on real threads, with 100,000 services.
 - **Memory.** test/failures.stet spreads long failures through 10,000 services, under a limit. test/nightly.stet checks that a stop frees a service.
 - **The rest:** cancels, panics, starting services again after a restart, what a stop or recover returns, statuses, plans and warm-ups. tests/plain.tests compares one task's requests, retries, restarts, stops, recovers and recordings with those of a plain registry. Its starters never give up, so tests/unanswered.tests works out from outside what a restart or a stop should cover after generated timeouts and panics. tests/recovering.tests checks that generated threads never retry early, and that recover makes every service whole once an outage is over.

@@ -140,7 +140,45 @@ fn recover_many(outage: Outage, count: Size) {
   }
 }
 
+// The even services need 0. Each odd one needs the one before and then fails, and the last needs
+// all the even ones.
+type Brittle { count: Size }
+
+Brittle is Starter {
+  Service = Int
+
+  fn start(self, id: Int, needs: Needs<Brittle>) -> Int fails Error {
+    if id == 0 { return id }
+
+    // allow(may-not-terminate): a service only asks for earlier ones.
+    if id % 2 == 0 { return needs.get(0).value }
+    first = if id == @count - 1 { 0 } else { id - 1 }
+
+    // allow(may-not-terminate): a service only asks for earlier ones.
+    for need in first..id by 2 { _ = needs.get(need) }
+    fail :failed(id, "it's down")
+  }
+}
+
+fn stop_under_many_failures(count: Size) {
+  with registry.Services = registry.new<Int>(count) {
+    registry.run(Brittle { count }, services => {
+      client = services.client()
+      for id in 0..count {
+        _ = client.get(id).service() catch :failed(_, _) {}
+      }
+
+      if client.stop(0).size != count / 2 { panic("the stop left a service out") }
+      if not client.recover().is_empty() { panic("the stop gave recover something to do") }
+      if services.status(count - 1).generation != 0 { panic("the stop ended a failure") }
+      client.restart(0) catch :failed(_, _) {}
+      if services.status(count - 1).generation != 1 { panic("the restart left a failure out") }
+    })
+  }
+}
+
 fn main() {
+  stop_under_many_failures(100_000)
   race_through_outages()
   for is_chain in [false, true] {
     for is_tolerant in [false, true] { recover_many(Outage { is_chain, is_tolerant }, 100_000) }
