@@ -141,7 +141,7 @@ Measured on a virtual machine with four cores, by the programs in bench/ and by 
 | A repeat lookup in a cache | about 1 ns | about 1 ns |
 | Getting and dropping a handle | about 30 ns | about 60 ns |
 
-bench/server.stet is five lives of a server with 5,000 services, in which four threads make 160 million lookups and 1,000 restarts. It takes 2.2 to 2.4 s and 13 MB, or 1.5 s without the restarts.
+bench/server.stet is five lives of a server with 5,000 services, in which four threads make 160 million lookups and 1,000 restarts. It takes 2.2 to 2.4 s and 14 MB, or 1.5 s without the restarts.
 
 Threads that pass the same number to `client` share a lock, and a handle then takes 300 ns or more. Warming up, restarting and stopping 100,000 services takes under a second in all. A warm-up makes each step in `tasks.isolated`, which costs about 1 µs. As any use of that does, it also adds a check to each of the program's loops, which is about 0.2 ns in a loop of cache lookups. A service's needs start on its own stack, where a chain of 50,000 fits and one of a million panics. A warm-up starts the needs first, so it only nests within a circle.
 
@@ -189,4 +189,4 @@ The compiler refuses a handle or a client that would outlast `run`, and test/mis
 - **Real threads.** test/threads.stet races them with restarts and stops that overlap and run out of time. test/giving_up.stet races impatient callers, and restarts a chain of 100,000 requests that had no answer. test/outages.stet races retries and recover, recovers 100,000 services at once, and stops as many around their failures. test/limits.stet stops threads by a limit on processor time, and checks that the registry carries on, and calls `stop` for every service that anyone was given. It also stops a warm-up by a limit on memory.
 - **Where a circle is entered.** tests/replays.tests restarts and warms up random healthy runs, and expects each service back with all that it had. test/entries.stet does so on real threads, with 100,000 services.
 - **Memory.** test/failures.stet spreads long failures through 10,000 services, under a limit. test/nightly.stet checks that a stop frees a service.
-- **The rest:** cancels, panics, starting services again after a restart, what a stop or recover returns, statuses, plans and warm-ups. tests/plain.tests compares one task's requests, retries, restarts, stops, recovers and recordings with those of a plain registry. Its starters never give up, so tests/unanswered.tests works out from outside what a restart or a stop should cover after generated timeouts and panics. tests/recovering.tests checks that generated threads never retry early, and that recover makes every service whole once an outage is over.
+- **The rest:** cancels, panics, starting services again after a restart, what a stop or recover returns, statuses, plans and warm-ups. tests/plain.tests compares one task's requests, retries, restarts, stops, recovers and recordings with those of a plain registry. Its starters never give up, so tests/unanswered.tests works out from outside what a restart or a stop should cover after generated timeouts and panics. tests/recovering.tests checks that generated threads never retry early, even with stops, and that recover makes every service whole once an outage is over.

@@ -33,6 +33,7 @@ pub fn Registry.status(self, id: Int) -> Status fails Error uses Clock.monotonic
 }
 
 // Returns the services that are running now and what each needed, for a later run to warm up by.
+// A circle that one of them does without is listed from the service that it has to begin at.
 pub fn Registry.record(self) -> Plan uses Hub {
   Plan.of(Hub<Frozen<S.Service>>.steps(@key)) else panic("a service settles after its needs")
 }

@@ -4,7 +4,7 @@ part of registry
 
 // A server calls this every second or so. It takes two steps.
 // 1. It starts each service whose failure is due, and each idle one that some service had no answer
-//    from, causes first. Running services stay available meanwhile.
+//    from, causes first. It doesn't undo a stop, and running services stay available meanwhile.
 // 2. It restarts, together, the running or failed services that had no answer from one that's now
 //    running. It doesn't pick a service whose restart would stop every such one too. This step
 //    waits for handles as `restart` does, but only if it has something to restart.

@@ -4,7 +4,7 @@ part of registry
 
 // Stops a service and all that depend on it, and starts them again. It also starts one that's idle,
 // or that failed, whatever its pause. A service that asked for one of these and had no answer is
-// restarted like a dependent.
+// restarted like a dependent. A circle that one of them does without begins where it did before.
 //
 // It first waits for their handles to be dropped, and new requests for them wait for it. If it's
 // canceled then, nothing has been stopped. If any of them fails to start, it still tries the rest,
