@@ -1,9 +1,9 @@
 // Warm-ups under a limit on memory.
 
-import registry { Plan }
+import registry { Error, Plan, Warmup }
 import sim
 import tasks
-import ./world { Instance, Lives, Script, Witness, ask, in_world, needing, slow }
+import ./world { Instance, Lives, Script, Witness, World, ask, in_world, inspect, needing, slow }
 
 const count = 5
 const limits = tasks.Limits { memory: 64 << 20 }
@@ -17,5 +17,62 @@ test "under a limit, a starter's panic still only crashes its own start" {
     errors = tasks.isolated(limits: limits, () => services.prepare(plan).run())
     for id in 0..3 { expect ask(services, id) is :got(_) }
     expect ask(services, 3) == :refused(:crashed(3)) and errors == [(3, :crashed(3))]
+  })
+}
+
+type Id = Int where 0 <= it < count
+type Ids = List<Id> where it.size <= 2
+type Millis = Int where 0 <= it <= 3
+type TaskCount = Int where 1 <= it <= 4
+
+data Service { needs: Ids, takes: Millis, is_heedless: Bool, is_tolerant: Bool, is_planned: Bool }
+
+// A service only asks for later ones, and the plan knows of no needs. So starts nest, and wait for
+// each other.
+fn Service.script(self, id: Int) -> Script {
+  Script {
+    needs: @needs.filter(need => need > id).map(Int),
+    takes: 1ms * @takes,
+    is_heedless: @is_heedless,
+    is_tolerant: @is_tolerant,
+  }
+}
+
+// Makes some calls of `run` under one limit, and returns how many of them were cut short.
+fn count_cut_short(warmup: Warmup<World>, call_count: Size, max_tasks: Size) -> Int {
+  tasks.isolated(limits: limits, () => {
+    tasks
+      .map_index(call_count, _ => some(warmup.run(max_tasks)) catch :canceled { none })
+      .count(errors => errors is none)
+  })
+}
+
+test "once a warm-up reaches its limit, it starts nothing more, and spoils no other service" (
+  generated: [Service; count],
+  glutton: Id,
+  max_tasks: TaskCount,
+  has_two_calls: Bool,
+) {
+  set_time_limit(120s)
+  sim.allow_panics(1)
+  var scripts = List.filled_by(count, id => generated[id].script(id))
+  scripts[glutton].ending = :gorges
+  planned = List.filled_by(count, id => id).filter(id => id == glutton or generated[id].is_planned)
+  plan = Plan.parse(planned.map(id => "{id}:\n").join(""))
+  call_count: Size = if has_two_calls { 2 } else { 1 }
+  in_world(scripts, services => {
+    warmup = services.prepare(plan)
+    expect simulate(only: [], () => count_cut_short(warmup, call_count, max_tasks)) == call_count
+    starts = Witness.starts_at_limit() else panic("the glutton is in the plan")
+    expect Witness.starts().size == starts.size
+    for id, script in scripts {
+      status = services.status(id)
+      match status.phase {
+        :idle => expect status.generation == Int(starts.has((id, true)))
+        :starting => panic("it was left starting")
+        :running => expect script.needs.all(need => inspect(services, id).1.has(need))
+        :failed(error) => expect error is :crashed(_) and starts.has((id, true))
+      }
+    }
   })
 }

@@ -3,8 +3,9 @@
 import registry { Client, Error, Handle, Needs, Registry, Starter }
 import tasks
 
-// `breaks_first(n)` fails its first n starts, and `breaks_on(n)` just the nth.
-pub type Ending = succeeds | breaks | breaks_first(Int) | breaks_on(Int) | panics | panics_once
+// `breaks_first(n)` fails its first n starts, and `breaks_on(n)` just the nth. `gorges` asks for
+// 1 GB, so it needs a limit around it.
+pub type Ending = succeeds | breaks | breaks_first(Int) | breaks_on(Int) | panics | panics_once | gorges
 
 // What one service's starter does. It works for `takes`, and then asks for its needs.
 pub data Script {
@@ -73,6 +74,11 @@ pub World is Starter {
       panic("the script says so")
     }
 
+    if script.ending is :gorges {
+      Witness.note_limit()
+      expect "x".repeat(1 << 30).is_empty()
+    }
+
     Witness.succeed(instance, tasks.is_canceled())
     instance
   }
@@ -120,6 +126,7 @@ pub port type Lives {
   paused: List<(Int, Int)> = [],
   due_at: Map<Int, MonotonicTime> = Map(),
   early_count: Int = 0,
+  at_limit: List<Life>? = none,
 }
 
 pub fn Lives.new() -> Lives { Lives {} }
@@ -154,6 +161,10 @@ pub fn Lives.note_pause(edit self, id: Int, count: Int, pause: Duration?) {
   @due_at[id] = Clock.monotonic() + (pause else forever)
 }
 
+pub fn Lives.note_limit(edit self) {
+  if @at_limit is none { @at_limit = @lives }
+}
+
 pub fn Lives.begin_stop(edit self, instance: Instance) {
   expect @lives[instance.serial].stage is :running | :spoiled
   expect @lives[instance.serial].borrowers == 0
@@ -176,6 +187,11 @@ pub fn Lives.count_borrowers(edit self, instance: Instance, change: Int) {
 pub fn Lives.starts(self) -> List<Int> { @lives.map(life => life.id) }
 
 pub fn Lives.stops(self) -> List<Int> { @stopped }
+
+// The service of each call of `start` before one first gorged, and whether it was still under way.
+pub fn Lives.starts_at_limit(self) -> List<(Int, Bool)>? {
+  @at_limit.map(lives => lives.map(life => (life.id, life.stage is :starting)))
+}
 
 // The service and the count of each call of `pause`, in order.
 pub fn Lives.pauses(self) -> List<(Int, Int)> { @paused }
