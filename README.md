@@ -50,7 +50,7 @@ demo/main.stet also shows a circle, a restart and a warm-up.
 | `client.shut_down()` | Waits for all handles, and stops every service for good. Waiting requests fail as it begins to stop services, so a `stop` may wait for the jobs that made them. |
 | `services.status(id)` | Gives a service's phase and generation, what it needs, what needs it and what it had no answer from, its count of failures, and the time until its failure is due. |
 | `services.record()` | Returns this run as a `Plan`, to save by `to_text()` and read by `Plan.parse(text)`. |
-| `services.prepare(plan)` | Returns a warm-up. Each thread that calls its `run()` helps to start the plan's services, and gets the errors that it met. A starter's panic is returned as that service's `:crashed`, and the other steps go on. |
+| `services.prepare(plan)` | Returns a warm-up. Each thread that calls its `run()` helps to start the plan's services, and gets the errors that it met. A starter's panic is returned as that service's `:crashed`, and the other steps go on. A limit ends it, as below. |
 
 **Use one client for all of a job's handles.** During a restart or a stop, a client that holds one of the affected services can still get the others, so that it can finish. Other clients wait. So a job that holds a handle from one client and asks through a second may wait for itself, and the registry can't see that. A cache's handles count too, so clear a thread's cache before that thread asks through another client. Nor can the registry see waits on your own locks or queues.
 
@@ -59,6 +59,16 @@ demo/main.stet also shows a circle, a restart and a warm-up.
 **That includes a circle.** If the metrics need the logger, and the logger asks for them and does without, then a request for the metrics starts both, but one for the logger leaves the metrics failed. So ask for the metrics first. Warm-ups, restarts and recover then begin that circle at the same service, its *entry*. NOTES.md's open questions have the one case where that isn't enough.
 
 **A limit can lose a start, or cut a stop short.** If a limit on processor time or memory stops a request or an `isolated` call just as a starter returns, the outcome is `:crashed`. Nobody is given that service, and its `stop` isn't called. Once a service is running, its `stop` is called, but a limit can end that at any wait or change of shared state. So start and restart services that must be stopped outside such limits.
+
+**A limit around a warm-up ends it.** Only the starts that were under way may crash, and the services that it hadn't reached stay idle. You hear of it in one of two ways, so handle both. If the limit stops one of the warm-up's steps, `run` fails with `:canceled`, though `tasks.is_canceled()` is false. If it stops your own call, that fails with a `tasks.StopReport`.
+
+```stet fragment
+limits = tasks.Limits { memory: 64 << 20 }
+errors = tasks.isolated(limits: limits, () => warmup.run()) catch _ {
+  Log.line("the warm-up was cut short, so the rest will start on first use")
+  []
+}
+```
 
 ## Recovering from failures
 A failure stands until a restart covers the service, unless the starter has a `pause`. That's given the service, its error and its *count*, which is the number of its own failures since it last ran. Once the pause has passed, the failure is *due*, and the next request starts the service again. A need's failure that's passed on unchanged falls due with the original. Circles and crashes never do.

@@ -13,7 +13,7 @@ pub type Error =
   // A restart, a stop or a shutdown would wait for the caller's own handle to this service.
   | holding(Int)
   | shut_down
-  // The caller was canceled, or passed its deadline.
+  // The caller was canceled, or passed its deadline, or a limit cut its warm-up short.
   | canceled
 
 pub Error is Shown {

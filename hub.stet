@@ -42,7 +42,11 @@ internal type Admission<V> =
 
 // A call of the package, with all the starts under it. It's known by how many starts had settled
 // when it began, since the clock may not tick between that and a failure.
-internal data Call { settled_count: Int }
+internal data Call {
+  settled_count: Int,
+  // The key of the warm-up's step that this part of the call is under.
+  step_key: tasks.Notify? = none,
+}
 
 internal data Request { holder: Holder, id: Id, call: Call }
 

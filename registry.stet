@@ -18,6 +18,7 @@ import ./ids { Id, IdSet, make_place }
 import ./lanes { Lane, LaneCleanup, LaneId, Lanes, lane_count }
 import ./plans
 import ./schedule { OpenSchedules, Schedule, Schedules }
+import ./units { Clearance, Helper }
 
 pub type Error = errors.Error
 pub type Phase = graph.Phase

@@ -33,7 +33,7 @@ pub fn Handle.generation(self) -> Int { @grant.generation }
 // starts it.
 // It's inline because a call of a function that may wait would add a quarter to a repeat lookup.
 pub inline fn Client.get(self, id: Int) -> Handle<S> fails Error
-    uses Clock.monotonic, Hub, HubCleanup, Lanes, LaneCleanup, tasks {
+    uses Clock.monotonic, Hub, HubCleanup, Lanes, LaneCleanup, Schedules, tasks {
   service = @registry.checked(id)
   (kept, ticket) = Lanes<Frozen<S.Service>>.hold(@lane, @registry.key, @key, service)
   reservation = Reservation { key: @registry.key, lane: @lane, ticket }
@@ -79,7 +79,7 @@ pub type Needs<S: Starter> { registry: read Registry<S>, asker: Id, call: Call }
 // The new service may keep the result, since it will be stopped first. If the request is given up,
 // the new service doesn't depend on this one, but is still restarted with it.
 pub fn Needs.get(self, id: Int) -> Frozen<S.Service> fails Error
-    uses Clock.monotonic, Hub, HubCleanup, LaneCleanup, tasks {
+    uses Clock.monotonic, Hub, HubCleanup, LaneCleanup, Schedules, tasks {
   service = @registry.checked(id)
   if Hub<Frozen<S.Service>>.try_need(@registry.key, @asker, service) is some(value) { return value }
   request = Request { holder: :starter(@asker), id: service, call: @call }
@@ -141,7 +141,9 @@ fn Registry.settle(
       :failed(error) => fail error
       :build(generation) => progress = @build(request, ticket, generation)
       :wait(wake) => {
+        if has_given_up(request.call) { fail :canceled }
         wait_for(wake)
+        wait_for_clearance(request.call)
         progress = Hub<Frozen<S.Service>>.poll(request, ticket, may_build: not tasks.is_canceled())
       }
     }
@@ -154,7 +156,10 @@ fn Registry.admit(
   held_in_lane: fn() -> List<Id>,
 ) -> (Ticket, Progress<Frozen<S.Service>>) fails Error {
   // What the holder has in its lane only matters if the service is closing, which is rare.
-  if @try_admit(request, []) is :admitted(ticket, progress) { return (ticket, progress) }
+  if clearance(request.call) is :go and @try_admit(request, []) is :admitted(ticket, progress) {
+    return (ticket, progress)
+  }
+
   deferral = Deferral { key: @key, request }
   admitted = @wait_to_admit(request, held_in_lane) catch error {
     // The request that closes a circle doesn't count as having had no answer.
@@ -173,6 +178,7 @@ fn Registry.wait_to_admit(
 ) -> (Ticket, Progress<Frozen<S.Service>>) fails Error {
   var may_linger = request.lends()
   loop {
+    wait_for_clearance(request.call)
     match @try_admit(request, held_in_lane()) {
       :admitted(ticket, progress) => return (ticket, progress)
       :closing(turn_key) => if replace(edit may_linger, false) {
@@ -239,9 +245,9 @@ fn Registry.build(
   attempt = Attempt { key: @key, id, generation }
   ending: Ending<Frozen<S.Service>> = {
     needs = Needs { registry: self, asker: id, call: request.call }
-    @keep_or_stop(id, generation, @starter.start(id, needs))
+    @keep_or_stop(request, generation, @starter.start(id, needs))
   } catch error {
-    @failed_ending(id, error)
+    @failed_ending(request, error)
   }
 
   progress = Hub<Frozen<S.Service>>.finish(request, ticket, ending)
@@ -253,11 +259,12 @@ fn Registry.build(
 // builder's own cancel may have cost it a need, since the other requesters would have waited.
 fn Registry.keep_or_stop(
   self,
-  id: Id,
+  request: Request,
   generation: Int,
   take service: S.Service,
 ) -> Ending<Frozen<S.Service>> {
-  is_spoiled = tasks.is_canceled() and Hub<Frozen<S.Service>>.has_canceled_request(id)
+  id = request.id
+  is_spoiled = has_given_up(request.call) and Hub<Frozen<S.Service>>.has_canceled_request(id)
   if not is_spoiled { return :started(Frozen.of(service)) }
 
   // The start is still under way, so its needs can't stop and the next generation can't begin.
@@ -267,9 +274,10 @@ fn Registry.keep_or_stop(
   :abandoned
 }
 
-fn Registry.failed_ending(self, id: Id, take error: Error) -> Ending<Frozen<S.Service>> {
+fn Registry.failed_ending(self, request: Request, take error: Error) -> Ending<Frozen<S.Service>> {
   // The builder's own deadline says nothing about the service, so a waiter gets to try.
-  if tasks.is_canceled() { return :abandoned }
+  if has_given_up(request.call) { return :abandoned }
+  id = request.id
 
   // The starter's own time limit ran out. Its waiters mustn't think that they were canceled.
   if error is :canceled { error = :failed(id, "a service that it needs took too long") }
@@ -280,6 +288,24 @@ fn Registry.failed_ending(self, id: Id, take error: Error) -> Ending<Frozen<S.Se
   pause = @starter.pause(id, error, count)
   :failed(Failure.new(error, ended_at, pause))
 }
+
+fn clearance(call: Call) -> Clearance {
+  if call.step_key is some(key) { Schedules.clearance(key) } else { :go }
+}
+
+// Keeps a request from beginning a start that a limit around its warm-up would crash.
+fn wait_for_clearance(call: Call) fails Error {
+  loop {
+    match clearance(call) {
+      :go => return
+      :wait(key) => wait_for(key)
+      :cut_short => fail :canceled
+    }
+  }
+}
+
+// A warm-up that a limit has cut short counts as canceled, even before its tasks are.
+fn has_given_up(call: Call) -> Bool { tasks.is_canceled() or clearance(call) is :cut_short }
 
 fn wait_for(wake: tasks.Notify) fails Error {
   if wake.wait() is not :woke { fail :canceled }

@@ -3,6 +3,7 @@
 
 import tasks
 import ./plans { Plan }
+import ./units { Clearance, Helper, Units }
 
 type Entry {
   unmet_count: Size,
@@ -77,12 +78,20 @@ internal port Schedules {
   // Returns whether anyone has called this before, and how many steps haven't finished.
   join(key: tasks.Notify) -> (Bool, Size)
   next(key: tasks.Notify) -> Assignment
-  give_back(key: tasks.Notify, step: Size)
-  finish(key: tasks.Notify, step: Size)
+  give_back(key: tasks.Notify, step: Size, step_key: tasks.Notify)
+  finish(key: tasks.Notify, step: Size, step_key: tasks.Notify)
   close(key: tasks.Notify)
+
+  // A step is under way from this call until it's finished or given back.
+  enter(step_key: tasks.Notify, helper: Helper) -> tasks.EndWake
+  clearance(step_key: tasks.Notify) -> Clearance
+  cut_short(helper: Helper)
 }
 
-internal locked type OpenSchedules { by_key: Map<tasks.Notify, Schedule> = Map() }
+internal locked type OpenSchedules {
+  by_key: Map<tasks.Notify, Schedule> = Map(),
+  units: Units = Units.new(),
+}
 
 internal fn OpenSchedules.new() -> OpenSchedules { OpenSchedules {} }
 
@@ -104,17 +113,29 @@ pub OpenSchedules is Schedules {
     if schedule.is_done() { :done } else { :wait }
   }
 
-  fn give_back(edit self, key: tasks.Notify, step: Size) {
+  fn give_back(edit self, key: tasks.Notify, step: Size, step_key: tasks.Notify) {
+    @units.leave(step_key)
     edit schedule = @by_key.get(key) else return
     schedule.give_back(step)
     key.wake_all()
   }
 
-  fn finish(edit self, key: tasks.Notify, step: Size) {
+  fn finish(edit self, key: tasks.Notify, step: Size, step_key: tasks.Notify) {
+    @units.leave(step_key)
     edit schedule = schedule_at(edit @by_key, key)
     schedule.finish(step)
     if not schedule.ready.is_empty() or schedule.is_done() { key.wake_all() }
   }
 
-  fn close(edit self, key: tasks.Notify) { @by_key.swap_remove(key) }
+  fn close(edit self, key: tasks.Notify) {
+    @by_key.swap_remove(key)
+    @units.close(key)
+  }
+
+  fn enter(edit self, step_key: tasks.Notify, helper: Helper) -> tasks.EndWake {
+    @units.enter(step_key, helper)
+  }
+
+  fn clearance(edit self, step_key: tasks.Notify) -> Clearance { @units.clearance(step_key) }
+  fn cut_short(edit self, helper: Helper) { @units.cut_short(helper) }
 }

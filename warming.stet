@@ -28,8 +28,11 @@ pub fn Registry.prepare(self, plan: Plan) -> Warmup<S> uses Hub, Schedules, task
 //
 // A plan is only a hint, and starters still ask for what they need. So a stale one is safe, and
 // other threads may make requests meanwhile. Returns the services that this call tried and couldn't
-// get, in the order of their numbers, and only fails if it's canceled. A starter's panic doesn't
-// reach the caller, but is returned as `:crashed`.
+// get, in the order of their numbers. A starter's panic doesn't reach the caller, but is returned
+// as `:crashed`.
+//
+// It only fails with `:canceled`, if it's canceled or a limit on memory or processor time stops one
+// of its steps. The services that it hadn't reached are then still idle.
 pub fn Warmup.run(self, max_tasks: Size = 16) -> List<(Int, Error)> fails Error
     uses Clock.monotonic, Hub, HubCleanup, LaneCleanup, Schedules, tasks {
   require max_tasks >= 1
@@ -53,7 +56,8 @@ fn Warmup.stand_by(self) fails Error {
 }
 
 // If a step's task is canceled or stopped, this leaves the step for another to take.
-unique type StepGuard { key: tasks.Notify, step: Size } cleanup Schedules.give_back(key, step)
+unique type StepGuard { key: tasks.Notify, step: Size, step_key: tasks.Notify }
+  cleanup Schedules.give_back(key, step, step_key)
 
 fn Warmup.work_through(self, call: Call) -> List<(Int, Error)> fails Error {
   var errors = List<(Int, Error)>()
@@ -62,10 +66,11 @@ fn Warmup.work_through(self, call: Call) -> List<(Int, Error)> fails Error {
     if tasks.is_canceled() { fail :canceled }
     match Schedules.next(@key) {
       :start(step) => {
-        guard = StepGuard { key: @key, step }
+        step_key = tasks.Notify.new()
+        guard = StepGuard { key: @key, step, step_key }
         id = @plan.steps[step].id
-        if @try_start(id, call) is some(error) { errors.push((id, error)) }
-        Schedules.finish(@key, step)
+        if @try_start(id, call, step_key) is some(error) { errors.push((id, error)) }
+        Schedules.finish(@key, step, step_key)
         guard.cancel_cleanup()
       }
       :wait => wait_for(@key)
@@ -74,9 +79,25 @@ fn Warmup.work_through(self, call: Call) -> List<(Int, Error)> fails Error {
   }
 }
 
-// A panic stops all the tasks of its unit of work, so each step is a unit of its own.
-fn Warmup.try_start(self, id: Id, call: Call) -> Error? fails Error {
-  tasks.isolated(() => @registry.try_start(:warmup, id, call, () => [])) catch tasks.StopReport(_) {
+// A panic stops all the tasks of its unit of work, so each step is a unit of its own. A limit
+// around the warm-up may then stop just the step, and the rest has to end itself.
+fn Warmup.try_start(self, id: Id, call: Call, step_key: tasks.Notify) -> Error? fails Error {
+  helper = Helper { warmup: @key, unit: tasks.current_unit() }
+  tasks.isolated(() => {
+    end_wake = Schedules.enter(step_key, helper)
+    error = @registry.try_start(:warmup, id, Call { ..call, step_key }, () => []) catch cancel {
+      end_wake.cancel()
+      fail cancel
+    }
+
+    end_wake.cancel()
+    error
+  }) catch tasks.StopReport(report) {
+    if report.reason is :memory | :cpu {
+      Schedules.cut_short(helper)
+      fail :canceled
+    }
+
     if tasks.is_canceled() { fail :canceled }
     Error.crashed(id)
   }

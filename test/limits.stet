@@ -97,7 +97,12 @@ fn warm_up_beyond_a_memory_limit() {
     registry.run(hoard, services => {
       warmup = services.prepare(plan)
       limits = tasks.Limits { memory: 16 << 20 }
-      _ = tasks.isolated(limits: limits, () => warmup.run()) catch tasks.StopReport(_) { [] }
+      _ = tasks.isolated(limits: limits, () => {
+        warmup.run() catch :canceled { [] }
+      }) catch tasks.StopReport(_) {
+        []
+      }
+
       if services.status(0).phase != :failed(:crashed(0)) { panic("a start was left behind") }
     })
   }

@@ -3,7 +3,9 @@
 import registry { Error, Plan, Warmup }
 import sim
 import tasks
-import ./world { Instance, Lives, Script, Witness, World, ask, in_world, inspect, needing, slow }
+import ./world {
+  Instance, Lives, Script, Witness, World, ask, in_world, inspect, needing, pass, slow,
+}
 
 const count = 5
 const limits = tasks.Limits { memory: 64 << 20 }
@@ -17,6 +19,36 @@ test "under a limit, a starter's panic still only crashes its own start" {
     errors = tasks.isolated(limits: limits, () => services.prepare(plan).run())
     for id in 0..3 { expect ask(services, id) is :got(_) }
     expect ask(services, 3) == :refused(:crashed(3)) and errors == [(3, :crashed(3))]
+  })
+}
+
+test "a helper outside the limit finishes the plan" {
+  sim.allow_panics(1)
+  plan = Plan.parse("0:\n1:\n2:\n3:\n")
+  in_world([Script { ending: :gorges }, slow, slow, slow], services => {
+    warmup = services.prepare(plan)
+    _ = tasks.all(
+      () => { expect count_cut_short(warmup, 1, 2) == 1 },
+      () => {
+        pass(each(5ms, 1s))
+        expect warmup.run(1) == [(0, :crashed(0))]
+      },
+    )
+
+    for id in 1..4 { expect services.status(id).phase == :running }
+  })
+}
+
+test "a later call under the same limit starts nothing" {
+  sim.allow_panics(1)
+  plan = Plan.parse("0:\n1:\n")
+  in_world([Script { ending: :gorges }, slow], services => {
+    warmup = services.prepare(plan)
+    tasks.isolated(limits: limits, () => {
+      for _ in 0..2 { expect warmup.run(1) fails :canceled }
+    })
+
+    expect Witness.starts() == [0]
   })
 }
 

@@ -5,7 +5,14 @@ import tasks
 
 // `breaks_first(n)` fails its first n starts, and `breaks_on(n)` just the nth. `gorges` asks for
 // 1 GB, so it needs a limit around it.
-pub type Ending = succeeds | breaks | breaks_first(Int) | breaks_on(Int) | panics | panics_once | gorges
+pub type Ending =
+  | succeeds
+  | breaks
+  | breaks_first(Int)
+  | breaks_on(Int)
+  | panics
+  | panics_once
+  | gorges
 
 // What one service's starter does. It works for `takes`, and then asks for its needs.
 pub data Script {
