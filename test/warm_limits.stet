@@ -22,9 +22,10 @@ fn plan_of(count: Size) -> Plan {
 }
 
 // Returns none if it was cut short, in either of the ways that README.md gives.
-fn warm_up(warmup: Warmup<Texts>, limits: tasks.Limits) -> List<(Int, Error)>? fails Error {
+fn warm_up(warmup: Warmup<Texts>, limits: tasks.Limits, max_tasks: Size = 16) -> List<(Int, Error)>?
+    fails Error {
   tasks.isolated(limits: limits, () => {
-    some(warmup.run()) catch :canceled { none }
+    some(warmup.run(max_tasks)) catch :canceled { none }
   }) catch tasks.StopReport(report) {
     if report.reason is not :memory | :cpu { panic("something other than the limit stopped it") }
     none
@@ -35,14 +36,17 @@ fn phases(services: Registry<Texts>, count: Size) -> List<Phase> fails Error {
   List.filled_by(count, id => services.status(id).phase)
 }
 
-fn check_cut_short(texts: Texts, count: Size, limits: tasks.Limits) {
+fn check_cut_short(texts: Texts, count: Size, limits: tasks.Limits, max_tasks: Size = 16) {
   plan = plan_of(count)
   with registry.Services = registry.new<Text>(count) {
     registry.run(texts, services => {
-      if warm_up(services.prepare(plan), limits) is not none { panic("it wasn't cut short") }
+      if warm_up(services.prepare(plan), limits, max_tasks) is not none {
+        panic("it wasn't cut short")
+      }
+
       left = phases(services, count)
       if left.has(:starting) { panic("a service was left starting") }
-      if left.count(phase => phase is :failed(_)) > 16 { panic("too many services failed") }
+      if left.count(phase => phase is :failed(_)) > max_tasks { panic("too many services failed") }
       if left.last() != :idle { panic("the last service wasn't left idle") }
       client = services.client()
       if client.get(count - 1).generation() != 0 { panic("the last service had been started") }
@@ -75,4 +79,9 @@ fn main() {
 
   check_whole(large, 200, tasks.Limits { memory: 1000 << 20 })
   check_cut_short(Texts { size: 1, computes: 1ms }, 200, tasks.Limits { cpu: :total(50ms) })
+
+  // These leave no room under the limit for the stopped step's cleanups, which Stet tries for 5 s.
+  tasks.each_index(8, n => {
+    check_cut_short(Texts { size: 2000 + n }, 1000, tasks.Limits { memory: (400 + n) << 10 }, 1)
+  })
 }
