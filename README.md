@@ -70,6 +70,8 @@ errors = tasks.isolated(limits: limits, () => warmup.run()) catch _ {
 }
 ```
 
+If the memory is too full for a stopped step's cleanups, Stet tries them for 5 s and then skips them, including the starter's own. The warm-up waits for that, and then reports the step's starts as `:crashed` by itself.
+
 ## Recovering from failures
 A failure stands until a restart covers the service, unless the starter has a `pause`. That's given the service, its error and its *count*, which is the number of its own failures since it last ran. Once the pause has passed, the failure is *due*, and the next request starts the service again. A need's failure that's passed on unchanged falls due with the original. Circles and crashes never do.
 

@@ -184,6 +184,10 @@ internal fn Graph.last_needs(self, id: Id) -> [Id] { @edges.ends[id].targets }
 
 internal fn Graph.is_idle(self, id: Id) -> Bool { @nodes[id].stage is :idle }
 
+internal fn Graph.is_building(self, id: Id, generation: Int) -> Bool {
+  @nodes[id].stage is :starting(_) and @nodes[id].generation == generation
+}
+
 fn counted(stage: Stage, targets: [Id]) -> [Id] {
   match stage {
     :idle => targets[..0]
@@ -256,7 +260,7 @@ internal fn Graph.add_need(edit self, asker: Id, id: Id) {
 
 // Records that the starter of `asker` gave up on `id`, or crashed while it was asking.
 internal fn Graph.add_unanswered(edit self, asker: Id, id: Id) {
-  require asker < @nodes.size, id < @nodes.size, @nodes[asker].stage is :starting(_)
+  require asker < @nodes.size, id < @nodes.size, @nodes[asker].stage is not :idle
   spec before = old self
   claim @nodes == before.nodes
   claim @unanswered(asker)

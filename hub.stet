@@ -2,6 +2,7 @@
 // and the calls of the starter come between them.
 
 import tasks
+import ./debts { Debt, Debts }
 import ./entries { Refusals }
 import ./errors { Error }
 import ./failures { Failure }
@@ -157,6 +158,9 @@ internal port HubCleanup {
   report_crash(key: tasks.Notify, id: Id, generation: Int)
   abandon(key: tasks.Notify, id: Id, generation: Int)
   end_turn(key: tasks.Notify, turn_key: tasks.Notify)
+
+  // Returns the newest hold or start that a warm-up's step still has.
+  last_debt(key: tasks.Notify, step: tasks.Notify) -> Debt?
 }
 
 internal locked type HubState<V: Copy + Owned> {
@@ -170,6 +174,7 @@ internal locked type HubState<V: Copy + Owned> {
   hold_counts: List<Size>,
   waits: Waits = Waits.new(),
   refusals: Refusals = Refusals.new(),
+  debts: Debts = Debts.new(),
   // The keys to wake when starts end. A start that nobody waits for doesn't have one.
   wakes: Map<Id, tasks.Notify> = Map(),
   internal readonly turn: Turn? = none,
@@ -459,6 +464,7 @@ spec fn HubState.records_unanswered(self, before: HubState<V>, request: Hold<Hol
   before.values.size == @values.size and every asker in 0..@values.size {
     every id: Id {
       is_new = request == Hold { holder: Holder.starter(asker), service: id }
+        and not before.graph.is_idle(asker)
       @graph.unanswered(asker).has(id) == (before.graph.unanswered(asker).has(id) or is_new)
     }
   }
@@ -602,6 +608,7 @@ pub HubState<V> is Hub<V> {
     if is_retryable and may_build { @graph.retry(request.id) }
     ticket = @holds.add(request.holder, request.id, is_recalled: is_closing)
     @hold_counts[request.id] += 1
+    if request.call.step_key is some(step) { @debts.add(step, :hold(ticket)) }
     :admitted(ticket, @advance(request, ticket, may_build))
   }
 
@@ -885,7 +892,9 @@ pub HubState<V> is HubCleanup {
     claim @keeps_starts(old self, [id])
 
     check_key(@key, key)
-    if @is_building(id, generation) { @end_start(id, :failed(Failure { error: :crashed(id) })) }
+    if @graph.is_building(id, generation) {
+      @end_start(id, :failed(Failure { error: :crashed(id) }))
+    }
   }
 
   internal fn abandon(edit self, key: tasks.Notify, id: Id, generation: Int) {
@@ -902,7 +911,7 @@ pub HubState<V> is HubCleanup {
     claim @keeps_starts(old self, [id])
 
     check_key(@key, key)
-    if @is_building(id, generation) { @end_start(id, :abandoned) }
+    if @graph.is_building(id, generation) { @end_start(id, :abandoned) }
   }
 
   internal fn end_turn(edit self, key: tasks.Notify, turn_key: tasks.Notify) {
@@ -914,6 +923,14 @@ pub HubState<V> is HubCleanup {
     @turn = none
     announce(@key)
   }
+
+  internal fn last_debt(edit self, key: tasks.Notify, step: tasks.Notify) -> Debt? {
+    check_key(@key, key)
+    @debts.last_unpaid(step, debt => match debt {
+      :hold(ticket) => @holds.get(ticket) is not none
+      :start(id, generation) => @graph.is_building(id, generation)
+    })
+  }
 }
 
 fn Turn.may_widen(self, key: tasks.Notify, scope: Scope) -> Bool {
@@ -921,10 +938,6 @@ fn Turn.may_widen(self, key: tasks.Notify, scope: Scope) -> Bool {
 }
 
 fn HubState.is_running(self, id: Id) -> Bool { @graph.nodes[id].stage is :running }
-
-fn HubState.is_building(self, id: Id, generation: Int) -> Bool {
-  @graph.nodes[id].stage is :starting(_) and @graph.nodes[id].generation == generation
-}
 
 fn HubState.grant(self, id: Id) -> Grant<V>? {
   Grant { service: try @values[id], generation: @graph.nodes[id].generation }
@@ -984,7 +997,12 @@ fn HubState.advance(edit self, request: Request, ticket: Ticket, may_build: Bool
   }
 
   id = request.id
-  if may_build and @graph.try_begin(id) { return :build(@graph.nodes[id].generation) }
+  if may_build and @graph.try_begin(id) {
+    generation = @graph.nodes[id].generation
+    if request.call.step_key is some(step) { @debts.add(step, :start(id, generation)) }
+    return :build(generation)
+  }
+
   if not @graph.nodes[id].stage.is_settled() {
     return :wait(@wakes.get_or_insert_by(id, () => tasks.Notify.new()))
   }
@@ -1036,9 +1054,10 @@ fn HubState.add_need(edit self, asker: Id, id: Id) {
   }
 }
 
-// Cleanups run newest first, so even after a panic a request ends before its asker's start does.
+// Cleanups run newest first, so even after a panic a request ends before its asker's start does. If
+// they're skipped, it lasts until its step's debts are paid, when the asker may be idle again.
 fn HubState.add_unanswered(edit self, holder: Holder, id: Id) {
-  if holder is :starter(asker) { @graph.add_unanswered(asker, id) }
+  if holder is :starter(asker) and not @graph.is_idle(asker) { @graph.add_unanswered(asker, id) }
 }
 
 fn HubState.end_start(edit self, id: Id, take ending: Ending<V>) {

@@ -59,6 +59,19 @@ fn Warmup.stand_by(self) fails Error {
 unique type StepGuard { key: tasks.Notify, step: Size, step_key: tasks.Notify }
   cleanup Schedules.give_back(key, step, step_key)
 
+// Ends whatever a step's own cleanups didn't, however it ends. It belongs to the helper, so if the
+// limit stops that too, this runs outside the limit.
+unique type Surety { key: tasks.Notify, step_key: tasks.Notify } cleanup pay_debts(key, step_key)
+
+fn pay_debts(key: tasks.Notify, step_key: tasks.Notify) {
+  while HubCleanup.last_debt(key, step_key) is some(debt) {
+    match debt {
+      :hold(ticket) => HubCleanup.release(key, ticket)
+      :start(id, generation) => HubCleanup.report_crash(key, id, generation)
+    }
+  }
+}
+
 fn Warmup.work_through(self, call: Call) -> List<(Int, Error)> fails Error {
   var errors = List<(Int, Error)>()
   loop {
@@ -83,7 +96,8 @@ fn Warmup.work_through(self, call: Call) -> List<(Int, Error)> fails Error {
 // around the warm-up may then stop just the step, and the rest has to end itself.
 fn Warmup.try_start(self, id: Id, call: Call, step_key: tasks.Notify) -> Error? fails Error {
   helper = Helper { warmup: @key, unit: tasks.current_unit() }
-  tasks.isolated(() => {
+  surety = Surety { key: @registry.key, step_key }
+  outcome = tasks.isolated(() => {
     end_wake = Schedules.enter(step_key, helper)
     error = @registry.try_start(:warmup, id, Call { ..call, step_key }, () => []) catch cancel {
       end_wake.cancel()
@@ -93,12 +107,18 @@ fn Warmup.try_start(self, id: Id, call: Call, step_key: tasks.Notify) -> Error? 
     end_wake.cancel()
     error
   }) catch tasks.StopReport(report) {
-    if report.reason is :memory | :cpu {
-      Schedules.cut_short(helper)
-      fail :canceled
-    }
-
+    if report.reason is :memory | :cpu { cut_short(helper) }
     if tasks.is_canceled() { fail :canceled }
     Error.crashed(id)
   }
+
+  // Cleanups are only skipped at a limit, so this shows one even if a starter caught the stop.
+  if HubCleanup.last_debt(@registry.key, step_key) is not none { cut_short(helper) }
+  surety.cancel_cleanup()
+  outcome
+}
+
+fn cut_short(helper: Helper) -> never fails Error {
+  Schedules.cut_short(helper)
+  fail :canceled
 }
