@@ -44,7 +44,11 @@ type Pile { texts: List<Frozen<Text>> = [] }
 
 fn Pile.add(edit self, take text: Frozen<Text>) { @texts.push(text) }
 
-data Case { chains: Chains, memory: Size, max_tasks: Size }
+// The limit is around the call of `run`, or else around another `isolated` call. That may hold just
+// `run`, or `prepare` too.
+type Nesting = plain | run | prepare
+
+data Case { chains: Chains, memory: Size, max_tasks: Size, nesting: Nesting }
 
 fn Case.draw(edit rng: random.Rng) -> Case {
   size = Size((200 << rng.below(8)) + rng.below(200))
@@ -58,14 +62,22 @@ fn Case.draw(edit rng: random.Rng) -> Case {
     },
     memory: Size(100_000 + size * (20 + rng.below(200))),
     max_tasks: Size(1 << rng.below(5)),
+    nesting: Nesting.all[rng.below(Nesting.all.size)],
   }
 }
 
 fn Case.warm_up(self, services: Registry<Chains>, plan: Plan) {
   warmup = services.prepare(plan)
   limits = tasks.Limits { memory: @memory }
-  tasks.isolated(limits: limits, () => { _ = warmup.run(@max_tasks) }) catch _ {}
-  check_none_starting(services)
+  _ = tasks.isolated(limits: limits, () => match @nesting {
+    :plain => warmup.run(@max_tasks)
+    :run => tasks.isolated(() => warmup.run(@max_tasks)) catch _ { [] }
+    :prepare => tasks.isolated(() => services.prepare(plan).run(@max_tasks)) catch _ { [] }
+  }) catch _ {
+    []
+  }
+
+  if @nesting is :plain { check_none_starting(services) }
 }
 
 fn check_none_starting(services: Registry<Chains>) {
@@ -78,6 +90,10 @@ fn Case.check(self, plan: Plan) {
   with Stash = Pile {}, registry.Services = registry.new<Text>(count) {
     registry.run(@chains, services => {
       @warm_up(services, plan)
+
+      // If the warm-up's own cleanup was skipped, only the end of `run` is sure to mend things.
+      if @nesting is :prepare { return }
+      check_none_starting(services)
       tasks.limit_waits(20s, () => services.client().shut_down()) catch _ {
         panic("a hold was left behind")
       }
@@ -88,7 +104,7 @@ fn Case.check(self, plan: Plan) {
 fn main() {
   plan = Plan.parse(List.filled_by(count, id => "{id}:\n").join(""))
   var rng = random.new(Env.args().first()?.to_int() else 1), cases = List<Case>()
-  for _ in 0..200 { cases.push(Case.draw(edit rng)) }
+  for _ in 0..600 { cases.push(Case.draw(edit rng)) }
 
   // They overlap, because Stet tries a cleanup for 5 s before it skips it.
   _ = tasks.map(cases, case => case.check(plan))
