@@ -23,7 +23,7 @@
 16. Another caller's cancel never leaves a healthy service failed, or without a need.
 17. Nor does a healthy run's recording, so long as the starters behave as they did and nobody else is making requests. The same goes for a restart.
 18. A limit around a warm-up fails no service whose start wasn't under way when it was reached.
-19. However a warm-up ends, it leaves no service starting, and the registry can still shut down.
+19. However a warm-up ends, it leaves no service starting, and the registry can still shut down. The exception is a limit on memory with another `isolated` call between it and the warm-up's `run`. Starts may then be left until the warm-up is dropped, or if that call had prepared it, until the body of `registry.run` ends.
 
 ## Other rules
 - A registry has the services 0 to `count - 1`, fixed when it's made. There are no gaps, and none can be added later.

@@ -70,7 +70,7 @@ errors = tasks.isolated(limits: limits, () => warmup.run()) catch _ {
 }
 ```
 
-If the memory is too full for a stopped step's cleanups, Stet tries them for 5 s and then skips them, including the starter's own. The warm-up waits for that, and then reports the step's starts as `:crashed` by itself.
+If the memory is too full for a stopped step's cleanups, Stet tries them for 5 s and then skips them, including the starter's own. The warm-up waits for that, and then reports the step's starts as `:crashed` by itself. So that it can, put the limit on the nearest `isolated` call around `run`. With another in between, the warm-up's cleanups may be skipped too. Its starts are then left until it's dropped, or if that call had prepared it, until the body of `registry.run` ends.
 
 ## Recovering from failures
 A failure stands until a restart covers the service, unless the starter has a `pause`. That's given the service, its error and its *count*, which is the number of its own failures since it last ran. Once the pause has passed, the failure is *due*, and the next request starts the service again. A need's failure that's passed on unchanged falls due with the original. Circles and crashes never do.

@@ -86,7 +86,7 @@ unique type Anchor {}
 // Opens the registry, and calls `body` with it. When that returns or fails, the services that are
 // running are stopped, each before those that it needs.
 pub fn run<S: Starter, R: Owned, E>(starter: S, body: fn(Registry<S>) -> R fails E) -> R fails E
-    uses Hub, HubCleanup, Lanes, LaneCleanup, tasks {
+    uses Hub, HubCleanup, Lanes, LaneCleanup, Schedules, tasks {
   key = tasks.Notify.new()
   registry = Registry { starter, key, count: Hub<Frozen<S.Service>>.open(key), anchor: Anchor {} }
   for lane in 0..lane_count { Lanes<Frozen<S.Service>>.open(lane, key, registry.count) }
@@ -100,5 +100,7 @@ pub fn run<S: Starter, R: Owned, E>(starter: S, body: fn(Registry<S>) -> R fails
 }
 
 fn Registry.close(self) {
+  // A limit may have made Stet skip a warm-up's own cleanup.
+  for warmup in Schedules.open_keys() { close_warmup(@key, warmup) }
   @client().shut_down() catch _ { panic("handles and restarts end with the body of `run`") }
 }

@@ -81,11 +81,13 @@ internal port Schedules {
   give_back(key: tasks.Notify, step: Size, step_key: tasks.Notify)
   finish(key: tasks.Notify, step: Size, step_key: tasks.Notify)
   close(key: tasks.Notify)
+  open_keys() -> List<tasks.Notify>
 
   // A step is under way from this call until it's finished or given back.
   enter(step_key: tasks.Notify, helper: Helper) -> tasks.EndWake
   clearance(step_key: tasks.Notify) -> Clearance
   cut_short(helper: Helper)
+  steps_under_way(key: tasks.Notify) -> List<tasks.Notify>
 }
 
 internal locked type OpenSchedules {
@@ -138,4 +140,6 @@ pub OpenSchedules is Schedules {
 
   fn clearance(edit self, step_key: tasks.Notify) -> Clearance { @units.clearance(step_key) }
   fn cut_short(edit self, helper: Helper) { @units.cut_short(helper) }
+  fn steps_under_way(self, key: tasks.Notify) -> List<tasks.Notify> { @units.steps_of(key) }
+  fn open_keys(self) -> List<tasks.Notify> { @by_key.keys() }
 }

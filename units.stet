@@ -57,6 +57,11 @@ internal fn Units.clearance(edit self, step: tasks.Notify) -> Clearance {
   if @ended.any((_, other) => other == helper) { :wait(helper.warmup) } else { :go }
 }
 
+internal fn Units.steps_of(self, warmup: tasks.Notify) -> List<tasks.Notify> {
+  @by_step.filter_map((step, unit) => if unit.helper.warmup == warmup { step } else { none })
+}
+
 internal fn Units.close(edit self, warmup: tasks.Notify) {
+  for step in @steps_of(warmup) { @leave(step) }
   @limited.retain(helper => helper.warmup != warmup)
 }

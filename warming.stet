@@ -12,14 +12,21 @@ pub unique type Warmup<S: Starter> {
   registry: read Registry<S>,
   plan: read Plan,
   key: tasks.Notify,
-} cleanup Schedules.close(key)
+  registry_key: tasks.Notify,
+} cleanup close_warmup(registry_key, key)
+
+// A step is only left under way if Stet skipped its helper's cleanups as well as its own.
+fn close_warmup(registry_key: tasks.Notify, key: tasks.Notify) {
+  for step_key in Schedules.steps_under_way(key) { pay_debts(registry_key, step_key) }
+  Schedules.close(key)
+}
 
 // Prepares a warm-up. Nothing starts until it's run.
 pub fn Registry.prepare(self, plan: Plan) -> Warmup<S> uses Hub, Schedules, tasks {
   Hub<Frozen<S.Service>>.check(@key)
   key = tasks.Notify.new()
   Schedules.open(key, Schedule.new(plan))
-  Warmup { registry: self, plan, key }
+  Warmup { registry: self, plan, key, registry_key: @key }
 }
 
 // Starts a plan's services, each as soon as those that it needed last time have settled, and
