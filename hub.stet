@@ -159,7 +159,8 @@ internal port HubCleanup {
   abandon(key: tasks.Notify, id: Id, generation: Int)
   end_turn(key: tasks.Notify, turn_key: tasks.Notify)
 
-  // Returns the newest hold or start that a warm-up's step still has.
+  // Returns the newest hold or start that a warm-up's step still has. Once there's none, the step
+  // is forgotten.
   last_debt(key: tasks.Notify, step: tasks.Notify) -> Debt?
 }
 

@@ -62,19 +62,26 @@ fn Warmup.stand_by(self) fails Error {
   }
 }
 
-// If a step's task is canceled or stopped, this leaves the step for another to take.
-unique type StepGuard { key: tasks.Notify, step: Size, step_key: tasks.Notify }
-  cleanup Schedules.give_back(key, step, step_key)
+// If a step's task is canceled or stopped, this leaves the step for another to take. It belongs to
+// the helper, so if a limit stops that too, it runs outside the limit.
+unique type StepGuard {
+  registry_key: tasks.Notify,
+  key: tasks.Notify,
+  step: Size,
+  step_key: tasks.Notify,
+} cleanup give_back(registry_key, key, step, step_key)
 
-// Ends whatever a step's own cleanups didn't, however it ends. It belongs to the helper, so if the
-// limit stops that too, this runs outside the limit.
-unique type Surety { key: tasks.Notify, step_key: tasks.Notify } cleanup pay_debts(key, step_key)
+fn give_back(registry_key: tasks.Notify, key: tasks.Notify, step: Size, step_key: tasks.Notify) {
+  pay_debts(registry_key, step_key)
+  Schedules.give_back(key, step, step_key)
+}
 
-fn pay_debts(key: tasks.Notify, step_key: tasks.Notify) {
-  while HubCleanup.last_debt(key, step_key) is some(debt) {
+// Ends the holds and the starts that a step's own cleanups didn't.
+fn pay_debts(registry_key: tasks.Notify, step_key: tasks.Notify) {
+  while HubCleanup.last_debt(registry_key, step_key) is some(debt) {
     match debt {
-      :hold(ticket) => HubCleanup.release(key, ticket)
-      :start(id, generation) => HubCleanup.report_crash(key, id, generation)
+      :hold(ticket) => HubCleanup.release(registry_key, ticket)
+      :start(id, generation) => HubCleanup.report_crash(registry_key, id, generation)
     }
   }
 }
@@ -87,7 +94,7 @@ fn Warmup.work_through(self, call: Call) -> List<(Int, Error)> fails Error {
     match Schedules.next(@key) {
       :start(step) => {
         step_key = tasks.Notify.new()
-        guard = StepGuard { key: @key, step, step_key }
+        guard = StepGuard { registry_key: @registry_key, key: @key, step, step_key }
         id = @plan.steps[step].id
         if @try_start(id, call, step_key) is some(error) { errors.push((id, error)) }
         Schedules.finish(@key, step, step_key)
@@ -103,7 +110,6 @@ fn Warmup.work_through(self, call: Call) -> List<(Int, Error)> fails Error {
 // around the warm-up may then stop just the step, and the rest has to end itself.
 fn Warmup.try_start(self, id: Id, call: Call, step_key: tasks.Notify) -> Error? fails Error {
   helper = Helper { warmup: @key, unit: tasks.current_unit() }
-  surety = Surety { key: @registry.key, step_key }
   outcome = tasks.isolated(() => {
     end_wake = Schedules.enter(step_key, helper)
     error = @registry.try_start(:warmup, id, Call { ..call, step_key }, () => []) catch cancel {
@@ -120,8 +126,7 @@ fn Warmup.try_start(self, id: Id, call: Call, step_key: tasks.Notify) -> Error? 
   }
 
   // Cleanups are only skipped at a limit, so this shows one even if a starter caught the stop.
-  if HubCleanup.last_debt(@registry.key, step_key) is not none { cut_short(helper) }
-  surety.cancel_cleanup()
+  if HubCleanup.last_debt(@registry_key, step_key) is not none { cut_short(helper) }
   outcome
 }
 
