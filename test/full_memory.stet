@@ -101,10 +101,17 @@ fn Case.check(self, plan: Plan) {
   }
 }
 
+// An argument is another seed to draw from.
 fn main() {
   plan = Plan.parse(List.filled_by(count, id => "{id}:\n").join(""))
-  var rng = random.new(Env.args().first()?.to_int() else 1), cases = List<Case>()
-  for _ in 0..600 { cases.push(Case.draw(edit rng)) }
+  var rng = random.new(Env.args().first()?.to_int() else 3), cases = List<Case>()
+  for _ in 0..300 {
+    case = Case.draw(edit rng)
+
+    // A helper's own cleanups are likeliest to be skipped if it has few tasks, and fills a cache.
+    chains = Chains { ..case.chains, sleeps: true, asking: :directly, stashes: true }
+    cases.extend([case, Case { ..case, chains, max_tasks: 2 }])
+  }
 
   // They overlap, because Stet tries a cleanup for 5 s before it skips it.
   _ = tasks.map(cases, case => case.check(plan))
