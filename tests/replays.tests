@@ -76,6 +76,26 @@ test "recover enters the circle in the same place, after an outage of the settin
   })
 }
 
+test "recover's first step enters a circle whose services have all failed in the same place" {
+  sim.set_max_delay(0ms)
+  scripts = [
+    Script { ending: :breaks_on(2), pause: 100ms },
+    needing([2]),
+    Script { ..tolerating([0, 1]), insists_on: [0] },
+  ]
+  in_world(scripts, services => {
+    _ = ask(services, 1)
+    expect are_running(services, [0, 1, 2])
+    expect services.client().restart(0) fails :failed(0, _)
+    failure = services.status(0).phase
+    expect failure is :failed(:failed(0, _))
+    expect [1, 2].all(id => services.status(id).phase == failure)
+    pass(150ms)
+    expect services.client().recover() == [(0, none), (1, none), (2, none)]
+    expect are_running(services, [0, 1, 2])
+  })
+}
+
 test "a restart still finds the entry after starts that failed before they got to the circle" {
   var scripts = metered()
   scripts[0].ending = :breaks_on(2)
