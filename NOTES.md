@@ -1,8 +1,7 @@
 # Notes
 
 ## Open questions
-- **After a stop, does a restart still cover a failed service that only needed it indirectly?** Here it doesn't. Say that a failed report needed the database, which needed the settings. Once a stop has left the database idle, it needs nothing, so a restart of the settings doesn't reach the report. A restart of the database does.
-- **What should happen if overlapping circles were entered in different places?** That takes two services that were each done without in one knot of circles, and either callers that raced into it, or a stop or a restart of part of it. Such a run can be healthy though no order of requests would start it all the same way again, so its warm-up or restart may still leave a service failed with a circle, or without a need. Mending that would mean refusing a request that closes no circle, or retrying one, so rules 3 and 11 win over rule 17 there.
+- **Are the exceptions to rules 18 and 19 acceptable?** Both come from an extra `isolated` call. If a starter catches a stop, the registry can't tell whose limit that was. If one lies between the limit and the warm-up, Stet may skip every cleanup that the registry has there, and nothing says whether they're skipped or only pending. Ending the starts on a guess could stop a need under a starter's cleanup, so rule 4 wins.
 
 ## Rules that must always hold
 1. A service starts at most once per generation.
@@ -21,8 +20,8 @@
 14. Each service that a stop returns has been stopped exactly once, and isn't stopped again at shutdown unless it has started since.
 15. No request that a shutdown will refuse waits for a service's stop.
 16. Another caller's cancel never leaves a healthy service failed, or without a need.
-17. Nor does a healthy run's recording, so long as the starters behave as they did and nobody else is making requests. The same goes for a restart.
-18. A limit around a warm-up fails no service whose start wasn't under way when it was reached.
+17. Nor does a healthy run's recording, so long as the starters behave as they did and nobody else is making requests. The same goes for a restart. The exception is overlapping circles that were entered in different places, where rules 3 and 11 win: a warm-up or a restart may leave a service failed with a circle, or without a need.
+18. A limit around a warm-up fails no service whose start wasn't under way when it was reached. The exception is a limit that a starter hides, by catching the stop of an `isolated` call of its own. And a crash still reaches any service that's started later and needs the crashed one.
 19. However a warm-up ends, it leaves no service starting, and the registry can still shut down. The exception is a limit on memory with another `isolated` call between it and the warm-up's `run`. Starts may then be left until the warm-up is dropped, or if that call had prepared it, until the body of `registry.run` ends.
 
 ## Other rules
@@ -47,6 +46,7 @@
 - A *stop*, by `client.stop`, is a restart without the starts. What these rules say of a restart's covering, waiting, stopping and failing goes for it too. The running services that it covers are left idle in a new generation, and each starts on its next use.
 - A stop ends no failure: not a service's own, one that's passed on, a circle or a crash. Each keeps its generation, error, count and due time.
 - If a failed service had asked for one that a stop stops, that request *lapses*. A later restart or stop of that one still covers the failed service, but its status no longer lists the need.
+- A service that a stop has left idle needs nothing, so a restart doesn't reach a failed service through it. Say that a failed report needed the database, which needed the settings. Once the database has been stopped, a restart of it covers the report, but one of the settings doesn't.
 - A stop gives recover no new reason to start a service, so recover starts none for a request that has lapsed. If that request had no answer, recover still restarts its asker once the service is running again.
 - A stop returns the running services that it stopped, in order of number, and not those that had failed or were idle.
 - A stop that's canceled once it has begun to stop services finishes, and returns them. So its `:canceled` always means that nothing has changed.
@@ -56,6 +56,7 @@
 - Recover returns the services that it set out to start, in order of number. One that's in both steps has the second's outcome. It fails if it's canceled or the registry has shut down, even with nothing to do.
 - The request that closes a circle is neither a need nor a request with no answer. To retry a whole circle, restart the service that's named first in it.
 - If a service did without because its request closed a circle, a warm-up, a restart and recover begin that circle at its *entry*, which is the service that was asked for first. The entry starts after all that the circle needs. That's remembered until the service next starts successfully. A plain request still begins where it's told to.
+- Rule 17's exception takes two services that were each done without in one knot of circles, and either callers that raced into it, or a stop or a restart of part of it. Such a run can be healthy though no order of requests would start it all the same way again. No request is refused or retried to mend that.
 - If the entry is idle, a restart or recover starts it too, with the idle services that it last needed, and reports their errors. The circle's starters would ask for them anyway.
 - If a panic or a limit stops a starter inside a request or an `isolated` call, that generation's outcome is `:crashed`. So is that of each start that the same call had under way. Each step of a warm-up is such a call, so a starter's panic doesn't reach the other steps. A panic around the whole warm-up does.
 - If a limit on memory or processor time stops a warm-up's step, that ends the call of `run`, with `:canceled`. So does the process's limit on memory. Its other starts that are under way are canceled, so each is kept, crashes or ends with no outcome. It also ends that warm-up's other calls in the same unit of work, even later ones, since they share the limit. Helpers in other units go on, and pass a crash on to the services that need it, as a request would.

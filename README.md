@@ -56,7 +56,7 @@ demo/main.stet also shows a circle, a restart and a warm-up.
 
 **A starter may do without a need on any error.** If one of its requests ended in `:canceled`, and its requester has given up by the time it returns, the service is stopped at once and the next requester builds it again.
 
-**That includes a circle.** If the metrics need the logger, and the logger asks for them and does without, then a request for the metrics starts both, but one for the logger leaves the metrics failed. So ask for the metrics first. Warm-ups, restarts and recover then begin that circle at the same service, its *entry*. NOTES.md's open questions have the one case where that isn't enough.
+**That includes a circle.** If the metrics need the logger, and the logger asks for them and does without, then a request for the metrics starts both, but one for the logger leaves the metrics failed. So ask for the metrics first. Warm-ups, restarts and recover then begin that circle at the same service, its *entry*. Rule 17 in NOTES.md has the one case where that isn't enough.
 
 **A limit can lose a start, or cut a stop short.** If a limit on processor time or memory stops a request or an `isolated` call just as a starter returns, the outcome is `:crashed`. Nobody is given that service, and its `stop` isn't called. Once a service is running, its `stop` is called, but a limit can end that at any wait or change of shared state. So start and restart services that must be stopped outside such limits.
 
