@@ -61,6 +61,7 @@
 - If a panic or a limit stops a starter inside a request or an `isolated` call, that generation's outcome is `:crashed`. So is that of each start that the same call had under way. Each step of a warm-up is such a call, so a starter's panic doesn't reach the other steps. A panic around the whole warm-up does.
 - If a limit on memory or processor time stops a warm-up's step, that ends the call of `run`, with `:canceled`. So does the process's limit on memory. Its other starts that are under way are canceled, so each is kept, crashes or ends with no outcome. It also ends that warm-up's other calls in the same unit of work, even later ones, since they share the limit. Helpers in other units go on, and pass a crash on to the services that need it, as a request would.
 - Once a step has been stopped, the requests under its helper's other steps wait until its cleanups have run, unless they're for running services. Only then is it known whether a panic or a limit stopped it.
+- If Stet skips the cleanups of a request that had yet to be admitted, its starter still crashes, but the request isn't remembered as having had no answer.
 - If a starter catches the stop of an `isolated` call of its own, the warm-up doesn't hear of it, since the limit may have been the starter's. It does end if Stet skipped that call's cleanups for lack of memory.
 - If a starter fails with `:canceled` though its requester wasn't canceled, as under a time limit of its own, the outcome is `:failed`.
 - Restarts, stops and shutdowns take turns. One stops nothing until all of its services are unused, so one that's canceled before then changes nothing.

@@ -70,7 +70,7 @@ errors = tasks.isolated(limits: limits, () => warmup.run()) catch _ {
 }
 ```
 
-If the memory is too full for a stopped step's cleanups, Stet tries them for 5 s and then skips them, including the starter's own. The warm-up waits for that, and then reports the step's starts as `:crashed` by itself. So that it can, put the limit on the nearest `isolated` call around `run`. With another in between, the warm-up's cleanups may be skipped too. Its starts are then left until it's dropped, or if that call had prepared it, until the body of `registry.run` ends.
+If the memory is too full for a stopped step's cleanups, Stet tries them for 5 s or more and then skips them, including the starter's own. The warm-up waits for that, and then reports the step's starts as `:crashed` by itself. So that it can, put the limit on the nearest `isolated` call around `run`. With another in between, the warm-up's cleanups may be skipped too. Its starts are then left until it's dropped, or if that call had prepared it, until the body of `registry.run` ends.
 
 ## Recovering from failures
 A failure stands until a restart covers the service, unless the starter has a `pause`. That's given the service, its error and its *count*, which is the number of its own failures since it last ran. Once the pause has passed, the failure is *due*, and the next request starts the service again. A need's failure that's passed on unchanged falls due with the original. Circles and crashes never do.
@@ -155,11 +155,11 @@ Measured on a virtual machine with four cores, by the programs in bench/ and by 
 
 bench/server.stet is five lives of a server with 5,000 services, in which four threads make 160 million lookups and 1,000 restarts. It takes 2.2 to 2.4 s and 14 MB, or 1.5 s without the restarts.
 
-Threads that pass the same number to `client` share a lock, and a handle then takes 300 ns or more. Warming up, restarting and stopping 100,000 services takes under a second in all. A warm-up makes each step in `tasks.isolated`, which costs about 1 µs. As any use of that does, it also adds a check to each of the program's loops, which is about 0.2 ns in a loop of cache lookups. A service's needs start on its own stack, where a chain of 50,000 fits and one of a million panics. A warm-up starts the needs first, so it only nests within a circle.
+Threads that pass the same number to `client` share a lock, and a handle then takes 300 ns or more. Warming up, restarting and stopping 100,000 services takes under a second in all. A warm-up makes each step in `tasks.isolated`, and keeps track of what it has under way, which cost about 1.5 µs together. As any use of `isolated` does, it also adds a check to each of the program's loops, which is about 0.2 ns in a loop of cache lookups. A service's needs start on its own stack, where a chain of 50,000 fits and one of a million panics. A warm-up starts the needs first, so it only nests within a circle.
 
 With nothing to do, `recover` only looks through the services under the registry's main lock, which a repeat lookup doesn't take. That's about 15 µs for 5,000 services, and 0.5 ms for 100,000. Recovering 100,000 takes under a second. Its result has a copy of the error for each service that failed.
 
-Three things take time that grows with the square of a chain's length. Naming a circle of 50,000 services takes 1.6 s. A chain of 40,000 that starts on a service while that is being restarted takes 1.8 s. And if 20,000 tasks each start one link of a chain, and each waits for the one before, they take 4.5 s. Retrying all of one service's needs grows with the square of their number, and takes 0.5 s for 100,000.
+Three things take time that grows with the square of a chain's length. Naming a circle of 50,000 services takes 1.6 s. A chain of 40,000 that starts on a service while that is being restarted takes 1.8 s. And if 20,000 tasks each start one link of a chain, and each waits for the one before, they take 4.5 s. Retrying all of one service's needs grows with the square of their number, and takes 0.5 s for 100,000. So does a limit on memory that stops thousands of a warm-up's steps at once, which takes about 4 s with a `max_tasks` of 8,000.
 
 ## What's proved
 The proofs are about the registry's *records*: which services are running, who asked for whom, and who has a handle. They hold in whatever order threads reach those records. That your calls then act on them is mostly only tested, as the next section says.
@@ -192,13 +192,14 @@ They take the locks for granted, and say nothing about a call that panics. Gener
 ## What's checked as it runs
 Each of these panics, and ends the process.
 - One registry is used inside another's `with`, or two calls of `run` share one. test/misuse.sh tries each call that reaches the registry's state.
-- The registry's own code breaks a rule that the proofs rest on: a request goes on when it's no longer on record, a turn begins to stop services while one of them is starting, a starter's request outlasts its start, a service is kept for repeat lookups where none was ever made, or a generation ends while it has a dependent.
+- The registry's own code breaks a rule that the proofs rest on: a request goes on when it's no longer on record, a turn begins to stop services while one of them is starting, a starter is given a service after its start has ended, a service is kept for repeat lookups where none was ever made, or a generation ends while it has a dependent.
 
 The compiler refuses a handle or a client that would outlast `run`, and test/misuse.sh checks that it does.
 
 ## What's only tested
 - **That nobody waits forever.** Simulations check it on generated services, with circles, failures, deadlines, retries, restarts, stops and recovers, and on the narrow races in tests/races.tests. Two parts are proved. A turn sends a wake once it has marked the handles that it wants back, again as a shutdown begins to stop services, and when it ends. And while it waits for those handles, it doesn't hold up starters, warm-ups or a client that's known to have one. That each waiting call then hears of a shutdown at once is tested by tests/refusals.tests, and on real threads by test/closing.stet.
 - **Real threads.** test/threads.stet races them with restarts and stops that overlap and run out of time. test/giving_up.stet races impatient callers, and restarts a chain of 100,000 requests that had no answer. test/outages.stet races retries and recover, recovers 100,000 services at once, and stops as many around their failures. test/limits.stet stops threads by a limit on processor time, and checks that the registry carries on, and calls `stop` for every service that anyone was given. It also stops a warm-up by a limit on memory.
+- **Limits around a warm-up.** tests/limits.tests checks on generated services that no start begins once a limit has been reached, and test/warm_limits.stet tries real limits on memory and processor time. test/full_memory.stet draws warm-ups in which Stet skips cleanups, and checks that no start or hold is left.
 - **Where a circle is entered.** tests/replays.tests restarts and warms up random healthy runs, and expects each service back with all that it had. test/entries.stet does so on real threads, with 100,000 services.
 - **Memory.** test/failures.stet spreads long failures through 10,000 services, under a limit. test/nightly.stet checks that a stop frees a service.
 - **The rest:** cancels, panics, starting services again after a restart, what a stop or recover returns, statuses, plans and warm-ups. tests/plain.tests compares one task's requests, retries, restarts, stops, recovers and recordings with those of a plain registry. Its starters never give up, so tests/unanswered.tests works out from outside what a restart or a stop should cover after generated timeouts and panics. tests/recovering.tests checks that generated threads never retry early, even with stops, and that recover makes every service whole once an outage is over.
