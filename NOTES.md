@@ -1,15 +1,12 @@
 # Notes
 
-## Open questions
-- **Are the exceptions to rules 18 and 19 acceptable?** Both come from an extra `isolated` call. If a starter catches a stop, the registry can't tell whose limit that was. If one lies between the limit and the warm-up, Stet may skip every cleanup that the registry has there, and nothing says whether they're skipped or only pending. Ending the starts on a guess could stop a need under a starter's cleanup, so rule 4 wins.
-
 ## Rules that must always hold
 1. A service starts at most once per generation.
 2. Everyone who waits for a start gets the same outcome, even with a pause of zero.
 3. A request that would close a circular wait fails with the circle named, and no other request is blamed for one.
 4. No service stops while a dependent or a borrowed handle is still live.
-5. Every service that started is stopped exactly once. The exception is a limit on processor time or memory: one that strikes just as a starter returns can lose that service's `stop`, and one can cut a `stop` short.
-6. Nobody is left waiting by a start that failed, panicked or was canceled.
+5. Every service that started is stopped exactly once. The exceptions are limits and panics. A limit on processor time or memory can lose a service's `stop` if it strikes just as the starter returns, and can cut a `stop` short. A panic in the body of `run` stops nothing, and one in a `stop` as `run` ends skips the remaining stops. And nothing is stopped while rule 6's exception keeps `run` from ending.
+6. Nobody is left waiting by a start that failed, panicked or was canceled. The exception is a limit on memory around a nested `isolated` call, which outside a warm-up can leave a service starting forever. Rule 19 covers warm-ups.
 7. A recorded run only changes how soon services start. A stale one breaks none of these rules.
 8. Nobody is given a service that went without a need because its requester was canceled.
 9. After a restart succeeds, no service is left over from a generation that had asked for the restarted one, and given up or crashed before that restart began.
@@ -64,7 +61,7 @@
 - If Stet skips the cleanups of a request that had yet to be admitted, its starter still crashes, but the request isn't remembered as having had no answer.
 - If a starter catches the stop of an `isolated` call of its own, the warm-up doesn't hear of it, since the limit may have been the starter's. It does end if Stet skipped that call's cleanups for lack of memory.
 - If a starter fails with `:canceled` though its requester wasn't canceled, as under a time limit of its own, the outcome is `:failed`.
-- Restarts, stops and shutdowns take turns. One stops nothing until all of its services are unused, so one that's canceled before then changes nothing.
+- Restarts, stops and shutdowns take turns. One stops nothing until all of its services are unused, so one that's canceled before then changes nothing. The exception is that a restart or a shutdown can go ahead after its deadline, if a handle's holder was computing on the same thread.
 - A restart or a shutdown fails with `:holding` if it, or the one that it's queued behind, would wait for a handle that the calling client has, or that another of its tasks is getting.
 - A service that comes to depend on one that's being restarted is restarted too, and so are those that had no answer from it. A request that's given up once a restart has begun to stop services is left to the next.
 - A request that has to wait for a restart may wait up to 2 ms longer, so that a quick restart can start its services by itself.
@@ -75,7 +72,7 @@
 - If a warm-up's helper is canceled or stopped, its steps go to the other helpers, or to the next call of `run`. So a call that returns has seen the whole plan start or fail. Each call only reports the failures that it met itself.
 - A restart that's canceled after it has stopped its services leaves the rest idle, to start on their next use.
 - New requests wait while a shutdown waits for handles, and fail with `:shut_down` as soon as it begins to stop services. So do the restarts, stops and recovers that are queued behind it. A shutdown that's itself still queued refuses nobody.
-- A restart or a shutdown stops services one at a time, in the reverse of the order in which their starts ended. The stop of a service that isn't kept may overlap others. After a cancel, the stops that are left share 5 s in which they can still wait.
+- A restart or a shutdown stops services one at a time, in the reverse of the order in which their starts ended. The stop of a service that isn't kept may overlap others. After a cancel, the stops that are left can still wait until 5 s have passed since that cancel.
 - If a starter's `stop` panics, that service counts as stopped, and those that weren't reached keep running. A panic that ends the body of `run` stops nothing.
 - A plan has the services that were running when it was recorded. If one did without in a circle whose entry wasn't running, it also has that and what it last needed. An entry's line lists all that its circle needed, and each of the rest lists just the line before. A plan that was saved without entries still loads, but can't say where to begin a circle.
 - Each `run` needs a `with` of its own, and a call that reaches one registry's state inside another's `with` panics. Making a client or a cache, a repeat lookup in a cache and dropping a warm-up aren't checked, and such a warm-up's memory is only freed with its registry's. If the two have different types of service, `status`, `record`, `prepare` and a `refresh` that drops nothing reach the right registry, and work.
