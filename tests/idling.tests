@@ -1,22 +1,17 @@
 // A stop is a restart without the starts, so it leaves its services idle.
 
 import cores
-import registry { Phase, Registry }
+import registry
 import sim
 import tasks
 import ./world {
-  Instance, Lives, Script, Witness, World, ask, in_world, inspect, needing, outage, pass, use,
+  Instance, Lives, Script, Witness, ask, in_world, inspect, needing, pass, state, use,
 }
 
 with Witness = Lives.new(), registry.Services = registry.new<Instance>(4)
 
 // Service 1 needs 0, 2 needs 1, and 3 needs 0.
 fn tree() -> List<Script> { [Script {}, needing([0]), needing([1]), needing([0])] }
-
-fn state(services: Registry<World>, id: Int) -> (Phase, Int) {
-  status = services.status(id)
-  (status.phase, status.generation)
-}
 
 test "a stop covers the dependents, starts nothing, and leaves the other services running" {
   in_world(tree(), services => {

@@ -4,7 +4,7 @@ import registry { Error, Plan, Warmup }
 import sim
 import tasks
 import ./world {
-  Instance, Lives, Script, Witness, World, ask, in_world, inspect, needing, pass, slow,
+  Instance, Lives, Script, Witness, World, ask, in_world, inspect, needing, pass, slow, state, trio,
 }
 
 const count = 5
@@ -49,6 +49,33 @@ test "a later call under the same limit starts nothing" {
     })
 
     expect Witness.starts() == [0]
+  })
+}
+
+test "a limit that a starter sets for itself doesn't cut a warm-up short" {
+  sim.allow_panics(1)
+  var scripts = trio()
+  scripts[0].ending = :nibbles
+  plan = Plan.parse("0:\n1: 0\n2:\n")
+  in_world(scripts, services => {
+    expect services.prepare(plan).run().is_empty()
+    expect [0, 1, 2].all(id => state(services, id) == (:running, 0))
+  })
+}
+
+test "a warm-up that was cut short goes on outside the limit, and passes the crash on" {
+  sim.allow_panics(1)
+  var scripts = trio()
+  scripts[0].ending = :gorges
+  plan = Plan.parse("0:\n1: 0\n2: 0\n")
+  in_world(scripts, services => {
+    warmup = services.prepare(plan)
+    expect count_cut_short(warmup, 1, 16) == 1
+    expect services.status(0).phase == :failed(:crashed(0))
+    expect [1, 2].all(id => state(services, id) == (:idle, 0))
+
+    expect warmup.run() == [(0, :crashed(0)), (1, :crashed(0))]
+    expect Witness.starts().sorted() == [0, 1, 2] and services.status(2).phase == :running
   })
 }
 

@@ -1,5 +1,5 @@
 import registry { Status }
-import ./world { Instance, Lives, Script, Witness, ask, in_world, needing }
+import ./world { Instance, Lives, Script, Witness, ask, in_world, needing, trio }
 
 with Witness = Lives.new(), registry.Services = registry.new<Instance>(5)
 
@@ -28,5 +28,19 @@ test "a recording has only the services that are running" {
     expect services.record().to_text() == ""
     _ = ask(services, 0)
     expect services.record().to_text() == "2:\n1: 2\n0: 1 2\n"
+  })
+}
+
+test "after a shutdown, statuses and recordings still work, and a warm-up starts nothing" {
+  in_world(trio(), services => {
+    _ = ask(services, 1)
+    plan = services.record()
+    services.client().shut_down()
+    stopped = Status { phase: :idle, generation: 1, needs: [], needed_by: [] }
+    expect [0, 1].all(id => services.status(id) == stopped)
+    expect services.status(2) == Status { ..stopped, generation: 0 }
+    expect services.record().steps.is_empty()
+    expect services.prepare(plan).run() == [(0, :shut_down), (1, :shut_down)]
+    expect Witness.starts() == [1, 0]
   })
 }

@@ -2,7 +2,7 @@ import cores
 import registry
 import sim
 import tasks
-import ./world { Instance, Lives, Outcome, Script, Witness, ask, in_world, needing }
+import ./world { Instance, Lives, Outcome, Script, Witness, ask, in_world, needing, trio }
 
 with Witness = Lives.new(), registry.Services = registry.new<Instance>(4)
 
@@ -55,6 +55,16 @@ test "services are stopped when the body fails" {
   }) fails :unknown(9)
 
   expect Witness.stops() == [0]
+}
+
+test "no service is stopped when the body panics" {
+  sim.allow_panics(1)
+  expect tasks.isolated(() => in_world(trio(), services => {
+    expect ask(services, 1) is :got(_)
+    panic("the body broke")
+  })) fails tasks.StopReport { reason: :panic, .. }
+
+  expect Witness.starts() == [1, 0] and Witness.stops().is_empty()
 }
 
 test "services are stopped when the body runs out of time" {

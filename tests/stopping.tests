@@ -2,7 +2,7 @@ import cores
 import registry { Error, Registry }
 import sim
 import tasks
-import ./world { Instance, Lives, Script, Witness, World, ask, in_world, needing, use }
+import ./world { Instance, Lives, Script, Witness, World, ask, in_world, needing, pass, quick, use }
 
 with Witness = Lives.new(), registry.Services = registry.new<Instance>(4)
 
@@ -329,5 +329,30 @@ test "a client that has no handle can restart or shut down during a restart of i
     )
 
     expect Witness.stops() == [0]
+  })
+}
+
+test "a shutdown that's queued behind a restart refuses nobody until its turn comes" {
+  sim.set_max_delay(0ms)
+  in_world([quick, quick, quick], services => {
+    began = Clock.monotonic()
+    _ = tasks.all(
+      () => borrow(services, 0, 300ms),
+      () => {
+        restart_after(services, 10ms, 0)
+        expect Clock.monotonic() - began >= 300ms
+      },
+      () => {
+        pass(20ms)
+        services.client().shut_down()
+        expect Witness.starts() == [0, 1, 0] and Witness.stops() == [0, 0, 1]
+      },
+      () => {
+        pass(30ms)
+        expect services.client().get(1).generation() == 0 and Clock.monotonic() - began == 30ms
+      },
+    )
+
+    expect ask(services, 1) == :refused(:shut_down)
   })
 }

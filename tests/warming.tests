@@ -2,7 +2,7 @@ import cores
 import registry { Error, Plan, Registry }
 import sim
 import tasks
-import ./world { Instance, Lives, Script, Witness, World, ask, in_world, needing }
+import ./world { Instance, Lives, Script, Witness, World, ask, in_world, needing, state, trio }
 
 with Witness = Lives.new(), registry.Services = registry.new<Instance>(5)
 
@@ -168,6 +168,20 @@ test "a starter's panic doesn't break the unrelated starts that are under way" {
   })
 
   expect Witness.stops().sorted() == [0, 1, 2]
+}
+
+test "a warm-up that has finished doesn't start a stopped service or report a failure again" {
+  var scripts = trio()
+  scripts[2].ending = :breaks
+  plan = Plan.parse("0:\n1: 0\n2:\n")
+  in_world(scripts, services => {
+    warmup = services.prepare(plan)
+    expect warmup.run() is [(2, :failed(2, _))]
+    expect services.client().stop(0) == [0, 1]
+    expect warmup.run().is_empty() and Witness.starts().sorted() == [0, 1, 2]
+    expect [0, 1].all(id => state(services, id) == (:idle, 1))
+    expect state(services, 2) is (:failed(:failed(2, _)), 0)
+  })
 }
 
 type Millis = Int where 0 <= it <= 40

@@ -1,10 +1,11 @@
 // A starter that follows a script, and a witness that checks the rules from outside the registry.
 
-import registry { Client, Error, Handle, Needs, Registry, Starter }
+import registry { Client, Error, Handle, Needs, Phase, Registry, Starter }
 import tasks
 
 // `breaks_first(n)` fails its first n starts, and `breaks_on(n)` just the nth. `gorges` asks for
-// 1 GB, so it needs a limit around it.
+// 1 GB, so it needs a limit around it. `nibbles` asks for 64 MB under a limit of its own, catches
+// the stop and succeeds.
 pub type Ending =
   | succeeds
   | breaks
@@ -13,6 +14,7 @@ pub type Ending =
   | panics
   | panics_once
   | gorges
+  | nibbles
 
 // What one service's starter does. It works for `takes`, and then asks for its needs.
 pub data Script {
@@ -84,6 +86,14 @@ pub World is Starter {
     if script.ending is :gorges {
       Witness.note_limit()
       expect "x".repeat(1 << 30).is_empty()
+    }
+
+    if script.ending is :nibbles {
+      limits = tasks.Limits { memory: 1 << 20 }
+      expect tasks.isolated(
+        limits: limits,
+        () => "x".repeat(64 << 20).size,
+      ) fails tasks.StopReport { reason: :memory, .. }
     }
 
     Witness.succeed(instance, tasks.is_canceled())
@@ -277,10 +287,19 @@ pub fn inspect(services: Registry<World>, id: Int) -> (Int, List<Int>) {
   (handle.generation(), Witness.needs_of(handle.service()))
 }
 
+// Returns a service's phase and generation, without starting it.
+pub fn state(services: Registry<World>, id: Int) -> (Phase, Int) {
+  status = services.status(id)
+  (status.phase, status.generation)
+}
+
 pub const slow = Script { takes: 100ms }
 pub const quick = Script { takes: 0ms }
 
 pub fn needing(needs: [Int]) -> Script { Script { needs: copy needs } }
+
+// Three services that start at once, of which 1 needs 0.
+pub fn trio() -> List<Script> { [quick, Script { ..quick, needs: [0] }, quick] }
 
 pub fn tolerating(needs: [Int]) -> Script {
   Script { ..quick, needs: copy needs, is_tolerant: true }
