@@ -1,4 +1,7 @@
 // Where each service is in its life, and who asked for whom. This module has no locks or waits.
+// This file has the records and their rules, and takes a generation from its start to its end.
+
+part graph_askers, graph_failures
 
 import graph { strongly_connected_components }
 import ./edges { Edges }
@@ -200,36 +203,6 @@ internal fn Graph.unanswered(self, id: Id) -> [Id] { @unanswered_edges.ends[id].
 
 internal fn Graph.lapsed(self, id: Id) -> [Id] { @lapsed_edges.ends[id].targets }
 
-// A service's *askers* are those that need it, those that had no answer from it, and those whose
-// requests for it have lapsed.
-internal spec fn Graph.has_asked(self, asker: Id, id: Id) -> Bool {
-  @needs(asker).has(id) or @unanswered(asker).has(id) or @lapsed(asker).has(id)
-}
-
-internal fn Graph.needed_by(self, id: Id) -> List<Id> {
-  require id < @nodes.size
-  claim every other in 0..@nodes.size { result.has(other) == @needs(other).has(id) }
-  claim has_no_repeats(result) and every other in result { other < @nodes.size }
-
-  @edges.ends[id].sources.filter_map(source => if @counts(source, id) { source } else { none })
-}
-
-fn Graph.askers(self, id: Id) -> List<Id> {
-  require id < @nodes.size
-  claim every asker in result { asker < @nodes.size and @has_asked(asker, id) }
-
-  @needed_by(id) + @unanswered_edges.ends[id].sources.keys() + @lapsed_edges.ends[id].sources.keys()
-}
-
-// Whether an edge that's stored belongs to its source's present generation.
-fn Graph.counts(self, source: Id, target: Id) -> Bool {
-  match @nodes[source].stage {
-    :idle => false
-    :starting(count) => @edges.ends[source].targets[..count].has(target)
-    :running | :failed(_) => true
-  }
-}
-
 // Returns true if the caller is the one that has to build this generation.
 internal fn Graph.try_begin(edit self, id: Id) -> Bool {
   require id < @nodes.size
@@ -293,86 +266,6 @@ internal fn Graph.settle(edit self, id: Id, take outcome: Stage) {
   @settled_count += 1
 }
 
-// If a starter only passed on a need's failure, the two share one copy. So they fall due together,
-// and a long circle or reason can reach very many services.
-internal fn Graph.settle_failure(edit self, id: Id, take failure: Failure) {
-  require id < @nodes.size, @nodes[id].stage is :starting(_)
-  spec before = old self
-  claim @has_settled_failure(before, id, failure)
-  claim @nodes[id].failure_count
-    == (before.next_failure_count(id, failure.error) else before.nodes[id].failure_count)
-  claim every other in 0..@nodes.size { other == id or @nodes[other] == before.nodes[other] }
-
-  original = @given_failure(id, failure.error)
-  if original is none and is_countable(failure.error) { @nodes[id].failure_count += 1 }
-  @settle(id, :failed(original else Frozen.of(failure)))
-}
-
-// The service has this error. It's due when the original is, or else when `failure` says.
-internal spec fn Graph.has_settled_failure(self, before: Graph, id: Id, failure: Failure) -> Bool {
-  id < min(@nodes.size, before.nodes.size)
-    and @nodes[id].stage is :failed(kept)
-    and kept.error == failure.error
-    and kept.value == (before.given_failure(id, failure.error)?.value else failure)
-}
-
-// Returns the count that a service would have if it failed with this error, or none if that
-// wouldn't be a failure of its own.
-internal fn Graph.next_failure_count(self, id: Id, error: Error) -> Int? {
-  require id < @nodes.size
-
-  if not is_countable(error) or @given_failure(id, error) is not none { return none }
-  @nodes[id].failure_count + 1
-}
-
-// Returns the failure with this error that a starter has been given. If there are several, it may
-// be passing any of them on, so this is the last to fall due.
-fn Graph.given_failure(self, id: Id, error: Error) -> Frozen<Failure>? {
-  require id < @nodes.size
-  claim if result is some(found) { found.error == error and @was_given(id, found) }
-  claim every given: Frozen<Failure> {
-    if given.error == error and @was_given(id, given) { lasts_as_long(result, given) }
-  }
-
-  var found: Frozen<Failure>? = none
-  for at, need in @needs(id) {
-    invariant every earlier in @needs(id)[..at] {
-      if @nodes[earlier].stage is :failed(seen) and seen.error == error {
-        lasts_as_long(found, seen)
-      }
-    }
-
-    if @nodes[need].stage is :failed(given) { keep_last_due(edit found, given, error) }
-  }
-
-  spec from_needs = found
-  retried = @retried.get(id) else []
-  for at, given in retried {
-    invariant if from_needs is some(seen) { lasts_as_long(found, seen) }
-    invariant every seen in retried[..at] { seen.error != error or lasts_as_long(found, seen) }
-
-    keep_last_due(edit found, given, error)
-  }
-
-  found
-}
-
-spec fn Graph.was_given(self, id: Id, failure: Frozen<Failure>) -> Bool {
-  (@retried.get(id) is some(failures) and failures.has(failure)) or any need in @needs(id) {
-    need < @nodes.size and @nodes[need].stage == :failed(failure)
-  }
-}
-
-spec fn lasts_as_long(failure: Frozen<Failure>?, other: Frozen<Failure>) -> Bool {
-  failure is some(kept)
-    and (kept.due_at is not some(ours) or (other.due_at is some(theirs) and theirs <= ours))
-}
-
-fn keep_last_due(edit found: Frozen<Failure>?, given: Frozen<Failure>, error: Error) {
-  if found is some(kept) and not given.outlasts(kept.value) { return }
-  if given.error == error { found = given }
-}
-
 // Makes a service idle again, so that its next start belongs to a new generation.
 internal fn Graph.end_generation(edit self, id: Id) {
   require id < @nodes.size, not @is_needed(id)
@@ -386,233 +279,6 @@ internal fn Graph.end_generation(edit self, id: Id) {
     generation: @nodes[id].generation + 1,
     failure_count: @nodes[id].failure_count,
   }
-}
-
-// Lets the failures among these services outlast the running ones, which a stop is about to end.
-internal fn Graph.spare_failures(edit self, ids: IdSet) {
-  require every id in ids.members { id < @nodes.size }
-  claim @has_lapsed(old self, ids.members, ids.members)
-
-  for at, id in ids.members {
-    invariant @has_lapsed(old self, ids.members[..at], ids.members)
-
-    if @nodes[id].stage is :failed(_) { @lapse(id, ids) }
-  }
-}
-
-fn Graph.lapse(edit self, id: Id, targets: IdSet) {
-  require id < @nodes.size, @nodes[id].stage is :failed(_)
-  claim @has_lapsed(old self, [id], targets.members)
-
-  asked = @needs(id) + @unanswered(id)
-  ending = IdSet.of(asked.filter(each => targets.has(each) and @nodes[each].stage is :running))
-  @lapsed_edges.add_all(id, ending.members)
-  @edges.remove_all(id, ending)
-}
-
-// All that has changed is that the requests of failed `askers` for running `targets` have lapsed.
-internal spec fn Graph.has_lapsed(self, before: Graph, askers: [Id], targets: [Id]) -> Bool {
-  @nodes == before.nodes and every asker in 0..@nodes.size {
-    every id in 0..@nodes.size {
-      lapses = askers.has(asker)
-        and @has_failed(asker)
-        and targets.has(id)
-        and @nodes[id].stage is :running
-      @needs(asker).has(id) == (before.needs(asker).has(id) and not lapses)
-        and @lapsed(asker).has(id)
-          == (before.lapsed(asker).has(id) or (before.has_asked(asker, id) and lapses))
-    }
-  }
-}
-
-// Ends a failed generation. The services that were given its failure now have had no answer.
-internal fn Graph.retry(edit self, id: Id) {
-  require id < @nodes.size, @nodes[id].stage is :failed(_)
-  spec before = old self
-  claim @nodes[id].stage is :idle and @nodes[id].generation == before.nodes[id].generation + 1
-  claim every other in 0..@nodes.size {
-    other == id or @only_loses(before, other, id, before.needs(other).has(id))
-  }
-
-  askers = @needed_by(id)
-  for at, asker in askers {
-    invariant @nodes.size == before.nodes.size
-      and every other in 0..@nodes.size { @only_loses(before, other, id, askers[..at].has(other)) }
-
-    @take_back_failure(asker, id)
-  }
-
-  // allow(slow-guard): it reads the edges to this one service.
-  @end_generation(id)
-}
-
-fn Graph.take_back_failure(edit self, asker: Id, id: Id) {
-  proved require asker < @nodes.size and id < @nodes.size and @needs(asker).has(id)
-  claim every other in 0..@nodes.size { @only_loses(old self, other, id, other == asker) }
-
-  :failed(failure) = @nodes[id].stage else panic("only a failure is retried")
-  @edges.remove(asker, id)
-  _ = @unanswered_edges.add(asker, id)
-  if @nodes[asker].stage is :starting(count) {
-    @retried.get_or_insert(asker, []).push(failure)
-    @nodes[asker].stage = :starting(count - 1)
-  }
-}
-
-// The asker is as it was, except that if `is_lost`, it has had no answer from `id` instead of
-// needing it.
-internal spec fn Graph.only_loses(self, before: Graph, asker: Id, id: Id, is_lost: Bool) -> Bool {
-  (was, node) = (before.nodes[asker], @nodes[asker])
-  node == Node { ..was, stage: node.stage }
-    and (node.stage == was.stage or (node.stage is :starting(_) and was.stage is :starting(_)))
-    and (every other: Id {
-      @needs(asker).has(other) == (before.needs(asker).has(other) and not (is_lost and other == id))
-    })
-    and every other: Id {
-      @unanswered(asker).has(other)
-        == (before.unanswered(asker).has(other) or (is_lost and other == id))
-    }
-}
-
-internal fn Graph.is_needed(self, id: Id) -> Bool {
-  require id < @nodes.size
-  claim result == any other in 0..@nodes.size { @needs(other).has(id) }
-
-  @edges.ends[id].sources.any(source => @counts(source, id))
-}
-
-// Returns these services and all of their askers, however indirect.
-internal fn Graph.with_askers(self, roots: IdSet) -> IdSet {
-  require every id in roots.members { id < @nodes.size }
-  claim @has_all_askers(result.members) and @has_only_askers(result.members, roots.members)
-
-  var found = roots, done = 0
-  while done < found.members.size {
-    invariant 0 <= done <= found.members.size and @has_only_askers(found.members, roots.members)
-    invariant every at in 0..done { @has_askers_of(found.members, found.members[at]) }
-
-    @add_askers(edit found, found.members[done])
-    done += 1
-  }
-
-  found
-}
-
-fn Graph.add_askers(self, edit found: IdSet, id: Id) {
-  require id < @nodes.size
-  spec before = old found.members
-  claim @has_askers_of(found.members, id) and @only_adds_askers(before, found.members, id)
-
-  dependents = @edges.ends[id].sources
-  for source in dependents {
-    invariant @only_adds_askers(before, found.members, id)
-    invariant every other in 0..@nodes.size {
-      if @needs(other).has(id) { _rest.has(other) or found.members.has(other) }
-    }
-
-    if not found.has(source) and @counts(source, id) { found.add(source) }
-  }
-
-  unanswered = @unanswered_edges.ends[id].sources
-  for source in unanswered {
-    invariant @only_adds_askers(before, found.members, id)
-    invariant every other in 0..@nodes.size {
-      if @needs(other).has(id) or @unanswered(other).has(id) {
-        _rest.has(other) or found.members.has(other)
-      }
-    }
-
-    found.add(source)
-  }
-
-  lapsed = @lapsed_edges.ends[id].sources
-  for source in lapsed {
-    invariant @only_adds_askers(before, found.members, id)
-    invariant every other in 0..@nodes.size {
-      if @has_asked(other, id) { _rest.has(other) or found.members.has(other) }
-    }
-
-    found.add(source)
-  }
-}
-
-spec fn Graph.only_adds_askers(self, before: [Id], after: [Id], id: Id) -> Bool {
-  after.size >= before.size
-    and (every at, kept in before { after[at] == kept })
-    and every at in before.size..after.size {
-      after[at] < @nodes.size and @has_asked(after[at], id)
-    }
-}
-
-// Whether some service has had no answer from this one.
-fn Graph.owes_answer(self, id: Id) -> Bool {
-  require id < @nodes.size
-  claim result == any other in 0..@nodes.size { @unanswered(other).has(id) }
-
-  not @unanswered_edges.ends[id].sources.is_empty()
-}
-
-// The same, leaving out the requests that have lapsed.
-fn Graph.is_wanted(self, id: Id) -> Bool {
-  require id < @nodes.size
-  claim result
-    == any other in 0..@nodes.size { @unanswered(other).has(id) and not @lapsed(other).has(id) }
-
-  @unanswered_edges.ends[id].sources.any(source => not @lapsed_edges.ends[id].sources.has(source))
-}
-
-// Whether one of these has an asker that isn't among them, leaving out those that need it.
-internal fn Graph.has_asker_outside(self, ids: IdSet) -> Bool {
-  require every id in ids.members { id < @nodes.size }
-  claim result == any id in ids.members {
-    any other in 0..@nodes.size {
-      (@unanswered(other).has(id) or @lapsed(other).has(id)) and not ids.members.has(other)
-    }
-  }
-
-  ids.members.any(id => {
-    @unanswered_edges.ends[id].sources.any(source => not ids.has(source))
-      or @lapsed_edges.ends[id].sources.any(source => not ids.has(source))
-  })
-}
-
-// None of these services needs itself or a later one.
-internal spec fn Graph.has_needs_first(self, ids: [Id]) -> Bool {
-  every at, id in ids {
-    id < @nodes.size and every later in at..ids.size { not @needs(id).has(ids[later]) }
-  }
-}
-
-// Whatever needs one of these services is one of them.
-internal spec fn Graph.has_all_dependents(self, ids: [Id]) -> Bool {
-  every id in ids { @has_dependents_of(ids, id) }
-}
-
-spec fn Graph.has_dependents_of(self, ids: [Id], id: Id) -> Bool {
-  every other in 0..@nodes.size {
-    if @needs(other).has(id) { ids.has(other) }
-  }
-}
-
-// Whatever has asked for one of these services is one of them.
-internal spec fn Graph.has_all_askers(self, ids: [Id]) -> Bool {
-  every id in ids { @has_askers_of(ids, id) }
-}
-
-spec fn Graph.has_askers_of(self, ids: [Id], id: Id) -> Bool {
-  every other in 0..@nodes.size {
-    if @has_asked(other, id) { ids.has(other) }
-  }
-}
-
-// These services begin with `roots`, and each of the others has asked for an earlier one.
-internal spec fn Graph.has_only_askers(self, ids: [Id], roots: [Id]) -> Bool {
-  ids.size >= roots.size
-    and (every at, root in roots { ids[at] == root })
-    and (every id in ids { id < @nodes.size })
-    and every at in roots.size..ids.size {
-      any earlier in 0..at { @has_asked(ids[at], ids[earlier]) }
-    }
 }
 
 // Returns those of `ids` that have settled, each after all that it needs. A starter can only be
@@ -684,40 +350,6 @@ internal fn Graph.overdue(self, now: MonotonicTime) -> List<Id> {
 
   ids = IdSet.of(@all_ids().filter(id => @is_overdue(id, now)))
   @with_askers_last(@with_askers(ids).members).filter(id => ids.has(id))
-}
-
-// Whether a service has settled, and had no answer from one that's now running.
-fn Graph.has_missed_out(self, id: Id) -> Bool {
-  @nodes[id].stage.is_settled() and @unanswered(id).any(target => @nodes[target].stage is :running)
-}
-
-// A service is *mendable* if it has missed out on one that its own restart would leave running.
-internal fn Graph.mendable(self) -> IdSet {
-  claim every id in result.members {
-    id < @nodes.size and @nodes[id].stage.is_settled() and any target in @unanswered(id) {
-      target < @nodes.size and @nodes[target].stage is :running
-    }
-  }
-
-  ids = @all_ids().filter(id => @has_missed_out(id))
-
-  // It has asked for that one, so its restart covers that one just if the two are in a circle.
-  covered = @with_askers(IdSet.of(ids)).members
-  circles = number_circles(covered, covered.flat_map(id => @askers(id).map(asker => (asker, id))))
-  IdSet.of(ids.filter(id => @unanswered(id).any(target => {
-    @nodes[target].stage is :running and circles.get(target) != circles.get(id)
-  })))
-}
-
-// Gives two services the same number if each has asked for the other, however indirectly. Otherwise
-// an asker has the higher one.
-internal fn number_circles(ids: [Id], asks: [(Id, Id)]) -> Map<Id, Size> {
-  var numbers = Map<Id, Size>()
-  for number, circle in strongly_connected_components(ids, asks) {
-    for id in circle { numbers[id] = number }
-  }
-
-  numbers
 }
 
 type Visit = enter(Id) | leave(Id)
