@@ -187,6 +187,8 @@ internal fn Graph.last_needs(self, id: Id) -> [Id] { @edges.ends[id].targets }
 
 internal fn Graph.is_idle(self, id: Id) -> Bool { @nodes[id].stage is :idle }
 
+internal fn Graph.is_running(self, id: Id) -> Bool { @nodes[id].stage is :running }
+
 internal fn Graph.is_building(self, id: Id, generation: Int) -> Bool {
   @nodes[id].stage is :starting(_) and @nodes[id].generation == generation
 }
@@ -279,108 +281,4 @@ internal fn Graph.end_generation(edit self, id: Id) {
     generation: @nodes[id].generation + 1,
     failure_count: @nodes[id].failure_count,
   }
-}
-
-// Returns those of `ids` that have settled, each after all that it needs. A starter can only be
-// given an outcome that has already settled, so the order of settling is such an order.
-internal fn Graph.in_start_order(self, ids: [Id]) -> List<Id> {
-  claim every id in 0..@nodes.size {
-    result.has(id) == (ids.has(id) and @nodes[id].stage.is_settled())
-  }
-
-  claim every id in result { id < @nodes.size }
-  claim if has_no_repeats(ids) { has_no_repeats(result) }
-
-  // Stopping goes from the end, so it comes to each dependent before what that needs.
-  claim @has_needs_first(result)
-
-  var settled = ids.filter(id => @nodes[id].stage.is_settled())
-  settled.sort_by_int(id => @nodes[id].settled_at)
-  settled
-}
-
-internal spec fn Graph.is_worth_starting(self, root: Id?, id: Id) -> Bool {
-  root == id
-    or @nodes[id].stage is not :idle
-    or any other in 0..@nodes.size { @unanswered(other).has(id) }
-}
-
-// Returns what a restart starts, in order. `root` is the service that it named, if any. It covers
-// `closing`, of which `settled` are those that it stops, in start order.
-internal fn Graph.restart_order(self, root: Id?, closing: [Id], settled: [Id]) -> List<Id> {
-  proved require (root is not some(named) or closing.has(named)) and @has_all_askers(closing)
-  proved require (every id in closing { id < @nodes.size })
-    and every id in settled { id < @nodes.size }
-  proved require every id in 0..@nodes.size {
-    settled.has(id) == (closing.has(id) and @nodes[id].stage is not :idle)
-  }
-
-  claim every id in result { closing.has(id) }
-  claim every id in 0..@nodes.size {
-    result.has(id) == (closing.has(id) and @is_worth_starting(root, id))
-  }
-
-  wanted = closing.filter(id => @owes_answer(id))
-  roots: List<Id> = if root is some(id) { [id] } else { [] }
-  idle = (roots + wanted).filter(id => @nodes[id].stage is :idle)
-  has_lapsed = closing.any(id => not @lapsed(id).is_empty())
-  if wanted.is_empty() and idle.is_empty() and not has_lapsed { return copy settled }
-  @with_askers_last(settled + idle)
-}
-
-// A service is *overdue* if its failure is due, or it's idle and some service had no answer from
-// it since it was last stopped.
-fn Graph.is_overdue(self, id: Id, now: MonotonicTime) -> Bool {
-  match @nodes[id].stage {
-    :idle => @is_wanted(id)
-    :failed(failure) => failure.is_due(now)
-    :starting(_) | :running => false
-  }
-}
-
-// Returns the overdue services, in the order that a restart would start them.
-internal fn Graph.overdue(self, now: MonotonicTime) -> List<Id> {
-  claim every id, node in @nodes {
-    result.has(id)
-      == ((node.stage is :failed(failure) and failure.is_due(now))
-        or (node.stage is :idle and any other in 0..@nodes.size {
-          @unanswered(other).has(id) and not @lapsed(other).has(id)
-        }))
-  }
-
-  ids = IdSet.of(@all_ids().filter(id => @is_overdue(id, now)))
-  @with_askers_last(@with_askers(ids).members).filter(id => ids.has(id))
-}
-
-type Visit = enter(Id) | leave(Id)
-
-// Puts each of these services before its askers and all of theirs, except for an asker that it's in
-// a circle with. An order that's already like that is kept.
-fn Graph.with_askers_last(self, ids: [Id]) -> List<Id> {
-  proved require @has_all_askers(ids)
-  claim every id: Id { result.has(id) == ids.has(id) }
-
-  // A depth-first search leaves a service after its askers. It has its own stack, since a chain may
-  // be very long.
-  var stack = ids.map(id => Visit.enter(id)), seen = IdSet.new(), order = List<Id>()
-  while stack.pop() is some(visit) {
-    invariant every id: Id {
-      seen.members.has(id) == (order.has(id) or stack.has(:leave(id)))
-    }
-
-    invariant every id: Id {
-      ids.has(id) == (seen.members.has(id) or stack.has(:enter(id)))
-    }
-
-    match visit {
-      :enter(id) => if seen.add(id) {
-        stack.push(:leave(id))
-        stack.append(@askers(id).map(asker => Visit.enter(asker)))
-      }
-      :leave(id) => order.push(id)
-    }
-  }
-
-  order.reverse()
-  order
 }

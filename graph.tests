@@ -1,3 +1,6 @@
+import ./entries { Refusals }
+import ./order { in_settling_order, restart_order }
+
 fn Graph.start(edit self, id: Id, needs: [Id]) {
   expect @try_begin(id)
   for need in needs { @add_need(id, need) }
@@ -39,8 +42,8 @@ test "a generation's edges end with it" {
   expect graph.needs(0).is_empty() and graph.covered_by(3).members.sorted() == [1, 2, 3]
 }
 
-test "the start order has needs first, and leaves out what hasn't settled" {
-  expect diamond().in_start_order([0, 1, 2, 3, 4, 5]) == [3, 2, 4, 1, 0]
+test "the settling order has needs first, and leaves out what hasn't settled" {
+  expect in_settling_order(diamond(), [0, 1, 2, 3, 4, 5]) == [3, 2, 4, 1, 0]
 }
 
 const few = 5
@@ -107,7 +110,8 @@ test "a restart starts each service before its askers, except in a circle" (
 ) {
   (graph, edges) = started(starts)
   closing = graph.covered_by(root)
-  order = graph.restart_order(root, closing.members, graph.in_start_order(closing.members))
+  settled = in_settling_order(graph, closing.members)
+  order = restart_order(graph, Refusals.new(), root, closing.members, settled)
   expect order.sorted() == closing.members.sorted()
   for (asker, target) in edges {
     at = order.find(target) else continue

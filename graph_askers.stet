@@ -32,7 +32,7 @@ fn Graph.counts(self, source: Id, target: Id) -> Bool {
   }
 }
 
-fn Graph.askers(self, id: Id) -> List<Id> {
+internal fn Graph.askers(self, id: Id) -> List<Id> {
   require id < @nodes.size
   claim every asker in result { asker < @nodes.size and @has_asked(asker, id) }
 
@@ -103,7 +103,7 @@ spec fn Graph.only_adds_askers(self, before: [Id], after: [Id], id: Id) -> Bool 
 }
 
 // Whether some service has had no answer from this one.
-fn Graph.owes_answer(self, id: Id) -> Bool {
+internal fn Graph.owes_answer(self, id: Id) -> Bool {
   require id < @nodes.size
   claim result == any other in 0..@nodes.size { @unanswered(other).has(id) }
 
@@ -111,7 +111,7 @@ fn Graph.owes_answer(self, id: Id) -> Bool {
 }
 
 // The same, leaving out the requests that have lapsed.
-fn Graph.is_wanted(self, id: Id) -> Bool {
+internal fn Graph.is_wanted(self, id: Id) -> Bool {
   require id < @nodes.size
   claim result
     == any other in 0..@nodes.size { @unanswered(other).has(id) and not @lapsed(other).has(id) }

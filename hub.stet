@@ -9,6 +9,7 @@ import ./failures { Failure }
 import ./graph { Graph, Node }
 import ./holds { Hold, Holds, Ticket }
 import ./ids { Id, IdSet }
+import ./order { in_settling_order, is_worth_starting, overdue_order, plan_steps, restart_order }
 import ./plans { Step }
 import ./waits { Waits }
 
@@ -364,7 +365,7 @@ spec fn HubState.is_done_with(self, id: Id) -> Bool {
 // one of the turn's has done without in a circle.
 spec fn HubState.restarts_just(self, ids: [Id], root: Id?) -> Bool {
   every id in 0..@values.size {
-    if @is_stopping(id) and @graph.is_worth_starting(root, id) {
+    if @is_stopping(id) and is_worth_starting(@graph, root, id) {
       ids.has(id)
     } else {
       not ids.has(id)
@@ -497,7 +498,7 @@ pub HubState<V> is Hub<V> {
 
   internal fn try_get(edit self, id: Id) -> (Grant<V>, Int)? {
     claim identical(self, old self)
-    claim (result is none) == (@is_shut_down or @is_closing(id) or not @is_running(id))
+    claim (result is none) == (@is_shut_down or @is_closing(id) or not @graph.is_running(id))
     claim if result is some((grant, turn_count)) {
       @is_current(id, grant) and turn_count == @turn_count
     }
@@ -658,9 +659,7 @@ pub HubState<V> is Hub<V> {
     @graph.next_failure_count(id, error)
   }
 
-  fn overdue(edit self, now: MonotonicTime) -> List<Id> {
-    @refusals.start_order(@graph, @graph.overdue(now))
-  }
+  fn overdue(edit self, now: MonotonicTime) -> List<Id> { overdue_order(@graph, @refusals, now) }
 
   fn has_mendable(edit self) -> Bool { not @graph.mendable().members.is_empty() }
 
@@ -779,11 +778,11 @@ pub HubState<V> is Hub<V> {
     if turn.scope is :stop(_) {
       @graph.spare_failures(turn.closing)
       running = turn.closing.members.filter(id => @graph.nodes[id].stage is :running)
-      turn.to_stop = @graph.in_start_order(running)
+      turn.to_stop = in_settling_order(@graph, running)
       return :committed([])
     }
 
-    order = @graph.in_start_order(turn.closing.members)
+    order = in_settling_order(@graph, turn.closing.members)
     turn.to_stop = order
     if turn.scope is :everything {
       @is_shut_down = true
@@ -799,8 +798,7 @@ pub HubState<V> is Hub<V> {
       :stop(_) | :everything | :nothing => return :committed([])
     }
 
-    to_start = @graph.restart_order(root, turn.closing.members, order)
-    :committed(@refusals.start_order(@graph, to_start))
+    :committed(restart_order(@graph, @refusals, root, turn.closing.members, order))
   }
 
   internal fn next_to_stop(edit self) -> (Id, V)? {
@@ -812,7 +810,7 @@ pub HubState<V> is Hub<V> {
         and identical(before.values[id], some(value))
         and @values[id] is none
         and every other in 0..@values.size {
-          not (before.is_running(other) and before.graph.needs(other).has(id))
+          not (before.graph.is_running(other) and before.graph.needs(other).has(id))
         }
     }
 
@@ -854,7 +852,7 @@ pub HubState<V> is Hub<V> {
 
   fn steps(self, key: tasks.Notify) -> List<Step> {
     check_key(@key, key)
-    @refusals.steps(@graph, @graph.in_start_order(@graph.all_ids()).filter(id => @is_running(id)))
+    plan_steps(@graph, @refusals)
   }
 }
 
@@ -938,8 +936,6 @@ fn Turn.may_widen(self, key: tasks.Notify, scope: Scope) -> Bool {
   @key == key and @scope == scope and @to_stop is none
 }
 
-fn HubState.is_running(self, id: Id) -> Bool { @graph.nodes[id].stage is :running }
-
 fn HubState.grant(self, id: Id) -> Grant<V>? {
   Grant { service: try @values[id], generation: @graph.nodes[id].generation }
 }
@@ -1011,7 +1007,7 @@ fn HubState.advance(edit self, request: Request, ticket: Ticket, may_build: Bool
   if request.holder is :starter(asker) { @add_need(asker, id) }
   prove @is_held_for(request, ticket) and @holds.keeps_holds(old @holds, [])
 
-  if not (request.lends() and @is_running(id)) { @end_hold(ticket) }
+  if not (request.lends() and @graph.is_running(id)) { @end_hold(ticket) }
   if @graph.nodes[id].stage is :failed(failure) { return :failed(failure.error) }
   if not request.wants_service() { return :started }
   grant = @grant(id) else panic("a running service has a value")
