@@ -48,7 +48,9 @@ internal type Graph {
   unanswered_edges: Edges,
   // From each failed service to those that it asked for, and that have been stopped since. Its
   // request has *lapsed*: a restart of one still covers it, but it isn't a need any more, or a
-  // reason to start one.
+  // reason for recover to start one. A need that lapses leaves `edges`, but a request with no
+  // answer stays in `unanswered_edges`. So a request can be both unanswered and lapsed, and recover
+  // then still restarts its asker once the service is running again.
   lapsed_edges: Edges,
   // The failures that a starter was given and that have been retried since. It may still pass one
   // on, so they're kept until its start ends.

@@ -36,7 +36,21 @@ internal fn Graph.askers(self, id: Id) -> List<Id> {
   require id < @nodes.size
   claim every asker in result { asker < @nodes.size and @has_asked(asker, id) }
 
-  @needed_by(id) + @unanswered_edges.ends[id].sources.keys() + @lapsed_edges.ends[id].sources.keys()
+  var askers = @needed_by(id)
+  @each_loose_asker(id, asker => askers.push(asker))
+  askers
+}
+
+// An asker is *loose* if its request had no answer or has lapsed.
+spec fn Graph.is_loose_asker(self, asker: Id, id: Id) -> Bool {
+  @unanswered(asker).has(id) or @lapsed(asker).has(id)
+}
+
+// If both are so, it's visited twice. This makes no list, since a turn calls it for each service
+// that it covers.
+inline fn Graph.each_loose_asker(self, id: Id, visit: fn(Id)) {
+  for asker in @unanswered_edges.ends[id].sources { visit(asker) }
+  for asker in @lapsed_edges.ends[id].sources { visit(asker) }
 }
 
 // Returns these services and all of their askers, however indirect.
@@ -68,30 +82,15 @@ fn Graph.add_askers(self, edit found: IdSet, id: Id) {
       if @needs(other).has(id) { _rest.has(other) or found.members.has(other) }
     }
 
+    // `counts` searches a starter's needs, so this skips it for one that has been found.
     if not found.has(source) and @counts(source, id) { found.add(source) }
   }
 
-  unanswered = @unanswered_edges.ends[id].sources
-  for source in unanswered {
+  @each_loose_asker(id, asker => {
     invariant @only_adds_askers(before, found.members, id)
-    invariant every other in 0..@nodes.size {
-      if @needs(other).has(id) or @unanswered(other).has(id) {
-        _rest.has(other) or found.members.has(other)
-      }
-    }
 
-    found.add(source)
-  }
-
-  lapsed = @lapsed_edges.ends[id].sources
-  for source in lapsed {
-    invariant @only_adds_askers(before, found.members, id)
-    invariant every other in 0..@nodes.size {
-      if @has_asked(other, id) { _rest.has(other) or found.members.has(other) }
-    }
-
-    found.add(source)
-  }
+    found.add(asker)
+  })
 }
 
 spec fn Graph.only_adds_askers(self, before: [Id], after: [Id], id: Id) -> Bool {
@@ -102,25 +101,21 @@ spec fn Graph.only_adds_askers(self, before: [Id], after: [Id], id: Id) -> Bool 
     }
 }
 
-// Whether some service has had no answer from this one.
-internal fn Graph.owes_answer(self, id: Id) -> Bool {
+// Whether some service has had no answer from this one. A restart counts such a request even if it
+// has lapsed. Recover doesn't, or it would undo the stop.
+internal fn Graph.is_wanted(self, id: Id, even_if_lapsed: Bool) -> Bool {
   require id < @nodes.size
-  claim result == any other in 0..@nodes.size { @unanswered(other).has(id) }
+  claim result == any other in 0..@nodes.size {
+    @unanswered(other).has(id) and (even_if_lapsed or not @lapsed(other).has(id))
+  }
 
-  not @unanswered_edges.ends[id].sources.is_empty()
+  askers = @unanswered_edges.ends[id].sources
+  if even_if_lapsed { return not askers.is_empty() }
+  askers.any(asker => not @lapsed_edges.ends[id].sources.has(asker))
 }
 
-// The same, leaving out the requests that have lapsed.
-internal fn Graph.is_wanted(self, id: Id) -> Bool {
-  require id < @nodes.size
-  claim result
-    == any other in 0..@nodes.size { @unanswered(other).has(id) and not @lapsed(other).has(id) }
-
-  @unanswered_edges.ends[id].sources.any(source => not @lapsed_edges.ends[id].sources.has(source))
-}
-
-// Whether one of these has an asker that isn't among them, leaving out those that need it.
-internal fn Graph.has_asker_outside(self, ids: IdSet) -> Bool {
+// Whether one of these has a loose asker that isn't among them.
+internal fn Graph.has_loose_asker_outside(self, ids: IdSet) -> Bool {
   require every id in ids.members { id < @nodes.size }
   claim result == any id in ids.members {
     any other in 0..@nodes.size {
@@ -128,10 +123,26 @@ internal fn Graph.has_asker_outside(self, ids: IdSet) -> Bool {
     }
   }
 
-  ids.members.any(id => {
-    @unanswered_edges.ends[id].sources.any(source => not ids.has(source))
-      or @lapsed_edges.ends[id].sources.any(source => not ids.has(source))
+  ids.members.any(id => not @loose_askers_outside(ids, id).is_empty())
+}
+
+fn Graph.loose_askers_outside(self, ids: IdSet, id: Id) -> List<Id> {
+  require id < @nodes.size
+  claim every asker in result { asker < @nodes.size }
+  claim every other in 0..@nodes.size {
+    result.has(other) == (@is_loose_asker(other, id) and not ids.members.has(other))
+  }
+
+  var outside = List<Id>()
+  @each_loose_asker(id, asker => {
+    invariant every other in outside {
+      other < @nodes.size and @is_loose_asker(other, id) and not ids.members.has(other)
+    }
+
+    if not ids.has(asker) { outside.push(asker) }
   })
+
+  outside
 }
 
 // Whether a service has settled, and had no answer from one that's now running.

@@ -770,7 +770,7 @@ pub HubState<V> is Hub<V> {
 
     if @holds.has_recalled() { return :wait }
     edit turn = @turn else panic("the caller has the turn")
-    if @graph.has_asker_outside(turn.closing) { return :widen }
+    if @graph.has_loose_asker_outside(turn.closing) { return :widen }
     if turn.closing.members.any(id => @graph.nodes[id].stage is :starting(_)) {
       panic("a service that's starting is held by its builder")
     }

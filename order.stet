@@ -99,7 +99,7 @@ fn to_restart(graph: Graph, root: Id?, closing: [Id], settled: [Id]) -> List<Id>
     result.has(id) == (closing.has(id) and is_worth_starting(graph, root, id))
   }
 
-  wanted = closing.filter(id => graph.owes_answer(id))
+  wanted = closing.filter(id => graph.is_wanted(id, even_if_lapsed: true))
   roots: List<Id> = if root is some(id) { [id] } else { [] }
   idle = (roots + wanted).filter(id => graph.nodes[id].stage is :idle)
   has_lapsed = closing.any(id => not graph.lapsed(id).is_empty())
@@ -114,7 +114,7 @@ fn to_restart(graph: Graph, root: Id?, closing: [Id], settled: [Id]) -> List<Id>
 // it since it was last stopped.
 fn is_overdue(graph: Graph, id: Id, now: MonotonicTime) -> Bool {
   match graph.nodes[id].stage {
-    :idle => graph.is_wanted(id)
+    :idle => graph.is_wanted(id, even_if_lapsed: false)
     :failed(failure) => failure.is_due(now)
     :starting(_) | :running => false
   }

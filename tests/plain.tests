@@ -253,7 +253,7 @@ fn Model.try_get(edit self, id: Int) -> Error? {
   error_of(() => { _ = @get(id) }).first()
 }
 
-fn Model.owes_answer(self, id: Int) -> Bool {
+fn Model.is_wanted_by_recover(self, id: Int) -> Bool {
   @entries.any(entry => entry.unanswered.has(id) and not entry.lapsed.has(id))
 }
 
@@ -272,7 +272,7 @@ fn Model.start_as_seen(edit self, ids: [Int], before: [Entry], seen: [Event]) {
 
 fn Model.overdue(self) -> List<Int> {
   List.filled_by(@entries.size, id => id).filter(id => {
-    @is_due(id) or (@entries[id].phase is :idle and @owes_answer(id))
+    @is_due(id) or (@entries[id].phase is :idle and @is_wanted_by_recover(id))
   })
 }
 
