@@ -25,7 +25,7 @@ pub fn Client.cache(self) -> Cache<S> { Cache { client: self } }
 // Returns the cache's handle to a service, after getting one from its client if it has none.
 // Only read it. If it's replaced, the cache takes the new handle to be this service's.
 pub fn Cache.get(edit self, id: Int) -> edit Handle<S> fails Error
-    uses Clock.monotonic, Hub, HubCleanup, Lanes, LaneCleanup, Schedules, tasks {
+    uses Clock.monotonic, Hub, HubCleanup, Lanes, LaneCleanup, Warmups, tasks {
   if not 0 <= id < @handles.size or @handles[id] is none { @fetch(id) }
   @handles[id] else panic("fetch stores a handle or fails")
 }

@@ -13,7 +13,7 @@ part of registry
 // each that didn't. It only fails with `:canceled`, `:shut_down` or `:holding`, and what it has
 // started then stays.
 pub fn Client.recover(self) -> List<(Int, Error?)> fails Error
-    uses Clock.monotonic, Hub, HubCleanup, Lanes, LaneCleanup, Schedules, tasks {
+    uses Clock.monotonic, Hub, HubCleanup, Lanes, LaneCleanup, Warmups, tasks {
   call = @registry.begin_call()
   var errors = Map<Int, Error?>()
   for id in Hub<Frozen<S.Service>>.overdue(Clock.monotonic()) { errors[id] = @try_start(id, call) }

@@ -17,8 +17,8 @@ import ./hub {
 import ./ids { Id, IdSet, make_place }
 import ./lanes { Lane, LaneCleanup, LaneId, Lanes, lane_count }
 import ./plans
-import ./schedule { OpenSchedules, Schedule, Schedules }
-import ./units { Clearance, Helper }
+import ./schedule { Position, Schedule }
+import ./warmups { Clearance, Helper, OpenWarmups, Warmups }
 
 pub type Error = errors.Error
 pub type Phase = graph.Phase
@@ -51,13 +51,13 @@ pub port Services {}
 pub type State<V: Copy + Owned> {
   pub hub: HubState<V>,
   pub lanes: List<Lane<V>>,
-  pub schedules: OpenSchedules,
+  pub warmups: OpenWarmups,
 }
 
 pub State<V> is Services {
   with Hub, HubCleanup = edit @hub
   with Lanes, LaneCleanup = edit @lanes
-  with Schedules = edit @schedules
+  with Warmups = edit @warmups
 }
 
 // Returns the state for the services 0 to `count - 1`, none of which has started.
@@ -65,7 +65,7 @@ pub fn new<Service: Owned>(count: Size) -> State<Frozen<Service>> {
   State {
     hub: HubState.new(count),
     lanes: List.filled_by(lane_count, _ => Lane.new()),
-    schedules: OpenSchedules.new(),
+    warmups: OpenWarmups.new(),
   }
 }
 
@@ -86,7 +86,7 @@ unique type Anchor {}
 // Opens the registry, and calls `body` with it. When that returns or fails, the services that are
 // running are stopped, each before those that it needs.
 pub fn run<S: Starter, R: Owned, E>(starter: S, body: fn(Registry<S>) -> R fails E) -> R fails E
-    uses Hub, HubCleanup, Lanes, LaneCleanup, Schedules, tasks {
+    uses Hub, HubCleanup, Lanes, LaneCleanup, Warmups, tasks {
   key = tasks.Notify.new()
   registry = Registry { starter, key, count: Hub<Frozen<S.Service>>.open(key), anchor: Anchor {} }
   for lane in 0..lane_count { Lanes<Frozen<S.Service>>.open(lane, key, registry.count) }
@@ -101,6 +101,6 @@ pub fn run<S: Starter, R: Owned, E>(starter: S, body: fn(Registry<S>) -> R fails
 
 fn Registry.close(self) {
   // A limit may have made Stet skip a warm-up's own cleanup.
-  for warmup in Schedules.open_keys() { close_warmup(@key, warmup) }
+  for warmup in Warmups.open_keys() { close_warmup(@key, warmup) }
   @client().shut_down() catch _ { panic("handles and restarts end with the body of `run`") }
 }

@@ -33,7 +33,7 @@ pub fn Handle.generation(self) -> Int { @grant.generation }
 // starts it.
 // It's inline because a call of a function that may wait would add a quarter to a repeat lookup.
 pub inline fn Client.get(self, id: Int) -> Handle<S> fails Error
-    uses Clock.monotonic, Hub, HubCleanup, Lanes, LaneCleanup, Schedules, tasks {
+    uses Clock.monotonic, Hub, HubCleanup, Lanes, LaneCleanup, Warmups, tasks {
   service = @registry.checked(id)
   (kept, ticket) = Lanes<Frozen<S.Service>>.hold(@lane, @registry.key, @key, service)
   reservation = Reservation { key: @registry.key, lane: @lane, ticket }
@@ -79,7 +79,7 @@ pub type Needs<S: Starter> { registry: read Registry<S>, asker: Id, call: Call }
 // The new service may keep the result, since it will be stopped first. If the request is given up,
 // the new service doesn't depend on this one, but is still restarted with it.
 pub fn Needs.get(self, id: Int) -> Frozen<S.Service> fails Error
-    uses Clock.monotonic, Hub, HubCleanup, LaneCleanup, Schedules, tasks {
+    uses Clock.monotonic, Hub, HubCleanup, LaneCleanup, Warmups, tasks {
   service = @registry.checked(id)
   if Hub<Frozen<S.Service>>.try_need(@registry.key, @asker, service) is some(value) { return value }
   request = Request { holder: :starter(@asker), id: service, call: @call }
@@ -290,7 +290,7 @@ fn Registry.failed_ending(self, request: Request, take error: Error) -> Ending<F
 }
 
 fn clearance(call: Call) -> Clearance {
-  if call.step_key is some(key) { Schedules.clearance(key) } else { :go }
+  if call.step_key is some(key) { Warmups.clearance(key) } else { :go }
 }
 
 // Keeps a request from beginning a start that a limit around its warm-up would crash.

@@ -8,7 +8,7 @@ test "the start of the longest chain goes first" {
 
 type Needs = List<List<u8>> where it.size <= 12
 
-test "each step is handed out once, as soon as its needs have finished" (
+test "each step is handed out once, as soon as those that it waits for have finished" (
   needs: Needs,
   picks: List<u8>,
 ) {
@@ -20,14 +20,14 @@ test "each step is handed out once, as soon as its needs have finished" (
   var running = List<Size>(), finished = Set<Size>()
   while finished.size < steps.size {
     expect not schedule.is_done()
-    while schedule.take_ready() is some(step) { running.push(step) }
+    while schedule.take_ready() is some(position) { running.push(position) }
     ready =
       steps.filter(step => not finished.has(step.id) and step.needs.all(id => finished.has(id)))
     expect running.sorted() == ready.map(step => step.id)
 
-    step = running.remove(Int(picks.get(finished.size) else 0) % running.size)
-    for _ in 0..2 { schedule.finish(step) }
-    finished.add(step)
+    position = running.remove(Int(picks.get(finished.size) else 0) % running.size)
+    for _ in 0..2 { schedule.finish(position) }
+    finished.add(position)
   }
 
   expect schedule.is_done() and schedule.take_ready() is none

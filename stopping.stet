@@ -10,7 +10,7 @@ part of registry
 // canceled then, nothing has been stopped. If any of them fails to start, it still tries the rest,
 // and then fails with the first error.
 pub fn Client.restart(self, id: Int) fails Error
-    uses Clock.monotonic, Hub, HubCleanup, Lanes, LaneCleanup, Schedules, tasks {
+    uses Clock.monotonic, Hub, HubCleanup, Lanes, LaneCleanup, Warmups, tasks {
   service = @registry.checked(id)
   if tasks.is_canceled() { fail :canceled }
   var first_error: Error? = none

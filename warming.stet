@@ -17,15 +17,15 @@ pub unique type Warmup<S: Starter> {
 
 // A step is only left under way if Stet skipped its helper's cleanups as well as its own.
 fn close_warmup(registry_key: tasks.Notify, key: tasks.Notify) {
-  for step_key in Schedules.steps_under_way(key) { pay_debts(registry_key, step_key) }
-  Schedules.close(key)
+  for step_key in Warmups.step_keys(key) { pay_debts(registry_key, step_key) }
+  Warmups.close(key)
 }
 
 // Prepares a warm-up. Nothing starts until it's run.
-pub fn Registry.prepare(self, plan: Plan) -> Warmup<S> uses Hub, Schedules, tasks {
+pub fn Registry.prepare(self, plan: Plan) -> Warmup<S> uses Hub, Warmups, tasks {
   Hub<Frozen<S.Service>>.check(@key)
   key = tasks.Notify.new()
-  Schedules.open(key, Schedule.new(plan))
+  Warmups.open(key, Schedule.new(plan))
   Warmup { registry: self, plan, key, registry_key: @key }
 }
 
@@ -41,7 +41,7 @@ pub fn Registry.prepare(self, plan: Plan) -> Warmup<S> uses Hub, Schedules, task
 // It only fails with `:canceled`, if it's canceled or a limit on memory or processor time stops one
 // of its steps. The services that it hadn't reached are then still idle.
 pub fn Warmup.run(self, max_tasks: Size = 16) -> List<(Int, Error)> fails Error
-    uses Clock.monotonic, Hub, HubCleanup, LaneCleanup, Schedules, tasks {
+    uses Clock.monotonic, Hub, HubCleanup, LaneCleanup, Warmups, tasks {
   require max_tasks >= 1
 
   call = @registry.begin_call()
@@ -52,12 +52,11 @@ pub fn Warmup.run(self, max_tasks: Size = 16) -> List<(Int, Error)> fails Error
 
 // Returns when this thread is the first, or its help may be of use.
 fn Warmup.stand_by(self) fails Error {
-  (has_leader, unfinished_count) = Schedules.join(@key)
-  if not has_leader { return }
-  var left = unfinished_count
+  if Warmups.take_lead(@key) { return }
+  var left = Warmups.unfinished_count(@key)
   while left >= 2 * brisk_start_count {
     if tasks.sleep(nap) is not :woke { fail :canceled }
-    before = replace(edit left, Schedules.join(@key).1)
+    before = replace(edit left, Warmups.unfinished_count(@key))
     if before - left < brisk_start_count { return }
   }
 }
@@ -67,13 +66,18 @@ fn Warmup.stand_by(self) fails Error {
 unique type StepGuard {
   registry_key: tasks.Notify,
   key: tasks.Notify,
-  step: Size,
+  position: Position,
   step_key: tasks.Notify,
-} cleanup give_back(registry_key, key, step, step_key)
+} cleanup give_back(registry_key, key, position, step_key)
 
-fn give_back(registry_key: tasks.Notify, key: tasks.Notify, step: Size, step_key: tasks.Notify) {
+fn give_back(
+  registry_key: tasks.Notify,
+  key: tasks.Notify,
+  position: Position,
+  step_key: tasks.Notify,
+) {
   pay_debts(registry_key, step_key)
-  Schedules.give_back(key, step, step_key)
+  Warmups.give_back(key, position, step_key)
 }
 
 // Ends the holds and the starts that a step's own cleanups didn't.
@@ -91,13 +95,13 @@ fn Warmup.work_through(self, call: Call) -> List<(Int, Error)> fails Error {
   loop {
     // A canceled task would only hold steps that another thread could start.
     if tasks.is_canceled() { fail :canceled }
-    match Schedules.next(@key) {
-      :start(step) => {
+    match Warmups.next(@key) {
+      :start(position) => {
         step_key = tasks.Notify.new()
-        guard = StepGuard { registry_key: @registry_key, key: @key, step, step_key }
-        id = @plan.steps[step].id
+        guard = StepGuard { registry_key: @registry_key, key: @key, position, step_key }
+        id = @plan.steps[position].id
         if @try_start(id, call, step_key) is some(error) { errors.push((id, error)) }
-        Schedules.finish(@key, step, step_key)
+        Warmups.finish(@key, position, step_key)
         guard.cancel_cleanup()
       }
       :wait => wait_for(@key)
@@ -109,9 +113,9 @@ fn Warmup.work_through(self, call: Call) -> List<(Int, Error)> fails Error {
 // A panic stops all the tasks of its unit of work, so each step is a unit of its own. A limit
 // around the warm-up may then stop just the step, and the rest has to end itself.
 fn Warmup.try_start(self, id: Id, call: Call, step_key: tasks.Notify) -> Error? fails Error {
-  helper = Helper { warmup: @key, unit: tasks.current_unit() }
+  helper = Helper { warmup_key: @key, unit: tasks.current_unit() }
   outcome = tasks.isolated(() => {
-    end_wake = Schedules.enter(step_key, helper)
+    end_wake = Warmups.enter(step_key, helper)
     error = @registry.try_start(:warmup, id, Call { ..call, step_key }, () => []) catch cancel {
       end_wake.cancel()
       fail cancel
@@ -131,6 +135,6 @@ fn Warmup.try_start(self, id: Id, call: Call, step_key: tasks.Notify) -> Error? 
 }
 
 fn cut_short(helper: Helper) -> never fails Error {
-  Schedules.cut_short(helper)
+  Warmups.cut_short(helper)
   fail :canceled
 }
