@@ -95,7 +95,7 @@ fn Client.drop_all(self, edit handles: [Handle<S>?], ids: [Id]) {
 
       if id >= handles.size { continue }
       handle = handles[id].take() else continue
-      if handle.reservation.lane == @lane and handle.reservation.key == @registry.key {
+      if handle.reservation.lane == @lane and handle.reservation.registry_key == @registry.key {
         reservations.push(take handle.reservation)
       }
     }

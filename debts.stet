@@ -13,18 +13,22 @@ internal type Debts { by_step: Map<tasks.Notify, List<Debt>> = Map() }
 
 internal fn Debts.new() -> Debts { Debts {} }
 
-internal fn Debts.add(edit self, step: tasks.Notify, debt: Debt) {
-  @by_step.get_or_insert(step, []).push(debt)
+internal fn Debts.add(edit self, step_key: tasks.Notify, debt: Debt) {
+  @by_step.get_or_insert(step_key, []).push(debt)
 }
 
 // Returns a step's newest debt that hasn't been paid, and forgets those after it.
-internal fn Debts.last_unpaid(edit self, step: tasks.Notify, is_unpaid: fn(Debt) -> Bool) -> Debt? {
-  edit debts = try @by_step.get(step)
+internal fn Debts.last_unpaid(
+  edit self,
+  step_key: tasks.Notify,
+  is_unpaid: fn(Debt) -> Bool,
+) -> Debt? {
+  edit debts = try @by_step.get(step_key)
   while debts.last() is some(debt) {
     if is_unpaid(debt) { return debt }
     _ = debts.pop()
   }
 
-  @by_step.swap_remove(step)
+  @by_step.swap_remove(step_key)
   none
 }

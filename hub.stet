@@ -162,7 +162,7 @@ internal port HubCleanup {
 
   // Returns the newest hold or start that a warm-up's step still has. Once there's none, the step
   // is forgotten.
-  last_debt(key: tasks.Notify, step: tasks.Notify) -> Debt?
+  last_debt(key: tasks.Notify, step_key: tasks.Notify) -> Debt?
 }
 
 internal locked type HubState<V: Copy + Owned> {
@@ -610,7 +610,7 @@ pub HubState<V> is Hub<V> {
     if is_retryable and may_build { @graph.retry(request.id) }
     ticket = @holds.add(request.holder, request.id, is_recalled: is_closing)
     @hold_counts[request.id] += 1
-    if request.call.step_key is some(step) { @debts.add(step, :hold(ticket)) }
+    if request.call.step_key is some(step_key) { @debts.add(step_key, :hold(ticket)) }
     :admitted(ticket, @advance(request, ticket, may_build))
   }
 
@@ -923,9 +923,9 @@ pub HubState<V> is HubCleanup {
     announce(@key)
   }
 
-  internal fn last_debt(edit self, key: tasks.Notify, step: tasks.Notify) -> Debt? {
+  internal fn last_debt(edit self, key: tasks.Notify, step_key: tasks.Notify) -> Debt? {
     check_key(@key, key)
-    @debts.last_unpaid(step, debt => match debt {
+    @debts.last_unpaid(step_key, debt => match debt {
       :hold(ticket) => @holds.get(ticket) is not none
       :start(id, generation) => @graph.is_building(id, generation)
     })
@@ -996,7 +996,7 @@ fn HubState.advance(edit self, request: Request, ticket: Ticket, may_build: Bool
   id = request.id
   if may_build and @graph.try_begin(id) {
     generation = @graph.nodes[id].generation
-    if request.call.step_key is some(step) { @debts.add(step, :start(id, generation)) }
+    if request.call.step_key is some(step_key) { @debts.add(step_key, :start(id, generation)) }
     return :build(generation)
   }
 

@@ -177,7 +177,7 @@ pub fn System.note_refusal(edit self, asker: Id, id: Id) { @hub.note_refusal(ask
 
 pub fn System.abandon(edit self, id: Id, generation: Int) { @hub.abandon(@key, id, generation) }
 
-pub fn System.last_debt(edit self, step: tasks.Notify) { _ = @hub.last_debt(@key, step) }
+pub fn System.last_debt(edit self, step_key: tasks.Notify) { _ = @hub.last_debt(@key, step_key) }
 
 // What a refresh or a waiting client asks its lane, which may have that do its chore.
 

@@ -101,6 +101,6 @@ pub fn run<S: Starter, R: Owned, E>(starter: S, body: fn(Registry<S>) -> R fails
 
 fn Registry.close(self) {
   // A limit may have made Stet skip a warm-up's own cleanup.
-  for warmup in Warmups.open_keys() { close_warmup(@key, warmup) }
+  for warmup_key in Warmups.open_keys() { close_warmup(@key, warmup_key) }
   @client().shut_down() catch _ { panic("handles and restarts end with the body of `run`") }
 }

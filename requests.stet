@@ -36,7 +36,7 @@ pub inline fn Client.get(self, id: Int) -> Handle<S> fails Error
     uses Clock.monotonic, Hub, HubCleanup, Lanes, LaneCleanup, Warmups, tasks {
   service = @registry.checked(id)
   (kept, ticket) = Lanes<Frozen<S.Service>>.hold(@lane, @registry.key, @key, service)
-  reservation = Reservation { key: @registry.key, lane: @lane, ticket }
+  reservation = Reservation { registry_key: @registry.key, lane: @lane, ticket }
   grant = kept else return @get_into_lane(service, reservation)
   Handle { anchor: @registry.anchor, grant, reservation }
 }
@@ -95,29 +95,29 @@ pub fn Needs.get(self, id: Int) -> Frozen<S.Service> fails Error
 
 // Keeps a service's generation from being stopped. A request has one before it waits, so that a
 // waiter that's slow to wake still gets the outcome that the others did.
-unique type Reservation { key: tasks.Notify, lane: LaneId?, ticket: Ticket }
-  cleanup release(key, lane, ticket)
+unique type Reservation { registry_key: tasks.Notify, lane: LaneId?, ticket: Ticket }
+  cleanup release(registry_key, lane, ticket)
 
-fn release(key: tasks.Notify, lane: LaneId?, ticket: Ticket) {
+fn release(registry_key: tasks.Notify, lane: LaneId?, ticket: Ticket) {
   if lane is some(number) {
-    LaneCleanup.release(number, key, ticket)
+    LaneCleanup.release(number, registry_key, ticket)
   } else {
-    HubCleanup.release(key, ticket)
+    HubCleanup.release(registry_key, ticket)
   }
 }
 
 // Stands in for a reservation until a request is admitted, so that the hub still hears if a starter
 // gives up or crashes before then.
-unique type Deferral { key: tasks.Notify, request: Request }
-  cleanup HubCleanup.withdraw(key, request)
+unique type Deferral { registry_key: tasks.Notify, request: Request }
+  cleanup HubCleanup.withdraw(registry_key, request)
 
 // If a panic or a limit stops a starter, this tells its waiters.
-unique type Attempt { key: tasks.Notify, id: Id, generation: Int }
-  cleanup HubCleanup.report_crash(key, id, generation)
+unique type Attempt { registry_key: tasks.Notify, id: Id, generation: Int }
+  cleanup HubCleanup.report_crash(registry_key, id, generation)
 
 // If a panic or a limit ends the `stop` of a service that isn't kept, this lets a waiter build.
-unique type Discard { key: tasks.Notify, id: Id, generation: Int }
-  cleanup HubCleanup.abandon(key, id, generation)
+unique type Discard { registry_key: tasks.Notify, id: Id, generation: Int }
+  cleanup HubCleanup.abandon(registry_key, id, generation)
 
 fn Registry.begin_call(self) -> Call { Hub<Frozen<S.Service>>.begin_call(@key) }
 
@@ -133,7 +133,7 @@ fn Registry.settle(
   held_in_lane: fn() -> List<Id>,
 ) -> (Reservation, Progress<Frozen<S.Service>>) fails Error {
   (ticket, first) = @admit(request, held_in_lane)
-  reservation = Reservation { key: @key, lane: none, ticket }
+  reservation = Reservation { registry_key: @key, lane: none, ticket }
   var progress = first
   loop {
     match progress {
@@ -160,7 +160,7 @@ fn Registry.admit(
     return (ticket, progress)
   }
 
-  deferral = Deferral { key: @key, request }
+  deferral = Deferral { registry_key: @key, request }
   admitted = @wait_to_admit(request, held_in_lane) catch error {
     // The request that closes a circle doesn't count as having had no answer.
     if error is :circle(_) { deferral.cancel_cleanup() }
@@ -242,7 +242,7 @@ fn Registry.build(
   generation: Int,
 ) -> Progress<Frozen<S.Service>> {
   id = request.id
-  attempt = Attempt { key: @key, id, generation }
+  attempt = Attempt { registry_key: @key, id, generation }
   ending: Ending<Frozen<S.Service>> = {
     needs = Needs { registry: self, asker: id, call: request.call }
     @keep_or_stop(request, generation, @starter.start(id, needs))
@@ -268,7 +268,7 @@ fn Registry.keep_or_stop(
   if not is_spoiled { return :started(Frozen.of(service)) }
 
   // The start is still under way, so its needs can't stop and the next generation can't begin.
-  discard = Discard { key: @key, id, generation }
+  discard = Discard { registry_key: @key, id, generation }
   as_cleanup(() => @starter.stop(id, service))
   discard.cancel_cleanup()
   :abandoned
@@ -290,7 +290,7 @@ fn Registry.failed_ending(self, request: Request, take error: Error) -> Ending<F
 }
 
 fn clearance(call: Call) -> Clearance {
-  if call.step_key is some(key) { Warmups.clearance(key) } else { :go }
+  if call.step_key is some(step_key) { Warmups.clearance(step_key) } else { :go }
 }
 
 // Keeps a request from beginning a start that a limit around its warm-up would crash.
@@ -298,7 +298,7 @@ fn wait_for_clearance(call: Call) fails Error {
   loop {
     match clearance(call) {
       :go => return
-      :wait(key) => wait_for(key)
+      :wait(warmup_key) => wait_for(warmup_key)
       :cut_short => fail :canceled
     }
   }

@@ -49,7 +49,7 @@ fn Client.restock(self, lanes: [LaneId]) {
       and HubCleanup.end_turn never called
   }
 
-  guard = TurnGuard { key: @registry.key, turn_key: tasks.Notify.new() }
+  guard = TurnGuard { registry_key: @registry.key, turn_key: tasks.Notify.new() }
 
   // This only fails if the registry has shut down.
   begun = Hub<Frozen<S.Service>>.begin_turn(@registry.key, guard.turn_key, :nothing) catch _ {
@@ -96,8 +96,8 @@ fn wake_all(key: tasks.Notify) { key.wake_all() }
 
 // Lets requests in again, however a turn ends. Whatever it didn't get to stop is still running,
 // and so is all that those services need.
-unique type TurnGuard { key: tasks.Notify, turn_key: tasks.Notify }
-  cleanup HubCleanup.end_turn(key, turn_key)
+unique type TurnGuard { registry_key: tasks.Notify, turn_key: tasks.Notify }
+  cleanup HubCleanup.end_turn(registry_key, turn_key)
 
 // Stops a scope's services, and reports each one that was running. Returns the services that a
 // restart should then start, in order, and the lanes that are in use.
@@ -107,7 +107,7 @@ fn Client.take_turn(
   turn_key: tasks.Notify,
   report: fn(Id),
 ) -> (List<Id>, List<LaneId>) fails Error {
-  _guard = TurnGuard { key: @registry.key, turn_key }
+  _guard = TurnGuard { registry_key: @registry.key, turn_key }
   committed = @commit_turn(turn_key, scope)
 
   // A limit can stop a task as it enters `as_cleanup`, waits or edits shared state. So none of
