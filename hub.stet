@@ -26,13 +26,13 @@ internal type Order<V> = List<(Id, Grant<V>?)>
 // What a request has to do next. Once it has its outcome, its hold has ended, unless a client is
 // being given the service.
 internal type Progress<V> =
-  // A lane may keep the grant only if it comes with the number of turns so far.
-  | running(Grant<V>, Int?)
+  // `turn_count` is the number of turns so far, which a lane needs in order to keep the grant. It's
+  // none if a turn is closing the service.
+  | running(grant: Grant<V>, turn_count: Int?)
   // The service is running, and the request didn't want it.
   | started
   | failed(Error)
-  // Build this generation.
-  | build(Int)
+  | build(generation: Int)
   | wait(tasks.Notify)
 
 internal type Admission<V> =
@@ -55,10 +55,17 @@ internal data Request { holder: Holder, id: Id, call: Call }
 // How a call of the starter ended.
 internal type Ending<V> = started(V) | failed(Failure) | abandoned
 
-// What a turn stops. `with_askers` is a restart, and `stop` is one without the starts, which ends
-// no failure. `mendable`
-// is recover's second step. A turn that stops nothing only keeps the others out.
-internal type Scope = with_askers(Id) | stop(Id) | mendable | everything | nothing
+// What a turn is for, which decides the services that it covers.
+internal type Scope =
+  // This service and its askers are stopped, and then started again.
+  | restart(Id)
+  // The same without the starts. It only ends the generations that are running.
+  | stop(Id)
+  // Recover's second step, which restarts the services that are mendable.
+  | recover
+  | shutdown
+  // This covers nothing, and only keeps other turns out while the lanes are restocked.
+  | restock
 
 // A restart, a stop or a shutdown that's under way. They take turns. First one *drains*, which is
 // to wait until nobody uses any service that it's closing. Then it *commits*, and stops them all.
@@ -80,6 +87,9 @@ internal type Verdict =
   | widen
   // Stop the services. A restart then starts these, in this order.
   | committed(List<Id>)
+
+// One service's records, copied so that a status can be made from them outside the lock.
+internal data Snapshot { node: Node, needs: List<Id>, needed_by: List<Id>, unanswered: List<Id> }
 
 internal port Hub<V: Copy + Owned> {
   // Returns the number of services. It can only be called once.
@@ -141,8 +151,7 @@ internal port Hub<V: Copy + Owned> {
   // Fills in those of these services that are running.
   fill(take order: Order<V>) -> Order<V>
 
-  // Returns a service's node, what it needs, what needs it and what it had no answer from.
-  status(key: tasks.Notify, id: Id) -> (Node, List<Id>, List<Id>, List<Id>)
+  status(key: tasks.Notify, id: Id) -> Snapshot
 
   // Returns the steps of a plan that starts the running services.
   steps(key: tasks.Notify) -> List<Step>
@@ -212,9 +221,9 @@ internal locked type HubState<V: Copy + Owned> {
 
   claim if @turn is some(turn) {
     match turn.scope {
-      :with_askers(root) | :stop(root) => turn.closing.members.has(root)
-      :mendable | :everything => true
-      :nothing => turn.closing.members.is_empty()
+      :restart(root) | :stop(root) => turn.closing.members.has(root)
+      :recover | :shutdown => true
+      :restock => turn.closing.members.is_empty()
     }
   }
 
@@ -270,7 +279,7 @@ internal locked type HubState<V: Copy + Owned> {
   claim every method except [admit] {
     every id, was in old @graph.nodes {
       if was.stage is :failed(_) and not keeps_outcome(old self, self, id) {
-        (old @turn)?.scope is some(:with_askers(_) | :mendable | :everything)
+        (old @turn)?.scope is some(:restart(_) | :recover | :shutdown)
       }
     }
   }
@@ -671,7 +680,7 @@ pub HubState<V> is Hub<V> {
     turn_key: tasks.Notify,
     scope: Scope,
   ) -> (IdSet, Int)? fails Error {
-    claim fails == (@is_shut_down and scope is not :everything)
+    claim fails == (@is_shut_down and scope is not :shutdown)
     claim if succeeds {
       (result is none)
         == (old @turn is some(was)
@@ -691,33 +700,33 @@ pub HubState<V> is Hub<V> {
         and turn_count == @turn_count
         and @turn_count == old @turn_count + 1
         and match scope {
-          :with_askers(id) | :stop(id) => @graph.has_all_askers(ids.members)
+          :restart(id) | :stop(id) => @graph.has_all_askers(ids.members)
             and if old @turn is some(was) {
               @graph.has_only_askers(ids.members, was.closing.members)
             } else {
               @graph.has_only_askers(ids.members, [id])
             }
-          :mendable => @graph.has_all_askers(ids.members)
+          :recover => @graph.has_all_askers(ids.members)
             and if old @turn is some(was) {
               @graph.has_only_askers(ids.members, was.closing.members)
             } else {
               @graph.has_only_askers(ids.members, @graph.mendable().members)
             }
-          :everything => every id in 0..@values.size { ids.members.has(id) }
-          :nothing => ids.members.is_empty()
+          :shutdown => every id in 0..@values.size { ids.members.has(id) }
+          :restock => ids.members.is_empty()
         }
     } else {
       identical(self, old self)
     }
 
     check_key(@key, key)
-    if @is_shut_down and scope is not :everything { fail :shut_down }
+    if @is_shut_down and scope is not :shutdown { fail :shut_down }
     if @turn is some(turn) and not turn.may_widen(turn_key, scope) { return none }
     closing = match scope {
-      :with_askers(id) | :stop(id) => @graph.with_askers(@turn?.closing else IdSet.of([id]))
-      :mendable => @graph.with_askers(@turn?.closing else @graph.mendable())
-      :everything => IdSet.of(@graph.all_ids())
-      :nothing => IdSet.new()
+      :restart(id) | :stop(id) => @graph.with_askers(@turn?.closing else IdSet.of([id]))
+      :recover => @graph.with_askers(@turn?.closing else @graph.mendable())
+      :shutdown => IdSet.of(@graph.all_ids())
+      :restock => IdSet.new()
     }
 
     @holds.recall(closing)
@@ -757,16 +766,16 @@ pub HubState<V> is Hub<V> {
 
     // A restart starts what it stops. Of its idle services, it starts the one that was named and
     // those that gave someone no answer.
-    claim if result is :committed(ids) and @turn?.scope is some(:with_askers(root)) {
+    claim if result is :committed(ids) and @turn?.scope is some(:restart(root)) {
       @restarts_just(ids, root)
     }
 
-    claim if result is :committed(ids) and @turn?.scope is some(:mendable) {
+    claim if result is :committed(ids) and @turn?.scope is some(:recover) {
       @restarts_just(ids, none)
     }
 
     claim @is_shut_down
-      == (old @is_shut_down or (result is :committed(_) and @turn?.scope is some(:everything)))
+      == (old @is_shut_down or (result is :committed(_) and @turn?.scope is some(:shutdown)))
 
     if @holds.has_recalled() { return :wait }
     edit turn = @turn else panic("the caller has the turn")
@@ -775,16 +784,27 @@ pub HubState<V> is Hub<V> {
       panic("a service that's starting is held by its builder")
     }
 
-    if turn.scope is :stop(_) {
-      @graph.spare_failures(turn.closing)
-      running = turn.closing.members.filter(id => @graph.nodes[id].stage is :running)
-      turn.to_stop = in_settling_order(@graph, running)
-      return :committed([])
+    to_stop = match turn.scope {
+      :restart(_) | :recover | :shutdown | :restock =>
+        in_settling_order(@graph, turn.closing.members)
+      :stop(_) => {
+        @graph.spare_failures(turn.closing)
+        running = turn.closing.members.filter(id => @graph.is_running(id))
+        prove @graph.has_all_dependents(running)  // No failure needs one of them any more.
+        in_settling_order(@graph, running)
+      }
     }
 
-    order = in_settling_order(@graph, turn.closing.members)
-    turn.to_stop = order
-    if turn.scope is :everything {
+    prove @graph.has_all_dependents(to_stop)
+
+    to_start: List<Id> = match turn.scope {
+      :restart(root) => restart_order(@graph, @refusals, root, turn.closing.members, to_stop)
+      :recover => restart_order(@graph, @refusals, none, turn.closing.members, to_stop)
+      :stop(_) | :shutdown | :restock => []
+    }
+
+    turn.to_stop = to_stop
+    if turn.scope is :shutdown {
       @is_shut_down = true
 
       // A service's `stop` may wait for those that are about to be refused. Some are lingering.
@@ -792,13 +812,7 @@ pub HubState<V> is Hub<V> {
       turn.key.wake_all()
     }
 
-    root: Id? = match turn.scope {
-      :with_askers(id) => id
-      :mendable => none
-      :stop(_) | :everything | :nothing => return :committed([])
-    }
-
-    :committed(restart_order(@graph, @refusals, root, turn.closing.members, order))
+    :committed(to_start)
   }
 
   internal fn next_to_stop(edit self) -> (Id, V)? {
@@ -845,9 +859,14 @@ pub HubState<V> is Hub<V> {
     order
   }
 
-  fn status(self, key: tasks.Notify, id: Id) -> (Node, List<Id>, List<Id>, List<Id>) {
+  fn status(self, key: tasks.Notify, id: Id) -> Snapshot {
     check_key(@key, key)
-    (@graph.nodes[id], copy @graph.needs(id), @graph.needed_by(id), copy @graph.unanswered(id))
+    Snapshot {
+      node: @graph.nodes[id],
+      needs: copy @graph.needs(id),
+      needed_by: @graph.needed_by(id),
+      unanswered: copy @graph.unanswered(id),
+    }
   }
 
   fn steps(self, key: tasks.Notify) -> List<Step> {
@@ -1011,7 +1030,7 @@ fn HubState.advance(edit self, request: Request, ticket: Ticket, may_build: Bool
   if @graph.nodes[id].stage is :failed(failure) { return :failed(failure.error) }
   if not request.wants_service() { return :started }
   grant = @grant(id) else panic("a running service has a value")
-  :running(grant, if @is_closing(id) { none } else { @turn_count })
+  :running(grant, turn_count: if @is_closing(id) { none } else { @turn_count })
 }
 
 // A restart or a warm-up only asks that a service starts.

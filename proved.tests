@@ -12,7 +12,7 @@ test "a turn stops a service once its handle from the lane has been dropped" {
   from_lane = system.hold(client, 0)
   expect system.hub_handles.size == 1 and system.lane_handles.size == 1
 
-  system.begin_turn(turn_key, :with_askers(0))
+  system.begin_turn(turn_key, :restart(0))
   system.recall()
   system.drain()
   expect system.stage is :recalled
@@ -42,12 +42,12 @@ test "a lane lends what it was restocked with" {
   system.offer(0)
 
   // This turn sweeps the lane, and then gives up.
-  system.begin_turn(turn_key, :everything)
+  system.begin_turn(turn_key, :shutdown)
   system.recall()
   system.drain()
   system.end_turn(turn_key)
 
-  system.begin_turn(turn_key, :nothing)
+  system.begin_turn(turn_key, :restock)
   system.fill(system.take_order())
   system.restock()
   system.end_turn(turn_key)

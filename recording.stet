@@ -20,7 +20,8 @@ pub data Status {
 
 // Returns how a service is doing, without starting it.
 pub fn Registry.status(self, id: Int) -> Status fails Error uses Clock.monotonic, Hub {
-  (node, needs, needed_by, unanswered) = Hub<Frozen<S.Service>>.status(@key, @checked(id))
+  Snapshot { node, needs, needed_by, unanswered } =
+    Hub<Frozen<S.Service>>.status(@key, @checked(id))
   Status {
     phase: node.stage.phase(),
     generation: node.generation,

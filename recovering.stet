@@ -20,7 +20,7 @@ pub fn Client.recover(self) -> List<(Int, Error?)> fails Error
 
   if tasks.is_canceled() { fail :canceled }
   if Hub<Frozen<S.Service>>.has_mendable() {
-    @renew(:mendable, call, (id, error) => { errors[id] = error })
+    @renew(:recover, call, (id, error) => { errors[id] = error })
   }
 
   if Hub<Frozen<S.Service>>.has_shut_down() { fail :shut_down }

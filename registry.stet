@@ -12,7 +12,7 @@ import ./graph
 import ./holds { Ticket }
 import ./hub {
   Admission, Call, Ending, Grant, Holder, Hub, HubCleanup, HubState, Progress, Request, Scope,
-  announce,
+  Snapshot, announce,
 }
 import ./ids { Id, IdSet, make_place }
 import ./lanes { Lane, LaneCleanup, LaneId, Lanes, lane_count }

@@ -7,14 +7,15 @@ part of registry
 // restarted like a dependent. A circle that one of them does without begins where it did before.
 //
 // It first waits for their handles to be dropped, and new requests for them wait for it. If it's
-// canceled then, nothing has been stopped. If any of them fails to start, it still tries the rest,
-// and then fails with the first error.
+// canceled then, nothing has been stopped, unless the last handle is dropped before it hears of the
+// cancel. If any of them fails to start, it still tries the rest, and then fails with the first
+// error.
 pub fn Client.restart(self, id: Int) fails Error
     uses Clock.monotonic, Hub, HubCleanup, Lanes, LaneCleanup, Warmups, tasks {
   service = @registry.checked(id)
   if tasks.is_canceled() { fail :canceled }
   var first_error: Error? = none
-  @renew(:with_askers(service), @registry.begin_call(), (_, error) => {
+  @renew(:restart(service), @registry.begin_call(), (_, error) => {
     if first_error is none { first_error = error }
   })
 
@@ -39,7 +40,7 @@ fn Client.restock(self, lanes: [LaneId]) {
   // A lane only gets what the hub filled in during a turn that stops nothing, and is still under
   // way.
   claim before Hub<Frozen<S.Service>>.fill(_) {
-    Hub<Frozen<S.Service>>.begin_turn(scope: :nothing) returned some(_)
+    Hub<Frozen<S.Service>>.begin_turn(scope: :restock) returned some(_)
       and HubCleanup.end_turn never called
   }
 
@@ -52,7 +53,7 @@ fn Client.restock(self, lanes: [LaneId]) {
   guard = TurnGuard { registry_key: @registry.key, turn_key: tasks.Notify.new() }
 
   // This only fails if the registry has shut down.
-  begun = Hub<Frozen<S.Service>>.begin_turn(@registry.key, guard.turn_key, :nothing) catch _ {
+  begun = Hub<Frozen<S.Service>>.begin_turn(@registry.key, guard.turn_key, :restock) catch _ {
     return
   }
 
@@ -86,7 +87,7 @@ pub fn Client.stop(self, id: Int) -> List<Int> fails Error
 // it's only needed to shut down while other threads are still making requests.
 pub fn Client.shut_down(self) fails Error uses Hub, HubCleanup, Lanes, LaneCleanup, tasks {
   all_clear = AllClear { turn_key: tasks.Notify.new() }
-  _ = @take_turn(:everything, all_clear.turn_key, _ => {})
+  _ = @take_turn(:shutdown, all_clear.turn_key, _ => {})
 }
 
 // Wakes the requests that are lingering, however a restart, a stop or a shutdown ends.
@@ -211,7 +212,9 @@ fn Client.drain(self, lanes: [LaneId], scope: Scope) -> List<Id>? fails Error {
   }
 
   loop {
-    // A wait that has been woken doesn't report a cancel that follows the wake.
+    // A wait that has been woken doesn't report a cancel that follows the wake. Only a stop looks
+    // for one here, so that its `:canceled` always means that nothing has changed. A restart,
+    // recover or a shutdown commits in spite of it, which README.md lists among the limits.
     if scope is :stop(_) and tasks.is_canceled() { fail :canceled }
     match Hub<Frozen<S.Service>>.commit() {
       :committed(to_start) => return to_start
