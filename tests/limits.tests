@@ -4,7 +4,8 @@ import registry { Error, Plan, Warmup }
 import sim
 import tasks
 import ./world {
-  Instance, Lives, Script, Witness, World, ask, in_world, inspect, needing, pass, slow, state, trio,
+  Instance, Lives, Script, Witness, World, ask, in_world, inspect, needing, pass, plan_of, slow,
+  state, trio,
 }
 
 const count = 5
@@ -117,7 +118,7 @@ test "once a warm-up reaches its limit, it starts nothing more, and spoils no ot
   var scripts = List.filled_by(count, id => generated[id].script(id))
   scripts[glutton].ending = :gorges
   planned = List.filled_by(count, id => id).filter(id => id == glutton or generated[id].is_planned)
-  plan = Plan.parse(planned.map(id => "{id}:\n").join(""))
+  plan = plan_of(planned)
   call_count: Size = if has_two_calls { 2 } else { 1 }
   in_world(scripts, services => {
     warmup = services.prepare(plan)

@@ -3,10 +3,11 @@
 
 import cores
 import random
-import registry { Error, Plan, Registry }
+import registry { Plan, Registry }
 import sim
 import ./world {
   Instance, Lives, Script, Witness, World, ask, in_world, inspect, needing, pass, quick, tolerating,
+  warm_up,
 }
 
 const count = 5
@@ -20,11 +21,6 @@ fn metered() -> List<Script> {
 
 fn are_running(services: Registry<World>, ids: [Int]) -> Bool {
   ids.all(id => services.status(id).phase == :running)
-}
-
-fn warm_up(services: Registry<World>, plan: Plan, thread_count: Size) -> List<(Int, Error)> {
-  warmup = services.prepare(plan)
-  cores.map(List.filled(thread_count, 0), _ => warmup.run()).flatten()
 }
 
 test "a healthy run's recording starts a circle that the logger does without" {

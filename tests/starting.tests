@@ -2,7 +2,9 @@ import cores
 import registry
 import sim
 import tasks
-import ./world { Instance, Lives, Outcome, Script, Witness, ask, in_world, needing, trio }
+import ./world {
+  Instance, Lives, Outcome, Script, Witness, ask, ask_after, in_world, needing, trio,
+}
 
 with Witness = Lives.new(), registry.Services = registry.new<Instance>(4)
 
@@ -76,20 +78,10 @@ test "services are stopped when the body runs out of time" {
   expect Witness.stops() == [0, 1]
 }
 
-// Asks for a service after `delay`, and gives up after `patience`.
-fn ask_later(
-  services: registry.Registry<world.World>,
-  delay: Duration,
-  patience: Duration,
-) -> Outcome {
-  _ = tasks.sleep(delay)
-  tasks.limit_waits(patience, () => ask(services, 0))
-}
-
 test "a waiter that gives up doesn't disturb the start" {
   sim.set_max_delay(0ms)
   in_world([Script { takes: 1s }], services => {
-    outcomes = tasks.all(() => ask(services, 0), () => ask_later(services, 1ms, 5ms))
+    outcomes = tasks.all(() => ask(services, 0), () => ask_after(services, 1ms, 0, patience: 5ms))
     expect outcomes == (:got(Instance { id: 0, serial: 0 }), :refused(:canceled))
   })
 }
@@ -98,9 +90,9 @@ test "if the builder gives up, its waiters share the next generation" {
   sim.set_max_delay(0ms)
   in_world([Script { takes: 1s }], services => {
     (builder, first, second) = tasks.all(
-      () => ask_later(services, 0ms, 5ms),
-      () => ask_later(services, 1ms, forever),
-      () => ask_later(services, 2ms, forever),
+      () => ask_after(services, 0ms, 0, patience: 5ms),
+      () => ask_after(services, 1ms, 0),
+      () => ask_after(services, 2ms, 0),
     )
 
     expect builder == :refused(:canceled)
@@ -109,7 +101,10 @@ test "if the builder gives up, its waiters share the next generation" {
 }
 
 test "a caller that's already canceled starts nothing" {
-  in_world([Script {}], services => { expect ask_later(services, 0ms, 0ms) == :refused(:canceled) })
+  in_world([Script {}], services => {
+    expect ask_after(services, 0ms, 0, patience: 0ms) == :refused(:canceled)
+  })
+
   expect Witness.starts().is_empty()
 }
 
@@ -126,7 +121,7 @@ test "a starter's panic is reported to its waiters" {
   in_world([Script { ending: :panics }], services => {
     (builder, waiter) = tasks.all(
       () => tasks.isolated(() => some(ask(services, 0))) catch tasks.StopReport(_) { none },
-      () => ask_later(services, 1ms, forever),
+      () => ask_after(services, 1ms, 0),
     )
 
     expect builder is none and waiter == :refused(:crashed(0)) and ask(services, 0) == waiter

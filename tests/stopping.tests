@@ -2,20 +2,14 @@ import cores
 import registry { Error, Registry }
 import sim
 import tasks
-import ./world { Instance, Lives, Script, Witness, World, ask, in_world, needing, pass, quick, use }
+import ./world {
+  Instance, Lives, Script, Witness, World, ask, borrow, in_world, needing, pass, quick, use,
+}
 
 with Witness = Lives.new(), registry.Services = registry.new<Instance>(4)
 
-fn pause(time: Duration) { _ = tasks.sleep(time) }
-
-// Uses a service for a while.
-fn borrow(services: Registry<World>, id: Int, time: Duration) {
-  client = services.client()
-  use(client.get(id), () => pause(time))
-}
-
 fn restart_after(services: Registry<World>, delay: Duration, id: Int) {
-  pause(delay)
+  pass(delay)
   services.client().restart(id)
 }
 
@@ -52,7 +46,7 @@ test "a restart waits for a dependent's handle, and new requests wait for the re
       () => borrow(services, 0, 1h),
       () => restart_after(services, 1m, 1),
       () => {
-        pause(2m)
+        pass(2m)
         expect Witness.stops().is_empty()
         ask(services, 1)
       },
@@ -68,11 +62,11 @@ test "a client that a restart is waiting for can still get what it needs to fini
       () => restart_after(services, 1s, 1),
       () => {
         client = services.client()
-        use(client.get(0), () => pause(0s))
+        use(client.get(0), () => pass(0s))
         held = client.get(0)
-        pause(2s)
+        pass(2s)
         expect client.get(1).service().serial == 1 and client.get(2).service().serial == 2
-        use(held, () => pause(1s))
+        use(held, () => pass(1s))
       },
     )
 
@@ -115,7 +109,7 @@ test "of two clients that restart what the other holds, one fails and one succee
     errors = simulate(only: [], () => tasks.map([0, 1], id => {
       client = services.client()
       _held = client.get(id)
-      pause(1h)
+      pass(1h)
       client.restart(1 - id) catch error { return some(error) }
       none
     }))
@@ -146,7 +140,7 @@ test "a shutdown waits for starts and handles, and then refuses everything" {
     _ = tasks.all(
       () => borrow(services, 0, 1h),
       () => {
-        pause(1s)
+        pass(1s)
         services.client().shut_down()
         expect Witness.stops() == [0, 1]
       },
@@ -201,10 +195,10 @@ test "a restart also waits for a handle that was taken while it drained" {
       () => {
         client = services.client()
         first = client.get(0)
-        pause(2s)
+        pass(2s)
         second = client.get(1)
         _ = take first
-        use(second, () => pause(1m))
+        use(second, () => pass(1m))
       },
     )
   })
@@ -221,7 +215,7 @@ test "a waiting task is let through once its job holds a service that joined the
         _ = tasks.all(
           () => handles.push(client.get(0)),
           () => {
-            pause(2s)
+            pass(2s)
             expect client.get(1).generation() == 0
           },
         )
@@ -238,7 +232,7 @@ test "a request that waited for a restart's stops isn't kept waiting by its othe
     _ = tasks.all(
       () => services.client().restart(1),
       () => {
-        pause(1ms)
+        pass(1ms)
         expect ask(services, 1) == :got(Instance { id: 1, serial: 2 })
         expect Clock.monotonic() - began <= 4ms
       },
@@ -273,7 +267,7 @@ test "a restart's starts pass a shutdown that's waiting for the same client's ha
         expect client.restart(1) succeeds
       },
       () => {
-        pause(30s)
+        pass(30s)
         services.client().shut_down()
       },
     )
@@ -289,12 +283,12 @@ test "a request waits for a shutdown that's draining, and is refused only if tha
     (_, _, outcome) = tasks.all(
       () => borrow(services, 0, 1h),
       () => {
-        pause(1m)
+        pass(1m)
         patience = if goes_ahead { forever } else { 10m }
         tasks.limit_waits(patience, () => services.client().shut_down()) catch :canceled {}
       },
       () => {
-        pause(2m)
+        pass(2m)
         ask(services, 1)
       },
     )
@@ -323,7 +317,7 @@ test "a client that has no handle can restart or shut down during a restart of i
     _ = tasks.all(
       () => client.restart(0),
       () => {
-        pause(30s)
+        pass(30s)
         if is_restart { client.restart(0) } else { client.shut_down() }
       },
     )

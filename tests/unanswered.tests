@@ -5,8 +5,8 @@ import registry { Registry }
 import sim
 import tasks
 import ./world {
-  Instance, Lives, Script, Witness, World, ask, ask_after, in_world, inspect, needing, quick,
-  restart_and_check, slow, stop_and_check, use,
+  Instance, Lives, Script, Witness, World, ask, ask_after, borrow, in_world, inspect, needing,
+  quick, restart_and_check, slow, stop_and_check,
 }
 
 const count = 4
@@ -141,21 +141,14 @@ test "restarting the asker doesn't start the service that it gave up on" {
   })
 }
 
-fn borrow_after(services: Registry<World>, delay: Duration, id: Int, time: Duration) {
-  _ = tasks.sleep(delay)
-  _ = ask(services, id)  // Then the handle comes from the lane.
-  client = services.client()
-  use(client.get(id), () => { _ = tasks.sleep(time) })
-}
-
 // 0 gives up on 1 before the restart of 3 begins, and 1 only comes to need 3 after that.
 test "a service that joins a restart brings those that had no answer from it" {
   sim.set_max_delay(0ms)
   in_world([impatient_for([1]), Script { ..slow, needs: [3] }, needing([0]), quick], services => {
     (_, _, _, (stops, starts)) = tasks.all(
-      () => borrow_after(services, 0ms, 3, 1s),
+      () => borrow(services, 3, 1s, after: 0ms, from_lane: true),
       () => ask(services, 1),
-      () => borrow_after(services, 1ms, 2, 2s),
+      () => borrow(services, 2, 2s, after: 1ms, from_lane: true),
       () => {
         _ = tasks.sleep(50ms)
         restart(services, 3)
@@ -172,9 +165,9 @@ test "a service that joined a restart and then went idle still starts before its
   sim.set_max_delay(0ms)
   in_world([impatient_for([1]), Script { ..slow, needs: [3, 2] }, slow, quick], services => {
     (_, _, _, (stops, starts)) = tasks.all(
-      () => borrow_after(services, 0ms, 3, 1s),
+      () => borrow(services, 3, 1s, after: 0ms, from_lane: true),
       () => tasks.limit_waits(150ms, () => ask(services, 1)),
-      () => borrow_after(services, 1ms, 0, 0s),
+      () => borrow(services, 0, 0s, after: 1ms, from_lane: true),
       () => {
         _ = tasks.sleep(50ms)
         restart(services, 3)

@@ -1,19 +1,14 @@
 import cores
-import registry { Error, Plan, Registry }
+import registry { Error, Plan }
 import sim
 import tasks
-import ./world { Instance, Lives, Script, Witness, World, ask, in_world, needing, state, trio }
+import ./world {
+  Instance, Lives, Script, Witness, World, ask, in_world, needing, plan_of, state, trio, warm_up,
+}
 
 with Witness = Lives.new(), registry.Services = registry.new<Instance>(5)
 
 fn slow(needs: [Int]) -> Script { Script { needs: copy needs, takes: 1s } }
-
-// Warms up on two threads.
-fn warm_up(services: Registry<World>, plan: Plan, max_tasks: Size = 16) -> List<(Int, Error)> {
-  warmup = services.prepare(plan)
-  errors = cores.map([0, 1], _ => warmup.run(max_tasks))
-  errors.flatten().sorted_by(((id, _)) => id)
-}
 
 fn seconds_taken<E>(work: fn() fails E) -> Int fails E {
   began = Clock.monotonic()
@@ -259,11 +254,11 @@ test "panics in a warm-up fail just the services that they would with no plan, a
 
   // The plan knows of no needs, so starts nest and wait for each other.
   planned = List.filled_by(5, id => id).filter(id => generated[id].is_in_plan)
-  plan = Plan.parse(planned.map(id => "{id}:\n").join(""))
+  plan = plan_of(planned)
   in_world(scripts, services => {
     errors = simulate(only: [], () => {
       tasks.isolated(
-        () => warm_up(services, plan, if has_two_tasks { 2 } else { 16 })
+        () => warm_up(services, plan, max_tasks: if has_two_tasks { 2 } else { 16 })
       ) catch tasks.StopReport(_) {
         []
       }

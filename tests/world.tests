@@ -1,6 +1,7 @@
 // A starter that follows a script, and a witness that checks the rules from outside the registry.
 
-import registry { Client, Error, Handle, Needs, Phase, Registry, Starter }
+import cores
+import registry { Client, Error, Handle, Needs, Phase, Plan, Registry, Starter }
 import tasks
 
 // `breaks_first(n)` fails its first n starts, and `breaks_on(n)` just the nth. `gorges` asks for
@@ -275,10 +276,46 @@ pub fn ask(services: Registry<World>, id: Int, thread: Int = 0) -> Outcome {
   :got(handle.service())
 }
 
-pub fn ask_after(services: Registry<World>, delay: Duration, id: Int) -> Outcome {
+// Asks after `delay`, and gives up once it has waited for `patience`.
+pub fn ask_after(
+  services: Registry<World>,
+  delay: Duration,
+  id: Int,
+  patience: Duration = forever,
+) -> Outcome {
   pass(delay)
-  ask(services, id)
+  tasks.limit_waits(patience, () => ask(services, id))
 }
+
+// Uses a service for `time`, or until it's canceled. With `from_lane`, the handle comes from the
+// lane even if nobody has asked for the service yet.
+pub fn borrow(
+  services: Registry<World>,
+  id: Int,
+  time: Duration,
+  after: Duration? = none,
+  from_lane: Bool = false,
+) {
+  if after is some(delay) { pass(delay) }
+  if from_lane { _ = ask(services, id) }
+  client = services.client()
+  use(client.get(id), () => { _ = tasks.sleep(time) })
+}
+
+// Returns the errors that all of the threads met, in the order of their services.
+pub fn warm_up(
+  services: Registry<World>,
+  plan: Plan,
+  thread_count: Size = 2,
+  max_tasks: Size = 16,
+) -> List<(Int, Error)> {
+  warmup = services.prepare(plan)
+  errors = cores.map(List.filled(thread_count, 0), _ => warmup.run(max_tasks))
+  errors.flatten().sorted_by(((id, _)) => id)
+}
+
+// Returns a plan that knows of no needs.
+pub fn plan_of(ids: [Int]) -> Plan { Plan.parse(ids.map(id => "{id}:\n").join("")) }
 
 // Returns the generation that a patient caller is given, and the services that it has.
 pub fn inspect(services: Registry<World>, id: Int) -> (Int, List<Int>) {
