@@ -5,6 +5,7 @@
 import cores
 import registry { Error, Plan, Registry }
 import tasks
+import ./generated { Id, Ids, Millis, Quirk, Service, scripts_of, time_limit }
 import ./world {
   Instance, Lives, Script, Witness, World, in_world, restart_and_check, stop_and_check, use,
 }
@@ -13,30 +14,27 @@ const count = 4
 
 with Witness = Lives.new(), registry.Services = registry.new<Instance>(count)
 
-type Id = Int where 0 <= it < count
-type Ids = List<Id> where it.size <= 2
-type Millis = Int where 0 <= it <= 30
+data Trouble { breaks: Bool, breaks_once: Bool, pause: Millis<30>? }
 
-data Service {
-  needs: Ids,
-  takes: Millis,
-  patience: Millis?,
-  asks_at_once: Bool,
-  is_tolerant: Bool,
-  lingers: Millis?,
-  breaks: Bool,
-  breaks_once: Bool,
-  hesitates: Millis?,
-  pause: Millis?,
+fn Trouble.add_to(self, edit script: Script) {
+  script.ending = if @breaks {
+    :breaks
+  } else if @breaks_once {
+    :breaks_first(1)
+  } else {
+    :succeeds
+  }
+
+  script.pause = @pause.map(n => 1ms * n)
 }
 
 type Action =
-  | get(Id)
-  | get_cached(Id, Id)
-  | restart(Id)
-  | stop(Id)
+  | get(Id<count>)
+  | get_cached(Id<count>, Id<count>)
+  | restart(Id<count>)
+  | stop(Id<count>)
   | recover
-  | warm_up(Id)
+  | warm_up(Id<count>)
   | shut_down
 
 fn Action.takes_handle_to(self, id: Int) -> Bool {
@@ -48,29 +46,19 @@ fn Action.takes_handle_to(self, id: Int) -> Bool {
 }
 
 // A job is one client, which holds these services while it acts. A second task may share it.
-data Job { holds: Ids, action: Action, meanwhile: Action?, delay: Millis, patience: Millis? }
+data Job {
+  holds: Ids<count>,
+  action: Action,
+  meanwhile: Action?,
+  delay: Millis<30>,
+  patience: Millis<30>?,
+}
 
 fn Job.actions(self) -> List<Action> {
   if @meanwhile is some(second) { [@action, second] } else { [@action] }
 }
 
 type Jobs = List<Job> where it.size <= 4
-
-fn time_limit(patience: Millis?) -> Duration { patience.map(n => 1ms * n) else forever }
-
-fn Service.script(self) -> Script {
-  Script {
-    needs: @needs.map(id => Int(id)),
-    takes: 1ms * @takes,
-    patience: time_limit(@patience),
-    asks_at_once: @asks_at_once,
-    is_tolerant: @is_tolerant,
-    lingers: @lingers.map(n => 1ms * n),
-    ending: if @breaks { :breaks } else if @breaks_once { :breaks_first(1) } else { :succeeds },
-    hesitates: @hesitates.map(n => 1ms * n),
-    pause: @pause.map(n => 1ms * n),
-  }
-}
 
 // Which instance each generation of each service turned out to be.
 locked port Seen = Sightings { add }
@@ -142,9 +130,15 @@ fn is_explained(error: Error, job: Job, all_jobs: [Job], scripts: [Script]) -> B
   }
 }
 
-test "the rules hold whatever the threads do" (generated: [Service; count], threads: [Jobs; 3]) {
+test "the rules hold whatever the threads do" (
+  drawn: [Service<count, 30>; count],
+  troubles: [Trouble; count],
+  threads: [Jobs; 3],
+) {
   set_time_limit(120s)
-  scripts = generated.map(service => service.script())
+  quirks: List<Quirk> = [:asks_at_once, :is_tolerant, :patience, :hesitates, :lingers]
+  var scripts = scripts_of(drawn, :anywhere, quirks)
+  for id, trouble in troubles { trouble.add_to(edit scripts[id]) }
   all_jobs = threads.flat_map(jobs => jobs)
   with Seen = Sightings {} {
     in_world(scripts, services => {

@@ -4,6 +4,7 @@ import cores
 import registry { Error, Plan, Registry }
 import sim
 import tasks
+import ./generated { Id, Millis, Service, scripts_of }
 import ./world {
   Instance, Lives, Script, Witness, World, ask, in_world, inspect, pass, quick, slow, tolerating,
 }
@@ -172,24 +173,6 @@ test "if the stop of a service that isn't kept panics, its generation still has 
   expect Witness.stops() == [0]
 }
 
-type Id = Int where 0 <= it < count
-type Ids = List<Id> where it.size <= 2
-type Millis = Int where 0 <= it <= 30
-
-data Service { needs: Ids, takes: Millis, is_heedless: Bool, is_tolerant: Bool }
-
-// It only asks for earlier services, so there are no circles.
-fn Service.script(self, id: Int, has_failed: Bool) -> Script {
-  Script {
-    needs: if id == 0 { [] } else { @needs.map(need => need % id) },
-    takes: 1ms * @takes,
-    is_heedless: @is_heedless,
-    is_tolerant: @is_tolerant,
-    ending: if has_failed { :breaks_first(1) } else { :succeeds },
-    pause: 1h,
-  }
-}
-
 type Action = get | restart | recover | warm_up
 
 fn Action.run(self, services: Registry<World>, id: Int) {
@@ -205,12 +188,14 @@ fn Action.run(self, services: Registry<World>, id: Int) {
 }
 
 test "once an outage is over, no caller's cancel costs a service a need" (
-  generated: [Service; count],
-  last_failed: Id,
-  callers: [(Action, Id, Millis); 3],
+  drawn: [Service<count, 30>; count],
+  last_failed: Id<count>,
+  callers: [(Action, Id<count>, Millis<30>); 3],
 ) {
   set_time_limit(120s)
-  scripts = List.filled_by(count, id => generated[id].script(id, id <= last_failed))
+  var scripts = scripts_of(drawn, :earlier, [:is_heedless, :is_tolerant])
+  for id in 0..=last_failed { scripts[id].ending = :breaks_first(1) }
+  for edit script in scripts { script.pause = 1h }
   in_world(scripts, services => {
     for id in 0..=last_failed { expect ask(services, id) is :refused(_) }
     pass(1h)

@@ -3,6 +3,7 @@
 import registry { Error, Plan, Warmup }
 import sim
 import tasks
+import ./generated { Id, Service, scripts_of }
 import ./world {
   Instance, Lives, Script, Witness, World, ask, in_world, inspect, needing, pass, plan_of, slow,
   state, trio,
@@ -80,23 +81,7 @@ test "a warm-up that was cut short goes on outside the limit, and passes the cra
   })
 }
 
-type Id = Int where 0 <= it < count
-type Ids = List<Id> where it.size <= 2
-type Millis = Int where 0 <= it <= 3
 type TaskCount = Int where 1 <= it <= 4
-
-data Service { needs: Ids, takes: Millis, is_heedless: Bool, is_tolerant: Bool, is_planned: Bool }
-
-// A service only asks for later ones, and the plan knows of no needs. So starts nest, and wait for
-// each other.
-fn Service.script(self, id: Int) -> Script {
-  Script {
-    needs: @needs.filter(need => need > id).map(Int),
-    takes: 1ms * @takes,
-    is_heedless: @is_heedless,
-    is_tolerant: @is_tolerant,
-  }
-}
 
 // Makes some calls of `run` under one limit, and returns how many of them were cut short.
 fn count_cut_short(warmup: Warmup<World>, call_count: Size, max_tasks: Size) -> Int {
@@ -108,16 +93,19 @@ fn count_cut_short(warmup: Warmup<World>, call_count: Size, max_tasks: Size) -> 
 }
 
 test "once a warm-up reaches its limit, it starts nothing more, and spoils no other service" (
-  generated: [Service; count],
-  glutton: Id,
+  drawn: [Service<count, 3>; count],
+  is_planned: [Bool; count],
+  glutton: Id<count>,
   max_tasks: TaskCount,
   has_two_calls: Bool,
 ) {
   set_time_limit(120s)
   sim.allow_panics(1)
-  var scripts = List.filled_by(count, id => generated[id].script(id))
+
+  // The plan knows of no needs, so starts nest and wait for each other.
+  var scripts = scripts_of(drawn, :later, [:is_heedless, :is_tolerant])
   scripts[glutton].ending = :gorges
-  planned = List.filled_by(count, id => id).filter(id => id == glutton or generated[id].is_planned)
+  planned = List.filled_by(count, id => id).filter(id => id == glutton or is_planned[id])
   plan = plan_of(planned)
   call_count: Size = if has_two_calls { 2 } else { 1 }
   in_world(scripts, services => {

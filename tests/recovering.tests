@@ -4,6 +4,7 @@ import cores
 import registry { Error, Registry }
 import sim
 import tasks
+import ./generated { Id, Millis, Service, scripts_of }
 import ./world {
   Instance, Lives, Script, Witness, World, ask, ask_after, in_world, inspect, needing, outage, pass,
   quick, slow, tolerating,
@@ -234,43 +235,28 @@ test "threads that recover at once start and restart each service once" {
 
 const few = 4
 
-type Id = Int where 0 <= it < few
-type Ids = List<Id> where it.size <= 2
-type Millis = Int where 0 <= it <= 30
 type Failures = Int where 0 <= it <= 2
 
-data Service {
-  needs: Ids,
-  takes: Millis,
-  patience: Millis?,
-  asks_at_once: Bool,
-  is_tolerant: Bool,
-  hesitates: Millis?,
-  failures: Failures,
-  pause: Millis,
-}
+data Outage { failures: Failures, pause: Millis<30> }
 
-// It only asks for earlier services, so there are no circles.
-fn Service.script(self, id: Int) -> Script {
-  Script {
-    needs: if id == 0 { [] } else { @needs.map(need => need % id) },
-    takes: 1ms * @takes,
-    patience: @patience.map(n => 1ms * n) else forever,
-    asks_at_once: @asks_at_once,
-    is_tolerant: @is_tolerant,
-    hesitates: @hesitates.map(n => 1ms * n),
-    ending: :breaks_first(@failures),
-    pause: 1ms * @pause,
+fn with_outages(drawn: [Service<few, 30>], outages: [Outage]) -> List<Script> {
+  var scripts = scripts_of(drawn, :earlier, [:asks_at_once, :is_tolerant, :patience, :hesitates])
+  for id, each in outages {
+    scripts[id].ending = :breaks_first(each.failures)
+    scripts[id].pause = 1ms * each.pause
   }
+
+  scripts
 }
 
 test "no mix of requests and stops starts a failed service early" (
-  generated: [Service; few],
-  callers: [(Id, Id, Millis); 6],
+  drawn: [Service<few, 30>; few],
+  outages: [Outage; few],
+  callers: [(Id<few>, Id<few>, Millis<30>); 6],
 ) {
   set_time_limit(120s)
   sim.set_max_delay(0ms)
-  in_world(List.filled_by(few, id => generated[id].script(id)), services => {
+  in_world(with_outages(drawn, outages), services => {
     _ = simulate(only: [], () => cores.map(callers, ((wanted, unwanted, delay)) => {
       _ = ask_after(services, 3ms * delay, wanted)
       _ = services.client().stop(unwanted)
@@ -281,12 +267,13 @@ test "no mix of requests and stops starts a failed service early" (
 }
 
 test "no request retries early, and once an outage is over, recover makes every service whole" (
-  generated: [Service; few],
-  callers: [(Id, Millis); 8],
+  drawn: [Service<few, 30>; few],
+  outages: [Outage; few],
+  callers: [(Id<few>, Millis<30>); 8],
 ) {
   set_time_limit(120s)
   sim.set_max_delay(0ms)
-  scripts = List.filled_by(few, id => generated[id].script(id))
+  scripts = with_outages(drawn, outages)
   in_world(scripts, services => {
     _ = simulate(
       only: [],
@@ -295,7 +282,7 @@ test "no request retries early, and once an outage is over, recover makes every 
     expect not Witness.has_early_start()
 
     // Only a time limit can have a service stopped, by spoiling it.
-    if generated.all(service => service.patience is none) { expect Witness.stops().is_empty() }
+    if drawn.all(service => service.patience is none) { expect Witness.stops().is_empty() }
 
     // Each service can take a round for each failure, one to be found and one to be mended.
     for _ in 0..4 * few {

@@ -4,6 +4,7 @@ import cores
 import registry { Registry }
 import sim
 import tasks
+import ./generated { Id, Millis, Service, scripts_of, time_limit }
 import ./world {
   Instance, Lives, Script, Witness, World, ask, ask_after, borrow, in_world, inspect, needing,
   quick, restart_and_check, slow, stop_and_check,
@@ -194,34 +195,18 @@ test "a restart that follows a crash at once covers all that crashed with it" {
   })
 }
 
-type Id = Int where 0 <= it < count
-type Ids = List<Id> where it.size <= 2
-type Millis = Int where 0 <= it <= 30
-
-data Service {
-  needs: Ids,
-  takes: Millis,
-  patience: Millis?,
-  asks_at_once: Bool,
-  is_tolerant: Bool,
-  panics_once: Bool,
-}
-
-data Caller { id: Id, restarts: Bool, delay: Millis, patience: Millis? }
-
-fn time_limit(patience: Millis?) -> Duration { patience.map(n => 1ms * n) else forever }
-
-fn Service.script(self) -> Script {
-  Script {
-    needs: @needs.map(id => Int(id)),
-    takes: 1ms * @takes,
-    patience: time_limit(@patience),
-    asks_at_once: @asks_at_once,
-    is_tolerant: @is_tolerant,
-    ending: if @panics_once { :panics_once } else { :succeeds },
-    stop_takes: 1ms * @takes,
+// Each service takes as long to stop as to start.
+fn with_panics(drawn: [Service<count, 30>], panics_once: [Bool]) -> List<Script> {
+  var scripts = scripts_of(drawn, :anywhere, [:asks_at_once, :is_tolerant, :patience])
+  for id in 0..count {
+    scripts[id].stop_takes = scripts[id].takes
+    if panics_once[id] { scripts[id].ending = :panics_once }
   }
+
+  scripts
 }
+
+data Caller { id: Id<count>, restarts: Bool, delay: Millis<30>, patience: Millis<30>? }
 
 fn Caller.run(self, services: Registry<World>) {
   _ = tasks.sleep(1ms * @delay)
@@ -247,13 +232,14 @@ fn with_askers(services: Registry<World>, id: Int) -> List<Int> {
 }
 
 test "a restart renews just the services that asked for its own, however their requests ended" (
-  generated: [Service; count],
+  drawn: [Service<count, 30>; count],
+  panics_once: [Bool; count],
   callers: [Caller; 4],
-  root: Id,
+  root: Id<count>,
 ) {
   set_time_limit(120s)
-  sim.allow_panics(generated.count(service => service.panics_once))
-  in_world(generated.map(service => service.script()), services => {
+  sim.allow_panics(panics_once.count(does => does))
+  in_world(with_panics(drawn, panics_once), services => {
     _ = simulate(only: [], () => cores.map(callers, caller => caller.run(services)))
 
     covered = with_askers(services, root)
@@ -267,13 +253,14 @@ test "a restart renews just the services that asked for its own, however their r
 }
 
 test "a stop ends just the running generations that a restart would, and starts nothing" (
-  generated: [Service; count],
+  drawn: [Service<count, 30>; count],
+  panics_once: [Bool; count],
   callers: [Caller; 4],
-  root: Id,
+  root: Id<count>,
 ) {
   set_time_limit(120s)
-  sim.allow_panics(generated.count(service => service.panics_once))
-  in_world(generated.map(service => service.script()), services => {
+  sim.allow_panics(panics_once.count(does => does))
+  in_world(with_panics(drawn, panics_once), services => {
     _ = simulate(only: [], () => cores.map(callers, caller => caller.run(services)))
 
     (covered, starts) = (with_askers(services, root), Witness.starts())

@@ -2,6 +2,7 @@ import cores
 import registry { Error, Plan }
 import sim
 import tasks
+import ./generated { Millis, Service, scripts_of }
 import ./world {
   Instance, Lives, Script, Witness, World, ask, in_world, needing, plan_of, state, trio, warm_up,
 }
@@ -179,10 +180,9 @@ test "a warm-up that has finished doesn't start a stopped service or report a fa
   })
 }
 
-type Millis = Int where 0 <= it <= 40
-type Exit = stays | times_out(Millis) | panics(Millis)
+type Exit = stays | times_out(Millis<40>) | panics(Millis<40>)
 
-data Helper { delay: Millis, has_two_tasks: Bool, exit: Exit }
+data Helper { delay: Millis<40>, has_two_tasks: Bool, exit: Exit }
 
 // Returns none if it left early.
 fn Helper.run(self, warmup: registry.Warmup<World>) -> List<(Int, Error)>? {
@@ -229,11 +229,6 @@ test "a warm-up that returns has settled its whole plan, however its other helpe
   })
 }
 
-type Id = Int where 0 <= it < 5
-type Ids = List<Id> where it.size <= 2
-
-data Service { needs: Ids, takes: Millis, panics: Bool, is_in_plan: Bool }
-
 // Whether it panics, or needs one that does. It only asks for earlier services.
 fn is_doomed(scripts: [Script], id: Int) -> Bool {
   scripts[id].ending is :panics
@@ -241,19 +236,20 @@ fn is_doomed(scripts: [Script], id: Int) -> Bool {
 }
 
 test "panics in a warm-up fail just the services that they would with no plan, and are reported" (
-  generated: [Service; 5],
+  drawn: [Service<5, 40>; 5],
+  panics: [Bool; 5],
+  is_planned: [Bool; 5],
   has_two_tasks: Bool,
 ) {
   set_time_limit(120s)
-  sim.allow_panics(generated.count(service => service.panics))
-  scripts = List.filled_by(5, id => Script {
-    needs: if id == 0 { [] } else { generated[id].needs.map(need => need % id) },
-    takes: 1ms * generated[id].takes,
-    ending: if generated[id].panics { :panics } else { :succeeds },
-  })
+  sim.allow_panics(panics.count(does => does))
+  var scripts = scripts_of(drawn, :earlier, [])
+  for id in 0..5 {
+    if panics[id] { scripts[id].ending = :panics }
+  }
 
   // The plan knows of no needs, so starts nest and wait for each other.
-  planned = List.filled_by(5, id => id).filter(id => generated[id].is_in_plan)
+  planned = List.filled_by(5, id => id).filter(id => is_planned[id])
   plan = plan_of(planned)
   in_world(scripts, services => {
     errors = simulate(only: [], () => {
