@@ -3,12 +3,11 @@
 // ends.
 
 import cores
-import registry { Error, Plan, Registry }
+import registry { Error, Registry }
 import tasks
+import ./calls { Call }
 import ./generated { Id, Ids, Millis, Quirk, Service, scripts_of, time_limit }
-import ./world {
-  Instance, Lives, Script, Witness, World, in_world, restart_and_check, stop_and_check, use,
-}
+import ./world { Instance, Lives, Script, Witness, World, in_world, use }
 
 const count = 4
 
@@ -28,22 +27,18 @@ fn Trouble.add_to(self, edit script: Script) {
   script.pause = @pause.map(n => 1ms * n)
 }
 
-type Action =
-  | get(Id<count>)
-  | get_cached(Id<count>, Id<count>)
-  | restart(Id<count>)
-  | stop(Id<count>)
-  | recover
-  | warm_up(Id<count>)
-  | shut_down
+data Action { call: Call, id: Id<count>, other: Id<count> }
 
-fn Action.takes_handle_to(self, id: Int) -> Bool {
-  match self {
-    :get(wanted) => wanted == id
-    :get_cached(first, second) => first == id or second == id
-    :restart(_) | :stop(_) | :recover | :warm_up(_) | :shut_down => false
+// The services that it's about. A cache comes back to its first.
+fn Action.ids(self) -> List<Int> {
+  match @call {
+    :get_cached => [@id, @other, @id]
+    :warm_up => [@id, (@id + 1) % count]
+    :get | :restart | :stop | :recover | :shut_down => [@id]
   }
 }
+
+fn Action.takes_handle_to(self, id: Int) -> Bool { @call is :get | :get_cached and @ids().has(id) }
 
 // A job is one client, which holds these services while it acts. A second task may share it.
 data Job {
@@ -74,27 +69,6 @@ fn check(id: Int, handle: registry.Handle<World>) {
   use(handle, () => { _ = tasks.sleep(3ms) })
 }
 
-fn Action.run(self, services: Registry<World>, client: registry.Client<World>) {
-  match self {
-    :get(id) => check(id, client.get(id))
-    :get_cached(first, second) => {
-      var cache = client.cache()
-      for id in [first, second, first] {
-        check(id, cache.get(id))
-        cache.refresh()
-      }
-    }
-    :restart(id) => restart_and_check(services, client, id)
-    :stop(id) => _ = stop_and_check(services, client, id)
-    :recover => _ = client.recover()
-    :warm_up(id) => {
-      plan = Plan.parse("{id}:\n{(id + 1) % count}:")
-      _ = services.prepare(plan).run(max_tasks: 2)
-    }
-    :shut_down => client.shut_down()
-  }
-}
-
 fn Job.run(self, services: Registry<World>, thread: Int) {
   client = services.client(thread)
   var handles = List<registry.Handle<World>>()
@@ -106,7 +80,7 @@ fn Job.run(self, services: Registry<World>, thread: Int) {
   actions = @actions()
   tasks.each_index(actions.size, at => {
     if at > 0 { _ = tasks.sleep(1ms * @delay) }
-    actions[at].run(services, client)
+    _ = actions[at].call.make_about(services, client, actions[at].ids(), check)
   })
 
   for at, handle in handles { check(@holds[at], handle) }
@@ -121,10 +95,10 @@ fn is_explained(error: Error, job: Job, all_jobs: [Job], scripts: [Script]) -> B
     :failed(id, _) =>
       scripts[id].ending is :breaks | :breaks_first(_) or scripts[id].patience != forever
     :holding(id) => job.actions()
-        .any(action => action is :restart(_) | :stop(_) | :recover | :shut_down)
+        .any(action => action.call is :restart | :stop | :recover | :shut_down)
       and (job.holds.any(held => held == id)
         or job.actions().any(action => action.takes_handle_to(id)))
-    :shut_down => all_jobs.any(other => other.actions().has(:shut_down))
+    :shut_down => all_jobs.any(other => other.actions().any(action => action.call is :shut_down))
     :canceled => job.patience is not none
     :unknown(_) | :crashed(_) => false
   }

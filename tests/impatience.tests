@@ -4,6 +4,7 @@ import cores
 import registry { Error, Plan, Registry }
 import sim
 import tasks
+import ./calls { Call }
 import ./generated { Id, Millis, Service, scripts_of }
 import ./world {
   Instance, Lives, Script, Witness, World, ask, in_world, inspect, pass, quick, slow, tolerating,
@@ -110,23 +111,17 @@ test "a failure that isn't due is given to a canceled starter, and the result is
   })
 }
 
-type Turn = restart | stop | shut_down
-
 test "a turn that gives up doesn't leave a service with a failure that's due" {
   sim.set_max_delay(0ms)
-  turn = each(Turn.all)
+  turn = each(Call.restart, :stop, :shut_down)
   in_world(brief_outage(100ms) + [tolerating([0])], services => {
-    (holder, client) = (services.client(), services.client())
+    holder = services.client()
     _held = holder.get(2)
     pass(300ms)
     _ = tasks.all(
       () => ask(services, 1),
       () => {
-        expect tasks.limit_waits(1s, () => match turn {
-          :restart => client.restart(0)
-          :stop => _ = client.stop(0)
-          :shut_down => client.shut_down()
-        }) fails :canceled
+        expect tasks.limit_waits(1s, () => turn.make(services, 0)) fails :canceled
       },
     )
 
@@ -173,24 +168,12 @@ test "if the stop of a service that isn't kept panics, its generation still has 
   expect Witness.stops() == [0]
 }
 
-type Action = get | restart | recover | warm_up
-
-fn Action.run(self, services: Registry<World>, id: Int) {
-  match self {
-    :get => _ = services.client().get(id).generation()
-    :restart => services.client().restart(id)
-    :recover => _ = services.client().recover()
-    :warm_up => {
-      plan = Plan.parse("{id}:\n")
-      for (_, error) in services.prepare(plan).run() { fail error }
-    }
-  }
-}
+type StartingCall = Call where it is :get | :restart | :recover | :warm_up
 
 test "once an outage is over, no caller's cancel costs a service a need" (
   drawn: [Service<count, 30>; count],
   last_failed: Id<count>,
-  callers: [(Action, Id<count>, Millis<30>); 3],
+  callers: [(StartingCall, Id<count>, Millis<30>); 3],
 ) {
   set_time_limit(120s)
   var scripts = scripts_of(drawn, :earlier, [:is_heedless, :is_tolerant])
@@ -199,8 +182,8 @@ test "once an outage is over, no caller's cancel costs a service a need" (
   in_world(scripts, services => {
     for id in 0..=last_failed { expect ask(services, id) is :refused(_) }
     pass(1h)
-    _ = simulate(only: [], () => cores.map(callers, ((action, id, patience)) => {
-      tasks.limit_waits(1ms * patience, () => action.run(services, id)) catch Error(error) {
+    _ = simulate(only: [], () => cores.map(callers, ((call, id, patience)) => {
+      tasks.limit_waits(1ms * patience, () => call.make(services, id)) catch Error(error) {
         // A caller with no time at all may be told of the old failure.
         expect error is :canceled | :failed(_, _)
       }

@@ -1,42 +1,26 @@
 // No call that a shutdown refuses waits for a service's stop.
 
 import cores
-import registry { Error, Plan, Registry }
+import registry { Error }
 import sim
 import tasks
-import ./world { Instance, Lives, Script, Witness, World, ask, in_world, pass, quick, tolerating }
+import ./calls { Call }
+import ./world { Instance, Lives, Script, Witness, ask, in_world, pass, quick, tolerating }
 
 with Witness = Lives.new(), registry.Services = registry.new<Instance>(3)
 
-type Call = get | get_cached | restart | stop | recover | warm_up
-
-// Makes a call about service 0. Service 1 has gone without 2, so recover has something to restart.
-fn Call.make(self, services: Registry<World>, thread: Int) {
-  client = services.client(thread)
-  match self {
-    :get => _ = client.get(0).generation()
-    :get_cached => {
-      var cache = client.cache()
-      _ = cache.get(0).generation()
-    }
-    :restart => client.restart(0)
-    :stop => _ = client.stop(0)
-    :recover => _ = client.recover()
-    :warm_up => {
-      plan = Plan.parse("0:\n")
-      for (_, error) in services.prepare(plan).run() { fail error }
-    }
-  }
-}
+type RefusedCall = Call where it is not :shut_down
 
 // The shutdown waits from 1 ms to 10 ms.
 type Delay = Int where 2 <= it <= 12
 
 test "whatever a shutdown refuses, it refuses as soon as it begins to stop services" (
-  calls: [(Call, Delay); 2],
+  calls: [(RefusedCall, Delay); 2],
   is_held_in_lane: Bool,
 ) {
   sim.set_max_delay(0ms)
+
+  // The calls are about service 0. Service 1 goes without 2, so recover has something to restart.
   scripts = [Script { stop_takes: 1h }, Script { ..tolerating([2]), patience: 0ms }, quick]
   in_world(scripts, services => {
     for id in [1, 2] { _ = ask(services, id) }
@@ -58,7 +42,7 @@ test "whatever a shutdown refuses, it refuses as soon as it begins to stop servi
         () => cores.map([0, 1], thread => {
           (call, delay) = calls[thread]
           pass(1ms * delay)
-          call.make(services, thread) catch Error(error) { expect error == :shut_down }
+          call.make(services, 0, thread) catch Error(error) { expect error == :shut_down }
           expect Clock.monotonic() - began <= 1ms * max(delay, 10)
         }),
       ),
