@@ -139,6 +139,7 @@ fn Registry.settle(
     match progress {
       :running(_, _) | :started => return (reservation, progress)
       :failed(error) => fail error
+      // allow(may-not-terminate): a starter's requests lead back here, but circles are refused.
       :build(generation) => progress = @build(request, ticket, generation)
       :wait(wake) => {
         if has_given_up(request.call) { fail :canceled }

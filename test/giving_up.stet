@@ -3,42 +3,8 @@
 import cores
 import registry { Error, Needs, Registry, Starter }
 import tasks
-
-// Service n does without n / 2 on any error. Only a requester's cancel can cause one.
-type Tree {}
-
-data Built { serial: Int, has_need: Bool }
-
-Tree is Starter {
-  Service = Built
-
-  fn start(self, id: Int, needs: Needs<Tree>) -> Built fails Error {
-    if id == 0 and tasks.sleep(200us) is not :woke { fail :canceled }
-
-    // allow(may-not-terminate): the registry refuses circles, and the tree is shallow.
-    has_need = id == 0 or (needs.get(id / 2).has_need catch _ { false })
-    Built { serial: Census.start(id), has_need }
-  }
-
-  fn stop(self, id: Int, service: Built) { Census.stop(id, service.serial) }
-}
-
-locked port Census = Running { start, stop, is_empty }
-
-type Running { serials: Map<Int, Int> = Map(), start_count: Int = 0 }
-
-fn Running.start(edit self, id: Int) -> Int {
-  if @serials.has(id) { panic("a service started twice") }
-  @start_count += 1
-  @serials[id] = @start_count
-  @start_count
-}
-
-fn Running.stop(edit self, id: Int, serial: Int) {
-  if @serials.swap_remove(id) != serial { panic("a service stopped twice") }
-}
-
-fn Running.is_empty(self) -> Bool { @serials.is_empty() }
+import ./common/census { Census, Running }
+import ./common/tree { Built, Tree }
 
 fn get_or_restart(services: Registry<Tree>, thread: Int, id: Int) fails Error {
   client = services.client(thread)
@@ -48,8 +14,8 @@ fn get_or_restart(services: Registry<Tree>, thread: Int, id: Int) fails Error {
 
 fn race_impatient_callers() {
   count = 16
-  with Census = Running {}, registry.Services = registry.new<Built>(count) {
-    registry.run(Tree {}, services => cores.each(4, thread => {
+  with Census = Running.new(), registry.Services = registry.new<Built>(count) {
+    registry.run(Tree { hazard: :cancels }, services => cores.each(4, thread => {
       for _ in 0..10_000 {
         patience = 50us * Random.below(10)
         tasks.limit_waits(patience, () => {
@@ -58,7 +24,7 @@ fn race_impatient_callers() {
       }
     }))
 
-    if not Census.is_empty() { panic("a service was left running") }
+    Census.check_empty()
   }
 }
 

@@ -4,46 +4,16 @@
 import cores
 import registry { Error, Needs, Plan, Registry, Starter }
 import tasks
+import ./common/census { Census, Running }
+import ./common/tree { Built, Tree }
 
 const count = 64
-
-// Service n needs n / 2, and is the serial number of its start.
-type Tree {}
-
-Tree is Starter {
-  Service = Int
-
-  fn start(self, id: Int, needs: Needs<Tree>) -> Int fails Error {
-    // allow(may-not-terminate): the registry refuses circles, and the tree is shallow.
-    if id > 0 { Census.see(needs.get(id / 2).value) }
-    Census.next_serial()
-  }
-
-  fn stop(self, _id: Int, serial: Int) { _notice = StopNotice { serial } }
-}
-
-// A limit could cut a plain call of the census off, but not a cleanup.
-unique type StopNotice { serial: Int } cleanup Census.stop(serial)
-
-locked port Census = Running { next_serial, see, stop, is_empty }
-
-// `seen` has the services that were given to someone, until their `stop` is called.
-type Running { seen: Set<Int> = Set(), start_count: Int = 0 }
-
-fn Running.next_serial(edit self) -> Int {
-  @start_count += 1
-  @start_count
-}
-
-fn Running.see(edit self, serial: Int) { @seen.add(serial) }
-fn Running.stop(edit self, serial: Int) { @seen.swap_remove(serial) }
-fn Running.is_empty(self) -> Bool { @seen.is_empty() }
 
 fn keep_restarting(services: Registry<Tree>) fails Error {
   client = services.client()
   loop {
     client.restart(0)
-    Census.see(client.get(0).service())
+    Census.see(0, client.get(0).service().serial)
   }
 }
 
@@ -55,9 +25,9 @@ fn churn(services: Registry<Tree>, thread: Int) fails Error {
     {
       for _ in 0..Random.below(40) {
         id = Random.below(count)
-        serial = cache.get(id).service()
-        if serial != client.get(id).service() { panic("a lookup was wrong") }
-        Census.see(serial)
+        serial = cache.get(id).service().serial
+        if serial != client.get(id).service().serial { panic("a lookup was wrong") }
+        Census.see(id, serial)
         cache.refresh()
       }
     } catch :crashed(_) {}
@@ -110,9 +80,9 @@ fn warm_up_beyond_a_memory_limit() {
 
 fn main() {
   warm_up_beyond_a_memory_limit()
-  with Census = Running {}, registry.Services = registry.new<Int>(count) {
+  with Census = Running.new(), registry.Services = registry.new<Built>(count) {
     // A wait for something that was left behind would fail at this deadline.
-    tasks.limit_waits(50s, () => registry.run(Tree {}, services => {
+    tasks.limit_waits(50s, () => registry.run(Tree { hazard: :limits }, services => {
       for _ in 0..150 { until_stopped(() => keep_restarting(services)) }
       for thread_count in [1, 4] {
         cores.each(thread_count, thread => {
@@ -128,6 +98,6 @@ fn main() {
       }
     }))
 
-    if not Census.is_empty() { panic("a service was never stopped") }
+    Census.check_empty()
   }
 }

@@ -3,68 +3,58 @@
 import cores
 import registry { Error, Needs, Registry, Starter }
 import tasks
+import ./common/census { Census, Running }
 
-// Service n needs n / 2, and the odd ones can do without it. A third of the starts fail.
+// Service n needs n / 2, and the odd ones can do without it. A third of the starts fail. The census
+// counts a service from the beginning of its start, so two starts mustn't overlap either.
 type Flaky {}
 
 Flaky is Starter {
   Service = Int
 
   fn start(self, id: Int, needs: Needs<Flaky>) -> Int fails Error {
-    Census.begin(id)
+    serial = Census.start(id)
     if id > 0 {
       // allow(may-not-terminate): the registry refuses circles, and the tree is shallow.
       _ = needs.get(id / 2) catch error {
         if id % 2 == 0 {
-          Census.end(id)
+          Census.stop(id, serial)
           fail error
         }
       }
     }
 
     if Random.below(3) == 0 {
-      Census.break_down(id)
+      Failures.add(id)
+      Census.stop(id, serial)
       fail :failed(id, "it's down")
     }
 
-    Census.succeed(id)
-    id
+    Failures.reset(id)
+    serial
   }
 
-  fn stop(self, id: Int, _service: Int) { Census.end(id) }
+  fn stop(self, id: Int, serial: Int) { Census.stop(id, serial) }
 
   fn pause(self, id: Int, _error: Error, count: Int) -> Duration? {
-    Census.check_count(id, count)
+    Failures.check(id, count)
     pause_for(count)
   }
 }
 
 fn pause_for(count: Int) -> Duration { 100us * (count - 1) }
 
-locked port Census = Lives { begin, succeed, break_down, check_count, end, is_empty }
+locked port Failures = Counts { add, reset, check }
 
-type Lives { live: Set<Int> = Set(), failure_counts: Map<Int, Int> = Map() }
+type Counts { by_service: Map<Int, Int> = Map() }
 
-fn Lives.begin(edit self, id: Int) {
-  if not @live.add(id) { panic("a service started twice") }
+fn Counts.add(edit self, id: Int) { @by_service.increment(id) }
+
+fn Counts.reset(edit self, id: Int) { @by_service.swap_remove(id) }
+
+fn Counts.check(self, id: Int, count: Int) {
+  if @by_service.get(id) != count { panic("a count was wrong") }
 }
-
-fn Lives.succeed(edit self, id: Int) { @failure_counts.swap_remove(id) }
-
-fn Lives.break_down(edit self, id: Int) {
-  @failure_counts.increment(id)
-  @end(id)
-}
-
-fn Lives.check_count(self, id: Int, count: Int) {
-  if @failure_counts.get(id) != count { panic("a count was wrong") }
-}
-
-fn Lives.end(edit self, id: Int) {
-  if not @live.swap_remove(id) { panic("a service ended twice") }
-}
-
-fn Lives.is_empty(self) -> Bool { @live.is_empty() }
 
 fn act(services: Registry<Flaky>, thread: Int, id: Int) fails Error {
   client = services.client(thread)
@@ -77,7 +67,7 @@ fn act(services: Registry<Flaky>, thread: Int, id: Int) fails Error {
 
 fn race_through_outages() {
   count = 16
-  with Census = Lives {}, registry.Services = registry.new<Int>(count) {
+  with Census = Running.new(), Failures = Counts {}, registry.Services = registry.new<Int>(count) {
     registry.run(Flaky {}, services => {
       cores.each(4, thread => {
         for _ in 0..20_000 { act(services, thread, Random.below(count)) }
@@ -89,7 +79,7 @@ fn race_through_outages() {
       })
     })
 
-    if not Census.is_empty() { panic("a service was left running") }
+    Census.check_empty()
   }
 }
 
