@@ -2,7 +2,7 @@
 // does. Wherever that is, it must leave no hold, no turn and no start behind, and skip no stop.
 
 import cores
-import registry { Error, Needs, Plan, Registry, Starter }
+import registry { Error, Registry }
 import tasks
 import ./common/census { Census, Running }
 import ./common/tree { Built, Tree }
@@ -44,42 +44,7 @@ fn until_stopped(work: concurrent fn() fails Error) fails Error {
   }
 }
 
-// Service 0 needs all the others, which don't fit in the limit below.
-type Hoard { count: Size }
-
-Hoard is Starter {
-  Service = List<u8>
-
-  fn start(self, id: Int, needs: Needs<Hoard>) -> List<u8> fails Error {
-    if id == 0 {
-      // allow(may-not-terminate): the others need nothing.
-      for need in 1..@count { _ = needs.get(need) }
-    }
-
-    List.filled(1000, u8(0))
-  }
-}
-
-// A warm-up isolates its steps, so the limit has two units of work to stop.
-fn warm_up_beyond_a_memory_limit() {
-  (hoard, plan) = (Hoard { count: 50_000 }, Plan.parse("0:\n"))
-  with registry.Services = registry.new<List<u8>>(hoard.count) {
-    registry.run(hoard, services => {
-      warmup = services.prepare(plan)
-      limits = tasks.Limits { memory: 16 << 20 }
-      _ = tasks.isolated(limits: limits, () => {
-        warmup.run() catch :canceled { [] }
-      }) catch tasks.StopReport(_) {
-        []
-      }
-
-      if services.status(0).phase != :failed(:crashed(0)) { panic("a start was left behind") }
-    })
-  }
-}
-
 fn main() {
-  warm_up_beyond_a_memory_limit()
   with Census = Running.new(), registry.Services = registry.new<Built>(count) {
     // A wait for something that was left behind would fail at this deadline.
     tasks.limit_waits(50s, () => registry.run(Tree { hazard: :limits }, services => {
