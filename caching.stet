@@ -6,14 +6,14 @@ part of registry
 const release_batch = 64
 
 // Keeps a handle to each service that one thread has looked up, so that a repeat lookup only reads
-// a list. Those handles hold up a restart like any others, so call `refresh` between jobs, and
-// `clear` before the thread goes idle.
+// a list. Those handles hold up a restart or a stop like any others, so call `refresh` between
+// jobs, and `clear` before the thread goes idle.
 pub type Cache<S: Starter> {
   client: read Client<S>,
   handles: List<Handle<S>?> = [],
   // The services that it has had handles to since it was last cleared.
   fetched: IdSet = IdSet.new(),
-  // A lane can't say whether a restart wants a handle that came from the hub.
+  // A lane can't say whether a turn wants a handle that came from the hub.
   from_hub: List<Id> = [],
   // The last turn whose recalled handles it has dropped.
   turn_count: Int = 0,
@@ -30,7 +30,8 @@ pub fn Cache.get(edit self, id: Int) -> edit Handle<S> fails Error
   @handles[id] else panic("fetch stores a handle or fails")
 }
 
-// Drops the handles that a restart or a shutdown may be waiting for. This takes its lane's lock.
+// Drops the handles that a restart, a stop or a shutdown may be waiting for. This takes its lane's
+// lock.
 pub fn Cache.refresh(edit self) uses HubCleanup, Lanes, LaneCleanup {
   claim every id in old @from_hub { id >= @handles.size or @handles[id] is none }
   claim Lanes<Frozen<S.Service>>.recall_after returned none

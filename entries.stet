@@ -6,7 +6,7 @@
 import ./ids { Id }
 
 // The services that each starter was refused, because its request would have closed a circle.
-internal type Refusals {
+internal type CircleRefusals {
   // Those of the starts that are under way.
   pending: Map<Id, List<Id>> = Map(),
   // Those of each service's last start that succeeded. They outlast its generation, since the
@@ -14,19 +14,19 @@ internal type Refusals {
   survived: Map<Id, List<Id>> = Map(),
 }
 
-internal fn Refusals.new() -> Refusals { Refusals {} }
+internal fn CircleRefusals.new() -> CircleRefusals { CircleRefusals {} }
 
-internal fn Refusals.add(edit self, asker: Id, id: Id) {
+internal fn CircleRefusals.add(edit self, asker: Id, id: Id) {
   @pending.get_or_insert(asker, []).push_unique(id)
 }
 
-internal fn Refusals.end_start(edit self, id: Id, has_succeeded: Bool) {
+internal fn CircleRefusals.end_start(edit self, id: Id, has_succeeded: Bool) {
   if @pending.is_empty() and @survived.is_empty() { return }
   refused = @pending.swap_remove(id)
   if not has_succeeded { return }
   if refused is some(ids) { @survived[id] = ids } else { @survived.swap_remove(id) }
 }
 
-internal fn Refusals.of(self, id: Id) -> List<Id> { @survived.get(id) else [] }
+internal fn CircleRefusals.of(self, id: Id) -> List<Id> { @survived.get(id) else [] }
 
-internal fn Refusals.has_any(self, ids: [Id]) -> Bool { ids.any(id => @survived.has(id)) }
+internal fn CircleRefusals.has_any(self, ids: [Id]) -> Bool { ids.any(id => @survived.has(id)) }

@@ -1,4 +1,4 @@
-import ./entries { Refusals }
+import ./entries { CircleRefusals }
 import ./order { in_settling_order, restart_order }
 
 fn Graph.start(edit self, id: Id, needs: [Id]) {
@@ -111,7 +111,7 @@ test "a restart starts each service before its askers, except in a circle" (
   (graph, edges) = started(starts)
   closing = graph.covered_by(root)
   settled = in_settling_order(graph, closing.members)
-  order = restart_order(graph, Refusals.new(), root, closing.members, settled)
+  order = restart_order(graph, CircleRefusals.new(), root, closing.members, settled)
   expect order.sorted() == closing.members.sorted()
   for (asker, target) in edges {
     at = order.find(target) else continue

@@ -7,7 +7,7 @@ internal data Hold<Holder> { holder: Holder, service: Id }
 // A cleanup may run twice, so the serial number keeps a spent ticket from freeing a later hold.
 internal data Ticket { slot: Size, serial: Int }
 
-// A hold is *recalled* if a restart or a shutdown is waiting for it to end.
+// A hold is *recalled* if a restart, a stop or a shutdown is waiting for it to end.
 internal data Slot<Holder> { serial: Int, hold: Hold<Holder>? = none, is_recalled: Bool = false }
 
 internal type Holds<Holder: Plain + Equal> {

@@ -3,7 +3,7 @@
 
 import tasks
 import ./debts { Debt, Debts }
-import ./entries { Refusals }
+import ./entries { CircleRefusals }
 import ./errors { Error }
 import ./failures { Failure }
 import ./graph { Graph, Node }
@@ -184,7 +184,7 @@ internal locked type HubState<V: Copy + Owned> {
   // How many of those are on each service.
   hold_counts: List<Size>,
   waits: Waits = Waits.new(),
-  refusals: Refusals = Refusals.new(),
+  refusals: CircleRefusals = CircleRefusals.new(),
   debts: Debts = Debts.new(),
   // The keys to wake when starts end. A start that nobody waits for doesn't have one.
   wakes: Map<Id, tasks.Notify> = Map(),

@@ -5,7 +5,7 @@
 // 3. `with_entries_first` begins each circle at its entry, which entries.stet explains.
 
 import graph as graphs
-import ./entries { Refusals }
+import ./entries { CircleRefusals }
 import ./graph { Graph, number_circles }
 import ./ids { Id, IdSet, has_no_repeats }
 import ./plans { Step }
@@ -14,7 +14,7 @@ import ./plans { Step }
 // `closing`, of which `settled` are those that it stops, in settling order.
 internal fn restart_order(
   graph: Graph,
-  refusals: Refusals,
+  refusals: CircleRefusals,
   root: Id?,
   closing: [Id],
   settled: [Id],
@@ -25,13 +25,13 @@ internal fn restart_order(
 }
 
 // Returns what recover's first step starts, in order.
-internal fn overdue_order(graph: Graph, refusals: Refusals, now: MonotonicTime) -> List<Id> {
+internal fn overdue_order(graph: Graph, refusals: CircleRefusals, now: MonotonicTime) -> List<Id> {
   with_entries_first(graph, refusals, overdue(graph, now))
 }
 
 // Returns the steps of a plan that starts the running services, and any others that a circle's
 // starters would ask for.
-internal fn plan_steps(graph: Graph, refusals: Refusals) -> List<Step> {
+internal fn plan_steps(graph: Graph, refusals: CircleRefusals) -> List<Step> {
   running = in_settling_order(graph, graph.all_ids()).filter(id => graph.is_running(id))
   if not refusals.has_any(running) { return steps_of(graph, running.chunks(1).list()) }
   all = running + reached_from(graph, refusals, running, _ => true)
@@ -169,7 +169,7 @@ fn with_askers_last(graph: Graph, ids: [Id]) -> List<Id> {
 
 // Takes services to start, causes first, and puts each circle's entry ahead of the rest of it. That
 // adds any idle ones that the circle's starters would ask for.
-fn with_entries_first(graph: Graph, refusals: Refusals, ids: [Id]) -> List<Id> {
+fn with_entries_first(graph: Graph, refusals: CircleRefusals, ids: [Id]) -> List<Id> {
   claim every id in ids { result.has(id) }
   claim every id in result { ids.has(id) or (refusals.has_any(ids) and graph.is_idle(id)) }
 
@@ -182,7 +182,7 @@ fn with_entries_first(graph: Graph, refusals: Refusals, ids: [Id]) -> List<Id> {
 // Returns the other services that would be started if these were given what they were refused.
 fn reached_from(
   graph: Graph,
-  refusals: Refusals,
+  refusals: CircleRefusals,
   ids: [Id],
   would_start: fn(Id) -> Bool,
 ) -> List<Id> {
@@ -207,7 +207,7 @@ data Place {
 
 Place is Ordered
 
-fn find_places(graph: Graph, refusals: Refusals, ids: [Id]) -> Map<Id, Place> {
+fn find_places(graph: Graph, refusals: CircleRefusals, ids: [Id]) -> Map<Id, Place> {
   needs = ids.flat_map(id => graph.last_needs(id).map(need => (id, need)))
   refused_asks = ids.flat_map(id => refusals.of(id).map(refused => (id, refused)))
   others = ids.flat_map(id => (graph.unanswered(id) + graph.lapsed(id)).map(other => (id, other)))

@@ -1,6 +1,9 @@
 // A recorded run, and its form as text: one line for each service, such as "4: 0 2" if service 4
 // needed 0 and 2. In a circle, a line says what to wait for instead (see entries.stet).
 
+// `needs` are the services that the step waits for. They're usually those that the service needed.
+// In a circle, the entry waits for all that the circle needed, and each of the rest for the step
+// before it.
 pub data Step { id: Size, needs: List<Size> }
 
 // Each service is listed once, after all that it waits for. So a plan has no circles.
@@ -15,7 +18,7 @@ pub BadPlan is Shown {
   }
 }
 
-// Returns none unless each service is listed once, after its needs.
+// Returns none unless each service is listed once, after all that it waits for.
 internal fn Plan.of(take steps: List<Step>) -> Plan? {
   var listed = Set<Size>()
   for step in steps {

@@ -65,7 +65,7 @@ Kitchen is Starter {
   }
 }
 
-data Entry {
+data ServiceState {
   phase: Phase = :idle,
   generation: Int = 0,
   needs: List<Int> = [],
@@ -79,15 +79,15 @@ data Entry {
   due_at: MonotonicTime? = none,
 }
 
-fn Entry.asked(self) -> List<Int> { @needs + @unanswered + @lapsed }
+fn ServiceState.asked(self) -> List<Int> { @needs + @unanswered + @lapsed }
 
 // Returns these services and all that have asked for them, however indirectly.
-fn with_askers(entries: [Entry], ids: [Int]) -> Set<Int> {
+fn with_askers(states: [ServiceState], ids: [Int]) -> Set<Int> {
   var found = Set.of(ids)
   loop {
     size = found.size
-    for id, entry in entries {
-      if entry.asked().any(other => found.has(other)) { found.add(id) }
+    for id, state in states {
+      if state.asked().any(other => found.has(other)) { found.add(id) }
     }
 
     if found.size == size { return found }
@@ -106,16 +106,16 @@ fn closure(ids: [Int], next: fn(Int) -> List<Int>) -> List<Int> {
 }
 
 // Whether `cause` leads back to `id`. A refusal counts both ways, since it closed a circle.
-fn leads_back(entries: [Entry], cause: Int, id: Int) -> Bool {
+fn leads_back(states: [ServiceState], cause: Int, id: Int) -> Bool {
   closure([cause], each => {
-    refusers = List.filled_by(entries.size, n => n).filter(n => entries[n].refused.has(each))
-    entries[each].asked() + entries[each].last_needs + entries[each].refused + refusers
+    refusers = List.filled_by(states.size, n => n).filter(n => states[n].refused.has(each))
+    states[each].asked() + states[each].last_needs + states[each].refused + refusers
   }).has(id)
 }
 
 type Model {
   kitchen: Kitchen,
-  entries: List<Entry>,
+  states: List<ServiceState>,
   starting: List<Int> = [],
   settled: List<Int> = [],
   events: List<Event> = [],
@@ -125,31 +125,31 @@ type Model {
 }
 
 fn Model.is_due(self, id: Int) -> Bool {
-  @entries[id].due_at is some(time) and time <= @now and not @built.has(id)
+  @states[id].due_at is some(time) and time <= @now and not @built.has(id)
 }
 
 fn Model.retry(edit self, id: Int) {
   @stop([id])
-  for edit entry in @entries {
-    if entry.needs.has(id) { entry.unanswered.push_unique(id) }
-    entry.needs.retain(need => need != id)
+  for edit state in @states {
+    if state.needs.has(id) { state.unanswered.push_unique(id) }
+    state.needs.retain(need => need != id)
   }
 }
 
 fn Model.get(edit self, id: Int) -> Int fails Error {
-  if not 0 <= id < @entries.size { fail :unknown(id) }
+  if not 0 <= id < @states.size { fail :unknown(id) }
   if @starting.find(id) is some(at) { fail :circle(@starting.last_items(1) + @starting[at..]) }
   if @is_due(id) { @retry(id) }
-  if @entries[id].phase is :idle { @build(id) }
-  if @starting.last() is some(asker) { @entries[asker].needs.push_unique(id) }
-  if @entries[id].phase is :failed(error) { fail error }
-  @entries[id].generation
+  if @states[id].phase is :idle { @build(id) }
+  if @starting.last() is some(asker) { @states[asker].needs.push_unique(id) }
+  if @states[id].phase is :failed(error) { fail error }
+  @states[id].generation
 }
 
 fn Model.build(edit self, id: Int) {
   @events.push(:start(id))
   @starting.push(id)
-  attempt = @entries[id].generation
+  attempt = @states[id].generation
   recipe = @kitchen.recipe(id, attempt)
   var phase: Phase = if recipe.breaks {
     :failed(:failed(id, "attempt {attempt}"))
@@ -158,28 +158,28 @@ fn Model.build(edit self, id: Int) {
   }
 
   var is_own = recipe.breaks, refused = List<Int>()
-  @entries[id].last_needs = []
+  @states[id].last_needs = []
   for need in recipe.needs {
     if @starting.has(need) { refused.push(need) }
     _ = @get(need) catch error {
       if recipe.is_tolerant { continue }
       phase = :failed(error)
-      is_own = need >= @entries.size
-      if not is_own { @entries[id].due_at = @entries[need].due_at }
+      is_own = need >= @states.size
+      if not is_own { @states[id].due_at = @states[need].due_at }
       break
     }
   }
 
   _ = @starting.pop()
-  @entries[id].phase = phase
+  @states[id].phase = phase
   if phase is :running {
-    @entries[id].failure_count = 0
-    @entries[id].refused = refused
+    @states[id].failure_count = 0
+    @states[id].refused = refused
   }
 
   if is_own {
-    @entries[id].failure_count += 1
-    @entries[id].due_at = recipe.pause.map(pause => @now + pause * @entries[id].failure_count)
+    @states[id].failure_count += 1
+    @states[id].due_at = recipe.pause.map(pause => @now + pause * @states[id].failure_count)
   }
 
   @built.push(id)
@@ -188,18 +188,18 @@ fn Model.build(edit self, id: Int) {
 
 // Returns those that a restart of these services stops, in start order.
 fn Model.affected(self, ids: [Int]) -> List<Int> {
-  covered = with_askers(@entries, ids)
+  covered = with_askers(@states, ids)
   @settled.filter(id => covered.has(id))
 }
 
 fn Model.stop(edit self, ids: [Int]) {
   for id in reverse ids {
-    if @entries[id].phase is :running { @events.push(:stop(id)) }
-    @entries[id] = Entry {
-      generation: @entries[id].generation + 1,
-      last_needs: @entries[id].needs,
-      refused: @entries[id].refused,
-      failure_count: @entries[id].failure_count,
+    if @states[id].phase is :running { @events.push(:stop(id)) }
+    @states[id] = ServiceState {
+      generation: @states[id].generation + 1,
+      last_needs: @states[id].needs,
+      refused: @states[id].refused,
+      failure_count: @states[id].failure_count,
     }
   }
 
@@ -208,12 +208,12 @@ fn Model.stop(edit self, ids: [Int]) {
 
 // Returns the running services that a client's stop stops.
 fn Model.stop_with_askers(edit self, id: Int) -> List<Int> {
-  running = @affected([id]).filter(each => @entries[each].phase is :running)
+  running = @affected([id]).filter(each => @states[each].phase is :running)
   overdue = @overdue()
   @stop(running)
-  for edit entry in @entries {
-    entry.lapsed = entry.asked().filter(other => running.has(other) or entry.lapsed.has(other))
-    entry.needs.retain(need => not running.has(need))
+  for edit state in @states {
+    state.lapsed = state.asked().filter(other => running.has(other) or state.lapsed.has(other))
+    state.needs.retain(need => not running.has(need))
   }
 
   expect @overdue().all(each => overdue.has(each))
@@ -223,23 +223,23 @@ fn Model.stop_with_askers(edit self, id: Int) -> List<Int> {
 // Adds the services that these were refused and would now start, and all that those would.
 fn Model.with_circles(self, ids: [Int], would_start: fn(Phase) -> Bool) -> List<Int> {
   closure(ids, id => {
-    entry = @entries[id]
-    asked = if ids.has(id) { entry.refused } else { entry.refused + entry.needs + entry.last_needs }
-    asked.filter(other => would_start(@entries[other].phase))
+    state = @states[id]
+    asked = if ids.has(id) { state.refused } else { state.refused + state.needs + state.last_needs }
+    asked.filter(other => would_start(@states[other].phase))
   })
 }
 
 fn Model.to_start(self, ids: [Int]) -> List<Int> { @with_circles(ids, phase => phase is :idle) }
 
 fn Model.has_refusal(self, ids: [Int]) -> Bool {
-  ids.any(id => @entries.get(id) is some(entry) and not entry.refused.is_empty())
+  ids.any(id => @states.get(id) is some(state) and not state.refused.is_empty())
 }
 
 // Returns the errors that may come first. `seen` is what the real registry did.
 fn Model.restart(edit self, id: Int, seen: [Event]) -> List<Error> {
-  (ids, before) = (@affected([id]), @entries)
-  has_one_order = not @has_refusal(ids + [id]) and not @entries.any(entry => {
-    (entry.unanswered + entry.lapsed).any(other => other == id or ids.has(other))
+  (ids, before) = (@affected([id]), @states)
+  has_one_order = not @has_refusal(ids + [id]) and not @states.any(state => {
+    (state.unanswered + state.lapsed).any(other => other == id or ids.has(other))
   })
 
   wanted = if has_one_order { ids + [id] } else { @to_start(ids + [id]) }
@@ -254,13 +254,13 @@ fn Model.try_get(edit self, id: Int) -> Error? {
 }
 
 fn Model.is_wanted_by_recover(self, id: Int) -> Bool {
-  @entries.any(entry => entry.unanswered.has(id) and not entry.lapsed.has(id))
+  @states.any(state => state.unanswered.has(id) and not state.lapsed.has(id))
 }
 
-fn Model.would_build(self, id: Int) -> Bool { @entries[id].phase is :idle or @is_due(id) }
+fn Model.would_build(self, id: Int) -> Bool { @states[id].phase is :idle or @is_due(id) }
 
 // Several orders have causes first, so this follows the real registry's, and checks it.
-fn Model.start_as_seen(edit self, ids: [Int], before: [Entry], seen: [Event]) {
+fn Model.start_as_seen(edit self, ids: [Int], before: [ServiceState], seen: [Event]) {
   while seen.get(@events.size) is some(:start(id)) and ids.has(id) and @would_build(id) {
     for cause in before[id].asked() {
       if ids.has(cause) and @would_build(cause) { expect leads_back(before, cause, id) }
@@ -271,47 +271,47 @@ fn Model.start_as_seen(edit self, ids: [Int], before: [Entry], seen: [Event]) {
 }
 
 fn Model.overdue(self) -> List<Int> {
-  List.filled_by(@entries.size, id => id).filter(id => {
-    @is_due(id) or (@entries[id].phase is :idle and @is_wanted_by_recover(id))
+  List.filled_by(@states.size, id => id).filter(id => {
+    @is_due(id) or (@states[id].phase is :idle and @is_wanted_by_recover(id))
   })
 }
 
 // Recover's first step.
 fn Model.start_overdue(edit self, edit errors: Map<Int, Error?>, seen: [Event]) {
   ids = @to_start(@overdue())
-  @start_as_seen(ids, @entries, seen)
+  @start_as_seen(ids, @states, seen)
   for id in ids { errors[id] = @try_get(id) }
 }
 
 // Returns those that recover's second step stops, in start order.
 fn Model.to_mend(self) -> List<Int> {
-  @affected(@settled.filter(id => @entries[id].unanswered.any(other => {
-    @entries[other].phase is :running and not @affected([id]).has(other)
+  @affected(@settled.filter(id => @states[id].unanswered.any(other => {
+    @states[other].phase is :running and not @affected([id]).has(other)
   })))
 }
 
 fn Model.mend(edit self, edit errors: Map<Int, Error?>, seen: [Event]) {
-  (ids, before) = (@to_start(@to_mend()), @entries)
+  (ids, before) = (@to_start(@to_mend()), @states)
   @stop(@to_mend())
   @start_as_seen(ids, before, seen)
   for id in ids { errors[id] = @try_get(id) }
 }
 
 fn Model.statuses(self) -> List<Status> {
-  var statuses = @entries.map(entry => {
+  var statuses = @states.map(state => {
     Status {
-      phase: entry.phase,
-      generation: entry.generation,
-      needs: entry.needs.sorted(),
+      phase: state.phase,
+      generation: state.generation,
+      needs: state.needs.sorted(),
       needed_by: [],
-      unanswered: entry.unanswered.sorted(),
-      failure_count: entry.failure_count,
-      due_in: entry.due_at.map(time => max(time - Clock.monotonic(), 0s)),
+      unanswered: state.unanswered.sorted(),
+      failure_count: state.failure_count,
+      due_in: state.due_at.map(time => max(time - Clock.monotonic(), 0s)),
     }
   })
 
-  for id, entry in @entries {
-    for need in entry.needs { statuses[need].needed_by.push(id) }
+  for id, state in @states {
+    for need in state.needs { statuses[need].needed_by.push(id) }
   }
 
   statuses
@@ -319,13 +319,13 @@ fn Model.statuses(self) -> List<Status> {
 
 // replays.tests checks the order of a plan that has circles, by running it.
 fn Model.check_recording(self, plan: registry.Plan) {
-  running = @settled.filter(id => @entries[id].phase is :running)
+  running = @settled.filter(id => @states[id].phase is :running)
   expect plan.steps.map(step => Int(step.id)).sorted() == @with_circles(running, _ => true).sorted()
   if @has_refusal(running) { return }
 
   var text = ""
   for id in running {
-    needs = @entries[id].needs.filter(need => @entries[need].phase is :running).sorted()
+    needs = @states[id].needs.filter(need => @states[need].phase is :running).sorted()
     text.add("{id}:{needs.map(need => " {need}").join("")}\n")
   }
 
@@ -352,7 +352,7 @@ type Step<Id> =
 
 fn compare(kitchen: Kitchen, steps: [Step<Int>]) {
   count = kitchen.recipes.size
-  var model = Model { kitchen, entries: List.filled(count, Entry {}), now: Clock.monotonic() }
+  var model = Model { kitchen, states: List.filled(count, ServiceState {}), now: Clock.monotonic() }
   with Diary = Events {}, registry.Services = registry.new<(Int, Int)>(count) {
     registry.run(kitchen, services => {
       take_steps(services, edit model, steps)
@@ -423,7 +423,7 @@ fn take_steps(services: Registry<Kitchen>, edit model: Model, steps: [Step<Int>]
         stopper = if is_holder { client } else { services.client(2) }
         var stopped = List<Int>()
         error = error_of(() => { stopped = tasks.limit_waits(1s, () => stopper.stop(id)) }).first()
-        if id >= model.entries.size {
+        if id >= model.states.size {
           expect error == :unknown(id)
         } else if in_the_way.is_empty() {
           expect error is none and stopped == model.stop_with_askers(id)

@@ -9,7 +9,7 @@ import ./world {
 
 with Witness = Lives.new(), registry.Services = registry.new<Instance>(5)
 
-fn slow(needs: [Int]) -> Script { Script { needs: copy needs, takes: 1s } }
+fn takes_a_second(needs: [Int]) -> Script { Script { needs: copy needs, takes: 1s } }
 
 fn seconds_taken<E>(work: fn() fails E) -> Int fails E {
   began = Clock.monotonic()
@@ -19,7 +19,13 @@ fn seconds_taken<E>(work: fn() fails E) -> Int fails E {
 
 test "a recorded run warms the next one up in the time of its longest chain" {
   sim.set_max_delay(0ms)
-  scripts = [slow([1, 2, 3]), slow([4]), slow([4]), slow([]), slow([])]
+  scripts = [
+    takes_a_second([1, 2, 3]),
+    takes_a_second([4]),
+    takes_a_second([4]),
+    takes_a_second([]),
+    takes_a_second([]),
+  ]
   var recording = ""
   with registry.Services = registry.new<Instance>(5) {
     in_world(scripts, services => {
@@ -66,7 +72,7 @@ test "a warm-up shares its starts with requests that are made meanwhile" {
 
 test "a warm-up that runs out of time spoils no service" {
   plan = Plan.parse("1:\n0: 1\n")
-  in_world([slow([1]), slow([])], services => {
+  in_world([takes_a_second([1]), takes_a_second([])], services => {
     expect tasks.limit_waits(1500ms, () => warm_up(services, plan)) fails :canceled
     expect ask(services, 0) is :got(_)
   })
@@ -74,7 +80,7 @@ test "a warm-up that runs out of time spoils no service" {
 
 test "a helper that gives up doesn't leave the others waiting" {
   plan = Plan.parse("1:\n0: 1\n")
-  in_world([slow([1]), slow([])], services => {
+  in_world([takes_a_second([1]), takes_a_second([])], services => {
     warmup = services.prepare(plan)
     _ = tasks.all(
       () => {
@@ -123,7 +129,7 @@ test "a thread that stood by joins a large warm-up whose starts are slow" {
   for id in 0..count { text.add("{id}:\n") }
   plan = Plan.parse(text)
   with registry.Services = registry.new<Instance>(count) {
-    in_world(List.filled(count, slow([])), services => {
+    in_world(List.filled(count, takes_a_second([])), services => {
       expect seconds_taken(() => { expect warm_up(services, plan, max_tasks: 200).is_empty() }) == 2
     })
   }
@@ -140,7 +146,7 @@ test "a helper that's already canceled uses up none of the steps" {
 
 test "a start that a helper gave up on is made by the next" {
   plan = Plan.parse("0:\n")
-  in_world([slow([])], services => {
+  in_world([takes_a_second([])], services => {
     warmup = services.prepare(plan)
     expect tasks.limit_waits(500ms, () => warmup.run()) fails :canceled
     expect warmup.run().is_empty()

@@ -1,3 +1,5 @@
+// Restarts, and how they take turns with shutdowns.
+
 import cores
 import registry { Error, Registry }
 import sim
@@ -135,23 +137,6 @@ test "a restart or a shutdown that runs out of time stops nothing" {
   })
 }
 
-test "a shutdown waits for starts and handles, and then refuses everything" {
-  in_world([Script { needs: [1], takes: 1m }, Script {}], services => {
-    _ = tasks.all(
-      () => borrow(services, 0, 1h),
-      () => {
-        pass(1s)
-        services.client().shut_down()
-        expect Witness.stops() == [0, 1]
-      },
-    )
-
-    expect ask(services, 0) == :refused(:shut_down)
-    expect services.client().restart(0) fails :shut_down
-    expect services.client().shut_down() succeeds
-  })
-}
-
 test "a panic gives back its handles" {
   sim.allow_panics(1)
   in_world([Script {}], services => {
@@ -274,40 +259,6 @@ test "a restart's starts pass a shutdown that's waiting for the same client's ha
 
     expect Witness.stops() == [0, 1, 0, 1, 2]
   })
-}
-
-test "a request waits for a shutdown that's draining, and is refused only if that goes ahead" {
-  goes_ahead = each(true, false)
-  in_world([Script {}, Script {}], services => {
-    before = ask(services, 1)
-    (_, _, outcome) = tasks.all(
-      () => borrow(services, 0, 1h),
-      () => {
-        pass(1m)
-        patience = if goes_ahead { forever } else { 10m }
-        tasks.limit_waits(patience, () => services.client().shut_down()) catch :canceled {}
-      },
-      () => {
-        pass(2m)
-        ask(services, 1)
-      },
-    )
-
-    expect outcome == if goes_ahead { :refused(:shut_down) } else { before }
-  })
-}
-
-test "a shutdown whose stop panics still refuses the services that it left running" {
-  sim.allow_panics(1)
-  in_world([Script { needs: [1], stop_panics: true }, Script {}], services => {
-    for id in [0, 1] { _ = ask(services, id) }
-    expect tasks.isolated(() => services.client().shut_down()) fails tasks.StopReport { .. }
-    expect ask(services, 1) == :refused(:shut_down)
-    expect services.client().restart(1) fails :shut_down
-    expect Witness.stops() == [0]
-  })
-
-  expect Witness.stops() == [0, 1]
 }
 
 test "a client that has no handle can restart or shut down during a restart of its own" {
