@@ -23,7 +23,7 @@ Shop is Starter {
       :discounts => [:prices]
     }
 
-    // This stands for slow work, such as opening a connection.
+    // This stands for slow work, such as reading a large file.
     if tasks.sleep(100ms) is not :woke { fail :canceled }
 
     var names = List<Text>()

@@ -1,4 +1,4 @@
-// A server that rides out an outage. README.md shows this program.
+// A server that rides out an outage.
 
 import registry { Error, Needs, Registry, Starter }
 import tasks
