@@ -178,7 +178,7 @@ fn random_scripts(edit rng: random.Rng) -> List<Script> {
 }
 
 // Makes a few requests and then stops, and returns false if any service fails. A request after a
-// stop could enter circles that overlap in two places, which is the exception to rule 17 in
+// stop could enter circles that overlap in two places, which is the exception to rule 7 in
 // NOTES.md.
 fn run_healthily(services: Registry<World>, edit rng: random.Rng) -> Bool {
   for _ in 0..1 + rng.below(5) { _ = ask(services, rng.below(count)) }
