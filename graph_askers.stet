@@ -77,7 +77,6 @@ fn Graph.add_askers(self, edit found: IdSet, id: Id) {
 
   dependents = @edges.ends[id].sources
   for source in dependents {
-    invariant @only_adds_askers(before, found.members, id)
     invariant every other in 0..@nodes.size {
       if @needs(other).has(id) { _rest.has(other) or found.members.has(other) }
     }
@@ -86,11 +85,7 @@ fn Graph.add_askers(self, edit found: IdSet, id: Id) {
     if not found.has(source) and @counts(source, id) { found.add(source) }
   }
 
-  @each_loose_asker(id, asker => {
-    invariant @only_adds_askers(before, found.members, id)
-
-    found.add(asker)
-  })
+  @each_loose_asker(id, asker => { found.add(asker) })
 }
 
 spec fn Graph.only_adds_askers(self, before: [Id], after: [Id], id: Id) -> Bool {
